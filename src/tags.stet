@@ -1,0 +1,119 @@
+// DNA tags, the pairs that mark samples, and how far a read's pair is from a sample's.
+
+// A tag is packed into one word, three bits to a letter, so comparing two takes a few instructions.
+pub const max_letters = 21
+
+// The lowest bit of each letter.
+const letter_starts: u64 = 0o111_111_111_111_111_111_111
+
+// A real base has the bit 4 set, and differs from its complement in the other two bits. The code 0
+// marks the places past the tag's end.
+const base_bit: u64 = 4
+const complement_bits: u64 = 3
+
+table code_of(letter: u8) -> u64? {
+  'A' or 'a' => 4
+  'C' or 'c' => 5
+  'G' or 'g' => 6
+  'T' or 't' => 7
+  'N' or 'n' => 1  // The sequencer couldn't tell.
+  else       => none
+}
+
+const letter_of_code = "?N??ACGT"
+
+pub type Place = Int where 0 <= it < max_letters
+pub type Length = Int where 0 <= it <= max_letters
+
+pub type Tag { codes: u64 }
+
+// Returns none for anything but A, C, G, T and N. Letters past `max_letters` are left off.
+pub fn Tag.parse(letters: [u8]) -> Tag? {
+  var codes: u64 = 0
+  for place, letter in letters {
+    code = try code_of(letter)
+    if place < max_letters { codes |= code << (3 * place) }
+  }
+
+  Tag { codes }
+}
+
+Tag is Shown {
+  fn text(self) -> Text {
+    var letters = ""
+    for place in 0..@size() {
+      letters.push_char(Char(letter_of_code[Int(@code_at(place))]))
+    }
+
+    letters
+  }
+}
+
+fn Tag.code_at(self, place: Place) -> u64 { (@codes >> (3 * place)) & 7 }
+
+pub fn Tag.size(self) -> Length { min((66 - @codes.leading_zeros()) / 3, max_letters) }
+
+// Marks the places that hold A, C, G or T, by their lowest bits.
+fn Tag.bases(self) -> u64 { (@codes >> 2) & letter_starts }
+
+pub fn Tag.has_only_bases(self) -> Bool { @bases().count_ones() == @size() }
+
+pub fn Tag.first_letters(self, count: Length) -> Tag {
+  Tag { codes: @codes & ((u64(1) << (3 * count)) - 1) }
+}
+
+pub fn Tag.reversed(self) -> Tag {
+  var codes: u64 = 0
+  for place in 0..@size() { codes = (codes << 3) | @code_at(place) }
+  Tag { codes }
+}
+
+pub fn Tag.complemented(self) -> Tag { Tag { codes: @codes ^ (@bases() * complement_bits) } }
+
+// Marks the places where the two tags differ, by their lowest bits.
+fn Tag.differences(self, other: Tag) -> u64 {
+  bits = @codes ^ other.codes
+  (bits | (bits >> 1) | (bits >> 2)) & letter_starts
+}
+
+spec fn Tag.is_misread_at(self, seen: Tag, place: Place) -> Bool {
+  @code_at(place) >= base_bit and seen.code_at(place) != @code_at(place)
+}
+
+// Counts this tag's bases that `seen` gets wrong or lacks. What `seen` has past them is ignored,
+// since a sequencer often reads on past a tag's end.
+pub fn Tag.wrong_letters(self, seen: Tag) -> Size {
+  claim result == range_list(0, max_letters).count(place => @is_misread_at(seen, place))
+
+  (@differences(seen) & @bases()).count_ones()
+}
+
+// True if the tags are the same, or one is the start of the other.
+fn Tag.agrees_with(self, other: Tag) -> Bool {
+  (@differences(other) & @bases() & other.bases()) == 0
+}
+
+// `first` is what Illumina calls the i7 index, and `second` the i5.
+pub data Pair { first: Tag, second: Tag }
+
+// Reads a pair such as ACGT+TTAG.
+pub fn Pair.parse(text: [u8]) -> Pair? {
+  (first, second) = text.cut('+')
+  Pair { first: try Tag.parse(first), second: try Tag.parse(try second) }
+}
+
+Pair is Shown {
+  fn text(self) -> Text { "{@first}+{@second}" }
+}
+
+// How far the pair that was `seen` in a read is from this one, in wrong letters.
+pub fn Pair.distance(self, seen: Pair) -> Size {
+  @first.wrong_letters(seen.first) + @second.wrong_letters(seen.second)
+}
+
+// True if a flawless read could match both pairs, so that it couldn't be given to either.
+pub fn Pair.clashes_with(self, other: Pair) -> Bool {
+  claim if self == other { result }
+
+  @first.agrees_with(other.first) and @second.agrees_with(other.second)
+}
