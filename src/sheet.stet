@@ -1,0 +1,89 @@
+// The lab's sample sheet, and the rule that gives a read to one of its samples.
+import ./tags { Length, Pair }
+
+// A sample is known by its row, which is its position in both lists.
+pub type Sheet { pub readonly names: List<Text>, pub readonly pairs: List<Pair> }
+  claim @names.size == @pairs.size and @pairs.size > 0
+  // No two samples have the same pair of tags.
+  claim every row in 0..@pairs.size {
+    every earlier in 0..row { @pairs[earlier] != @pairs[row] }
+  }
+
+// Two rows whose samples couldn't be told apart.
+pub data Clash { earlier: Size, later: Size }
+
+pub fn Sheet.new(take names: List<Text>, take pairs: List<Pair>) -> Sheet {
+  require names.size == pairs.size, pairs.size > 0
+  claim if succeeds { result.names == old names and result.pairs == old pairs }
+  claim succeeds == every row in 0..(old pairs).size {
+    every earlier in 0..row { not (old pairs)[earlier].clashes_with((old pairs)[row]) }
+  }
+
+  for later, pair in pairs {
+    if pairs[..later].find_where(other => other.clashes_with(pair)) is some(earlier) {
+      fail Clash { earlier, later }
+    }
+  }
+
+  Sheet { names, pairs }
+}
+
+pub fn Sheet.size(self) -> Size { @pairs.size }
+
+pub fn Sheet.longest_tag(self) -> Length {
+  var longest: Length = 0
+  for pair in @pairs {
+    longest = max(longest, max(pair.first.size(), pair.second.size()))
+  }
+
+  longest
+}
+
+pub type Verdict = assigned(row: Size) | ambiguous | unknown
+
+spec fn Sheet.is_closest(self, row: Int, seen: Pair) -> Bool {
+  0 <= row < @pairs.size and every other in 0..@pairs.size {
+    other == row or @pairs[row].distance(seen) < @pairs[other].distance(seen)
+  }
+}
+
+// Decides whose read has the tags `seen`, allowing it `mismatches` wrong letters.
+pub fn Sheet.verdict(self, seen: Pair, mismatches: Size) -> Verdict {
+  // A read is unknown just when no sample is near enough.
+  claim (result is :unknown) == every pair in @pairs { pair.distance(seen) > mismatches }
+
+  // It's only given to a sample that's near enough, and closer than every other.
+  claim if result is :assigned(row) {
+    @is_closest(row, seen) and @pairs[row].distance(seen) <= mismatches
+  }
+
+  // It's only called ambiguous if there's no such sample.
+  claim if result is :ambiguous {
+    every row in 0..@pairs.size { not @is_closest(row, seen) }
+  }
+
+  var nearest: Size = 0, least = @pairs[0].distance(seen), is_tied = false
+  for row in 1..@pairs.size {
+    invariant nearest < row and least == @pairs[nearest].distance(seen)
+    invariant every done in 0..row { @pairs[done].distance(seen) >= least }
+    invariant is_tied
+      == any done in 0..row { done != nearest and @pairs[done].distance(seen) == least }
+
+    distance = @pairs[row].distance(seen)
+    if distance < least {
+      (nearest, least, is_tied) = (row, distance, false)
+    } else if distance == least {
+      is_tied = true
+    }
+  }
+
+  if least > mismatches { :unknown } else if is_tied { :ambiguous } else { :assigned(nearest) }
+}
+
+// The harm that the rule is there to prevent: a sample gets a read that may as well be another's.
+pub proof fn a_tie_goes_to_neither(sheet: Sheet, seen: Pair, mismatches: Size, a: Size, b: Size) {
+  require a < sheet.size(), b < sheet.size(), a != b
+  require sheet.pairs[a].distance(seen) == sheet.pairs[b].distance(seen)
+  claim sheet.verdict(seen, mismatches) != :assigned(a)
+  claim sheet.verdict(seen, mismatches) != :assigned(b)
+}
