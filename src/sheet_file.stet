@@ -1,0 +1,118 @@
+// A sample sheet as the lab keeps it: a CSV table, which may be one section of a longer file, as in
+// Illumina's sheets.
+import csv
+import ./sheet { Clash, Sheet }
+import ./tags { Pair, Tag, max_letters }
+
+// The headings that each column may have, in lower case and in order of preference.
+const name_headings = ["sample_id", "sample", "sample_name", "name"]
+const first_headings = ["index", "i7"]
+const second_headings = ["index2", "i5"]
+
+pub type Problem =
+  | no_header
+  | no_samples
+  | no_name(line: Size)
+  | bad_tag(line: Size, cell: Text)
+  | same_tags(line: Size, other_line: Size)
+
+pub Problem is Shown {
+  fn text(self) -> LogLine {
+    match self {
+      :no_header => "no row has the headings Sample_ID, index and index2"
+      :no_samples => "it lists no samples"
+      :no_name(line) => "line {line}: the sample has no name"
+      :bad_tag(line, cell) =>
+        "line {line}: a tag is 1 to {max_letters} of the letters A, C, G and T, and not {cell}"
+      :same_tags(line, other_line) =>
+        "lines {line} and {other_line} give two samples tags that can't be told apart"
+    }
+  }
+}
+
+data Columns { name: Size, first: Size, second: Size }
+
+pub type SheetFile { pub readonly sheet: Sheet }
+
+pub fn SheetFile.parse(text: Str) -> SheetFile {
+  separator = find_separator(text) else fail Problem.no_header
+  var reader = csv.reader(text, separator)
+  columns = skip_to_table(edit reader)
+
+  var names = List<Text>(), pairs = List<Pair>(), lines = List<Size>()
+  while reader.next() and not is_section_title(reader.row) {
+    if reader.row.all(each => each.is_blank()) { continue }
+
+    name = cell(reader, columns.name)
+    if name.is_empty() { fail Problem.no_name(reader.line) }
+    names.push(name)
+    pairs.push(Pair {
+      first: tag_in(reader, columns.first),
+      second: tag_in(reader, columns.second),
+    })
+
+    lines.push(reader.line)
+  }
+
+  if pairs.is_empty() { fail Problem.no_samples }
+  parsed = Sheet.new(names, pairs) catch Clash { earlier, later } {
+    fail Problem.same_tags(lines[earlier], lines[later])
+  }
+
+  SheetFile { sheet: parsed }
+}
+
+// The sections above the table would mislead `csv.guess_separator`, so this looks for the headings.
+fn find_separator(text: Str) -> csv.Separator? {
+  separators: [csv.Separator; 3] = [',', ';', '\t']
+  for line in text.trim_prefix("\u{feff}").lines() {
+    for separator in separators {
+      cells = csv.rows(line, separator) catch _ { continue }
+      if cells.any(row => find_columns(row) is not none) { return separator }
+    }
+  }
+
+  none
+}
+
+fn skip_to_table(edit reader: csv.Reader) -> Columns {
+  while reader.next() {
+    if find_columns(reader.row) is some(columns) { return columns }
+  }
+
+  fail Problem.no_header
+}
+
+fn find_columns(row: [Text]) -> Columns? {
+  Columns {
+    name: try find_column(row, name_headings),
+    first: try find_column(row, first_headings),
+    second: try find_column(row, second_headings),
+  }
+}
+
+fn find_column(row: [Text], headings: [Str]) -> Size? {
+  for heading in headings {
+    if row.find_where(each => each.trim().equals_no_case_ascii(heading)) is some(at) { return at }
+  }
+
+  none
+}
+
+// A title such as [Cloud_Data] stands alone in its row.
+fn is_section_title(row: [Text]) -> Bool {
+  [title, ..] = row else return false
+  title.starts_with("[") and title.trim().ends_with("]") and row[1..].all(each => each.is_blank())
+}
+
+// A row may leave off its last cells.
+fn cell(reader: csv.Reader, column: Size) -> Str { reader.row.get(column)?.trim() else "" }
+
+fn tag_in(reader: csv.Reader, column: Size) -> Tag {
+  letters = cell(reader, column)
+  if 1 <= letters.size <= max_letters and Tag.parse(letters) is some(tag) and tag.has_only_bases() {
+    return tag
+  }
+
+  fail Problem.bad_tag(reader.line, letters)
+}

@@ -1,0 +1,57 @@
+import ./helpers { pair }
+
+const illumina = """
+  [Header],,,
+  Experiment Name,"Barley; wheat, too",,
+  [Reads],,,
+  Index2Cycles,8,,
+  ,,,
+  [BCLConvert_Data],,,
+  Sample_Name,Sample_ID,Index,Index2
+  first,"Barley, wild",ACGTACGT,TTAGGCAT
+  ,,,
+  second,Wheat, ggtccaga ,CAGTTCAA
+  [Cloud_Data],,,
+  Sample_ID,ProjectName,,
+  Wheat,Cereals,,
+  """
+
+const header = "Sample_ID,index,index2\n"
+
+test "the table is found among an Illumina sheet's sections" {
+  parsed = SheetFile.parse(illumina).sheet
+  expect parsed.names == ["Barley, wild", "Wheat"]
+  expect parsed.pairs == [pair("ACGTACGT+TTAGGCAT"), pair("GGTCCAGA+CAGTTCAA")]
+}
+
+test "a plain table may come from any spreadsheet" {
+  text = each(
+    "sample,i7,i5\nOat,AAAA,CCCC",
+    "\u{feff}i5;i7;Name\r\nCCCC;AAAA;Oat\r\n",
+    "\"Sample\"\t\"i7\"\t\"i5\"\tNote\n\nOat\tAAAA\tCCCC\n",
+  )
+  parsed = SheetFile.parse(text).sheet
+  expect parsed.names == ["Oat"] and parsed.pairs == [pair("AAAA+CCCC")]
+}
+
+test "a sheet without a table or without samples is refused" {
+  expect SheetFile.parse(each("", "Sample_ID,index\nOat,AAAA\n")) fails Problem.no_header
+  expect SheetFile.parse(header) fails Problem.no_samples
+}
+
+test "a bad row is refused by its line" {
+  letters = each("", "AANA", "AA-A", "A".repeat(22))
+  expect SheetFile.parse("{header}\nOat,{letters},CCCC\n") fails Problem.bad_tag(3, _)
+  expect SheetFile.parse("{header}Oat,AAAA\n") fails Problem.bad_tag(2, "")
+  expect SheetFile.parse("{header},AAAA,CCCC\n") fails Problem.no_name(2)
+  expect SheetFile.parse("{header}Oat,\"AAAA,CCCC\n") fails csv.ParseError { .. }
+}
+
+test "a sheet that gives two samples one pair is refused" {
+  text = "{header}Oat,AAAA,CCCC\nRye,GGGG,CCCC\nRice,aaaa,cccc\n"
+  expect SheetFile.parse(text) fails Problem.same_tags(2, 4)
+}
+
+test "no text makes the parser panic" (text: Text) {
+  _ = SheetFile.parse(header + text) catch _ { return }
+}
