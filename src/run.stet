@@ -1,0 +1,116 @@
+// The reads of a run so far, and how a sheet sorts them.
+import ./sheet { Sheet, Verdict }
+import ./tags { Pair }
+import ./tally { Tally }
+
+// How many reads had each pair of tags, in the order in which the pairs first came.
+type Census = Map<Pair, Size>
+
+// One sheet's verdicts on the first pairs of a census, and the tally of their reads.
+pub type Sorting {
+  pub readonly sheet: Sheet,
+  pub readonly tally: Tally,
+  verdicts: List<Verdict> = [],
+}
+
+fn Sorting.new(take sheet: Sheet) -> Sorting { Sorting { tally: Tally.new(sheet.size()), sheet } }
+
+spec fn reads_with(verdict: Verdict, verdicts: [Verdict], reads: [Size]) -> Int {
+  range_list(0, verdicts.size)
+    .sum(at => if verdicts[at] == verdict { reads.get(at) else 0 } else { 0 })
+}
+
+// One more read of a pair adds one to the reads with that pair's verdict, if it has one yet.
+proof fn one_more_read(
+  verdict: Verdict,
+  verdicts: [Verdict],
+  before: [Size],
+  after: [Size],
+  changed: Size,
+) {
+  require verdicts.size <= before.size <= after.size
+  require every at in 0..verdicts.size { after[at] == before[at] + Int(at == changed) }
+  claim reads_with(verdict, verdicts, after)
+    == reads_with(verdict, verdicts, before) + Int(verdicts.get(changed) == verdict)
+
+  if changed < verdicts.size {
+    sum_differs_at(
+      range_list(0, verdicts.size),
+      changed,
+      at => if verdicts[at] == verdict { before.get(at) else 0 } else { 0 },
+      at => if verdicts[at] == verdict { after.get(at) else 0 } else { 0 },
+    )
+  }
+}
+
+// Each verdict is the sheet's, and each count is of just the reads that have that verdict.
+spec fn Sorting.is_true_to(self, census: Census, mismatches: Size) -> Bool {
+  @verdicts.size <= census.size
+    and @tally.by_sample.size == @sheet.pairs.size
+    and @tally.total == census.values()[..@verdicts.size].sum()
+    and (every at, verdict in @verdicts {
+      verdict == @sheet.verdict(census.key_at(at), mismatches)
+    })
+    and (every verdict: Verdict {
+      @tally.reads(verdict) == reads_with(verdict, @verdicts, census.values())
+    })
+}
+
+// Sorts up to `limit` of the pairs that have no verdict yet.
+fn Sorting.catch_up(edit self, census: Census, mismatches: Size, limit: Size) {
+  proved require @is_true_to(census, mismatches)
+  claim @is_true_to(census, mismatches) and @sheet == old @sheet
+  claim @verdicts.size == min(old @verdicts.size + limit, census.size)
+
+  for at in @verdicts.size..min(@verdicts.size + limit, census.size) {
+    invariant @is_true_to(census, mismatches) and @verdicts.size == at and @sheet == old @sheet
+
+    verdict = @sheet.verdict(census.key_at(at), mismatches)
+    @verdicts.push(verdict)
+    @tally.add(verdict, census.value_at(at))
+  }
+}
+
+// Counts one more read of the census's pair `at`. If that has no verdict yet, `catch_up` counts it.
+fn Sorting.count_repeat(edit self, at: Size) {
+  if @verdicts.get(at) is some(verdict) { @tally.add(verdict, 1) }
+}
+
+pub type Run {
+  pub readonly mismatches: Size,
+  pub readonly current: Sorting,
+  census: Census = Map(),
+}
+  claim @current.is_true_to(@census, @mismatches) and @current.verdicts.size == @census.size
+
+pub fn Run.new(take sheet: Sheet, mismatches: Size) -> Run {
+  claim result.total() == 0 and result.census.is_empty()
+
+  Run { mismatches, current: Sorting.new(sheet) }
+}
+
+pub fn Run.total(self) -> Size { @current.tally.total }
+
+pub fn Run.add_read(edit self, seen: Pair) {
+  // The read is counted once, under its own tags.
+  claim @total() == (old self).total() + 1
+  claim @census.get(seen) == ((old @census).get(seen) else 0) + 1
+  claim every other: Pair {
+    other == seen or @census.get(other) == (old @census).get(other)
+  }
+
+  claim @current.sheet == old @current.sheet and @mismatches == old @mismatches
+
+  at = @census.position_or_insert(seen, 0)
+  @census.value_at(at) += 1
+  prove every verdict: Verdict {
+    reads_with(verdict, @current.verdicts, @census.values())
+      == reads_with(verdict, @current.verdicts, (old @census).values())
+        + Int(@current.verdicts.get(at) == verdict)
+  } by {
+    one_more_read(verdict, @current.verdicts, (old @census).values(), @census.values(), at)
+  }
+
+  @current.count_repeat(at)
+  @current.catch_up(@census, @mismatches, limit: 1)
+}

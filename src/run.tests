@@ -1,0 +1,61 @@
+import arrays
+import ./helpers { pair, sheet_of }
+
+// With two letters and short tags, ties and repeats are common.
+type Letter = a | c
+data Read { letters: [Letter; 4] }
+
+fn Read.text(self) -> Text {
+  [a, b, c, d] = arrays.map(@letters, letter => letter.name.upper_ascii())
+  "{a}{b}+{c}{d}"
+}
+
+// The counts for each sample, and then the ambiguous and the unknown reads, worked out on the text.
+fn plain_counts(samples: [Str], reads: [Text], mismatches: Size) -> List<Int> {
+  var counts = List.filled(samples.size + 2, 0)
+  for text in reads {
+    distances = samples.map(sample => {
+      var wrong = 0
+      for at, letter in sample.bytes {
+        if text[at] != letter { wrong += 1 }
+      }
+
+      wrong
+    })
+
+    least = distances.min() else panic("there are samples")
+    if least > mismatches {
+      counts[samples.size + 1] += 1
+    } else if distances.count(distance => distance == least) > 1 {
+      counts[samples.size] += 1
+    } else {
+      counts[distances.find(least) else panic("it's one of them")] += 1
+    }
+  }
+
+  counts
+}
+
+fn Sorting.counts(self) -> List<Int> {
+  @tally.by_sample.map(reads => Int(reads)) + [@tally.ambiguous, @tally.unknown]
+}
+
+const listed: [Str; 3] = ["AA+AA", "AC+AC", "CC+AA"]
+
+test "each read is assigned, ambiguous or unknown" {
+  var run = Run.new(sheet_of(listed), 1)
+  for text in ["AA+AA", "AA+CA", "AA+AA", "AA+AC", "GG+GG", "CC+AA", "+"] {
+    run.add_read(pair(text))
+  }
+
+  expect run.current.counts() == [3, 0, 1, 1, 2]
+  expect run.total() == 7 and run.current.tally.assigned() == 4
+}
+
+test "the counts agree with sorting each read by itself" (reads: List<Read>) {
+  mismatches = each(0, 1, 2)
+  texts = reads.map(one => one.text())
+  var run = Run.new(sheet_of(listed), mismatches)
+  for text in texts { run.add_read(pair(text)) }
+  expect run.current.counts() == plain_counts(listed, texts, mismatches)
+}
