@@ -96,6 +96,9 @@ fn Tag.agrees_with(self, other: Tag) -> Bool {
 // `first` is what Illumina calls the i7 index, and `second` the i5.
 pub data Pair { first: Tag, second: Tag }
 
+// The pair of a read that has no tags.
+pub fn Pair.blank() -> Pair { Pair { first: Tag { codes: 0 }, second: Tag { codes: 0 } } }
+
 // Reads a pair such as ACGT+TTAG.
 pub fn Pair.parse(text: [u8]) -> Pair? {
   (first, second) = text.cut('+')

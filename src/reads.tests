@@ -1,0 +1,61 @@
+import ./helpers { pair }
+
+// The second read's qualities look like a title, and the third's like a plus line.
+const fastq = """
+  @M1:7:FC:1:1101:1:1:GG+TT 1:N:0:ACGT+TTAG
+  GATTACA
+  +
+  IIIIIII
+  @M1:7:FC:1:1101:1:2 1:N:0:ANGT+TTAG length=7\r
+  GATTACA\r
+  +\r
+  @I 1:A+A\r
+  @M1:7:FC:1:1101:1:3 1:N:0:12
+  G
+  +
+  +
+  @M1:7:FC:1:1101:1:4 1:N:0:CCCC+GGGG
+
+  +
+
+
+  """
+
+const in_fastq = [pair("ACGT+TTAG"), pair("ANGT+TTAG"), Pair.blank(), pair("CCCC+GGGG")]
+const plain = "\nACGT+TTAG\r\n\n  acgt+ttag \nnonsense\nCCCC+GGGG\n"
+const in_plain = [pair("ACGT+TTAG"), pair("ACGT+TTAG"), Pair.blank(), pair("CCCC+GGGG")]
+
+// Pushes pieces of the given sizes, and then the rest.
+fn pairs_in(text: [u8], sizes: [u8] = []) -> List<Pair> {
+  var parser = Parser.new(), found = List<Pair>(), at = 0
+  for size in sizes {
+    end = min(at + size % 16, text.size)
+    parser.push(copy text[at..end], one => found.push(one))
+    at = end
+  }
+
+  parser.push(copy text[at..], one => found.push(one))
+  found
+}
+
+test "each read is found once, however the text is cut up" (sizes: List<u8>) {
+  expect pairs_in(fastq, sizes) == in_fastq
+  expect pairs_in(plain, sizes) == in_plain
+}
+
+test "half a line is held until the rest arrives" {
+  var parser = Parser.new(), found = List<Pair>()
+  parser.push(copy "AC+GT\nAC+G".bytes, one => found.push(one))
+  expect found == [pair("AC+GT")] and parser.is_holding_read()
+  parser.push(copy "G\n".bytes, one => found.push(one))
+  expect found == [pair("AC+GT"), pair("AC+GG")] and not parser.is_holding_read()
+}
+
+test "FASTQ that has lost a line is refused where that shows" {
+  expect pairs_in("@a 1:AC+GT\n+\nII\n@b 1:AC+GT\n") fails Misaligned { line: 3 }
+  expect pairs_in("@a 1:AC+GT\nGA\n+\nII\nGA\n") fails Misaligned { line: 5 }
+}
+
+test "no bytes make the parser panic" (bytes: List<u8>) {
+  _ = pairs_in(concat([each("", "@"), bytes, "\n"])) catch _ { return }
+}
