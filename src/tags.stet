@@ -109,6 +109,10 @@ Pair is Shown {
   fn text(self) -> Text { "{@first}+{@second}" }
 }
 
+pub fn Pair.first_letters(self, count: Length) -> Pair {
+  Pair { first: @first.first_letters(count), second: @second.first_letters(count) }
+}
+
 // How far the pair that was `seen` in a read is from this one, in wrong letters.
 pub fn Pair.distance(self, seen: Pair) -> Size {
   @first.wrong_letters(seen.first) + @second.wrong_letters(seen.second)

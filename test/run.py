@@ -1,0 +1,15 @@
+#!/usr/bin/env python3
+"""Has the built program follow a file that grows."""
+from pathlib import Path
+
+from monitor import Monitor
+
+Path("sheet.csv").write_text("Sample_ID,index,index2\nOat,AACC,CTGA\nRye,GATC,TCAG\n")
+Path("reads").write_text("AACC+CTGA\n" * 100)
+
+with Monitor("sheet.csv", "reads", "--run-reads", "1k", "--need", "300") as monitor:
+    monitor.wait_for("100 of 1,000 reads")
+    with open("reads", "a") as reads:
+        reads.write("TCAG+GATC\n" * 100)
+    monitor.wait_for("100 (50.0%) unknown")
+    monitor.quit()
