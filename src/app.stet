@@ -2,19 +2,27 @@
 // screen.
 import ./feed
 import ./forecast { Outlook, Plan }
-import ./run { Run }
+import ./run { Run, Stray }
 import ./sheet_file { SheetFile }
 import ./tags { Length, Pair }
 import ./tally { Tally }
 
+// A mistake can leave a stray pair for each sample, and this many more are studied besides.
+const extra_strays = 100
+
 pub type App {
   pub readonly plan: Plan,
   pub readonly run: Run,
+  // As of the last `study`.
+  pub readonly strays: List<Stray> = [],
   pub feed_status: feed.Status = :reading,
+  pub shows_strays: Bool = false,
   pub lists_worst_first: Bool = true,
   // A position in the table as it's listed, which isn't a row of the sheet.
   pub selected_sample: Size = 0,
+  pub selected_stray: Size = 0,
   tag_length: Length,
+  reads_studied: Size = 0,
 }
 
 pub fn App.new(file: SheetFile, plan: Plan, mismatches: Size) -> App {
@@ -23,6 +31,14 @@ pub fn App.new(file: SheetFile, plan: Plan, mismatches: Size) -> App {
 
 // No sample's tag reaches past `tag_length`, so reads that differ only there are counted together.
 pub fn App.add_read(edit self, seen: Pair) { @run.add_read(seen.first_letters(@tag_length)) }
+
+pub fn App.needs_study(self) -> Bool { @reads_studied != @run.total() }
+
+// This looks at every pair that's been seen, so it's too slow to do for each read.
+pub fn App.study(edit self) {
+  @strays = @run.commonest_strays(@run.current.sheet.size() + extra_strays)
+  @reads_studied = @run.total()
+}
 
 // Each sample's outlook, by its row.
 pub fn App.outlooks(self, counts: Tally) -> List<Outlook> {

@@ -48,6 +48,10 @@ const time_to_stop = 5s
 const poll_interval = 250ms
 const work_time = 40ms
 
+// After a study, the next waits at least this long, and this many times as long as it took.
+const study_interval = 500ms
+const rest_per_study = 5
+
 type Failure { message: LogLine }
 
 fn load_sheet(path: Path) -> SheetFile {
@@ -56,9 +60,7 @@ fn load_sheet(path: Path) -> SheetFile {
   }
 }
 
-fn keep_up(edit state: App, edit source: Feed) {
-  if not ui.every("work", if source.status is :reading { 1ms } else { poll_interval }) { return }
-
+fn read_for_a_while(edit state: App, edit source: Feed) {
   deadline = Clock.monotonic() + work_time
   loop {
     source.step(seen => state.add_read(seen))
@@ -68,6 +70,15 @@ fn keep_up(edit state: App, edit source: Feed) {
   state.feed_status = source.status
 }
 
+fn study_when_due(edit state: App, edit due: MonotonicTime) {
+  start = Clock.monotonic()
+  if start < due or not state.needs_study() { return }
+
+  state.study()
+  end = Clock.monotonic()
+  due = end + max(study_interval, (end - start) * rest_per_study)
+}
+
 fn monitor(options: Options) -> ui.Ending {
   plan = Plan { run_reads: options.run_reads.count, needed_reads: options.need.count }
   var state = App.new(load_sheet(options.sheet.path()), plan, options.mismatches)
@@ -75,10 +86,16 @@ fn monitor(options: Options) -> ui.Ending {
     fail Failure { message: "can't follow the reads: {e}" }
   }
 
+  var next_study = Clock.monotonic()
+
   // `ui.run` would copy the state at every event, and it can hold millions of pairs.
   (ending, received) = terminal.full_screen(time_to_stop, screen => with ScreenIo = screen.io() {
     ui.run_without_undo((edit provider) => with ui.View = edit provider {
-      keep_up(edit state, edit source)
+      if ui.every("work", if source.status is :reading { 1ms } else { poll_interval }) {
+        read_for_a_while(edit state, edit source)
+        study_when_due(edit state, edit next_study)
+      }
+
       view.show(edit state)
     })
   }) catch e {

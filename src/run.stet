@@ -114,3 +114,27 @@ pub fn Run.add_read(edit self, seen: Pair) {
   @current.count_repeat(at)
   @current.catch_up(@census, @mismatches, limit: 1)
 }
+
+// A pair of tags whose reads went to no sample.
+pub data Stray { pair: Pair, reads: Size, is_ambiguous: Bool }
+
+// Returns up to `limit` strays, the commonest first, and those that tie in the order they came.
+pub fn Run.commonest_strays(self, limit: Size) -> List<Stray> {
+  // There can be millions, so the list is trimmed as it goes, and `bar` is the count to beat.
+  var strays = List<Stray>(), bar: Size = 0
+  for at, verdict in @current.verdicts {
+    reads = @census.value_at(at)
+    if reads <= bar or verdict is :assigned(_) { continue }
+
+    strays.push(Stray { pair: @census.key_at(at), reads, is_ambiguous: verdict is :ambiguous })
+    if strays.size > 2 * limit {
+      strays.sort_by_int(stray => -stray.reads)
+      bar = strays[limit].reads
+      strays.truncate(limit)
+    }
+  }
+
+  strays.sort_by_int(stray => -stray.reads)
+  strays.truncate(limit)
+  strays
+}

@@ -59,3 +59,18 @@ test "the counts agree with sorting each read by itself" (reads: List<Read>) {
   for text in texts { run.add_read(pair(text)) }
   expect run.current.counts() == plain_counts(listed, texts, mismatches)
 }
+
+test "the commonest strays are those of a full sort" (reads: List<Read>) {
+  limit = each(0, 1, 2, 20)
+  var run = Run.new(sheet_of(listed), 1), counts = Map<Text, Int>()
+  for one in reads {
+    run.add_read(pair(one.text()))
+    if plain_counts(listed, [one.text()], 1)[..listed.size].sum() == 0 {
+      counts.increment(one.text())
+    }
+  }
+
+  expected = counts.into_list().sorted_by(((_, count)) => -count)
+  found = run.commonest_strays(limit).map(stray => ("{stray.pair}", Int(stray.reads)))
+  expect found == expected.first_items(limit)
+}

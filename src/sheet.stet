@@ -87,3 +87,15 @@ pub proof fn a_tie_goes_to_neither(sheet: Sheet, seen: Pair, mismatches: Size, a
   claim sheet.verdict(seen, mismatches) != :assigned(a)
   claim sheet.verdict(seen, mismatches) != :assigned(b)
 }
+
+// The rows of the samples that `seen` is closest to, of which there are several in a tie.
+pub fn Sheet.nearest_rows(self, seen: Pair) -> List<Size> {
+  distances = @pairs.map(pair => pair.distance(seen))
+  least = distances.min()
+  var rows = List<Size>()
+  for row, distance in distances {
+    if distance == least { rows.push(row) }
+  }
+
+  rows
+}

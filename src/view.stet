@@ -4,6 +4,8 @@ import extra/tui { Run, Style }
 import ./app { App }
 import ./feed
 import ./forecast { Outlook }
+import ./run { Stray }
+import ./tags { Pair }
 
 const bold = Style { bold: true }
 const muted = Style { dim: true }
@@ -23,10 +25,14 @@ table outlook_style(outlook: Outlook) -> Style {
 // `if ui.is_pressed(…)`.
 pub fn show(edit app: App) {
   header(app)
-  sample_table(edit app)
+  if app.shows_strays { stray_table(edit app) } else { sample_table(edit app) }
+
+  if ui.is_pressed(:char('t'), help: if app.shows_strays { "samples" } else { "unassigned tags" }) {
+    app.shows_strays = not app.shows_strays
+  }
 
   order_help = if app.lists_worst_first { "sheet order" } else { "worst first" }
-  if ui.is_pressed(:char('o'), help: order_help) {
+  if not app.shows_strays and ui.is_pressed(:char('o'), help: order_help) {
     app.lists_worst_first = not app.lists_worst_first
   }
 
@@ -78,7 +84,7 @@ fn sample_table(edit app: App) {
   rows = app.listed_rows()
   columns = [
     ui.TableColumn { title: "Sample" },
-    ui.TableColumn { title: "Tags", width: :fixed(2 * sheet.longest_tag() + 1) },
+    tags_column(app),
     count_column("Reads", tally.total),
     count_column("Projected", max(tally.total, app.plan.run_reads)),
     ui.TableColumn { title: "Outlook", width: :fixed(9) },
@@ -111,6 +117,50 @@ fn summary(outlooks: [Outlook]) -> Text {
   }
 
   parts.join(", ")
+}
+
+fn stray_table(edit app: App) {
+  total = app.run.total()
+  columns = [
+    tags_column(app),
+    count_column("Reads", total),
+    ui.TableColumn { title: "Share", width: :fixed(6), align: :right },
+    ui.TableColumn { title: "What it may be" },
+  ]
+
+  var selected = app.selected_stray
+  ui.panel("The commonest unassigned tags", () => {
+    selected = ui.table_list("strays", columns, app.strays.size, selected, (position, column) => {
+      stray = app.strays[position]
+      match column {
+        0 => ui.label("{stray.pair}")
+        1 => count_cell(stray.reads)
+        2 => ui.label(percent(stray.reads, total), align: :right)
+        else => stray_meaning(app, stray)
+      }
+    })
+  })
+
+  app.selected_stray = selected
+}
+
+fn stray_meaning(app: App, stray: Stray) {
+  sheet = app.run.current.sheet
+  if stray.is_ambiguous {
+    names = sheet.nearest_rows(stray.pair).map(row => sheet.names[row])
+    ui.label("equally close to {names.join(" and ")}", style: doubtful)
+  } else if stray.pair == Pair.blank() {
+    ui.label("reads whose tags couldn't be found", style: muted)
+  } else {
+    ui.label("unknown", style: muted)
+  }
+}
+
+fn tags_column(app: App) -> ui.TableColumn {
+  ui.TableColumn {
+    title: "Tags",
+    width: :fixed(max(2 * app.run.current.sheet.longest_tag() + 1, 4)),
+  }
 }
 
 fn count_column(title: Str, largest: Size) -> ui.TableColumn {

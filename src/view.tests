@@ -20,6 +20,7 @@ fn screen_with(reads: [(Str, Size)]) -> Screen {
     for _ in 0..count { screen.app.add_read(pair(text)) }
   }
 
+  screen.app.study()
   screen
 }
 
@@ -70,4 +71,15 @@ test "the screen says why reading has stopped" {
   var screen = screen_with([])
   screen.app.feed_status = :stopped("the gzip data is damaged")
   expect mentions(screen.after(""), "Can't read on: the gzip data is damaged")
+}
+
+test "t lists the commonest unassigned tags, however far the reads run past them" {
+  var screen =
+    screen_with([("TTGACG+AGCTAG", 2), ("GGGGGGA+CCCCCCA", 2), ("GGGGGGT+CCCCCC", 5), ("+", 1)])
+  expect screen.after("t")[4..7] == [
+    "GGGGGG+CCCCCC 7 70.0% unknown",
+    "TTGACG+AGCTAG 2 20.0% equally close to Rice and Teff",
+    "+ 1 10.0% reads whose tags couldn't be found",
+  ]
+  expect mentions(screen.after("t"), "Projected")
 }
