@@ -1,6 +1,6 @@
 // Studies the commonest unassigned tags for mistakes in the sheet that would explain its empty
 // samples. Searches propose new tags for the sheet, and `Study.judge` decides what's offered.
-import ./fixes { Fix, Rewrite }
+import ./fixes { Column, Direction, Fix, Rewrite, Shift }
 import ./forecast
 import ./run { Stray }
 import ./sheet { Sheet }
@@ -12,6 +12,8 @@ pub data Correction {
   // The corrected sheet. Like any Sheet, it can't give two samples the same pair of tags.
   sheet: Sheet,
   changed_rows: List<Size>,
+  // Those of them that would have reads.
+  supported_rows: List<Size>,
   // The common strays that it would assign.
   recovered: List<Stray>,
   // How many samples would be handed reads that are another's now. The tags alone can't show that
@@ -50,6 +52,13 @@ pub fn suggest(
   strays: [Stray],
   mismatches: Size,
 ) -> List<Correction> {
+  // No correction gives two samples the same pair of tags, or adds, drops or renames a sample.
+  claim every offered in result {
+    offered.sheet.names == current.names and every row in 0..offered.sheet.pairs.size {
+      every earlier in 0..row { offered.sheet.pairs[earlier] != offered.sheet.pairs[row] }
+    }
+  }
+
   least_present = forecast.least_present(counts.total, current.size())
   var present = Set<Pair>()
   for row, pair in current.pairs {
@@ -60,7 +69,16 @@ pub fn suggest(
   study = Study { sheet: current, mismatches, least_present, present, strays: common }
 
   var found = List<Correction>()
-  for rewrite in fixes.all_rewrites() { found += study.try_rewrite(rewrite) }
+  for rewrite in fixes.all_rewrites() {
+    invariant every correction in found { correction.sheet.names == current.names }
+
+    found += study.try_rewrite(rewrite)
+  }
+
+  // A stray that a rewrite explains isn't taken for a pair that a shift has pushed off the sheet.
+  explained = Set.of(found.flat_map(each => each.recovered.map(stray => stray.pair)))
+  unexplained = common.filter(stray => not explained.has(stray.pair))
+  found += study.possible_shifts().filter_map(shift => study.try_shift(shift, unexplained))
   ranked(found)
 }
 
@@ -72,6 +90,8 @@ fn Study.has_stray_like(self, pair: Pair) -> Bool {
 
 // A mistake may run through the whole sheet, or only touch the empty samples that it explains.
 fn Study.try_rewrite(self, rewrite: Rewrite) -> List<Correction> {
+  claim every correction in result { correction.sheet.names == @sheet.names }
+
   everywhere = @sheet.pairs.map(pair => rewrite.apply(pair))
   where_needed = List.filled_by(@sheet.size(), row => {
     is_needed = @is_empty(row) and @has_stray_like(everywhere[row])
@@ -83,9 +103,88 @@ fn Study.try_rewrite(self, rewrite: Rewrite) -> List<Correction> {
   [everywhere, where_needed].filter_map(pairs => @judge(:rewrite(rewrite), pairs))
 }
 
+// Each shift of the whole sheet, and of any block of empty samples in which one column has slipped.
+fn Study.possible_shifts(self) -> List<Shift> {
+  var shifts = List<Shift>()
+  if @sheet.size() < 2 { return shifts }
+
+  for column in Column.all {
+    for direction in Direction.all {
+      if column is not :both { shifts += @slipped_blocks(column, direction) }
+      shifts.push_unique(Shift { column, direction, top: 0, bottom: @sheet.size() - 1 })
+    }
+  }
+
+  shifts
+}
+
+// Looks in each stretch of empty samples for those that would match a stray with a neighbor's tag.
+// The slip may cover just those, or reach past samples that failed to the ends of the stretch.
+fn Study.slipped_blocks(self, column: Column, direction: Direction) -> List<Shift> {
+  var blocks = List<Shift>()
+  for (start, end) in @empty_stretches() {
+    var matches = List<Size>()
+    for upper in max(start - 1, 0)..min(end, @sheet.size() - 1) {
+      (row, donor) = direction.taker_and_donor(upper)
+      shifted = column.mix(@sheet.pairs[row], @sheet.pairs[donor])
+      if @is_empty(row) and @has_stray_like(shifted) { matches.push(upper) }
+    }
+
+    (some(first), some(last)) = (matches.first(), matches.last()) else continue
+    blocks.push(Shift { column, direction, top: first, bottom: last + 1 })
+    if end - start > 1 {
+      blocks.push_unique(Shift { column, direction, top: start, bottom: end - 1 })
+    }
+  }
+
+  blocks
+}
+
+// Where each stretch of empty samples starts, and the row after it.
+fn Study.empty_stretches(self) -> List<(Size, Size)> {
+  var stretches = List<(Size, Size)>(), start: Size = 0
+  for row in 0..=@sheet.size() {
+    if row < @sheet.size() and @is_empty(row) { continue }
+    if start < row { stretches.push((start, row)) }
+    start = row + 1
+  }
+
+  stretches
+}
+
+// The vacated row's true tag isn't on the sheet, so it's taken from the commonest stray that fits.
+fn Study.try_shift(self, shift: Shift, unexplained: [Stray]) -> Correction? {
+  claim if result is some(correction) { correction.sheet.names == @sheet.names }
+
+  var pairs = shift.apply(@sheet.pairs)
+  row = shift.vacated_row()
+  listed = pairs[row]
+  if @is_empty(row) or pairs.count(pair => pair == listed) > 1 {
+    for stray in unexplained {
+      candidate = shift.column.mix(listed, stray.pair.cut_like(listed) else continue)
+      fits = candidate.distance(stray.pair) == 0 and could_be_unlisted(candidate, @sheet.pairs)
+      if fits and pairs.all(pair => pair.distance(stray.pair) > @mismatches) {
+        pairs[row] = candidate
+        break
+      }
+    }
+  }
+
+  @judge(:shift(shift), pairs)
+}
+
+// Rules out what's more likely a sequencing fault, or a typing mistake in a listed pair.
+fn could_be_unlisted(pair: Pair, listed: [Pair]) -> Bool {
+  letters = pair.first.size() + pair.second.size()
+  [pair.first, pair.second].all(tag => tag.has_only_bases() and not tag.is_one_letter())
+    and listed.all(other => other.distance(pair) > letters / 8)
+}
+
 // Makes a correction of the proposed `pairs`, unless they'd do harm or the reads don't bear them
 // out.
 fn Study.judge(self, fix: Fix, pairs: [Pair]) -> Correction? {
+  claim if result is some(correction) { correction.sheet.names == @sheet.names }
+
   // A sample that has reads shows that its pair is in the run, so the pair has to stay.
   if not Set.of(pairs).has_all(@present) { return none }
   corrected = Sheet.new(@sheet.names, copy pairs) catch _ { return none }
@@ -103,14 +202,17 @@ fn Study.judge(self, fix: Fix, pairs: [Pair]) -> Correction? {
     if pair != @sheet.pairs[row] { changed_rows.push(row) }
   }
 
-  // Some of the samples may simply have failed, but most of those that change must end up with
-  // reads.
-  relabeled = changed_rows.count(row => @present.has(pairs[row]))
-  if filled.is_empty() or 2 * (filled.size + relabeled) <= changed_rows.size { return none }
-  Correction { fix, sheet: corrected, changed_rows, recovered, relabeled }
+  // Some samples may simply have failed, but most of those that change must end up with reads.
+  supported_rows = changed_rows.filter(row => filled.has(row) or @present.has(pairs[row]))
+  if filled.is_empty() or 2 * supported_rows.size <= changed_rows.size { return none }
+
+  relabeled = supported_rows.count(row => @present.has(pairs[row]))
+  Correction { fix, sheet: corrected, changed_rows, supported_rows, recovered, relabeled }
 }
 
 fn ranked(take found: List<Correction>) -> List<Correction> {
+  claim every correction in result { (old found).has(correction) }
+
   found.sort_by(each => (-each.recovered_reads(), each.relabeled, -each.exact_reads()))
   var kept = List<Correction>()
   for correction in take found {
@@ -126,8 +228,9 @@ fn Correction.exact_reads(self) -> Int {
   exact.sum(stray => stray.reads)
 }
 
-// True if this does all that `other` does, and takes no risk that `other` avoids.
+// True if this gives samples all the reads that `other` does, and takes no risk that `other`
+// avoids.
 fn Correction.makes_needless(self, other: Correction) -> Bool {
   @relabeled <= other.relabeled
-    and other.changed_rows.all(row => @sheet.pairs[row] == other.sheet.pairs[row])
+    and other.supported_rows.all(row => @sheet.pairs[row] == other.sheet.pairs[row])
 }

@@ -55,7 +55,7 @@ test "each slip in one sample's tags is named and undone" {
 test "any rewrite of the whole sheet is undone, even for a sample that failed" {
   rewrite = each(fixes.all_rewrites())
   listed = library.map(text => "{rewrite.apply(pair(text))}")
-  found = offered(listed.map(text => text[..]), library[..5])
+  found = offered(borrowed(listed), library[..5])
   expect found.size == 1 and found[0].sheet == sheet_of(library)
 }
 
@@ -84,4 +84,107 @@ test "the rewrite that fits to the letter comes first" {
   // The middle letter is all that tells this tag's reverse from its complement.
   found = offered(["AACCAGGTT+CTGATCGT", library[1]], ["TTGGTCCAA+CTGATCGT", library[1]])
   expect described(found) == ["S1: complement the first tag", "S1: reverse the first tag"]
+}
+
+// A tag that's in no sample of the library.
+const unused = "GTGACTTG"
+
+// The library, with the second tags of the rows from `top` to `bottom` listed one row too high.
+fn with_second_tags_raised(top: Size, bottom: Size) -> List<Text> {
+  List.filled_by(library.size, row => {
+    second = if row == bottom {
+      unused
+    } else if top <= row < bottom {
+      library[row + 1][9..]
+    } else {
+      library[row][9..]
+    }
+
+    "{library[row][..8]}+{second}"
+  })
+}
+
+fn borrowed(texts: [Text]) -> List<Str> { texts.map(text => text[..]) }
+
+test "a column that has slipped is moved back, and its lost tag is found among the strays" {
+  (top, bottom) = each((0, 5), (0, 2), (1, 4), (4, 5))
+  found = offered(borrowed(with_second_tags_raised(top, bottom)), library)
+  expect found[0].sheet == sheet_of(library)
+  expect found[0].describe().ends_with("samples: move the second tags down one row")
+}
+
+test "moving the other column is offered too, since it fits most of the same reads" {
+  expect described(offered(borrowed(with_second_tags_raised(0, 5)), library)) == [
+    "All 6 samples: move the second tags down one row",
+    "5 samples: move the first tags up one row",
+  ]
+}
+
+test "a slipped block is moved back across a sample that failed" {
+  sequenced = [library[0], library[1], library[3], library[4], library[5]]
+  expect offered(borrowed(with_second_tags_raised(1, 4)), sequenced)[0].sheet == sheet_of(library)
+}
+
+test "names that are a row off from both tags are moved back" {
+  spare = "{unused}+TGCATACG"
+  low = offered([spare[..]] + library[..5], library)
+  expect described(low) == ["All 6 samples: move both tags up one row"]
+  expect low[0].sheet == sheet_of(library) and low[0].relabeled == 5
+
+  high = offered(library[1..] + [spare[..]], library)
+  expect described(high) == ["All 6 samples: move both tags down one row"]
+  expect high[0].sheet == sheet_of(library)
+}
+
+test "a failed first sample isn't taken for a shift by a sequencing fault or a typing mistake" {
+  stray = each("GGGGGGGG+AGATCTCG", "NNNNNNNN+NNNNNNNN", "+", "GTGA+TGCA", "AACCGTAC+CTGATCGT")
+  expect offered(library, library[1..] + [stray]) == []
+}
+
+test "a sheet for some other run isn't shifted to fit one stray" {
+  expect offered(library, ["{unused}+TGCATACG"]) == []
+}
+
+test "a shift isn't offered if it would give two samples the same pair" {
+  // Moving the second tags down fills S3 and S5. Between them, S4 would get S1's second tag.
+  var listed: List<Str> = [
+    "AACCGTCA+AGCTACAA",
+    "GATCCAGT+TCAGGACT",
+    "TTGACGAC+AGCTACAA",
+    "CGTAATCC+GAACTGTC",
+    "ACATGCTG+ATTGCTCG",
+  ]
+  sequenced = [listed[0], listed[1], "TTGACGAC+TCAGGACT", "ACATGCTG+GAACTGTC"]
+  moved_down = "3 samples: move the second tags down one row"
+  expect described(offered(listed, sequenced)).has(moved_down)
+
+  listed[3] = "AACCGTCA+GAACTGTC"
+  expect not described(offered(listed, sequenced)).has(moved_down)
+}
+
+// With so few tags, many rewrites and shifts collide.
+table Crowded | letters: Str {
+  plain       | "AACG"
+  reversed    | "GCAA"
+  opposite    | "CGTT"
+  palindrome  | "ACGT"
+  longer      | "AACGT"
+}
+
+test "what's offered keeps the names, and gives no two samples one pair" (
+  rows: List<(Crowded, Crowded)>,
+  reads: List<(Crowded, Crowded)>,
+) {
+  var listed = List<Text>()
+  for (first, second) in rows.first_items(6) + [(Crowded.plain, Crowded.opposite)] {
+    text = "{first.letters}+{second.letters}"
+    if not listed.any(other => pair(other).clashes_with(pair(text))) { listed.push(text) }
+  }
+
+  sequenced = reads.first_items(6).map(((first, second)) => "{first.letters}+{second.letters}")
+  for correction in offered(borrowed(listed), borrowed(sequenced)) {
+    expect correction.sheet.names == sheet_of(borrowed(listed)).names
+    expect Set.of(correction.sheet.pairs.map(each => "{each}")).size == listed.size
+    expect correction.recovered_reads() > 0
+  }
 }

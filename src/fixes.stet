@@ -51,10 +51,52 @@ fn Rewrite.steps(self) -> List<Text> {
   steps
 }
 
-pub type Fix = | rewrite(Rewrite)
+pub table Column | title: Str {
+  first          | "the first tags"
+  second         | "the second tags"
+  both           | "both tags"
+}
+
+// Returns `pair` with this column's tags taken from `donor`.
+pub fn Column.mix(self, pair: Pair, donor: Pair) -> Pair {
+  match self {
+    :first => Pair { ..pair, first: donor.first }
+    :second => Pair { ..pair, second: donor.second }
+    :both => donor
+  }
+}
+
+pub type Direction = up | down
+
+// Moves a column's tags by one row, within the rows from `top` to `bottom`.
+pub data Shift { column: Column, direction: Direction, top: Size, bottom: Size } where top < bottom
+
+// The row that no tag moves into.
+pub fn Shift.vacated_row(self) -> Size {
+  if @direction is :up { @bottom } else { @top }
+}
+
+// The vacated row keeps its tags.
+pub fn Shift.apply(self, pairs: [Pair]) -> List<Pair> {
+  var shifted = copy pairs
+  for upper in @top..@bottom {
+    (row, donor) = @direction.taker_and_donor(upper)
+    shifted[row] = @column.mix(pairs[row], pairs[donor])
+  }
+
+  shifted
+}
+
+// Of the row `upper` and the one below it, which takes a tag from which.
+pub fn Direction.taker_and_donor(self, upper: Size) -> (Size, Size) {
+  if self is :up { (upper, upper + 1) } else { (upper + 1, upper) }
+}
+
+pub type Fix = rewrite(Rewrite) | shift(Shift)
 
 pub fn Fix.describe(self) -> Text {
   match self {
     :rewrite(rewrite) => rewrite.steps().join(", then ")
+    :shift(shift) => "move {shift.column.title} {shift.direction.name} one row"
   }
 }

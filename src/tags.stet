@@ -58,6 +58,15 @@ fn Tag.bases(self) -> u64 { (@codes >> 2) & letter_starts }
 
 pub fn Tag.has_only_bases(self) -> Bool { @bases().count_ones() == @size() }
 
+// True of a tag such as GGGGGGGG, which is what a sequencer reads where it has no signal.
+pub fn Tag.is_one_letter(self) -> Bool {
+  for place in 0..@size() {
+    if @code_at(place) != @code_at(0) { return false }
+  }
+
+  true
+}
+
 pub fn Tag.first_letters(self, count: Length) -> Tag {
   Tag { codes: @codes & ((u64(1) << (3 * count)) - 1) }
 }
@@ -111,6 +120,13 @@ Pair is Shown {
 
 pub fn Pair.first_letters(self, count: Length) -> Pair {
   Pair { first: @first.first_letters(count), second: @second.first_letters(count) }
+}
+
+// Cuts each tag to the length that it has in `model`, or returns none if one is too short.
+pub fn Pair.cut_like(self, model: Pair) -> Pair? {
+  (first_size, second_size) = (model.first.size(), model.second.size())
+  if @first.size() < first_size or @second.size() < second_size { return none }
+  Pair { first: @first.first_letters(first_size), second: @second.first_letters(second_size) }
 }
 
 // How far the pair that was `seen` in a read is from this one, in wrong letters.
