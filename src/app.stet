@@ -1,5 +1,6 @@
 // The monitor's state, and what the technician can do to it. This module knows nothing about the
 // screen.
+import ./corrections { Correction }
 import ./feed
 import ./forecast { Outlook, Plan }
 import ./run { Run, Stray }
@@ -13,14 +14,16 @@ const extra_strays = 100
 pub type App {
   pub readonly plan: Plan,
   pub readonly run: Run,
-  // As of the last `study`.
+  // These two are as of the last `study`.
   pub readonly strays: List<Stray> = [],
+  pub readonly suggestions: List<Correction> = [],
   pub feed_status: feed.Status = :reading,
   pub shows_strays: Bool = false,
   pub lists_worst_first: Bool = true,
   // A position in the table as it's listed, which isn't a row of the sheet.
   pub selected_sample: Size = 0,
   pub selected_stray: Size = 0,
+  pub selected_suggestion: Size = 0,
   tag_length: Length,
   reads_studied: Size = 0,
 }
@@ -38,6 +41,14 @@ pub fn App.needs_study(self) -> Bool { @reads_studied != @run.total() }
 pub fn App.study(edit self) {
   @strays = @run.commonest_strays(@run.current.sheet.size() + extra_strays)
   @reads_studied = @run.total()
+
+  // The list may be reordered, and the selection follows its correction.
+  chosen = @suggestions.get(@selected_suggestion)?.fix
+  @suggestions =
+    corrections.suggest(@run.current.sheet, @run.current.tally, @strays, @run.mismatches)
+  if @suggestions.get(@selected_suggestion)?.fix != chosen {
+    @selected_suggestion = @suggestions.find_where(each => each.fix == chosen) else 0
+  }
 }
 
 // Each sample's outlook, by its row.

@@ -23,6 +23,9 @@ pub data Correction {
 
 pub fn Correction.recovered_reads(self) -> Int { @recovered.sum(stray => stray.reads) }
 
+// After a shift, several sheets can fit the same reads, and only the lab's records tell them apart.
+pub fn Correction.is_doubtful(self) -> Bool { @fix is :shift(_) or @relabeled > 0 }
+
 // Such as "Rye: swap the two tags".
 pub fn Correction.describe(self) -> Text {
   samples = match @changed_rows {
@@ -65,7 +68,8 @@ pub fn suggest(
     if counts.by_sample[row] >= least_present { present.add(pair) }
   }
 
-  common = strays.filter(stray => stray.reads >= least_present)
+  // An ambiguous read is a slight misreading of a listed pair, and so no sign of a mistake.
+  common = strays.filter(stray => stray.reads >= least_present and not stray.is_ambiguous)
   study = Study { sheet: current, mismatches, least_present, present, strays: common }
 
   var found = List<Correction>()

@@ -37,6 +37,10 @@ test "a sample that simply failed gets no correction" {
   expect offered(library, library[1..]) == []
 }
 
+test "no correction is built on reads that are equally close to two samples" {
+  expect offered(["TTGACG+AGCTAC", "TTGACC+AGCTAG"], ["TTGACG+AGCTAG"]) == []
+}
+
 test "each slip in one sample's tags is named and undone" {
   (listed, words) = each(
     ("TCAGGACT+GATCCAGT", "swap the two tags"),

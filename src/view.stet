@@ -2,10 +2,13 @@
 import extra/term_ui as ui
 import extra/tui { Run, Style }
 import ./app { App }
+import ./corrections { Correction }
 import ./feed
 import ./forecast { Outlook }
 import ./run { Stray }
 import ./tags { Pair }
+
+const max_suggestion_rows = 4
 
 const bold = Style { bold: true }
 const muted = Style { dim: true }
@@ -26,6 +29,7 @@ table outlook_style(outlook: Outlook) -> Style {
 pub fn show(edit app: App) {
   header(app)
   if app.shows_strays { stray_table(edit app) } else { sample_table(edit app) }
+  suggestion_list(edit app)
 
   if ui.is_pressed(:char('t'), help: if app.shows_strays { "samples" } else { "unassigned tags" }) {
     app.shows_strays = not app.shows_strays
@@ -146,7 +150,12 @@ fn stray_table(edit app: App) {
 
 fn stray_meaning(app: App, stray: Stray) {
   sheet = app.run.current.sheet
-  if stray.is_ambiguous {
+  explaining =
+    app.suggestions.first_where(each => each.recovered.any(other => other.pair == stray.pair))
+  if explaining is some(correction)
+      and correction.sheet.verdict(stray.pair, app.run.mismatches) is :assigned(row) {
+    ui.label("{sheet.names[row]}, if you {correction.fix.describe()}", style: good)
+  } else if stray.is_ambiguous {
     names = sheet.nearest_rows(stray.pair).map(row => sheet.names[row])
     ui.label("equally close to {names.join(" and ")}", style: doubtful)
   } else if stray.pair == Pair.blank() {
@@ -154,6 +163,41 @@ fn stray_meaning(app: App, stray: Stray) {
   } else {
     ui.label("unknown", style: muted)
   }
+}
+
+fn suggestion_list(edit app: App) {
+  count = app.suggestions.size
+  if count == 0 {
+    has_empty = app.outlooks(app.run.current.tally).has(:empty)
+    message = if has_empty {
+      "No labeling mistake fits the empty samples. They may have failed."
+    } else {
+      "Nothing to correct so far."
+    }
+
+    return ui.panel("Suggested corrections", () => ui.label(message, style: muted))
+  }
+
+  var selected = app.selected_suggestion
+  title = if count == 1 {
+    "1 suggested correction"
+  } else {
+    "{count} suggested corrections (Tab to choose)"
+  }
+
+  ui.panel(title, height: :fixed(min(count, max_suggestion_rows) + 2), () => {
+    selected = ui.list("suggestions", count, selected, at => suggestion_row(app.suggestions[at]))
+  })
+
+  app.selected_suggestion = selected
+}
+
+fn suggestion_row(correction: Correction) {
+  ui.row(gap: 1, () => {
+    ui.label(correction.describe(), width: :fill)
+    if correction.is_doubtful() { ui.label("unsure", style: doubtful) }
+    ui.label("+{correction.recovered_reads().with_commas()} reads", style: good)
+  })
 }
 
 fn tags_column(app: App) -> ui.TableColumn {

@@ -83,3 +83,35 @@ test "t lists the commonest unassigned tags, however far the reads run past them
   ]
   expect mentions(screen.after("t"), "Projected")
 }
+
+test "a correction is suggested, and explains its stray" {
+  var screen = screen_with(troubled_run)
+  expect screen.after("").has("Rye: reverse-complement the second tag +300 reads")
+  expect screen.after("t")[4]
+    == "GATCCA+TCCTGA 300 30.0% Rye, if you reverse-complement the second tag"
+}
+
+test "it says so if no mistake explains an empty sample" {
+  var screen = screen_with([("AACCGT+CTGATC", 500)])
+  expect mentions(screen.after(""), "No labeling mistake fits the empty samples")
+}
+
+// Oat's tags are listed swapped too.
+const two_mistakes: [(Str, Size); 4] = [
+  ("GATCCA+TCCTGA", 300),
+  ("CTGATC+AACCGT", 200),
+  ("TTGACG+AGCTAC", 250),
+  ("TTGACC+AGCTAG", 250),
+]
+
+test "the selection stays on its correction when the list is reordered" {
+  var screen = screen_with(two_mistakes)
+  _ = screen.after("\t\x1b[B")
+  expect screen.app.suggestions[screen.app.selected_suggestion].describe()
+    == "Oat: swap the two tags"
+
+  for _ in 0..200 { screen.app.add_read(pair("CTGATC+AACCGT")) }
+  screen.app.study()
+  expect screen.app.selected_suggestion == 0
+  expect screen.app.suggestions[0].describe() == "Oat: swap the two tags"
+}
