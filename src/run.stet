@@ -71,17 +71,51 @@ fn Sorting.catch_up(edit self, census: Census, mismatches: Size, limit: Size) {
   }
 }
 
-// Counts one more read of the census's pair `at`. If that has no verdict yet, `catch_up` counts it.
-fn Sorting.count_repeat(edit self, at: Size) {
-  if @verdicts.get(at) is some(verdict) { @tally.add(verdict, 1) }
+// Counts the read that has just been added to the census's pair `changed`. If that's a pair that
+// this sorting has yet to reach, `catch_up` counts it then.
+fn Sorting.count_read(
+  edit self,
+  changed: Size,
+  census: Census,
+  mismatches: Size,
+  before: ProofOnly<Census>,
+) {
+  proved require @is_true_to(before, mismatches) and is_one_read_on(before, census, changed)
+  claim @is_true_to(census, mismatches) and @sheet == old @sheet
+  claim if old @verdicts.size == before.size { @verdicts.size == census.size }
+
+  prove every verdict: Verdict {
+    reads_with(verdict, @verdicts, census.values())
+      == reads_with(verdict, @verdicts, before.values()) + Int(@verdicts.get(changed) == verdict)
+  } by {
+    one_more_read(verdict, @verdicts, before.values(), census.values(), changed)
+  }
+
+  if @verdicts.get(changed) is some(verdict) { @tally.add(verdict, 1) }
+  @catch_up(census, mismatches, limit: 1)
+}
+
+spec fn is_one_read_on(before: Census, after: Census, changed: Size) -> Bool {
+  if changed < before.size {
+    after.keys() == before.keys()
+      and after.values() == before.values().with_item_at(changed, before.values()[changed] + 1)
+  } else {
+    changed == before.size
+      and after.size == changed + 1
+      and after.keys()[..changed] == before.keys()
+      and after.values() == before.values() + [1]
+  }
 }
 
 pub type Run {
   pub readonly mismatches: Size,
   pub readonly current: Sorting,
+  // Another sheet's sorting of the same reads, which may still be catching up.
+  pub readonly preview: Sorting? = none,
   census: Census = Map(),
 }
   claim @current.is_true_to(@census, @mismatches) and @current.verdicts.size == @census.size
+  claim if @preview is some(other) { other.is_true_to(@census, @mismatches) }
 
 pub fn Run.new(take sheet: Sheet, mismatches: Size) -> Run {
   claim result.total() == 0 and result.census.is_empty()
@@ -103,16 +137,47 @@ pub fn Run.add_read(edit self, seen: Pair) {
 
   at = @census.position_or_insert(seen, 0)
   @census.value_at(at) += 1
-  prove every verdict: Verdict {
-    reads_with(verdict, @current.verdicts, @census.values())
-      == reads_with(verdict, @current.verdicts, (old @census).values())
-        + Int(@current.verdicts.get(at) == verdict)
-  } by {
-    one_more_read(verdict, @current.verdicts, (old @census).values(), @census.values(), at)
+  @current.count_read(at, @census, @mismatches, proof_only(old @census))
+  if edit @preview is some(other) {
+    other.count_read(at, @census, @mismatches, proof_only(old @census))
   }
+}
 
-  @current.count_repeat(at)
-  @current.catch_up(@census, @mismatches, limit: 1)
+// Starts sorting the reads by `sheet` as well. Call `continue_preview` until it's ready.
+pub fn Run.start_preview(edit self, take sheet: Sheet) {
+  claim @preview?.sheet == old sheet
+  claim identical(self, Run { ..old self, preview: @preview })
+
+  @preview = Sorting.new(sheet)
+}
+
+// Sorts up to `limit` more pairs for the preview.
+pub fn Run.continue_preview(edit self, limit: Size) {
+  claim @preview?.sheet == old @preview?.sheet
+  claim identical(self, Run { ..old self, preview: @preview })
+
+  if edit @preview is some(other) { other.catch_up(@census, @mismatches, limit) }
+}
+
+pub fn Run.is_preview_ready(self) -> Bool {
+  claim if result { @preview?.tally.total == @total() }
+
+  @preview is some(other) and other.verdicts.size == @census.size
+}
+
+pub fn Run.cancel_preview(edit self) {
+  claim identical(self, Run { ..old self, preview: none })
+
+  @preview = none
+}
+
+// The previewed sheet and its counts become the current ones.
+pub fn Run.adopt_preview(edit self) {
+  require @is_preview_ready()
+  claim @current == old @preview and @preview is none
+  claim @total() == (old self).total() and identical(@census, old @census)
+
+  @current = @preview.take() else panic("it's ready")
 }
 
 // A pair of tags whose reads went to no sample.

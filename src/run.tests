@@ -74,3 +74,46 @@ test "the commonest strays are those of a full sort" (reads: List<Read>) {
   found = run.commonest_strays(limit).map(stray => ("{stray.pair}", Int(stray.reads)))
   expect found == expected.first_items(limit)
 }
+
+type Step = arrive(Read) | preview(is_listed: Bool) | work | cancel | adopt
+
+const corrected: [Str; 3] = ["CA+AA", "AC+AC", "CC+CC"]
+
+test "a preview counts as its sheet would have from the start, whatever comes meanwhile" (
+  steps: List<Step>,
+) {
+  var run = Run.new(sheet_of(listed), 1), texts = List<Text>(), current = listed, previewed = listed
+  for step in steps {
+    match step {
+      :arrive(one) => {
+        run.add_read(pair(one.text()))
+        texts.push(one.text())
+      }
+      :preview(is_listed) => {
+        previewed = if is_listed { listed } else { corrected }
+        run.start_preview(sheet_of(previewed))
+      }
+      :work => run.continue_preview(limit: 3)
+      :cancel => run.cancel_preview()
+      :adopt => if run.is_preview_ready() {
+        run.adopt_preview()
+        current = previewed
+      }
+    }
+
+    expect run.current.counts() == plain_counts(current, texts, 1)
+    if run.is_preview_ready() {
+      expect run.preview?.counts() == plain_counts(previewed, texts, 1)
+    }
+  }
+}
+
+test "a preview catches up a few pairs at a time" {
+  var run = Run.new(sheet_of(listed), 0)
+  for text in ["CA+AA", "CC+CC", "AA+AA", "CC+CC"] { run.add_read(pair(text)) }
+  run.start_preview(sheet_of(corrected))
+  run.continue_preview(limit: 2)
+  expect not run.is_preview_ready()
+  run.continue_preview(limit: 2)
+  expect run.is_preview_ready() and run.preview?.counts() == [1, 0, 2, 0, 1]
+}
