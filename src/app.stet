@@ -4,6 +4,7 @@ import ./corrections { Correction }
 import ./feed
 import ./forecast { Outlook, Plan }
 import ./run { Run, Stray }
+import ./sheet { Sheet }
 import ./sheet_file { SheetFile }
 import ./tags { Length, Pair }
 import ./tally { Tally }
@@ -11,12 +12,23 @@ import ./tally { Tally }
 // A mistake can leave a stray pair for each sample, and this many more are studied besides.
 const extra_strays = 100
 
+// A preview sorts this many pairs at a time, so that the screen needn't wait for it.
+const pairs_per_step = 10_000
+
+pub type Proposal = correct(Correction) | undo(description: Text)
+
+// A correction that's in force, and the sheet as it was before.
+pub data Applied { description: Text, before: Sheet }
+
 pub type App {
   pub readonly plan: Plan,
   pub readonly run: Run,
   // These two are as of the last `study`.
   pub readonly strays: List<Stray> = [],
   pub readonly suggestions: List<Correction> = [],
+  // What the run's preview is of, if it has one.
+  pub readonly proposal: Proposal? = none,
+  pub readonly applied: List<Applied> = [],
   pub feed_status: feed.Status = :reading,
   pub shows_strays: Bool = false,
   pub lists_worst_first: Bool = true,
@@ -49,6 +61,46 @@ pub fn App.study(edit self) {
   if @suggestions.get(@selected_suggestion)?.fix != chosen {
     @selected_suggestion = @suggestions.find_where(each => each.fix == chosen) else 0
   }
+}
+
+pub fn App.preview_suggestion(edit self) {
+  correction = @suggestions.get(@selected_suggestion) else return
+  @run.start_preview(correction.sheet)
+  @proposal = :correct(correction)
+  @selected_sample = 0
+}
+
+pub fn App.preview_undo(edit self) {
+  last = @applied.last() else return
+  @run.start_preview(last.before)
+  @proposal = :undo(last.description)
+  @selected_sample = 0
+}
+
+pub fn App.is_recounting(self) -> Bool { @proposal is not none and not @run.is_preview_ready() }
+
+pub fn App.recount_some(edit self) { @run.continue_preview(pairs_per_step) }
+
+pub fn App.close_preview(edit self) {
+  @run.cancel_preview()
+  @proposal = none
+  @selected_sample = 0
+}
+
+pub fn App.apply_preview(edit self) {
+  if not @run.is_preview_ready() { return }
+
+  match @proposal else panic("a preview has a proposal") {
+    :correct(correction) =>
+      @applied.push(Applied { description: correction.describe(), before: @run.current.sheet })
+    :undo(_) => _ = @applied.pop()
+  }
+
+  @run.adopt_preview()
+  @close_preview()
+
+  // The suggestions were made for the old sheet.
+  @study()
 }
 
 // Each sample's outlook, by its row.

@@ -60,11 +60,14 @@ fn load_sheet(path: Path) -> SheetFile {
   }
 }
 
-fn read_for_a_while(edit state: App, edit source: Feed) {
+fn is_busy(state: App, source: Feed) -> Bool { source.status is :reading or state.is_recounting() }
+
+fn work_for_a_while(edit state: App, edit source: Feed) {
   deadline = Clock.monotonic() + work_time
   loop {
     source.step(seen => state.add_read(seen))
-    if source.status is not :reading or Clock.monotonic() >= deadline { break }
+    state.recount_some()
+    if not is_busy(state, source) or Clock.monotonic() >= deadline { break }
   }
 
   state.feed_status = source.status
@@ -91,8 +94,8 @@ fn monitor(options: Options) -> ui.Ending {
   // `ui.run` would copy the state at every event, and it can hold millions of pairs.
   (ending, received) = terminal.full_screen(time_to_stop, screen => with ScreenIo = screen.io() {
     ui.run_without_undo((edit provider) => with ui.View = edit provider {
-      if ui.every("work", if source.status is :reading { 1ms } else { poll_interval }) {
-        read_for_a_while(edit state, edit source)
+      if ui.every("work", if is_busy(state, source) { 1ms } else { poll_interval }) {
+        work_for_a_while(edit state, edit source)
         study_when_due(edit state, edit next_study)
       }
 

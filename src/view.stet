@@ -1,35 +1,38 @@
 // What the screen shows, and what each key does.
+part view_parts, view_preview
+
 import extra/term_ui as ui
 import extra/tui { Run, Style }
-import ./app { App }
+import ./app { App, Proposal }
 import ./corrections { Correction }
 import ./feed
 import ./forecast { Outlook }
-import ./run { Stray }
+import ./run { Sorting, Stray }
 import ./tags { Pair }
+import ./tally { Tally }
 
 const max_suggestion_rows = 4
-
-const bold = Style { bold: true }
-const muted = Style { dim: true }
-const good = Style { color: :green }
-const doubtful = Style { color: :yellow }
-const bad = Style { color: :red }
-
-table outlook_style(outlook: Outlook) -> Style {
-  :empty     => Style { color: :red, bold: true }
-  :short     => bad
-  :uncertain => doubtful
-  :on_track  => good
-  :enough    => Style { color: :green, bold: true }
-}
 
 // This runs again after every key or timer, so change the state only inside a handler, such as
 // `if ui.is_pressed(…)`.
 pub fn show(edit app: App) {
   header(app)
+  if app.proposal is some(proposal) { preview(edit app, proposal) } else { overview(edit app) }
+
+  if ui.is_pressed(:char('q'), help: "quit") { ui.quit() }
+  ui.key_help()
+}
+
+fn overview(edit app: App) {
   if app.shows_strays { stray_table(edit app) } else { sample_table(edit app) }
   suggestion_list(edit app)
+
+  if not app.suggestions.is_empty()
+      and (ui.is_pressed(:char('p'), help: "preview") or ui.is_pressed(:enter)) {
+    app.preview_suggestion()
+  }
+
+  if not app.applied.is_empty() and ui.is_pressed(:char('u'), help: "undo") { app.preview_undo() }
 
   if ui.is_pressed(:char('t'), help: if app.shows_strays { "samples" } else { "unassigned tags" }) {
     app.shows_strays = not app.shows_strays
@@ -39,9 +42,6 @@ pub fn show(edit app: App) {
   if not app.shows_strays and ui.is_pressed(:char('o'), help: order_help) {
     app.lists_worst_first = not app.lists_worst_first
   }
-
-  if ui.is_pressed(:char('q'), help: "quit") { ui.quit() }
-  ui.key_help()
 }
 
 fn header(app: App) {
@@ -55,11 +55,7 @@ fn header(app: App) {
     ui.label(feed_activity(app.feed_status), style: muted, align: :right, width: :fixed(20))
   })
 
-  ui.styled_text([
-    Run { text: "{with_share(tally.assigned(), tally.total)} assigned   ", style: good },
-    Run { text: "{with_share(tally.ambiguous, tally.total)} ambiguous   ", style: doubtful },
-    Run { text: "{with_share(tally.unknown, tally.total)} unknown", style: bad },
-  ])
+  verdict_counts(tally)
   if app.feed_status is :retrying(reason) | :stopped(reason) {
     ui.text("Can't read on: {reason}", style: Style { color: :red, bold: true })
   }
@@ -73,14 +69,6 @@ table feed_activity(status: feed.Status) -> Str {
   :stopped(_)  => "stopped"
 }
 
-fn with_share(reads: Size, total: Size) -> Text {
-  "{reads.with_commas()} ({percent(reads, total)})"
-}
-
-fn percent(reads: Size, total: Size) -> Text {
-  "{(100.0 * F64(reads) / F64(max(total, 1))).to_fixed(1)}%"
-}
-
 fn sample_table(edit app: App) {
   sheet = app.run.current.sheet
   tally = app.run.current.tally
@@ -91,7 +79,7 @@ fn sample_table(edit app: App) {
     tags_column(app),
     count_column("Reads", tally.total),
     count_column("Projected", max(tally.total, app.plan.run_reads)),
-    ui.TableColumn { title: "Outlook", width: :fixed(9) },
+    outlook_column,
   ]
 
   var selected = app.selected_sample
@@ -104,23 +92,12 @@ fn sample_table(edit app: App) {
         1 => ui.label("{sheet.pairs[row]}", style: muted)
         2 => count_cell(reads)
         3 => count_cell(app.plan.projected(reads, tally.total))
-        else => ui.label(outlooks[row].title, style: outlook_style(outlooks[row]))
+        else => outlook_cell(outlooks[row])
       }
     })
   })
 
   app.selected_sample = selected
-}
-
-// Such as "2 empty, 94 on track".
-fn summary(outlooks: [Outlook]) -> Text {
-  var parts = List<Text>()
-  for outlook in Outlook.all {
-    samples = outlooks.count(each => each == outlook)
-    if samples > 0 { parts.push("{samples} {outlook.title}") }
-  }
-
-  parts.join(", ")
 }
 
 fn stray_table(edit app: App) {
@@ -199,20 +176,3 @@ fn suggestion_row(correction: Correction) {
     ui.label("+{correction.recovered_reads().with_commas()} reads", style: good)
   })
 }
-
-fn tags_column(app: App) -> ui.TableColumn {
-  ui.TableColumn {
-    title: "Tags",
-    width: :fixed(max(2 * app.run.current.sheet.longest_tag() + 1, 4)),
-  }
-}
-
-fn count_column(title: Str, largest: Size) -> ui.TableColumn {
-  ui.TableColumn {
-    title,
-    width: :fixed(max(title.size, largest.with_commas().size)),
-    align: :right,
-  }
-}
-
-fn count_cell(reads: Size) { ui.label(reads.with_commas(), align: :right) }

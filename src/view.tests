@@ -24,10 +24,16 @@ fn screen_with(reads: [(Str, Size)]) -> Screen {
   screen
 }
 
+fn Screen.render(edit self) -> tui.Frame {
+  @session.render((edit provider) => with ui.View = edit provider { show(edit @app) })
+}
+
 // Returns the lines on the screen after these keys, without borders and with single spaces.
 fn Screen.after(edit self, keys: Str) -> List<Text> {
   @session.send_keys(keys)
-  frame = @session.render((edit provider) => with ui.View = edit provider { show(edit @app) })
+  _ = @render()
+  @app.recount_some()
+  frame = @render()
   frame.text().lines().map(line => line.replace("│", " ").words().list().join(" "))
 }
 
@@ -114,4 +120,67 @@ test "the selection stays on its correction when the list is reordered" {
   screen.app.study()
   expect screen.app.selected_suggestion == 0
   expect screen.app.suggestions[0].describe() == "Oat: swap the two tags"
+}
+
+const escape = "\x1b"
+
+test "p previews a correction, and Esc leaves everything as it was" {
+  var screen = screen_with(troubled_run)
+  before = screen.after("")
+  lines = screen.after("p")
+  expect lines[1] == before[1]
+  expect lines[2].contains("Preview. Rye: reverse-complement the second tag")
+  expect lines[3] == "990 (99.0%) assigned 10 (1.0%) ambiguous 0 (0.0%) unknown"
+  expect lines[4] == "Samples would be 1 short, 3 on track"
+  expect lines[7] == "Rye GATCCA+TCCTGA 0 300 on track"
+  expect lines.has("Rye: GATCCA+TCAGGA → GATCCA+TCCTGA")
+  expect screen.after(escape) == before
+}
+
+test "a correction can't be applied until its preview has been worked out" {
+  var screen = screen_with(troubled_run)
+  screen.session.send_keys("pa")
+  expect screen.render().text().contains("Sorting the reads again")
+  expect screen.app.applied.is_empty()
+}
+
+test "corrections are applied one after another, and undone in reverse" {
+  var screen = screen_with(two_mistakes)
+  at_first = screen.after("")
+  _ = screen.after("p")
+  after_one = screen.after("a")
+  expect after_one[1].starts_with("800 (80.0%) assigned")
+  expect after_one.has("Oat: swap the two tags +200 reads")
+
+  _ = screen.after("\r")
+  expect screen.after("a")[1].starts_with("1,000 (100.0%) assigned")
+
+  expect mentions(screen.after("u"), "Preview of undoing. Oat: swap the two tags")
+  expect screen.after("a")[1..8] == after_one[1..8]
+  _ = screen.after("u")
+  expect screen.after("a")[1..8] == at_first[1..8] and screen.app.applied.is_empty()
+}
+
+test "a shift is marked as unsure, and its preview says how many samples it relabels" {
+  var screen = screen_with([
+    ("GATCCA+TCAGGA", 100),
+    ("TTGACG+AGCTAC", 200),
+    ("TTGACC+AGCTAG", 300),
+    ("CAGTTC+GTACCT", 400),
+  ])
+  expect screen.after("").has("All 4 samples: move both tags up one row unsure +400 reads")
+  expect screen.after("p").join(" ").contains("check the plate map. It hands 3 samples reads")
+}
+
+test "no keys, at any size, lose a read or panic" (choices: List<u8>, columns: u8, rows: u8) {
+  var screen = screen_with(two_mistakes.map(((text, _)) => (text, Size(5))))
+  screen.session.resize((Int(columns % 100), Int(rows % 30)))
+  _ = screen.after("")
+  for choice in choices.first_items(20) {
+    events = screen.session.active_events()
+    if events.is_empty() { break }
+    screen.session.send_event(events[choice % events.size])
+    _ = screen.after("")
+    expect screen.app.run.total() == 20
+  }
 }

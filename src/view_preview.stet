@@ -1,0 +1,95 @@
+// The screen that shows what a correction, or undoing one, would do.
+part of view
+
+const changed = Style { color: :cyan, bold: true }
+
+fn preview(edit app: App, proposal: Proposal) {
+  title = match proposal {
+    :correct(correction) => "Preview. {correction.describe()}"
+    :undo(description) => "Preview of undoing. {description}"
+  }
+
+  var selected = app.selected_sample
+  ui.panel(title, height: :fill, () => {
+    if app.run.is_preview_ready() and app.run.preview is some(after) {
+      verdict_counts(after.tally)
+      ui.label("Samples would be {summary(app.outlooks(after.tally))}")
+      if proposal is :correct(correction) and correction.is_doubtful() { caution(correction) }
+      ui.separator()
+      selected = comparison(app, after)
+    } else {
+      ui.spinner(title: "Sorting the reads again")
+    }
+  })
+
+  app.selected_sample = selected
+
+  if app.run.is_preview_ready() and ui.is_pressed(:char('a'), help: "apply") { app.apply_preview() }
+  if ui.is_pressed(:escape, help: "back") { app.close_preview() }
+}
+
+fn caution(correction: Correction) {
+  moved = if correction.relabeled == 0 {
+    ""
+  } else {
+    " It hands {correction.relabeled.with_noun("sample", "samples")} reads that are another's now."
+  }
+
+  ui.text("Tags alone can't prove this, so check the plate map.{moved}", style: doubtful)
+}
+
+// Lists the samples whose tags would change first. Returns the selected position.
+fn comparison(app: App, after: Sorting) -> Size {
+  before = app.run.current
+  outlooks = app.outlooks(after.tally)
+  var rows: List<Size> = List.filled_by(before.sheet.size(), row => row)
+  rows.sort_by(row => before.sheet.pairs[row] == after.sheet.pairs[row])
+  columns = [
+    ui.TableColumn { title: "Sample" },
+    tags_column(app),
+    count_column("Now", before.tally.total),
+    count_column("After", before.tally.total),
+    outlook_column,
+  ]
+
+  selected = ui.table_list(
+    "comparison",
+    columns,
+    rows.size,
+    app.selected_sample,
+    (position, column) => {
+      row = rows[position]
+      match column {
+        0 => ui.label(after.sheet.names[row])
+        1 => ui.styled_text(
+          marked_changes(before.sheet.pairs[row], after.sheet.pairs[row]),
+          wraps: false,
+        )
+        2 => count_cell(before.tally.by_sample[row])
+        3 => count_cell(after.tally.by_sample[row])
+        else => outlook_cell(outlooks[row])
+      }
+    },
+  )
+
+  row = rows[selected]
+  (was, will_be) = (before.sheet.pairs[row], after.sheet.pairs[row])
+  change = if was == will_be { "keeps {was}" } else { "{was} → {will_be}" }
+  ui.separator()
+  ui.label("{after.sheet.names[row]}: {change}")
+  selected
+}
+
+fn marked_changes(was: Pair, will_be: Pair) -> List<Run> {
+  [
+    Run {
+      text: "{will_be.first}",
+      style: if was.first == will_be.first { muted } else { changed },
+    },
+    Run { text: "+", style: muted },
+    Run {
+      text: "{will_be.second}",
+      style: if was.second == will_be.second { muted } else { changed },
+    },
+  ]
+}
