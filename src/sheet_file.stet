@@ -32,14 +32,21 @@ pub Problem is Shown {
 
 data Columns { name: Size, first: Size, second: Size }
 
-pub type SheetFile { pub readonly sheet: Sheet }
+pub type SheetFile {
+  pub readonly sheet: Sheet,
+  text: Text,
+  separator: csv.Separator,
+  columns: Columns,
+  // Where each sample is, as `csv.with_changes` counts rows.
+  row_numbers: List<Size>,
+}
 
 pub fn SheetFile.parse(text: Str) -> SheetFile {
   separator = find_separator(text) else fail Problem.no_header
   var reader = csv.reader(text, separator)
   columns = skip_to_table(edit reader)
 
-  var names = List<Text>(), pairs = List<Pair>(), lines = List<Size>()
+  var names = List<Text>(), pairs = List<Pair>(), lines = List<Size>(), row_numbers = List<Size>()
   while reader.next() and not is_section_title(reader.row) {
     if reader.row.all(each => each.is_blank()) { continue }
 
@@ -52,14 +59,40 @@ pub fn SheetFile.parse(text: Str) -> SheetFile {
     })
 
     lines.push(reader.line)
+    row_numbers.push(reader.row_number)
   }
+
+  // A mistake in a later section would otherwise only come to light when the sheet is saved.
+  while reader.next() {}
 
   if pairs.is_empty() { fail Problem.no_samples }
   parsed = Sheet.new(names, pairs) catch Clash { earlier, later } {
     fail Problem.same_tags(lines[earlier], lines[later])
   }
 
-  SheetFile { sheet: parsed }
+  SheetFile { sheet: parsed, text, separator, columns, row_numbers }
+}
+
+// Returns the file's text with the tags that differ in `corrected` replaced, and every other byte
+// as the lab wrote it.
+pub fn SheetFile.repaired(self, corrected: Sheet) -> Text {
+  require corrected.names == @sheet.names
+
+  var changes = List<csv.Change>()
+  for row, pair in corrected.pairs {
+    (listed, row_number) = (@sheet.pairs[row], @row_numbers[row])
+    if pair.first != listed.first {
+      changes.push(:set(row_number, @columns.first, "{pair.first}"))
+    }
+
+    if pair.second != listed.second {
+      changes.push(:set(row_number, @columns.second, "{pair.second}"))
+    }
+  }
+
+  csv.with_changes(@text, csv.Writer.for_programs(@separator), changes) catch _ {
+    panic("the whole text was read when it was parsed")
+  }
 }
 
 // The sections above the table would mislead `csv.guess_separator`, so this looks for the headings.

@@ -52,6 +52,32 @@ test "a sheet that gives two samples one pair is refused" {
   expect SheetFile.parse(text) fails Problem.same_tags(2, 4)
 }
 
+test "a broken section after the table is refused too" {
+  expect SheetFile.parse("{header}Oat,AAAA,CCCC\n[Notes]\n\"open") fails csv.ParseError { .. }
+}
+
+test "a repair changes only the tags that differ" {
+  file = SheetFile.parse(illumina)
+  expect file.repaired(file.sheet) == illumina
+
+  corrected = Sheet.new(file.sheet.names, [pair("TTAGGCAT+ACGTACGT"), pair("GGTCCAGA+TTGAACTG")])
+  expect file.repaired(corrected)
+    == illumina.replace("ACGTACGT,TTAGGCAT", "TTAGGCAT,ACGTACGT").replace("CAGTTCAA", "TTGAACTG")
+}
+
+test "a repaired sheet keeps its spreadsheet's habits, and reads back as corrected" (note: Text) {
+  (mark, ending, separator) = (each("", "\u{feff}"), each("\n", "\r\n"), each(",", ";", "\t"))
+  quoted = "\"{note.replace("\"", "\"\"")}\""
+  rows = ["i5|Name|i7|Note", "", "\"CCCC\"|Oat|AAAA|NOTE", "GGGG|Rye|TTTT"]
+  layout = mark + rows.join(ending).replace("|", separator)
+  file = SheetFile.parse(layout.replace("NOTE", quoted))
+
+  corrected = Sheet.new(file.sheet.names, [pair("AAAA+ACACA"), pair("GT+GGGG")])
+  expected = layout.replace("CCCC", "ACACA").replace("TTTT", "GT").replace("NOTE", quoted)
+  expect file.repaired(corrected) == expected
+  expect SheetFile.parse(expected).sheet == corrected
+}
+
 test "no text makes the parser panic" (text: Text) {
   _ = SheetFile.parse(header + text) catch _ { return }
 }
