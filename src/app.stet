@@ -20,6 +20,8 @@ pub type Proposal = correct(Correction) | undo(description: Text)
 // A correction that's in force, and the sheet as it was before.
 pub data Applied { description: Text, before: Sheet }
 
+pub type Question = replace_file | quit_unsaved
+
 pub type App {
   pub readonly plan: Plan,
   pub readonly run: Run,
@@ -30,18 +32,22 @@ pub type App {
   pub readonly proposal: Proposal? = none,
   pub readonly applied: List<Applied> = [],
   pub feed_status: feed.Status = :reading,
+  pub question: Question? = none,
+  pub save_failure: Text? = none,
   pub shows_strays: Bool = false,
   pub lists_worst_first: Bool = true,
   // A position in the table as it's listed, which isn't a row of the sheet.
   pub selected_sample: Size = 0,
   pub selected_stray: Size = 0,
   pub selected_suggestion: Size = 0,
+  file: SheetFile,
+  saved: Sheet? = none,
   tag_length: Length,
   reads_studied: Size = 0,
 }
 
 pub fn App.new(file: SheetFile, plan: Plan, mismatches: Size) -> App {
-  App { plan, run: Run.new(file.sheet, mismatches), tag_length: file.sheet.longest_tag() }
+  App { plan, run: Run.new(file.sheet, mismatches), file, tag_length: file.sheet.longest_tag() }
 }
 
 // No sample's tag reaches past `tag_length`, so reads that differ only there are counted together.
@@ -97,11 +103,20 @@ pub fn App.apply_preview(edit self) {
   }
 
   @run.adopt_preview()
+  @save_failure = none
   @close_preview()
 
   // The suggestions were made for the old sheet.
   @study()
 }
+
+pub fn App.has_saved(self) -> Bool { @saved is not none }
+
+pub fn App.has_unsaved_changes(self) -> Bool { @run.current.sheet != (@saved else @file.sheet) }
+
+pub fn App.repaired_text(self) -> Text { @file.repaired(@run.current.sheet) }
+
+pub fn App.mark_saved(edit self) { (@saved, @save_failure) = (@run.current.sheet, none) }
 
 // Each sample's outlook, by its row.
 pub fn App.outlooks(self, counts: Tally) -> List<Outlook> {

@@ -8,6 +8,7 @@ import settings
 import terminal
 import extra/term_ui as ui
 import ./app { App }
+import ./destination { Destination }
 import ./feed { Feed }
 import ./forecast { Plan }
 import ./sheet_file { SheetFile }
@@ -15,10 +16,11 @@ import ./view
 
 // Sorts a sequencing run's reads among the samples in SHEET, as they arrive in READS.
 data Options {
-  sheet: cli.File,       // CSV, with the columns Sample_ID, index and index2
-  reads: cli.File,       // FASTQ, or a pair such as ACGT+TTAG on each line; it may be gzipped
+  sheet: cli.File,  // CSV, with the columns Sample_ID, index and index2
+  reads: cli.File,  // FASTQ, or a pair such as ACGT+TTAG on each line; it may be gzipped
   run_reads: ReadCount,  // how many reads the whole run should yield, such as 25M
-  need: ReadCount,       // how many reads are enough for one sample, such as 200k
+  need: ReadCount,  // how many reads are enough for one sample, such as 200k
+  out: cli.File?,  // where to save the repaired sheet, in place of NAME.repaired.csv in this folder
   mismatches: Size = 1,  // how many letters may be wrong, in both tags together
 }
 
@@ -60,6 +62,18 @@ fn load_sheet(path: Path) -> SheetFile {
   }
 }
 
+// A bad choice is refused now, and not once there are corrections to lose.
+fn choose_destination(options: Options) -> Destination {
+  path = options.out?.path() else destination.default_path(options.sheet.text())
+  out = Destination.new(path, options.sheet.path(), options.reads.path())
+  is_an_input = out.is_an_input() catch e { fail Failure { message: "can't save there: {e}" } }
+  if is_an_input {
+    fail Failure { message: "saving would replace the sheet or the reads, so choose another --out" }
+  }
+
+  out
+}
+
 fn is_busy(state: App, source: Feed) -> Bool { source.status is :reading or state.is_recounting() }
 
 fn work_for_a_while(edit state: App, edit source: Feed) {
@@ -89,6 +103,7 @@ fn monitor(options: Options) -> ui.Ending {
     fail Failure { message: "can't follow the reads: {e}" }
   }
 
+  out = choose_destination(options)
   var next_study = Clock.monotonic()
 
   // `ui.run` would copy the state at every event, and it can hold millions of pairs.
@@ -99,7 +114,7 @@ fn monitor(options: Options) -> ui.Ending {
         study_when_due(edit state, edit next_study)
       }
 
-      view.show(edit state)
+      view.show(edit state, out)
     })
   }) catch e {
     fail Failure { message: "can't use the terminal: {e}" }

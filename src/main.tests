@@ -50,6 +50,21 @@ test "reads are counted as they arrive, and q puts the terminal back" {
   expect code == 0 and Terminal.mode is :normal
 }
 
+test "a correction is previewed, applied and saved beside an untouched sheet" {
+  run_as_written()
+  io.open_to_write("reads").add("TCAG+GATC\n".repeat(100))
+  for second, key in ["p", "a", "s", "q"] { Stdin.after(1s * (second + 1), key) }
+  expect main() == 0
+  expect io.read_text("sheet.repaired.csv") == sheet_text.replace("GATC,TCAG", "TCAG,GATC")
+  expect io.read_text("sheet.csv") == sheet_text
+}
+
+test "it won't start if saving would replace an input" {
+  run_as_written()
+  Env.arguments += ["--out", each("sheet.csv", "./reads")]
+  expect main() == 1 and logged("choose another --out")
+}
+
 test "Ctrl-C isn't a success" {
   run_as_written()
   Stdin.after(1s, "\x03")

@@ -1,10 +1,11 @@
 // What the screen shows, and what each key does.
-part view_parts, view_preview
+part view_parts, view_preview, view_saving
 
 import extra/term_ui as ui
 import extra/tui { Run, Style }
-import ./app { App, Proposal }
+import ./app { App, Proposal, Question }
 import ./corrections { Correction }
+import ./destination { Destination }
 import ./feed
 import ./forecast { Outlook }
 import ./run { Sorting, Stray }
@@ -15,21 +16,30 @@ const max_suggestion_rows = 4
 
 // This runs again after every key or timer, so change the state only inside a handler, such as
 // `if ui.is_pressed(…)`.
-pub fn show(edit app: App) {
+pub fn show(edit app: App, out: Destination) {
   header(app)
-  if app.proposal is some(proposal) { preview(edit app, proposal) } else { overview(edit app) }
+  if app.proposal is some(proposal) { preview(edit app, proposal) } else { overview(edit app, out) }
 
-  if ui.is_pressed(:char('q'), help: "quit") { ui.quit() }
-  ui.key_help()
+  if ui.is_pressed(:char('q'), help: "quit") {
+    if app.has_unsaved_changes() { app.question = :quit_unsaved } else { ui.quit() }
+  }
+
+  if app.question is some(question) { ask(edit app, out, question) } else { ui.key_help() }
 }
 
-fn overview(edit app: App) {
+fn overview(edit app: App, out: Destination) {
   if app.shows_strays { stray_table(edit app) } else { sample_table(edit app) }
   suggestion_list(edit app)
+  save_status(app, out)
 
   if not app.suggestions.is_empty()
       and (ui.is_pressed(:char('p'), help: "preview") or ui.is_pressed(:enter)) {
     app.preview_suggestion()
+  }
+
+  // Saving again replaces what this session saved, without asking.
+  if app.has_unsaved_changes() and ui.is_pressed(:char('s'), help: "save") {
+    save(edit app, out, may_replace: app.has_saved())
   }
 
   if not app.applied.is_empty() and ui.is_pressed(:char('u'), help: "undo") { app.preview_undo() }

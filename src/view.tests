@@ -1,7 +1,11 @@
 // A Session runs the view with no terminal.
+import io
+import system { FakeDisk }
 import ./forecast { Plan }
 import ./helpers { pair }
 import ./sheet_file { SheetFile }
+
+with Fs, Disk, FileInfo, FileControl = FakeDisk.new()
 
 const sheet_text = """
   Sample_ID,index,index2
@@ -25,7 +29,9 @@ fn screen_with(reads: [(Str, Size)]) -> Screen {
 }
 
 fn Screen.render(edit self) -> tui.Frame {
-  @session.render((edit provider) => with ui.View = edit provider { show(edit @app) })
+  @session.render((edit provider) => with ui.View = edit provider {
+    show(edit @app, Destination.new("out.csv", "sheet.csv", "reads"))
+  })
 }
 
 // Returns the lines on the screen after these keys, without borders and with single spaces.
@@ -183,4 +189,56 @@ test "no keys, at any size, lose a read or panic" (choices: List<u8>, columns: u
     _ = screen.after("")
     expect screen.app.run.total() == 20
   }
+}
+
+fn corrected_screen() -> Screen {
+  var screen = screen_with(troubled_run)
+  _ = screen.after("p")
+  expect screen.after("a").has("1 correction applied. Press s to save out.csv")
+  screen
+}
+
+const repaired_text = sheet_text.replace("TCAGGA", "TCCTGA")
+
+test "s saves what's been applied, and nothing that's only previewed" {
+  var previewing = screen_with(troubled_run)
+  _ = previewing.after("sp")
+  _ = previewing.after("s")
+  expect not io.exists("out.csv")
+
+  var screen = corrected_screen()
+  expect screen.after("s").has("Saved out.csv") and io.read_text("out.csv") == repaired_text
+  _ = screen.after("q")
+  expect screen.session.has_quit()
+}
+
+test "undoing a saved correction is a change to save" {
+  var screen = corrected_screen()
+  _ = screen.after("su")
+  expect mentions(screen.after("a"), "0 corrections applied")
+  expect screen.after("s").has("Saved out.csv") and io.read_text("out.csv") == sheet_text
+}
+
+test "it asks before replacing a file that it didn't write" {
+  io.save("out.csv", "last week's")
+  var screen = corrected_screen()
+  expect mentions(screen.after("s"), "out.csv is already there")
+  expect not screen.after("n").has("Saved out.csv") and io.read_text("out.csv") == "last week's"
+  expect screen.after("sy").has("Saved out.csv") and io.read_text("out.csv") == repaired_text
+}
+
+test "a save that fails says so, and can be tried again" {
+  var screen = corrected_screen()
+  Fs.free_bytes = 0
+  expect mentions(screen.after("s"), "Not saved: ") and not io.exists("out.csv")
+  Fs.free_bytes = 1_000_000
+  expect screen.after("s").has("Saved out.csv")
+}
+
+test "it asks before quitting with unsaved corrections" {
+  var screen = corrected_screen()
+  expect mentions(screen.after("q"), "Quit without saving?")
+  expect not mentions(screen.after(escape), "Quit without") and not screen.session.has_quit()
+  _ = screen.after("qy")
+  expect screen.session.has_quit()
 }

@@ -1,5 +1,5 @@
 #!/usr/bin/env python3
-"""Has the built program follow a file that grows."""
+"""Has the built program follow a file that grows, and repair its sheet."""
 from pathlib import Path
 
 from monitor import Monitor
@@ -12,4 +12,12 @@ with Monitor("sheet.csv", "reads", "--run-reads", "1k", "--need", "300") as moni
     with open("reads", "a") as reads:
         reads.write("TCAG+GATC\n" * 100)
     monitor.wait_for("100 (50.0%) unknown")
+    monitor.wait_for("Rye: swap the two tags")
+    monitor.press("p")
+    monitor.wait_for("200 (100.0%) assigned")
+    monitor.press("as")
+    monitor.wait_for("Saved")
     monitor.quit()
+
+repaired = Path("sheet.repaired.csv").read_text()
+assert repaired == "Sample_ID,index,index2\nOat,AACC,CTGA\nRye,TCAG,GATC\n", repaired
