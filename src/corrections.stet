@@ -7,6 +7,9 @@ import ./sheet { Sheet }
 import ./tags { Pair }
 import ./tally { Tally }
 
+// Early in a run, one read would be enough to fill a sample, but so few may just be noise.
+const least_evidence = 3
+
 pub data Correction {
   fix: Fix,
   // The corrected sheet. Like any Sheet, it can't give two samples the same pair of tags.
@@ -69,7 +72,8 @@ pub fn suggest(
   }
 
   // An ambiguous read is a slight misreading of a listed pair, and so no sign of a mistake.
-  common = strays.filter(stray => stray.reads >= least_present and not stray.is_ambiguous)
+  least_common = max(least_present, least_evidence)
+  common = strays.filter(stray => stray.reads >= least_common and not stray.is_ambiguous)
   study = Study { sheet: current, mismatches, least_present, present, strays: common }
 
   var found = List<Correction>()

@@ -10,11 +10,11 @@ const library: [Str; 6] = [
   "TCGGTAAT+CCGTAAGA",
 ]
 
-// What's offered for the sheet `listed`, after 100 reads of each pair in `sequenced`.
-fn offered(listed: [Str], sequenced: [Str]) -> List<Correction> {
+// What's offered for the sheet `listed`, after that many `reads` of each pair in `sequenced`.
+fn offered(listed: [Str], sequenced: [Str], reads: Size = 100) -> List<Correction> {
   var sorted = Run.new(sheet_of(listed), 1)
   for text in sequenced {
-    for _ in 0..100 { sorted.add_read(pair(text)) }
+    for _ in 0..reads { sorted.add_read(pair(text)) }
   }
 
   suggest(sorted.current.sheet, sorted.current.tally, sorted.commonest_strays(200), 1)
@@ -143,6 +143,12 @@ test "names that are a row off from both tags are moved back" {
 test "a failed first sample isn't taken for a shift by a sequencing fault or a typing mistake" {
   stray = each("GGGGGGGG+AGATCTCG", "NNNNNNNN+NNNNNNNN", "+", "GTGA+TGCA", "AACCGTAC+CTGATCGT")
   expect offered(library, library[1..] + [stray]) == []
+}
+
+test "a read or two of noise, early in a run, isn't taken for a shift" {
+  sequenced = library[1..] + ["GTGACTTG+TGCATACG"]
+  expect offered(library, sequenced, reads: 2) == []
+  expect offered(library, sequenced, reads: 3).size == 1
 }
 
 test "a sheet for some other run isn't shifted to fit one stray" {
