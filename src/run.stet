@@ -165,6 +165,9 @@ pub fn Run.is_preview_ready(self) -> Bool {
   @preview is some(other) and other.verdicts.size == @census.size
 }
 
+// How many pairs the preview has sorted, and how many there are.
+pub fn Run.preview_progress(self) -> (Size, Size) { (@preview?.verdicts.size else 0, @census.size) }
+
 pub fn Run.cancel_preview(edit self) {
   claim identical(self, Run { ..old self, preview: none })
 

@@ -113,7 +113,7 @@ test "a preview catches up a few pairs at a time" {
   for text in ["CA+AA", "CC+CC", "AA+AA", "CC+CC"] { run.add_read(pair(text)) }
   run.start_preview(sheet_of(corrected))
   run.continue_preview(limit: 2)
-  expect not run.is_preview_ready()
+  expect not run.is_preview_ready() and run.preview_progress() == (2, 3)
   run.continue_preview(limit: 2)
   expect run.is_preview_ready() and run.preview?.counts() == [1, 0, 2, 0, 1]
 }

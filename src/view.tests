@@ -146,7 +146,7 @@ test "p previews a correction, and Esc leaves everything as it was" {
 test "a correction can't be applied until its preview has been worked out" {
   var screen = screen_with(troubled_run)
   screen.session.send_keys("pa")
-  expect screen.render().text().contains("Sorting the reads again")
+  expect screen.render().text().contains("Sorting the reads again: 0.0%")
   expect screen.app.applied.is_empty()
 }
 

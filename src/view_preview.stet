@@ -18,7 +18,9 @@ fn preview(edit app: App, proposal: Proposal) {
       ui.separator()
       selected = comparison(app, after)
     } else {
-      ui.spinner(title: "Sorting the reads again")
+      (done, pairs) = app.run.preview_progress()
+      ui.label("Sorting the reads again: {percent(done, pairs)}")
+      ui.progress_bar(done, pairs, style: changed)
     }
   })
 
