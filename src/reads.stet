@@ -4,6 +4,8 @@ import streams
 import system
 import ./tags { Pair }
 
+const byte_order_mark = "\u{feff}"
+
 // What the next line should be. The first line that isn't blank decides between the two formats.
 type Expected = anything | pair | title | bases | plus | qualities
 
@@ -23,7 +25,7 @@ pub fn Parser.new() -> Parser { Parser {} }
 pub fn Parser.push(edit self, take bytes: List<u8>, found: fn(Pair)) {
   if bytes.last() is some(last) { @is_inside_line = last != '\n' }
   while @next_line(edit bytes) {
-    line = @lines.line()
+    line = @lines.line().strip_prefix(byte_order_mark) else @lines.line()
     if @expected is :anything | :pair | :title and line.trim().is_empty() { continue }
     if @expected is :anything {
       @expected = if line.starts_with("@") { :title } else { :pair }

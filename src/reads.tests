@@ -43,6 +43,11 @@ test "each read is found once, however the text is cut up" (sizes: List<u8>) {
   expect pairs_in(plain, sizes) == in_plain
 }
 
+test "a byte-order mark doesn't hide the format" {
+  expect pairs_in("\u{feff}" + fastq) == in_fastq
+  expect pairs_in("\u{feff}AC+GT\n") == [pair("AC+GT")]
+}
+
 test "half a line is held until the rest arrives" {
   var parser = Parser.new(), found = List<Pair>()
   parser.push(copy "AC+GT\nAC+G".bytes, one => found.push(one))
