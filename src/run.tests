@@ -1,4 +1,3 @@
-import arrays
 import ./helpers { pair, sheet_of }
 
 // With two letters and short tags, ties and repeats are common.
@@ -6,8 +5,8 @@ type Letter = a | c
 data Read { letters: [Letter; 4] }
 
 fn Read.text(self) -> Text {
-  [a, b, c, d] = arrays.map(@letters, letter => letter.name.upper_ascii())
-  "{a}{b}+{c}{d}"
+  [a, b, c, d] = @letters
+  "{a.name}{b.name}+{c.name}{d.name}".upper_ascii()
 }
 
 // The counts for each sample, and then the ambiguous and the unknown reads, worked out on the text.
