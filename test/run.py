@@ -1,10 +1,15 @@
 #!/usr/bin/env python3
 """Has the built program follow a file that grows, and repair its sheet."""
+import tempfile
 from pathlib import Path
 
 from monitor import Monitor
 
 Path("sheet.csv").write_text("Sample_ID,index,index2\nOat,AACC,CTGA\nRye,GATC,TCAG\n")
+
+# Labs often link to their reads, and the program's limits have to let it follow such a link.
+elsewhere = tempfile.TemporaryDirectory()
+Path("reads").symlink_to(Path(elsewhere.name, "reads"))
 Path("reads").write_text("AACC+CTGA\n" * 100)
 
 with Monitor("sheet.csv", "reads", "--run-reads", "1k", "--need", "300") as monitor:
