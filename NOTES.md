@@ -20,3 +20,44 @@
 5. Saving never harms my original sheet or my reads, and the repaired sheet differs only in its tags.
 6. I'm never told that a sample has enough reads when it hasn't, or that it's on track when its
    projection falls short.
+
+## Other rules that a user would notice
+**The sheet**
+- A tag is 1 to 21 of the letters A, C, G and T, and every sample needs two. Lengths may differ.
+- Two pairs count as the same if, in both tags, one is the start of the other.
+- The sheet is UTF-8, separated by commas, semicolons or tabs, and is read once, at the start.
+- Rows with the same name are counted as separate samples.
+
+**The reads**
+- A read's letters past the end of a sample's tag are ignored. An N or a missing letter is wrong.
+- A read whose tags can't be found is still counted, as one whose letters are all missing.
+- A read is counted once the line with its tags has its line break. Until then the screen says
+  "file ends mid-read", as it does for gzip that's incomplete.
+- Reading stops for good, says why and keeps its counts if the FASTQ loses its four-line rhythm, the
+  gzip is damaged, or the file is replaced or gets shorter. After a disk error it tries again.
+- The reads have to be in a regular file that already exists, and not a pipe.
+
+**Outlooks**
+- A sample is "uncertain" while two standard deviations of its count could put it on either side of
+  what it needs.
+- One that will fall short is "empty" if it has less than a tenth of an even share of the reads.
+- Once the run has its planned reads, a projection is just the count.
+
+**Corrections**
+- They're sought for samples with less than a tenth of an even share. The evidence is unknown pairs
+  that have at least that many reads, and at least 3.
+- One is only offered if it fills such a sample, keeps on the sheet every pair that has reads, and
+  leaves most of the samples that it changes with reads.
+- Swapping, reversing and complementing are tried in every combination, on the whole sheet and on
+  just the samples that they'd fill.
+- One column is shifted over the whole sheet or a stretch of empty samples. Both columns together
+  are only shifted over the whole sheet, since the tags can't show where such a slip began.
+- The row that a shift vacates takes its tag from the commonest unknown pair that fits, or else
+  keeps its own.
+- A shift is marked "unsure", as is any correction that hands one sample's reads to another.
+- The list shows the reads gained from the common pairs alone. The preview counts every read.
+
+**Saving**
+- Only applied corrections are saved. Columns that name a tag, such as `I7_Index_ID`, aren't changed.
+- It asks before replacing a file that this session didn't save, and before `q` drops unsaved
+  corrections. Ctrl-C and signals quit without asking.
