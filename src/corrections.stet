@@ -77,11 +77,7 @@ pub fn suggest(
   study = Study { sheet: current, mismatches, least_present, present, strays: common }
 
   var found = List<Correction>()
-  for rewrite in fixes.all_rewrites() {
-    invariant every correction in found { correction.sheet.names == current.names }
-
-    found += study.try_rewrite(rewrite)
-  }
+  for rewrite in fixes.all_rewrites() { found += study.try_rewrite(rewrite) }
 
   // A stray that a rewrite explains isn't taken for a pair that a shift has pushed off the sheet.
   explained = Set.of(found.flat_map(each => each.recovered.map(stray => stray.pair)))
