@@ -50,15 +50,15 @@ random noise, took 34 s to read, 16 s to preview and 640 MB.
 - No sheet that the program holds, and so no correction that it offers, gives two samples the same
   pair of tags. (Each proposed sheet is checked, and dropped if it does.) A correction never adds,
   drops or renames a sample.
-- A projection is the sample's share so far of the planned run, rounded down. A sample is "enough"
-  just when it has the reads, "on track" only if its projection does, and "short" or "empty" only if
-  its projection doesn't.
+- Until the run has its planned reads, a projection is the sample's share so far of that plan,
+  rounded down. A sample is "enough" just when it has the reads, "on track" only if its projection
+  does, and "short" or "empty" only if its projection doesn't.
 
 ## What's only tested
 - Finding the tags in the file, once each, as it grows, and packing their letters.
 - Reading the sheet, and writing a repaired one that differs only in its tags.
 - That saving leaves the sheet and the reads alone. This is checked at each save, and it's proved
-  that no file is replaced without that check.
+  that a save replaces no file without that check.
 - Which corrections are found, and their order. They're suggestions: one marked "unsure" fits the
   reads, but only the plate map can confirm it.
 - Where "uncertain" and "empty" begin, and all that the screen shows.
