@@ -60,9 +60,7 @@ pub fn suggest(
 ) -> List<Correction> {
   // No correction gives two samples the same pair of tags, or adds, drops or renames a sample.
   claim every offered in result {
-    offered.sheet.names == current.names and every row in 0..offered.sheet.pairs.size {
-      every earlier in 0..row { offered.sheet.pairs[earlier] != offered.sheet.pairs[row] }
-    }
+    offered.sheet.names == current.names and sheet.are_distinct(offered.sheet.pairs)
   }
 
   least_present = forecast.least_present(counts.total, current.size())

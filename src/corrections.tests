@@ -181,6 +181,12 @@ table Crowded | letters: Str {
   longer      | "AACGT"
 }
 
+fn is_spelled_alike(a: Pair, b: Pair) -> Bool {
+  [("{a.first}", "{b.first}"), ("{a.second}", "{b.second}")].all(
+    ((one, other)) => one.starts_with(other) or other.starts_with(one)
+  )
+}
+
 test "what's offered keeps the names, and gives no two samples one pair" (
   rows: List<(Crowded, Crowded)>,
   reads: List<(Crowded, Crowded)>,
@@ -196,5 +202,8 @@ test "what's offered keeps the names, and gives no two samples one pair" (
     expect correction.sheet.names == sheet_of(borrowed(listed)).names
     expect Set.of(correction.sheet.pairs.map(each => "{each}")).size == listed.size
     expect correction.recovered_reads() > 0
+    for one in correction.sheet.pairs {
+      expect correction.sheet.pairs.count(other => is_spelled_alike(one, other)) == 1
+    }
   }
 }

@@ -5,9 +5,19 @@ import ./tags { Length, Pair }
 pub type Sheet { pub readonly names: List<Text>, pub readonly pairs: List<Pair> }
   claim @names.size == @pairs.size and @pairs.size > 0
   // No two samples have the same pair of tags.
+  claim are_distinct(@pairs)
   claim every row in 0..@pairs.size {
-    every earlier in 0..row { @pairs[earlier] != @pairs[row] }
+    every earlier in 0..row { not @pairs[earlier].clashes_with(@pairs[row]) }
   }
+
+// No two of the pairs are equal, or even count as the same.
+pub spec fn are_distinct(pairs: [Pair]) -> Bool {
+  every row in 0..pairs.size {
+    every earlier in 0..row {
+      pairs[earlier] != pairs[row] and not pairs[earlier].counts_as(pairs[row])
+    }
+  }
+}
 
 // Two rows whose samples couldn't be told apart.
 pub data Clash { earlier: Size, later: Size }
@@ -86,6 +96,23 @@ pub proof fn a_tie_goes_to_neither(sheet: Sheet, seen: Pair, mismatches: Size, a
   require sheet.pairs[a].distance(seen) == sheet.pairs[b].distance(seen)
   claim sheet.verdict(seen, mismatches) != :assigned(a)
   claim sheet.verdict(seen, mismatches) != :assigned(b)
+}
+
+// The harm that a repeated pair would do: a sample loses even the reads that have no wrong letter.
+pub proof fn a_flawless_read_goes_to_its_sample(
+  sheet: Sheet,
+  seen: Pair,
+  mismatches: Size,
+  row: Size,
+) {
+  require row < sheet.size(), sheet.pairs[row].distance(seen) == 0
+  claim sheet.verdict(seen, mismatches) == :assigned(row)
+
+  prove every other in 0..sheet.size() {
+    other == row or sheet.pairs[other].distance(seen) > 0
+  } by {
+    tags.pairs_that_share_a_read_clash(sheet.pairs[row], sheet.pairs[other], seen)
+  }
 }
 
 // The rows of the samples that `seen` is closest to, of which there are several in a tie.

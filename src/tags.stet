@@ -56,7 +56,12 @@ pub fn Tag.size(self) -> Length { min((66 - @codes.leading_zeros()) / 3, max_let
 // Marks the places that hold A, C, G or T, by their lowest bits.
 fn Tag.bases(self) -> u64 { (@codes >> 2) & letter_starts }
 
-pub fn Tag.has_only_bases(self) -> Bool { @bases().count_ones() == @size() }
+pub fn Tag.has_only_bases(self) -> Bool {
+  claim result
+    == every place in 0..max_letters { place >= @size() or @code_at(place) >= base_bit } by bits
+
+  @bases().count_ones() == @size()
+}
 
 // True of a tag such as GGGGGGGG, which is what a sequencer reads where it has no signal.
 pub fn Tag.is_one_letter(self) -> Bool {
@@ -98,8 +103,29 @@ pub fn Tag.wrong_letters(self, seen: Tag) -> Size {
 }
 
 // True if the tags are the same, or one is the start of the other.
+spec fn Tag.starts_like(self, other: Tag) -> Bool {
+  every place in 0..max_letters {
+    if place < @size() and place < other.size() { @code_at(place) == other.code_at(place) }
+  }
+}
+
 fn Tag.agrees_with(self, other: Tag) -> Bool {
+  claim if @starts_like(other) { result } by bits
+  claim if result and @has_only_bases() and other.has_only_bases() { @starts_like(other) } by bits
+
   (@differences(other) & @bases() & other.bases()) == 0
+}
+
+proof fn tags_that_share_a_read_agree(a: Tag, b: Tag, seen: Tag) {
+  claim if a.wrong_letters(seen) == 0 and b.wrong_letters(seen) == 0 {
+    a.agrees_with(b) and b.agrees_with(a)
+  }
+
+  prove if a.wrong_letters(seen) == 0 { (a.differences(seen) & a.bases()) == 0 } by bits
+  prove if b.wrong_letters(seen) == 0 { (b.differences(seen) & b.bases()) == 0 } by bits
+  prove if (a.differences(seen) & a.bases()) == 0 and (b.differences(seen) & b.bases()) == 0 {
+    a.agrees_with(b) and b.agrees_with(a)
+  } by bits
 }
 
 // `first` is what Illumina calls the i7 index, and `second` the i5.
@@ -134,9 +160,28 @@ pub fn Pair.distance(self, seen: Pair) -> Size {
   @first.wrong_letters(seen.first) + @second.wrong_letters(seen.second)
 }
 
+// Two pairs count as the same if, in both tags, one is the start of the other.
+pub spec fn Pair.counts_as(self, other: Pair) -> Bool {
+  @first.starts_like(other.first) and @second.starts_like(other.second)
+}
+
+pub spec fn Pair.has_only_bases(self) -> Bool {
+  @first.has_only_bases() and @second.has_only_bases()
+}
+
 // True if a flawless read could match both pairs, so that it couldn't be given to either.
 pub fn Pair.clashes_with(self, other: Pair) -> Bool {
-  claim if self == other { result }
+  claim if self == other or @counts_as(other) { result }
+  claim if result and @has_only_bases() and other.has_only_bases() { @counts_as(other) }
 
   @first.agrees_with(other.first) and @second.agrees_with(other.second)
+}
+
+pub proof fn pairs_that_share_a_read_clash(a: Pair, b: Pair, seen: Pair) {
+  claim if a.distance(seen) == 0 and b.distance(seen) == 0 {
+    a.clashes_with(b) and b.clashes_with(a)
+  }
+
+  tags_that_share_a_read_agree(a.first, b.first, seen.first)
+  tags_that_share_a_read_agree(a.second, b.second, seen.second)
 }

@@ -57,3 +57,11 @@ test "pairs clash if one flawless read could match both" {
   expect pair("ACGT+TTAG").clashes_with(pair("ACGTCC+TT"))
   expect not pair("ACGT+TTAG").clashes_with(pair(each("ACGT+TTAC", "TTAG+ACGT", "CCGT+TTAG")))
 }
+
+test "pairs clash just when, in both tags, one is the start of the other" {
+  spellings = ["A", "C", "AC", "AG", "ACG", "AC".repeat(10) + "A", "AC".repeat(10) + "T"]
+  (one, other) = (each(spellings), each(spellings))
+  is_start = one.starts_with(other) or other.starts_with(one)
+  expect pair("{one}+GT").clashes_with(pair("{other}+GTA")) == is_start
+  expect pair("GTA+{one}").clashes_with(pair("GT+{other}")) == is_start
+}
