@@ -40,7 +40,14 @@ pub fn Sheet.new(take names: List<Text>, take pairs: List<Pair>) -> Sheet {
 
 pub fn Sheet.size(self) -> Size { @pairs.size }
 
+// No tag has more than `count` letters.
+pub spec fn all_fit_in(pairs: [Pair], count: Int) -> Bool {
+  every pair in pairs { pair.fits_in(count) }
+}
+
 pub fn Sheet.longest_tag(self) -> Length {
+  claim all_fit_in(@pairs, result)
+
   var longest: Length = 0
   for pair in @pairs {
     longest = max(longest, max(pair.first.size(), pair.second.size()))
@@ -112,6 +119,18 @@ pub proof fn a_flawless_read_goes_to_its_sample(
     other == row or sheet.pairs[other].distance(seen) > 0
   } by {
     tags.pairs_that_share_a_read_clash(sheet.pairs[row], sheet.pairs[other], seen)
+  }
+}
+
+// A read can be cut to any length that all of the sheet's tags fit in.
+pub proof fn cutting_keeps_the_verdict(sheet: Sheet, seen: Pair, mismatches: Size, count: Length) {
+  require all_fit_in(sheet.pairs, count)
+  claim sheet.verdict(seen.first_letters(count), mismatches) == sheet.verdict(seen, mismatches)
+
+  prove every pair in sheet.pairs {
+    pair.distance(seen.first_letters(count)) == pair.distance(seen)
+  } by {
+    tags.cutting_keeps_the_distance(pair, seen, count)
   }
 }
 

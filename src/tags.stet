@@ -29,13 +29,35 @@ pub type Tag { codes: u64 }
 
 // Returns none for anything but A, C, G, T and N. Letters past `max_letters` are left off.
 pub fn Tag.parse(letters: [u8]) -> Tag? {
-  var codes: u64 = 0
-  for place, letter in letters {
-    code = try code_of(letter)
-    if place < max_letters { codes |= code << (3 * place) }
+  claim (result is not none) == every letter in letters { code_of(letter) is not none }
+  claim if result is some(tag) {
+    every place in 0..max_letters { tag.code_at(place) == code_in(letters, place) }
   }
 
-  Tag { codes }
+  var tag = Tag { codes: 0 }
+  for place, letter in letters {
+    invariant every each in 0..max_letters {
+      tag.code_at(each) == if each < place { code_in(letters, each) } else { 0 }
+    }
+
+    code = try code_of(letter)
+    if place < max_letters { tag = tag.with_code(place, code) }
+  }
+
+  tag
+}
+
+spec fn code_in(letters: [u8], place: Int) -> u64 {
+  if 0 <= place < letters.size { code_of(letters[place]) else 0 } else { 0 }
+}
+
+inline fn Tag.with_code(self, place: Place, code: u64) -> Tag {
+  proved require @code_at(place) == 0 and code < 8
+  claim every each in 0..max_letters {
+    result.code_at(each) == if each == place { code } else { @code_at(each) }
+  } by bits
+
+  Tag { codes: @codes | (code << (3 * place)) }
 }
 
 Tag is Shown {
@@ -73,16 +95,29 @@ pub fn Tag.is_one_letter(self) -> Bool {
 }
 
 pub fn Tag.first_letters(self, count: Length) -> Tag {
+  claim result.size() <= count by bits
+
   Tag { codes: @codes & ((u64(1) << (3 * count)) - 1) }
 }
 
 pub fn Tag.reversed(self) -> Tag {
+  claim result.size() <= @size()
+
   var codes: u64 = 0
-  for place in 0..@size() { codes = (codes << 3) | @code_at(place) }
+  for place in 0..@size() {
+    invariant codes.leading_zeros() >= 64 - 3 * place
+
+    codes = (codes << 3) | @code_at(place)
+  }
+
   Tag { codes }
 }
 
-pub fn Tag.complemented(self) -> Tag { Tag { codes: @codes ^ (@bases() * complement_bits) } }
+pub fn Tag.complemented(self) -> Tag {
+  claim result.size() == @size() by bits
+
+  Tag { codes: @codes ^ (@bases() * complement_bits) }
+}
 
 // Marks the places where the two tags differ, by their lowest bits.
 fn Tag.differences(self, other: Tag) -> u64 {
@@ -100,6 +135,14 @@ pub fn Tag.wrong_letters(self, seen: Tag) -> Size {
   claim result == range_list(0, max_letters).count(place => @is_misread_at(seen, place))
 
   (@differences(seen) & @bases()).count_ones()
+}
+
+proof fn later_letters_are_ignored(tag: Tag, seen: Tag, count: Length) {
+  require tag.size() <= count
+  claim tag.wrong_letters(seen.first_letters(count)) == tag.wrong_letters(seen)
+
+  prove (tag.differences(seen.first_letters(count)) & tag.bases())
+    == (tag.differences(seen) & tag.bases()) by bits
 }
 
 // True if the tags are the same, or one is the start of the other.
@@ -148,6 +191,11 @@ pub fn Pair.first_letters(self, count: Length) -> Pair {
   Pair { first: @first.first_letters(count), second: @second.first_letters(count) }
 }
 
+// Neither tag has more than `count` letters.
+pub spec fn Pair.fits_in(self, count: Int) -> Bool {
+  @first.size() <= count and @second.size() <= count
+}
+
 // Cuts each tag to the length that it has in `model`, or returns none if one is too short.
 pub fn Pair.cut_like(self, model: Pair) -> Pair? {
   (first_size, second_size) = (model.first.size(), model.second.size())
@@ -158,6 +206,14 @@ pub fn Pair.cut_like(self, model: Pair) -> Pair? {
 // How far the pair that was `seen` in a read is from this one, in wrong letters.
 pub fn Pair.distance(self, seen: Pair) -> Size {
   @first.wrong_letters(seen.first) + @second.wrong_letters(seen.second)
+}
+
+pub proof fn cutting_keeps_the_distance(pair: Pair, seen: Pair, count: Length) {
+  require pair.fits_in(count)
+  claim pair.distance(seen.first_letters(count)) == pair.distance(seen)
+
+  later_letters_are_ignored(pair.first, seen.first, count)
+  later_letters_are_ignored(pair.second, seen.second, count)
 }
 
 // Two pairs count as the same if, in both tags, one is the start of the other.
