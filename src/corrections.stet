@@ -3,7 +3,7 @@
 import ./fixes { Column, Direction, Fix, Rewrite, Shift }
 import ./forecast
 import ./run { Stray }
-import ./sheet { Sheet }
+import ./sheet { Sheet, all_fit_in }
 import ./tags { Pair }
 import ./tally { Tally }
 
@@ -63,6 +63,9 @@ pub fn suggest(
     offered.sheet.names == current.names and sheet.are_distinct(offered.sheet.pairs)
   }
 
+  // None needs more of a read's letters than the current sheet does.
+  claim every offered in result { all_fit_in(offered.sheet.pairs, current.longest_tag()) }
+
   least_present = forecast.least_present(counts.total, current.size())
   var present = Set<Pair>()
   for row, pair in current.pairs {
@@ -84,6 +87,12 @@ pub fn suggest(
   ranked(found)
 }
 
+// What `suggest` promises of each correction.
+spec fn Study.allows(self, correction: Correction) -> Bool {
+  correction.sheet.names == @sheet.names
+    and all_fit_in(correction.sheet.pairs, @sheet.longest_tag())
+}
+
 fn Study.is_empty(self, row: Size) -> Bool { not @present.has(@sheet.pairs[row]) }
 
 fn Study.has_stray_like(self, pair: Pair) -> Bool {
@@ -92,7 +101,7 @@ fn Study.has_stray_like(self, pair: Pair) -> Bool {
 
 // A mistake may run through the whole sheet, or only touch the empty samples that it explains.
 fn Study.try_rewrite(self, rewrite: Rewrite) -> List<Correction> {
-  claim every correction in result { correction.sheet.names == @sheet.names }
+  claim every correction in result { @allows(correction) }
 
   everywhere = @sheet.pairs.map(pair => rewrite.apply(pair))
   where_needed = List.filled_by(@sheet.size(), row => {
@@ -156,7 +165,7 @@ fn Study.empty_stretches(self) -> List<(Size, Size)> {
 
 // The vacated row's true tag isn't on the sheet, so it's taken from the commonest stray that fits.
 fn Study.try_shift(self, shift: Shift, unexplained: [Stray]) -> Correction? {
-  claim if result is some(correction) { correction.sheet.names == @sheet.names }
+  claim if result is some(correction) { @allows(correction) }
 
   var pairs = shift.apply(@sheet.pairs)
   row = shift.vacated_row()
@@ -185,7 +194,8 @@ fn could_be_unlisted(pair: Pair, listed: [Pair]) -> Bool {
 // Makes a correction of the proposed `pairs`, unless they'd do harm or the reads don't bear them
 // out.
 fn Study.judge(self, fix: Fix, pairs: [Pair]) -> Correction? {
-  claim if result is some(correction) { correction.sheet.names == @sheet.names }
+  proved require all_fit_in(pairs, @sheet.longest_tag())
+  claim if result is some(correction) { @allows(correction) }
 
   // A sample that has reads shows that its pair is in the run, so the pair has to stay.
   if not Set.of(pairs).has_all(@present) { return none }

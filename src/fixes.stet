@@ -1,5 +1,6 @@
 // The ways of undoing a labeling mistake, and what each does to a sheet's tags.
-import ./tags { Pair, Tag }
+import ./sheet { all_fit_in }
+import ./tags { Length, Pair, Tag }
 
 pub table Spelling   | verb: Str {
   same               | "keep"
@@ -34,6 +35,10 @@ pub fn all_rewrites() -> List<Rewrite> {
 }
 
 pub fn Rewrite.apply(self, pair: Pair) -> Pair {
+  claim every count: Length {
+    if pair.fits_in(count) { result.fits_in(count) }
+  }
+
   (first, second) = (@first.apply(pair.first), @second.apply(pair.second))
   if @swaps { Pair { first: second, second: first } } else { Pair { first, second } }
 }
@@ -78,6 +83,10 @@ pub fn Shift.vacated_row(self) -> Size {
 
 // The vacated row keeps its tags.
 pub fn Shift.apply(self, pairs: [Pair]) -> List<Pair> {
+  claim every count: Length {
+    if all_fit_in(pairs, count) { all_fit_in(result, count) }
+  }
+
   var shifted = copy pairs
   for upper in @top..@bottom {
     (row, donor) = @direction.taker_and_donor(upper)

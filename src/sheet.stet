@@ -46,7 +46,7 @@ pub spec fn all_fit_in(pairs: [Pair], count: Int) -> Bool {
 }
 
 pub fn Sheet.longest_tag(self) -> Length {
-  claim all_fit_in(@pairs, result)
+  claim all_fit_in(@pairs, result) and not all_fit_in(@pairs, result - 1)
 
   var longest: Length = 0
   for pair in @pairs {
