@@ -1,4 +1,6 @@
 // The reads of a run so far, and how a sheet sorts them.
+part run_proofs
+
 import ./sheet { Sheet, Verdict }
 import ./tags { Pair }
 import ./tally { Tally }
@@ -107,13 +109,26 @@ spec fn is_one_read_on(before: Census, after: Census, changed: Size) -> Bool {
   }
 }
 
+// How many of `reads` get this verdict when each is sorted by itself.
+pub spec fn count_one_by_one(
+  verdict: Verdict,
+  reads: [Pair],
+  sheet: Sheet,
+  mismatches: Size,
+) -> Int {
+  reads.count(seen => sheet.verdict(seen, mismatches) == verdict)
+}
+
 pub type Run {
   pub readonly mismatches: Size,
   pub readonly current: Sorting,
   // Another sheet's sorting of the same reads, which may still be catching up.
   pub readonly preview: Sorting? = none,
   census: Census = Map(),
+  // Every read so far.
+  pub readonly reads: ProofOnly<List<Pair>> = proof_only([]),
 }
+  claim stands_for(@census, @reads, @mismatches) and @current.tally.total == @reads.size
   claim @current.is_true_to(@census, @mismatches) and @current.verdicts.size == @census.size
   claim if @preview is some(other) { other.is_true_to(@census, @mismatches) }
 
@@ -127,16 +142,19 @@ pub fn Run.total(self) -> Size { @current.tally.total }
 
 pub fn Run.add_read(edit self, seen: Pair) {
   // The read is counted once, under its own tags.
-  claim @total() == (old self).total() + 1
+  claim @total() == (old self).total() + 1 and @reads == old @reads + [seen]
   claim @census.get(seen) == ((old @census).get(seen) else 0) + 1
   claim every other: Pair {
     other == seen or @census.get(other) == (old @census).get(other)
   }
 
   claim @current.sheet == old @current.sheet and @mismatches == old @mismatches
+  claim @preview?.sheet == old @preview?.sheet
 
   at = @census.position_or_insert(seen, 0)
   @census.value_at(at) += 1
+  proof census_keeps_up(old @census, @census, at, @reads, seen, @mismatches)
+  @reads = proof_only(@reads + [seen])
   @current.count_read(at, @census, @mismatches, proof_only(old @census))
   if edit @preview is some(other) {
     other.count_read(at, @census, @mismatches, proof_only(old @census))
