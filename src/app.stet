@@ -4,7 +4,7 @@ import ./corrections { Correction }
 import ./feed
 import ./forecast { Outlook, Plan }
 import ./run { Run, Stray }
-import ./sheet { Sheet }
+import ./sheet { Sheet, Verdict, all_fit_in }
 import ./sheet_file { SheetFile }
 import ./tags { Length, Pair }
 import ./tally { Tally }
@@ -44,14 +44,80 @@ pub type App {
   saved: Sheet? = none,
   tag_length: Length,
   reads_studied: Size = 0,
+  // Every read so far, before it was cut.
+  whole_reads: ProofOnly<List<Pair>> = proof_only([]),
+}
+  claim @run.reads == @whole_reads.map(seen => seen.first_letters(@tag_length))
+  // Each sheet that is or may come to be in force has the lab's samples, and no longer tags.
+  claim is_version_of(@file, @tag_length, @run.current.sheet)
+  claim if @run.preview is some(other) { is_version_of(@file, @tag_length, other.sheet) }
+  claim every each in @suggestions { is_version_of(@file, @tag_length, each.sheet) }
+  claim every each in @applied { is_version_of(@file, @tag_length, each.before) }
+  // The preview is of the sheet that its proposal names.
+  claim match @proposal {
+    none => @run.preview is none
+    some(:correct(correction)) => @run.preview?.sheet == correction.sheet
+    some(:undo(_)) => @applied.last() is some(last) and @run.preview?.sheet == last.before
+  }
+  // Undoing every correction gives back the lab's own sheet.
+  claim (@applied.first()?.before else @run.current.sheet) == @file.sheet
+  // Only applying a preview changes the sheet in force, and only that or a read changes a count.
+  claim every method except [apply_preview] {
+    @run.current.sheet == old @run.current.sheet and @applied == old @applied
+  }
+  claim every method except [apply_preview, add_read] { @run.current == old @run.current }
+  claim every method except [add_read] { @whole_reads == old @whole_reads }
+  claim every method {
+    @run.mismatches == old @run.mismatches and @plan == old @plan and @file == old @file
+  }
+
+spec fn is_version_of(file: SheetFile, tag_length: Length, version: Sheet) -> Bool {
+  version.names == file.sheet.names and all_fit_in(version.pairs, tag_length)
 }
 
 pub fn App.new(file: SheetFile, plan: Plan, mismatches: Size) -> App {
+  claim result.whole_reads == [] and result.applied == [] and result.file == file
+  claim result.plan == plan and result.run.mismatches == mismatches
+
   App { plan, run: Run.new(file.sheet, mismatches), file, tag_length: file.sheet.longest_tag() }
 }
 
 // No sample's tag reaches past `tag_length`, so reads that differ only there are counted together.
-pub fn App.add_read(edit self, seen: Pair) { @run.add_read(seen.first_letters(@tag_length)) }
+pub fn App.add_read(edit self, seen: Pair) {
+  claim @whole_reads == old @whole_reads + [seen]
+
+  @run.add_read(seen.first_letters(@tag_length))
+  @whole_reads = proof_only(@whole_reads + [seen])
+}
+
+// Whatever has been previewed, applied or undone, each count is what its sheet gives when every
+// read so far is sorted by itself, uncut.
+pub proof fn counts_are_those_of_the_whole_reads(app: App, verdict: Verdict) {
+  claim app.run.total() == app.whole_reads.size
+  claim app.run.current.tally.reads(verdict)
+    == run.count_one_by_one(verdict, app.whole_reads, app.run.current.sheet, app.run.mismatches)
+  claim if app.run.is_preview_ready() and app.run.preview is some(other) {
+    other.tally.reads(verdict)
+      == run.count_one_by_one(verdict, app.whole_reads, other.sheet, app.run.mismatches)
+  }
+
+  run.counts_are_those_of_the_reads(app.run, verdict)
+  cutting_keeps_the_count(app, verdict, app.run.current.sheet)
+  if app.run.preview is some(other) { cutting_keeps_the_count(app, verdict, other.sheet) }
+}
+
+proof fn cutting_keeps_the_count(app: App, verdict: Verdict, version: Sheet) {
+  require all_fit_in(version.pairs, app.tag_length)
+  claim run.count_one_by_one(verdict, app.run.reads, version, app.run.mismatches)
+    == run.count_one_by_one(verdict, app.whole_reads, version, app.run.mismatches)
+
+  prove every seen in app.whole_reads {
+    version.verdict(seen.first_letters(app.tag_length), app.run.mismatches)
+      == version.verdict(seen, app.run.mismatches)
+  } by {
+    sheet.cutting_keeps_the_verdict(version, seen, app.run.mismatches, app.tag_length)
+  }
+}
 
 pub fn App.needs_study(self) -> Bool { @reads_studied != @run.total() }
 
@@ -70,6 +136,10 @@ pub fn App.study(edit self) {
 }
 
 pub fn App.preview_suggestion(edit self) {
+  claim if (old @suggestions).get(old @selected_suggestion) is some(chosen) {
+    @proposal == :correct(chosen)
+  }
+
   correction = @suggestions.get(@selected_suggestion) else return
   @run.start_preview(correction.sheet)
   @proposal = :correct(correction)
@@ -77,6 +147,8 @@ pub fn App.preview_suggestion(edit self) {
 }
 
 pub fn App.preview_undo(edit self) {
+  claim if not @applied.is_empty() { @proposal is some(:undo(_)) }
+
   last = @applied.last() else return
   @run.start_preview(last.before)
   @proposal = :undo(last.description)
@@ -88,12 +160,34 @@ pub fn App.is_recounting(self) -> Bool { @proposal is not none and not @run.is_p
 pub fn App.recount_some(edit self) { @run.continue_preview(pairs_per_step) }
 
 pub fn App.close_preview(edit self) {
+  claim @proposal is none
+
   @run.cancel_preview()
   @proposal = none
   @selected_sample = 0
 }
 
+// The sheets that undoing would go back through, from the lab's own to the one in force.
+spec fn App.history(self) -> [Sheet] { @applied.map(each => each.before) + [@run.current.sheet] }
+
 pub fn App.apply_preview(edit self) {
+  // The sheet and the counts that were previewed are the ones that come into force.
+  claim if (old @run).is_preview_ready() {
+    @run.current == old @run.preview and @proposal is none
+  } else {
+    identical(self, old self)
+  }
+
+  // A correction remembers the sheet before it, and undoing it gives that sheet back.
+  claim if (old @run).is_preview_ready() {
+    @history()
+      == if (old @proposal) is some(:correct(_)) {
+        (old self).history() + [@run.current.sheet]
+      } else {
+        (old self).history()[..(old @applied).size]
+      }
+  }
+
   if not @run.is_preview_ready() { return }
 
   match @proposal else panic("a preview has a proposal") {
@@ -103,8 +197,7 @@ pub fn App.apply_preview(edit self) {
   }
 
   @run.adopt_preview()
-  @save_failure = none
-  @close_preview()
+  (@proposal, @save_failure, @selected_sample) = (none, none, 0)
 
   // The suggestions were made for the old sheet.
   @study()

@@ -1,0 +1,155 @@
+import ./helpers { pair }
+
+// The tags differ in length, so a swap moves the longest one to the other column.
+const listed: List<Text> = ["AACCGTC+CTGA", "GATCC+TCAGG", "TTGAC+AGCTA", "TTGAG+AGCTC"]
+
+fn csv_of(pairs: [Text]) -> Text {
+  var text = "sample,i7,i5\n"
+  for row, each in pairs { text.add("S{row + 1},{each.replace("+", ",")}\n") }
+  text
+}
+
+fn app_of(pairs: [Text], plan: Plan = Plan { run_reads: 1000, needed_reads: 200 }) -> App {
+  App.new(SheetFile.parse(csv_of(pairs)), plan, 1)
+}
+
+fn App.receive(edit self, text: Str, count: Size) {
+  for _ in 0..count { @add_read(pair(text)) }
+}
+
+// The counts for each sample, and then the ambiguous and the unknown reads, worked out on the text.
+fn plain_counts(pairs: [Text], reads: Map<Text, Int>) -> List<Int> {
+  var counts = List.filled(pairs.size + 2, 0)
+  for seen, count in reads {
+    distances = pairs.map(each => plain_distance(each, seen))
+    least = distances.min() else panic("there are samples")
+    slot = if least > 1 {
+      pairs.size + 1
+    } else if distances.count(distance => distance == least) > 1 {
+      pairs.size
+    } else {
+      distances.find(least) else panic("it's one of them")
+    }
+
+    counts[slot] += count
+  }
+
+  counts
+}
+
+fn plain_distance(expected: Str, seen: Str) -> Int {
+  seen_tags = seen.split('+').list()
+  var wrong = 0
+  for column, tag in expected.split('+').list() {
+    for at, letter in tag.bytes {
+      if seen_tags[column].get(at) != letter { wrong += 1 }
+    }
+  }
+
+  wrong
+}
+
+fn counts_in(tally: Tally) -> List<Int> {
+  tally.by_sample.map(reads => Int(reads)) + [tally.ambiguous, tally.unknown]
+}
+
+table Arrival      | text: Str {
+  as_listed        | "AACCGTCAT+CTGAGGTCA"
+  swapped          | "CTGATTTAC+AACCGTCGG"
+  wrong_at_the_end | "CTGATTTAC+AACCGAAGG"
+  other_strand     | "GATCCATAT+CCTGAGGGG"
+  tied             | "TTGACAAAA+AGCTCAAAA"
+  too_short        | "TTGA+AGCTA"
+  no_tags          | "+"
+}
+
+type Step = arrive(Arrival) | preview(choice: u8) | undo | recount | close | apply | save
+
+// What the technician should find, kept as text.
+type Model {
+  // From the lab's own to the one in force.
+  sheets: List<List<Text>> = [listed],
+  // What `sheets` would be after applying the preview.
+  previewed: List<List<Text>>? = none,
+  saved: List<Text> = listed,
+  reads: Map<Text, Int> = Map(),
+}
+
+fn take_step(edit app: App, edit model: Model, step: Step) {
+  match step {
+    :arrive(arrival) => {
+      app.receive(arrival.text, 3)
+      model.reads.get_or_insert(arrival.text, 0) += 3
+    }
+    :preview(choice) => {
+      if app.needs_study() { app.study() }
+      if app.suggestions.is_empty() { return }
+
+      app.selected_suggestion = choice % app.suggestions.size
+      chosen = app.suggestions[app.selected_suggestion].sheet.pairs.map(each => "{each}")
+      expect model.sheets.last() != chosen
+      model.previewed = model.sheets + [chosen]
+      app.preview_suggestion()
+    }
+    :undo => {
+      app.preview_undo()
+      if model.sheets.size > 1 { model.previewed = copy model.sheets[..model.sheets.size - 1] }
+    }
+    :recount => {
+      app.recount_some()
+      expect app.run.is_preview_ready() == (model.previewed is not none)
+    }
+    :close => {
+      app.close_preview()
+      model.previewed = none
+    }
+    :apply => {
+      if not app.is_recounting() and model.previewed.take() is some(sheets) {
+        model.sheets = sheets
+      }
+
+      app.apply_preview()
+    }
+    :save => {
+      app.mark_saved()
+      model.saved = model.sheets[model.sheets.size - 1]
+    }
+  }
+}
+
+fn expect_agreement(app: App, model: Model) {
+  in_force = model.sheets[model.sheets.size - 1]
+  expect counts_in(app.run.current.tally) == plain_counts(in_force, model.reads)
+  expect app.repaired_text() == csv_of(in_force)
+  expect app.has_unsaved_changes() == (in_force != model.saved)
+  if model.previewed is some(sheets) and not app.is_recounting() {
+    expect app.run.preview.map(other => counts_in(other.tally))
+      == plain_counts(sheets[sheets.size - 1], model.reads)
+  }
+}
+
+type Steps = List<Step> where it.size <= 24
+
+// Random steps seldom get as far as two corrections, so they follow some of these.
+const opening: List<Step> = [
+  :arrive(:swapped),
+  :arrive(:wrong_at_the_end),
+  :arrive(:other_strand),
+  :preview(0),
+  :recount,
+  :apply,
+  :save,
+  :preview(0),
+  :recount,
+  :apply,
+  :undo,
+  :recount,
+]
+
+test "the counts and the text to save agree with a plain model, whatever is done" (steps: Steps) {
+  var app = app_of(listed), model = Model {}
+  for step in opening[..each(0, 5, opening.size)] + steps {
+    take_step(edit app, edit model, step)
+    expect_agreement(app, model)
+  }
+}
