@@ -8,6 +8,10 @@
   tags together. One is allowed, unless `--mismatches` says otherwise. A read that's too far from
   every sample is unknown, even if it's equally far from two.
 - **What is "enough", and how long is the run?** The spec gives neither, so the technician does.
+- **When does a sample "have reads", so that a correction must keep its pair?** Not at its first
+  read, since a mislabeled sample picks up a few strays. It has reads once it has a tenth of an even
+  share, or is shown as "enough" or "on track". So if `--need` is so low that strays meet it, a
+  mislabeled sample looks healthy, and gets no correction.
 - **What if the lab's own sheet gives two samples the same pair?** It's refused at the start, with
   both lines named. So a sheet that reuses tags in several lanes has to be split by lane.
 
@@ -20,6 +24,8 @@
 5. Saving never harms my original sheet or my reads, and the repaired sheet differs only in its tags.
 6. I'm never told that a sample has enough reads when it hasn't, or that it's on track when its
    projection falls short.
+7. A correction keeps on the sheet the pair of every sample that has reads when it's suggested. It's
+   marked "unsure" if it hands such a pair to another sample.
 
 ## Other rules that a user would notice
 **The sheet**
@@ -44,17 +50,17 @@
 - Once the run has its planned reads, a projection is just the count.
 
 **Corrections**
-- They're sought for samples with less than a tenth of an even share. The evidence is unknown pairs
-  that have at least that many reads, and at least 3.
-- One is only offered if it fills such a sample, keeps on the sheet every pair that has reads, and
-  leaves most of the samples that it changes with reads.
+- They're sought for samples with less than a tenth of an even share, unless they're "enough" or "on
+  track". The evidence is unknown pairs that have at least that tenth, and at least 3 reads.
+- One is only offered if it fills such a sample, and leaves most of the samples that it changes with
+  reads.
 - Swapping, reversing and complementing are tried in every combination, on the whole sheet and on
   just the samples that they'd fill.
 - One column is shifted over the whole sheet or a stretch of empty samples. Both columns together
   are only shifted over the whole sheet, since the tags can't show where such a slip began.
 - The row that a shift vacates takes its tag from the commonest unknown pair that fits, or else
   keeps its own.
-- A shift is marked "unsure", as is any correction that hands one sample's reads to another.
+- A shift is always marked "unsure".
 - The list shows the reads gained from the common pairs alone. The preview counts every read.
 
 **Saving**

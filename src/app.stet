@@ -121,15 +121,29 @@ proof fn cutting_keeps_the_count(app: App, verdict: Verdict, version: Sheet) {
 
 pub fn App.needs_study(self) -> Bool { @reads_studied != @run.total() }
 
+// No suggestion takes its pair from a sample that's shown as enough, on track or short.
+spec fn App.spares_healthy_samples(self) -> Bool {
+  counts = @run.current.tally
+  every offered in @suggestions {
+    every row, pair in @run.current.sheet.pairs {
+      @plan.outlook(counts.by_sample[row], counts.total, counts.by_sample.size) is :empty
+          | :uncertain
+        or offered.keeps(row, pair)
+    }
+  }
+}
+
 // This looks at every pair that's been seen, so it's too slow to do for each read.
 pub fn App.study(edit self) {
+  claim @spares_healthy_samples()
+
   @strays = @run.commonest_strays(@run.current.sheet.size() + extra_strays)
   @reads_studied = @run.total()
 
   // The list may be reordered, and the selection follows its correction.
   chosen = @suggestions.get(@selected_suggestion)?.fix
   @suggestions =
-    corrections.suggest(@run.current.sheet, @run.current.tally, @strays, @run.mismatches)
+    corrections.suggest(@run.current.sheet, @run.current.tally, @strays, @run.mismatches, @plan)
   if @suggestions.get(@selected_suggestion)?.fix != chosen {
     @selected_suggestion = @suggestions.find_where(each => each.fix == chosen) else 0
   }
@@ -173,7 +187,7 @@ spec fn App.history(self) -> [Sheet] { @applied.map(each => each.before) + [@run
 pub fn App.apply_preview(edit self) {
   // The sheet and the counts that were previewed are the ones that come into force.
   claim if (old @run).is_preview_ready() {
-    @run.current == old @run.preview and @proposal is none
+    @run.current == old @run.preview and @proposal is none and @spares_healthy_samples()
   } else {
     identical(self, old self)
   }

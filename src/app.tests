@@ -153,3 +153,15 @@ test "the counts and the text to save agree with a plain model, whatever is done
     expect_agreement(app, model)
   }
 }
+
+test "a small sample that's shown as enough or on track keeps its pair" {
+  (needed_reads, outlook, offers) =
+    each((20, Outlook.enough, 0), (100, Outlook.on_track, 0), (900, Outlook.empty, 1))
+  var app = app_of(listed[..2], Plan { run_reads: 13_300, needed_reads })
+  app.receive(listed[0], 1000)
+  app.receive(listed[1], 30)  // This is under a tenth of an even share.
+  app.receive(Arrival.other_strand.text, 300)
+  app.study()
+  expect app.outlooks(app.run.current.tally)[1] == outlook
+  expect app.suggestions.size == offers
+}

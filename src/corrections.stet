@@ -1,7 +1,7 @@
 // Studies the commonest unassigned tags for mistakes in the sheet that would explain its empty
 // samples. Searches propose new tags for the sheet, and `Study.judge` decides what's offered.
 import ./fixes { Column, Direction, Fix, Rewrite, Shift }
-import ./forecast
+import ./forecast { Plan }
 import ./run { Stray }
 import ./sheet { Sheet, all_fit_in }
 import ./tags { Pair }
@@ -29,6 +29,10 @@ pub fn Correction.recovered_reads(self) -> Int { @recovered.sum(stray => stray.r
 // After a shift, several sheets can fit the same reads, and only the lab's records tell them apart.
 pub fn Correction.is_doubtful(self) -> Bool { @fix is :shift(_) or @relabeled > 0 }
 
+pub spec fn Correction.keeps(self, row: Int, pair: Pair) -> Bool {
+  @sheet.pairs.has(pair) and (@is_doubtful() or @sheet.pairs.get(row) == pair)
+}
+
 // Such as "Rye: swap the two tags".
 pub fn Correction.describe(self) -> Text {
   samples = match @changed_rows {
@@ -43,9 +47,7 @@ pub fn Correction.describe(self) -> Text {
 type Study {
   sheet: Sheet,
   mismatches: Size,
-  // The fewest reads with which a sample isn't empty.
-  least_present: Size,
-  // The pairs of the samples that aren't empty.
+  // The pairs of the samples that have reads, by `Plan.is_present`. The others count as empty.
   present: Set<Pair>,
   // Only those that are common enough to fill a sample.
   strays: List<Stray>,
@@ -57,7 +59,10 @@ pub fn suggest(
   counts: Tally,
   strays: [Stray],
   mismatches: Size,
+  plan: Plan,
 ) -> List<Correction> {
+  require counts.by_sample.size == current.size()
+
   // No correction gives two samples the same pair of tags, or adds, drops or renames a sample.
   claim every offered in result {
     offered.sheet.names == current.names and sheet.are_distinct(offered.sheet.pairs)
@@ -66,16 +71,31 @@ pub fn suggest(
   // None needs more of a read's letters than the current sheet does.
   claim every offered in result { all_fit_in(offered.sheet.pairs, current.longest_tag()) }
 
-  least_present = forecast.least_present(counts.total, current.size())
+  // The pair of a sample that has reads stays on the sheet, and stays that sample's own unless the
+  // correction is marked as unsure.
+  claim every offered in result {
+    every row, pair in current.pairs {
+      if plan.is_present(counts.by_sample[row], counts.total, current.size()) {
+        offered.keeps(row, pair)
+      }
+    }
+  }
+
   var present = Set<Pair>()
   for row, pair in current.pairs {
-    if counts.by_sample[row] >= least_present { present.add(pair) }
+    invariant every done in 0..row {
+      if plan.is_present(counts.by_sample[done], counts.total, current.size()) {
+        present.has(current.pairs[done])
+      }
+    }
+
+    if plan.is_present(counts.by_sample[row], counts.total, current.size()) { present.add(pair) }
   }
 
   // An ambiguous read is a slight misreading of a listed pair, and so no sign of a mistake.
-  least_common = max(least_present, least_evidence)
+  least_common = max(forecast.least_present(counts.total, current.size()), least_evidence)
   common = strays.filter(stray => stray.reads >= least_common and not stray.is_ambiguous)
-  study = Study { sheet: current, mismatches, least_present, present, strays: common }
+  study = Study { sheet: current, mismatches, present, strays: common }
 
   var found = List<Correction>()
   for rewrite in fixes.all_rewrites() { found += study.try_rewrite(rewrite) }
@@ -84,6 +104,7 @@ pub fn suggest(
   explained = Set.of(found.flat_map(each => each.recovered.map(stray => stray.pair)))
   unexplained = common.filter(stray => not explained.has(stray.pair))
   found += study.possible_shifts().filter_map(shift => study.try_shift(shift, unexplained))
+  prove every each in found { study.allows(each) }
   ranked(found)
 }
 
@@ -91,6 +112,9 @@ pub fn suggest(
 spec fn Study.allows(self, correction: Correction) -> Bool {
   correction.sheet.names == @sheet.names
     and all_fit_in(correction.sheet.pairs, @sheet.longest_tag())
+    and every row, pair in @sheet.pairs {
+      if @present.has(pair) { correction.keeps(row, pair) }
+    }
 }
 
 fn Study.is_empty(self, row: Size) -> Bool { not @present.has(@sheet.pairs[row]) }
@@ -211,6 +235,8 @@ fn Study.judge(self, fix: Fix, pairs: [Pair]) -> Correction? {
 
   var changed_rows = List<Size>()
   for row, pair in pairs {
+    invariant every done in 0..row { pairs[done] == @sheet.pairs[done] or changed_rows.has(done) }
+
     if pair != @sheet.pairs[row] { changed_rows.push(row) }
   }
 
@@ -219,6 +245,14 @@ fn Study.judge(self, fix: Fix, pairs: [Pair]) -> Correction? {
   if filled.is_empty() or 2 * supported_rows.size <= changed_rows.size { return none }
 
   relabeled = supported_rows.count(row => @present.has(pairs[row]))
+  prove every row in changed_rows {
+    if @present.has(pairs[row]) { supported_rows.has(row) and relabeled > 0 }
+  }
+
+  prove every row, pair in pairs {
+    if relabeled == 0 and @present.has(pair) { pair == @sheet.pairs[row] }
+  }
+
   Correction { fix, sheet: corrected, changed_rows, supported_rows, recovered, relabeled }
 }
 

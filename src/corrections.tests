@@ -10,6 +10,8 @@ const library: [Str; 6] = [
   "TCGGTAAT+CCGTAAGA",
 ]
 
+const plan = Plan { run_reads: 60_000, needed_reads: 5000 }
+
 // What's offered for the sheet `listed`, after that many `reads` of each pair in `sequenced`.
 fn offered(listed: [Str], sequenced: [Str], reads: Size = 100) -> List<Correction> {
   var sorted = Run.new(sheet_of(listed), 1)
@@ -17,7 +19,7 @@ fn offered(listed: [Str], sequenced: [Str], reads: Size = 100) -> List<Correctio
     for _ in 0..reads { sorted.add_read(pair(text)) }
   }
 
-  suggest(sorted.current.sheet, sorted.current.tally, sorted.commonest_strays(200), 1)
+  suggest(sorted.current.sheet, sorted.current.tally, sorted.commonest_strays(200), 1, plan)
 }
 
 fn described(found: [Correction]) -> List<Text> { found.map(each => each.describe()) }

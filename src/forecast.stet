@@ -24,6 +24,9 @@ const empty_share = 10
 pub fn least_present(total: Size, samples: Size) -> Size {
   require samples > 0
   claim result >= 1
+  claim every reads: Size {
+    (reads >= result) == (reads > 0 and 10 * reads * samples >= total)
+  }
 
   max(total.ceil_div(samples * empty_share), 1)
 }
@@ -49,6 +52,10 @@ pub fn Plan.outlook(self, reads: Size, total: Size, samples: Size) -> Outlook {
   claim if result is :on_track { @projected(reads, total) >= @needed_reads }
   claim if result is :short | :empty { @projected(reads, total) < @needed_reads }
 
+  claim if result is :short | :empty {
+    (result is :empty) == (reads < least_present(total, samples))
+  }
+
   // Once the run is over, there's no doubt and no hope.
   claim if total >= @run_reads { result is :enough | :short | :empty }
 
@@ -65,6 +72,17 @@ pub fn Plan.outlook(self, reads: Size, total: Size, samples: Size) -> Outlook {
   }
 
   if reads < least_present(total, samples) { :empty } else { :short }
+}
+
+// True if a sample's reads are too many to be taken for strays, and so show that its pair is in the
+// run. A lab that needs few reads may give a sample far less than an even share.
+pub fn Plan.is_present(self, reads: Size, total: Size, samples: Size) -> Bool {
+  require reads <= total, samples > 0
+  claim if reads > 0 and 10 * reads * samples >= total { result }
+  claim if @outlook(reads, total, samples) is :enough | :on_track | :short { result }
+  claim if @outlook(reads, total, samples) is :empty { not result }
+
+  reads >= least_present(total, samples) or @outlook(reads, total, samples) is :enough | :on_track
 }
 
 fn Plan.reads_to_come(self, reads: Size, total: Size) -> Size { @projected(reads, total) - reads }
