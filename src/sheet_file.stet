@@ -32,13 +32,15 @@ pub Problem is Shown {
 
 data Columns { name: Size, first: Size, second: Size }
 
+// A sample's row: its number, as `csv.with_changes` counts them, and its cells as they're written.
+data Row { number: Size, cells: List<Text> }
+
 pub type SheetFile {
   pub readonly sheet: Sheet,
   text: Text,
   separator: csv.Separator,
   columns: Columns,
-  // Where each sample is, as `csv.with_changes` counts rows.
-  row_numbers: List<Size>,
+  rows: List<Row>,
 }
 
 pub fn SheetFile.parse(text: Str) -> SheetFile {
@@ -46,7 +48,7 @@ pub fn SheetFile.parse(text: Str) -> SheetFile {
   var reader = csv.reader(text, separator)
   columns = skip_to_table(edit reader)
 
-  var names = List<Text>(), pairs = List<Pair>(), lines = List<Size>(), row_numbers = List<Size>()
+  var names = List<Text>(), pairs = List<Pair>(), lines = List<Size>(), rows = List<Row>()
   while reader.next() and not is_section_title(reader.row) {
     if reader.row.all(each => each.is_blank()) { continue }
 
@@ -59,7 +61,7 @@ pub fn SheetFile.parse(text: Str) -> SheetFile {
     })
 
     lines.push(reader.line)
-    row_numbers.push(reader.row_number)
+    rows.push(Row { number: reader.row_number, cells: reader.row })
   }
 
   // A mistake in a later section would otherwise only come to light when the sheet is saved.
@@ -70,7 +72,7 @@ pub fn SheetFile.parse(text: Str) -> SheetFile {
     fail Problem.same_tags(lines[earlier], lines[later])
   }
 
-  SheetFile { sheet: parsed, text, separator, columns, row_numbers }
+  SheetFile { sheet: parsed, text, separator, columns, rows }
 }
 
 // Returns the file's text with the tags that differ in `corrected` replaced, and every other byte
@@ -80,19 +82,25 @@ pub fn SheetFile.repaired(self, corrected: Sheet) -> Text {
 
   var changes = List<csv.Change>()
   for row, pair in corrected.pairs {
-    (listed, row_number) = (@sheet.pairs[row], @row_numbers[row])
+    listed = @sheet.pairs[row]
     if pair.first != listed.first {
-      changes.push(:set(row_number, @columns.first, "{pair.first}"))
+      changes.push(@rows[row].retagged(@columns.first, pair.first))
     }
 
     if pair.second != listed.second {
-      changes.push(:set(row_number, @columns.second, "{pair.second}"))
+      changes.push(@rows[row].retagged(@columns.second, pair.second))
     }
   }
 
   csv.with_changes(@text, csv.Writer.for_programs(@separator), changes) catch _ {
     panic("the whole text was read when it was parsed")
   }
+}
+
+// Any spaces around the old tag are kept.
+fn Row.retagged(self, column: Size, tag: Tag) -> csv.Change {
+  written = @cells[column]
+  :set(@number, column, written.replace(written.trim(), "{tag}"))
 }
 
 // The sections above the table would mislead `csv.guess_separator`, so this looks for the headings.

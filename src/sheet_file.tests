@@ -81,3 +81,59 @@ test "a repaired sheet keeps its spreadsheet's habits, and reads back as correct
 test "no text makes the parser panic" (text: Text) {
   _ = SheetFile.parse(header + text) catch _ { return }
 }
+
+test "a repair keeps the spaces around a tag" {
+  padded = each(" AAAA ", "\tAAAA", "\"AAAA\n\"", "\" AAAA\r\n\"")
+  text = "{header}Oat,{padded},CCCC\nRye,GGGG, TTTT\n"
+  file = SheetFile.parse(text)
+  expect file.repaired(Sheet.new(file.sheet.names, [pair("GT+CCCC"), pair("GGGG+CA")]))
+    == text.replace("AAAA", "GT").replace("TTTT", "CA")
+}
+
+// What may come before a sample's row, and how a tag may be written, with # for its letters.
+table Gap    | text: Str {
+  nothing    | ""
+  blank_line | "\n"
+  blank_row  | "||\n"
+  spaces     | "  \n"
+}
+
+table Wrapping | text: Str {
+  bare         | "#"
+  padded       | " #  "
+  quoted       | "\"#\""
+  two_lines    | "\"#\n\""
+}
+
+data Line { gap: Gap, first: Wrapping, second: Wrapping, has_note: Bool, is_swapped: Bool }
+type Lines = List<Line> where 1 <= it.size <= 6
+
+// Every sample is named as its first tag is spelled, to mislead a repair that searches for the tag.
+fn laid_out(lines: [Line], is_corrected: Bool) -> Text {
+  var text = "\n[Header]\n\"Run\n\n7\"|x\n\n[Data]\ni5|Name|i7|Note"
+  for row, line in lines {
+    (one, other) = ("A".repeat(row) + "C", "G".repeat(row) + "TT")
+    (first, second) = if is_corrected and line.is_swapped {
+      (other, one)
+    } else {
+      (one, other.lower_ascii())
+    }
+
+    cells = [line.second.text.replace("#", second), one, line.first.text.replace("#", first)]
+    text.add("\n{line.gap.text}{cells.join("|")}")
+    if line.has_note { text.add("|\"é \"\"{one}\"\"\n|{other}\"") }
+  }
+
+  text
+}
+
+test "in any layout, a repair gives the file that the lab should have written" (lines: Lines) {
+  (mark, ending, separator) = each(("", "\n", ","), ("\u{feff}", "\r\n", ";"), ("", "\r\n", "\t"))
+  texts = [false, true].map(is_corrected => {
+    mark + laid_out(lines, is_corrected).replace("\n", ending).replace("|", separator)
+  })
+
+  corrected = SheetFile.parse(texts[1]).sheet
+  expect corrected.size() == lines.size
+  expect SheetFile.parse(texts[0]).repaired(corrected) == texts[1]
+}
