@@ -221,7 +221,14 @@ pub fn App.has_saved(self) -> Bool { @saved is not none }
 
 pub fn App.has_unsaved_changes(self) -> Bool { @run.current.sheet != (@saved else @file.sheet) }
 
-pub fn App.repaired_text(self) -> Text { @file.repaired(@run.current.sheet) }
+pub fn App.repaired_text(self) -> Text {
+  claim @is_written_as(result)
+
+  @file.repaired(@run.current.sheet)
+}
+
+// True if `text` is the lab's file, with the tags of the sheet in force.
+pub fn App.is_written_as(self, text: Str) -> Bool { @file.is_repaired_as(text, @run.current.sheet) }
 
 pub fn App.mark_saved(edit self) { (@saved, @save_failure) = (@run.current.sheet, none) }
 

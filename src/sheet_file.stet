@@ -44,6 +44,8 @@ pub type SheetFile {
 }
 
 pub fn SheetFile.parse(text: Str) -> SheetFile {
+  claim if succeeds { result.text == text }
+
   separator = find_separator(text) else fail Problem.no_header
   var reader = csv.reader(text, separator)
   columns = skip_to_table(edit reader)
@@ -79,6 +81,7 @@ pub fn SheetFile.parse(text: Str) -> SheetFile {
 // as the lab wrote it.
 pub fn SheetFile.repaired(self, corrected: Sheet) -> Text {
   require corrected.names == @sheet.names
+  claim @is_repaired_as(result, corrected)
 
   var changes = List<csv.Change>()
   for row, pair in corrected.pairs {
@@ -92,9 +95,42 @@ pub fn SheetFile.repaired(self, corrected: Sheet) -> Text {
     }
   }
 
-  csv.with_changes(@text, csv.Writer.for_programs(@separator), changes) catch _ {
+  text = csv.with_changes(@text, csv.Writer.for_programs(@separator), changes) catch _ {
     panic("the whole text was read when it was parsed")
   }
+
+  // Nothing is proved of what `csv` writes, and a wrong sheet would mislabel the lab's samples.
+  if not @is_repaired_as(text, corrected) { panic("the repaired sheet failed its check") }
+  text
+}
+
+// True if `text` reads back as `corrected`, and differs from this file only in its samples' tags.
+pub fn SheetFile.is_repaired_as(self, text: Str, corrected: Sheet) -> Bool {
+  back = SheetFile.parse(text) catch _ { return false }
+  back.sheet == corrected
+    and back.cells_without_tags() == @cells_without_tags()
+    and without_bases(text) == without_bases(@text)
+}
+
+// Every row of the file, with the samples' tags blanked out.
+fn SheetFile.cells_without_tags(self) -> List<List<Text>> {
+  sample_rows = Set.of(@rows.map(row => row.number))
+  var reader = csv.reader(@text, @separator), rows = List<List<Text>>()
+  while reader.next() catch _ { panic("the whole text was read when it was parsed") } {
+    var cells = copy reader.row
+    if sample_rows.has(reader.row_number) {
+      for column in [@columns.first, @columns.second] { cells[column].clear() }
+    }
+
+    rows.push(cells)
+  }
+
+  rows
+}
+
+// This keeps what a comparison of cells would miss, such as quotes, blank lines and line endings.
+fn without_bases(text: Str) -> List<u8> {
+  text.bytes.filter(byte => not "ACGTacgt".bytes.has(byte))
 }
 
 // Any spaces around the old tag are kept.

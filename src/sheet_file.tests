@@ -137,3 +137,25 @@ test "in any layout, a repair gives the file that the lab should have written" (
   expect corrected.size() == lines.size
   expect SheetFile.parse(texts[0]).repaired(corrected) == texts[1]
 }
+
+test "the check of a repair refuses any other change, and any change that's missing" {
+  file = SheetFile.parse(illumina)
+  right = illumina.replace("CAGTTCAA", "TTGAACTG")
+  corrected = SheetFile.parse(right).sheet
+  expect file.is_repaired_as(right, corrected)
+
+  (written, wrong) = each(
+    ("TTGAACTG", "CAGTTCAA"),
+    ("TTGAACTG", "TTGAACT"),
+    ("TTGAACTG", "\"TTGAACTG\""),
+    ("TTGAACTG", "\"TTGAACTG"),
+    (" ggtccaga ", "ggtccaga"),
+    ("second,Wheat", "second,Wheatt"),
+    ("second", "seconda"),
+    ("Cereals", "Gereals"),
+    ("Cereals,,", "Cereals,ACGT,"),
+    ("[Reads]", "\n[Reads]"),
+    ("\n", "\r\n"),
+  )
+  expect not file.is_repaired_as(right.replace(written, wrong), corrected)
+}
