@@ -66,6 +66,7 @@ pub type App {
     @run.current.sheet == old @run.current.sheet and @applied == old @applied
   }
   claim every method except [apply_preview, add_read] { @run.current == old @run.current }
+  claim every method except [mark_saved] { @saved == old @saved }
   claim every method except [add_read] { @whole_reads == old @whole_reads }
   claim every method {
     @run.mismatches == old @run.mismatches and @plan == old @plan and @file == old @file
@@ -230,7 +231,11 @@ pub fn App.repaired_text(self) -> Text {
 // True if `text` is the lab's file, with the tags of the sheet in force.
 pub fn App.is_written_as(self, text: Str) -> Bool { @file.is_repaired_as(text, @run.current.sheet) }
 
-pub fn App.mark_saved(edit self) { (@saved, @save_failure) = (@run.current.sheet, none) }
+pub fn App.mark_saved(edit self) {
+  claim @saved == @run.current.sheet
+
+  (@saved, @save_failure) = (@run.current.sheet, none)
+}
 
 // Each sample's outlook, by its row.
 pub fn App.outlooks(self, counts: Tally) -> List<Outlook> {

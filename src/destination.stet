@@ -17,6 +17,10 @@ pub fn default_path(sheet: Str) -> Path {
 
 // True if the path leads to the lab's sheet or the reads, by whatever name.
 pub fn Destination.is_an_input(self) -> Bool {
+  claim if succeeds and not result {
+    io.is_same_file(@path, @sheet) returned false and io.is_same_file(@path, @reads) returned false
+  }
+
   io.is_same_file(@path, @sheet) or io.is_same_file(@path, @reads)
 }
 
@@ -24,6 +28,12 @@ pub fn Destination.is_an_input(self) -> Bool {
 pub fn Destination.save(self, text: Str, may_replace: Bool) -> Outcome {
   // A file is only replaced with leave, and after a check that it isn't an input.
   claim before io.save(_, _, _) { may_replace and last Destination.is_an_input returned false }
+
+  // It writes nothing but `text` at its path, and only says :saved if it has.
+  claim before io.save(path, bytes, _) { path == @path and bytes == text.bytes }
+  claim before io.save_new(path, bytes, _) { path == @path and bytes == text.bytes }
+  claim never uses files except [files.read, io.save, io.save_new]
+  claim if succeeds and result is :saved { io.save returned _ or io.save_new returned _ }
 
   if @is_an_input() { return :would_replace_input }
 

@@ -14,6 +14,11 @@ import ./forecast { Plan }
 import ./sheet_file { SheetFile }
 import ./view
 
+// The only way to change a file is through `view.save`, so its claims cover all that's written.
+claim never uses files except [files.read, Destination.save]
+claim never uses Destination.save except [view.save]
+claim never uses App.mark_saved except [view.save]
+
 // Sorts a sequencing run's reads among the samples in SHEET, as they arrive in READS.
 data Options {
   sheet: cli.File,  // CSV, with the columns Sample_ID, index and index2

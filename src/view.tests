@@ -1,4 +1,5 @@
 // A Session runs the view with no terminal.
+import file_details
 import io
 import system { FakeDisk }
 import ./forecast { Plan }
@@ -225,6 +226,14 @@ test "it asks before replacing a file that it didn't write" {
   expect mentions(screen.after("s"), "out.csv is already there")
   expect not screen.after("n").has("Saved out.csv") and io.read_text("out.csv") == "last week's"
   expect screen.after("sy").has("Saved out.csv") and io.read_text("out.csv") == repaired_text
+}
+
+test "a link to the sheet that's made after the start isn't saved through" {
+  io.save("sheet.csv", sheet_text)
+  var screen = corrected_screen()
+  file_details.make_symlink("sheet.csv", "out.csv")
+  expect screen.after("s").has("Not saved: out.csv is the sheet or the reads")
+  expect io.read_text("sheet.csv") == sheet_text and screen.app.has_unsaved_changes()
 }
 
 test "a save that fails says so, and can be tried again" {

@@ -2,6 +2,11 @@
 part of view
 
 fn save(edit app: App, out: Destination, may_replace: Bool) {
+  // What's saved is the sheet in force, and it only counts as saved once it has been written.
+  claim before Destination.save(_, text, _) { (old app).is_written_as(text) }
+  claim before App.mark_saved(_) { last Destination.save returned :saved }
+  claim app.run.current == old app.run.current
+
   app.question = none
   outcome = out.save(app.repaired_text(), may_replace) catch e {
     app.save_failure = e.unquoted()
