@@ -65,5 +65,5 @@
 
 **Saving**
 - Only applied corrections are saved. Columns that name a tag, such as `I7_Index_ID`, aren't changed.
-- It asks before replacing a file that this session didn't save, and before `q` drops unsaved
-  corrections. Ctrl-C and signals quit without asking.
+- It asks before replacing a file that this session didn't save, or that has been edited since, and
+  before `q` drops unsaved corrections. Ctrl-C and signals quit without asking.

@@ -48,11 +48,12 @@ pub type App {
   whole_reads: ProofOnly<List<Pair>> = proof_only([]),
 }
   claim @run.reads == @whole_reads.map(seen => seen.first_letters(@tag_length))
-  // Each sheet that is or may come to be in force has the lab's samples, and no longer tags.
+  // Each sheet that was, is or may come to be in force has the lab's samples, and no longer tags.
   claim is_version_of(@file, @tag_length, @run.current.sheet)
   claim if @run.preview is some(other) { is_version_of(@file, @tag_length, other.sheet) }
   claim every each in @suggestions { is_version_of(@file, @tag_length, each.sheet) }
   claim every each in @applied { is_version_of(@file, @tag_length, each.before) }
+  claim if @saved is some(version) { is_version_of(@file, @tag_length, version) }
   // The preview is of the sheet that its proposal names.
   claim match @proposal {
     none => @run.preview is none
@@ -219,6 +220,8 @@ pub fn App.apply_preview(edit self) {
 }
 
 pub fn App.has_saved(self) -> Bool { @saved is not none }
+
+pub fn App.saved_text(self) -> Text? { @saved.map(version => @file.repaired(version)) }
 
 pub fn App.has_unsaved_changes(self) -> Bool { @run.current.sheet != (@saved else @file.sheet) }
 

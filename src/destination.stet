@@ -24,6 +24,12 @@ pub fn Destination.is_an_input(self) -> Bool {
   io.is_same_file(@path, @sheet) or io.is_same_file(@path, @reads)
 }
 
+// True if the file can be read, and has just `text` in it.
+pub fn Destination.holds(self, text: Str) -> Bool {
+  found = io.read(@path, max_bytes: text.size) catch _ { return false }
+  found == text.bytes
+}
+
 // The file ends up with all of `text`, or else as it was.
 pub fn Destination.save(self, text: Str, may_replace: Bool) -> Outcome {
   // A file is only replaced with leave, and after a check that it isn't an input.

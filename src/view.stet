@@ -37,9 +37,9 @@ fn overview(edit app: App, out: Destination) {
     app.preview_suggestion()
   }
 
-  // Saving again replaces what this session saved, without asking.
+  // Saving again replaces what this session saved without asking, unless it has been edited since.
   if app.has_unsaved_changes() and ui.is_pressed(:char('s'), help: "save") {
-    save(edit app, out, may_replace: app.has_saved())
+    save(edit app, out, may_replace: app.saved_text() is some(text) and out.holds(text))
   }
 
   if not app.applied.is_empty() and ui.is_pressed(:char('u'), help: "undo") { app.preview_undo() }

@@ -228,6 +228,17 @@ test "it asks before replacing a file that it didn't write" {
   expect screen.after("sy").has("Saved out.csv") and io.read_text("out.csv") == repaired_text
 }
 
+test "it asks before replacing its own file, if someone has edited that since" {
+  var screen = corrected_screen()
+  _ = screen.after("su")
+  _ = screen.after("a")
+  edited = each(repaired_text.replace("Oat", "Pea"), repaired_text + "\nPea,CCCCAA,GGGGTT")
+  io.save("out.csv", edited)
+  expect mentions(screen.after("s"), "out.csv is already there")
+  expect io.read_text("out.csv") == edited
+  expect screen.after("y").has("Saved out.csv") and io.read_text("out.csv") == sheet_text
+}
+
 test "a link to the sheet that's made after the start isn't saved through" {
   io.save("sheet.csv", sheet_text)
   var screen = corrected_screen()

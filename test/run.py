@@ -22,7 +22,15 @@ with Monitor("sheet.csv", "reads", "--run-reads", "1k", "--need", "300") as moni
     monitor.wait_for("200 (100.0%) assigned")
     monitor.press("as")
     monitor.wait_for("Saved")
-    monitor.quit()
+    repaired = Path("sheet.repaired.csv").read_text()
+    assert repaired == "Sample_ID,index,index2\nOat,AACC,CTGA\nRye,TCAG,GATC\n", repaired
 
-repaired = Path("sheet.repaired.csv").read_text()
-assert repaired == "Sample_ID,index,index2\nOat,AACC,CTGA\nRye,TCAG,GATC\n", repaired
+    # The limits have to let it read what it saved, or it would ask before each later save.
+    monitor.press("u")
+    monitor.wait_for("100 (50.0%) unknown")
+    monitor.press("a")
+    monitor.wait_for("0 corrections applied")
+    monitor.press("s")
+    monitor.wait_for("Saved")
+    assert Path("sheet.repaired.csv").read_text() == Path("sheet.csv").read_text()
+    monitor.quit()
