@@ -7,6 +7,10 @@ import ./tags { Pair }
 const gzip_first_byte = 0x1f
 const unpacked_piece_bytes = 256 << 10
 
+// A file that's written again in place may never be seen to shrink, so this much of what was last
+// read has to be still there before reading on.
+const tail_bytes = 1024
+
 pub type Status =
   // There may be more to read now.
   | reading
@@ -24,6 +28,8 @@ pub unique type Feed {
   path: Path,
   file: io.File,
   offset: Size = 0,
+  // The bytes just before `offset`.
+  tail: List<u8> = [],
   unpacker: gzip.Decompressor? = none,
   parser: Parser = Parser.new(),
 }
@@ -68,6 +74,7 @@ fn Feed.read_piece(edit self, found: fn(Pair)) -> Status {
 
   if @offset == 0 and bytes.first() == gzip_first_byte { @unpacker = gzip.Decompressor.new(:gzip) }
   @offset += bytes.size
+  @tail = copy (@tail + bytes.last_items(tail_bytes)).last_items(tail_bytes)
   if edit @unpacker is some(unpacker) { unpacker.push(bytes) } else { @parser.push(bytes, found) }
   :reading
 }
@@ -75,7 +82,9 @@ fn Feed.read_piece(edit self, found: fn(Pair)) -> Status {
 // A file that has only been moved away can still be followed.
 fn Feed.was_rewritten(self) -> Bool {
   opened = @file.stat()
-  opened.size < @offset or (io.stat(@path) is some(named) and not named.is_same_file(opened))
+  opened.size < @offset
+    or (io.stat(@path) is some(named) and not named.is_same_file(opened))
+    or @file.read_exact(@offset - @tail.size, @tail.size) != @tail
 }
 
 fn Feed.is_unfinished(self) -> Bool {

@@ -73,6 +73,29 @@ test "a file that's replaced or cut short isn't counted again" {
   expect feed.drain() == []
 }
 
+test "a file that's written again in place, and has outgrown the old one, isn't counted on" {
+  count = each(1, 100_000)
+  var feed = feed_of("AA+CC\n".repeat(count))
+  expect feed.drain().size == count
+  io.open_to_write("reads").resize(0)
+  append("GG+TT\n".repeat(count + 1))
+  expect feed.drain() == [] and feed.status == :stopped("the file was replaced or cut short")
+}
+
+test "whatever the disk does while the file grows, each read is found once" {
+  is_packed = each(false, true)
+  var feed = feed_of(""), found = List<Pair>()
+  pieces = ["@a 1:AA+CC\nGA\n+\nII\n@b 1:G", "", "G+TT\nGA\n+\n@I\n@c 1:AC+GT\n"]
+  faulty = each(0..pieces.size)
+  for at, piece in pieces {
+    append(if is_packed { packed(piece) } else { copy piece.bytes })
+    found += if at == faulty { simulate(() => feed.drain()) } else { feed.drain() }
+  }
+
+  found += feed.drain()
+  expect found == [pair("AA+CC"), pair("GG+TT"), pair("AC+GT")] and feed.status is :caught_up
+}
+
 test "a failed read is tried again, and loses nothing" {
   var feed = feed_of("AA+CC\n")
   Disk.read_at_yielding.answer_next(:failed(:busy))
