@@ -242,11 +242,20 @@ pub fn App.mark_saved(edit self) {
 
 // Each sample's outlook, by its row.
 pub fn App.outlooks(self, counts: Tally) -> List<Outlook> {
+  claim result.size == counts.by_sample.size
+  claim every row, reads in counts.by_sample {
+    result[row] == @plan.outlook(reads, counts.total, counts.by_sample.size)
+  }
+
   counts.by_sample.map(reads => @plan.outlook(reads, counts.total, counts.by_sample.size))
 }
 
 // The sheet's rows, in the order in which to list them.
 pub fn App.listed_rows(self) -> List<Size> {
+  // Each is listed once.
+  claim result.size == @run.current.sheet.size()
+  claim every row in 0..result.size { result.has(row) }
+
   var rows: List<Size> = List.filled_by(@run.current.sheet.size(), row => row)
   if @lists_worst_first {
     outlooks = @outlooks(@run.current.tally)

@@ -65,6 +65,18 @@ test "any rewrite of the whole sheet is undone, even for a sample that failed" {
   expect found.size == 1 and found[0].sheet == sheet_of(library)
 }
 
+test "a whole sheet is only rewritten if that leaves more than half of its samples with reads" {
+  listed = library.map(text => "{text[9..]}+{text[..8]}")
+  expect described(offered(borrowed(listed), library[..4])) == ["All 6 samples: swap the two tags"]
+  expect described(offered(borrowed(listed), library[..3])) == ["3 samples: swap the two tags"]
+}
+
+test "a whole sheet isn't rewritten at the cost of one sample that has reads" {
+  listed = library.map(text => "{text[9..]}+{text[..8]}")
+  expect described(offered(borrowed(listed), library[..5] + [listed[5][..]]))
+    == ["5 samples: swap the two tags"]
+}
+
 test "different slips are offered apart, the larger first" {
   listed =
     library_with([(0, "AACCGTCA+ACGATCAG"), (3, "GAACTGTC+CGTAATCC"), (5, "CCGTAAGA+TCGGTAAT")])

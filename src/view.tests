@@ -69,6 +69,50 @@ test "the screen shows the counts, and the worst samples first" {
   ]
 }
 
+// Every field in the sample's line of the table that's showing.
+fn fields_of(lines: [Text], name: Str) -> List<Text> {
+  line = lines.first_where(each => each.starts_with("{name} ")) else panic("{name} isn't listed")
+  line.replace(",", "").words().map(word => "{word}")
+}
+
+type Few = Int where 0 <= it <= 60
+
+test "a sample's line is true of its own reads, in either order and in a preview" (
+  oat: Few,
+  rice: Few,
+  teff: Few,
+) {
+  var screen = Screen {
+    app: App.new(SheetFile.parse(sheet_text), Plan { run_reads: 200, needed_reads: 30 }, 1),
+  }
+
+  // Each has its name, its true pair, and its reads before and after Rye's tag is corrected.
+  samples: [(Str, Str, Int, Int); 4] = [
+    ("Oat", "AACCGT+CTGATC", oat, oat),
+    ("Rye", "GATCCA+TCCTGA", 0, 30),
+    ("Rice", "TTGACG+AGCTAC", rice, rice),
+    ("Teff", "TTGACC+AGCTAG", teff, teff),
+  ]
+  for (_, text, _, reads) in samples {
+    for _ in 0..reads { screen.app.add_read(pair(text)) }
+  }
+
+  screen.app.study()
+  total = oat + 30 + rice + teff
+  (listed, previewed) = (screen.after(each("", "o")), screen.after("p"))
+  for (name, text, now, after) in samples {
+    projected = now * max(total, 200) / total
+    fields = fields_of(listed, name)
+    expect fields[2..4] == ["{now}", "{projected}"]
+    expect (fields[4] == "enough") == (now >= 30)
+    expect fields[4] != "on" or projected >= 30
+
+    compared = fields_of(previewed, name)
+    expect compared[1..4] == ["{text}", "{now}", "{after}"]
+    expect (compared[4] == "enough") == (after >= 30)
+  }
+}
+
 test "o lists the samples in the sheet's order" {
   var screen = screen_with(troubled_run)
   expect screen.after("o")[4].starts_with("Oat")
