@@ -142,12 +142,15 @@ pub fn App.study(edit self) {
   @strays = @run.commonest_strays(@run.current.sheet.size() + extra_strays)
   @reads_studied = @run.total()
 
-  // The list may be reordered, and the selection follows its correction.
-  chosen = @suggestions.get(@selected_suggestion)?.fix
+  // The list may be reordered, and the selection follows its correction. Two may have the same fix,
+  // so that only decides if the correction has come to cover other samples.
+  selected = copy @suggestions.get(@selected_suggestion)
   @suggestions =
     corrections.suggest(@run.current.sheet, @run.current.tally, @strays, @run.mismatches, @plan)
-  if @suggestions.get(@selected_suggestion)?.fix != chosen {
-    @selected_suggestion = @suggestions.find_where(each => each.fix == chosen) else 0
+  if @suggestions.find_where(each => each.sheet == selected?.sheet) is some(position) {
+    @selected_suggestion = position
+  } else if @suggestions.get(@selected_suggestion)?.fix != selected?.fix {
+    @selected_suggestion = @suggestions.find_where(each => each.fix == selected?.fix) else 0
   }
 }
 

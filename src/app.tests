@@ -165,3 +165,18 @@ test "a small sample that's shown as enough or on track keeps its pair" {
   expect app.outlooks(app.run.current.tally)[1] == outlook
   expect app.suggestions.size == offers
 }
+
+test "the selection doesn't slip to a riskier correction of the same kind" {
+  // The first two samples would trade their reads if the whole sheet were swapped.
+  pairs: List<Text> = ["AACCGT+CTGATC", "CTGATC+AACCGT", "TTGAC+AGCTA", "GATCC+TCAGG"]
+  var app = app_of(pairs)
+  for text in [pairs[0][..], pairs[1][..], "AGCTA+TTGAC"] { app.receive(text, 100) }
+  app.receive(Arrival.other_strand.text, 150)
+  app.study()
+  app.selected_suggestion = 1
+  expect app.suggestions[1].describe() == "S3: swap the two tags"
+
+  app.receive("AGCTA+TTGAC", 100)
+  app.study()
+  expect app.suggestions[app.selected_suggestion].describe() == "S3: swap the two tags"
+}
