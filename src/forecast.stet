@@ -65,6 +65,10 @@ pub fn Plan.outlook(self, reads: Size, total: Size, samples: Size) -> Outlook {
   // The count so far is a random draw, so the rest of the run is projected from two standard
   // deviations on either side of it.
   margin = 2 * (reads + 1).isqrt() + 1
+
+  // The projection lies between those two.
+  proof more_reads_leave_more_to_come(self, max(reads - margin, 0), reads, total)
+  proof more_reads_leave_more_to_come(self, reads, min(reads + margin, total), total)
   if reads + @reads_to_come(max(reads - margin, 0), total) >= @needed_reads { return :on_track }
 
   if reads + @reads_to_come(min(reads + margin, total), total) >= @needed_reads {
@@ -86,3 +90,8 @@ pub fn Plan.is_present(self, reads: Size, total: Size, samples: Size) -> Bool {
 }
 
 fn Plan.reads_to_come(self, reads: Size, total: Size) -> Size { @projected(reads, total) - reads }
+
+proof fn more_reads_leave_more_to_come(plan: Plan, fewer: Size, more: Size, total: Size) {
+  require fewer <= more <= total
+  claim plan.reads_to_come(fewer, total) <= plan.reads_to_come(more, total)
+}
