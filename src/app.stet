@@ -105,7 +105,6 @@ pub proof fn counts_are_those_of_the_whole_reads(app: App, verdict: Verdict) {
 
   run.counts_are_those_of_the_reads(app.run, verdict)
   cutting_keeps_the_count(app, verdict, app.run.current.sheet)
-  if app.run.preview is some(other) { cutting_keeps_the_count(app, verdict, other.sheet) }
 }
 
 proof fn cutting_keeps_the_count(app: App, verdict: Verdict, version: Sheet) {

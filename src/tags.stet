@@ -36,6 +36,7 @@ pub fn Tag.parse(letters: [u8]) -> Tag? {
 
   var tag = Tag { codes: 0 }
   for place, letter in letters {
+    // The letters so far are packed, and the later places are still clear.
     invariant every each in 0..max_letters {
       tag.code_at(each) == if each < place { code_in(letters, each) } else { 0 }
     }
