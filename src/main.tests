@@ -50,6 +50,22 @@ test "reads are counted as they arrive, and q puts the terminal back" {
   expect code == 0 and Terminal.mode is :normal
 }
 
+test "the options decide how reads are sorted, and what's enough" {
+  run_as_written()
+  (mismatches, assigned) = each(("", 110), ("0", 100), ("2", 111))
+  if not mismatches.is_empty() { Env.arguments += ["--mismatches", mismatches] }
+  io.open_to_write("reads").add("AACC+CTGT\n".repeat(10) + "AACG+CTGT\n")
+  Stdin.after(2s, "q")
+  _ = tasks.all(
+    () => main(),
+    () => {
+      _ = tasks.sleep(1s)
+      expect screen_text().lines()[1].starts_with("{assigned} (")
+      expect screen_text().contains("Samples need 300 reads")
+    },
+  )
+}
+
 test "a correction is previewed, applied and saved beside an untouched sheet" {
   run_as_written()
   io.open_to_write("reads").add("TCAG+GATC\n".repeat(100))

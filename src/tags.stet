@@ -74,7 +74,15 @@ Tag is Shown {
 
 fn Tag.code_at(self, place: Place) -> u64 { (@codes >> (3 * place)) & 7 }
 
-pub fn Tag.size(self) -> Length { min((66 - @codes.leading_zeros()) / 3, max_letters) }
+pub fn Tag.size(self) -> Length {
+  // The tag ends at its last letter.
+  claim every place in 0..max_letters {
+    (place < result or @code_at(place) == 0)
+      and (place != result - 1 or result == max_letters or @code_at(place) != 0)
+  } by bits
+
+  min((66 - @codes.leading_zeros()) / 3, max_letters)
+}
 
 // Marks the places that hold A, C, G or T, by their lowest bits.
 fn Tag.bases(self) -> u64 { (@codes >> 2) & letter_starts }
