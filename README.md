@@ -41,24 +41,43 @@ Memory grows with the number of different pairs. 100 million reads of 384 sample
 random noise, took 34 s to read, 16 s to preview and 640 MB.
 
 ## What's proved
-- Each pair of tags that's taken in adds exactly one read to the run. Each sample's count, the
-  ambiguous count and the unknown count are just the reads with that verdict, and they add up to the
-  total. The same holds of a finished preview, and previewing leaves the current counts alone.
-- A read is only given to a sample that's within the allowed mismatches and closer than every other,
-  and always is if there's such a sample. One that's equally close to two goes to neither. A tag's
-  distance is its number of wrong letters.
-- No sheet that the program holds, and so no correction that it offers, gives two samples the same
-  pair of tags. (Each proposed sheet is checked, and dropped if it does.) A correction never adds,
-  drops or renames a sample.
-- Until the run has its planned reads, a projection is the sample's share so far of that plan,
-  rounded down. A sample is "enough" just when it has the reads, "on track" only if its projection
-  does, and "short" or "empty" only if its projection doesn't.
+- **Counting.** Each pair of tags that's taken in adds exactly one read. Whatever has been previewed,
+  applied or undone, each sample's count, the ambiguous count and the unknown count are what the
+  sheet in force gives when every pair so far is sorted by itself, and they add up to the total. The
+  same holds of a finished preview and its sheet. Finding the pairs in the file is only tested.
+- **Sorting.** A read is only given to a sample that's within the allowed mismatches and closer than
+  every other, and always is if there's such a sample. One that's equally close to two goes to
+  neither, and one with no wrong letter always reaches its sample. A tag's distance is its number of
+  wrong letters. The table of letters, and adding the two tags' distances, are only tested.
+- **Sheets.** No sheet that the program holds, and so no correction that it offers, gives two samples
+  the same pair of tags, even counting a tag as the same as one that it starts. (Each proposed sheet
+  is checked, and dropped if it does.) A correction never adds, drops or renames a sample.
+- **Corrections.** A correction keeps on the sheet the pair of each sample that, when it's suggested,
+  is "enough" or "on track" or has a tenth of an even share. (This too is checked of each proposal.)
+  Unless it's marked "unsure", that pair stays with the same sample. Reads with a wrong letter may
+  still change hands, which the preview shows.
+- **Previewing and undoing.** A preview leaves the sheet in force and its counts alone. Applying one
+  puts in force just the sheet and the counts that were previewed, and nothing else changes the
+  sheet. Undoing gives back the sheet from before the last correction, and in the end the lab's own.
+- **Outlooks.** Until the run has its planned reads, a projection is the sample's share so far of
+  that plan, rounded down. A sample is "enough" just when it has the reads, "on track" only if its
+  projection does, and "short" or "empty" only if its projection doesn't. Of those two, it's "empty"
+  just when it has no reads or less than a tenth of an even share.
+
+## What's checked at each save
+- The text reads back as the sheet in force, and differs from the lab's file only in the letters of
+  its samples' tags. If not, that's a bug, and the program panics without saving.
+- A file that would be replaced isn't the sheet or the reads, by any name.
+
+It's proved that the program writes no file without the first check, replaces none without the
+second, and only takes a sheet for saved once it has been written. That the first check catches a
+wrong text is only tested.
 
 ## What's only tested
-- Finding the tags in the file, once each, as it grows, and packing their letters.
-- Reading the sheet, and writing a repaired one that differs only in its tags.
-- That saving leaves the sheet and the reads alone. This is checked at each save, and it's proved
-  that a save replaces no file without that check.
-- Which corrections are found, and their order. They're suggestions: one marked "unsure" fits the
-  reads, but only the plate map can confirm it.
-- Where "uncertain" and "empty" begin, and all that the screen shows.
+- Finding the tags in the file, once each, as it grows or the disk fails, and noticing that it has
+  been replaced.
+- Reading the sheet and the options.
+- Which corrections are found, if any, and their order. They're suggestions: one marked "unsure" fits
+  the reads, but only the plate map can confirm it.
+- That a preview finishes, that a save goes through, and when it asks first.
+- Where "uncertain" begins, what each key does, and all that the screen shows.
