@@ -159,3 +159,8 @@ test "the check of a repair refuses any other change, and any change that's miss
   )
   expect not file.is_repaired_as(right.replace(written, wrong), corrected)
 }
+
+test "a second plate's samples aren't passed over" {
+  text = "[Plate 1]\n{header}Oat,AAAA,CCCC\n[Plate 2]\n{header}Rye,GGGG,TTTT\n"
+  expect SheetFile.parse(text) fails _
+}
