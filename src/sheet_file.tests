@@ -164,3 +164,41 @@ test "a second plate's samples aren't passed over" {
   text = "[Plate 1]\n{header}Oat,AAAA,CCCC\n[Plate 2]\n{header}Rye,GGGG,TTTT\n"
   expect SheetFile.parse(text) fails _
 }
+
+// What may come before a sample's row, in a sheet that has been pasted together or sorted.
+table Divider    | text: Str {
+  nothing        | ""
+  blank_row      | ",,\n"
+  title          | "[Plate]\n"
+  headings       | "Sample_ID,index,index2\n"
+  section        | "[Data],,\nSample_ID,index,index2\n"
+  other_headings | "[More]\nWell,Note,Plate,sample,i7,i5\n"
+  other_section  | "[Cloud_Data]\nSample_ID,ProjectName\nS1,Cereals\n"
+}
+
+type Dividers = List<Divider> where 1 <= it.size <= 5
+
+fn Divider.has_headings(self) -> Bool { self is :headings | :section | :other_headings }
+
+test "a sheet that's taken has every sample in the file" (dividers: Dividers) {
+  // A row is laid out by the headings above it, or else by the first ones.
+  var layout = dividers.first_where(each => each.has_headings()) else Divider.headings
+  var text = "", pairs = List<Pair>()
+  for row, divider in dividers {
+    if divider.has_headings() { layout = divider }
+
+    indent = if layout is :other_headings { "A1,,1," } else { "" }
+    first = "A".repeat(row) + "C"
+    text.add("{divider.text}{indent}S{row + 1},{first},GT\n")
+    pairs.push(pair("{first}+GT"))
+  }
+
+  is_one_table =
+    dividers[0].has_headings() and dividers[1..].all(each => each is :nothing | :blank_row)
+  file = SheetFile.parse(text) catch _ {
+    expect not is_one_table
+    return
+  }
+
+  expect file.sheet.pairs == pairs
+}
