@@ -32,6 +32,8 @@
 - A tag is 1 to 21 of the letters A, C, G and T, and every sample needs two. Lengths may differ.
 - Two pairs count as the same if, in both tags, one is the start of the other.
 - The sheet is UTF-8, separated by commas, semicolons or tabs, and is read once, at the start.
+- The samples have to be in one table. A sheet with a pair of tags above it or in a later section is
+  refused, with the line named.
 - Rows with the same name are counted as separate samples.
 
 **The reads**

@@ -15,6 +15,7 @@ pub type Problem =
   | no_name(line: Size)
   | bad_tag(line: Size, cell: Text)
   | same_tags(line: Size, other_line: Size)
+  | outside_table(line: Size)
 
 pub Problem is Shown {
   fn text(self) -> LogLine {
@@ -26,6 +27,8 @@ pub Problem is Shown {
         "line {line}: a tag is 1 to {max_letters} of the letters A, C, G and T, and not {cell}"
       :same_tags(line, other_line) =>
         "lines {line} and {other_line} give two samples tags that can't be told apart"
+      :outside_table(line) =>
+        "line {line}: this sample is outside the first table, and they all have to be in one"
     }
   }
 }
@@ -66,15 +69,27 @@ pub fn SheetFile.parse(text: Str) -> SheetFile {
     rows.push(Row { number: reader.row_number, cells: reader.row })
   }
 
-  // A mistake in a later section would otherwise only come to light when the sheet is saved.
-  while reader.next() {}
-
+  check_other_rows(text, separator, columns, rows)
   if pairs.is_empty() { fail Problem.no_samples }
   parsed = Sheet.new(names, pairs) catch Clash { earlier, later } {
     fail Problem.same_tags(lines[earlier], lines[later])
   }
 
   SheetFile { sheet: parsed, text, separator, columns, rows }
+}
+
+// A sample that's above the table or in another one would go unwatched, and a correction could give
+// its pair to another sample. Reading every row also finds bad CSV now, and not when it's saved.
+fn check_other_rows(text: Str, separator: csv.Separator, first_columns: Columns, rows: [Row]) {
+  sample_rows = Set.of(rows.map(row => row.number))
+  var reader = csv.reader(text, separator), columns = first_columns
+  while reader.next() {
+    columns = find_columns(reader.row) else columns
+    has_tags = [columns.first, columns.second].all(at => parse_tag(cell(reader, at)) is not none)
+    if has_tags and not sample_rows.has(reader.row_number) {
+      fail Problem.outside_table(reader.line)
+    }
+  }
 }
 
 // Returns the file's text with the tags that differ in `corrected` replaced, and every other byte
@@ -187,9 +202,10 @@ fn cell(reader: csv.Reader, column: Size) -> Str { reader.row.get(column)?.trim(
 
 fn tag_in(reader: csv.Reader, column: Size) -> Tag {
   letters = cell(reader, column)
-  if 1 <= letters.size <= max_letters and Tag.parse(letters) is some(tag) and tag.has_only_bases() {
-    return tag
-  }
+  parse_tag(letters) else fail Problem.bad_tag(reader.line, letters)
+}
 
-  fail Problem.bad_tag(reader.line, letters)
+fn parse_tag(letters: Str) -> Tag? {
+  tag = try Tag.parse(letters)
+  if 1 <= letters.size <= max_letters and tag.has_only_bases() { tag } else { none }
 }

@@ -162,7 +162,12 @@ test "the check of a repair refuses any other change, and any change that's miss
 
 test "a second plate's samples aren't passed over" {
   text = "[Plate 1]\n{header}Oat,AAAA,CCCC\n[Plate 2]\n{header}Rye,GGGG,TTTT\n"
-  expect SheetFile.parse(text) fails _
+  expect SheetFile.parse(text) fails Problem.outside_table(6)
+}
+
+test "an adapter's letters, or a second table that's empty, aren't taken for a sample" {
+  text = "[Settings]\nAdapter,CTGTCTCTTATACACATCT,\n{header}Oat,AAAA,CCCC\n[Plate 2]\n{header}"
+  expect SheetFile.parse(text).sheet.names == ["Oat"]
 }
 
 // What may come before a sample's row, in a sheet that has been pasted together or sorted.
