@@ -64,3 +64,10 @@ test "FASTQ that has lost a line is refused where that shows" {
 test "no bytes make the parser panic" (bytes: List<u8>) {
   _ = pairs_in(concat([each("", "@"), bytes, "\n"])) catch _ { return }
 }
+
+fn fastq_titled(title: Str) -> Text { "@{title}\nGATTACA\n+\nIIIIIII\n" }
+
+test "a molecule's barcodes aren't taken for the tags when an archive has renamed the read" {
+  expect pairs_in(fastq_titled("SRR1.1 M1:7:FC:1:1101:1:1:GG+TT 1:N:0:ACGT+TTAG"))
+    == [pair("ACGT+TTAG")]
+}
