@@ -71,3 +71,28 @@ test "a molecule's barcodes aren't taken for the tags when an archive has rename
   expect pairs_in(fastq_titled("SRR1.1 M1:7:FC:1:1101:1:1:GG+TT 1:N:0:ACGT+TTAG"))
     == [pair("ACGT+TTAG")]
 }
+
+// What a title may have besides the sequencer's field, such as 1:N:0:ACGT+TTAG.
+table Word           | text: Str {
+  name               | "M1:7:FC:1:1101:1:1"
+  name_with_barcodes | "M1:7:FC:1:1101:1:1:GG+TT"
+  accession          | "SRR1.1"
+  length             | "length=7"
+  barcodes           | "RX:Z:GG+TT"
+  strand             | "+"
+}
+
+type Words = List<Word> where it.size <= 3
+
+test "the tags are those in the sequencer's field, whatever else is in the title" (
+  before: Words,
+  after: Words,
+) {
+  (field, tags) = each(
+    ("1:N:0:ACGT+TTAG", pair("ACGT+TTAG")),
+    ("2:Y:18:ACGT+TTAG", pair("ACGT+TTAG")),
+    ("1:N:0:12", Pair.blank()),
+  )
+  words = before.map(word => word.text) + [field] + after.map(word => word.text)
+  expect pairs_in(fastq_titled(words.join(each(" ", "\t")))) == [tags]
+}
