@@ -54,13 +54,25 @@ pub fn Parser.is_holding_read(self) -> Bool {
   @is_inside_line and @expected is :anything | :pair | :title
 }
 
-// A title looks like "@M1:7:FC:1:1101:15589:1332 1:N:0:ACGT+TTAG". Its first word is skipped, since
-// that may end in a molecule's own barcodes, which look just like tags.
+// A title looks like "@M1:7:FC:1:1101:15589:1332 1:N:0:ACGT+TTAG". Its other words may have a
+// molecule's own barcodes, which look just like tags, so the sequencer's field decides.
 fn pair_in_title(title: [u8]) -> Pair? {
+  for word in title.words() {
+    if sequencer_tags(word) is some(letters) { return Pair.parse(letters) }
+  }
+
+  // Other programs write words such as BC:Z:ACGT+TTAG, after the read's name.
   for word in title[title.find_or_end(' ')..].words() {
     (_, field) = word.cut_last(':')
     if Pair.parse(field else word) is some(pair) { return pair }
   }
 
   none
+}
+
+// The last part of a word such as 1:N:0:ACGT+TTAG, whose N is Y if the read failed a quality check.
+fn sequencer_tags(word: [u8]) -> [u8]? {
+  (head, letters) = word.cut_last(':')
+  (flags, _) = head.cut_last(':')
+  if flags.ends_with(":N") or flags.ends_with(":Y") { letters } else { none }
 }

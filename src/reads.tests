@@ -96,3 +96,9 @@ test "the tags are those in the sequencer's field, whatever else is in the title
   words = before.map(word => word.text) + [field] + after.map(word => word.text)
   expect pairs_in(fastq_titled(words.join(each(" ", "\t")))) == [tags]
 }
+
+test "without the sequencer's field, the tags are the first pair after the read's name" {
+  name = Word.name_with_barcodes.text
+  expect pairs_in(fastq_titled("{name} BC:Z:ACGT+TTAG RX:Z:GG+TT")) == [pair("ACGT+TTAG")]
+  expect pairs_in(fastq_titled(name)) == [Pair.blank()]
+}
