@@ -102,3 +102,7 @@ test "without the sequencer's field, the tags are the first pair after the read'
   expect pairs_in(fastq_titled("{name} BC:Z:ACGT+TTAG RX:Z:GG+TT")) == [pair("ACGT+TTAG")]
   expect pairs_in(fastq_titled(name)) == [Pair.blank()]
 }
+
+test "FASTQ that begins with some other line isn't counted a line at a time" {
+  expect pairs_in("nohup: ignoring input\n" + fastq) fails _
+}
