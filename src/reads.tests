@@ -106,3 +106,16 @@ test "without the sequencer's field, the tags are the first pair after the read'
 test "FASTQ that begins with some other line isn't counted a line at a time" {
   expect pairs_in("nohup: ignoring input\n" + fastq) fails _
 }
+
+test "however a file begins, its reads are either counted once each or refused" {
+  read = fastq_titled("M1 1:N:0:ACGT+TTAG")
+  text = each(
+    read[each(0..read.size)..] + read.repeat(2),
+    "# run 7\n" + read.repeat(3),
+    "i7+i5\n" + "ACGT+TTAG\n".repeat(3),
+    "ACGT+TTAG\n" + read.repeat(2),
+    ">M1 1:N:0:ACGT+TTAG\nGATTACA\n".repeat(3),
+  )
+  found = pairs_in(text) catch _ { return }
+  expect found == List.filled(text.count("ACGT+TTAG"), pair("ACGT+TTAG"))
+}
