@@ -45,6 +45,7 @@
   "file ends mid-read", as it does for gzip that's incomplete.
 - Reading stops for good, says why and keeps its counts if the FASTQ loses its four-line rhythm, the
   gzip is damaged, or the file is replaced or gets shorter. After a disk error it tries again.
+- It stops too if the first line is neither a FASTQ title nor a pair, or a title comes among pairs.
 - A file that's written again in place counts as replaced, if the last 1 KB that was read differs.
 - The reads have to be in a regular file that already exists, and not a pipe.
 

@@ -1,7 +1,7 @@
 // Follows the file of reads as it grows, unpacking it if it's gzipped.
 import gzip
 import io
-import ./reads { Misaligned, Parser }
+import ./reads { Misaligned, Parser, WrongFormat }
 import ./tags { Pair }
 
 const gzip_first_byte = 0x1f
@@ -51,6 +51,8 @@ pub fn Feed.step(edit self, found: fn(Pair)) {
       io.Error(problem) => :retrying(problem.unquoted())
       Misaligned(problem) =>
         :stopped("line {problem.line} doesn't fit FASTQ's four lines to a read")
+      WrongFormat(problem) =>
+        :stopped("line {problem.line} shows that the file isn't FASTQ, or one pair to a line")
       else => :stopped("the gzip data is damaged")
     }
   }

@@ -109,6 +109,12 @@ test "the reads before a misaligned line are kept" {
   expect feed.status == :stopped("line 5 doesn't fit FASTQ's four lines to a read")
 }
 
+test "a file that isn't reads isn't counted, and the status says why" {
+  var feed = feed_of("\nSample_ID,index,index2\nOat,AA,CC\n")
+  expect feed.drain() == []
+  expect feed.status == :stopped("line 2 shows that the file isn't FASTQ, or one pair to a line")
+}
+
 test "a folder is refused" {
   io.make_folders("reads")
   expect Feed.open("reads") fails io.Error { reason: :not_file, .. }

@@ -12,6 +12,10 @@ type Expected = anything | pair | title | bases | plus | qualities
 // A FASTQ read has four lines, and past a wrong one there's no telling where the reads begin.
 pub data Misaligned { line: Size }
 
+// The text doesn't begin with a title or a pair, or has a title among its pairs. So its lines
+// needn't be one to a read.
+pub data WrongFormat { line: Size }
+
 pub unique type Parser {
   lines: streams.LineReader = streams.LineReader.new(system.no_limit),
   expected: Expected = :anything,
@@ -28,10 +32,11 @@ pub fn Parser.push(edit self, take bytes: List<u8>, found: fn(Pair)) {
     line = @lines.line().strip_prefix(byte_order_mark) else @lines.line()
     if @expected is :anything | :pair | :title and line.trim().is_empty() { continue }
     if @expected is :anything {
-      @expected = if line.starts_with("@") { :title } else { :pair }
+      @expected = format_of(line) else fail WrongFormat { line: @lines.number }
     }
 
     match @expected {
+      :pair if line.starts_with("@") => fail WrongFormat { line: @lines.number }
       :anything | :pair => found(Pair.parse(line.trim()) else Pair.blank())
       :title if line.starts_with("@") => {
         found(pair_in_title(line) else Pair.blank())
@@ -43,6 +48,11 @@ pub fn Parser.push(edit self, take bytes: List<u8>, found: fn(Pair)) {
       :title | :plus => fail Misaligned { line: @lines.number }
     }
   }
+}
+
+fn format_of(first_line: [u8]) -> Expected? {
+  if first_line.starts_with("@") { return :title }
+  if Pair.parse(first_line.trim()) is none { none } else { :pair }
 }
 
 fn Parser.next_line(edit self, edit bytes: List<u8>) -> Bool {

@@ -62,7 +62,7 @@ test "FASTQ that has lost a line is refused where that shows" {
 }
 
 test "no bytes make the parser panic" (bytes: List<u8>) {
-  _ = pairs_in(concat([each("", "@"), bytes, "\n"])) catch _ { return }
+  _ = pairs_in(concat([each("", "@", "AC+GT\n"), bytes, "\n"])) catch _ { return }
 }
 
 fn fastq_titled(title: Str) -> Text { "@{title}\nGATTACA\n+\nIIIIIII\n" }
@@ -104,7 +104,7 @@ test "without the sequencer's field, the tags are the first pair after the read'
 }
 
 test "FASTQ that begins with some other line isn't counted a line at a time" {
-  expect pairs_in("nohup: ignoring input\n" + fastq) fails _
+  expect pairs_in("nohup: ignoring input\n" + fastq) fails WrongFormat { line: 1 }
 }
 
 test "however a file begins, its reads are either counted once each or refused" {
