@@ -115,3 +115,7 @@ test "a number of reads may have a unit, and must be positive" {
   expect ReadCount.read(each("1500000", "1500k", "1.5M", "1.5m"))?.count == 1_500_000
   expect ReadCount.read(each("0", "-5", "0.5", "many", "99999999G")) is none
 }
+
+test "10B is ten billion reads, as on a flow cell's label" {
+  expect ReadCount.read("10B")?.count == 10_000_000_000
+}
