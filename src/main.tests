@@ -119,3 +119,18 @@ test "a number of reads may have a unit, and must be positive" {
 test "10B is ten billion reads, as on a flow cell's label" {
   expect ReadCount.read("10B")?.count == 10_000_000_000
 }
+
+// Gb, for one, is how a run's yield is given in bases.
+test "a unit of one or two letters is refused, unless it's a thousand, a million or a billion" {
+  letters = "abcdefghijklmnopqrstuvwxyz"
+  (first, second) = (each(0..letters.size), each("", "b", "i", "p"))
+  unit = letters[first..first + 1] + second
+  expected: Int? = match unit {
+    "k" => 2500
+    "m" => 2_500_000
+    "g" | "b" => 2_500_000_000
+    else => none
+  }
+
+  expect ReadCount.read("2.5" + each(unit, unit.upper_ascii()))?.count == expected
+}
