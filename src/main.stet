@@ -43,9 +43,22 @@ ReadCount is FromText {
   misfit = "must be a number of reads, such as 5000, 200k or 1.5M"
 
   fn read(text: Str) -> ReadCount? {
-    count = try Size.of(try settings.SizeBase.decimal.parse_size(text.upper_ascii()))
+    number = text.trim_end_chars(letters)
+    unit = try size_unit(text[number.size..].upper_ascii())
+    count = try Size.of(try settings.SizeBase.decimal.parse_size("{number}{unit}"))
     if count > 0 { ReadCount { count } } else { none }
   }
+}
+
+const letters = ascii_set_where(c => c is 'a'..='z' | 'A'..='Z')
+
+// To `parse_size`, B is bytes. To a lab it's billions, and Gb is bases and not reads.
+table size_unit(unit: Str) -> Str? {
+  ""         => ""
+  "K"        => "K"
+  "M"        => "M"
+  "G" or "B" => "G"
+  else       => none
 }
 
 // How long the program has to finish after a signal such as SIGTERM.
