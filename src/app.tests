@@ -180,3 +180,46 @@ test "the selection doesn't slip to a riskier correction of the same kind" {
   app.study()
   expect app.suggestions[app.selected_suggestion].describe() == "S3: swap the two tags"
 }
+
+// The digits of `number` in base four, as letters.
+fn spelled(number: Size, letters: Size) -> Text {
+  List.filled_by(letters, place => ["A", "C", "G", "T"][(number >> (2 * place)) % 4]).join("")
+}
+
+// Reads of samples that share the run but aren't on the sheet, and are far from all that are.
+fn App.receive_others(edit self, samples: Size, count: Size) {
+  for number in 0..samples {
+    @receive("CCCCC{spelled(number, 2)}+{spelled(number / 16, 5)}", count)
+  }
+}
+
+// Reads that run two letters past the first tag, into letters that differ from read to read.
+fn App.receive_with_tails(edit self, text: Str, count: Size) {
+  for number in 0..count { @receive(text.replace("+", "{spelled(number, 2)}+"), 1) }
+}
+
+fn App.offers(edit self) -> List<Text> {
+  @study()
+  @suggestions.map(each => each.describe())
+}
+
+test "a small sample that would have enough reads is corrected" {
+  var app = app_of(listed[..2], Plan { run_reads: 2000, needed_reads: 20 })
+  app.receive(listed[0], 1000)
+  app.receive(Arrival.other_strand.text, 30)  // This is under a tenth of an even share.
+  expect app.offers() == ["S2: reverse-complement the second tag"]
+}
+
+test "another lab's samples in the run don't hide a mislabeled one" {
+  var app = app_of(listed[..2], Plan { run_reads: 2000, needed_reads: 10 })
+  app.receive_others(samples: 150, count: 11)
+  for text in [listed[0][..], Arrival.other_strand.text] { app.receive(text, 10) }
+  expect app.offers().has("S2: reverse-complement the second tag")
+}
+
+test "the letters past a short tag don't hide a mislabeled sample" {
+  var app = app_of(listed[..2])
+  app.receive(listed[0], 320)
+  app.receive_with_tails("GATCC+CCTGA", 320)
+  expect app.offers() == ["S2: reverse-complement the second tag"]
+}
