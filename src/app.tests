@@ -223,3 +223,28 @@ test "the letters past a short tag don't hide a mislabeled sample" {
   app.receive_with_tails("GATCC+CCTGA", 320)
   expect app.offers() == ["S2: reverse-complement the second tag"]
 }
+
+type Reads = Int where 3 <= it <= 400
+type Others = Int where 0 <= it <= 200
+
+test "a mislabeled sample is corrected if the right sheet would show that it has reads" (
+  reads: Reads,
+  needed_reads: Reads,
+  others: Others,
+  has_tails: Bool,
+) {
+  right = [listed[0], listed[1]]
+  mistake = each("GATCC+CCTGA", "TCAGG+GATCC", "CCTAG+TCAGG")
+  plan = Plan { run_reads: each(1000, 100_000), needed_reads }
+  var apps = [app_of(right, plan), app_of([listed[0], mistake], plan)]
+  for edit app in apps {
+    app.receive(listed[0], 500)
+    app.receive_others(others, count: 8)
+    if has_tails { app.receive_with_tails(listed[1], reads) } else { app.receive(listed[1], reads) }
+    app.study()
+  }
+
+  if apps[0].outlooks(apps[0].run.current.tally)[1] is :enough | :on_track | :short {
+    expect apps[1].suggestions.any(each => each.sheet == apps[0].run.current.sheet)
+  }
+}
