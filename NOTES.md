@@ -57,7 +57,8 @@
 
 **Corrections**
 - They're sought for samples with less than a tenth of an even share, unless they're "enough" or "on
-  track". The evidence is unknown pairs that have at least that tenth, and at least 3 reads.
+  track". The evidence is unknown pairs with at least 3 reads, and enough to lift a sample out of
+  that group.
 - One is only offered if it fills such a sample, and leaves most of the samples that it changes with
   reads.
 - Swapping, reversing and complementing are tried in every combination, on the whole sheet and on

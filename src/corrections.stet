@@ -44,6 +44,13 @@ pub fn Correction.describe(self) -> Text {
   "{samples}: {@fix.describe()}"
 }
 
+// How many reads it takes to fill an empty sample.
+type Bar { plan: Plan, total: Size, samples: Size }
+
+fn Bar.is_met_by(self, reads: Size) -> Bool {
+  reads >= least_evidence and @plan.is_present(reads, @total, @samples)
+}
+
 type Study {
   sheet: Sheet,
   mismatches: Size,
@@ -93,8 +100,8 @@ pub fn suggest(
   }
 
   // An ambiguous read is a slight misreading of a listed pair, and so no sign of a mistake.
-  least_common = max(forecast.least_present(counts.total, current.size()), least_evidence)
-  common = strays.filter(stray => stray.reads >= least_common and not stray.is_ambiguous)
+  bar = Bar { plan, total: counts.total, samples: current.size() }
+  common = strays.filter(stray => bar.is_met_by(stray.reads) and not stray.is_ambiguous)
   study = Study { sheet: current, mismatches, present, strays: common }
 
   var found = List<Correction>()
