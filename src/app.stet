@@ -9,8 +9,10 @@ import ./sheet_file { SheetFile }
 import ./tags { Length, Pair }
 import ./tally { Tally }
 
-// A mistake can leave a stray pair for each sample, and this many more are studied besides.
-const extra_strays = 100
+// How many strays are studied. As many as ten for each sample can have a tenth of an even share,
+// and other labs' samples in the same run may all be commoner than a mislabeled one.
+const strays_per_sample = 10
+const extra_strays = 2000
 
 // A preview sorts this many pairs at a time, so that the screen needn't wait for it.
 const pairs_per_step = 10_000
@@ -138,7 +140,7 @@ spec fn App.spares_healthy_samples(self) -> Bool {
 pub fn App.study(edit self) {
   claim @spares_healthy_samples()
 
-  @strays = @run.commonest_strays(@run.current.sheet.size() + extra_strays)
+  @strays = @run.commonest_strays(strays_per_sample * @run.current.sheet.size() + extra_strays)
   @reads_studied = @run.total()
 
   // The list may be reordered, and the selection follows its correction. Two may have the same fix,
