@@ -58,7 +58,7 @@
 **Corrections**
 - They're sought for samples with less than a tenth of an even share, unless they're "enough" or "on
   track". The evidence is unknown pairs with at least 3 reads, and enough to lift a sample out of
-  that group.
+  that group. Pairs that only differ past the end of its tags are added up.
 - Only the commonest unassigned pairs are listed and studied: 2,000, and ten more for each sample.
 - One is only offered if it fills such a sample, and leaves most of the samples that it changes with
   reads.

@@ -4,7 +4,7 @@ import ./fixes { Column, Direction, Fix, Rewrite, Shift }
 import ./forecast { Plan }
 import ./run { Stray }
 import ./sheet { Sheet, all_fit_in }
-import ./tags { Pair }
+import ./tags { Length, Pair }
 import ./tally { Tally }
 
 // Early in a run, one read would be enough to fill a sample, but so few may just be noise.
@@ -56,7 +56,8 @@ type Study {
   mismatches: Size,
   // The pairs of the samples that have reads, by `Plan.is_present`. The others count as empty.
   present: Set<Pair>,
-  // Only those that are common enough to fill a sample.
+  bar: Bar,
+  // Only those that could help to fill a sample.
   strays: List<Stray>,
 }
 
@@ -99,10 +100,9 @@ pub fn suggest(
     if plan.is_present(counts.by_sample[row], counts.total, current.size()) { present.add(pair) }
   }
 
-  // An ambiguous read is a slight misreading of a listed pair, and so no sign of a mistake.
   bar = Bar { plan, total: counts.total, samples: current.size() }
-  common = strays.filter(stray => bar.is_met_by(stray.reads) and not stray.is_ambiguous)
-  study = Study { sheet: current, mismatches, present, strays: common }
+  common = evidence(strays, current.shortest_tag(), bar)
+  study = Study { sheet: current, mismatches, present, bar, strays: common }
 
   var found = List<Correction>()
   for rewrite in fixes.all_rewrites() { found += study.try_rewrite(rewrite) }
@@ -113,6 +113,19 @@ pub fn suggest(
   found += study.possible_shifts().filter_map(shift => study.try_shift(shift, unexplained))
   prove every each in found { study.allows(each) }
   ranked(found)
+}
+
+// The reads of a sample with a short tag are spread over several strays if the letters after it
+// vary. So strays that only differ past `shortest_tag` meet the bar, or miss it, together.
+fn evidence(strays: [Stray], shortest_tag: Length, bar: Bar) -> List<Stray> {
+  // An ambiguous read is a slight misreading of a listed pair, and so no sign of a mistake.
+  unknown = strays.filter(stray => not stray.is_ambiguous)
+  var reads_by_start = Map<Pair, Size>()
+  for stray in unknown {
+    reads_by_start.get_or_insert(stray.pair.first_letters(shortest_tag), 0) += stray.reads
+  }
+
+  unknown.filter(stray => bar.is_met_by(reads_by_start[stray.pair.first_letters(shortest_tag)]))
 }
 
 // What `suggest` promises of each correction.
@@ -126,8 +139,13 @@ spec fn Study.allows(self, correction: Correction) -> Bool {
 
 fn Study.is_empty(self, row: Size) -> Bool { not @present.has(@sheet.pairs[row]) }
 
-fn Study.has_stray_like(self, pair: Pair) -> Bool {
-  @strays.any(stray => pair.distance(stray.pair) <= @mismatches)
+// True if the strays that are near `pair` are enough to fill a sample.
+fn Study.is_in_strays(self, pair: Pair) -> Bool {
+  @bar.is_met_by(@strays.sum(stray => if pair.distance(stray.pair) <= @mismatches {
+    stray.reads
+  } else {
+    0
+  }))
 }
 
 // A mistake may run through the whole sheet, or only touch the empty samples that it explains.
@@ -136,7 +154,7 @@ fn Study.try_rewrite(self, rewrite: Rewrite) -> List<Correction> {
 
   everywhere = @sheet.pairs.map(pair => rewrite.apply(pair))
   where_needed = List.filled_by(@sheet.size(), row => {
-    is_needed = @is_empty(row) and @has_stray_like(everywhere[row])
+    is_needed = @is_empty(row) and @is_in_strays(everywhere[row])
     if is_needed { everywhere[row] } else { @sheet.pairs[row] }
   })
 
@@ -169,7 +187,7 @@ fn Study.slipped_blocks(self, column: Column, direction: Direction) -> List<Shif
     for upper in max(start - 1, 0)..min(end, @sheet.size() - 1) {
       (row, donor) = direction.taker_and_donor(upper)
       shifted = column.mix(@sheet.pairs[row], @sheet.pairs[donor])
-      if @is_empty(row) and @has_stray_like(shifted) { matches.push(upper) }
+      if @is_empty(row) and @is_in_strays(shifted) { matches.push(upper) }
     }
 
     (some(first), some(last)) = (matches.first(), matches.last()) else continue
@@ -232,13 +250,15 @@ fn Study.judge(self, fix: Fix, pairs: [Pair]) -> Correction? {
   if not Set.of(pairs).has_all(@present) { return none }
   corrected = Sheet.new(@sheet.names, copy pairs) catch _ { return none }
 
-  var recovered = List<Stray>(), filled = Set<Size>()
+  var recovered = List<Stray>(), gains = Map<Size, Size>()
   for stray in @strays {
     if corrected.verdict(stray.pair, @mismatches) is :assigned(row) {
       recovered.push(stray)
-      if not @present.has(pairs[row]) { filled.add(row) }
+      if not @present.has(pairs[row]) { gains.get_or_insert(row, 0) += stray.reads }
     }
   }
+
+  filled = Set.of(gains.filter_map((row, reads) => if @bar.is_met_by(reads) { row } else { none }))
 
   var changed_rows = List<Size>()
   for row, pair in pairs {

@@ -165,6 +165,16 @@ test "a read or two of noise, early in a run, isn't taken for a shift" {
   expect offered(library, sequenced, reads: 3).size == 1
 }
 
+test "one read isn't evidence for a long tag, just because a common stray starts like it" {
+  listed = ["AACCGTCA+CTGATCGT", "GATC+TCAG"]
+  lookalike = ["CTGAAAAA+AACCTTTT"; 50]
+  swapped = ["CTGATCGT+AACCGTCA"; 50]
+  for (count, is_offered) in [(1, false), (50, true)] {
+    found = offered(listed, [listed[1][..]; 50][..] + lookalike[..] + swapped[..count], reads: 1)
+    expect described(found).has("S1: swap the two tags") == is_offered
+  }
+}
+
 test "a sheet for some other run isn't shifted to fit one stray" {
   expect offered(library, ["{unused}+TGCATACG"]) == []
 }

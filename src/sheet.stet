@@ -56,6 +56,10 @@ pub fn Sheet.longest_tag(self) -> Length {
   longest
 }
 
+pub fn Sheet.shortest_tag(self) -> Length {
+  @pairs.map(pair => min(pair.first.size(), pair.second.size())).min() else panic("it has samples")
+}
+
 pub type Verdict = assigned(row: Size) | ambiguous | unknown
 
 spec fn Sheet.is_closest(self, row: Int, seen: Pair) -> Bool {

@@ -33,6 +33,6 @@ test "samples may share one tag, but not both" {
 
 test "tags may differ in length" {
   sheet = sheet_of(["AAAA+CCCC", "GGGGGG+TTTTT"])
-  expect sheet.longest_tag() == 6
+  expect sheet.longest_tag() == 6 and sheet.shortest_tag() == 4
   expect sheet.verdict(pair("AAAATC+CCCCGA"), 0) == :assigned(0)
 }
