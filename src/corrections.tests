@@ -231,3 +231,15 @@ test "what's offered keeps the names, and gives no two samples one pair" (
     }
   }
 }
+
+// The pair in a well of a plate whose columns each have a first tag, and whose rows a second.
+fn well(at: Size, plate_rows: Size) -> Text {
+  "{library[at / plate_rows][..8]}+{library[at % plate_rows][9..]}"
+}
+
+test "a slipped column is moved back on a plate whose samples share their tags" {
+  right = List.filled_by(6, at => well(at, plate_rows: 4))
+  listed = List.filled_by(6, at => "{right[at][..8]}+{well(at + 1, plate_rows: 4)[9..]}")
+  expect offered(borrowed(listed), borrowed(right))
+    .any(each => each.sheet == sheet_of(borrowed(right)))
+}
