@@ -243,3 +243,23 @@ test "a slipped column is moved back on a plate whose samples share their tags" 
   expect offered(borrowed(listed), borrowed(right))
     .any(each => each.sheet == sheet_of(borrowed(right)))
 }
+
+test "on any plate, a sheet that has slipped is put right, if that has left a sample empty" {
+  (samples, plate_rows) = (each(4..=10), each(2..=4))
+  (column, step, lost) = (each(Column.all), each(-1, 1), each(true, false))
+
+  // The sheet has the wells from the second on, so one more lies past either end of it.
+  wells = List.filled_by(samples + 2, at => pair(well(at, plate_rows)))
+  right = wells[1..=samples].map(each => "{each}")
+  listed = List.filled_by(samples, row => {
+    is_past_the_end = not (0 <= row + step < samples)
+    donor = if is_past_the_end and lost { pair("{unused}+TGCATACG") } else { wells[row + 1 + step] }
+    "{column.mix(wells[row + 1], donor)}"
+  })
+
+  // A sheet that repeats a pair is refused, and one with all the right pairs looks healthy.
+  if Set.of(listed).size < samples or Set.of(listed) == Set.of(right) { return }
+
+  expect offered(borrowed(listed), borrowed(right))
+    .any(each => each.sheet == sheet_of(borrowed(right)))
+}
