@@ -66,8 +66,8 @@
   just the samples that they'd fill.
 - One column is shifted over the whole sheet or a stretch of empty samples. Both columns together
   are only shifted over the whole sheet, since the tags can't show where such a slip began.
-- The row that a shift vacates takes its tag from the commonest unknown pair that fits, or else
-  keeps its own.
+- The row that a shift vacates takes its tag from a pair that fits: one with reads that the shift
+  would push off the sheet, or else the commonest unknown one. Failing those, it keeps its own.
 - A shift is always marked "unsure".
 - The list shows the reads gained from the common pairs alone. The preview counts every read.
 

@@ -212,14 +212,21 @@ fn Study.empty_stretches(self) -> List<(Size, Size)> {
   stretches
 }
 
-// The vacated row's true tag isn't on the sheet, so it's taken from the commonest stray that fits.
+// The vacated row's true tag has been lost, so it's taken from a pair that has reads.
 fn Study.try_shift(self, shift: Shift, unexplained: [Stray]) -> Correction? {
   claim if result is some(correction) { @allows(correction) }
 
   var pairs = shift.apply(@sheet.pairs)
   row = shift.vacated_row()
   listed = pairs[row]
-  if @is_empty(row) or pairs.count(pair => pair == listed) > 1 {
+
+  // If samples share tags, the sheet may have had the row's true pair all along, as another's.
+  dropped = @sheet.pairs.find_where(
+    pair => shift.column.mix(listed, pair) == pair and @present.has(pair) and not pairs.has(pair)
+  )
+  if dropped is some(other_row) {
+    pairs[row] = @sheet.pairs[other_row]
+  } else if @is_empty(row) or pairs.count(pair => pair == listed) > 1 {
     for stray in unexplained {
       candidate = shift.column.mix(listed, stray.pair.cut_like(listed) else continue)
       fits = candidate.distance(stray.pair) == 0 and could_be_unlisted(candidate, @sheet.pairs)
