@@ -81,6 +81,14 @@ test "it won't start if saving would replace an input" {
   expect main() == 1 and logged("choose another --out")
 }
 
+test "it won't start if --out is a folder" {
+  run_as_written()
+  io.make_folders("results")
+  Env.arguments += ["--out", each("results", "results/", ".")]
+  Stdin.after(1s, "q")
+  expect main() == 1 and logged("--out is a folder")
+}
+
 test "Ctrl-C isn't a success" {
   run_as_written()
   Stdin.after(1s, "\x03")
