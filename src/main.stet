@@ -84,7 +84,14 @@ fn load_sheet(path: Path) -> SheetFile {
 fn choose_destination(options: Options) -> Destination {
   path = options.out?.path() else destination.default_path(options.sheet.text())
   out = Destination.new(path, options.sheet.path(), options.reads.path())
-  is_an_input = out.is_an_input() catch e { fail Failure { message: "can't save there: {e}" } }
+  (is_an_input, found) = (out.is_an_input(), io.stat(out.path)) catch e {
+    fail Failure { message: "can't save there: {e}" }
+  }
+
+  if found?.kind == :folder {
+    fail Failure { message: "--out is a folder, so name a file in it" }
+  }
+
   if is_an_input {
     fail Failure { message: "saving would replace the sheet or the reads, so choose another --out" }
   }
