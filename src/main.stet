@@ -88,7 +88,7 @@ fn choose_destination(options: Options) -> Destination {
     fail Failure { message: "can't save there: {e}" }
   }
 
-  if found?.kind == :folder {
+  if found?.kind == :folder or out.path.display().ends_with("/") {
     fail Failure { message: "--out is a folder, so name a file in it" }
   }
 

@@ -84,7 +84,7 @@ test "it won't start if saving would replace an input" {
 test "it won't start if --out is a folder" {
   run_as_written()
   io.make_folders("results")
-  Env.arguments += ["--out", each("results", "results/", ".")]
+  Env.arguments += ["--out", each("results", "results/", ".", "not_yet/")]
   Stdin.after(1s, "q")
   expect main() == 1 and logged("--out is a folder")
 }
