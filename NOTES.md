@@ -14,6 +14,25 @@
   mislabeled sample looks healthy, and gets no correction.
 - **What if the lab's own sheet gives two samples the same pair?** It's refused at the start, with
   both lines named. So a sheet that reuses tags in several lanes has to be split by lane.
+- **Should a sheet with several tables of samples be merged?** It's refused, even if the later table
+  only repeats the first.
+- **Should a slip that begins partway down be offered, with the technician choosing the row?** If
+  both columns slip from row 5 of 8, the only offer shifts all 8 rows. It's marked "unsure", and
+  makes the run look healthy, but mislabels rows 1 to 4. Where samples share tags, a slip in part of
+  one column can be missed in the same way.
+- **Which FASTQ records are reads?** Each one is, even if it failed the sequencer's filter (`1:Y:`)
+  or is the second of a pair (`2:N:`). So an interleaved file counts each molecule twice, and a
+  sample can be "enough" with half the molecules that `--need` asks for.
+- **Should a preview be withdrawn once its correction is no longer suggested?** It stays, with live
+  counts. If the sample's listed pair starts to get reads meanwhile, `a` still takes them from it.
+- **Should a last pair with no line break be counted?** It never is, since more letters may follow.
+  So a finished list of 400 pairs can show 399, and "file ends mid-read".
+- **Should rows with the same name be added up?** They aren't, so a sample that has two pairs can be
+  "short" in both rows although it has enough in all.
+- **How long is a tag that a shift has lost?** It's taken to be as long as the one listed in that
+  row. On a sheet of several lengths, a 10-letter tag can be saved as its first 8.
+- **Is the last 1 KB enough to tell that the reads were written again?** A rewrite in place that
+  matches there is missed, and the old counts stand. Being sure would mean reading the file again.
 
 ## Rules that must always hold
 1. Every read is counted once, as assigned, ambiguous or unknown.
@@ -72,6 +91,8 @@
 - The list shows the reads gained from the common pairs alone. The preview counts every read.
 
 **Saving**
+- An `--out` that's a folder is refused at the start. One in a missing folder only fails when it's
+  saved, and can be tried again once the folder has been made.
 - Only applied corrections are saved. Columns that name a tag, such as `I7_Index_ID`, aren't changed.
 - It asks before replacing a file that this session didn't save, or that has been edited since, and
   before `q` drops unsaved corrections. Ctrl-C and signals quit without asking.

@@ -29,7 +29,7 @@ is left.
 
 ## What it takes
 - **The sheet** is CSV with the columns `Sample_ID`, `index` and `index2` (or `sample`, `i7` and
-  `i5`). It may have other columns, and Illumina's other sections.
+  `i5`). It may have other columns, and Illumina's other sections, but just one table of samples.
 - **The reads** are FASTQ whose titles end like `1:N:0:ACGTACGT+TTAGGCAT`, or else one such pair to a
   line. The file may be gzipped, and may still be growing.
 - `--run-reads` is how many reads the whole run should yield, and `--need` is how many are enough
@@ -76,7 +76,7 @@ wrong text is only tested.
 ## What's only tested
 - Finding the tags in the file, once each, as it grows or the disk fails, and noticing that it has
   been replaced.
-- Reading the sheet and the options.
+- Reading the options and the sheet, and so that no sample in its file is passed over.
 - Which corrections are found, if any, and their order. They're suggestions: one marked "unsure" fits
   the reads, but only the plate map can confirm it.
 - That a preview finishes, that a save goes through, and when it asks first.
