@@ -76,8 +76,8 @@
 
 **Corrections**
 - They're sought for samples with less than a tenth of an even share, unless they're "enough" or "on
-  track". The evidence is unknown pairs with at least 3 reads, and enough to lift a sample out of
-  that group. Pairs that only differ past the end of its tags are added up.
+  track". The evidence is unknown pairs with at least 3 reads, and enough to give a sample that
+  tenth or make it "enough" or "on track". Pairs that only differ past a short tag are added up.
 - Only the commonest unassigned pairs are listed and studied: 2,000, and ten more for each sample.
 - One is only offered if it fills such a sample, and leaves most of the samples that it changes with
   reads.

@@ -141,11 +141,8 @@ fn Study.is_empty(self, row: Size) -> Bool { not @present.has(@sheet.pairs[row])
 
 // True if the strays that are near `pair` are enough to fill a sample.
 fn Study.is_in_strays(self, pair: Pair) -> Bool {
-  @bar.is_met_by(@strays.sum(stray => if pair.distance(stray.pair) <= @mismatches {
-    stray.reads
-  } else {
-    0
-  }))
+  near = @strays.filter(stray => pair.distance(stray.pair) <= @mismatches)
+  @bar.is_met_by(near.sum(stray => stray.reads))
 }
 
 // A mistake may run through the whole sheet, or only touch the empty samples that it explains.
