@@ -3,7 +3,7 @@ import file_details
 import io
 import system { FakeDisk }
 import ./forecast { Plan }
-import ./helpers { pair }
+import ./helpers { pair, w1, w2, w3 }
 import ./sheet_file { SheetFile }
 
 with Fs, Disk, FileInfo, FileControl = FakeDisk.new()
@@ -21,12 +21,16 @@ type Screen { app: App, session: ui.Session = ui.Session.new((80, 24)) }
 fn screen_with(reads: [(Str, Size)]) -> Screen {
   plan = Plan { run_reads: 100_000, needed_reads: 10_000 }
   var screen = Screen { app: App.new(SheetFile.parse(sheet_text), plan, 1) }
+  screen.receive(reads)
+  screen
+}
+
+fn Screen.receive(edit self, reads: [(Str, Size)]) {
   for (text, count) in reads {
-    for _ in 0..count { screen.app.add_read(pair(text)) }
+    for _ in 0..count { @app.add_read(pair(text)) }
   }
 
-  screen.app.study()
-  screen
+  @app.study()
 }
 
 fn Screen.render(edit self) -> tui.Frame {
@@ -305,4 +309,35 @@ test "it asks before quitting with unsaved corrections" {
   expect not mentions(screen.after(escape), "Quit without") and not screen.session.has_quit()
   _ = screen.after("qy")
   expect screen.session.has_quit()
+}
+
+fn csv_of(samples: [(Str, Str)]) -> Text {
+  rows = samples.map(((name, text)) => "{name},{text.replace("+", ",")}\n")
+  "Sample_ID,index,index2\n{rows.join("")}"
+}
+
+// Each sample is its name and its listed pair.
+fn screen_of(samples: [(Str, Str)], reads: [(Str, Size)], needed_reads: Size = 1000) -> Screen {
+  plan = Plan { run_reads: 1_000_000, needed_reads }
+  var screen = Screen { app: App.new(SheetFile.parse(csv_of(samples)), plan, 1) }
+  screen.receive(reads)
+  screen
+}
+
+const three_samples: [(Str, Str); 3] = [("Oat", w1), ("Rye", w2), ("Teff", w3)]
+const w3_swapped = "GGTACATC+CCATTGAC"
+
+test "a preview can't be applied once a sample whose pair it drops has reads" {
+  var screen = screen_of(three_samples, [(w1, 100), (w2, 100), (w3_swapped, 100)])
+  expect mentions(screen.after("p"), "Preview. Teff: swap the two tags")
+
+  screen.receive([(w3, 500)])
+  refused = screen.after("")
+  expect screen.after("a") == refused
+  expect mentions(refused, "Teff now has reads, so this correction can't be applied.")
+
+  lines = screen.after(escape)
+  expect fields_of(lines, "Teff")[1..3] == ["{w3}", "500"]
+  expect lines[1].ends_with("100 (12.5%) unknown")
+  expect not mentions(lines, "undo") and not mentions(lines, "save")
 }
