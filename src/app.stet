@@ -208,6 +208,18 @@ pub fn App.apply_preview(edit self) {
       }
   }
 
+  // By the counts at this moment, a sample that has reads keeps its pair, unless a correction
+  // that's marked as unsure hands it to another.
+  claim if (old @proposal) is some(:correct(correction)) {
+    before = old @run.current
+    every row, pair in before.sheet.pairs {
+      if @plan.is_present(before.tally.by_sample[row], before.tally.total, before.sheet.size()) {
+        @run.current.sheet.pairs.has(pair)
+          and (correction.is_doubtful() or @run.current.sheet.pairs[row] == pair)
+      }
+    }
+  }
+
   if not @run.is_preview_ready() { return }
 
   match @proposal else panic("a preview has a proposal") {
