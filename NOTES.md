@@ -23,8 +23,6 @@
 - **Which FASTQ records are reads?** Each one is, even if it failed the sequencer's filter (`1:Y:`)
   or is the second of a pair (`2:N:`). So an interleaved file counts each molecule twice, and a
   sample can be "enough" with half the molecules that `--need` asks for.
-- **Should a preview be withdrawn once its correction is no longer suggested?** It stays, with live
-  counts. If the sample's listed pair starts to get reads meanwhile, `a` still takes them from it.
 - **Should a last pair with no line break be counted?** It never is, since more letters may follow.
   So a finished list of 400 pairs can show 399, and "file ends mid-read".
 - **Should rows with the same name be added up?** They aren't, so a sample that has two pairs can be
@@ -43,8 +41,9 @@
 5. Saving never harms my original sheet or my reads, and the repaired sheet differs only in its tags.
 6. I'm never told that a sample has enough reads when it hasn't, or that it's on track when its
    projection falls short.
-7. A correction keeps on the sheet the pair of every sample that has reads when it's suggested. It's
-   marked "unsure" if it hands such a pair to another sample.
+7. A correction keeps on the sheet the pair of every sample that has reads, both when it's suggested
+   and at the moment when it's applied. It's marked "unsure" if it hands such a pair to another
+   sample.
 
 ## Other rules that a user would notice
 **The sheet**
@@ -89,6 +88,9 @@
   would push off the sheet, or else the commonest unknown one. Failing those, it keeps its own.
 - A shift is always marked "unsure".
 - The list shows the reads gained from the common pairs alone. The preview counts every read.
+- A preview stays open, with live counts, even if its correction is no longer suggested. While
+  applying it would break rule 7, it names the first sample that's at stake, and `a` does nothing.
+  Undoing is never refused.
 
 **Saving**
 - An `--out` that's a folder is refused at the start. One in a missing folder only fails when it's

@@ -187,19 +187,32 @@ pub fn App.close_preview(edit self) {
   @selected_sample = 0
 }
 
+// A sample that has reads now, and would lose them to the correction that's being previewed.
+pub fn App.harmed_row(self) -> Size? {
+  some(:correct(correction)) = @proposal else return none
+  correction.harmed_row(@run.current.sheet, @run.current.tally, @plan)
+}
+
+pub fn App.can_apply(self) -> Bool {
+  // Undoing is never refused.
+  claim if @proposal is some(:undo(_)) { result == @run.is_preview_ready() }
+
+  @run.is_preview_ready() and @harmed_row() is none
+}
+
 // The sheets that undoing would go back through, from the lab's own to the one in force.
 spec fn App.history(self) -> [Sheet] { @applied.map(each => each.before) + [@run.current.sheet] }
 
 pub fn App.apply_preview(edit self) {
   // The sheet and the counts that were previewed are the ones that come into force.
-  claim if (old @run).is_preview_ready() {
+  claim if (old self).can_apply() {
     @run.current == old @run.preview and @proposal is none and @spares_healthy_samples()
   } else {
     identical(self, old self)
   }
 
   // A correction remembers the sheet before it, and undoing it gives that sheet back.
-  claim if (old @run).is_preview_ready() {
+  claim if (old self).can_apply() {
     @history()
       == if (old @proposal) is some(:correct(_)) {
         (old self).history() + [@run.current.sheet]
@@ -220,7 +233,7 @@ pub fn App.apply_preview(edit self) {
     }
   }
 
-  if not @run.is_preview_ready() { return }
+  if not @can_apply() { return }
 
   match @proposal else panic("a preview has a proposal") {
     :correct(correction) =>

@@ -9,7 +9,9 @@ fn csv_of(pairs: [Text]) -> Text {
   text
 }
 
-fn app_of(pairs: [Text], plan: Plan = Plan { run_reads: 1000, needed_reads: 200 }) -> App {
+const usual_plan = Plan { run_reads: 1000, needed_reads: 200 }
+
+fn app_of(pairs: [Text], plan: Plan = usual_plan) -> App {
   App.new(SheetFile.parse(csv_of(pairs)), plan, 1)
 }
 
@@ -71,8 +73,27 @@ type Model {
   sheets: List<List<Text>> = [listed],
   // What `sheets` would be after applying the preview.
   previewed: List<List<Text>>? = none,
+  // Whether the correction that was last previewed is marked as unsure.
+  is_unsure: Bool = false,
   saved: List<Text> = listed,
   reads: Map<Text, Int> = Map(),
+}
+
+// True if the preview is of a correction that drops the pair of a sample that has reads, or hands
+// it to another without being marked as unsure.
+fn Model.refuses(self) -> Bool {
+  sheets = @previewed else return false
+  if sheets.size < @sheets.size { return false }
+
+  (before, after) = (sheets[sheets.size - 2], sheets[sheets.size - 1])
+  counts = plain_counts(before, @reads)
+  for row, text in before {
+    has_reads = (counts[row] > 0 and 10 * counts[row] * before.size >= counts.sum())
+      or usual_plan.outlook(counts[row], counts.sum(), before.size) is :enough | :on_track
+    if has_reads and after[row] != text and not (@is_unsure and after.has(text)) { return true }
+  }
+
+  false
 }
 
 fn take_step(edit app: App, edit model: Model, step: Step) {
@@ -89,6 +110,7 @@ fn take_step(edit app: App, edit model: Model, step: Step) {
       chosen = app.suggestions[app.selected_suggestion].sheet.pairs.map(each => "{each}")
       expect model.sheets.last() != chosen
       model.previewed = model.sheets + [chosen]
+      model.is_unsure = app.suggestions[app.selected_suggestion].is_doubtful()
       app.preview_suggestion()
     }
     :undo => {
@@ -104,7 +126,9 @@ fn take_step(edit app: App, edit model: Model, step: Step) {
       model.previewed = none
     }
     :apply => {
-      if not app.is_recounting() and model.previewed.take() is some(sheets) {
+      if not app.is_recounting()
+          and not model.refuses()
+          and model.previewed.take() is some(sheets) {
         model.sheets = sheets
       }
 

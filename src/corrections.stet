@@ -33,6 +33,31 @@ pub spec fn Correction.keeps(self, row: Int, pair: Pair) -> Bool {
   @sheet.pairs.has(pair) and (@is_doubtful() or @sheet.pairs.get(row) == pair)
 }
 
+// Finds a sample that has reads by `counts`, and whose pair this wouldn't keep. There's none when
+// a correction is suggested, but reads go on arriving.
+pub fn Correction.harmed_row(self, current: Sheet, counts: Tally, plan: Plan) -> Size? {
+  require counts.by_sample.size == current.size(), @sheet.size() == current.size()
+  claim (result is none) == every row, pair in current.pairs {
+    if plan.is_present(counts.by_sample[row], counts.total, current.size()) { @keeps(row, pair) }
+  }
+
+  claim if result is some(row) {
+    row < current.size()
+      and plan.is_present(counts.by_sample[row], counts.total, current.size())
+      and not @keeps(row, current.pairs[row])
+  }
+
+  listed = Set.of(@sheet.pairs)
+  for row, pair in current.pairs {
+    is_kept = @sheet.pairs[row] == pair or (@is_doubtful() and listed.has(pair))
+    if not is_kept and plan.is_present(counts.by_sample[row], counts.total, current.size()) {
+      return row
+    }
+  }
+
+  none
+}
+
 // Such as "Rye: swap the two tags".
 pub fn Correction.describe(self) -> Text {
   samples = match @changed_rows {

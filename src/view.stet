@@ -67,7 +67,7 @@ fn header(app: App) {
 
   verdict_counts(tally)
   if app.feed_status is :retrying(reason) | :stopped(reason) {
-    ui.text("Can't read on: {reason}", style: Style { color: :red, bold: true })
+    ui.text("Can't read on: {reason}", style: alarming)
   }
 }
 

@@ -3,7 +3,7 @@ import file_details
 import io
 import system { FakeDisk }
 import ./forecast { Plan }
-import ./helpers { pair, w1, w2, w3 }
+import ./helpers { pair, w1, w2, w3, w4, w5 }
 import ./sheet_file { SheetFile }
 
 with Fs, Disk, FileInfo, FileControl = FakeDisk.new()
@@ -340,4 +340,27 @@ test "a preview can't be applied once a sample whose pair it drops has reads" {
   expect fields_of(lines, "Teff")[1..3] == ["{w3}", "500"]
   expect lines[1].ends_with("100 (12.5%) unknown")
   expect not mentions(lines, "undo") and not mentions(lines, "save")
+}
+
+test "a correction that isn't marked as unsure can't be applied once it would hand over reads" {
+  // Swapping the whole sheet would give Oat the pair that's listed for Teff, and Teff Oat's.
+  samples = [("Oat", w3_swapped), ("Rye", w2), ("Teff", w3), ("Corn", w4), ("Rice", w5)]
+  swapped = [w2, w4, w5].map(text => "{text[9..]}+{text[..8]}")
+  var screen = screen_of(samples, swapped.map(text => (text[..], Size(100))))
+  expect not mentions(screen.after(""), "unsure")
+  expect mentions(screen.after("p"), "Preview. All 5 samples: swap the two tags")
+
+  screen.receive([(w3, 500)])
+  expect mentions(screen.after("a"), "Teff now has reads") and screen.app.applied.is_empty()
+}
+
+test "a preview can be applied again once the sample's reads are few enough to be strays" {
+  var screen = screen_of(three_samples, [(w1, 100), (w2, 100), (w3_swapped, 100)], 300_000)
+  _ = screen.after("p")
+  screen.receive([(w3, 20)])
+  expect mentions(screen.after("a"), "can't be applied")
+
+  screen.receive([(w1, 200), (w2, 200), (w3_swapped, 200)])
+  expect not mentions(screen.after(""), "can't be applied")
+  expect fields_of(screen.after("a"), "Teff")[1..3] == ["{w3_swapped}", "300"]
 }

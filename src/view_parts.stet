@@ -6,9 +6,10 @@ const muted = Style { dim: true }
 const good = Style { color: :green }
 const doubtful = Style { color: :yellow }
 const bad = Style { color: :red }
+const alarming = Style { color: :red, bold: true }
 
 table outlook_style(outlook: Outlook) -> Style {
-  :empty     => Style { color: :red, bold: true }
+  :empty     => alarming
   :short     => bad
   :uncertain => doubtful
   :on_track  => good

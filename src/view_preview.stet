@@ -11,6 +11,11 @@ fn preview(edit app: App, proposal: Proposal) {
 
   var selected = app.selected_sample
   ui.panel(title, height: :fill, () => {
+    if app.harmed_row() is some(row) {
+      name = app.run.current.sheet.names[row]
+      ui.text("{name} now has reads, so this correction can't be applied.", style: alarming)
+    }
+
     if app.run.is_preview_ready() and app.run.preview is some(after) {
       verdict_counts(after.tally)
       ui.label("Samples would be {summary(app.outlooks(after.tally))}")
@@ -26,7 +31,7 @@ fn preview(edit app: App, proposal: Proposal) {
 
   app.selected_sample = selected
 
-  if app.run.is_preview_ready() and ui.is_pressed(:char('a'), help: "apply") { app.apply_preview() }
+  if app.can_apply() and ui.is_pressed(:char('a'), help: "apply") { app.apply_preview() }
   if ui.is_pressed(:escape, help: "back") { app.close_preview() }
 }
 

@@ -22,7 +22,7 @@ fn save(edit app: App, out: Destination, may_replace: Bool) {
 
 fn save_status(app: App, out: Destination) {
   if app.save_failure is some(reason) {
-    ui.text("Not saved: {reason}", style: Style { color: :red, bold: true })
+    ui.text("Not saved: {reason}", style: alarming)
   } else if app.has_unsaved_changes() {
     in_force = app.applied.size.with_noun("correction", "corrections")
     ui.label("{in_force} applied. Press s to save {out.path.display()}", style: doubtful)
