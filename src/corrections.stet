@@ -58,6 +58,12 @@ pub fn Correction.harmed_row(self, current: Sheet, counts: Tally, plan: Plan) ->
   none
 }
 
+// What `relabeled` has come to be, by `counts`.
+pub fn Correction.relabeled_by(self, current: Sheet, counts: Tally, plan: Plan) -> Size {
+  present = present_pairs(current, counts, plan)
+  @changed_rows.count(row => present.has(@sheet.pairs[row]))
+}
+
 // Such as "Rye: swap the two tags".
 pub fn Correction.describe(self) -> Text {
   samples = match @changed_rows {
@@ -114,17 +120,7 @@ pub fn suggest(
     }
   }
 
-  var present = Set<Pair>()
-  for row, pair in current.pairs {
-    invariant every done in 0..row {
-      if plan.is_present(counts.by_sample[done], counts.total, current.size()) {
-        present.has(current.pairs[done])
-      }
-    }
-
-    if plan.is_present(counts.by_sample[row], counts.total, current.size()) { present.add(pair) }
-  }
-
+  present = present_pairs(current, counts, plan)
   bar = Bar { plan, total: counts.total, samples: current.size() }
   common = evidence(strays, current.shortest_tag(), bar)
   study = Study { sheet: current, mismatches, present, bar, strays: common }
@@ -138,6 +134,27 @@ pub fn suggest(
   found += study.possible_shifts().filter_map(shift => study.try_shift(shift, unexplained))
   prove every each in found { study.allows(each) }
   ranked(found)
+}
+
+// The pairs of the samples that have reads.
+fn present_pairs(current: Sheet, counts: Tally, plan: Plan) -> Set<Pair> {
+  require counts.by_sample.size == current.size()
+  claim every row, pair in current.pairs {
+    if plan.is_present(counts.by_sample[row], counts.total, current.size()) { result.has(pair) }
+  }
+
+  var present = Set<Pair>()
+  for row, pair in current.pairs {
+    invariant every done in 0..row {
+      if plan.is_present(counts.by_sample[done], counts.total, current.size()) {
+        present.has(current.pairs[done])
+      }
+    }
+
+    if plan.is_present(counts.by_sample[row], counts.total, current.size()) { present.add(pair) }
+  }
+
+  present
 }
 
 // The reads of a sample with a short tag are spread over several strays if the letters after it

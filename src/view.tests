@@ -364,3 +364,11 @@ test "a preview can be applied again once the sample's reads are few enough to b
   expect not mentions(screen.after(""), "can't be applied")
   expect fields_of(screen.after("a"), "Teff")[1..3] == ["{w3_swapped}", "300"]
 }
+
+test "a preview's caution counts the samples that have come to have reads" {
+  samples = [("Oat", w2), ("Rye", w3), ("Teff", w4), ("Corn", w5)]
+  var screen = screen_of(samples, [(w1, 100), (w2, 100), (w3, 100)])
+  expect mentions(screen.after("p"), "It hands 2 samples reads")
+  screen.receive([(w4, 100)])
+  expect mentions(screen.after(""), "It hands 3 samples reads")
+}

@@ -19,7 +19,7 @@ fn preview(edit app: App, proposal: Proposal) {
     if app.run.is_preview_ready() and app.run.preview is some(after) {
       verdict_counts(after.tally)
       ui.label("Samples would be {summary(app.outlooks(after.tally))}")
-      if proposal is :correct(correction) and correction.is_doubtful() { caution(correction) }
+      if proposal is :correct(correction) and correction.is_doubtful() { caution(app, correction) }
       ui.separator()
       selected = comparison(app, after)
     } else {
@@ -35,11 +35,12 @@ fn preview(edit app: App, proposal: Proposal) {
   if ui.is_pressed(:escape, help: "back") { app.close_preview() }
 }
 
-fn caution(correction: Correction) {
-  moved = if correction.relabeled == 0 {
+fn caution(app: App, correction: Correction) {
+  relabeled = correction.relabeled_by(app.run.current.sheet, app.run.current.tally, app.plan)
+  moved = if relabeled == 0 {
     ""
   } else {
-    " It hands {correction.relabeled.with_noun("sample", "samples")} reads that are another's now."
+    " It hands {relabeled.with_noun("sample", "samples")} reads that are another's now."
   }
 
   ui.text("Tags alone can't prove this, so check the plate map.{moved}", style: doubtful)
