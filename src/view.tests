@@ -3,7 +3,7 @@ import file_details
 import io
 import system { FakeDisk }
 import ./forecast { Plan }
-import ./helpers { pair, w1, w2, w3, w4, w5 }
+import ./helpers { pair, w1, w2, w3, w4, w5, w6 }
 import ./sheet_file { SheetFile }
 
 with Fs, Disk, FileInfo, FileControl = FakeDisk.new()
@@ -371,4 +371,40 @@ test "a preview's caution counts the samples that have come to have reads" {
   expect mentions(screen.after("p"), "It hands 2 samples reads")
   screen.receive([(w4, 100)])
   expect mentions(screen.after(""), "It hands 3 samples reads")
+}
+
+const five_wells: [(Str, Size); 5] = [(w1, 100), (w2, 200), (w3, 300), (w4, 400), (w5, 500)]
+
+// The reads that the preview shows for each sample, in the order of `samples`.
+fn previewed_reads(lines: [Text], samples: [(Str, Str)]) -> List<Int?> {
+  samples.map(((name, _)) => fields_of(lines, name)[3].to_int())
+}
+
+test "the row at which a slip began is chosen, and the shift from there is saved and undone" {
+  samples = [("Oat", w1), ("Rye", w2), ("Teff", w4), ("Corn", w5), ("Rice", w6)]
+  var screen = screen_of(samples, five_wells)
+  whole = screen.after("p")
+  expect mentions(whole, "move both tags down") and screen.after("[") == whole
+
+  from_teff = screen.after("]]")
+  expect previewed_reads(from_teff, samples) == [100, 200, 300, 400, 500]
+  expect mentions(whole, "From Oat to Rice") and mentions(from_teff, "From Teff to Rice")
+  expect mentions(whole, "It hands 4 samples") and mentions(from_teff, "It hands 2 samples")
+  expect from_teff[23].contains("[ start higher ] start lower")
+
+  from_corn = screen.after("]")
+  expect mentions(from_corn, "From Corn to Rice")
+  expect previewed_reads(from_corn, samples) == [100, 200, 400, 300, 500]
+  expect screen.after("]") == from_corn
+
+  expect screen.after("[") == from_teff
+  expect mentions(screen.after("a"), "1 correction applied")
+  _ = screen.after("s")
+  expect io.read_text("out.csv")
+    == csv_of([("Oat", w1), ("Rye", w2), ("Teff", w3), ("Corn", w4), ("Rice", w5)])
+
+  undoing = screen.after("u")
+  expect screen.after("[") == undoing and screen.after("]") == undoing
+  _ = screen.after("a")
+  expect screen.app.repaired_text() == csv_of(samples)
 }
