@@ -408,3 +408,17 @@ test "the row at which a slip began is chosen, and the shift from there is saved
   _ = screen.after("a")
   expect screen.app.repaired_text() == csv_of(samples)
 }
+
+test "wherever a slip began, its preview can be brought to the right sheet" {
+  right = [w1, w2, w3, w4, w5]
+  (is_down, slipped) = (each(true, false), each(2..=5))
+  var listed: List<Str> = right.map(text => text)
+  _ = listed.remove(if is_down { 5 - slipped } else { slipped - 1 })
+  listed.insert(if is_down { 4 } else { 0 }, w6)
+
+  names = ["Oat", "Rye", "Teff", "Corn", "Rice"]
+  var screen = screen_of(List.filled_by(5, row => (names[row], listed[row])), five_wells)
+  _ = screen.after("p" + (if is_down { "]" } else { "[" }).repeat(5 - slipped))
+  _ = screen.after("a")
+  expect screen.app.repaired_text() == csv_of(List.filled_by(5, row => (names[row], right[row])))
+}
