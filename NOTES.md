@@ -1,6 +1,10 @@
 # Notes
 
 ## Open questions about the spec
+- **Should a shift be offered when only part of the sheet can be shifted?** `[` and `]` need an offer
+  to start from, and which shifts are offered hasn't changed. Where samples share tags, a slip in
+  part of one column gets none if shifting all of it fails the checks. Nor can a slip in both
+  columns be put right if the end that stays put is partway down, as when a stray pair was inserted.
 - **What is a "swapped pair"?** It's taken to mean that a sample's two tags are in each other's
   columns. Two samples that have traded both tags look like a healthy run, so no monitor of tags
   can notice that.
@@ -16,10 +20,6 @@
   both lines named. So a sheet that reuses tags in several lanes has to be split by lane.
 - **Should a sheet with several tables of samples be merged?** It's refused, even if the later table
   only repeats the first.
-- **Should a slip that begins partway down be offered, with the technician choosing the row?** If
-  both columns slip from row 5 of 8, the only offer shifts all 8 rows. It's marked "unsure", and
-  makes the run look healthy, but mislabels rows 1 to 4. Where samples share tags, a slip in part of
-  one column can be missed in the same way.
 - **Which FASTQ records are reads?** Each one is, even if it failed the sequencer's filter (`1:Y:`)
   or is the second of a pair (`2:N:`). So an interleaved file counts each molecule twice, and a
   sample can be "enough" with half the molecules that `--need` asks for.
@@ -44,6 +44,7 @@
 7. A correction keeps on the sheet the pair of every sample that has reads, both when it's suggested
    and at the moment when it's applied. It's marked "unsure" if it hands such a pair to another
    sample.
+8. Whatever range I choose for a shift, the rows outside it keep their tags.
 
 ## Other rules that a user would notice
 **The sheet**
@@ -87,6 +88,10 @@
 - The row that a shift vacates takes its tag from a pair that fits: one with reads that the shift
   would push off the sheet, or else the commonest unknown one. Failing those, it keeps its own.
 - A shift is always marked "unsure".
+- In a shift's preview, `[` and `]` move the vacated row to the nearest row above or below from
+  which the shift passes every correction's checks, by the counts at that key. With no such row,
+  nothing changes. The other end stays put, and the range has two rows or more.
+- Arriving reads never move a chosen range. It's applied as one correction, and Esc forgets it.
 - The list shows the reads gained from the common pairs alone. The preview counts every read.
 - A preview stays open, with live counts, even if its correction is no longer suggested. While
   applying it would break rule 7, it names the first sample that's at stake, and `a` does nothing.

@@ -23,6 +23,7 @@ is left.
 | `o` | Lists the samples worst first, or in the sheet's order |
 | arrows, Tab | Move within a list, and between the table and the corrections |
 | `p` or Enter | Previews the selected correction. Then `a` applies it, and Esc goes back |
+| `[`, `]` | In the preview of a shift, move the row at which the slip began up or down the sheet |
 | `u` | Previews undoing the last correction |
 | `s` | Saves the repaired sheet |
 | `q` | Quits |

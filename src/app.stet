@@ -2,6 +2,7 @@
 // screen.
 import ./corrections { Correction }
 import ./feed
+import ./fixes { Direction, Shift }
 import ./forecast { Outlook, Plan }
 import ./run { Run, Stray }
 import ./sheet { Sheet, Verdict, all_fit_in }
@@ -69,6 +70,14 @@ pub type App {
     @run.current.sheet == old @run.current.sheet and @applied == old @applied
   }
   claim every method except [apply_preview, add_read] { @run.current == old @run.current }
+  // Arriving reads never change what's being previewed.
+  claim every method except [
+    preview_suggestion,
+    move_vacated_row,
+    preview_undo,
+    close_preview,
+    apply_preview,
+  ] { @proposal == old @proposal }
   claim every method except [mark_saved] { @saved == old @saved }
   claim every method except [add_read] { @whole_reads == old @whole_reads }
   claim every method {
@@ -136,11 +145,15 @@ spec fn App.spares_healthy_samples(self) -> Bool {
   }
 }
 
+fn App.strays_to_study(self) -> List<Stray> {
+  @run.commonest_strays(strays_per_sample * @run.current.sheet.size() + extra_strays)
+}
+
 // This looks at every pair that's been seen, so it's too slow to do for each read.
 pub fn App.study(edit self) {
   claim @spares_healthy_samples()
 
-  @strays = @run.commonest_strays(strays_per_sample * @run.current.sheet.size() + extra_strays)
+  @strays = @strays_to_study()
   @reads_studied = @run.total()
 
   // The list may be reordered, and the selection follows its correction. Two may have the same fix,
@@ -164,6 +177,35 @@ pub fn App.preview_suggestion(edit self) {
   @run.start_preview(correction.sheet)
   @proposal = :correct(correction)
   @selected_sample = 0
+}
+
+pub fn App.previewed_shift(self) -> Shift? {
+  some(:correct(correction)) = @proposal else return none
+  if correction.fix is :shift(shift) { shift } else { none }
+}
+
+// The tags can't show where a slip began, so the technician chooses. Only the preview holds that
+// choice, and so a study never changes it.
+pub fn App.move_vacated_row(edit self, toward: Direction) {
+  // Only the vacated row moves. Whatever the range, no two samples get the same pair, and the rows
+  // outside it keep their tags.
+  claim identical(self, old self)
+    or ((old self).previewed_shift() is some(was)
+      and @previewed_shift() is some(range)
+      and range.is_moved_from(was, toward)
+      and @run.preview is some(after)
+      and sheet.are_distinct(after.sheet.pairs)
+      and every row, pair in @run.current.sheet.pairs {
+        range.top <= row <= range.bottom or after.sheet.pairs[row] == pair
+      })
+
+  shift = @previewed_shift() else return
+  (current, counts, strays) = (@run.current.sheet, @run.current.tally, @strays_to_study())
+  correction = corrections.move_vacated_row(
+    shift, toward, current, counts, strays, @run.mismatches, @plan,
+  ) else return
+  @run.start_preview(correction.sheet)
+  @proposal = :correct(correction)
 }
 
 pub fn App.preview_undo(edit self) {

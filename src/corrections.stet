@@ -33,6 +33,11 @@ pub spec fn Correction.keeps(self, row: Int, pair: Pair) -> Bool {
   @sheet.pairs.has(pair) and (@is_doubtful() or @sheet.pairs.get(row) == pair)
 }
 
+// The rows that its fix doesn't cover keep the tags that they have in `current`.
+pub spec fn Correction.leaves_other_rows(self, current: Sheet) -> Bool {
+  every row, pair in current.pairs { @fix.covers(row) or @sheet.pairs.get(row) == pair }
+}
+
 // Finds a sample that has reads by `counts`, and whose pair this wouldn't keep. There's none when
 // a correction is suggested, but reads go on arriving.
 pub fn Correction.harmed_row(self, current: Sheet, counts: Tally, plan: Plan) -> Size? {
@@ -92,6 +97,19 @@ type Study {
   strays: List<Stray>,
 }
 
+fn Study.new(
+  current: Sheet,
+  counts: Tally,
+  strays: [Stray],
+  mismatches: Size,
+  plan: Plan,
+) -> Study {
+  present = present_pairs(current, counts, plan)
+  bar = Bar { plan, total: counts.total, samples: current.size() }
+  common = evidence(strays, current.shortest_tag(), bar)
+  Study { sheet: current, mismatches, present, bar, strays: common }
+}
+
 // Returns the corrections to offer, the most promising first. `strays` has the commonest first.
 pub fn suggest(
   current: Sheet,
@@ -107,6 +125,8 @@ pub fn suggest(
     offered.sheet.names == current.names and sheet.are_distinct(offered.sheet.pairs)
   }
 
+  claim every offered in result { offered.leaves_other_rows(current) }
+
   // None needs more of a read's letters than the current sheet does.
   claim every offered in result { all_fit_in(offered.sheet.pairs, current.longest_tag()) }
 
@@ -120,20 +140,43 @@ pub fn suggest(
     }
   }
 
-  present = present_pairs(current, counts, plan)
-  bar = Bar { plan, total: counts.total, samples: current.size() }
-  common = evidence(strays, current.shortest_tag(), bar)
-  study = Study { sheet: current, mismatches, present, bar, strays: common }
-
-  var found = List<Correction>()
-  for rewrite in fixes.all_rewrites() { found += study.try_rewrite(rewrite) }
-
-  // A stray that a rewrite explains isn't taken for a pair that a shift has pushed off the sheet.
-  explained = Set.of(found.flat_map(each => each.recovered.map(stray => stray.pair)))
-  unexplained = common.filter(stray => not explained.has(stray.pair))
+  study = Study.new(current, counts, strays, mismatches, plan)
+  var found = study.try_rewrites()
+  unexplained = study.unexplained_by(found)
   found += study.possible_shifts().filter_map(shift => study.try_shift(shift, unexplained))
   prove every each in found { study.allows(each) }
   ranked(found)
+}
+
+// Moves the row that `shift` vacates up or down the sheet, to the nearest row from which the shift
+// passes the same checks as those that `suggest` offers. Returns none if there's no such row.
+pub fn move_vacated_row(
+  shift: Shift,
+  toward: Direction,
+  current: Sheet,
+  counts: Tally,
+  strays: [Stray],
+  mismatches: Size,
+  plan: Plan,
+) -> Correction? {
+  require counts.by_sample.size == current.size()
+  claim if result is some(chosen) {
+    chosen.fix is :shift(moved)
+      and moved.is_moved_from(shift, toward)
+      and chosen.leaves_other_rows(current)
+      and chosen.sheet.names == current.names
+      and all_fit_in(chosen.sheet.pairs, current.longest_tag())
+  }
+
+  study = Study.new(current, counts, strays, mismatches, plan)
+  unexplained = study.unexplained_by(study.try_rewrites())
+  var moved = try shift.moved(toward, current.size())
+  loop {
+    invariant moved.is_moved_from(shift, toward)
+
+    if study.try_shift(moved, unexplained) is some(correction) { return correction }
+    moved = try moved.moved(toward, current.size())
+  }
 }
 
 // The pairs of the samples that have reads.
@@ -174,6 +217,7 @@ fn evidence(strays: [Stray], shortest_tag: Length, bar: Bar) -> List<Stray> {
 spec fn Study.allows(self, correction: Correction) -> Bool {
   correction.sheet.names == @sheet.names
     and all_fit_in(correction.sheet.pairs, @sheet.longest_tag())
+    and correction.leaves_other_rows(@sheet)
     and every row, pair in @sheet.pairs {
       if @present.has(pair) { correction.keeps(row, pair) }
     }
@@ -185,6 +229,20 @@ fn Study.is_empty(self, row: Size) -> Bool { not @present.has(@sheet.pairs[row])
 fn Study.is_in_strays(self, pair: Pair) -> Bool {
   near = @strays.filter(stray => pair.distance(stray.pair) <= @mismatches)
   @bar.is_met_by(near.sum(stray => stray.reads))
+}
+
+fn Study.try_rewrites(self) -> List<Correction> {
+  claim every correction in result { @allows(correction) }
+
+  var found = List<Correction>()
+  for rewrite in fixes.all_rewrites() { found += @try_rewrite(rewrite) }
+  found
+}
+
+// A stray that a rewrite explains isn't taken for a pair that a shift has pushed off the sheet.
+fn Study.unexplained_by(self, rewrites: [Correction]) -> List<Stray> {
+  explained = Set.of(rewrites.flat_map(each => each.recovered.map(stray => stray.pair)))
+  @strays.filter(stray => not explained.has(stray.pair))
 }
 
 // A mistake may run through the whole sheet, or only touch the empty samples that it explains.
@@ -253,7 +311,7 @@ fn Study.empty_stretches(self) -> List<(Size, Size)> {
 
 // The vacated row's true tag has been lost, so it's taken from a pair that has reads.
 fn Study.try_shift(self, shift: Shift, unexplained: [Stray]) -> Correction? {
-  claim if result is some(correction) { @allows(correction) }
+  claim if result is some(correction) { @allows(correction) and correction.fix == :shift(shift) }
 
   var pairs = shift.apply(@sheet.pairs)
   row = shift.vacated_row()
@@ -290,7 +348,9 @@ fn could_be_unlisted(pair: Pair, listed: [Pair]) -> Bool {
 // out.
 fn Study.judge(self, fix: Fix, pairs: [Pair]) -> Correction? {
   proved require all_fit_in(pairs, @sheet.longest_tag())
-  claim if result is some(correction) { @allows(correction) }
+  proved require pairs.size == @sheet.size()
+  proved require every row, pair in @sheet.pairs { fix.covers(row) or pairs[row] == pair }
+  claim if result is some(correction) { @allows(correction) and correction.fix == fix }
 
   // A sample that has reads shows that its pair is in the run, so the pair has to stay.
   if not Set.of(pairs).has_all(@present) { return none }

@@ -12,13 +12,18 @@ const library: [Str; 6] = [
 
 const plan = Plan { run_reads: 60_000, needed_reads: 5000 }
 
-// What's offered for the sheet `listed`, after that many `reads` of each pair in `sequenced`.
-fn offered(listed: [Str], sequenced: [Str], reads: Size = 100) -> List<Correction> {
+fn run_of(listed: [Str], sequenced: [Str], reads: Size) -> Run {
   var sorted = Run.new(sheet_of(listed), 1)
   for text in sequenced {
     for _ in 0..reads { sorted.add_read(pair(text)) }
   }
 
+  sorted
+}
+
+// What's offered for the sheet `listed`, after that many `reads` of each pair in `sequenced`.
+fn offered(listed: [Str], sequenced: [Str], reads: Size = 100) -> List<Correction> {
+  sorted = run_of(listed, sequenced, reads)
   suggest(sorted.current.sheet, sorted.current.tally, sorted.commonest_strays(200), 1, plan)
 }
 
@@ -262,4 +267,49 @@ test "on any plate, a sheet that has slipped is put right, if that has left a sa
 
   expect offered(borrowed(listed), borrowed(right))
     .any(each => each.sheet == sheet_of(borrowed(right)))
+}
+
+// Every sheet that the technician can come to, from the offers and by moving their vacated rows.
+fn reachable(listed: [Str], sequenced: [Str]) -> List<Sheet> {
+  sorted = run_of(listed, sequenced, reads: 10)
+  (current, counts, strays) =
+    (sorted.current.sheet, sorted.current.tally, sorted.commonest_strays(200))
+  var sheets = List<Sheet>()
+  for offer in suggest(current, counts, strays, 1, plan) {
+    sheets.push(offer.sheet)
+    for toward in Direction.all {
+      var fix = offer.fix
+      while fix is :shift(shift) {
+        chosen = move_vacated_row(shift, toward, current, counts, strays, 1, plan) else break
+        sheets.push(chosen.sheet)
+        fix = chosen.fix
+      }
+    }
+  }
+
+  sheets
+}
+
+test "on any plate, a slip from any row to the end is reached from the shift of the whole sheet" {
+  (samples, plate_rows, slipped) = (8, each(2..=4), each(2..8))
+  (column, step, lost) = (each(Column.all), each(-1, 1), each(true, false))
+  wells = List.filled_by(samples + 2, at => pair(well(at, plate_rows)))
+  right = wells[1..=samples].map(each => "{each}")
+  listed = List.filled_by(samples, row => {
+    has_slipped = if step > 0 { row >= samples - slipped } else { row < slipped }
+    is_past_the_end = not (0 <= row + step < samples)
+    donor = if is_past_the_end and lost { pair("{unused}+TGCATACG") } else { wells[row + 1 + step] }
+    if has_slipped { "{column.mix(wells[row + 1], donor)}" } else { right[row] }
+  })
+
+  if Set.of(listed).size < samples or Set.of(listed) == Set.of(right) { return }
+
+  // Where samples share tags, shifting the whole of one column may fail the checks. There's then no
+  // preview to start from, which is an open question in NOTES.md.
+  direction = if step > 0 { Direction.down } else { Direction.up }
+  whole = Fix.shift(Shift { column, direction, top: 0, bottom: samples - 1 })
+  is_offered = offered(borrowed(listed), borrowed(right), reads: 10).any(each => each.fix == whole)
+  if column is not :both and not is_offered { return }
+
+  expect reachable(borrowed(listed), borrowed(right)).has(sheet_of(borrowed(right)))
 }

@@ -81,8 +81,35 @@ pub fn Shift.vacated_row(self) -> Size {
   if @direction is :up { @bottom } else { @top }
 }
 
+// The end of the range that isn't vacated.
+pub spec fn Shift.far_row(self) -> Int {
+  if @direction is :up { @top } else { @bottom }
+}
+
+// True if this is `other` with its vacated row moved some way `toward` the top or the bottom.
+pub spec fn Shift.is_moved_from(self, other: Shift, toward: Direction) -> Bool {
+  @column == other.column
+    and @direction == other.direction
+    and @far_row() == other.far_row()
+    and if toward is :up {
+      @vacated_row() < other.vacated_row()
+    } else {
+      @vacated_row() > other.vacated_row()
+    }
+}
+
+// Moves the vacated row by one. Returns none if it would leave a sheet of that many `rows`, or the
+// range would be a single row.
+pub fn Shift.moved(self, toward: Direction, rows: Size) -> Shift? {
+  vacated = @vacated_row() + if toward is :up { -1 } else { 1 }
+  (top, bottom) = if @direction is :up { (Int(@top), vacated) } else { (vacated, Int(@bottom)) }
+  if 0 <= top < bottom < rows { Shift { ..self, top, bottom } } else { none }
+}
+
 // The vacated row keeps its tags.
 pub fn Shift.apply(self, pairs: [Pair]) -> List<Pair> {
+  claim result.size == pairs.size
+  claim every row, pair in pairs { @top <= row <= @bottom or result[row] == pair }
   claim every count: Length {
     if all_fit_in(pairs, count) { all_fit_in(result, count) }
   }
@@ -102,6 +129,14 @@ pub fn Direction.taker_and_donor(self, upper: Size) -> (Size, Size) {
 }
 
 pub type Fix = rewrite(Rewrite) | shift(Shift)
+
+// True if the fix may change this row's tags.
+pub spec fn Fix.covers(self, row: Int) -> Bool {
+  match self {
+    :rewrite(_) => true
+    :shift(shift) => shift.top <= row <= shift.bottom
+  }
+}
 
 pub fn Fix.describe(self) -> Text {
   match self {

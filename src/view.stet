@@ -7,6 +7,7 @@ import ./app { App, Proposal, Question }
 import ./corrections { Correction }
 import ./destination { Destination }
 import ./feed
+import ./fixes { Shift }
 import ./forecast { Outlook }
 import ./run { Sorting, Stray }
 import ./tags { Pair }

@@ -422,3 +422,61 @@ test "wherever a slip began, its preview can be brought to the right sheet" {
   _ = screen.after("a")
   expect screen.app.repaired_text() == csv_of(List.filled_by(5, row => (names[row], right[row])))
 }
+
+test "arriving reads don't move the chosen range, and Esc forgets it" {
+  samples = [("Oat", w6), ("Rye", w1), ("Teff", w2), ("Corn", w4), ("Rice", w5)]
+  var screen = screen_of(samples, five_wells)
+  whole = screen.after("p")
+  expect mentions(whole, "move both tags up") and mentions(whole, "From Oat to Rice")
+  expect whole[23].contains("[ end higher ] end lower") and screen.after("]") == whole
+  expect mentions(screen.after("[["), "From Oat to Teff")
+
+  screen.receive([(w1, 1000)])
+  lines = screen.after("")
+  expect mentions(lines, "From Oat to Teff") and mentions(lines, "check the plate map")
+  expect previewed_reads(lines, samples) == [1100, 200, 300, 400, 500]
+
+  _ = screen.after(escape)
+  expect mentions(screen.after("p"), "From Oat to Rice")
+}
+
+test "a row is skipped if the shift from there would give two samples one pair" {
+  samples = [
+    ("P1", "AACCGTCA+CTGAAGTC"),
+    ("P2", "AACCGTCA+TCAGGACA"),
+    ("P3", "GATCCATG+CTGAAGTC"),
+    ("P4", "CCATTGAC+TCAGGACA"),
+    ("P5", "CCATTGAC+CTGAAGTC"),
+    ("P6", "TGGACTAG+TCAGGACA"),
+  ]
+  var screen = screen_of(samples, [("GATCCATG+TCAGGACA", 400)])
+  for row, reads in [100, 200, 300, 600, 500] { screen.receive([(samples[row].1, reads)]) }
+  screen.app.selected_suggestion = screen.app.suggestions.find_where(
+    each => each.describe().ends_with("move the first tags down one row")
+  ) else panic("it's offered")
+
+  whole = screen.after("p")
+  expect mentions(whole, "From P1 to P6")
+  lines = screen.after("]")
+  expect mentions(lines, "From P3 to P6")
+  expect previewed_reads(lines, samples) == [100, 200, 300, 400, 500, 600]
+  expect screen.after("[") == whole
+}
+
+test "a range is checked by the counts when it's chosen, and again when it's applied" {
+  samples = [("Oat", w1), ("Rye", w2), ("Teff", w4), ("Corn", w5), ("Rice", w6)]
+  var screen = screen_of(samples, five_wells)
+  _ = screen.after("p]")
+
+  // There's no study after these.
+  for _ in 0..500 { screen.app.add_read(pair(w6)) }
+  lines = screen.after("")
+  expect mentions(lines, "From Rye to Rice") and mentions(lines, "Rice now has reads")
+  expect screen.after(each("[", "]", "a")) == lines
+}
+
+test "only a shift has a range to choose" {
+  var screen = screen_with(troubled_run)
+  lines = screen.after("p")
+  expect not mentions(lines, "higher") and screen.after(each("[", "]")) == lines
+}

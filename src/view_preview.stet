@@ -16,6 +16,7 @@ fn preview(edit app: App, proposal: Proposal) {
       ui.text("{name} now has reads, so this correction can't be applied.", style: alarming)
     }
 
+    if app.previewed_shift() is some(shift) { shift_range(app, shift) }
     if app.run.is_preview_ready() and app.run.preview is some(after) {
       verdict_counts(after.tally)
       ui.label("Samples would be {summary(app.outlooks(after.tally))}")
@@ -32,7 +33,20 @@ fn preview(edit app: App, proposal: Proposal) {
   app.selected_sample = selected
 
   if app.can_apply() and ui.is_pressed(:char('a'), help: "apply") { app.apply_preview() }
+  if app.previewed_shift() is some(shift) {
+    end = if shift.direction is :up { "end" } else { "start" }
+    if ui.is_pressed(:char('['), help: "{end} higher") { app.move_vacated_row(:up) }
+    if ui.is_pressed(:char(']'), help: "{end} lower") { app.move_vacated_row(:down) }
+  }
+
   if ui.is_pressed(:escape, help: "back") { app.close_preview() }
+}
+
+// Rows may share a name, so their numbers are given too.
+fn shift_range(app: App, shift: Shift) {
+  (first, last) =
+    (app.run.current.sheet.names[shift.top], app.run.current.sheet.names[shift.bottom])
+  ui.text("From {first} to {last} (samples {shift.top + 1} to {shift.bottom + 1})", style: changed)
 }
 
 fn caution(app: App, correction: Correction) {
