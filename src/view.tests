@@ -480,3 +480,35 @@ test "only a shift has a range to choose" {
   lines = screen.after("p")
   expect not mentions(lines, "higher") and screen.after(each("[", "]")) == lines
 }
+
+// Oat and Corn have traded their second tags.
+const traded_samples: [(Str, Str); 4] = [
+  ("Oat", "AACCGTCA+ACCTTCGA"),
+  ("Rye", w2),
+  ("Teff", w3),
+  ("Corn", "TGGACTAG+CTGAAGTC"),
+]
+
+test "two samples that have traded a tag are offered a trade of either column" {
+  var screen = screen_of(traded_samples, five_wells[..4])
+  expect screen.app.suggestions[..2].map(each => each.describe())
+    == ["Oat and Corn: trade the first tags", "Oat and Corn: trade the second tags"]
+
+  (keys, column, oat, corn, reads) = each(
+    ("", "first", w4, w1, [400, 200, 300, 100]),
+    ("\t\x1b[B", "second", w1, w4, [100, 200, 300, 400]),
+  )
+  expect screen.after(keys).has("Oat and Corn: trade the {column} tags unsure +500 reads")
+  lines = screen.after("p")
+  expect previewed_reads(lines, traded_samples) == reads.map(count => Int.of(count))
+  expect mentions(lines, "check the plate map")
+
+  _ = screen.after("a")
+  expect screen.app.repaired_text()
+    == csv_of([("Oat", oat), ("Rye", w2), ("Teff", w3), ("Corn", corn)])
+}
+
+test "a trade that would only fill one of its samples isn't offered" {
+  var screen = screen_of(traded_samples, five_wells[..3])
+  expect not mentions(screen.after(""), "trade")
+}
