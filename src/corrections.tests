@@ -313,3 +313,61 @@ test "on any plate, a slip from any row to the end is reached from the shift of 
 
   expect reachable(borrowed(listed), borrowed(right)).has(sheet_of(borrowed(right)))
 }
+
+test "any two samples that have traded a tag are put right first, with both columns on offer" {
+  (upper, lower, column) = (each(0..6), each(0..6), each(Column.first, Column.second))
+  if upper >= lower { return }
+
+  (a, b) = (pair(library[upper]), pair(library[lower]))
+  listed = ["{column.mix(a, b)}", "{column.mix(b, a)}"]
+  found = offered(library_with([(upper, listed[0][..]), (lower, listed[1][..])]), library)
+  sheets = found.first_items(2).map(offer => offer.sheet)
+  expect sheets.has(sheet_of(library))
+  expect sheets.has(sheet_of(library_with([(upper, library[lower]), (lower, library[upper])])))
+}
+
+// Each trade that gives two samples with no reads pairs that have reads and are no other sample's,
+// by its description.
+fn plain_trades(listed: [Text], sequenced: [Text]) -> Map<Text, Sheet> {
+  var trades = Map<Text, Sheet>()
+  for lower, b in listed {
+    for upper, a in listed[..lower] {
+      crossed = ["{b[..8]}+{a[9..]}", "{a[..8]}+{b[9..]}"]
+      if sequenced.has(a) or sequenced.has(b) { continue }
+      if not crossed.all(text => sequenced.has(text) and not listed.has(text)) { continue }
+
+      for at, column in ["first", "second"] {
+        var traded = copy listed
+        (traded[upper], traded[lower]) = (crossed[at], crossed[1 - at])
+        description = "S{upper + 1} and S{lower + 1}: trade the {column} tags"
+        trades[description] = sheet_of(borrowed(traded))
+      }
+    }
+  }
+
+  trades
+}
+
+// What may be true of a well: whether it's on the sheet, and whether its pair has reads.
+type Well = unused | stray | failed | healthy
+
+test "on any plate, the trades are just those that fill two empty samples" (wells: [Well; 16]) {
+  var listed: List<Text> = [library[5]], sequenced = List<Text>()
+  for at, kind in wells {
+    if kind is :failed | :healthy { listed.push(well(at, plate_rows: 4)) }
+    if kind is :stray | :healthy { sequenced.push(well(at, plate_rows: 4)) }
+  }
+
+  found = offered(borrowed(listed), borrowed(sequenced), reads: 10)
+  trades = found.filter(offer => offer.describe().contains("trade"))
+  expect Map.of(trades, trade => (trade.describe(), trade.sheet)) == plain_trades(listed, sequenced)
+  expect trades.all(trade => trade.is_doubtful())
+
+  for at, offer in found {
+    expect found.count(other => other.sheet == offer.sheet) == 1
+    if offer.fix is :shift(_) {
+      later_trades = found[at..].filter(other => trades.has(other))
+      expect later_trades.all(trade => trade.recovered_reads() < offer.recovered_reads())
+    }
+  }
+}
