@@ -5,9 +5,6 @@
   to start from, and which shifts are offered hasn't changed. Where samples share tags, a slip in
   part of one column gets none if shifting all of it fails the checks. Nor can a slip in both
   columns be put right if the end that stays put is partway down, as when a stray pair was inserted.
-- **What is a "swapped pair"?** It's taken to mean that a sample's two tags are in each other's
-  columns. Two samples that have traded both tags look like a healthy run, so no monitor of tags
-  can notice that.
 - **How close is close?** A read's distance from a sample is the number of wrong letters in both
   tags together. One is allowed, unless `--mismatches` says otherwise. A read that's too far from
   every sample is unknown, even if it's equally far from two.
@@ -75,6 +72,8 @@
 - Once the run has its planned reads, a projection is just the count.
 
 **Corrections**
+- A "swapped pair" is a sample's two tags in each other's columns, or one tag that two samples have
+  traded.
 - They're sought for samples with less than a tenth of an even share, unless they're "enough" or "on
   track". The evidence is unknown pairs with at least 3 reads, and enough to give a sample that
   tenth or make it "enough" or "on track". Pairs that only differ past a short tag are added up.
@@ -87,7 +86,11 @@
   are only shifted over the whole sheet, since the tags can't show where such a slip began.
 - The row that a shift vacates takes its tag from a pair that fits: one with reads that the shift
   would push off the sheet, or else the commonest unknown one. Failing those, it keeps its own.
-- A shift is always marked "unsure".
+- Any two empty samples are offered a trade of one tag, if it fills both. It changes only their
+  rows, and is offered for each column, since the tags can't tell which was traded.
+- A shift or a trade is always marked "unsure".
+- A trade comes before any other correction that gains no more reads. Two corrections that give the
+  same sheet are listed once, as the trade if one of them is.
 - In a shift's preview, `[` and `]` move the vacated row to the nearest row above or below from
   which the shift passes every correction's checks, by the counts at that key. With no such row,
   nothing changes. The other end stays put, and the range has two rows or more.

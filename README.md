@@ -3,8 +3,8 @@
 A full-screen terminal monitor for a sequencing run. It follows a growing file of reads, sorts their
 DNA tags among the samples on the lab's sheet, and projects which samples will get enough reads.
 When a sample is empty, it studies the commonest unassigned tags for a labeling mistake that would
-explain it: a swapped pair, reversed or complemented letters, or a sheet shifted by one row. You can
-preview a correction, apply it and save a repaired sheet.
+explain it: a swapped pair, a tag that two samples have traded, reversed or complemented letters, or
+a sheet shifted by one row. You can preview a correction, apply it and save a repaired sheet.
 
 ## Try it
 This builds the monitor, starts a pretend sequencer that runs for a minute, and watches it:

@@ -1,10 +1,10 @@
 // Studies the commonest unassigned tags for mistakes in the sheet that would explain its empty
 // samples. Searches propose new tags for the sheet, and `Study.judge` decides what's offered.
-import ./fixes { Column, Direction, Fix, Rewrite, Shift }
+import ./fixes { Column, Direction, Fix, Rewrite, Shift, Trade }
 import ./forecast { Plan }
 import ./run { Stray }
 import ./sheet { Sheet, all_fit_in }
-import ./tags { Length, Pair }
+import ./tags { Length, Pair, Tag }
 import ./tally { Tally }
 
 // Early in a run, one read would be enough to fill a sample, but so few may just be noise.
@@ -26,8 +26,9 @@ pub data Correction {
 
 pub fn Correction.recovered_reads(self) -> Int { @recovered.sum(stray => stray.reads) }
 
-// After a shift, several sheets can fit the same reads, and only the lab's records tell them apart.
-pub fn Correction.is_doubtful(self) -> Bool { @fix is :shift(_) or @relabeled > 0 }
+// After a shift or a trade, several sheets can fit the same reads, and only the lab's records tell
+// them apart.
+pub fn Correction.is_doubtful(self) -> Bool { @fix is :shift(_) | :trade(_) or @relabeled > 0 }
 
 pub spec fn Correction.keeps(self, row: Int, pair: Pair) -> Bool {
   @sheet.pairs.has(pair) and (@is_doubtful() or @sheet.pairs.get(row) == pair)
@@ -73,6 +74,7 @@ pub fn Correction.relabeled_by(self, current: Sheet, counts: Tally, plan: Plan) 
 pub fn Correction.describe(self) -> Text {
   samples = match @changed_rows {
     [row] => @sheet.names[row]
+    [upper, lower] if @fix is :trade(_) => "{@sheet.names[upper]} and {@sheet.names[lower]}"
     _ if @changed_rows.size == @sheet.size() => "All {@changed_rows.size} samples"
     else => "{@changed_rows.size} samples"
   }
@@ -144,6 +146,7 @@ pub fn suggest(
   var found = study.try_rewrites()
   unexplained = study.unexplained_by(found)
   found += study.possible_shifts().filter_map(shift => study.try_shift(shift, unexplained))
+  found += study.possible_trades().filter_map(trade => study.try_trade(trade))
   prove every each in found { study.allows(each) }
   ranked(found)
 }
@@ -225,9 +228,11 @@ spec fn Study.allows(self, correction: Correction) -> Bool {
 
 fn Study.is_empty(self, row: Size) -> Bool { not @present.has(@sheet.pairs[row]) }
 
-// True if the strays that are near `pair` are enough to fill a sample.
-fn Study.is_in_strays(self, pair: Pair) -> Bool {
-  near = @strays.filter(stray => pair.distance(stray.pair) <= @mismatches)
+fn Study.is_in_strays(self, pair: Pair) -> Bool { @is_in(@strays, pair) }
+
+// True if those of `strays` that are near `pair` are enough to fill a sample.
+fn Study.is_in(self, strays: [Stray], pair: Pair) -> Bool {
+  near = strays.filter(stray => pair.distance(stray.pair) <= @mismatches)
   @bar.is_met_by(near.sum(stray => stray.reads))
 }
 
@@ -344,6 +349,45 @@ fn could_be_unlisted(pair: Pair, listed: [Pair]) -> Bool {
     and listed.all(other => other.distance(pair) > letters / 8)
 }
 
+// Finds each two empty samples that would both match strays if they traded a tag. Either column's
+// trade gives the same two pairs, each to the other sample.
+fn Study.possible_trades(self) -> List<Trade> {
+  empty_rows = List.filled_by(@sheet.size(), row => Size(row)).filter(row => @is_empty(row))
+  in_strays = @crossings_in_strays(empty_rows.map(row => @sheet.pairs[row]))
+  var trades = List<Trade>()
+  for at, upper in empty_rows {
+    seconds = in_strays.get(@sheet.pairs[upper].first) else continue
+    for lower in empty_rows[at + 1..] {
+      if seconds.has(@sheet.pairs[lower].second)
+          and in_strays.get(@sheet.pairs[lower].first)?.has(@sheet.pairs[upper].second) == true {
+        trades += [Trade { column: :first, upper, lower }, Trade { column: :second, upper, lower }]
+      }
+    }
+  }
+
+  trades
+}
+
+// For each first tag of `pairs`, those of their second tags with which it `is_in_strays`. Asking
+// that of each two samples would go through all the strays each time.
+fn Study.crossings_in_strays(self, pairs: [Pair]) -> Map<Tag, Set<Tag>> {
+  seconds = Set.of(pairs.map(pair => pair.second)).keys()
+  var crossings = Map<Tag, Set<Tag>>()
+  for first in Set.of(pairs.map(pair => pair.first)) {
+    near = @strays.filter(stray => first.wrong_letters(stray.pair.first) <= @mismatches)
+    if near.is_empty() { continue }
+    crossings[first] = Set.of(seconds.filter(second => @is_in(near, Pair { first, second })))
+  }
+
+  crossings
+}
+
+fn Study.try_trade(self, trade: Trade) -> Correction? {
+  claim if result is some(correction) { @allows(correction) }
+
+  @judge(:trade(trade), trade.apply(@sheet.pairs))
+}
+
 // Makes a correction of the proposed `pairs`, unless they'd do harm or the reads don't bear them
 // out.
 fn Study.judge(self, fix: Fix, pairs: [Pair]) -> Correction? {
@@ -392,10 +436,21 @@ fn Study.judge(self, fix: Fix, pairs: [Pair]) -> Correction? {
 fn ranked(take found: List<Correction>) -> List<Correction> {
   claim every correction in result { (old found).has(correction) }
 
-  found.sort_by(each => (-each.recovered_reads(), each.relabeled, -each.exact_reads()))
+  // A trade wins a tie, so it's the one that's kept if another fix gives the same sheet.
+  found.sort_by(
+    each => (
+      -each.recovered_reads(),
+      each.relabeled,
+      each.fix is not :trade(_),
+      -each.exact_reads(),
+    )
+  )
   var kept = List<Correction>()
   for correction in take found {
-    if not kept.any(better => better.makes_needless(correction)) { kept.push(correction) }
+    // Dropping one column's trade would make the other's look like the only answer.
+    if correction.fix is :trade(_) or not kept.any(better => better.makes_needless(correction)) {
+      kept.push(correction)
+    }
   }
 
   kept

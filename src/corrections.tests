@@ -371,3 +371,17 @@ test "on any plate, the trades are just those that fill two empty samples" (well
     }
   }
 }
+
+test "a trade is listed once, and as unsure, though a shift or a rewrite gives the same sheet" {
+  // The samples are neighbors, and each one's second tag is the other's reversed.
+  right = ["AACCGTCA+CTGATCGT", "GATCCAGT+TGCTAGTC"]
+  found = offered(["AACCGTCA+TGCTAGTC", "GATCCAGT+CTGATCGT"], right)
+  expect described(found) == ["S1 and S2: trade the first tags", "S1 and S2: trade the second tags"]
+  expect found.all(offer => offer.is_doubtful()) and found[1].sheet == sheet_of(right)
+}
+
+test "a trade is found from reads with a wrong letter, and with tags of several lengths" {
+  listed = ["AACCGT+TCAGGACT", library[2], "GATCCAGT+CTGATC"]
+  found = offered(listed, ["AACCGATT+CTGATCAA", library[2], "GATCCAGT+TCAGGACA"])
+  expect found[1].sheet == sheet_of(["AACCGT+CTGATC", library[2], library[1]])
+}

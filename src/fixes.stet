@@ -128,13 +128,30 @@ pub fn Direction.taker_and_donor(self, upper: Size) -> (Size, Size) {
   if self is :up { (upper, upper + 1) } else { (upper + 1, upper) }
 }
 
-pub type Fix = rewrite(Rewrite) | shift(Shift)
+// Exchanges a column's tags between two rows.
+pub data Trade { column: Column, upper: Size, lower: Size } where upper < lower
+
+pub fn Trade.apply(self, pairs: [Pair]) -> List<Pair> {
+  claim result.size == pairs.size
+  claim every row, pair in pairs { row == @upper or row == @lower or result[row] == pair }
+  claim every count: Length {
+    if all_fit_in(pairs, count) { all_fit_in(result, count) }
+  }
+
+  var traded = copy pairs
+  traded[@upper] = @column.mix(pairs[@upper], pairs[@lower])
+  traded[@lower] = @column.mix(pairs[@lower], pairs[@upper])
+  traded
+}
+
+pub type Fix = rewrite(Rewrite) | shift(Shift) | trade(Trade)
 
 // True if the fix may change this row's tags.
 pub spec fn Fix.covers(self, row: Int) -> Bool {
   match self {
     :rewrite(_) => true
     :shift(shift) => shift.top <= row <= shift.bottom
+    :trade(trade) => row == trade.upper or row == trade.lower
   }
 }
 
@@ -142,5 +159,6 @@ pub fn Fix.describe(self) -> Text {
   match self {
     :rewrite(rewrite) => rewrite.steps().join(", then ")
     :shift(shift) => "move {shift.column.title} {shift.direction.name} one row"
+    :trade(trade) => "trade {trade.column.title}"
   }
 }
