@@ -5,6 +5,9 @@
   to start from, and which shifts are offered hasn't changed. Where samples share tags, a slip in
   part of one column gets none if shifting all of it fails the checks. Nor can a slip in both
   columns be put right if the end that stays put is partway down, as when a stray pair was inserted.
+- **Should the list of trades be cut short?** Every one that fits is offered. Two plates that have
+  each other's second tags get thousands, which takes time and memory (README.md has figures). And a
+  few can fit by chance, below the right correction, when a whole column is reverse-complemented.
 - **How close is close?** A read's distance from a sample is the number of wrong letters in both
   tags together. One is allowed, unless `--mismatches` says otherwise. A read that's too far from
   every sample is unknown, even if it's equally far from two.

@@ -41,6 +41,10 @@ is left.
 Memory grows with the number of different pairs. 100 million reads of 384 samples, a tenth of them
 random noise, took 34 s to read, 16 s to preview and 640 MB.
 
+It also grows with the number of corrections, since every trade that fits is offered. Two plates
+that are tagged by row and by column, and have each other's second tags, are the worst case. With 96
+wells each, a study takes 0.1 s and 70 MB. With 384 each, it takes 7 s and 3.9 GB.
+
 ## What's proved
 - **Counting.** Each pair of tags that's taken in adds exactly one read. Whatever has been previewed,
   applied or undone, each sample's count, the ambiguous count and the unknown count are what the

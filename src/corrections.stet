@@ -146,7 +146,10 @@ pub fn suggest(
   var found = study.try_rewrites()
   unexplained = study.unexplained_by(found)
   found += study.possible_shifts().filter_map(shift => study.try_shift(shift, unexplained))
-  found += study.possible_trades().filter_map(trade => study.try_trade(trade))
+  for trade in study.possible_trades() {
+    if study.try_trade(trade) is some(correction) { found.push(correction) }
+  }
+
   prove every each in found { study.allows(each) }
   ranked(found)
 }
@@ -398,17 +401,7 @@ fn Study.judge(self, fix: Fix, pairs: [Pair]) -> Correction? {
 
   // A sample that has reads shows that its pair is in the run, so the pair has to stay.
   if not Set.of(pairs).has_all(@present) { return none }
-  corrected = Sheet.new(@sheet.names, copy pairs) catch _ { return none }
-
-  var recovered = List<Stray>(), gains = Map<Size, Size>()
-  for stray in @strays {
-    if corrected.verdict(stray.pair, @mismatches) is :assigned(row) {
-      recovered.push(stray)
-      if not @present.has(pairs[row]) { gains.get_or_insert(row, 0) += stray.reads }
-    }
-  }
-
-  filled = Set.of(gains.filter_map((row, reads) => if @bar.is_met_by(reads) { row } else { none }))
+  corrected = try @sheet.with_pairs(pairs)
 
   var changed_rows = List<Size>()
   for row, pair in pairs {
@@ -416,6 +409,19 @@ fn Study.judge(self, fix: Fix, pairs: [Pair]) -> Correction? {
 
     if pair != @sheet.pairs[row] { changed_rows.push(row) }
   }
+
+  new_pairs = changed_rows.map(row => pairs[row])
+  var recovered = List<Stray>(), gains = Map<Size, Size>()
+  for stray in @strays {
+    // A stray is too far from every listed pair, so only a new one can take it.
+    if new_pairs.all(pair => pair.distance(stray.pair) > @mismatches) { continue }
+    if corrected.verdict(stray.pair, @mismatches) is :assigned(row) {
+      recovered.push(stray)
+      if not @present.has(pairs[row]) { gains.get_or_insert(row, 0) += stray.reads }
+    }
+  }
+
+  filled = Set.of(gains.filter_map((row, reads) => if @bar.is_met_by(reads) { row } else { none }))
 
   // Some samples may simply have failed, but most of those that change must end up with reads.
   supported_rows = changed_rows.filter(row => filled.has(row) or @present.has(pairs[row]))
@@ -458,7 +464,8 @@ fn ranked(take found: List<Correction>) -> List<Correction> {
 
 // A tag that's nearly its own reverse or complement fits two rewrites, but only one to the letter.
 fn Correction.exact_reads(self) -> Int {
-  exact = @recovered.filter(stray => @sheet.pairs.any(pair => pair.distance(stray.pair) == 0))
+  new_pairs = @changed_rows.map(row => @sheet.pairs[row])
+  exact = @recovered.filter(stray => new_pairs.any(pair => pair.distance(stray.pair) == 0))
   exact.sum(stray => stray.reads)
 }
 

@@ -1,8 +1,9 @@
 // The lab's sample sheet, and the rule that gives a read to one of its samples.
 import ./tags { Length, Pair }
 
-// A sample is known by its row, which is its position in both lists.
-pub type Sheet { pub readonly names: List<Text>, pub readonly pairs: List<Pair> }
+// A sample is known by its row, which is its position in both lists. Each correction holds a sheet,
+// and there can be thousands, so they share the names.
+pub type Sheet { pub readonly names: Frozen<List<Text>>, pub readonly pairs: List<Pair> }
   claim @names.size == @pairs.size and @pairs.size > 0
   // No two samples have the same pair of tags.
   claim are_distinct(@pairs)
@@ -24,7 +25,10 @@ pub data Clash { earlier: Size, later: Size }
 
 pub fn Sheet.new(take names: List<Text>, take pairs: List<Pair>) -> Sheet {
   require names.size == pairs.size, pairs.size > 0
-  claim if succeeds { result.names == old names and result.pairs == old pairs }
+  claim if succeeds {
+    result.names.value == old names and result.pairs == old pairs
+  }
+
   claim succeeds == every row in 0..(old pairs).size {
     every earlier in 0..row { not (old pairs)[earlier].clashes_with((old pairs)[row]) }
   }
@@ -35,7 +39,36 @@ pub fn Sheet.new(take names: List<Text>, take pairs: List<Pair>) -> Sheet {
     }
   }
 
-  Sheet { names, pairs }
+  Sheet { names: Frozen.of(names), pairs }
+}
+
+// The same samples with other tags, unless two of those clash. Only the rows that change are
+// checked, which is much quicker than `Sheet.new` if they're few.
+pub fn Sheet.with_pairs(self, pairs: [Pair]) -> Sheet? {
+  require pairs.size == @pairs.size
+  claim if result is some(changed) { changed.names == @names and changed.pairs == pairs }
+  claim (result is not none) == every row in 0..pairs.size {
+    every earlier in 0..row { not pairs[earlier].clashes_with(pairs[row]) }
+  }
+
+  var new_pairs = List<Pair>()
+  for later, pair in pairs {
+    invariant every row in 0..later {
+      every earlier in 0..row { not pairs[earlier].clashes_with(pairs[row]) }
+    }
+
+    invariant every row in 0..later { pairs[row] == @pairs[row] or new_pairs.has(pairs[row]) }
+    invariant every each in new_pairs { pairs[..later].has(each) }
+
+    if pair == @pairs[later] {
+      if new_pairs.any(other => other.clashes_with(pair)) { return none }
+    } else {
+      if pairs[..later].any(other => other.clashes_with(pair)) { return none }
+      new_pairs.push(pair)
+    }
+  }
+
+  Sheet { names: @names, pairs: copy pairs }
 }
 
 pub fn Sheet.size(self) -> Size { @pairs.size }

@@ -20,7 +20,7 @@ const header = "Sample_ID,index,index2\n"
 
 test "the table is found among an Illumina sheet's sections" {
   parsed = SheetFile.parse(illumina).sheet
-  expect parsed.names == ["Barley, wild", "Wheat"]
+  expect parsed.names.value == ["Barley, wild", "Wheat"]
   expect parsed.pairs == [pair("ACGTACGT+TTAGGCAT"), pair("GGTCCAGA+CAGTTCAA")]
 }
 
@@ -31,7 +31,7 @@ test "a plain table may come from any spreadsheet" {
     "\"Sample\"\t\"i7\"\t\"i5\"\tNote\n\nOat\tAAAA\tCCCC\n",
   )
   parsed = SheetFile.parse(text).sheet
-  expect parsed.names == ["Oat"] and parsed.pairs == [pair("AAAA+CCCC")]
+  expect parsed.names.value == ["Oat"] and parsed.pairs == [pair("AAAA+CCCC")]
 }
 
 test "a sheet without a table or without samples is refused" {
@@ -167,7 +167,7 @@ test "a second plate's samples aren't passed over" {
 
 test "an adapter's letters, or a second table that's empty, aren't taken for a sample" {
   text = "[Settings]\nAdapter,CTGTCTCTTATACACATCT,\n{header}Oat,AAAA,CCCC\n[Plate 2]\n{header}"
-  expect SheetFile.parse(text).sheet.names == ["Oat"]
+  expect SheetFile.parse(text).sheet.names.value == ["Oat"]
 }
 
 // What may come before a sample's row, in a sheet that has been pasted together or sorted.

@@ -1,0 +1,63 @@
+#!/usr/bin/env python3
+"""Has the built program repair large sheets that have a partial slip, or very many trades."""
+import random
+from pathlib import Path
+
+from monitor import Monitor
+
+SAMPLES = 1536
+random.seed(1)
+
+
+def random_tags(count):
+    return ["".join(random.choices("ACGT", k=12)) for _ in range(count)]
+
+
+def sheet_text(pairs):
+    rows = [f"Plant-{row},{first},{second}\n" for row, (first, second) in enumerate(pairs)]
+    return "Sample_ID,index,index2\n" + "".join(rows)
+
+
+def repaired(listed, sequenced, offer, keys, preview):
+    """Previews the first correction, presses `keys`, and returns what's then saved."""
+    Path("sheet.repaired.csv").unlink(missing_ok=True)
+    Path("sheet.csv").write_text(sheet_text(listed))
+    Path("reads").write_text("".join(f"{first}+{second}\n" for first, second in sequenced) * 20)
+    with Monitor("sheet.csv", "reads", "--run-reads", "1G", "--need", "100k") as monitor:
+        monitor.wait_for(f"{20 * len(sequenced):,} of")
+        monitor.wait_for(offer)
+        monitor.press("p" + keys)
+        monitor.wait_for(preview)
+        monitor.press("as")
+        monitor.wait_for("Saved")
+        monitor.quit()
+    return Path("sheet.repaired.csv").read_text()
+
+
+def check_a_trade(listed, sequenced, offers):
+    """The trades all gain as much, so any may be selected. It has to fill two rows, and no more."""
+    saved = repaired(listed, sequenced, f"{offers} suggested corrections", "", "Samples would be")
+    pairs = [tuple(line.split(",")[1:]) for line in saved.splitlines()[1:]]
+    a, b = [row for row, pair in enumerate(listed) if pairs[row] != pair]
+    crossed = {(listed[a][0], listed[b][1]), (listed[b][0], listed[a][1])}
+    assert {pairs[a], pairs[b]} == crossed <= set(sequenced)
+
+
+firsts, seconds = random_tags(SAMPLES), random_tags(SAMPLES)
+right = list(zip(firsts, seconds))
+
+slipped = right[:100] + right[101:] + [tuple(random_tags(2))]
+chosen = "(samples 101 to 1536) │ │ 30,720 (100.0%) assigned"
+assert repaired(slipped, right, "move both tags down", "]" * 100, chosen) == sheet_text(right)
+
+# With one column upside down, each sample has traded a tag with the one opposite it.
+check_a_trade(list(zip(firsts, reversed(seconds))), right, offers=SAMPLES)
+
+
+def plate(first_set, second_set):
+    return [(a, b) for a in firsts[first_set::2][:12] for b in seconds[second_set::2][:8]]
+
+
+# Two plates have each other's second tags, so any sample of one can trade with any of the other.
+# Two shifts also fit the rows at which the plates meet.
+check_a_trade(plate(0, 0) + plate(1, 1), plate(0, 1) + plate(1, 0), offers=2 * 96 * 96 + 2)
