@@ -512,3 +512,22 @@ test "a trade that would only fill one of its samples isn't offered" {
   var screen = screen_of(traded_samples, five_wells[..3])
   expect not mentions(screen.after(""), "trade")
 }
+
+const w3_other_strand = "CCATTGAC+GATGTACC"
+
+test "a sample that a low --need makes on track is named as not checked" {
+  reads: [(Str, Size); 4] = [(w1, 10_000), (w2, 10_000), (w3_other_strand, 10_000), (w3, 20)]
+  var screen = screen_of(three_samples, reads, needed_reads: 300)
+  lines = screen.after("")
+  expect lines.has("Teff {w3} 20 666 on track") and screen.app.suggestions.is_empty()
+  expect not mentions(lines, "Nothing to correct so far")
+  expect lines[19..22] == [
+    "1 sample was not checked for mistakes. A higher --need would check it.",
+    `It's "enough" or "on track" with less than a tenth of an even share:`,
+    "Teff",
+  ]
+
+  var stricter = screen_of(three_samples, reads, needed_reads: 5000)
+  expect not mentions(stricter.after(""), "not checked")
+  expect stricter.after("").has("Teff: reverse-complement the second tag +10,000 reads")
+}
