@@ -531,3 +531,41 @@ test "a sample that a low --need makes on track is named as not checked" {
   expect not mentions(stricter.after(""), "not checked")
   expect stricter.after("").has("Teff: reverse-complement the second tag +10,000 reads")
 }
+
+// The names that the warning gives, if there is one.
+fn unchecked_names(lines: [Text]) -> Text? {
+  at = try lines.find_where(line => line.ends_with("less than a tenth of an even share:"))
+  lines[at + 1]
+}
+
+test "every sample that looks healthy on less than a tenth of an even share is named" (
+  rye: Few,
+  teff: Few,
+) {
+  needed_reads = each(1, 300, 10_000, 100_000)
+
+  // Corn may be healthy, mislabeled or failed, so that there's no offer, one, or an empty sample.
+  corn = each(w4, "ACCTTCGA+TGGACTAG", w1)
+  reads: [(Str, Size); 5] = [(w1, 400), (w2, rye), (w3, teff), (w3_other_strand, 400), (corn, 400)]
+  var screen = screen_of(three_samples[..] + [("Corn", w4)], reads, needed_reads)
+  lines = screen.after("")
+  names = ["Rye", "Teff"].filter(name => {
+    fields = fields_of(lines, name)
+    count = fields[2].to_int() else panic("it's a count")
+    fields[4] is "enough" | "on" and 10 * count * 4 < 1200 + rye + teff
+  })
+
+  for shown in [lines, screen.after("t")] {
+    expect (unchecked_names(shown) else "") == names.join(", ")
+    expect mentions(shown, "not checked for mistakes") == not names.is_empty()
+    if not names.is_empty() {
+      expect shown.any(line => line.starts_with("{names.size} sample") and line.contains("--need"))
+      expect not mentions(shown, "Nothing to correct")
+    }
+
+    // The harm: nearly all of Teff's reads are unknown, and the screen says nothing of it.
+    if teff < 30 {
+      expect mentions(shown, "Teff: reverse-complement") or names.has("Teff")
+    }
+  }
+}
