@@ -12,10 +12,6 @@
   tags together. One is allowed, unless `--mismatches` says otherwise. A read that's too far from
   every sample is unknown, even if it's equally far from two.
 - **What is "enough", and how long is the run?** The spec gives neither, so the technician does.
-- **When does a sample "have reads", so that a correction must keep its pair?** Not at its first
-  read, since a mislabeled sample picks up a few strays. It has reads once it has a tenth of an even
-  share, or is shown as "enough" or "on track". So if `--need` is so low that strays meet it, a
-  mislabeled sample looks healthy, and gets no correction.
 - **What if the lab's own sheet gives two samples the same pair?** It's refused at the start, with
   both lines named. So a sheet that reuses tags in several lanes has to be split by lane.
 - **Should a sheet with several tables of samples be merged?** It's refused, even if the later table
@@ -77,9 +73,13 @@
 **Corrections**
 - A "swapped pair" is a sample's two tags in each other's columns, or one tag that two samples have
   traded.
-- They're sought for samples with less than a tenth of an even share, unless they're "enough" or "on
-  track". The evidence is unknown pairs with at least 3 reads, and enough to give a sample that
-  tenth or make it "enough" or "on track". Pairs that only differ past a short tag are added up.
+- A sample "has reads" once it has a tenth of an even share, or is "enough" or "on track". A first
+  read won't do, since a mislabeled sample picks up a few strays.
+- Corrections are sought for the other samples. The evidence is unknown pairs with at least 3 reads,
+  and enough for a sample to have reads. Pairs that only differ past a short tag are added up.
+- Samples that are "enough" or "on track" with less than that tenth are counted beside the
+  corrections, with as many names as fit. The screen says that they weren't checked and that a
+  higher `--need` would check them, and never "Nothing to correct so far". It fits at 80 by 24.
 - Only the commonest unassigned pairs are listed and studied: 2,000, and ten more for each sample.
 - One is only offered if it fills such a sample, and leaves most of the samples that it changes with
   reads.

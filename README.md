@@ -34,7 +34,8 @@ is left.
 - **The reads** are FASTQ whose titles end like `1:N:0:ACGTACGT+TTAGGCAT`, or else one such pair to a
   line. The file may be gzipped, and may still be growing.
 - `--run-reads` is how many reads the whole run should yield, and `--need` is how many are enough
-  for one sample. Either may end in k, M, or G or B for billions.
+  for one sample. Either may end in k, M, or G or B for billions. If `--need` is so low that a few
+  strays could meet it, the screen names the samples that weren't checked for mistakes.
 - `--mismatches` is how many letters of a read's two tags may be wrong in all. The default is 1.
 - `--out` is where to save. For plate7.csv, the default is plate7.repaired.csv in the working folder.
 

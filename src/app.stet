@@ -321,6 +321,17 @@ pub fn App.outlooks(self, counts: Tally) -> List<Outlook> {
   counts.by_sample.map(reads => @plan.outlook(reads, counts.total, counts.by_sample.size))
 }
 
+// The samples that look healthy on so few reads that those may just be strays. No correction is
+// sought for them.
+pub fn App.unchecked_rows(self) -> List<Size> {
+  counts = @run.current.tally
+  least = forecast.least_present(counts.total, counts.by_sample.size)
+  outlooks = @outlooks(counts)
+  List
+    .filled_by(outlooks.size, row => Size(row))
+    .filter(row => outlooks[row] is :enough | :on_track and counts.by_sample[row] < least)
+}
+
 // The sheet's rows, in the order in which to list them.
 pub fn App.listed_rows(self) -> List<Size> {
   // Each is listed once.

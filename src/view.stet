@@ -1,6 +1,7 @@
 // What the screen shows, and what each key does.
 part view_parts, view_preview, view_saving
 
+import unicode
 import extra/term_ui as ui
 import extra/tui { Run, Style }
 import ./app { App, Proposal, Question }
@@ -155,15 +156,17 @@ fn stray_meaning(app: App, stray: Stray) {
 
 fn suggestion_list(edit app: App) {
   count = app.suggestions.size
+  unchecked = app.unchecked_rows().map(row => app.run.current.sheet.names[row])
   if count == 0 {
-    has_empty = app.outlooks(app.run.current.tally).has(:empty)
-    message = if has_empty {
-      "No labeling mistake fits the empty samples. They may have failed."
-    } else {
-      "Nothing to correct so far."
-    }
+    return ui.panel("Suggested corrections", () => {
+      if app.outlooks(app.run.current.tally).has(:empty) {
+        ui.label("No labeling mistake fits the empty samples. They may have failed.", style: muted)
+      } else if unchecked.is_empty() {
+        ui.label("Nothing to correct so far.", style: muted)
+      }
 
-    return ui.panel("Suggested corrections", () => ui.label(message, style: muted))
+      unchecked_warning(unchecked)
+    })
   }
 
   var selected = app.selected_suggestion
@@ -173,8 +176,15 @@ fn suggestion_list(edit app: App) {
     "{count} suggested corrections (Tab to choose)"
   }
 
-  ui.panel(title, height: :fixed(min(count, max_suggestion_rows) + 2), () => {
-    selected = ui.list("suggestions", count, selected, at => suggestion_row(app.suggestions[at]))
+  ui.panel(title, () => {
+    selected = ui.list(
+      "suggestions",
+      count,
+      selected,
+      height: :fixed(min(count, max_suggestion_rows)),
+      at => suggestion_row(app.suggestions[at]),
+    )
+    unchecked_warning(unchecked)
   })
 
   app.selected_suggestion = selected
@@ -186,4 +196,39 @@ fn suggestion_row(correction: Correction) {
     if correction.is_doubtful() { ui.label("unsure", style: doubtful) }
     ui.label("+{correction.recovered_reads().with_commas()} reads", style: good)
   })
+}
+
+fn unchecked_warning(names: [Text]) {
+  if names.is_empty() { return }
+
+  (subject, them, they_are) = if names.size == 1 {
+    ("1 sample was", "it", "It's")
+  } else {
+    ("{names.size} samples were", "them", "They're")
+  }
+
+  ui.text(
+    "{subject} not checked for mistakes. A higher --need would check {them}.",
+    style: doubtful,
+  )
+  ui.text(
+    "{they_are} \"enough\" or \"on track\" with less than a tenth of an even share:",
+    style: doubtful,
+  )
+  ui.with_size(
+    height: :fixed(1),
+    (columns, _) => ui.label(names_that_fit(names, columns), style: bold),
+  )
+}
+
+// Such as "Oat, Rye, …". Part of a name could be taken for another, so only the first is ever cut.
+fn names_that_fit(names: [Text], columns: Size) -> Text {
+  var line = names[0]
+  for at in 1..names.size {
+    rest = if at + 1 < names.size { ", …" } else { "" }
+    if unicode.display_width("{line}, {names[at]}{rest}") > columns { return "{line}, …" }
+    line.add(", {names[at]}")
+  }
+
+  line
 }

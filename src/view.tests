@@ -569,3 +569,34 @@ test "every sample that looks healthy on less than a tenth of an even share is n
     }
   }
 }
+
+test "the warning fits at 80 by 24, beside a full list of corrections and every other message" {
+  bases = ["AAA", "CCC", "GGG", "TTT"]
+  small = List.filled_by(16, at => ("Plant-{at}", "AC{bases[at / 4]}{bases[at % 4]}+CATGCATG"))
+  swapped = ("Pea", "TTCCAGGT+AGTGCAGA")
+  traded = [("Fig", "CTAGACCT+GGTACATC"), ("Yam", "CCATTGAC+GAGTCTAC")]
+  samples = traded_samples[..2] + [swapped, traded_samples[3]] + traded[..]
+  var screen = screen_of(
+    samples + small.map(((name, text)) => (name[..], text[..])),
+    five_wells[..] + [(w6, Size(900))] + small.map(((_, text)) => (text[..], Size(1))),
+    needed_reads: 1,
+  )
+  _ = screen.after("p")
+  screen.app.feed_status = :stopped("the gzip data is damaged")
+  lines = screen.after("a")
+  expect lines[4].starts_with("Sample Tags") and lines[5].starts_with("Oat AACCGTCA+ACCTTCGA 0 0")
+  expect lines[14..18].all(line => line.contains("unsure +"))
+  expect lines[18..21] == [
+    "16 samples were not checked for mistakes. A higher --need would check them.",
+    `They're "enough" or "on track" with less than a tenth of an even share:`,
+    "Plant-0, Plant-1, Plant-2, Plant-3, Plant-4, Plant-5, Plant-6, Plant-7, …",
+  ]
+  expect lines[22].starts_with("1 correction applied") and lines[23].ends_with("q quit")
+}
+
+test "a name is given if it fits whole" {
+  names: List<Text> = ["Oat", "大麦", "Teff"]
+  expect names_that_fit(names, 15) == "Oat, 大麦, Teff"
+  expect names_that_fit(names, each(12, 14)) == "Oat, 大麦, …"
+  expect names_that_fit(names, each(0, 11)) == "Oat, …"
+}
