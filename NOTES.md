@@ -2,31 +2,12 @@
 
 ## Open questions about the spec
 - **Should a shift be offered when only part of the sheet can be shifted?** `[` and `]` need an offer
-  to start from, and which shifts are offered hasn't changed. Where samples share tags, a slip in
-  part of one column gets none if shifting all of it fails the checks. Nor can a slip in both
-  columns be put right if the end that stays put is partway down, as when a stray pair was inserted.
+  to start from. Where samples share tags, a slip in part of one column gets none if shifting all of
+  it fails the checks. Nor can a slip in both columns be put right if the end that stays put is
+  partway down, as when a spare pair was inserted there.
 - **Should the list of trades be cut short?** Every one that fits is offered. Two plates that have
   each other's second tags get thousands, which takes time and memory (README.md has figures). And a
   few can fit by chance, below the right correction, when a whole column is reverse-complemented.
-- **How close is close?** A read's distance from a sample is the number of wrong letters in both
-  tags together. One is allowed, unless `--mismatches` says otherwise. A read that's too far from
-  every sample is unknown, even if it's equally far from two.
-- **What is "enough", and how long is the run?** The spec gives neither, so the technician does.
-- **What if the lab's own sheet gives two samples the same pair?** It's refused at the start, with
-  both lines named. So a sheet that reuses tags in several lanes has to be split by lane.
-- **Should a sheet with several tables of samples be merged?** It's refused, even if the later table
-  only repeats the first.
-- **Which FASTQ records are reads?** Each one is, even if it failed the sequencer's filter (`1:Y:`)
-  or is the second of a pair (`2:N:`). So an interleaved file counts each molecule twice, and a
-  sample can be "enough" with half the molecules that `--need` asks for.
-- **Should a last pair with no line break be counted?** It never is, since more letters may follow.
-  So a finished list of 400 pairs can show 399, and "file ends mid-read".
-- **Should rows with the same name be added up?** They aren't, so a sample that has two pairs can be
-  "short" in both rows although it has enough in all.
-- **How long is a tag that a shift has lost?** It's taken to be as long as the one listed in that
-  row. On a sheet of several lengths, a 10-letter tag can be saved as its first 8.
-- **Is the last 1 KB enough to tell that the reads were written again?** A rewrite in place that
-  matches there is missed, and the old counts stand. Being sure would mean reading the file again.
 
 ## Rules that must always hold
 1. Every read is counted once, as assigned, ambiguous or unknown.
@@ -46,12 +27,14 @@
 **The sheet**
 - A tag is 1 to 21 of the letters A, C, G and T, and every sample needs two. Lengths may differ.
 - Two pairs count as the same if, in both tags, one is the start of the other.
+- A sheet that gives two samples the same pair is refused at the start, with both lines named.
 - The sheet is UTF-8, separated by commas, semicolons or tabs, and is read once, at the start.
 - The samples have to be in one table. A sheet with a pair of tags above it or in a later section is
-  refused, with the line named.
-- Rows with the same name are counted as separate samples.
+  refused, with the line named, even if a later table only repeats the first.
 
 **The reads**
+- A read's distance from a sample is the number of wrong letters in both tags together. One that's
+  too far from every sample is unknown, even if it's equally far from two.
 - A read's letters past the end of a sample's tag are ignored. An N or a missing letter is wrong.
 - A title's tags are those in its word like `1:N:0:ACGT+TTAG`. If it has no such word, they're the
   first pair that ends a word after the read's name, as in `BC:Z:ACGT+TTAG`.
@@ -62,6 +45,7 @@
   gzip is damaged, or the file is replaced or gets shorter. After a disk error it tries again.
 - It stops too if the first line is neither a FASTQ title nor a pair, or a title comes among pairs.
 - A file that's written again in place counts as replaced, if the last 1 KB that was read differs.
+  If that matches, the old counts stand.
 - The reads have to be in a regular file that already exists, and not a pipe.
 
 **Outlooks**
@@ -81,12 +65,12 @@
   corrections, with as many names as fit. The screen says that they weren't checked and that a
   higher `--need` would check them, and never "Nothing to correct so far". It fits at 80 by 24.
 - Only the commonest unassigned pairs are listed and studied: 2,000, and ten more for each sample.
-- One is only offered if it fills such a sample, and leaves most of the samples that it changes with
-  reads.
+- A correction is only offered if it fills a sample that has no reads, and leaves most of the
+  samples that it changes with reads.
 - Swapping, reversing and complementing are tried in every combination, on the whole sheet and on
   just the samples that they'd fill.
 - One column is shifted over the whole sheet or a stretch of empty samples. Both columns together
-  are only shifted over the whole sheet, since the tags can't show where such a slip began.
+  are only offered over the whole sheet, since the tags can't show where such a slip began.
 - The row that a shift vacates takes its tag from a pair that fits: one with reads that the shift
   would push off the sheet, or else the commonest unknown one. Failing those, it keeps its own.
 - Any two empty samples are offered a trade of one tag, if it fills both. It changes only their

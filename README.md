@@ -46,6 +46,16 @@ It also grows with the number of corrections, since every trade that fits is off
 that are tagged by row and by column, and have each other's second tags, are the worst case. With 96
 wells each, a study takes 0.1 s and 70 MB. With 384 each, it takes 7 s and 3.9 GB.
 
+## Limits
+- Every FASTQ record is a read, even one that failed the sequencer's filter (`1:Y:`) or is the second
+  of a pair (`2:N:`). So an interleaved file counts each molecule twice.
+- A sheet that reuses pairs must be split by lane.
+- Rows with one name aren't added up, so a sample can be "short" in both of its rows and have enough.
+- A last pair with no line break isn't counted, since more letters may follow.
+- A tag that a shift lost takes the length of the one listed in its row. So on a sheet of several
+  lengths, a 10-letter tag can be saved as its first 8.
+- Two samples that traded both tags can't be noticed, since the run looks healthy.
+
 ## What's proved
 - **Counting.** Each pair of tags that's taken in adds exactly one read. Whatever has been previewed,
   applied or undone, each sample's count, the ambiguous count and the unknown count are what the
