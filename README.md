@@ -68,10 +68,14 @@ wells each, a study takes 0.1 s and 70 MB. With 384 each, it takes 7 s and 3.9 G
 - **Sheets.** No sheet that the program holds, and so no correction that it offers, gives two samples
   the same pair of tags, even counting a tag as the same as one that it starts. (Each proposed sheet
   is checked, and dropped if it does.) A correction never adds, drops or renames a sample.
-- **Corrections.** A correction keeps on the sheet the pair of each sample that, when it's suggested,
-  is "enough" or "on track" or has a tenth of an even share. (This too is checked of each proposal.)
-  Unless it's marked "unsure", that pair stays with the same sample. Reads with a wrong letter may
-  still change hands, which the preview shows.
+- **Corrections.** A correction keeps on the sheet the pair of each sample that is "enough" or "on
+  track" or has a tenth of an even share, both when it's suggested and at the moment when it's
+  applied. (This too is checked, each time.) Unless it's marked "unsure", that pair stays with the
+  same sample. Reads with a wrong letter may still change hands, which the preview shows. A finished
+  preview is refused for no other reason, and undoing never is.
+- **Ranges and trades.** A shift changes no row outside its range, whether that was offered or
+  chosen, and a trade changes none but its two. Choosing a range only moves the vacated row, the way
+  that was asked, and arriving reads never change what's being previewed.
 - **Previewing and undoing.** A preview leaves the sheet in force and its counts alone. Applying one
   puts in force just the sheet and the counts that were previewed, and nothing else changes the
   sheet. Undoing gives back the sheet from before the last correction, and in the end the lab's own.
@@ -95,5 +99,7 @@ wrong text is only tested.
 - Reading the options and the sheet, and so that no sample in its file is passed over.
 - Which corrections are found, if any, and their order. They're suggestions: one marked "unsure" fits
   the reads, but only the plate map can confirm it.
+- That `[` and `]` stop at the nearest row that passes the checks, and which samples are named as
+  not checked.
 - That a preview finishes, that a save goes through, and when it asks first.
 - Where "uncertain" begins, what each key does, and all that the screen shows.

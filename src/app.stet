@@ -239,6 +239,16 @@ pub fn App.can_apply(self) -> Bool {
   // Undoing is never refused.
   claim if @proposal is some(:undo(_)) { result == @run.is_preview_ready() }
 
+  // Nor is a correction, so long as it keeps the pair of each sample that has reads.
+  claim if @proposal is some(:correct(correction)) and @run.is_preview_ready() {
+    counts = @run.current.tally
+    result == every row, pair in @run.current.sheet.pairs {
+      if @plan.is_present(counts.by_sample[row], counts.total, @run.current.sheet.size()) {
+        correction.keeps(row, pair)
+      }
+    }
+  }
+
   @run.is_preview_ready() and @harmed_row() is none
 }
 

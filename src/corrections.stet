@@ -146,6 +146,8 @@ pub fn suggest(
   var found = study.try_rewrites()
   unexplained = study.unexplained_by(found)
   found += study.possible_shifts().filter_map(shift => study.try_shift(shift, unexplained))
+
+  // There can be thousands of trades, and joining two lists of them would copy each one's sheet.
   for trade in study.possible_trades() {
     if study.try_trade(trade) is some(correction) { found.push(correction) }
   }
