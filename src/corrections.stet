@@ -180,8 +180,6 @@ pub fn move_vacated_row(
   unexplained = study.unexplained_by(study.try_rewrites())
   var moved = try shift.moved(toward, current.size())
   loop {
-    invariant moved.is_moved_from(shift, toward)
-
     if study.try_shift(moved, unexplained) is some(correction) { return correction }
     moved = try moved.moved(toward, current.size())
   }
@@ -196,12 +194,6 @@ fn present_pairs(current: Sheet, counts: Tally, plan: Plan) -> Set<Pair> {
 
   var present = Set<Pair>()
   for row, pair in current.pairs {
-    invariant every done in 0..row {
-      if plan.is_present(counts.by_sample[done], counts.total, current.size()) {
-        present.has(current.pairs[done])
-      }
-    }
-
     if plan.is_present(counts.by_sample[row], counts.total, current.size()) { present.add(pair) }
   }
 

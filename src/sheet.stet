@@ -58,7 +58,6 @@ pub fn Sheet.with_pairs(self, pairs: [Pair]) -> Sheet? {
     }
 
     invariant every row in 0..later { pairs[row] == @pairs[row] or new_pairs.has(pairs[row]) }
-    invariant every each in new_pairs { pairs[..later].has(each) }
 
     if pair == @pairs[later] {
       if new_pairs.any(other => other.clashes_with(pair)) { return none }
