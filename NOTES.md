@@ -1,10 +1,10 @@
 # Notes
 
 ## Open questions about the spec
-- **Should a shift be offered when only part of the sheet can be shifted?** `[` and `]` need an offer
-  to start from. Where samples share tags, a slip in part of one column gets none if shifting all of
-  it fails the checks. Nor can a slip in both columns be put right if the end that stays put is
-  partway down, as when a spare pair was inserted there.
+- **Should a shift be offered when only part of the sheet can be shifted?** `[` and `]` need an
+  offer to start from. Where samples share tags, a slip in part of one column gets none if shifting
+  all of it fails the checks. Nor can a slip in both columns be put right if the end that stays put
+  is partway down, as when a spare pair was inserted there.
 - **Should the list of trades be cut short?** Every one that fits is offered. Two plates that have
   each other's second tags get thousands, which takes time and memory (README.md has figures). And a
   few can fit by chance, below the right correction, when a whole column is reverse-complemented.

@@ -47,10 +47,11 @@ that are tagged by row and by column, and have each other's second tags, are the
 wells each, a study takes 0.1 s and 70 MB. With 384 each, it takes 7 s and 3.9 GB.
 
 ## Limits
-- Every FASTQ record is a read, even one that failed the sequencer's filter (`1:Y:`) or is the second
-  of a pair (`2:N:`). So an interleaved file counts each molecule twice.
+- Every FASTQ record is a read, even one that failed the sequencer's filter (`1:Y:`) or is the
+  second of a pair (`2:N:`). So an interleaved file counts each molecule twice.
 - A sheet that reuses pairs must be split by lane.
-- Rows with one name aren't added up, so a sample can be "short" in both of its rows and have enough.
+- Rows with one name aren't added up, so a sample can be "short" in both of its rows and have
+  enough.
 - A last pair with no line break isn't counted, since more letters may follow.
 - A tag that a shift lost takes the length of the one listed in its row. So on a sheet of several
   lengths, a 10-letter tag can be saved as its first 8.
@@ -71,8 +72,8 @@ wells each, a study takes 0.1 s and 70 MB. With 384 each, it takes 7 s and 3.9 G
 - **Corrections.** A correction keeps on the sheet the pair of each sample that is "enough" or "on
   track" or has a tenth of an even share, both when it's suggested and at the moment when it's
   applied. (This too is checked, each time.) Unless it's marked "unsure", that pair stays with the
-  same sample. Reads with a wrong letter may still change hands, which the preview shows. A finished
-  preview is refused for no other reason, and undoing never is.
+  same sample. A finished preview is only refused if it would break this rule, and undoing never is.
+  Reads with a wrong letter may still change hands, which the preview shows.
 - **Ranges and trades.** A shift changes no row outside its range, whether that was offered or
   chosen, and a trade changes none but its two. Choosing a range only moves the vacated row, the way
   that was asked, and arriving reads never change what's being previewed.

@@ -85,6 +85,9 @@ pub fn Plan.is_present(self, reads: Size, total: Size, samples: Size) -> Bool {
   claim if reads > 0 and 10 * reads * samples >= total { result }
   claim if @outlook(reads, total, samples) is :enough | :on_track | :short { result }
   claim if @outlook(reads, total, samples) is :empty { not result }
+  claim if @outlook(reads, total, samples) is :uncertain and result {
+    reads > 0 and 10 * reads * samples >= total
+  }
 
   reads >= least_present(total, samples) or @outlook(reads, total, samples) is :enough | :on_track
 }
