@@ -1,27 +1,27 @@
 # Notes
 
 ## Open questions about the spec
-- **Should a shift be offered when only part of the sheet can be shifted?** `[` and `]` need an
-  offer to start from. Where samples share tags, a slip in part of one column gets none if shifting
-  all of it fails the checks. Nor can a slip in both columns be put right if the end that stays put
-  is partway down, as when a spare pair was inserted there.
-- **Should the list of trades be cut short?** Every one that fits is offered. Two plates that have
-  each other's second tags get thousands, which takes time and memory (README.md has figures). And a
-  few can fit by chance, below the right correction, when a whole column is reverse-complemented.
+- **Should a candidate be cut to the length of the sample's own tags?** Today it's a pair just as the
+  unassigned list has it, cut to the lab's longest tag. So on a sheet of several lengths it can have
+  letters past a short tag, which have to be deleted in the field. If those letters vary, its reads
+  are spread over several pairs, and each may be too rare to be a candidate.
 
 ## Rules that must always hold
 1. Every read is counted once, as assigned, ambiguous or unknown.
 2. A read goes only to the sample that it's closest to. One that's equally close to two samples is
    given to neither.
-3. No correction that I'm offered, and no sheet that I save, gives two samples the same pair of tags.
+3. No correction that I'm offered, and no sheet that I preview or save, gives two samples the same
+   pair of tags.
 4. A preview changes nothing, and its counts are the ones I'd get from the corrected sheet.
 5. Saving never harms my original sheet or my reads, and the repaired sheet differs only in its tags.
 6. I'm never told that a sample has enough reads when it hasn't, or that it's on track when its
    projection falls short.
 7. A correction keeps on the sheet the pair of every sample that has reads, both when it's suggested
    and at the moment when it's applied. It's marked "unsure" if it hands such a pair to another
-   sample.
+   sample. That goes for a change by hand too.
 8. Whatever range I choose for a shift, the rows outside it keep their tags.
+9. A change by hand alters only the samples that I edited and those they exchanged with, and each
+   gets exactly the pair that was entered or exchanged.
 
 ## Other rules that a user would notice
 **The sheet**
@@ -73,11 +73,14 @@
   are only offered over the whole sheet, since the tags can't show where such a slip began.
 - The row that a shift vacates takes its tag from a pair that fits: one with reads that the shift
   would push off the sheet, or else the commonest unknown one. Failing those, it keeps its own.
-- Any two empty samples are offered a trade of one tag, if it fills both. It changes only their
-  rows, and is offered for each column, since the tags can't tell which was traded.
+- A trade of one tag fits two empty samples if it fills both. It changes only their rows, and is
+  offered for each column, since the tags can't tell which was traded.
+- Trades are listed for just the 50 pairs of samples that gain most reads. Ties go to the earlier
+  upper row, and then the earlier lower row. The screen says when more fit.
 - A shift or a trade is always marked "unsure".
 - A trade comes before any other correction that gains no more reads. Two corrections that give the
-  same sheet are listed once, as the trade if one of them is.
+  same sheet are listed once, as the trade if one of them is. A trade that's past the 50 doesn't
+  come back as a shift or a rewrite.
 - In a shift's preview, `[` and `]` move the vacated row to the nearest row above or below from
   which the shift passes every correction's checks, by the counts at that key. With no such row,
   nothing changes. The other end stays put, and the range has two rows or more.
@@ -86,6 +89,29 @@
 - A preview stays open, with live counts, even if its correction is no longer suggested. While
   applying it would break rule 7, it names the first sample that's at stake, and `a` does nothing.
   Undoing is never refused.
+
+**Changes by hand**
+- `e` edits the selected sample, in the table of samples or in a preview by hand. In the editor
+  every letter is text, Ctrl-U clears the whole field, and Esc goes back one screen.
+- A pair is `FIRST+SECOND`, in either case and with no spaces. Each tag is one or more of A, C, G and
+  T, no longer than the longest on the lab's sheet. Anything else is refused, and the text stays,
+  with the reason until it's changed.
+- If another sample has exactly that pair, the two exchange pairs. A pair that otherwise counts as
+  the same as another sample's is refused, naming that sample. Both go by the pending sheet.
+- A "candidate" is a pair that's unknown to the sheet in force, with at least 3 reads and a tenth of
+  an even share, unless it has an N, an absent tag or a tag of one repeated letter.
+- The editor lists up to five that the pending changes wouldn't assign: nearest to the sample's
+  pending pair first, then commonest, then alphabetically. The list and its reads are as they were
+  when `e` was pressed. Arriving reads never change the editor.
+- Down and Up copy a candidate into the field, and stop at the list's ends. The first Down takes the
+  first, and Up does nothing before that.
+- When samples are empty, nothing is suggested and there are candidates, the screen gives their
+  number and points to `e`, instead of "They may have failed".
+- The preview is titled "by hand", and is always "unsure". Any sample may be changed, and the change
+  needn't gain reads. Changes add up, and are applied and undone as one correction.
+- If the changes come to nothing, the preview closes. Esc in the preview drops them all. While they
+  would break rule 7, `a` does nothing, but `e` still works.
+- All of this, with the help for its keys, fits at 80 by 24.
 
 **Saving**
 - An `--out` that's a folder is refused at the start. One in a missing folder only fails when it's
