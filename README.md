@@ -42,9 +42,9 @@ is left.
 Memory grows with the number of different pairs. 100 million reads of 384 samples, a tenth of them
 random noise, took 34 s to read, 16 s to preview and 640 MB.
 
-It also grows with the number of corrections, since every trade that fits is offered. Two plates
-that are tagged by row and by column, and have each other's second tags, are the worst case. With 96
-wells each, a study takes 0.1 s and 70 MB. With 384 each, it takes 7 s and 3.9 GB.
+Trades are listed for just the 50 pairs of samples that gain most reads, and the screen says when
+more fit. Two plates that have each other's second tags are the worst case, since any sample of one
+can trade with any of the other. With 384 wells each, a study takes 0.1 s and 6 MB.
 
 ## Limits
 - Every FASTQ record is a read, even one that failed the sequencer's filter (`1:Y:`) or is the

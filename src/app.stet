@@ -28,9 +28,10 @@ pub type Question = replace_file | quit_unsaved
 pub type App {
   pub readonly plan: Plan,
   pub readonly run: Run,
-  // These two are as of the last `study`.
+  // These three are as of the last `study`.
   pub readonly strays: List<Stray> = [],
   pub readonly suggestions: List<Correction> = [],
+  pub readonly has_more_trades: Bool = false,
   // What the run's preview is of, if it has one.
   pub readonly proposal: Proposal? = none,
   pub readonly applied: List<Applied> = [],
@@ -159,8 +160,9 @@ pub fn App.study(edit self) {
   // The list may be reordered, and the selection follows its correction. Two may have the same fix,
   // so that only decides if the correction has come to cover other samples.
   selected = copy @suggestions.get(@selected_suggestion)
-  @suggestions =
+  offers =
     corrections.suggest(@run.current.sheet, @run.current.tally, @strays, @run.mismatches, @plan)
+  (@suggestions, @has_more_trades) = (offers.listed, offers.has_more_trades)
   if @suggestions.find_where(each => each.sheet == selected?.sheet) is some(position) {
     @selected_suggestion = position
   } else if @suggestions.get(@selected_suggestion)?.fix != selected?.fix {

@@ -10,6 +10,9 @@ import ./tally { Tally }
 // Early in a run, one read would be enough to fill a sample, but so few may just be noise.
 const least_evidence = 3
 
+// Trades are listed for this many pairs of samples, each with both columns.
+pub const max_traded_pairs = 50
+
 pub data Correction {
   fix: Fix,
   // The corrected sheet. Like any Sheet, it can't give two samples the same pair of tags.
@@ -112,29 +115,38 @@ fn Study.new(
   Study { sheet: current, mismatches, present, bar, strays: common }
 }
 
-// Returns the corrections to offer, the most promising first. `strays` has the commonest first.
+pub data Offers {
+  // The most promising first.
+  listed: List<Correction>,
+  // True if trades fit more pairs of samples than are listed.
+  has_more_trades: Bool,
+}
+
+// Returns the corrections to offer, with trades for at most `traded_pairs` pairs of samples.
+// `strays` has the commonest first.
 pub fn suggest(
   current: Sheet,
   counts: Tally,
   strays: [Stray],
   mismatches: Size,
   plan: Plan,
-) -> List<Correction> {
+  traded_pairs: Size = max_traded_pairs,
+) -> Offers {
   require counts.by_sample.size == current.size()
 
   // No correction gives two samples the same pair of tags, or adds, drops or renames a sample.
-  claim every offered in result {
+  claim every offered in result.listed {
     offered.sheet.names == current.names and sheet.are_distinct(offered.sheet.pairs)
   }
 
-  claim every offered in result { offered.leaves_other_rows(current) }
+  claim every offered in result.listed { offered.leaves_other_rows(current) }
 
   // None needs more of a read's letters than the current sheet does.
-  claim every offered in result { all_fit_in(offered.sheet.pairs, current.longest_tag()) }
+  claim every offered in result.listed { all_fit_in(offered.sheet.pairs, current.longest_tag()) }
 
   // The pair of a sample that has reads stays on the sheet, and stays that sample's own unless the
   // correction is marked as unsure.
-  claim every offered in result {
+  claim every offered in result.listed {
     every row, pair in current.pairs {
       if plan.is_present(counts.by_sample[row], counts.total, current.size()) {
         offered.keeps(row, pair)
@@ -147,13 +159,17 @@ pub fn suggest(
   unexplained = study.unexplained_by(found)
   found += study.possible_shifts().filter_map(shift => study.try_shift(shift, unexplained))
 
-  // There can be thousands of trades, and joining two lists of them would copy each one's sheet.
-  for trade in study.possible_trades() {
-    if study.try_trade(trade) is some(correction) { found.push(correction) }
+  best = study.best_traders(traded_pairs + 1)
+  has_more_trades = best.size > traded_pairs
+
+  // `ranked` drops what a listed trade makes needless, but doesn't see the trades that are cut.
+  if has_more_trades { found.retain(each => not study.is_outdone_by_a_trade(each)) }
+  for traders in best.first_items(traded_pairs) {
+    found += trades_between(traders.upper, traders.lower).filter_map(each => study.try_trade(each))
   }
 
   prove every each in found { study.allows(each) }
-  ranked(found)
+  Offers { listed: ranked(found), has_more_trades }
 }
 
 // Moves the row that `shift` vacates up or down the sheet, to the nearest row from which the shift
@@ -225,12 +241,12 @@ spec fn Study.allows(self, correction: Correction) -> Bool {
 
 fn Study.is_empty(self, row: Size) -> Bool { not @present.has(@sheet.pairs[row]) }
 
-fn Study.is_in_strays(self, pair: Pair) -> Bool { @is_in(@strays, pair) }
+// True if the strays that are near `pair` are enough to fill a sample.
+fn Study.is_in_strays(self, pair: Pair) -> Bool { @bar.is_met_by(@reads_near(@strays, pair)) }
 
-// True if those of `strays` that are near `pair` are enough to fill a sample.
-fn Study.is_in(self, strays: [Stray], pair: Pair) -> Bool {
+fn Study.reads_near(self, strays: [Stray], pair: Pair) -> Size {
   near = strays.filter(stray => pair.distance(stray.pair) <= @mismatches)
-  @bar.is_met_by(near.sum(stray => stray.reads))
+  near.sum(stray => stray.reads)
 }
 
 fn Study.try_rewrites(self) -> List<Correction> {
@@ -346,34 +362,58 @@ fn could_be_unlisted(pair: Pair, listed: [Pair]) -> Bool {
     and listed.all(other => other.distance(pair) > letters / 8)
 }
 
-// Finds each two empty samples that would both match strays if they traded a tag. Either column's
-// trade gives the same two pairs, each to the other sample.
-fn Study.possible_trades(self) -> List<Trade> {
+// Two samples that a trade fits, and the reads that they'd gain. Either column's trade gives the
+// same two pairs, each to the other sample.
+data Traders { upper: Size, lower: Size, gain: Size }
+
+fn trades_between(upper: Size, lower: Size) -> List<Trade> {
+  [Trade { column: :first, upper, lower }, Trade { column: :second, upper, lower }]
+}
+
+// Finds each two empty samples that would both match strays if they traded a tag, and keeps the
+// `limit` that gain most. There can be far too many to make a correction for each.
+fn Study.best_traders(self, limit: Size) -> List<Traders> {
   empty_rows = List.filled_by(@sheet.size(), row => Size(row)).filter(row => @is_empty(row))
-  in_strays = @crossings_in_strays(empty_rows.map(row => @sheet.pairs[row]))
-  var trades = List<Trade>()
+  crossings = @crossings_in_strays(empty_rows.map(row => @sheet.pairs[row]))
+  var best = List<Traders>()
   for at, upper in empty_rows {
-    seconds = in_strays.get(@sheet.pairs[upper].first) else continue
+    seconds = crossings.get(@sheet.pairs[upper].first) else continue
     for lower in empty_rows[at + 1..] {
-      if seconds.has(@sheet.pairs[lower].second)
-          and in_strays.get(@sheet.pairs[lower].first)?.has(@sheet.pairs[upper].second) == true {
-        trades += [Trade { column: :first, upper, lower }, Trade { column: :second, upper, lower }]
-      }
+      upper_gain = seconds.get(@sheet.pairs[lower].second) else continue
+      others = crossings.get(@sheet.pairs[lower].first) else continue
+      lower_gain = others.get(@sheet.pairs[upper].second) else continue
+
+      // No stray counts twice. Its distances from the new pairs add up to those from the old ones,
+      // and it's too far from both of those.
+      gain = upper_gain + lower_gain
+
+      // The rows come in order, so the earlier ones win a tie.
+      place = best.partition_point(better => better.gain >= gain)
+      if place == limit { continue }
+
+      // A trade that would give two samples the same pair mustn't take another's place.
+      trade = Trade { column: :first, upper, lower }
+      if @sheet.with_pairs(trade.apply(@sheet.pairs)) is none { continue }
+      best.insert(place, Traders { upper, lower, gain })
+      best.truncate(limit)
     }
   }
 
-  trades
+  best
 }
 
-// For each first tag of `pairs`, those of their second tags with which it `is_in_strays`. Asking
-// that of each two samples would go through all the strays each time.
-fn Study.crossings_in_strays(self, pairs: [Pair]) -> Map<Tag, Set<Tag>> {
+// For each first tag of `pairs`, those of their second tags with which it `is_in_strays`, and on
+// how many reads. Asking that of each two samples would go through all the strays each time.
+fn Study.crossings_in_strays(self, pairs: [Pair]) -> Map<Tag, Map<Tag, Size>> {
   seconds = Set.of(pairs.map(pair => pair.second)).keys()
-  var crossings = Map<Tag, Set<Tag>>()
+  var crossings = Map<Tag, Map<Tag, Size>>()
   for first in Set.of(pairs.map(pair => pair.first)) {
     near = @strays.filter(stray => first.wrong_letters(stray.pair.first) <= @mismatches)
     if near.is_empty() { continue }
-    crossings[first] = Set.of(seconds.filter(second => @is_in(near, Pair { first, second })))
+    for second in seconds {
+      reads = @reads_near(near, Pair { first, second })
+      if @bar.is_met_by(reads) { crossings.get_or_insert(first, Map())[second] = reads }
+    }
   }
 
   crossings
@@ -383,6 +423,30 @@ fn Study.try_trade(self, trade: Trade) -> Correction? {
   claim if result is some(correction) { @allows(correction) }
 
   @judge(:trade(trade), trade.apply(@sheet.pairs))
+}
+
+// True if some trade gains as many reads as `other`, and makes it needless.
+fn Study.is_outdone_by_a_trade(self, other: Correction) -> Bool {
+  row = other.supported_rows[0]
+  partners: List<Size> = match other.supported_rows {
+    [_] => List.filled_by(@sheet.size(), each => each)
+    [_, lower] => [lower]
+    else => []
+  }
+
+  for partner in partners {
+    if partner == row or not @is_empty(row) or not @is_empty(partner) { continue }
+    for trade in trades_between(min(row, partner), max(row, partner)) {
+      if trade.column.mix(@sheet.pairs[row], @sheet.pairs[partner]) == other.sheet.pairs[row]
+          and @try_trade(trade) is some(traded)
+          and traded.recovered_reads() >= other.recovered_reads()
+          and traded.makes_needless(other) {
+        return true
+      }
+    }
+  }
+
+  false
 }
 
 // Makes a correction of the proposed `pairs`, unless they'd do harm or the reads don't bear them

@@ -24,7 +24,7 @@ fn run_of(listed: [Str], sequenced: [Str], reads: Size) -> Run {
 // What's offered for the sheet `listed`, after that many `reads` of each pair in `sequenced`.
 fn offered(listed: [Str], sequenced: [Str], reads: Size = 100) -> List<Correction> {
   sorted = run_of(listed, sequenced, reads)
-  suggest(sorted.current.sheet, sorted.current.tally, sorted.commonest_strays(200), 1, plan)
+  suggest(sorted.current.sheet, sorted.current.tally, sorted.commonest_strays(200), 1, plan).listed
 }
 
 fn described(found: [Correction]) -> List<Text> { found.map(each => each.describe()) }
@@ -275,7 +275,7 @@ fn reachable(listed: [Str], sequenced: [Str]) -> List<Sheet> {
   (current, counts, strays) =
     (sorted.current.sheet, sorted.current.tally, sorted.commonest_strays(200))
   var sheets = List<Sheet>()
-  for offer in suggest(current, counts, strays, 1, plan) {
+  for offer in suggest(current, counts, strays, 1, plan).listed {
     sheets.push(offer.sheet)
     for toward in Direction.all {
       var fix = offer.fix
@@ -305,7 +305,7 @@ test "on any plate, a slip from any row to the end is reached from the shift of 
   if Set.of(listed).size < samples or Set.of(listed) == Set.of(right) { return }
 
   // Where samples share tags, shifting the whole of one column may fail the checks. There's then no
-  // preview to start from, which is an open question in NOTES.md.
+  // preview to start from, and the slip is put right by hand.
   direction = if step > 0 { Direction.down } else { Direction.up }
   whole = Fix.shift(Shift { column, direction, top: 0, bottom: samples - 1 })
   is_offered = offered(borrowed(listed), borrowed(right), reads: 10).any(each => each.fix == whole)
@@ -384,4 +384,70 @@ test "a trade is found from reads with a wrong letter, and with tags of several 
   listed = ["AACCGT+TCAGGACT", library[2], "GATCCAGT+CTGATC"]
   found = offered(listed, ["AACCGATT+CTGATCAA", library[2], "GATCCAGT+TCAGGACA"])
   expect found[1].sheet == sheet_of(["AACCGT+CTGATC", library[2], library[1]])
+}
+
+fn offers_for(sorted: Run, traded_pairs: Size) -> Offers {
+  strays = sorted.commonest_strays(200)
+  suggest(sorted.current.sheet, sorted.current.tally, strays, 1, plan, traded_pairs)
+}
+
+// A well is on the sheet, with reads or without, or else its pair's reads are strays.
+type CrossedWell = empty | unlisted(is_common: Bool, is_misread: Bool) | has_reads
+
+test "cutting the list short drops the trades that gain least, and changes nothing else" (
+  wells: [CrossedWell; 16],
+) {
+  var listed: List<Text> = [library[5]], sequenced = List<Text>()
+  for at, kind in wells {
+    text = well(at, plate_rows: 4)
+    if kind is :unlisted(is_common, is_misread) {
+      sequenced += List.filled(if is_common { 2 } else { 1 }, text)
+      if is_misread { sequenced.push("N{text[1..]}") }
+    } else {
+      listed.push(text)
+      if kind is :has_reads { sequenced.push(text) }
+    }
+  }
+
+  sorted = run_of(borrowed(listed), borrowed(sequenced), reads: 5)
+  all = offers_for(sorted, traded_pairs: 1000).listed
+  var ranking = List<(Int, Size, Size)>()
+  for offer in all {
+    if offer.fix is :trade(trade) {
+      ranking.push_unique((-offer.recovered_reads(), trade.upper, trade.lower))
+    }
+  }
+
+  ranking.sort()
+  for limit in 0..=3 {
+    kept = ranking.first_items(limit).map(((_, upper, lower)) => [upper, lower][..].map(row => row))
+    expect offers_for(sorted, limit) == Offers {
+      listed: all.filter(offer => offer.fix is not :trade(_) or kept.has(offer.changed_rows)),
+      has_more_trades: ranking.size > limit,
+    }
+  }
+}
+
+test "a trade that would give two samples the same pair doesn't take another's place" {
+  // S1 and S2 would gain most, but S1 would get the start of S3's pair.
+  listed = [
+    "AACCGT+TCAGGACT",
+    "GATCCAGT+CTGATC",
+    "AACCGTCA+CTGATCGT",
+    "TTGACGAC+GAACTGTC",
+    "CGTAATCC+AGCTACAA",
+  ]
+  common = ["AACCGTGG+CTGATCAA", library[1]]
+  offers = offers_for(run_of(listed, common[..] + common[..] + library[2..4], reads: 10), 1)
+  expect described(offers.listed).filter(offer => offer.contains("trade"))
+    == ["S4 and S5: trade the first tags", "S4 and S5: trade the second tags"]
+  expect not offers.has_more_trades
+}
+
+test "a trade that's cut doesn't come back as a rewrite, which wouldn't be marked as unsure" {
+  // Each one's second tag is the other's reversed.
+  listed = ["AACCGTCA+TGCTAGTC", library[2], "GATCCAGT+CTGATCGT"]
+  sequenced = [library[0], library[2], "GATCCAGT+TGCTAGTC"]
+  expect offers_for(run_of(listed, sequenced, reads: 10), traded_pairs: 0)
+    == Offers { listed: [], has_more_trades: true }
 }

@@ -16,3 +16,18 @@ pub const w3 = "CCATTGAC+GGTACATC"
 pub const w4 = "TGGACTAG+ACCTTCGA"
 pub const w5 = "CTAGACCT+GAGTCTAC"
 pub const w6 = "AGTGCAGA+TTCCAGGT"
+
+// Up to 64 tags, of which any two are at least four letters apart.
+pub fn distant_tag(number: Size) -> Text {
+  (a, b, c) = (number / 16, number / 4 % 4, number % 4)
+  [a, b, c, (a + b + c) % 4].map(digit => ["AC", "CG", "GA", "TT"][digit]).join("")
+}
+
+// The pairs of a plate that has a first tag for each column and a second for each row, starting
+// from those two `distant_tag`s.
+pub fn plate(first: Size, columns: Size, second: Size, rows: Size) -> List<Text> {
+  List.filled_by(
+    columns * rows,
+    well => "{distant_tag(first + well / rows)}+{distant_tag(second + well % rows)}",
+  )
+}

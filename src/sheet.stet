@@ -2,7 +2,7 @@
 import ./tags { Length, Pair }
 
 // A sample is known by its row, which is its position in both lists. Each correction holds a sheet,
-// and there can be thousands, so they share the names.
+// and there can be many, so they share the names.
 pub type Sheet { pub readonly names: Frozen<List<Text>>, pub readonly pairs: List<Pair> }
   claim @names.size == @pairs.size and @pairs.size > 0
   // No two samples have the same pair of tags.

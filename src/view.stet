@@ -5,7 +5,7 @@ import unicode
 import extra/term_ui as ui
 import extra/tui { Run, Style }
 import ./app { App, Proposal, Question }
-import ./corrections { Correction }
+import ./corrections { Correction, max_traded_pairs }
 import ./destination { Destination }
 import ./feed
 import ./fixes { Shift }
@@ -184,6 +184,13 @@ fn suggestion_list(edit app: App) {
       height: :fixed(min(count, max_suggestion_rows)),
       at => suggestion_row(app.suggestions[at]),
     )
+    if app.has_more_trades {
+      ui.label(
+        "Trades are listed for the best {max_traded_pairs} pairs of samples, but more fit.",
+        style: doubtful,
+      )
+    }
+
     unchecked_warning(unchecked)
   })
 

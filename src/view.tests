@@ -3,7 +3,7 @@ import file_details
 import io
 import system { FakeDisk }
 import ./forecast { Plan }
-import ./helpers { pair, w1, w2, w3, w4, w5, w6 }
+import ./helpers { pair, plate, w1, w2, w3, w4, w5, w6 }
 import ./sheet_file { SheetFile }
 
 with Fs, Disk, FileInfo, FileControl = FakeDisk.new()
@@ -511,6 +511,50 @@ test "two samples that have traded a tag are offered a trade of either column" {
 test "a trade that would only fill one of its samples isn't offered" {
   var screen = screen_of(traded_samples, five_wells[..3])
   expect not mentions(screen.after(""), "trade")
+}
+
+// Two plates of 96 wells have each other's second tags.
+fn crossed_plates(other_samples: [(Str, Str)] = [], needed_reads: Size = 20_000) -> Screen {
+  (a, b, x, y) = (0, 12, 24, 32)
+  listed = plate(a, 12, y, 8) + plate(b, 12, x, 8)
+  sequenced = plate(a, 12, x, 8) + plate(b, 12, y, 8)
+  names = List.filled_by(listed.size, row => "P{row + 1}")
+  screen_of(
+    List.filled_by(listed.size, row => (names[row][..], listed[row][..])) + other_samples,
+    sequenced.map(text => (text[..], Size(100))),
+    needed_reads,
+  )
+}
+
+const more_trades = "Trades are listed for the best 50 pairs of samples, but more fit."
+
+test "only 50 pairs of samples have their trades listed, and the screen says that more fit" {
+  var screen = crossed_plates()
+  offers = screen.app.suggestions.map(each => each.describe())
+  expect offers.filter(offer => offer.contains("trade")) == List.filled_by(
+    100,
+    at => "P1 and P{97 + at / 2}: trade the {["first", "second"][at % 2]} tags",
+  )
+  expect screen.after("").has(more_trades)
+
+  // Shifting P96 and P97 down would be their trade, which isn't listed.
+  expect offers[100..]
+    == ["2 samples: move the first tags up one row", "2 samples: move the second tags up one row"]
+
+  var few = screen_of(traded_samples, five_wells[..4])
+  expect not few.after("").has(more_trades)
+}
+
+test "the line about more trades fits at 80 by 24, beside every other message" {
+  var screen = crossed_plates([("Oat", w1), ("Rye", w2)], needed_reads: 1)
+  screen.receive([(w1, 1), (w2, 1)])
+  _ = screen.after("p")
+  screen.app.feed_status = :stopped("the gzip data is damaged")
+  lines = screen.after("a")
+  expect lines[4].starts_with("Sample Tags") and lines[5].starts_with("P2 ")
+  expect lines[13..17].all(line => line.contains("unsure +")) and lines[17] == more_trades
+  expect lines[18].starts_with("2 samples were not checked") and lines[20] == "Oat, Rye"
+  expect lines[22].starts_with("1 correction applied") and lines[23].ends_with("q quit")
 }
 
 const w3_other_strand = "CCATTGAC+GATGTACC"

@@ -1,6 +1,7 @@
 #!/usr/bin/env python3
 """Has the built program repair large sheets that have a partial slip, or very many trades."""
 import random
+import resource
 from pathlib import Path
 
 from monitor import Monitor
@@ -51,13 +52,16 @@ chosen = "(samples 101 to 1536) │ │ 30,720 (100.0%) assigned"
 assert repaired(slipped, right, "move both tags down", "]" * 100, chosen) == sheet_text(right)
 
 # With one column upside down, each sample has traded a tag with the one opposite it.
-check_a_trade(list(zip(firsts, reversed(seconds))), right, offers=SAMPLES)
+check_a_trade(list(zip(firsts, reversed(seconds))), right, offers=2 * 50)
 
 
 def plate(first_set, second_set):
-    return [(a, b) for a in firsts[first_set::2][:12] for b in seconds[second_set::2][:8]]
+    return [(a, b) for a in firsts[first_set::2][:24] for b in seconds[second_set::2][:16]]
 
 
-# Two plates have each other's second tags, so any sample of one can trade with any of the other.
-# Two shifts also fit the rows at which the plates meet.
-check_a_trade(plate(0, 0) + plate(1, 1), plate(0, 1) + plate(1, 0), offers=2 * 96 * 96 + 2)
+# Two plates of 384 wells have each other's second tags, so any sample of one can trade with any of
+# the other. Two shifts also fit the rows at which the plates meet.
+check_a_trade(plate(0, 0) + plate(1, 1), plate(0, 1) + plate(1, 0), offers=2 * 50 + 2)
+
+# Listing all of those trades took 3.9 GB.
+assert resource.getrusage(resource.RUSAGE_CHILDREN).ru_maxrss < 100_000
