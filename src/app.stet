@@ -1,5 +1,6 @@
 // The monitor's state, and what the technician can do to it. This module knows nothing about the
 // screen.
+import ./by_hand { Editor }
 import ./corrections { Correction }
 import ./feed
 import ./fixes { Direction, Shift }
@@ -34,6 +35,7 @@ pub type App {
   pub readonly has_more_trades: Bool = false,
   // What the run's preview is of, if it has one.
   pub readonly proposal: Proposal? = none,
+  pub readonly editor: Editor? = none,
   pub readonly applied: List<Applied> = [],
   pub feed_status: feed.Status = :reading,
   pub question: Question? = none,
@@ -46,7 +48,8 @@ pub type App {
   pub selected_suggestion: Size = 0,
   file: SheetFile,
   saved: Sheet? = none,
-  tag_length: Length,
+  // The longest tag on the lab's sheet.
+  pub readonly tag_length: Length,
   reads_studied: Size = 0,
   // Every read so far, before it was cut.
   whole_reads: ProofOnly<List<Pair>> = proof_only([]),
@@ -75,6 +78,7 @@ pub type App {
   claim every method except [
     preview_suggestion,
     move_vacated_row,
+    enter_pair,
     preview_undo,
     close_preview,
     apply_preview,
@@ -208,6 +212,38 @@ pub fn App.move_vacated_row(edit self, toward: Direction) {
   ) else return
   @run.start_preview(correction.sheet)
   @proposal = :correct(correction)
+}
+
+pub fn App.open_editor(edit self) {
+  row = @listed_rows()[@selected_sample]
+  @editor = Editor { row, text: "{@run.current.sheet.pairs[row]}" }
+}
+
+pub fn App.set_text(edit self, text: Str) {
+  edit editor = @editor else return
+  if editor.text != text { (editor.text, editor.refusal) = (text, none) }
+}
+
+pub fn App.close_editor(edit self) { @editor = none }
+
+// Previews the editor's pair, or leaves the editor open with the reason why it can't.
+pub fn App.enter_pair(edit self) {
+  edit editor = @editor else return
+  changed = by_hand.give(
+    @run.current.sheet,
+    editor.row,
+    by_hand.read_pair(editor.text, @tag_length),
+  ) catch refusal {
+    editor.refusal = refusal
+    return
+  }
+
+  @editor = none
+  if changed == @run.current.sheet { return }
+
+  @run.start_preview(changed)
+  @proposal = :correct(corrections.by_hand(@run.current.sheet, changed))
+  @selected_sample = 0
 }
 
 pub fn App.preview_undo(edit self) {

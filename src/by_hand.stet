@@ -4,6 +4,14 @@ import ./tags { Length, Pair, Tag }
 
 pub type Refusal = not_two_tags | bad_letter | too_long(longest: Length) | same_as(row: Size)
 
+pub data Editor {
+  // The sample that's being edited.
+  row: Size,
+  text: Text,
+  // Why this text was refused, if it has been.
+  refusal: Refusal? = none,
+}
+
 // Reads a pair that was typed, such as acgt+TTAG.
 pub fn read_pair(text: Str, longest: Length) -> Pair {
   (first, some(second)) = text.cut('+') else fail Refusal.not_two_tags

@@ -18,20 +18,29 @@ pub data Correction {
   // The corrected sheet. Like any Sheet, it can't give two samples the same pair of tags.
   sheet: Sheet,
   changed_rows: List<Size>,
-  // Those of them that would have reads.
-  supported_rows: List<Size>,
+  // The rest is the evidence by which suggestions are ranked, so a change by hand has none.
+  // Those of the changed rows that would have reads.
+  supported_rows: List<Size> = [],
   // The common strays that it would assign.
-  recovered: List<Stray>,
+  recovered: List<Stray> = [],
   // How many samples would be handed reads that are another's now. The tags alone can't show that
   // this is right.
-  relabeled: Size,
+  relabeled: Size = 0,
+}
+
+pub fn by_hand(current: Sheet, take corrected: Sheet) -> Correction {
+  rows = List.filled_by(current.size(), row => Size(row))
+  changed_rows = rows.filter(row => corrected.pairs[row] != current.pairs[row])
+  Correction { fix: :by_hand, sheet: corrected, changed_rows }
 }
 
 pub fn Correction.recovered_reads(self) -> Int { @recovered.sum(stray => stray.reads) }
 
 // After a shift or a trade, several sheets can fit the same reads, and only the lab's records tell
-// them apart.
-pub fn Correction.is_doubtful(self) -> Bool { @fix is :shift(_) | :trade(_) or @relabeled > 0 }
+// them apart. A change by hand needn't fit the reads at all.
+pub fn Correction.is_doubtful(self) -> Bool {
+  @fix is :shift(_) | :trade(_) | :by_hand or @relabeled > 0
+}
 
 pub spec fn Correction.keeps(self, row: Int, pair: Pair) -> Bool {
   @sheet.pairs.has(pair) and (@is_doubtful() or @sheet.pairs.get(row) == pair)

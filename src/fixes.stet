@@ -144,12 +144,12 @@ pub fn Trade.apply(self, pairs: [Pair]) -> List<Pair> {
   traded
 }
 
-pub type Fix = rewrite(Rewrite) | shift(Shift) | trade(Trade)
+pub type Fix = rewrite(Rewrite) | shift(Shift) | trade(Trade) | by_hand
 
 // True if the fix may change this row's tags.
 pub spec fn Fix.covers(self, row: Int) -> Bool {
   match self {
-    :rewrite(_) => true
+    :rewrite(_) | :by_hand => true
     :shift(shift) => shift.top <= row <= shift.bottom
     :trade(trade) => row == trade.upper or row == trade.lower
   }
@@ -160,5 +160,6 @@ pub fn Fix.describe(self) -> Text {
     :rewrite(rewrite) => rewrite.steps().join(", then ")
     :shift(shift) => "move {shift.column.title} {shift.direction.name} one row"
     :trade(trade) => "trade {trade.column.title}"
+    :by_hand => "by hand"
   }
 }

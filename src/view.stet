@@ -1,10 +1,11 @@
 // What the screen shows, and what each key does.
-part view_parts, view_preview, view_saving
+part view_editor, view_parts, view_preview, view_saving
 
 import unicode
 import extra/term_ui as ui
 import extra/tui { Run, Style }
 import ./app { App, Proposal, Question }
+import ./by_hand { Editor, Refusal }
 import ./corrections { Correction, max_traded_pairs }
 import ./destination { Destination }
 import ./feed
@@ -20,6 +21,7 @@ const max_suggestion_rows = 4
 // `if ui.is_pressed(…)`.
 pub fn show(edit app: App, out: Destination) {
   header(app)
+  if app.editor is some(editor) { return pair_editor(edit app, editor) }
   if app.proposal is some(proposal) { preview(edit app, proposal) } else { overview(edit app, out) }
 
   if ui.is_pressed(:char('q'), help: "quit") {
@@ -38,6 +40,8 @@ fn overview(edit app: App, out: Destination) {
       and (ui.is_pressed(:char('p'), help: "preview") or ui.is_pressed(:enter)) {
     app.preview_suggestion()
   }
+
+  if not app.shows_strays and ui.is_pressed(:char('e'), help: "edit") { app.open_editor() }
 
   // Saving again replaces what this session saved without asking, unless it has been edited since.
   if app.has_unsaved_changes() and ui.is_pressed(:char('s'), help: "save") {

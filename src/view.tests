@@ -644,3 +644,124 @@ test "a name is given if it fits whole" {
   expect names_that_fit(names, each(12, 14)) == "Oat, 大麦, …"
   expect names_that_fit(names, each(0, 11)) == "Oat, …"
 }
+
+const down_arrow = "\x1b[B"
+const up_arrow = "\x1b[A"
+const left_arrow = "\x1b[D"
+const right_arrow = "\x1b[C"
+const home = "\x1b[H"
+const backspace = "\x7f"
+const control_u = "\x15"
+
+// Selects the sample in the table that's showing, and presses e.
+fn Screen.edit_sample(edit self, name: Str) -> List<Text> {
+  _ = @after(home)
+  for _ in 0..@app.run.current.sheet.size() {
+    if ui.highlighted_text(@render()).trim().starts_with("{name} ") { return @after("e") }
+    _ = @after(down_arrow)
+  }
+
+  panic("{name} isn't listed")
+}
+
+fn Screen.give(edit self, name: Str, text: Str) -> List<Text> {
+  _ = @edit_sample(name)
+  @after("{control_u}{text}\r")
+}
+
+// What's in the editor's field.
+fn field(lines: [Text]) -> Str { lines[4] }
+
+fn screen_for_editing(samples: [(Str, Str)], reads: [(Str, Size)]) -> Screen {
+  screen_of(samples, reads, needed_reads: 20_000)
+}
+
+test "giving a sample another's pair exchanges the two, and is saved in capitals" {
+  var screen = screen_for_editing(three_samples, five_wells[..3])
+  lines = screen.give("Oat", "ccattgac+ggtacatc")
+  expect lines[2].contains("Preview. 2 samples: by hand (unsure)")
+  expect fields_of(lines, "Oat")[1..4] == ["{w3}", "100", "300"]
+  expect fields_of(lines, "Teff")[1..4] == ["{w1}", "300", "100"]
+  expect lines.join(" ").contains("It hands 2 samples reads that are another's")
+
+  _ = screen.after("as")
+  expect io.read_text("out.csv") == csv_of([("Oat", w3), ("Rye", w2), ("Teff", w1)])
+}
+
+test "a refused pair stays in the field with its reason, and the sample's own changes nothing" {
+  var screen = screen_for_editing(three_samples, five_wells[..3])
+  before = screen.after("")
+  opened = screen.edit_sample("Oat")
+  expect opened[2].contains("Tags for Oat (sample 1)") and field(opened) == w1
+  expect opened[23] == "enter preview ctrl-u clear escape back"
+  for (text, why) in [
+    ("AACCGTCA", "needs two tags"),
+    ("AACCGTCA+", "needs two tags"),
+    ("AACCGTCN+CTGAAGTC", "only have the letters A, C, G and T"),
+    ("AACCGTCAA+CTGAAGTC", "longer than 8, the longest on the lab's sheet"),
+    ("q", "needs two tags"),
+    ("GATC+TCAG", "the same as the pair of Rye (sample 2)"),
+  ] {
+    expect screen.after("{control_u}{text}")[5] == ""
+    lines = screen.after("\r")
+    expect field(lines) == text and lines[5].contains(why) and not screen.session.has_quit()
+  }
+
+  expect screen.after("{control_u}{w1}\r") == before
+  expect screen.app.applied.is_empty() and not screen.app.has_unsaved_changes()
+}
+
+test "the field is edited anywhere, Ctrl-U clears all of it, and Esc goes back" {
+  var screen = screen_for_editing(three_samples, five_wells[..3])
+  before = screen.after(down_arrow)
+  _ = screen.after("e")
+  expect field(screen.after("{left_arrow}{left_arrow}{left_arrow}{right_arrow}{backspace}t"))
+    == "GATCCATG+TCAGGtCA"
+  expect field(screen.after(control_u)) == ""
+  expect screen.after(escape) == before
+  expect ui.highlighted_text(screen.render()).contains("Rye")
+}
+
+test "in the editor every letter is text, even after Tab" {
+  var screen = corrected_screen()
+  _ = screen.after("e{control_u}" + each("", "\t", "\x1b[Z"))
+  expect field(screen.after("qsuptoae[]yn")) == "qsuptoae[]yn"
+  expect not screen.session.has_quit() and not io.exists("out.csv")
+}
+
+test "e edits the sample that's selected in either order, and nothing among the unassigned tags" {
+  var screen = screen_with(troubled_run)
+  (keys, name) = each(("", "Rice"), ("o", "Rye"))
+  expect screen.after("{keys}{down_arrow}e")[2].contains("Tags for {name} ")
+
+  _ = screen.after(escape)
+  strays = screen.after("t")
+  expect screen.after("e") == strays and not mentions(strays, "e edit")
+}
+
+test "a change by hand needn't gain reads, and is undone apart from a later correction" {
+  rye_swapped = "TCAGGACA+GATCCATG"
+  var screen = screen_for_editing(
+    [("Oat", w1), ("Rye", rye_swapped), ("Teff", w3), ("Corn", w4)],
+    [(w1, 100), (w2, 200), (w4, 400)],
+  )
+  expect mentions(screen.give("Teff", w6), "check the plate map")
+  lines = screen.after("a")
+  expect lines.has("Rye: swap the two tags +200 reads")
+  expect lines[23] == "p preview e edit s save u undo t unassigned tags o sheet order q quit"
+
+  _ = screen.after("p")
+  expect mentions(screen.after("a"), "2 corrections applied")
+  _ = screen.after("u")
+  _ = screen.after("a")
+  expect screen.app.repaired_text()
+    == csv_of([("Oat", w1), ("Rye", rye_swapped), ("Teff", w6), ("Corn", w4)])
+  expect mentions(screen.after("u"), "Preview of undoing. Teff: by hand")
+}
+
+test "a tag can be as long as the lab's longest, even once that one has been shortened" {
+  var screen = screen_for_editing([("Oat", "AACC+CTGA"), ("Rye", w2)], [(w3, 100)])
+  _ = screen.give("Rye", "GATC+TCAG")
+  _ = screen.after("a")
+  expect fields_of(screen.give("Oat", w3), "Oat")[1..4] == ["{w3}", "0", "100"]
+}

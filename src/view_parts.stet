@@ -44,10 +44,7 @@ fn summary(outlooks: [Outlook]) -> Text {
 }
 
 fn tags_column(app: App) -> ui.TableColumn {
-  ui.TableColumn {
-    title: "Tags",
-    width: :fixed(max(2 * app.run.current.sheet.longest_tag() + 1, 4)),
-  }
+  ui.TableColumn { title: "Tags", width: :fixed(max(2 * app.tag_length + 1, 4)) }
 }
 
 fn count_column(title: Str, largest: Size) -> ui.TableColumn {

@@ -5,6 +5,8 @@ const changed = Style { color: :cyan, bold: true }
 
 fn preview(edit app: App, proposal: Proposal) {
   title = match proposal {
+    :correct(correction) if correction.fix is :by_hand =>
+      "Preview. {correction.describe()} (unsure)"
     :correct(correction) => "Preview. {correction.describe()}"
     :undo(description) => "Preview of undoing. {description}"
   }
