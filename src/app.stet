@@ -214,9 +214,23 @@ pub fn App.move_vacated_row(edit self, toward: Direction) {
   @proposal = :correct(correction)
 }
 
+pub fn App.is_previewing_by_hand(self) -> Bool {
+  @proposal is some(:correct(correction)) and correction.fix is :by_hand
+}
+
+// The sheet in force, with any changes by hand that are being previewed.
+pub fn App.pending_sheet(self) -> Sheet {
+  match @proposal {
+    some(:correct(correction)) if correction.fix is :by_hand => correction.sheet
+    else => @run.current.sheet
+  }
+}
+
 pub fn App.open_editor(edit self) {
-  row = @listed_rows()[@selected_sample]
-  @editor = Editor { row, text: "{@run.current.sheet.pairs[row]}" }
+  pending = @pending_sheet()
+  rows = if @is_previewing_by_hand() { @compared_rows(pending) } else { @listed_rows() }
+  row = rows[@selected_sample]
+  @editor = Editor { row, text: "{pending.pairs[row]}" }
 }
 
 pub fn App.set_text(edit self, text: Str) {
@@ -226,20 +240,23 @@ pub fn App.set_text(edit self, text: Str) {
 
 pub fn App.close_editor(edit self) { @editor = none }
 
-// Previews the editor's pair, or leaves the editor open with the reason why it can't.
+// Adds the editor's pair to the pending changes, or leaves the editor open with the reason why not.
 pub fn App.enter_pair(edit self) {
+  pending = @pending_sheet()
   edit editor = @editor else return
-  changed = by_hand.give(
-    @run.current.sheet,
-    editor.row,
-    by_hand.read_pair(editor.text, @tag_length),
-  ) catch refusal {
+  changed = {
+    pair = by_hand.read_pair(editor.text, @tag_length)
+    by_hand.give(pending, editor.row, pair)
+  } catch refusal {
     editor.refusal = refusal
     return
   }
 
   @editor = none
-  if changed == @run.current.sheet { return }
+
+  // The preview and the selection stay as they were.
+  if changed == pending { return }
+  if changed == @run.current.sheet { return @close_preview() }
 
   @run.start_preview(changed)
   @proposal = :correct(corrections.by_hand(@run.current.sheet, changed))
@@ -392,5 +409,12 @@ pub fn App.listed_rows(self) -> List<Size> {
     rows.sort_by_int(row => Int(outlooks[row]))
   }
 
+  rows
+}
+
+// The sheet's rows, in the order in which a preview of `after` lists them: those that change first.
+pub fn App.compared_rows(self, after: Sheet) -> List<Size> {
+  var rows: List<Size> = List.filled_by(@run.current.sheet.size(), row => row)
+  rows.sort_by(row => @run.current.sheet.pairs[row] == after.pairs[row])
   rows
 }

@@ -765,3 +765,82 @@ test "a tag can be as long as the lab's longest, even once that one has been sho
   _ = screen.after("a")
   expect fields_of(screen.give("Oat", w3), "Oat")[1..4] == ["{w3}", "0", "100"]
 }
+
+const muddled_samples: [(Str, Str); 5] = [
+  ("Oat", w1),
+  ("Rye", w3),
+  ("Teff", w4),
+  ("Corn", w6),
+  ("Rice", w5),
+]
+
+// The pairs that the preview shows, in the order of `samples`.
+fn previewed_pairs(lines: [Text], samples: [(Str, Str)]) -> List<Text> {
+  samples.map(((name, _)) => fields_of(lines, name)[1])
+}
+
+test "changes by hand add up, and are applied and undone as one correction" {
+  var screen = screen_for_editing(muddled_samples, five_wells)
+  expect previewed_pairs(screen.give("Corn", w4), muddled_samples) == [w1, w3, w6, w4, w5]
+  both = screen.give("Teff", w3)
+  expect previewed_pairs(both, muddled_samples) == [w1, w6, w3, w4, w5]
+  expect both[23] == "a apply e edit escape back q quit"
+
+  expect field(screen.edit_sample("Rye")) == w6
+  expect screen.after(escape) == both
+
+  expect previewed_reads(screen.give("Rye", w2), muddled_samples) == [100, 200, 300, 400, 500]
+  expect mentions(screen.after("a"), "1 correction applied")
+  _ = screen.after("u")
+  _ = screen.after("a")
+  expect screen.app.repaired_text() == csv_of(muddled_samples)
+}
+
+test "the preview closes if the changes come to nothing, and Esc drops them all" {
+  var screen = screen_for_editing(muddled_samples, five_wells)
+  before = screen.after("")
+  _ = screen.give("Corn", w4)
+  expect screen.give("Teff", w4) == before
+
+  _ = screen.give("Corn", w4)
+  _ = screen.give("Teff", w3)
+  expect screen.after(escape) == before
+  expect previewed_pairs(screen.give("Corn", w2), muddled_samples) == [w1, w3, w4, w2, w5]
+}
+
+test "a pair is checked against the pending sheet" {
+  var screen = screen_for_editing(muddled_samples, five_wells)
+  _ = screen.give("Corn", w2)
+  expect mentions(screen.give("Oat", "GATC+TCAG"), "the pair of Corn")
+  expect mentions(screen.after("{control_u}AGTG+TTCC\r"), "2 samples: by hand")
+}
+
+test "changes that drop the pair of a sample that has reads can be edited, but not applied" {
+  samples = [("Oat", w1), ("Teff", w6), ("Rye", w2)]
+  var screen = screen_for_editing(samples, five_wells[..3])
+  refused = screen.give("Oat", w3)
+  expect refused.has("Oat has reads, so this can't be applied until a sample has {w1}.")
+  expect screen.after("a") == refused and refused[23] == "e edit escape back q quit"
+
+  expect not mentions(screen.give("Teff", w1), "can't be applied")
+  lines = screen.after("a")
+  expect samples.map(((name, _)) => fields_of(lines, name)[2]) == ["300", "100", "200"]
+}
+
+test "e does nothing in the preview of a suggestion, or of undoing a change by hand" {
+  var screen = screen_with(troubled_run)
+  suggested = screen.after("p")
+  expect screen.after("e") == suggested
+
+  _ = screen.after(escape)
+  _ = screen.give("Rye", "GATCCA+TCCTGA")
+  undoing = screen.after("au")
+  expect mentions(undoing, "undoing. Rye: by hand") and screen.after("e") == undoing
+}
+
+test "the next sample can be edited before the preview has been worked out" {
+  var screen = screen_for_editing(three_samples, five_wells[..2])
+  screen.session.send_keys("e{control_u}{w4}\re{control_u}{w5}\r")
+  expect screen.render().text().contains("Sorting the reads again")
+  expect previewed_pairs(screen.after(""), three_samples) == [w1, w2, w5]
+}

@@ -13,11 +13,7 @@ fn preview(edit app: App, proposal: Proposal) {
 
   var selected = app.selected_sample
   ui.panel(title, height: :fill, () => {
-    if app.harmed_row() is some(row) {
-      name = app.run.current.sheet.names[row]
-      ui.text("{name} now has reads, so this correction can't be applied.", style: alarming)
-    }
-
+    if app.harmed_row() is some(row) { harm_warning(app, row) }
     if app.previewed_shift() is some(shift) { shift_range(app, shift) }
     if app.run.is_preview_ready() and app.run.preview is some(after) {
       verdict_counts(after.tally)
@@ -35,6 +31,7 @@ fn preview(edit app: App, proposal: Proposal) {
   app.selected_sample = selected
 
   if app.can_apply() and ui.is_pressed(:char('a'), help: "apply") { app.apply_preview() }
+  if app.is_previewing_by_hand() and ui.is_pressed(:char('e'), help: "edit") { app.open_editor() }
   if app.previewed_shift() is some(shift) {
     end = if shift.direction is :up { "end" } else { "start" }
     if ui.is_pressed(:char('['), help: "{end} higher") { app.move_vacated_row(:up) }
@@ -42,6 +39,17 @@ fn preview(edit app: App, proposal: Proposal) {
   }
 
   if ui.is_pressed(:escape, help: "back") { app.close_preview() }
+}
+
+fn harm_warning(app: App, row: Size) {
+  (name, pair) = (app.run.current.sheet.names[row], app.run.current.sheet.pairs[row])
+  warning = if app.is_previewing_by_hand() {
+    "{name} has reads, so this can't be applied until a sample has {pair}."
+  } else {
+    "{name} now has reads, so this correction can't be applied."
+  }
+
+  ui.text(warning, style: alarming)
 }
 
 // Rows may share a name, so their numbers are given too.
@@ -62,12 +70,11 @@ fn caution(app: App, correction: Correction) {
   ui.text("Tags alone can't prove this, so check the plate map.{moved}", style: doubtful)
 }
 
-// Lists the samples whose tags would change first. Returns the selected position.
+// Returns the selected position.
 fn comparison(app: App, after: Sorting) -> Size {
   before = app.run.current
   outlooks = app.outlooks(after.tally)
-  var rows: List<Size> = List.filled_by(before.sheet.size(), row => row)
-  rows.sort_by(row => before.sheet.pairs[row] == after.sheet.pairs[row])
+  rows = app.compared_rows(after.sheet)
   columns = [
     ui.TableColumn { title: "Sample" },
     tags_column(app),
