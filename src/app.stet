@@ -229,13 +229,16 @@ pub fn App.pending_sheet(self) -> Sheet {
 pub fn App.open_editor(edit self) {
   pending = @pending_sheet()
   rows = if @is_previewing_by_hand() { @compared_rows(pending) } else { @listed_rows() }
-  row = rows[@selected_sample]
-  @editor = Editor { row, text: "{pending.pairs[row]}" }
+  found = by_hand.candidates(@strays_to_study(), @run.current.tally)
+  @editor = Editor.new(pending, rows[@selected_sample], found, @run.mismatches)
 }
 
 pub fn App.set_text(edit self, text: Str) {
-  edit editor = @editor else return
-  if editor.text != text { (editor.text, editor.refusal) = (text, none) }
+  if edit @editor is some(editor) { editor.set_text(text) }
+}
+
+pub fn App.pick_candidate(edit self, toward: Direction) {
+  if edit @editor is some(editor) { editor.pick(toward) }
 }
 
 pub fn App.close_editor(edit self) { @editor = none }

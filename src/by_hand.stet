@@ -1,6 +1,13 @@
 // The rules for giving a sample its tags by hand.
+import ./corrections { least_evidence }
+import ./fixes { Direction }
+import ./forecast
+import ./run { Stray }
 import ./sheet { Sheet }
 import ./tags { Length, Pair, Tag }
+import ./tally { Tally }
+
+const max_choices = 5
 
 pub type Refusal = not_two_tags | bad_letter | too_long(longest: Length) | same_as(row: Size)
 
@@ -10,6 +17,54 @@ pub data Editor {
   text: Text,
   // Why this text was refused, if it has been.
   refusal: Refusal? = none,
+  // These are as of when it opened, so that they don't move under the technician's keys.
+  choices: List<Choice>,
+  // The position of the one that was last copied into the text.
+  picked: Size? = none,
+}
+
+// A candidate, and how far it is from the pair of the sample that's being edited.
+pub data Choice { pair: Pair, reads: Size, distance: Size }
+
+// The strays that may well be some sample's true pair.
+pub fn candidates(strays: [Stray], counts: Tally) -> List<Stray> {
+  least = max(least_evidence, forecast.least_present(counts.total, counts.by_sample.size))
+  strays.filter(
+    stray => stray.reads >= least and not stray.is_ambiguous and not stray.pair.looks_like_a_fault()
+  )
+}
+
+pub fn Editor.new(pending: Sheet, row: Size, found: [Stray], mismatches: Size) -> Editor {
+  own = pending.pairs[row]
+  var choices = found
+    .filter(stray => pending.verdict(stray.pair, mismatches) is not :assigned(_))
+    .map(stray => Choice {
+      pair: stray.pair,
+      reads: stray.reads,
+      distance: own.distance(stray.pair),
+    })
+
+  choices.sort_by(choice => (choice.distance, -choice.reads, "{choice.pair}"))
+  choices.truncate(max_choices)
+  Editor { row, text: "{own}", choices }
+}
+
+pub fn Editor.set_text(edit self, text: Str) {
+  if @text != text { (@text, @refusal) = (text, none) }
+}
+
+// Copies the next choice into the text. At either end of the list, that's the same one again.
+pub fn Editor.pick(edit self, toward: Direction) {
+  at = match (@picked, toward) {
+    (none, :up) => return
+    (none, :down) => 0
+    (some(last), :up) => max(last - 1, 0)
+    (some(last), :down) => min(last + 1, @choices.size - 1)
+  }
+
+  choice = @choices.get(at) else return
+  @set_text("{choice.pair}")
+  @picked = at
 }
 
 // Reads a pair that was typed, such as acgt+TTAG.

@@ -1,4 +1,5 @@
-import ./helpers { pair, sheet_of, w1, w2, w3, w4 }
+import ./helpers { pair, sheet_of, w1, w2, w3, w4, w5 }
+import ./run { Run }
 
 test "a pair is read in either case, and each tag may be as long as the lab's longest" {
   expect "{read_pair(each("AACCGTCA+C", "aaccgtca+c", "AaCcGtCa+c"), 8)}" == "AACCGTCA+C"
@@ -33,4 +34,60 @@ test "a pair that only counts as the same as another sample's is refused" {
 
   // This starts like the sample's own pair too.
   expect give(sheet_of(["AAC+CT", "AAG+CT"]), 0, pair("AA+CT")) fails :same_as(1)
+}
+
+fn candidates_after(listed: [Str], reads: [(Str, Size)]) -> List<Text> {
+  var sorted = Run.new(sheet_of(listed), 1)
+  for (text, count) in reads {
+    for _ in 0..count { sorted.add_read(pair(text)) }
+  }
+
+  candidates(sorted.commonest_strays(100), sorted.current.tally).map(stray => "{stray.pair}")
+}
+
+test "a candidate has at least 3 reads, and a tenth of an even share" {
+  expect candidates_after([w1, w2], [(w3, 3), (w4, 2)]) == [w3]
+  expect candidates_after([w1, w2], [(w1, 181), (w3, 10), (w4, 9)]) == [w3]
+  expect candidates_after([w1, w2], [(w1, 182), (w3, 10), (w4, 9)]) == []
+}
+
+test "a candidate is unknown, and has no N, no absent tag and no tag of one letter" {
+  stray = each(
+    "AACCGTCC+CTGAAGTC",  // This is as close to one sample as to the other.
+    "CCATTGAN+GGTACATC",
+    "CCATTGAC+NGTACATC",
+    "CCATTGAC+",
+    "+GGTACATC",
+    "+",
+    "GGGGGGGG+GGTACATC",
+    "CCATTGAC+AAAA",
+  )
+  expect candidates_after([w1, "AACCGTCG+CTGAAGTC"], [(stray, 100), (w5, 100)]) == [w5]
+}
+
+fn strays_of(reads: [(Str, Size)]) -> List<Stray> {
+  reads.map(((text, count)) => Stray { pair: pair(text), reads: count, is_ambiguous: false })
+}
+
+test "the editor lists five: the nearest, then the commonest, then alphabetically" {
+  found = strays_of([
+    ("TTTA+CCCC", 900),
+    ("AATT+CCCC", 10),
+    ("AAGG+CCCC", 10),
+    ("ATTT+CCCC", 30),
+    ("AAGT+CCCC", 20),
+    ("AACG+CCCC", 10),
+    ("GTGT+ACAC", 999),
+  ])
+  editor = Editor.new(sheet_of([w1, "AAAA+CCCC"]), 1, found, 1)
+  expect editor.choices.map(choice => "{choice.pair} {choice.reads} {choice.distance}")
+    == ["AAGT+CCCC 20 2", "AACG+CCCC 10 2", "AAGG+CCCC 10 2", "AATT+CCCC 10 2", "TTTA+CCCC 900 3"]
+}
+
+test "it leaves out what the pending sheet assigns, even with a wrong letter, and still lists five" {
+  others = List.filled_by(5, at => "{helpers.distant_tag(at)}+TTGGCCAA")
+  found = strays_of([(w3, 500), ("CCATTGAC+GGTACATT", 50)])
+    + strays_of(others.map(text => (text[..], Size(9))))
+  editor = Editor.new(sheet_of([w3, w1]), each(0, 1), found, 1)
+  expect editor.choices.map(choice => "{choice.pair}").sorted() == others.sorted()
 }

@@ -8,7 +8,7 @@ import ./tags { Length, Pair, Tag }
 import ./tally { Tally }
 
 // Early in a run, one read would be enough to fill a sample, but so few may just be noise.
-const least_evidence = 3
+pub const least_evidence = 3
 
 // Trades are listed for this many pairs of samples, each with both columns.
 pub const max_traded_pairs = 50
@@ -367,8 +367,7 @@ fn Study.try_shift(self, shift: Shift, unexplained: [Stray]) -> Correction? {
 // Rules out what's more likely a sequencing fault, or a typing mistake in a listed pair.
 fn could_be_unlisted(pair: Pair, listed: [Pair]) -> Bool {
   letters = pair.first.size() + pair.second.size()
-  [pair.first, pair.second].all(tag => tag.has_only_bases() and not tag.is_one_letter())
-    and listed.all(other => other.distance(pair) > letters / 8)
+  not pair.looks_like_a_fault() and listed.all(other => other.distance(pair) > letters / 8)
 }
 
 // Two samples that a trade fits, and the reads that they'd gain. Either column's trade gives the

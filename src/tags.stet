@@ -212,6 +212,11 @@ pub fn Pair.cut_like(self, model: Pair) -> Pair? {
   Pair { first: @first.first_letters(first_size), second: @second.first_letters(second_size) }
 }
 
+// True if a tag has an N, is absent or is one letter repeated.
+pub fn Pair.looks_like_a_fault(self) -> Bool {
+  [@first, @second].any(tag => not tag.has_only_bases() or tag.is_one_letter())
+}
+
 // How far the pair that was `seen` in a read is from this one, in wrong letters.
 pub fn Pair.distance(self, seen: Pair) -> Size {
   @first.wrong_letters(seen.first) + @second.wrong_letters(seen.second)

@@ -672,6 +672,11 @@ fn Screen.give(edit self, name: Str, text: Str) -> List<Text> {
 // What's in the editor's field.
 fn field(lines: [Text]) -> Str { lines[4] }
 
+// Each is its pair, its reads and its distance.
+fn listed_candidates(lines: [Text]) -> List<Text> {
+  lines[8..22].filter(line => not line.is_empty())
+}
+
 fn screen_for_editing(samples: [(Str, Str)], reads: [(Str, Size)]) -> Screen {
   screen_of(samples, reads, needed_reads: 20_000)
 }
@@ -786,10 +791,13 @@ test "changes by hand add up, and are applied and undone as one correction" {
   expect previewed_pairs(both, muddled_samples) == [w1, w6, w3, w4, w5]
   expect both[23] == "a apply e edit escape back q quit"
 
-  expect field(screen.edit_sample("Rye")) == w6
+  editing = screen.edit_sample("Rye")
+  expect field(editing) == w6 and listed_candidates(editing) == ["{w2} 200 12"]
   expect screen.after(escape) == both
 
-  expect previewed_reads(screen.give("Rye", w2), muddled_samples) == [100, 200, 300, 400, 500]
+  _ = screen.edit_sample("Rye")
+  expect previewed_reads(screen.after("{down_arrow}\r"), muddled_samples)
+    == [100, 200, 300, 400, 500]
   expect mentions(screen.after("a"), "1 correction applied")
   _ = screen.after("u")
   _ = screen.after("a")
@@ -822,7 +830,8 @@ test "changes that drop the pair of a sample that has reads can be edited, but n
   expect refused.has("Oat has reads, so this can't be applied until a sample has {w1}.")
   expect screen.after("a") == refused and refused[23] == "e edit escape back q quit"
 
-  expect not mentions(screen.give("Teff", w1), "can't be applied")
+  expect screen.edit_sample("Teff").has("No candidates to pick from.")
+  expect not mentions(screen.after("{control_u}{w1}\r"), "can't be applied")
   lines = screen.after("a")
   expect samples.map(((name, _)) => fields_of(lines, name)[2]) == ["300", "100", "200"]
 }
@@ -843,4 +852,82 @@ test "the next sample can be edited before the preview has been worked out" {
   screen.session.send_keys("e{control_u}{w4}\re{control_u}{w5}\r")
   expect screen.render().text().contains("Sorting the reads again")
   expect previewed_pairs(screen.after(""), three_samples) == [w1, w2, w5]
+}
+
+// Teff's first two letters are mistyped.
+const t3 = "GGATTGAC+GGTACATC"
+const mistyped_samples: [(Str, Str); 3] = [("Oat", w1), ("Teff", t3), ("Rye", w2)]
+
+const noisy_run: [(Str, Size); 7] = [
+  (w1, 100),
+  (w2, 200),
+  (w3, 300),
+  (w5, 500),
+  (w6, 10),
+  ("GGGGGGGG+GGTACATC", 400),
+  ("CCATTGAN+GGTACATC", 60),
+]
+
+test "a mistyped sample is given the nearest candidate, and only its tag is changed" {
+  var screen = screen_for_editing(mistyped_samples, noisy_run)
+  editing = screen.edit_sample("Teff")
+  expect field(editing) == t3 and editing[7] == "Candidate Reads Distance"
+  expect listed_candidates(editing) == ["{w3} 300 2", "{w5} 500 12"]
+  expect editing[23] == "enter preview down/up pick a candidate ctrl-u clear escape back"
+
+  lines = screen.after("{down_arrow}\r")
+  expect lines[2].contains("Preview. Teff: by hand (unsure)")
+  expect lines[3] == "660 (42.0%) assigned 0 (0.0%) ambiguous 910 (58.0%) unknown"
+  expect fields_of(lines, "Teff")[1..4] == ["{w3}", "0", "360"]
+
+  _ = screen.after("as")
+  expect io.read_text("out.csv") == csv_of(mistyped_samples).replace("GGATTGAC", "CCATTGAC")
+}
+
+test "Down and Up copy the candidates into the field, and stop at the ends of the list" {
+  var screen = screen_for_editing(mistyped_samples, noisy_run)
+  _ = screen.edit_sample("Teff")
+  for (keys, text) in [
+    (up_arrow, t3),
+    (down_arrow, w3),
+    (down_arrow, w5),
+    (down_arrow, w5),
+    (up_arrow, w3),
+    (control_u + "q\r" + up_arrow, w3),
+  ] {
+    lines = screen.after(keys)
+    expect field(lines) == text and lines[5] == ""
+    expect ui.highlighted_text(screen.render()).contains(text) == (text != t3)
+  }
+
+  expect field(screen.after(backspace)) == w3[..16]
+}
+
+test "arriving reads are counted, but don't change the editor" {
+  var screen = screen_for_editing(mistyped_samples, five_wells[..3])
+  _ = screen.edit_sample("Teff")
+  before = screen.after(down_arrow)
+  screen.receive([(t3, 500), (w5, 900)])
+  lines = screen.after("")
+  expect lines[0].starts_with("2,000 of") and lines[2..] == before[2..]
+  expect field(lines) == w3 and listed_candidates(lines) == ["{w3} 300 2"]
+
+  expect mentions(screen.after("\r"), "Teff has reads, so this can't be applied")
+  _ = screen.after("a")
+  expect fields_of(screen.after(escape), "Teff")[1..3] == ["{t3}", "500"]
+}
+
+test "the editor fits at 80 by 24 with the longest tags, five candidates and every message" {
+  long = List.filled_by(7, at => "{helpers.distant_tag(at)}ACGTACGTACGTA+{"TGC".repeat(7)}")
+  var screen = screen_for_editing(
+    [("Oat", long[0][..]), ("Rye", long[1][..])],
+    long[2..].map(text => (text[..], Size(1000))),
+  )
+  screen.app.feed_status = :stopped("the gzip data is damaged")
+  expect screen.edit_sample("Oat")[5] == long[0]
+
+  lines = screen.after("{control_u}{long[1][..30]}\r")
+  expect lines[6] == "That counts as the same as the pair of Rye (sample 2)."
+  expect long[2..].all(text => lines.any(line => line.starts_with("{text} 1,000 ")))
+  expect lines[23].ends_with("escape back") and not mentions(lines, "…")
 }
