@@ -29,8 +29,9 @@ pub type Question = replace_file | quit_unsaved
 pub type App {
   pub readonly plan: Plan,
   pub readonly run: Run,
-  // These three are as of the last `study`.
+  // These four are as of the last `study`.
   pub readonly strays: List<Stray> = [],
+  pub readonly candidate_count: Size = 0,
   pub readonly suggestions: List<Correction> = [],
   pub readonly has_more_trades: Bool = false,
   // What the run's preview is of, if it has one.
@@ -159,6 +160,7 @@ pub fn App.study(edit self) {
   claim @spares_healthy_samples()
 
   @strays = @strays_to_study()
+  @candidate_count = by_hand.candidates(@strays, @run.current.tally).size
   @reads_studied = @run.total()
 
   // The list may be reordered, and the selection follows its correction. Two may have the same fix,

@@ -164,7 +164,7 @@ fn suggestion_list(edit app: App) {
   if count == 0 {
     return ui.panel("Suggested corrections", () => {
       if app.outlooks(app.run.current.tally).has(:empty) {
-        ui.label("No labeling mistake fits the empty samples. They may have failed.", style: muted)
+        unexplained_samples(app)
       } else if unchecked.is_empty() {
         ui.label("Nothing to correct so far.", style: muted)
       }
@@ -199,6 +199,20 @@ fn suggestion_list(edit app: App) {
   })
 
   app.selected_suggestion = selected
+}
+
+fn unexplained_samples(app: App) {
+  if app.candidate_count == 0 {
+    return ui.label(
+      "No labeling mistake fits the empty samples. They may have failed.",
+      style: muted,
+    )
+  }
+
+  candidates = app.candidate_count.with_noun("candidate", "candidates")
+  steps = if app.shows_strays { "Press t, select" } else { "Select" }
+  ui.label("Nothing is suggested, but the unknown pairs include {candidates}.", style: doubtful)
+  ui.label("{steps} an empty sample and press e to give it its tags.", style: doubtful)
 }
 
 fn suggestion_row(correction: Correction) {

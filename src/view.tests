@@ -868,6 +868,40 @@ const noisy_run: [(Str, Size); 7] = [
   ("CCATTGAN+GGTACATC", 60),
 ]
 
+test "if nothing is suggested for an empty sample, the screen counts the candidates and points to e" {
+  var screen = screen_for_editing(mistyped_samples, noisy_run)
+  lines = screen.after("")
+  expect lines.has("Teff {t3} 0 0 empty") and screen.app.suggestions.is_empty()
+  expect lines[20..22] == [
+    "Nothing is suggested, but the unknown pairs include 2 candidates.",
+    "Select an empty sample and press e to give it its tags.",
+  ]
+  expect not mentions(lines, "may have failed")
+  expect screen.after("t")[21].starts_with("Press t, select an empty sample and press e")
+
+  // The candidates come to have less than a tenth of an even share.
+  screen.receive([(w1, 4000), (w2, 4000)])
+  expect mentions(screen.after(""), "include 1 candidate.")
+  screen.receive([(w1, 3000), (w2, 3000)])
+  expect mentions(screen.after(""), "They may have failed")
+}
+
+test "candidates aren't mentioned if no sample is empty" {
+  var screen = screen_for_editing(three_samples, five_wells)
+  expect screen.after("").has("Nothing to correct so far.")
+}
+
+test "the number of candidates fits at 80 by 24, beside every other message" {
+  samples = mistyped_samples[..] + [("Corn", w4), ("Rice", "ACGTACGT+TGCATGCA")]
+  var screen = screen_of(samples, noisy_run[..] + [(w4, Size(25))], needed_reads: 3000)
+  _ = screen.give("Rice", w5)
+  screen.app.feed_status = :stopped("the gzip data is damaged")
+  lines = screen.after("a")
+  expect lines[5].starts_with("Teff ") and lines[16].ends_with("include 1 candidate.")
+  expect lines[18].starts_with("1 sample was not checked") and lines[20] == "Corn"
+  expect lines[22].starts_with("1 correction applied") and lines[23].ends_with("q quit")
+}
+
 test "a mistyped sample is given the nearest candidate, and only its tag is changed" {
   var screen = screen_for_editing(mistyped_samples, noisy_run)
   editing = screen.edit_sample("Teff")
