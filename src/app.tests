@@ -65,7 +65,29 @@ table Arrival      | text: Str {
   no_tags          | "+"
 }
 
-type Step = arrive(Arrival) | preview(choice: u8) | undo | recount | close | apply | save
+// Pairs to enter by hand: the listed ones, some that count as the same as those, and others.
+table Entry     | text: Str {
+  first_listed  | "AACCGTC+CTGA"
+  second_listed | "gatcc+tcagg"
+  third_listed  | "TTGAC+AGCTA"
+  longer        | "GATCCAT+TCAGG"
+  starts_two    | "TTGA+AGCT"
+  swapped       | "CTGA+AACCGTC"
+  other_strand  | "GATCC+CCTGA"
+  too_long      | "CTGATTTA+AACCGTC"
+}
+
+type Row = Int where 0 <= it < 4
+
+type Step =
+  | arrive(Arrival)
+  | preview(choice: u8)
+  | give(Row, Entry)
+  | undo
+  | recount
+  | close
+  | apply
+  | save
 
 // What the technician should find, kept as text.
 type Model {
@@ -75,6 +97,8 @@ type Model {
   previewed: List<List<Text>>? = none,
   // Whether the correction that was last previewed is marked as unsure.
   is_unsure: Bool = false,
+  // The sheet with the changes by hand that are being previewed.
+  pending: List<Text>? = none,
   saved: List<Text> = listed,
   reads: Map<Text, Int> = Map(),
 }
@@ -96,6 +120,52 @@ fn Model.refuses(self) -> Bool {
   false
 }
 
+fn counts_as(a: Str, b: Str) -> Bool {
+  (ones, others) = (a.split('+').list(), b.split('+').list())
+  [0, 1].all(at => ones[at].starts_with(others[at]) or others[at].starts_with(ones[at]))
+}
+
+// Returns false if the pair is refused.
+fn Model.give(edit self, row: Size, typed: Str) -> Bool {
+  in_force = copy @sheets[@sheets.size - 1]
+  var pairs = copy (@pending else in_force)
+  text = typed.upper_ascii()
+  if text.split('+').any(tag => tag.size > 7) { return false }
+
+  if pairs.find(text) is some(holder) { pairs[holder] = copy pairs[row] }
+  pairs[row] = text
+  if pairs.count(other => counts_as(other, text)) > 1 { return false }
+
+  @is_unsure = true
+  if pairs == in_force {
+    (@pending, @previewed) = (none, none)
+  } else {
+    (@pending, @previewed) = (pairs, @sheets + [pairs])
+  }
+
+  true
+}
+
+fn give_by_hand(edit app: App, edit model: Model, row: Size, typed: Str) {
+  // Any other preview has to be left first.
+  if model.pending is none { take_step(edit app, edit model, :close) }
+
+  rows = if model.pending is none {
+    app.listed_rows()
+  } else {
+    app.compared_rows(app.pending_sheet())
+  }
+
+  app.selected_sample = rows.find(row) else panic("it's listed")
+  app.open_editor()
+  expect app.editor?.text == (model.pending else model.sheets[model.sheets.size - 1])[row]
+
+  app.set_text(typed)
+  app.enter_pair()
+  expect model.give(row, typed) == (app.editor is none)
+  app.close_editor()
+}
+
 fn take_step(edit app: App, edit model: Model, step: Step) {
   match step {
     :arrive(arrival) => {
@@ -111,11 +181,15 @@ fn take_step(edit app: App, edit model: Model, step: Step) {
       expect model.sheets.last() != chosen
       model.previewed = model.sheets + [chosen]
       model.is_unsure = app.suggestions[app.selected_suggestion].is_doubtful()
+      model.pending = none
       app.preview_suggestion()
     }
+    :give(row, entry) => give_by_hand(edit app, edit model, row, entry.text)
     :undo => {
       app.preview_undo()
-      if model.sheets.size > 1 { model.previewed = copy model.sheets[..model.sheets.size - 1] }
+      if model.sheets.size > 1 {
+        (model.previewed, model.pending) = (copy model.sheets[..model.sheets.size - 1], none)
+      }
     }
     :recount => {
       app.recount_some()
@@ -123,13 +197,13 @@ fn take_step(edit app: App, edit model: Model, step: Step) {
     }
     :close => {
       app.close_preview()
-      model.previewed = none
+      (model.previewed, model.pending) = (none, none)
     }
     :apply => {
       if not app.is_recounting()
           and not model.refuses()
           and model.previewed.take() is some(sheets) {
-        model.sheets = sheets
+        (model.sheets, model.pending) = (sheets, none)
       }
 
       app.apply_preview()
@@ -146,6 +220,8 @@ fn expect_agreement(app: App, model: Model) {
   expect counts_in(app.run.current.tally) == plain_counts(in_force, model.reads)
   expect app.repaired_text() == csv_of(in_force)
   expect app.has_unsaved_changes() == (in_force != model.saved)
+  expect app.run.preview.map(other => other.sheet.pairs.map(each => "{each}"))
+    == model.previewed.map(sheets => sheets[sheets.size - 1])
   if model.previewed is some(sheets) and not app.is_recounting() {
     expect app.run.preview.map(other => counts_in(other.tally))
       == plain_counts(sheets[sheets.size - 1], model.reads)
@@ -175,6 +251,22 @@ test "the counts and the text to save agree with a plain model, whatever is done
   for step in opening[..each(0, 5, opening.size)] + steps {
     take_step(edit app, edit model, step)
     expect_agreement(app, model)
+  }
+}
+
+// Each is some changes by hand, with reads that arrive before they're applied.
+type Round { entries: [(Row, Entry); 3], arrival: Arrival }
+
+test "several changes by hand, applied or refused together, agree with the model" (
+  rounds: [Round; 3],
+) {
+  var app = app_of(listed), model = Model {}
+  for round in rounds {
+    gives = round.entries.map(((row, entry)) => Step.give(row, entry))
+    for step in gives + [Step.arrive(round.arrival), Step.recount, Step.apply] {
+      take_step(edit app, edit model, step)
+      expect_agreement(app, model)
+    }
   }
 }
 

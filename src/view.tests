@@ -965,3 +965,46 @@ test "the editor fits at 80 by 24 with the longest tags, five candidates and eve
   expect long[2..].all(text => lines.any(line => line.starts_with("{text} 1,000 ")))
   expect lines[23].ends_with("escape back") and not mentions(lines, "…")
 }
+
+const key_sequences: [Str; 14] = [
+  "e",
+  "\r",
+  "a",
+  "p",
+  "u",
+  "s",
+  escape,
+  down_arrow,
+  up_arrow,
+  backspace,
+  "e{down_arrow}\r",
+  "e{control_u}{w1}\r",
+  "e{control_u}{w6}\r",
+  "e{control_u}GATC+TCAG\r",
+]
+
+type KeyChoice = Int where 0 <= it < key_sequences.size
+
+test "no keys preview or save a repeated pair, or drop the pair of a sample that has reads" (
+  choices: [KeyChoice; 12],
+) {
+  var screen =
+    screen_for_editing(mistyped_samples, five_wells[..3].map(((text, _)) => (text, Size(5))))
+  _ = screen.after("")
+  for choice in choices {
+    (before, corrections) = (screen.app.run.current, screen.app.applied.size)
+    _ = screen.after(key_sequences[choice])
+    after = screen.app.run.current.sheet
+    shown = screen.app.run.preview?.sheet else after
+    expect shown.pairs.all(one => shown.pairs.count(other => other.distance(one) == 0) == 1)
+    if io.exists("out.csv") {
+      expect SheetFile.parse(io.read_text("out.csv")).sheet.size() == 3
+    }
+
+    if screen.app.applied.size < corrections { continue }
+
+    for row, reads in before.tally.by_sample {
+      expect reads == 0 or after.pairs.has(before.sheet.pairs[row])
+    }
+  }
+}
