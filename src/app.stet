@@ -49,12 +49,12 @@ pub type App {
   pub selected_suggestion: Size = 0,
   file: SheetFile,
   saved: Sheet? = none,
-  // The longest tag on the lab's sheet.
   pub readonly tag_length: Length,
   reads_studied: Size = 0,
   // Every read so far, before it was cut.
   whole_reads: ProofOnly<List<Pair>> = proof_only([]),
 }
+  claim @tag_length == @file.sheet.longest_tag()
   claim @run.reads == @whole_reads.map(seen => seen.first_letters(@tag_length))
   // Each sheet that was, is or may come to be in force has the lab's samples, and no longer tags.
   claim is_version_of(@file, @tag_length, @run.current.sheet)
@@ -84,6 +84,16 @@ pub type App {
     close_preview,
     apply_preview,
   ] { @proposal == old @proposal }
+  // Nor do they change the editor.
+  claim every method except [open_editor, set_text, pick_candidate, close_editor, enter_pair] {
+    @editor == old @editor
+  }
+  // An editor stays with its sample and its list for as long as it's open.
+  claim every method except [open_editor] {
+    if @editor is some(now) {
+      (old @editor)?.row == now.row and (old @editor)?.choices == now.choices
+    }
+  }
   claim every method except [mark_saved] { @saved == old @saved }
   claim every method except [add_read] { @whole_reads == old @whole_reads }
   claim every method {
@@ -222,6 +232,12 @@ pub fn App.is_previewing_by_hand(self) -> Bool {
 
 // The sheet in force, with any changes by hand that are being previewed.
 pub fn App.pending_sheet(self) -> Sheet {
+  claim if @is_previewing_by_hand() {
+    @run.preview?.sheet == result
+  } else {
+    @run.current.sheet == result
+  }
+
   match @proposal {
     some(:correct(correction)) if correction.fix is :by_hand => correction.sheet
     else => @run.current.sheet
@@ -247,6 +263,28 @@ pub fn App.close_editor(edit self) { @editor = none }
 
 // Adds the editor's pair to the pending changes, or leaves the editor open with the reason why not.
 pub fn App.enter_pair(edit self) {
+  // Only the edited sample and any that it exchanges with are changed, and they get just those
+  // pairs.
+  claim if (old @editor) is some(entered) and @editor is none {
+    by_hand.is_typed_pair(entered.text, @file.sheet.longest_tag())
+      and Pair.parse(entered.text) is some(pair)
+      and by_hand.is_given(
+        (old self).pending_sheet().pairs,
+        entered.row,
+        pair,
+        @pending_sheet().pairs,
+      )
+  } else {
+    @proposal == old @proposal and @editor?.text == (old @editor)?.text
+  }
+
+  // It's only refused for its form or for being too like another sample's, whatever the reads.
+  claim if (old @editor) is some(entered) and @editor is not none {
+    not by_hand.is_typed_pair(entered.text, @file.sheet.longest_tag())
+      or (Pair.parse(entered.text) is some(pair)
+        and by_hand.is_too_alike(@pending_sheet().pairs, entered.row, pair))
+  }
+
   pending = @pending_sheet()
   edit editor = @editor else return
   changed = {

@@ -69,11 +69,37 @@ pub fn Editor.pick(edit self, toward: Direction) {
 
 // Reads a pair that was typed, such as acgt+TTAG.
 pub fn read_pair(text: Str, longest: Length) -> Pair {
+  claim succeeds == is_typed_pair(text, longest)
+
+  // It has just the letters that were typed.
+  claim if succeeds {
+    Pair.parse(text) == result
+      and text.size == result.first.size() + 1 + result.second.size()
+      and result.fits_in(longest)
+  }
+
   (first, some(second)) = text.cut('+') else fail Refusal.not_two_tags
   Pair { first: read_tag(first, longest), second: read_tag(second, longest) }
 }
 
+pub spec fn is_typed_pair(text: Str, longest: Int) -> Bool {
+  text.cut('+') is (first, some(second))
+    and is_typed_tag(first.bytes, longest)
+    and is_typed_tag(second.bytes, longest)
+}
+
+spec fn is_typed_tag(letters: [u8], longest: Int) -> Bool {
+  1 <= letters.size <= longest
+    and every letter in letters { letter is 'A' | 'C' | 'G' | 'T' | 'a' | 'c' | 'g' | 't' }
+}
+
 fn read_tag(letters: [u8], longest: Length) -> Tag {
+  claim never panics
+  claim succeeds == is_typed_tag(letters, longest)
+  claim if succeeds {
+    Tag.parse(letters) == result and result.size() == letters.size
+  }
+
   if letters.is_empty() { fail Refusal.not_two_tags }
   if not letters.all(letter => letter.lower_ascii() is 'a' | 'c' | 'g' | 't') {
     fail Refusal.bad_letter
@@ -81,12 +107,33 @@ fn read_tag(letters: [u8], longest: Length) -> Tag {
 
   // `Tag.parse` would leave off the letters that it has no room for.
   if letters.size > longest { fail Refusal.too_long(longest) }
-  Tag.parse(letters) else panic("they're all bases")
+  tag = Tag.parse(letters) else panic("they're all bases")
+  proof tags.parsing_keeps_every_letter(letters, tag)
+  tag
+}
+
+// The sample in `row` has `pair`, any that had that pair has the sample's old one, and every other
+// has what it had.
+pub spec fn is_given(before: [Pair], row: Int, pair: Pair, after: [Pair]) -> Bool {
+  0 <= row < before.size and after.size == before.size and every other, had in before {
+    after[other] == if other == row { pair } else if had == pair { before[row] } else { had }
+  }
+}
+
+// True if `pair` can't be told apart from another sample's, and isn't exactly any sample's.
+pub spec fn is_too_alike(pairs: [Pair], row: Int, pair: Pair) -> Bool {
+  not pairs.has(pair) and any other, had in pairs { other != row and had.clashes_with(pair) }
 }
 
 // Gives `pair` to the sample in `row`. If another has exactly that pair, the two exchange pairs.
 pub fn give(before: Sheet, row: Size, pair: Pair) -> Sheet {
   require row < before.size()
+  claim never panics
+  claim if succeeds {
+    result.names == before.names and is_given(before.pairs, row, pair, result.pairs)
+  }
+
+  claim fails == is_too_alike(before.pairs, row, pair)
 
   var pairs = copy before.pairs
   if before.pairs.find(pair) is some(holder) {
@@ -97,6 +144,12 @@ pub fn give(before: Sheet, row: Size, pair: Pair) -> Sheet {
     }
 
     pairs[row] = pair
+  }
+
+  prove every a: Pair {
+    every b: Pair { a.clashes_with(b) == b.clashes_with(a) }
+  } by {
+    tags.clashing_is_mutual(a, b)
   }
 
   before.with_pairs(pairs) else panic("no two of them clash")

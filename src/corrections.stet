@@ -29,6 +29,8 @@ pub data Correction {
 }
 
 pub fn by_hand(current: Sheet, take corrected: Sheet) -> Correction {
+  claim result.fix is :by_hand and result.sheet == old corrected
+
   rows = List.filled_by(current.size(), row => Size(row))
   changed_rows = rows.filter(row => corrected.pairs[row] != current.pairs[row])
   Correction { fix: :by_hand, sheet: corrected, changed_rows }

@@ -34,12 +34,16 @@ pub fn Tag.parse(letters: [u8]) -> Tag? {
     every place in 0..max_letters { tag.code_at(place) == code_in(letters, place) }
   }
 
+  claim if result is some(tag) { tag.has_clear_top_bit() }
+
   var tag = Tag { codes: 0 }
   for place, letter in letters {
     // The letters so far are packed, and the later places are still clear.
     invariant every each in 0..max_letters {
       tag.code_at(each) == if each < place { code_in(letters, each) } else { 0 }
     }
+
+    invariant tag.has_clear_top_bit()
 
     code = try code_of(letter)
     if place < max_letters { tag = tag.with_code(place, code) }
@@ -48,15 +52,32 @@ pub fn Tag.parse(letters: [u8]) -> Tag? {
   tag
 }
 
+pub proof fn parsing_keeps_every_letter(letters: [u8], tag: Tag) {
+  require Tag.parse(letters) == tag, 1 <= letters.size <= max_letters
+  claim tag.size() == letters.size
+
+  prove tag.code_at(letters.size - 1) != 0
+  prove tag.size() >= letters.size
+  prove if tag.size() > letters.size { tag.code_at(tag.size() - 1) == 0 }
+  prove if tag.size() == max_letters and tag.has_clear_top_bit() {
+    tag.code_at(max_letters - 1) != 0
+  } by bits
+}
+
 spec fn code_in(letters: [u8], place: Int) -> u64 {
   if 0 <= place < letters.size { code_of(letters[place]) else 0 } else { 0 }
 }
+
+// The letters leave the word's top bit unused.
+spec fn Tag.has_clear_top_bit(self) -> Bool { @codes < 1 << 63 }
 
 inline fn Tag.with_code(self, place: Place, code: u64) -> Tag {
   proved require @code_at(place) == 0 and code < 8
   claim every each in 0..max_letters {
     result.code_at(each) == if each == place { code } else { @code_at(each) }
   } by bits
+
+  claim if @has_clear_top_bit() { result.has_clear_top_bit() } by bits
 
   Tag { codes: @codes | (code << (3 * place)) }
 }
@@ -245,6 +266,10 @@ pub fn Pair.clashes_with(self, other: Pair) -> Bool {
   claim if result and @has_only_bases() and other.has_only_bases() { @counts_as(other) }
 
   @first.agrees_with(other.first) and @second.agrees_with(other.second)
+}
+
+pub proof fn clashing_is_mutual(a: Pair, b: Pair) {
+  claim a.clashes_with(b) == b.clashes_with(a) by bits
 }
 
 pub proof fn pairs_that_share_a_read_clash(a: Pair, b: Pair, seen: Pair) {
