@@ -53,6 +53,7 @@ pub fn Sheet.with_pairs(self, pairs: [Pair]) -> Sheet? {
 
   var new_pairs = List<Pair>()
   for later, pair in pairs {
+    // None of the rows so far clash.
     invariant every row in 0..later {
       every earlier in 0..row { not pairs[earlier].clashes_with(pairs[row]) }
     }

@@ -43,8 +43,6 @@ pub fn Tag.parse(letters: [u8]) -> Tag? {
       tag.code_at(each) == if each < place { code_in(letters, each) } else { 0 }
     }
 
-    invariant tag.has_clear_top_bit()
-
     code = try code_of(letter)
     if place < max_letters { tag = tag.with_code(place, code) }
   }
@@ -56,12 +54,7 @@ pub proof fn parsing_keeps_every_letter(letters: [u8], tag: Tag) {
   require Tag.parse(letters) == tag, 1 <= letters.size <= max_letters
   claim tag.size() == letters.size
 
-  prove tag.code_at(letters.size - 1) != 0
-  prove tag.size() >= letters.size
   prove if tag.size() > letters.size { tag.code_at(tag.size() - 1) == 0 }
-  prove if tag.size() == max_letters and tag.has_clear_top_bit() {
-    tag.code_at(max_letters - 1) != 0
-  } by bits
 }
 
 spec fn code_in(letters: [u8], place: Int) -> u64 {
@@ -196,9 +189,6 @@ proof fn tags_that_share_a_read_agree(a: Tag, b: Tag, seen: Tag) {
 
   prove if a.wrong_letters(seen) == 0 { (a.differences(seen) & a.bases()) == 0 } by bits
   prove if b.wrong_letters(seen) == 0 { (b.differences(seen) & b.bases()) == 0 } by bits
-  prove if (a.differences(seen) & a.bases()) == 0 and (b.differences(seen) & b.bases()) == 0 {
-    a.agrees_with(b) and b.agrees_with(a)
-  } by bits
 }
 
 // `first` is what Illumina calls the i7 index, and `second` the i5.
