@@ -1,5 +1,5 @@
 #!/usr/bin/env python3
-"""Has the built program repair large sheets that have a partial slip, or very many trades."""
+"""Has the built program repair large sheets that have a partial slip, typos or many trades."""
 import random
 import resource
 from pathlib import Path
@@ -20,14 +20,14 @@ def sheet_text(pairs):
 
 
 def repaired(listed, sequenced, offer, keys, preview):
-    """Previews the first correction, presses `keys`, and returns what's then saved."""
+    """Presses `keys` to preview a correction, and returns what's saved once it's applied."""
     Path("sheet.repaired.csv").unlink(missing_ok=True)
     Path("sheet.csv").write_text(sheet_text(listed))
     Path("reads").write_text("".join(f"{first}+{second}\n" for first, second in sequenced) * 20)
     with Monitor("sheet.csv", "reads", "--run-reads", "1G", "--need", "100k") as monitor:
         monitor.wait_for(f"{20 * len(sequenced):,} of")
         monitor.wait_for(offer)
-        monitor.press("p" + keys)
+        monitor.press(keys)
         monitor.wait_for(preview)
         monitor.press("as")
         monitor.wait_for("Saved")
@@ -37,7 +37,7 @@ def repaired(listed, sequenced, offer, keys, preview):
 
 def check_a_trade(listed, sequenced, offers):
     """The trades all gain as much, so any may be selected. It has to fill two rows, and no more."""
-    saved = repaired(listed, sequenced, f"{offers} suggested corrections", "", "Samples would be")
+    saved = repaired(listed, sequenced, f"{offers} suggested corrections", "p", "Samples would be")
     pairs = [tuple(line.split(",")[1:]) for line in saved.splitlines()[1:]]
     a, b = [row for row, pair in enumerate(listed) if pairs[row] != pair]
     crossed = {(listed[a][0], listed[b][1]), (listed[b][0], listed[a][1])}
@@ -49,7 +49,16 @@ right = list(zip(firsts, seconds))
 
 slipped = right[:100] + right[101:] + [tuple(random_tags(2))]
 chosen = "(samples 101 to 1536) │ │ 30,720 (100.0%) assigned"
-assert repaired(slipped, right, "move both tags down", "]" * 100, chosen) == sheet_text(right)
+assert repaired(slipped, right, "move both tags down", "p" + "]" * 100, chosen) == sheet_text(right)
+
+# Every first tag has two wrong letters, so there are as many candidates as samples. The first
+# sample is given the nearest of them, or else a pair that's typed.
+next_letter = str.maketrans("ACGT", "CGTA")
+mistyped = [(first[:2].translate(next_letter) + first[2:], second) for first, second in right]
+picking, typing = "e\x1b[B\r", "e\x15" + "+".join(right[-1]).lower() + "\r"
+for keys, given in [(picking, right[0]), (typing, right[-1])]:
+    saved = repaired(mistyped, right, "include 1,536 candidates", keys, "20 (0.1%) assigned")
+    assert saved == sheet_text([given] + mistyped[1:])
 
 # With one column upside down, each sample has traded a tag with the one opposite it.
 check_a_trade(list(zip(firsts, reversed(seconds))), right, offers=2 * 50)
