@@ -1,10 +1,10 @@
 # Notes
 
 ## Open questions about the spec
-- **Should a candidate be cut to the length of the sample's own tags?** Today it's a pair just as the
-  unassigned list has it, cut to the lab's longest tag. So on a sheet of several lengths it can have
-  letters past a short tag, which have to be deleted in the field. If those letters vary, its reads
-  are spread over several pairs, and each may be too rare to be a candidate.
+- **Should a candidate be cut to the length of the sample's own tags?** Today it's a pair just as
+  the unassigned list has it, cut to the lab's longest tag. So on a sheet of several lengths it can
+  have letters past a short tag, which have to be deleted in the field. If those letters vary, its
+  reads are spread over several pairs, and each may be too rare to be a candidate.
 
 ## Rules that must always hold
 1. Every read is counted once, as assigned, ambiguous or unknown.
@@ -13,7 +13,8 @@
 3. No correction that I'm offered, and no sheet that I preview or save, gives two samples the same
    pair of tags.
 4. A preview changes nothing, and its counts are the ones I'd get from the corrected sheet.
-5. Saving never harms my original sheet or my reads, and the repaired sheet differs only in its tags.
+5. Saving never harms my original sheet or my reads, and the repaired sheet differs only in its
+   tags.
 6. I'm never told that a sample has enough reads when it hasn't, or that it's on track when its
    projection falls short.
 7. A correction keeps on the sheet the pair of every sample that has reads, both when it's suggested
@@ -93,9 +94,9 @@
 **Changes by hand**
 - `e` edits the selected sample, in the table of samples or in a preview by hand. In the editor
   every letter is text, Ctrl-U clears the whole field, and Esc goes back one screen.
-- A pair is `FIRST+SECOND`, in either case and with no spaces. Each tag is one or more of A, C, G and
-  T, no longer than the longest on the lab's sheet. Anything else is refused, and the text stays,
-  with the reason until it's changed.
+- A pair is `FIRST+SECOND`, in either case and with no spaces. Each tag is one or more of A, C, G
+  and T, no longer than the longest on the lab's sheet. Anything else is refused, and the text
+  stays, with the reason until it's changed.
 - If another sample has exactly that pair, the two exchange pairs. A pair that otherwise counts as
   the same as another sample's is refused, naming that sample. Both go by the pending sheet.
 - A "candidate" is a pair that's unknown to the sheet in force, with at least 3 reads and a tenth of
@@ -116,6 +117,7 @@
 **Saving**
 - An `--out` that's a folder is refused at the start. One in a missing folder only fails when it's
   saved, and can be tried again once the folder has been made.
-- Only applied corrections are saved. Columns that name a tag, such as `I7_Index_ID`, aren't changed.
+- Only applied corrections are saved. Columns that name a tag, such as `I7_Index_ID`, aren't
+  changed.
 - It asks before replacing a file that this session didn't save, or that has been edited since, and
   before `q` drops unsaved corrections. Ctrl-C and signals quit without asking.

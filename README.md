@@ -4,7 +4,8 @@ A full-screen terminal monitor for a sequencing run. It follows a growing file o
 DNA tags among the samples on the lab's sheet, and projects which samples will get enough reads.
 When a sample is empty, it studies the commonest unassigned tags for a labeling mistake that would
 explain it: a swapped pair, a tag that two samples have traded, reversed or complemented letters, or
-a sheet shifted by one row. You can preview a correction, apply it and save a repaired sheet.
+a sheet shifted by one row. You can preview a correction or give a sample its tags by hand, apply
+the change and save a repaired sheet.
 
 ## Try it
 This builds the monitor, starts a pretend sequencer that runs for a minute, and watches it:
@@ -24,20 +25,38 @@ is left.
 | arrows, Tab | Move within a list, and between the table and the corrections |
 | `p` or Enter | Previews the selected correction. Then `a` applies it, and Esc goes back |
 | `[`, `]` | In the preview of a shift, move the row at which the slip began up or down the sheet |
+| `e` | Edits the selected sample's pair, in the table of samples or in a preview by hand |
 | `u` | Previews undoing the last correction |
 | `s` | Saves the repaired sheet |
 | `q` | Quits |
 
+## Giving a sample its tags by hand
+When the plate map has the answer, select the sample and press `e`. Type its pair as `FIRST+SECOND`,
+or press Down and Up to pick one of the five nearest *candidates*, which are common unknown pairs
+that don't look like sequencing faults. Left, Right and Backspace edit, Ctrl-U clears, Enter
+previews and Esc goes back. If another sample has exactly that pair, the two exchange pairs.
+
+In the preview, `e` edits another sample, and the changes add up. `a` applies them as one
+correction, and Esc drops them all.
+
+- The pair of a sample that has reads has to stay on the sheet, so `a` does nothing until you've
+  given that pair to some sample.
+- Mending a one-letter typo therefore takes `--mismatches 0`. By default the sample gets its reads
+  despite the typo, and so its mistyped pair can't be dropped.
+- A slip with no offer is put right by hand. That can happen where samples share tags and only part
+  of one column has slipped, or where a spare pair was inserted partway down.
+
 ## What it takes
 - **The sheet** is CSV with the columns `Sample_ID`, `index` and `index2` (or `sample`, `i7` and
   `i5`). It may have other columns, and Illumina's other sections, but just one table of samples.
-- **The reads** are FASTQ whose titles end like `1:N:0:ACGTACGT+TTAGGCAT`, or else one such pair to a
-  line. The file may be gzipped, and may still be growing.
+- **The reads** are FASTQ whose titles end like `1:N:0:ACGTACGT+TTAGGCAT`, or else one such pair to
+  a line. The file may be gzipped, and may still be growing.
 - `--run-reads` is how many reads the whole run should yield, and `--need` is how many are enough
   for one sample. Either may end in k, M, or G or B for billions. If `--need` is so low that a few
   strays could meet it, the screen names the samples that weren't checked for mistakes.
 - `--mismatches` is how many letters of a read's two tags may be wrong in all. The default is 1.
-- `--out` is where to save. For plate7.csv, the default is plate7.repaired.csv in the working folder.
+- `--out` is where to save. For plate7.csv, the default is plate7.repaired.csv in the working
+  folder.
 
 Memory grows with the number of different pairs. 100 million reads of 384 samples, a tenth of them
 random noise, took 34 s to read, 16 s to preview and 640 MB.
@@ -58,17 +77,19 @@ can trade with any of the other. With 384 wells each, a study takes 0.1 s and 6 
 - Two samples that traded both tags can't be noticed, since the run looks healthy.
 
 ## What's proved
-- **Counting.** Each pair of tags that's taken in adds exactly one read. Whatever has been previewed,
-  applied or undone, each sample's count, the ambiguous count and the unknown count are what the
-  sheet in force gives when every pair so far is sorted by itself, and they add up to the total. The
-  same holds of a finished preview and its sheet. Finding the pairs in the file is only tested.
+- **Counting.** Each pair of tags that's taken in adds exactly one read. Whatever has been
+  previewed, applied or undone, each sample's count, the ambiguous count and the unknown count are
+  what the sheet in force gives when every pair so far is sorted by itself, and they add up to the
+  total. The same holds of a finished preview and its sheet. Finding the pairs in the file is only
+  tested.
 - **Sorting.** A read is only given to a sample that's within the allowed mismatches and closer than
   every other, and always is if there's such a sample. One that's equally close to two goes to
   neither, and one with no wrong letter always reaches its sample. A tag's distance is its number of
   wrong letters. The table of letters, and adding the two tags' distances, are only tested.
-- **Sheets.** No sheet that the program holds, and so no correction that it offers, gives two samples
-  the same pair of tags, even counting a tag as the same as one that it starts. (Each proposed sheet
-  is checked, and dropped if it does.) A correction never adds, drops or renames a sample.
+- **Sheets.** No sheet that the program holds, and so no correction that it offers, gives two
+  samples the same pair of tags, even counting a tag as the same as one that it starts. (Each
+  proposed sheet is checked, and dropped if it does.) A correction never adds, drops or renames a
+  sample.
 - **Corrections.** A correction keeps on the sheet the pair of each sample that is "enough" or "on
   track" or has a tenth of an even share, both when it's suggested and at the moment when it's
   applied. (This too is checked, each time.) Unless it's marked "unsure", that pair stays with the
@@ -77,6 +98,12 @@ can trade with any of the other. With 384 wells each, a study takes 0.1 s and 6 
 - **Ranges and trades.** A shift changes no row outside its range, whether that was offered or
   chosen, and a trade changes none but its two. Choosing a range only moves the vacated row, the way
   that was asked, and arriving reads never change what's being previewed.
+- **Changes by hand.** Entering a pair gives the editor's sample exactly that pair, gives any sample
+  that had it the other's old one, and changes no other row of the pending sheet. It's refused just
+  if it isn't two tags of A, C, G and T, none longer than the lab's longest, or if it counts as the
+  same as another sample's without being exactly that. Arriving reads never change the editor. The
+  rules above for sheets, and for applying a correction, cover these changes too. That the editor
+  opens on the selected sample is only tested.
 - **Previewing and undoing.** A preview leaves the sheet in force and its counts alone. Applying one
   puts in force just the sheet and the counts that were previewed, and nothing else changes the
   sheet. Undoing gives back the sheet from before the last correction, and in the end the lab's own.
@@ -98,8 +125,10 @@ wrong text is only tested.
 - Finding the tags in the file, once each, as it grows or the disk fails, and noticing that it has
   been replaced.
 - Reading the options and the sheet, and so that no sample in its file is passed over.
-- Which corrections are found, if any, and their order. They're suggestions: one marked "unsure" fits
-  the reads, but only the plate map can confirm it.
+- Which corrections are found, if any, and their order. They're suggestions: one marked "unsure"
+  fits the reads, but only the plate map can confirm it.
+- Which 50 pairs of samples have their trades listed, which pairs are candidates, and which of those
+  the editor lists.
 - That `[` and `]` stop at the nearest row that passes the checks, and which samples are named as
   not checked.
 - That a preview finishes, that a save goes through, and when it asks first.
