@@ -1,10 +1,10 @@
 # Notes
 
 ## Open questions about the spec
-- **Should a candidate be cut to the length of the sample's own tags?** Today it's a pair just as
-  the unassigned list has it, cut to the lab's longest tag. So on a sheet of several lengths it can
-  have letters past a short tag, which have to be deleted in the field. If those letters vary, its
-  reads are spread over several pairs, and each may be too rare to be a candidate.
+- **May `c` cut the tags of a sample that already has reads?** If a run read 7 letters of an
+  8-letter tag, the missing one is the one mismatch that's allowed, so the sample has reads. Cutting
+  would take its pair off the sheet, which rule 7 forbids. So today `c` is refused there, and points
+  to `--mismatches 0`. Allowing it means that rule 7 has to take a cut pair for the whole one.
 
 ## Rules that must always hold
 1. Every read is counted once, as assigned, ambiguous or unknown.
@@ -19,10 +19,13 @@
    projection falls short.
 7. A correction keeps on the sheet the pair of every sample that has reads, both when it's suggested
    and at the moment when it's applied. It's marked "unsure" if it hands such a pair to another
-   sample. That goes for a change by hand too.
+   sample. That goes for a change by hand and for a cut too.
 8. Whatever range I choose for a shift, the rows outside it keep their tags.
 9. A change by hand alters only the samples that I edited and those they exchanged with, and each
    gets exactly the pair that was entered or exchanged.
+10. Cutting only takes letters off the ends of tags, and never one that the run had read when I
+    pressed `c`.
+11. Undoing a cut gives back every letter.
 
 ## Other rules that a user would notice
 **The sheet**
@@ -107,11 +110,28 @@
 - Down and Up copy a candidate into the field, and stop at the list's ends. The first Down takes the
   first, and Up does nothing before that.
 - When samples are empty, nothing is suggested and there are candidates, the screen gives their
-  number and points to `e`, instead of "They may have failed".
+  number and points to `e`, instead of "They may have failed", unless it points to `c`.
 - The preview is titled "by hand", and is always "unsure". Any sample may be changed, and the change
   needn't gain reads. Changes add up, and are applied and undone as one correction.
 - If the changes come to nothing, the preview closes. Esc in the preview drops them all. While they
   would break rule 7, `a` does nothing, but `e` still works.
+- All of this, with the help for its keys, fits at 80 by 24.
+
+**Cutting the tags**
+- A column's "read length" is the most letters that any read so far has had for that tag. An N
+  counts as a letter. The two columns may differ.
+- `c`, in either table, previews the sheet in force with each tag cut to its column's read length. A
+  tag keeps its first letters, and one that's no longer than that stays as it is.
+- The preview's title has "cut the tags", and it isn't "unsure". It needn't gain reads, and arriving
+  reads never change its tags. It's applied, saved and undone as one correction, and later
+  corrections start from the cut tags.
+- `c` changes nothing and says why if a column has had no letters, if no tag is longer than was
+  read, if two samples' cut pairs would count as the same (rule 3), or if it would cut a tag of a
+  sample that has reads (rule 7). The first of those that applies is given, with the samples named.
+- That reason stays until the next key, or until arriving reads make it untrue.
+- When samples are empty, nothing is suggested and `c` would open a preview, the screen says that
+  the run read fewer letters than the sheet has. It points to `c`, instead of to `e` or "They may
+  have failed".
 - All of this, with the help for its keys, fits at 80 by 24.
 
 **Saving**
