@@ -302,7 +302,7 @@ pub fn App.enter_pair(edit self) {
   if changed == @run.current.sheet { return @close_preview() }
 
   @run.start_preview(changed)
-  @proposal = :correct(corrections.by_hand(@run.current.sheet, changed))
+  @proposal = :correct(corrections.asked_for(:by_hand, @run.current.sheet, changed))
   @selected_sample = 0
 }
 

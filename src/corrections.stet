@@ -18,8 +18,8 @@ pub data Correction {
   // The corrected sheet. Like any Sheet, it can't give two samples the same pair of tags.
   sheet: Sheet,
   changed_rows: List<Size>,
-  // The rest is the evidence by which suggestions are ranked, so a change by hand has none.
-  // Those of the changed rows that would have reads.
+  // The rest is the evidence by which suggestions are ranked, so a cut or a change by hand has
+  // none. Those of the changed rows that would have reads.
   supported_rows: List<Size> = [],
   // The common strays that it would assign.
   recovered: List<Stray> = [],
@@ -28,12 +28,13 @@ pub data Correction {
   relabeled: Size = 0,
 }
 
-pub fn by_hand(current: Sheet, take corrected: Sheet) -> Correction {
-  claim result.fix is :by_hand and result.sheet == old corrected
+// A correction that the technician asks for, and that no study suggests.
+pub fn asked_for(fix: Fix, current: Sheet, take corrected: Sheet) -> Correction {
+  claim result.fix == fix and result.sheet == old corrected
 
   rows = List.filled_by(current.size(), row => Size(row))
   changed_rows = rows.filter(row => corrected.pairs[row] != current.pairs[row])
-  Correction { fix: :by_hand, sheet: corrected, changed_rows }
+  Correction { fix, sheet: corrected, changed_rows }
 }
 
 pub fn Correction.recovered_reads(self) -> Int { @recovered.sum(stray => stray.reads) }

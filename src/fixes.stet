@@ -144,12 +144,12 @@ pub fn Trade.apply(self, pairs: [Pair]) -> List<Pair> {
   traded
 }
 
-pub type Fix = rewrite(Rewrite) | shift(Shift) | trade(Trade) | by_hand
+pub type Fix = rewrite(Rewrite) | shift(Shift) | trade(Trade) | by_hand | cut
 
 // True if the fix may change this row's tags.
 pub spec fn Fix.covers(self, row: Int) -> Bool {
   match self {
-    :rewrite(_) | :by_hand => true
+    :rewrite(_) | :by_hand | :cut => true
     :shift(shift) => shift.top <= row <= shift.bottom
     :trade(trade) => row == trade.upper or row == trade.lower
   }
@@ -161,5 +161,6 @@ pub fn Fix.describe(self) -> Text {
     :shift(shift) => "move {shift.column.title} {shift.direction.name} one row"
     :trade(trade) => "trade {trade.column.title}"
     :by_hand => "by hand"
+    :cut => "cut the tags"
   }
 }
