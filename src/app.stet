@@ -2,6 +2,7 @@
 // screen.
 import ./by_hand { Editor }
 import ./corrections { Correction }
+import ./cutting { Obstacle, ReadLengths }
 import ./feed
 import ./fixes { Direction, Shift }
 import ./forecast { Outlook, Plan }
@@ -41,6 +42,8 @@ pub type App {
   pub feed_status: feed.Status = :reading,
   pub question: Question? = none,
   pub save_failure: Text? = none,
+  // Why the tags weren't cut, if that's the last thing that was asked for.
+  pub cut_refusal: Obstacle? = none,
   pub shows_strays: Bool = false,
   pub lists_worst_first: Bool = true,
   // A position in the table as it's listed, which isn't a row of the sheet.
@@ -50,6 +53,7 @@ pub type App {
   file: SheetFile,
   saved: Sheet? = none,
   pub readonly tag_length: Length,
+  read_lengths: ReadLengths = ReadLengths {},
   reads_studied: Size = 0,
   // Every read so far, before it was cut.
   whole_reads: ProofOnly<List<Pair>> = proof_only([]),
@@ -80,6 +84,7 @@ pub type App {
     preview_suggestion,
     move_vacated_row,
     enter_pair,
+    preview_cut,
     preview_undo,
     close_preview,
     apply_preview,
@@ -116,6 +121,7 @@ pub fn App.add_read(edit self, seen: Pair) {
   claim @whole_reads == old @whole_reads + [seen]
 
   @run.add_read(seen.first_letters(@tag_length))
+  @read_lengths.include(seen)
   @whole_reads = proof_only(@whole_reads + [seen])
 }
 
@@ -303,6 +309,21 @@ pub fn App.enter_pair(edit self) {
 
   @run.start_preview(changed)
   @proposal = :correct(corrections.asked_for(:by_hand, @run.current.sheet, changed))
+  @selected_sample = 0
+}
+
+fn App.cut_tags(self) -> Correction {
+  cutting.cut_tags(@run.current.sheet, @read_lengths, @run.current.tally, @plan)
+}
+
+pub fn App.preview_cut(edit self) {
+  correction = @cut_tags() catch obstacle {
+    @cut_refusal = obstacle
+    return
+  }
+
+  @run.start_preview(correction.sheet)
+  @proposal = :correct(correction)
   @selected_sample = 0
 }
 

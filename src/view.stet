@@ -7,6 +7,7 @@ import extra/tui { Run, Style }
 import ./app { App, Proposal, Question }
 import ./by_hand { Editor, Refusal }
 import ./corrections { Correction, max_traded_pairs }
+import ./cutting { Obstacle }
 import ./destination { Destination }
 import ./feed
 import ./fixes { Shift }
@@ -34,6 +35,7 @@ pub fn show(edit app: App, out: Destination) {
 fn overview(edit app: App, out: Destination) {
   if app.shows_strays { stray_table(edit app) } else { sample_table(edit app) }
   suggestion_list(edit app)
+  cut_status(edit app)
   save_status(app, out)
 
   if not app.suggestions.is_empty()
@@ -42,6 +44,7 @@ fn overview(edit app: App, out: Destination) {
   }
 
   if not app.shows_strays and ui.is_pressed(:char('e'), help: "edit") { app.open_editor() }
+  if ui.is_pressed(:char('c'), help: "cut") { app.preview_cut() }
 
   // Saving again replaces what this session saved without asking, unless it has been edited since.
   if app.has_unsaved_changes() and ui.is_pressed(:char('s'), help: "save") {
@@ -50,7 +53,7 @@ fn overview(edit app: App, out: Destination) {
 
   if not app.applied.is_empty() and ui.is_pressed(:char('u'), help: "undo") { app.preview_undo() }
 
-  if ui.is_pressed(:char('t'), help: if app.shows_strays { "samples" } else { "unassigned tags" }) {
+  if ui.is_pressed(:char('t'), help: if app.shows_strays { "samples" } else { "unassigned" }) {
     app.shows_strays = not app.shows_strays
   }
 
@@ -213,6 +216,31 @@ fn unexplained_samples(app: App) {
   steps = if app.shows_strays { "Press t, select" } else { "Select" }
   ui.label("Nothing is suggested, but the unknown pairs include {candidates}.", style: doubtful)
   ui.label("{steps} an empty sample and press e to give it its tags.", style: doubtful)
+}
+
+// A refusal is shown until the next key.
+fn cut_status(edit app: App) {
+  ui.intercept_keys(_ => {
+    app.cut_refusal = none
+    false
+  })
+
+  if app.cut_refusal is some(obstacle) { ui.text(why_not_cut(app, obstacle), style: alarming) }
+}
+
+fn why_not_cut(app: App, obstacle: Obstacle) -> Text {
+  match obstacle {
+    :no_first_letters => "Can't cut: no letters of the first tags have been read yet."
+    :no_second_letters => "Can't cut: no letters of the second tags have been read yet."
+    :nothing_to_cut => "There's nothing to cut: no tag is longer than was read."
+    :same_pair(clash) => {
+      (one, other) = (numbered_name(app, clash.earlier), numbered_name(app, clash.later))
+      "Can't cut: {one} and {other} would have the same pair of tags."
+    }
+    :has_reads(row) =>
+      "Can't cut: {numbered_name(app, row)} has reads, so its pair has to stay on the sheet. "
+        + "With --mismatches 0 it would have none."
+  }
 }
 
 fn suggestion_row(correction: Correction) {

@@ -753,7 +753,7 @@ test "a change by hand needn't gain reads, and is undone apart from a later corr
   expect mentions(screen.give("Teff", w6), "check the plate map")
   lines = screen.after("a")
   expect lines.has("Rye: swap the two tags +200 reads")
-  expect lines[23] == "p preview e edit s save u undo t unassigned tags o sheet order q quit"
+  expect lines[23] == "p preview e edit c cut s save u undo t unassigned o sheet order q quit"
 
   _ = screen.after("p")
   expect mentions(screen.after("a"), "2 corrections applied")
@@ -1007,4 +1007,128 @@ test "no keys preview or save a repeated pair, or drop the pair of a sample that
       expect reads == 0 or after.pairs.has(before.sheet.pairs[row])
     }
   }
+}
+
+// The first six letters of each tag of w1, w2 and w3.
+const s1 = "AACCGT+CTGAAG"
+const s2 = "GATCCA+TCAGGA"
+const s3 = "CCATTG+GGTACA"
+
+const short_run: [(Str, Size); 4] = [(s1, 100), (s2, 200), (s3, 300), ("AACCGN+CTGAAG", 10)]
+
+// The pair and the reads of each of Oat, Rye and Teff, in the table of samples.
+fn pairs_and_reads(lines: [Text]) -> List<Text> {
+  ["Oat", "Rye", "Teff"].map(name => fields_of(lines, name)[1..3].join(" "))
+}
+
+test "c previews the tags cut to the letters that were read, and they're applied and saved" {
+  var screen = screen_for_editing(three_samples, short_run)
+  before = screen.after("")
+  expect mentions(before, "3 empty")
+
+  lines = screen.after("c")
+  expect lines[2].contains("Preview. All 3 samples: cut the tags")
+  expect previewed_pairs(lines, three_samples) == [s1, s2, s3]
+  expect previewed_reads(lines, three_samples) == [110, 200, 300]
+  expect not mentions(lines, "unsure") and not mentions(lines, "plate map")
+  expect lines[23] == "a apply escape back q quit" and screen.after(each("c", "e", "]")) == lines
+  expect screen.after(escape) == before and before[1].ends_with("610 (100.0%) unknown")
+
+  expect screen.after("t")[23] == "c cut t samples q quit" and screen.after("c") == lines
+  expect mentions(screen.after("a"), "1 correction applied")
+  _ = screen.after("s")
+  expect io.read_text("out.csv") == csv_of([("Oat", s1), ("Rye", s2), ("Teff", s3)])
+}
+
+test "each column is cut to its own length, and then there's nothing to cut" {
+  (oat, rye, teff) = ("AACCGTCA+CTGAA", "GATCCATG+TCAGG", "CCATTGAC+GGTAC")
+  var screen = screen_for_editing(three_samples, [(oat, 100), (rye, 200), (teff, 300)])
+  _ = screen.after("c")
+  expect pairs_and_reads(screen.after("a")) == ["{oat} 100", "{rye} 200", "{teff} 300"]
+  expect screen.after("c").has("There's nothing to cut: no tag is longer than was read.")
+  expect screen.app.proposal is none
+}
+
+test "a cut leaves a short pair and its reads alone" {
+  var screen = screen_for_editing([("Oat", w1), ("Rye", "GATC+TCAG"), ("Teff", w3)], short_run)
+  expect pairs_and_reads(screen.after("")) == ["{w1} 0", "GATC+TCAG 200", "{w3} 0"]
+  expect mentions(screen.after("c"), "Preview. 2 samples: cut the tags")
+  expect pairs_and_reads(screen.after("a")) == ["{s1} 110", "GATC+TCAG 200", "{s3} 300"]
+}
+
+test "a cut needn't gain reads" {
+  var screen = screen_for_editing(three_samples, [("NNNNNN+NNNNNN", 1)])
+  expect previewed_reads(screen.after("c"), three_samples) == [0, 0, 0]
+  expect pairs_and_reads(screen.after("a")) == ["{s1} 0", "{s2} 0", "{s3} 0"]
+}
+
+// Checks that c gives this reason, and that nothing else has changed once the reason has gone.
+fn Screen.expect_no_cut(edit self, why: Str) {
+  before = @after(each("", "t") + down_arrow)
+  lines = @after("c")
+  expect lines.join(" ").contains(why) and lines[23] == before[23] and @app.proposal is none
+  expect @after("c") == lines and @after("a") == before
+}
+
+test "when the tags can't be cut, c changes nothing and says why until the next key" {
+  cases: List<(List<(Str, Size)>, Str)> = [
+    ([], "no letters of the first tags have been read yet"),
+    ([("AACCGT+", 100)], "no letters of the second tags have been read yet"),
+    (short_run[..] + [(w4, Size(1))], "nothing to cut: no tag is longer than was read"),
+    (
+      [("AACC+C", 100), ("GATCCATG+TCAGGAC", 100)],
+      "Rye (sample 2) has reads, so its pair has to stay on the sheet. With --mismatches 0",
+    ),
+  ]
+  (reads, why) = cases[each(0..cases.size)]
+  var screen = screen_for_editing(three_samples, reads)
+  screen.expect_no_cut(why)
+}
+
+test "a cut that would give two samples the same pair is refused, naming both" {
+  var screen = screen_for_editing(three_samples[..] + [("Corn", "GATCCACC+TCAGGATT")], short_run)
+  screen.expect_no_cut("Rye (sample 2) and Corn (sample 4) would have the same pair of tags.")
+}
+
+test "a later correction starts from the cut tags, and undoing both gives back every letter" {
+  samples = [("Oat", w1), ("Rye", "TCAGGACA+GATCCATG"), ("Teff", w3)]
+  var screen = screen_for_editing(samples, short_run)
+  _ = screen.after("c")
+  cut = screen.after("a")
+  expect pairs_and_reads(cut) == ["{s1} 110", "TCAGGA+GATCCA 0", "{s3} 300"]
+  expect cut.has("Rye: swap the two tags +200 reads")
+
+  // This is the longest that the help gets.
+  expect cut[23] == "p preview e edit c cut s save u undo t unassigned o sheet order q quit"
+
+  _ = screen.after("p")
+  expect pairs_and_reads(screen.after("a")) == ["{s1} 110", "{s2} 200", "{s3} 300"]
+  _ = screen.after("u")
+  expect screen.after("a") == cut
+  expect mentions(screen.after("u"), "Preview of undoing. All 3 samples: cut the tags")
+  expect screen.after("a")[1].ends_with("610 (100.0%) unknown")
+  expect screen.app.repaired_text() == csv_of(samples)
+}
+
+test "longer reads that arrive don't change the tags of a cut that's being previewed" {
+  var screen = screen_for_editing(three_samples, short_run)
+  _ = screen.after("c")
+  screen.receive([(w4, 5)])
+  lines = screen.after("")
+  expect previewed_pairs(lines, three_samples) == [s1, s2, s3]
+  expect lines[3] == "610 (99.2%) assigned 0 (0.0%) ambiguous 5 (0.8%) unknown"
+  expect pairs_and_reads(screen.after("a")) == ["{s1} 110", "{s2} 200", "{s3} 300"]
+}
+
+test "a cut goes by every read up to the key, studied or not" {
+  var screen = screen_for_editing(three_samples, short_run)
+  screen.app.add_read(pair("TTTTTTT+T"))
+  expect fields_of(screen.after("c"), "Oat")[1] == "AACCGTC+CTGAAG"
+}
+
+test "a cut can't be applied once a sample whose tags it cuts has reads" {
+  var screen = screen_for_editing(three_samples, short_run)
+  _ = screen.after("c")
+  screen.receive([(w2, 500)])
+  expect mentions(screen.after("a"), "Rye now has reads") and screen.app.applied.is_empty()
 }
