@@ -128,7 +128,7 @@
 - `c` changes nothing and says why if a column has had no letters, if no tag is longer than was
   read, if two samples' cut pairs would count as the same (rule 3), or if it would cut a tag of a
   sample that has reads (rule 7). The first of those that applies is given, with the samples named.
-- That reason stays until the next key, or until arriving reads make it untrue.
+- That reason stays until the next key. Arriving reads may change it, or remove it.
 - When samples are empty, nothing is suggested and `c` would open a preview, the screen says that
   the run read fewer letters than the sheet has. It points to `c`, instead of to `e` or "They may
   have failed".

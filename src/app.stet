@@ -30,11 +30,12 @@ pub type Question = replace_file | quit_unsaved
 pub type App {
   pub readonly plan: Plan,
   pub readonly run: Run,
-  // These four are as of the last `study`.
+  // These five are as of the last `study`.
   pub readonly strays: List<Stray> = [],
   pub readonly candidate_count: Size = 0,
   pub readonly suggestions: List<Correction> = [],
   pub readonly has_more_trades: Bool = false,
+  pub readonly can_cut: Bool = false,
   // What the run's preview is of, if it has one.
   pub readonly proposal: Proposal? = none,
   pub readonly editor: Editor? = none,
@@ -179,6 +180,11 @@ pub fn App.study(edit self) {
   @candidate_count = by_hand.candidates(@strays, @run.current.tally).size
   @reads_studied = @run.total()
 
+  // Arriving reads may have removed the reason for a refusal, or given it another.
+  obstacle = @cut_obstacle()
+  @can_cut = obstacle is none
+  if @cut_refusal is not none { @cut_refusal = obstacle }
+
   // The list may be reordered, and the selection follows its correction. Two may have the same fix,
   // so that only decides if the correction has come to cover other samples.
   selected = copy @suggestions.get(@selected_suggestion)
@@ -314,6 +320,11 @@ pub fn App.enter_pair(edit self) {
 
 fn App.cut_tags(self) -> Correction {
   cutting.cut_tags(@run.current.sheet, @read_lengths, @run.current.tally, @plan)
+}
+
+fn App.cut_obstacle(self) -> Obstacle? {
+  _ = @cut_tags() catch obstacle { return obstacle }
+  none
 }
 
 pub fn App.preview_cut(edit self) {

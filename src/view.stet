@@ -205,6 +205,11 @@ fn suggestion_list(edit app: App) {
 }
 
 fn unexplained_samples(app: App) {
+  if app.can_cut {
+    ui.label("The run read fewer letters than the sheet has.", style: doubtful)
+    return ui.label("Press c to cut each tag to the letters that were read.", style: doubtful)
+  }
+
   if app.candidate_count == 0 {
     return ui.label(
       "No labeling mistake fits the empty samples. They may have failed.",

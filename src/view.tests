@@ -1132,3 +1132,68 @@ test "a cut can't be applied once a sample whose tags it cuts has reads" {
   screen.receive([(w2, 500)])
   expect mentions(screen.after("a"), "Rye now has reads") and screen.app.applied.is_empty()
 }
+
+const points_to_c: List<Text> = [
+  "The run read fewer letters than the sheet has.",
+  "Press c to cut each tag to the letters that were read.",
+]
+
+test "if the run read too few letters for the empty samples, the screen points to c" {
+  without_candidates: [(Str, Size); 1] = [("AACCGN+CTGAAG", 600)]
+  var screen = screen_for_editing(three_samples, each(short_run[..], without_candidates[..]))
+  lines = screen.after(each("", "t"))
+  expect lines[20..22] == points_to_c
+  expect not mentions(lines, each("candidate", "press e", "may have failed"))
+}
+
+test "the screen doesn't point to c once a whole pair has been read" {
+  var screen = screen_for_editing(three_samples, short_run)
+  screen.receive([(w4, 1)])
+  lines = screen.after(each("", "c"))
+  expect mentions(lines, "include 3 candidates") and mentions(lines, "press e")
+  expect not mentions(lines, "fewer letters")
+}
+
+test "it points to c just when samples are empty, nothing is suggested and c opens a preview" {
+  oat = each(w1, "AACCGTC+CTGAAG")
+  rye = each(w2, "GATC+TCAG", "TCAG+GATC", "GATCCAT+TCAGGA", "AACCGTGG+CTGAAGTC")
+  var screen = screen_for_editing([("Oat", oat), ("Rye", rye)], short_run[..each(0..3)])
+  lines = screen.after("")
+  is_unexplained = lines[2].contains(" empty") and screen.app.suggestions.is_empty()
+  expect lines.has(points_to_c[1]) == (is_unexplained and mentions(screen.after("c"), "Preview."))
+}
+
+test "it stops pointing to c once the tags are cut, and points again if that's undone" {
+  var screen = screen_for_editing(three_samples, short_run[..2])
+  _ = screen.after("c")
+  expect mentions(screen.after("a"), "They may have failed")
+  _ = screen.after("u")
+  expect screen.after("a")[20..22] == points_to_c
+}
+
+test "the reason for not cutting keeps up with arriving reads" {
+  var screen = screen_for_editing(three_samples, [])
+  expect mentions(screen.after("c"), "no letters of the first tags")
+  screen.receive([("AACCGT+", 100)])
+  expect mentions(screen.after(""), "no letters of the second tags")
+  screen.receive(short_run)
+  lines = screen.after("")
+  expect not mentions(lines, "Can't cut") and lines[20..22] == points_to_c
+}
+
+test "the pointer to c and the longest refusal fit at 80 by 24, beside every other message" {
+  samples = three_samples[..] + [("Corn", "TGGA+ACCT"), ("Rice", w5)]
+  var screen = screen_of(samples, [(s1, 3000), ("TGGACT+ACCTTC", 50)], needed_reads: 5000)
+  _ = screen.give("Rice", "CTAGACC+GAGTCT")
+  screen.app.feed_status = :stopped("the gzip data is damaged")
+  pointing = screen.after("a")
+  expect pointing[5].starts_with("Oat ") and pointing[16..18] == points_to_c
+  expect pointing[18].starts_with("1 sample was not checked") and pointing[20] == "Corn"
+  expect pointing[22].starts_with("1 correction applied") and pointing[23].ends_with("q quit")
+
+  screen.receive([("CTAGAC+GAGTCT", 100)])
+  refused = screen.after("c")
+  expect refused[5].starts_with("Oat ") and refused[18] == "Corn"
+  expect refused[20].starts_with("Can't cut: Rice") and refused[21].ends_with("would have none.")
+  expect refused[22..] == pointing[22..]
+}
