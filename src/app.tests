@@ -83,6 +83,7 @@ type Step =
   | arrive(Arrival)
   | preview(choice: u8)
   | give(Row, Entry)
+  | cut
   | undo
   | recount
   | close
@@ -166,12 +167,35 @@ fn give_by_hand(edit app: App, edit model: Model, row: Size, typed: Str) {
   app.close_editor()
 }
 
+fn first_letters(text: Str, lengths: [Size]) -> Text {
+  tags = text.split('+').list()
+  "{tags[0].first_bytes(lengths[0])}+{tags[1].first_bytes(lengths[1])}"
+}
+
+// Returns false if the tags can't be cut.
+fn Model.cut(edit self) -> Bool {
+  lengths: List<Size> = [0, 1].map(
+    column => @reads.keys().map(seen => seen.split('+').list()[column].size).max() else 0
+  )
+  in_force = @sheets[@sheets.size - 1]
+  pairs = in_force.map(text => first_letters(text, lengths))
+  if lengths.has(0) or pairs == in_force { return false }
+  if pairs.any(one => pairs.count(other => counts_as(one, other)) > 1) { return false }
+
+  previewing = Model { ..self, previewed: @sheets + [pairs], is_unsure: false, pending: none }
+  if previewing.refuses() { return false }
+  self = previewing
+  true
+}
+
+fn arrive(edit app: App, edit model: Model, text: Str) {
+  app.receive(text, 3)
+  model.reads.get_or_insert(text, 0) += 3
+}
+
 fn take_step(edit app: App, edit model: Model, step: Step) {
   match step {
-    :arrive(arrival) => {
-      app.receive(arrival.text, 3)
-      model.reads.get_or_insert(arrival.text, 0) += 3
-    }
+    :arrive(arrival) => arrive(edit app, edit model, arrival.text)
     :preview(choice) => {
       if app.needs_study() { app.study() }
       if app.suggestions.is_empty() { return }
@@ -185,6 +209,13 @@ fn take_step(edit app: App, edit model: Model, step: Step) {
       app.preview_suggestion()
     }
     :give(row, entry) => give_by_hand(edit app, edit model, row, entry.text)
+    :cut => {
+      app.cut_refusal = none
+      app.study()
+      app.preview_cut()
+      is_cut = model.cut()
+      expect app.can_cut == is_cut and (app.cut_refusal is none) == is_cut
+    }
     :undo => {
       app.preview_undo()
       if model.sheets.size > 1 {
@@ -268,6 +299,29 @@ test "several changes by hand, applied or refused together, agree with the model
       expect_agreement(app, model)
     }
   }
+}
+
+type FewLetters = Int where 0 <= it <= 7
+
+// Each is a cut after some short reads, with one more step before it's applied.
+type ShortRound { arrival: Arrival, first: FewLetters, second: FewLetters, meanwhile: Step }
+
+test "cuts agree with the model, and undoing gives back every letter" (rounds: [ShortRound; 3]) {
+  var app = app_of(listed), model = Model {}
+  for round in rounds {
+    arrive(edit app, edit model, first_letters(round.arrival.text, [round.first, round.second]))
+    for step in [Step.cut, round.meanwhile, Step.recount, Step.apply] {
+      take_step(edit app, edit model, step)
+      expect_agreement(app, model)
+    }
+  }
+
+  for _ in rounds {
+    for step in [Step.undo, Step.recount, Step.apply] { take_step(edit app, edit model, step) }
+    expect_agreement(app, model)
+  }
+
+  expect app.repaired_text() == csv_of(listed)
 }
 
 test "a small sample that's shown as enough or on track keeps its pair" {

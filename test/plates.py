@@ -1,5 +1,5 @@
 #!/usr/bin/env python3
-"""Has the built program repair large sheets that have a partial slip, typos or many trades."""
+"""Has the built program repair large sheets that have a slip, typos, long tags or many trades."""
 import random
 import resource
 from pathlib import Path
@@ -59,6 +59,10 @@ picking, typing = "e\x1b[B\r", "e\x15" + "+".join(right[-1]).lower() + "\r"
 for keys, given in [(picking, right[0]), (typing, right[-1])]:
     saved = repaired(mistyped, right, "include 1,536 candidates", keys, "20 (0.1%) assigned")
     assert saved == sheet_text([given] + mistyped[1:])
+
+# The run read only 10 letters of each first tag, and 8 of each second.
+short = [(first[:10], second[:8]) for first, second in right]
+assert repaired(right, short, "Press c to cut", "c", "30,720 (100.0%) assigned") == sheet_text(short)
 
 # With one column upside down, each sample has traded a tag with the one opposite it.
 check_a_trade(list(zip(firsts, reversed(seconds))), right, offers=2 * 50)
