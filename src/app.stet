@@ -61,6 +61,7 @@ pub type App {
 }
   claim @tag_length == @file.sheet.longest_tag()
   claim @run.reads == @whole_reads.map(seen => seen.first_letters(@tag_length))
+  claim @read_lengths.are_those_of(@whole_reads)
   // Each sheet that was, is or may come to be in force has the lab's samples, and no longer tags.
   claim is_version_of(@file, @tag_length, @run.current.sheet)
   claim if @run.preview is some(other) { is_version_of(@file, @tag_length, other.sheet) }
@@ -328,14 +329,34 @@ fn App.cut_obstacle(self) -> Obstacle? {
 }
 
 pub fn App.preview_cut(edit self) {
+  claim (@cut_refusal is not none)
+    == cutting.has_obstacle(@run.current.sheet, @read_lengths, @run.current.tally, @plan)
+
+  // It either gives a reason and changes nothing else, or previews each tag cut to its read length.
+  claim if @cut_refusal is not none {
+    identical(self, App { ..old self, cut_refusal: @cut_refusal })
+  } else {
+    @proposal is some(:correct(correction))
+      and cutting.is_cut(@run.current.sheet.pairs, @read_lengths, correction.sheet.pairs)
+  }
+
+  // The harm: a tag is changed some other way, or loses a letter that any read so far has reached.
+  claim if @cut_refusal is none and @run.preview is some(after) {
+    every row, whole in @run.current.sheet.pairs {
+      every seen in @whole_reads {
+        after.sheet.pairs[row].first.only_lacks_unread_end(whole.first, seen.first)
+          and after.sheet.pairs[row].second.only_lacks_unread_end(whole.second, seen.second)
+      }
+    }
+  }
+
   correction = @cut_tags() catch obstacle {
     @cut_refusal = obstacle
     return
   }
 
   @run.start_preview(correction.sheet)
-  @proposal = :correct(correction)
-  @selected_sample = 0
+  (@proposal, @cut_refusal, @selected_sample) = (:correct(correction), none, 0)
 }
 
 pub fn App.preview_undo(edit self) {

@@ -1,12 +1,21 @@
 // The rules for cutting the sheet's tags to the letters that the run has read.
 import ./corrections { Correction }
 import ./forecast { Plan }
-import ./sheet { Clash, Sheet }
+import ./sheet { Clash, Sheet, all_fit_in }
 import ./tags { Length, Pair }
 import ./tally { Tally }
 
 // For each of the two tags, the most letters that any read has had.
 pub data ReadLengths { first: Length = 0, second: Length = 0 }
+
+// No read has had more letters, and some read has had this many.
+pub spec fn ReadLengths.are_those_of(self, reads: [Pair]) -> Bool {
+  (every seen in reads {
+    seen.first.size() <= @first and seen.second.size() <= @second
+  })
+    and (@first == 0 or any seen in reads { seen.first.size() == @first })
+    and (@second == 0 or any seen in reads { seen.second.size() == @second })
+}
 
 pub fn ReadLengths.include(edit self, seen: Pair) {
   @first = max(@first, seen.first.size())
@@ -17,6 +26,14 @@ fn ReadLengths.cut(self, pair: Pair) -> Pair {
   Pair { first: pair.first.first_letters(@first), second: pair.second.first_letters(@second) }
 }
 
+// Each tag of `after` is the same row's in `before`, cut to its column's length.
+pub spec fn is_cut(before: [Pair], lengths: ReadLengths, after: [Pair]) -> Bool {
+  after.size == before.size and every row, whole in before {
+    after[row].first.is_cut_from(whole.first, lengths.first)
+      and after[row].second.is_cut_from(whole.second, lengths.second)
+  }
+}
+
 pub type Obstacle =
   | no_first_letters
   | no_second_letters
@@ -24,9 +41,34 @@ pub type Obstacle =
   | same_pair(Clash)
   | has_reads(row: Size)
 
+// These are the only reasons to refuse a cut. It needn't gain reads.
+pub spec fn has_obstacle(current: Sheet, lengths: ReadLengths, counts: Tally, plan: Plan) -> Bool {
+  lengths.first == 0
+    or lengths.second == 0
+    or (every pair in current.pairs { lengths.cut(pair) == pair })
+    or (any row in 0..current.size() {
+      any earlier in 0..row {
+        lengths.cut(current.pairs[earlier]).clashes_with(lengths.cut(current.pairs[row]))
+      }
+    })
+    or any row, pair in current.pairs {
+      lengths.cut(pair) != pair
+        and plan.is_present(counts.by_sample[row], counts.total, current.size())
+    }
+}
+
 // Cuts each tag of `current` to its column's read length, or fails with the reason why not.
 pub fn cut_tags(current: Sheet, lengths: ReadLengths, counts: Tally, plan: Plan) -> Correction {
   require counts.by_sample.size == current.size()
+  claim if succeeds {
+    result.fix is :cut
+      and not result.is_doubtful()
+      and result.sheet.names == current.names
+      and is_cut(current.pairs, lengths, result.sheet.pairs)
+      and all_fit_in(result.sheet.pairs, current.longest_tag())
+  }
+
+  claim fails == has_obstacle(current, lengths, counts, plan)
 
   if lengths.first == 0 { fail Obstacle.no_first_letters }
   if lengths.second == 0 { fail Obstacle.no_second_letters }

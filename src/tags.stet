@@ -117,8 +117,24 @@ pub fn Tag.is_one_letter(self) -> Bool {
   true
 }
 
+// This has the first `count` letters of `whole`, or all that it has if they're fewer, and no more.
+pub spec fn Tag.is_cut_from(self, whole: Tag, count: Int) -> Bool {
+  every place in 0..max_letters {
+    @code_at(place) == if place < count { whole.code_at(place) } else { 0 }
+  }
+}
+
+// This is `whole` with at most its end taken off, and no letter at a place that `seen` reaches.
+pub spec fn Tag.only_lacks_unread_end(self, whole: Tag, seen: Tag) -> Bool {
+  every place in 0..max_letters {
+    @code_at(place) == whole.code_at(place) or (place >= @size() and place >= seen.size())
+  }
+}
+
 pub fn Tag.first_letters(self, count: Length) -> Tag {
   claim result.size() <= count by bits
+  claim result.size() <= @size() by bits
+  claim result.is_cut_from(self, count) by bits
 
   Tag { codes: @codes & ((u64(1) << (3 * count)) - 1) }
 }
