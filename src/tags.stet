@@ -53,8 +53,6 @@ pub fn Tag.parse(letters: [u8]) -> Tag? {
 pub proof fn parsing_keeps_every_letter(letters: [u8], tag: Tag) {
   require Tag.parse(letters) == tag, 1 <= letters.size <= max_letters
   claim tag.size() == letters.size
-
-  prove if tag.size() > letters.size { tag.code_at(tag.size() - 1) == 0 }
 }
 
 spec fn code_in(letters: [u8], place: Int) -> u64 {
