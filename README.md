@@ -4,8 +4,8 @@ A full-screen terminal monitor for a sequencing run. It follows a growing file o
 DNA tags among the samples on the lab's sheet, and projects which samples will get enough reads.
 When a sample is empty, it studies the commonest unassigned tags for a labeling mistake that would
 explain it: a swapped pair, a tag that two samples have traded, reversed or complemented letters, or
-a sheet shifted by one row. You can preview a correction or give a sample its tags by hand, apply
-the change and save a repaired sheet.
+a sheet shifted by one row. You can preview a correction, give a sample its tags by hand or cut the
+tags to the letters that were read, and then apply the change and save a repaired sheet.
 
 ## Try it
 This builds the monitor, starts a pretend sequencer that runs for a minute, and watches it:
@@ -26,6 +26,7 @@ is left.
 | `p` or Enter | Previews the selected correction. Then `a` applies it, and Esc goes back |
 | `[`, `]` | In the preview of a shift, move the row at which the slip began up or down the sheet |
 | `e` | Edits the selected sample's pair, in the table of samples or in a preview by hand |
+| `c` | Previews cutting every tag to the letters that were read, in either table |
 | `u` | Previews undoing the last correction |
 | `s` | Saves the repaired sheet |
 | `q` | Quits |
@@ -45,6 +46,18 @@ correction, and Esc drops them all.
   despite the typo, and so its mistyped pair can't be dropped.
 - A slip with no offer is put right by hand. That can happen where samples share tags and only part
   of one column has slipped, or where a spare pair was inserted partway down.
+
+## When the run read fewer letters than the sheet has
+A run that read 8 letters of each 10-letter tag leaves every sample empty, and the screen points to
+`c`. That previews the sheet with each tag cut to the most letters that any read so far has had in
+its column. It's applied, saved and undone like any other correction. If the tags can't be cut, the
+screen says why.
+
+- A single longer read raises its column's length, and may leave nothing to cut.
+- Two samples that only differ in unread letters can't be told apart, so one of them has to be given
+  another pair by hand first.
+- The pair of a sample that has reads isn't cut. So cutting just one letter takes `--mismatches 0`,
+  since by default the samples get their reads despite that letter.
 
 ## What it takes
 - **The sheet** is CSV with the columns `Sample_ID`, `index` and `index2` (or `sample`, `i7` and
@@ -74,6 +87,13 @@ can trade with any of the other. With 384 wells each, a study takes 0.1 s and 6 
 - A last pair with no line break isn't counted, since more letters may follow.
 - A tag that a shift lost takes the length of the one listed in its row. So on a sheet of several
   lengths, a 10-letter tag can be saved as its first 8.
+- A candidate is a pair as the unassigned list has it, and isn't cut to the sample's own lengths. So
+  on a sheet of several lengths it can have letters past a short tag, which have to be deleted in
+  the field. If those letters vary, its reads are spread over several pairs, and each may be too
+  rare to be a candidate.
+- A cut keeps a tag's first letters. So if a tag was also listed backward, or in the wrong one of
+  two columns that were cut to different lengths, it loses letters that its correction would need,
+  and has to be given by hand.
 - Two samples that traded both tags can't be noticed, since the run looks healthy.
 
 ## What's proved
@@ -104,6 +124,13 @@ can trade with any of the other. With 384 wells each, a study takes 0.1 s and 6 
   same as another sample's without being exactly that. Arriving reads never change the editor. The
   rules above for sheets, and for applying a correction, cover these changes too. That the editor
   opens on the selected sample is only tested.
+- **Cutting.** A column's read length is the most letters that any read so far has had for that tag.
+  A cut leaves each tag just its first letters, up to that length, and so never takes off one that a
+  read had reached. It's refused just if a column has had no letters, no tag would change, two
+  samples would have the same pair, or the pair of a sample that has reads would change. Then the
+  sheet and the counts stay as they are. The rules here for sheets, for applying a correction and
+  for undoing cover a cut too, so undoing it gives back every letter. Which reason is given, and
+  when the screen points to `c`, are only tested.
 - **Previewing and undoing.** A preview leaves the sheet in force and its counts alone. Applying one
   puts in force just the sheet and the counts that were previewed, and nothing else changes the
   sheet. Undoing gives back the sheet from before the last correction, and in the end the lab's own.
