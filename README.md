@@ -97,51 +97,49 @@ can trade with any of the other. With 384 wells each, a study takes 0.1 s and 6 
 - Two samples that traded both tags can't be noticed, since the run looks healthy.
 
 ## What's proved
-- **Counting.** Each pair of tags that's taken in adds exactly one read. Whatever has been
-  previewed, applied or undone, each sample's count, the ambiguous count and the unknown count are
-  what the sheet in force gives when every pair so far is sorted by itself, and they add up to the
-  total. The same holds of a finished preview and its sheet. Finding the pairs in the file is only
-  tested.
-- **Sorting.** A read is only given to a sample that's within the allowed mismatches and closer than
-  every other, and always is if there's such a sample. One that's equally close to two goes to
-  neither, and one with no wrong letter always reaches its sample. A tag's distance is its number of
-  wrong letters. The table of letters, and adding the two tags' distances, are only tested.
-- **Sheets.** No sheet that the program holds, and so no correction that it offers, gives two
-  samples the same pair of tags, even counting a tag as the same as one that it starts. (Each
-  proposed sheet is checked, and dropped if it does.) A correction never adds, drops or renames a
-  sample.
-- **Corrections.** A correction keeps on the sheet the pair of each sample that is "enough" or "on
-  track" or has a tenth of an even share, both when it's suggested and at the moment when it's
-  applied. (This too is checked, each time.) Unless it's marked "unsure", that pair stays with the
-  same sample. A finished preview is only refused if it would break this rule, and undoing never is.
-  Reads with a wrong letter may still change hands, which the preview shows.
-- **Ranges and trades.** A shift changes no row outside its range, whether that was offered or
-  chosen, and a trade changes none but its two. Choosing a range only moves the vacated row, the way
-  that was asked, and arriving reads never change what's being previewed.
-- **Changes by hand.** Entering a pair gives the editor's sample exactly that pair, gives any sample
-  that had it the other's old one, and changes no other row of the pending sheet. It's refused just
-  if it isn't two tags of A, C, G and T, none longer than the lab's longest, or if it counts as the
-  same as another sample's without being exactly that. Arriving reads never change the editor. The
-  rules above for sheets, and for applying a correction, cover these changes too. That the editor
-  opens on the selected sample is only tested.
-- **Cutting.** A column's read length is the most letters that any read so far has had for that tag.
-  A cut leaves each tag just its first letters, up to that length, and so never takes off one that a
-  read had reached. It's refused just if a column has had no letters, no tag would change, two
-  samples would have the same pair, or the pair of a sample that has reads would change. Then the
-  sheet and the counts stay as they are. The rules here for sheets, for applying a correction and
-  for undoing cover a cut too, so undoing it gives back every letter. Which reason is given, and
-  when the screen points to `c`, are only tested.
-- **Previewing and undoing.** A preview leaves the sheet in force and its counts alone. Applying one
-  puts in force just the sheet and the counts that were previewed, and nothing else changes the
-  sheet. Undoing gives back the sheet from before the last correction, and in the end the lab's own.
+These rules are about the samples and the reads that the program found in your files. Finding them
+is only tested, and so are the keys and the screen. A read whose tags weren't found counts as one
+with no letters.
+
+- **Counting.** Each read is counted once, as assigned, ambiguous or unknown. Whatever has been
+  previewed, applied or undone, the counts are what the sheet in force gives for all the reads so
+  far. A finished preview's counts are what its own sheet gives.
+- **Sorting.** A read goes to a sample just when that sample is within the allowed mismatches and
+  closer than every other. So one that's equally close to two goes to neither, and one with no wrong
+  letter always reaches its sample. Counting a tag's wrong letters is proved. Telling which letter
+  is which, and adding the two tags' counts, are only tested.
+- **Sheets.** No sheet that's in force, previewed or offered gives two samples the same pair of
+  tags. A tag counts as the same as a longer one that starts with it. (Each proposed sheet is
+  checked, and dropped if it fails.) No sample is ever added, dropped or renamed.
+- **Corrections,** which include cuts and changes by hand. A sample *has reads* if it's "enough" or
+  "on track", or has a tenth of an even share. A correction is only suggested or applied if such a
+  sample's pair stays on the sheet, and stays its own unless the correction is "unsure". (This too
+  is checked, each time.) Nothing else stops a finished preview from being applied, and undoing is
+  never refused. It's the pair that's kept, and not the count: a sample can lose any read that has a
+  wrong letter, even all that it has, so look at the preview.
+- **Shifts and trades.** A shift changes no row outside its range, and a trade changes none but its
+  two. Choosing a range only moves the end where the slip began, in the direction that you asked.
+- **Changes by hand.** The sample that's being edited gets exactly the pair that you entered. Any
+  sample that had that pair gets the old one in exchange, and no other changes. An entry is refused
+  just if it isn't two tags of A, C, G and T, if a tag is longer than the lab's longest, or if it
+  counts as the same as another sample's pair without being exactly that pair.
+- **Cutting.** Each tag keeps its first letters, up to the most that any read so far has had in its
+  column. So no letter that has been read is cut off. A cut is refused, and changes nothing, if a
+  column has had no letters, no tag would change, two samples would have the same pair, or it would
+  shorten a tag of a sample that has reads. That it goes ahead in every other case is only tested.
+- **Previewing and undoing.** A preview leaves the sheet in force and its counts alone. Arriving
+  reads never change a preview's tags, or the editor. Applying a preview puts just its sheet and its
+  counts in force, and nothing else changes the sheet. Undoing gives back, letter for letter, the
+  sheet from before the last correction, and in the end the lab's own.
 - **Outlooks.** Until the run has its planned reads, a projection is the sample's share so far of
-  that plan, rounded down. A sample is "enough" just when it has the reads, "on track" only if its
-  projection does, and "short" or "empty" only if its projection doesn't. Of those two, it's "empty"
-  just when it has no reads or less than a tenth of an even share.
+  that plan, rounded down. A sample is "enough" just when it has the reads that it needs. It's only
+  "on track" if its projection is enough, and only "short" or "empty" if that isn't. Of those two,
+  it's "empty" just when it has no reads or less than a tenth of an even share.
 
 ## What's checked at each save
-- The text reads back as the sheet in force, and differs from the lab's file only in the letters of
-  its samples' tags. If not, that's a bug, and the program panics without saving.
+- The text reads back as the sheet in force. It differs from the lab's file, as that was at the
+  start, only in the letters of its samples' tags. If not, that's a bug, and the program panics
+  without saving.
 - A file that would be replaced isn't the sheet or the reads, by any name.
 
 It's proved that the program writes no file without the first check, replaces none without the
@@ -152,11 +150,14 @@ wrong text is only tested.
 - Finding the tags in the file, once each, as it grows or the disk fails, and noticing that it has
   been replaced.
 - Reading the options and the sheet, and so that no sample in its file is passed over.
-- Which corrections are found, if any, and their order. They're suggestions: one marked "unsure"
-  fits the reads, but only the plate map can confirm it.
+- Which corrections are found, if any, their order, and that each changes the tags as its title
+  says. They're suggestions: even one that isn't marked "unsure" can fit the reads by chance, and
+  only the plate map can confirm it.
 - Which 50 pairs of samples have their trades listed, which pairs are candidates, and which of those
   the editor lists.
 - That `[` and `]` stop at the nearest row that passes the checks, and which samples are named as
   not checked.
+- That the editor opens on the selected sample, which reason is given for refusing a cut, and when
+  the screen points to `c`.
 - That a preview finishes, that a save goes through, and when it asks first.
 - Where "uncertain" begins, what each key does, and all that the screen shows.
