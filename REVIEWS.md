@@ -80,3 +80,84 @@ I saw each of these. Most follow from a rule or a limit that's written down, but
   samples were all listed as `Arabidopsis_Col0_leaf…`, and the table doesn't number them.
 - **A file that's rewritten in place keeps its old counts** if its last 1 KB is the same. Oat stayed
   "on track" after all of its reads had been overwritten with Teff's.
+
+## 2027-01-09, second review, at 0095e4e
+The code is as it was for the review above, whose findings I don't repeat. I drove the built program
+on a pseudo-terminal at 80 by 24, with the same options and pairs unless a case says otherwise.
+
+I made 452 runs from known answers, with seven plate designs, swaps, reverse complements, shifts,
+trades, failed samples, misread letters, hopped tags and no-signal reads, and kept applying the
+first offer. 402 ended with the true tags for every sample that hadn't failed. In 48 others the
+offers were "unsure" shifts or trades, or there were none. In the last two, one of which is a gap
+below, it was a swap. I also tried 21 more sheets, 23 kinds of reads file (BGZF, wrong checksums,
+torn records), a full disk, a moved run folder, pastes, a hangup, and six patterns of empty samples
+on sheets of up to 9,216. Nothing panicked.
+
+### Bugs, worst first
+**1. A table above or below the first is passed over if its layout differs, and a saved sheet can
+then repeat a pair.** This is like bug 2 above, but in the places that NOTES.md says are checked.
+- Input: this sheet, whose second table has `Sample ID` with a space, and 100 reads each of Rye and
+  Teff. Press `p`, `a`, `s`.
+
+      [Data]
+      Sample_ID,index,index2
+      Oat,AACCGTCA,CTGAAGTC
+      Rye,GATCCATG,TCAGGACA
+      [Plate2]
+      Lane,Sample ID,index,index2
+      1,Teff,CCATTGAC,GGTACATC
+
+- Right: it's refused, naming line 7, as it is with `Sample_ID` there. NOTES.md: "A sheet with a
+  pair of tags above it or in a later section is refused". SPEC.md and rule 3 forbid the offer.
+- Seen: it starts without Teff, and offers "move both tags up one row". In the saved file Rye and
+  Teff both have CCATTGAC+GGTACATC. If it's Teff that has no reads, and not Oat, the screen says
+  "Nothing to correct so far." Teff is also passed over if its table comes first, or is headed
+  `Lane,Sample_ID,I7_Index,I5_Index`.
+
+**2. The only correction offered can break the right tags of thinly pooled samples, and empty them.**
+- Input: Oat and Rye listed with their two tags swapped, and Teff listed rightly. There are 1,000
+  reads each of Oat and Rye, and 40 flawless ones of Teff, which is "uncertain" with 19,607
+  projected of the 20,000 that it needs. Press `p`, `a`, `s`.
+- Right: "2 samples: swap the two tags" is offered, at least as a choice, as it is when Teff has 60
+  reads. NOTES.md tries a swap "on just the samples that they'd fill". That gains the same 2,000
+  reads and loses none, and no read has Teff's pair swapped. Rule 7 doesn't protect Teff, but no
+  owner would want the harmless correction hidden behind the harmful one.
+- Seen: just "All 3 samples: swap the two tags", which isn't "unsure". The preview does show Teff's
+  loss. The saved sheet has Teff as GGTACATC+CCATTGAC, with no reads, under "They may have failed."
+  With `--run-reads 20M`, 56 samples of 1,000 reads whose second tags are reverse-complemented and
+  40 right ones of 50 reads, the only offer is for "All 96 samples", and it empties all 40.
+
+**3. A sheet with a line break in any heading is refused, for a reason that's false.**
+- Input: a fourth heading on two lines, quoted as a spreadsheet saves it.
+
+      Sample_ID,index,index2,"Conc
+      (ng/ul)"
+      Oat,AACCGTCA,CTGAAGTC,1
+
+- Right: it's read. It's valid CSV, and README.md allows other columns. The same heading on one line
+  works, and so does a line break in a sample's cell.
+- Seen: it exits with "no row has the headings Sample_ID, index and index2". A sheet whose lines all
+  end in a lone CR gets that message too, though one such line among others gets the true reason.
+
+### For the owner to decide
+- **The first offer for swapped columns can leave samples with each other's reads.** Where both
+  columns use one set of tags, A+B and B+A may both be samples. The first offer then swaps only the
+  empty ones, isn't "unsure", and ends in "Nothing to correct so far". The right one, for the whole
+  sheet, is second and "unsure". On one plate of 24, six samples were saved with another's pair.
+- **No-signal reads can be offered as a sample's.** A right sheet of 96 had its last sample fail.
+  The others had 1,000 reads each, beside 5,000 of GGGGGGGG+AGATCTCG and 110 of GGGGGGGT+AGATCTCG.
+  The one offer shifts every sample, gives the first that last pair, and previews "96 on track". It's
+  "unsure". A tag of one letter is ruled out as a fault, but a misreading of it isn't.
+- **On a shared run, a mistyped sample has no candidates.** With three samples on the sheet among 96
+  in the run, 100 reads each, a pair two letters from Rye's listed one is below a tenth of an even
+  share. So the screen says "They may have failed", and the editor "No candidates to pick from".
+- **Samples that are empty because their reads are ambiguous "may have failed" too.** I saw it with
+  two pairs one letter apart, and 100 reads that had a third letter there.
+- **Long names hide which trade is which at 80 columns.** For `Arabidopsis_Col0_leaf_rep1` and
+  `…rep2`, the two trades' rows are the same, and the preview's title ends at "trade t…". They give
+  the reads to opposite samples, and only the preview's tags tell them apart.
+- **Ditto marks swallow a sample.** If two rows in a row end in a lone `"`, CSV takes the second row
+  for part of a cell. Teff was left off the screen that way, with no warning.
+- **Many short stretches of empty samples are costly on a very large sheet.** With two neighbors'
+  second tags traded in every four rows, 1,536 samples took 80 MB. 9,216 took 2.9 GB, and a key
+  waited 9 s. README.md calls two plates with each other's second tags the worst case for trades.
