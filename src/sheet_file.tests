@@ -207,3 +207,41 @@ test "a sheet that's taken has every sample in the file" (dividers: Dividers) {
 
   expect file.sheet.pairs == pairs
 }
+
+test "a second plate beside the first is refused" {
+  text = """
+    Sample_ID,index,index2,,Sample_ID,index,index2
+    Oat,AACCGTCA,CTGAAGTC,,Teff,CCATTGAC,GGTACATC
+    Rye,GATCCATG,TCAGGACA,,Corn,TGGACTAG,ACCTTCGA
+    """
+  expect refused_line(text) == 1
+}
+
+test "a second plate is refused though its columns and headings differ from the first's" {
+  first = "[Data]\n{header}Oat,AACCGTCA,CTGAAGTC\nRye,GATCCATG,TCAGGACA\n"
+  headings = each("Lane,Sample ID,index,index2", "Lane,Sample_ID,I7_Index,I5_Index")
+  second = "[Plate2]\n{headings}\n1,Teff,CCATTGAC,GGTACATC\n"
+  expect refused_line(first + second) == 7
+  expect refused_line(second + first) == 3
+}
+
+test "other columns of a sample's own row may hold tags" {
+  text = """
+    [Settings]
+    Adapter,CTGTCTCTTATACACATCT
+    [Data]
+    Sample_ID,I7_Index_ID,index,I5_Index_ID,index2
+    Oat,AACCGTCA,AACCGTCA,CTGAAGTC,CTGAAGTC
+    """
+  expect SheetFile.parse(text).sheet.pairs == [pair("AACCGTCA+CTGAAGTC")]
+}
+
+// The line that the refusal names, or none if the sheet is taken.
+fn refused_line(text: Str) -> Int? {
+  _ = SheetFile.parse(text) catch Problem(problem) {
+    (place, _) = "{problem}".cut(':')
+    return place.trim_prefix("line ").to_int() else panic("{problem} doesn't name one line")
+  }
+
+  none
+}
