@@ -245,3 +245,65 @@ fn refused_line(text: Str) -> Int? {
 
   none
 }
+
+table Headings | name_and_tags: Str {
+  usual        | "Sample_ID,index,index2"
+  short        | "Sample, I7 ,I5"
+  misnamed     | "Sample ID,Index,Index2"
+  foreign      | "Library,I7_Index,I5_Index"
+  absent       | ",,"
+}
+
+type Handful = Int where 0 <= it <= 3
+type Letters = Int where 6 <= it <= 21
+
+// A table of `more_samples` + 1 samples, after `indent` other columns.
+data Plate { headings: Headings, indent: Handful, more_samples: Handful, letters: Letters }
+
+fn Plate.lines(self) -> List<Text> {
+  samples = List.filled_by(@more_samples + 1, row => {
+    "P{row},{"ACGT"[row..row + 1].repeat(@letters)}, {"g".repeat(@letters)}"
+  })
+
+  (["{@headings.name_and_tags}"] + samples).map(line => ",".repeat(@indent) + line)
+}
+
+const first_plate: List<Text> = ["Sample_ID,index,index2", "Oat,AAAC,CCCA", "Rye,GGGT,TTTG"]
+
+test "a plate above or below the first is refused at its first sample, however it's laid out" (
+  other: Plate,
+) {
+  (first, second) = (first_plate.join("\n"), other.lines().join("\n"))
+  expect refused_line("{first}\n[Plate 2]\n{second}") == 6
+
+  // With headings that are known, the upper plate is the first.
+  expect refused_line("{second}\n[Data]\n{first}")
+    == if other.headings is :usual | :short { other.more_samples + 5 } else { 2 }
+}
+
+test "a plate on either side of the first is refused at its headings, wherever they are" (
+  other: Plate,
+) {
+  if other.headings is :foreign | :absent { return }
+
+  (rows_down, is_on_the_left) = (each(0..3), each(false, true))
+  blank = ",".repeat(other.indent + 2)
+  beside = List.filled(rows_down, blank) + other.lines()
+  lines = List.filled_by(max(beside.size, first_plate.size), row => {
+    (first, second) = (first_plate.get(row) else ",,", beside.get(row) else blank)
+    if is_on_the_left { "{second},{first}" } else { "{first},{second}" }
+  })
+
+  expect refused_line(lines.join("\n")) == rows_down + 1
+}
+
+test "what only looks a little like another plate isn't refused" {
+  (above, headings, cells, below) = each(
+    (",Code,ACGTA,TTGCAG", "", "", "Code,TTGCAG,,ACGTA"),
+    ("Adapter,{"A".repeat(22)},TTGCAG", "", "", "Adapter,ACGTNA,TTGCAG"),
+    ("", ",i7,Sample_Name", ",N701,Oats", ""),
+    ("", ",Sample_Well,Index_Well", ",I7,I5", ""),
+  )
+  text = "{above}\nsample,index,index2{headings}\nOat,AAAA,CCCC{cells}\n[Notes]\n,{below}\n"
+  expect refused_line(text) is none
+}
