@@ -33,8 +33,12 @@
 - Two pairs count as the same if, in both tags, one is the start of the other.
 - A sheet that gives two samples the same pair is refused at the start, with both lines named.
 - The sheet is UTF-8, separated by commas, semicolons or tabs, and is read once, at the start.
-- The samples have to be in one table. A sheet with a pair of tags above it or in a later section is
-  refused, with the line named, even if a later table only repeats the first.
+- The samples have to be in one table. A sheet with a pair of tags above it, among its headings or
+  in a later section is refused, even if a later table only repeats the first. Any two cells of 6 to
+  21 of the letters A, C, G and T count as a pair, and so do shorter ones in the tags' columns.
+- It's refused too if both tag columns are headed again beside the table, in any of its rows. Under
+  one of the table's own headings, `I7` and `I5` are taken for wells.
+- Either refusal names the first line at fault.
 
 **The reads**
 - A read's distance from a sample is the number of wrong letters in both tags together. One that's

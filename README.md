@@ -81,6 +81,9 @@ can trade with any of the other. With 384 wells each, a study takes 0.1 s and 6 
 ## Limits
 - Every FASTQ record is a read, even one that failed the sequencer's filter (`1:Y:`) or is the
   second of a pair (`2:N:`). So an interleaved file counts each molecule twice.
+- A second table above or below the first is noticed by its tags, and the sheet is refused. But a
+  sample's other columns may hold tags, so a table alongside is only noticed by its headings: `index`
+  or `i7`, and `index2` or `i5`. Under any others, its samples are passed over.
 - A sheet that reuses pairs must be split by lane.
 - Rows with one name aren't added up, so a sample can be "short" in both of its rows and have
   enough.
@@ -149,7 +152,7 @@ wrong text is only tested.
 ## What's only tested
 - Finding the tags in the file, once each, as it grows or the disk fails, and noticing that it has
   been replaced.
-- Reading the options and the sheet, and so that no sample in its file is passed over.
+- Reading the options and the sheet, and noticing a second table in it.
 - Which corrections are found, if any, their order, and that each changes the tags as its title
   says. They're suggestions: even one that isn't marked "unsure" can fit the reads by chance, and
   only the plate map can confirm it.

@@ -9,6 +9,9 @@ const name_headings = ["sample_id", "sample", "sample_name", "name"]
 const first_headings = ["index", "i7"]
 const second_headings = ["index2", "i5"]
 
+// In a column that isn't known to hold tags, fewer letters than this may just be a word or a code.
+const least_letters_anywhere = 6
+
 pub type Problem =
   | no_header
   | no_samples
@@ -16,6 +19,7 @@ pub type Problem =
   | bad_tag(line: Size, cell: Text)
   | same_tags(line: Size, other_line: Size)
   | outside_table(line: Size)
+  | table_beside(line: Size)
 
 pub Problem is Shown {
   fn text(self) -> LogLine {
@@ -29,6 +33,8 @@ pub Problem is Shown {
         "lines {line} and {other_line} give two samples tags that can't be told apart"
       :outside_table(line) =>
         "line {line}: this sample is outside the first table, and they all have to be in one"
+      :table_beside(line) =>
+        "line {line}: a second table begins beside the first, and the samples have to be in one"
     }
   }
 }
@@ -52,6 +58,9 @@ pub fn SheetFile.parse(text: Str) -> SheetFile {
   separator = find_separator(text) else fail Problem.no_header
   var reader = csv.reader(text, separator)
   columns = skip_to_table(edit reader)
+  headings = copy reader.row
+  check_rows_above(text, separator, columns, reader.row_number)
+  check_beside_table(reader, columns, [])
 
   var names = List<Text>(), pairs = List<Pair>(), lines = List<Size>(), rows = List<Row>()
   while reader.next() and not is_section_title(reader.row) {
@@ -65,11 +74,12 @@ pub fn SheetFile.parse(text: Str) -> SheetFile {
       second: tag_in(reader, columns.second),
     })
 
+    check_beside_table(reader, columns, headings)
     lines.push(reader.line)
     rows.push(Row { number: reader.row_number, cells: reader.row })
   }
 
-  check_other_rows(text, separator, columns, rows)
+  check_rows_below(edit reader, columns)
   if pairs.is_empty() { fail Problem.no_samples }
   parsed = Sheet.new(names, pairs) catch Clash { earlier, later } {
     fail Problem.same_tags(lines[earlier], lines[later])
@@ -78,17 +88,46 @@ pub fn SheetFile.parse(text: Str) -> SheetFile {
   SheetFile { sheet: parsed, text, separator, columns, rows }
 }
 
-// A sample that's above the table or in another one would go unwatched, and a correction could give
-// its pair to another sample. Reading every row also finds bad CSV now, and not when it's saved.
-fn check_other_rows(text: Str, separator: csv.Separator, first_columns: Columns, rows: [Row]) {
-  sample_rows = Set.of(rows.map(row => row.number))
-  var reader = csv.reader(text, separator), columns = first_columns
+// A sample that's outside the table would go unwatched, and a correction could give its pair to
+// another sample.
+fn check_has_no_sample(reader: csv.Reader, columns: Columns) {
+  tags = reader.row.filter_map(each => parse_tag(each.trim()))
+  if tags.count(tag => tag.size() >= least_letters_anywhere) >= 2
+      or [columns.first, columns.second].all(at => parse_tag(cell(reader, at)) is not none) {
+    fail Problem.outside_table(reader.line)
+  }
+}
+
+// This checks the row of headings too, since a table that began higher up may have a sample there.
+fn check_rows_above(text: Str, separator: csv.Separator, columns: Columns, heading_row: Size) {
+  var reader = csv.reader(text, separator)
+  while reader.next() {
+    check_has_no_sample(reader, columns)
+    if reader.row_number == heading_row { return }
+  }
+}
+
+// Reading every row also finds bad CSV now, and not when it's saved.
+fn check_rows_below(edit reader: csv.Reader, first_columns: Columns) {
+  var columns = first_columns
   while reader.next() {
     columns = find_columns(reader.row) else columns
-    has_tags = [columns.first, columns.second].all(at => parse_tag(cell(reader, at)) is not none)
-    if has_tags and not sample_rows.has(reader.row_number) {
-      fail Problem.outside_table(reader.line)
-    }
+    check_has_no_sample(reader, columns)
+  }
+}
+
+// A sample's other columns may hold tags, so a table alongside is only known by its headings.
+fn check_beside_table(reader: csv.Reader, columns: Columns, headings_above: [Text]) {
+  var others = List<Text>()
+  for at, each in reader.row {
+    // In one of the table's own columns, these are wells of a plate.
+    is_a_well = each.trim() is "I7" | "I5" and headings_above.get(at)?.is_blank() == false
+    if at != columns.first and at != columns.second and not is_a_well { others.push(each) }
+  }
+
+  if find_column(others, first_headings) is not none
+      and find_column(others, second_headings) is not none {
+    fail Problem.table_beside(reader.line)
   }
 }
 

@@ -307,3 +307,8 @@ test "what only looks a little like another plate isn't refused" {
   text = "{above}\nsample,index,index2{headings}\nOat,AAAA,CCCC{cells}\n[Notes]\n,{below}\n"
   expect refused_line(text) is none
 }
+
+test "a plate that begins higher up is refused, even if its one sample is beside the headings" {
+  text = ",,,Library,I7_Index,I5_Index\nsample,i7,i5,Teff,CCATTG,GGTACA\nOat,AAAA,CCCC\n"
+  expect refused_line(text) == 2
+}
