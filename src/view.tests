@@ -1197,3 +1197,50 @@ test "the pointer to c and the longest refusal fit at 80 by 24, beside every oth
   expect refused[20].starts_with("Can't cut: Rice") and refused[21].ends_with("would have none.")
   expect refused[22..] == pointing[22..]
 }
+
+// Oat and Rye are listed with their two tags swapped, and Teff rightly.
+fn screen_with_thin_teff(reads: Size) -> Screen {
+  samples = [("Oat", "CTGAAGTC+AACCGTCA"), ("Rye", "TCAGGACA+GATCCATG"), ("Teff", w3)]
+  screen_for_editing(samples, [(w1, 1000), (w2, 1000), (w3, reads)])
+}
+
+// The rows of the list of corrections.
+fn offers_in(lines: [Text]) -> List<Text> {
+  top = lines.find_where(line => line.contains(" suggested correction")) else return []
+  rows = lines[top + 1..]
+  copy rows[..rows.find_where(line => line.contains("──")) else panic("the panel has an end")]
+}
+
+test "a rewrite that would ruin a thinly pooled sample is unsure, and after one that spares it" {
+  reads = each(40, 3)
+  var screen = screen_with_thin_teff(reads)
+  expect offers_in(screen.after("")) == [
+    "2 samples: swap the two tags +2,000 reads",
+    "All 3 samples: swap the two tags unsure +2,000 reads",
+  ]
+
+  expect not mentions(screen.after("p"), "plate map")
+  expect screen.after("as")[1].starts_with("{(2000 + reads).with_commas()} (100.0%) assigned")
+  expect io.read_text("out.csv") == csv_of(three_samples)
+}
+
+test "a read or two of a sample don't make a rewrite of the whole sheet unsure" {
+  var screen = screen_with_thin_teff(each(2, 0))
+  expect offers_in(screen.after("")) == ["All 3 samples: swap the two tags +2,000 reads"]
+  expect not mentions(screen.after("p"), "plate map")
+}
+
+test "an open preview turns unsure once a sample whose pair it drops has three reads" {
+  var screen = screen_with_thin_teff(2)
+  _ = screen.after("p")
+  screen.receive([(w3, 1)])
+  expect screen.after("")
+    .join(" ")
+    .contains(
+      "check the plate map. It's unsure, since it drops the pair of 1 sample with 3 reads or more."
+    )
+
+  // With the swapped pair, Teff would now be filled.
+  screen.receive([(w3_swapped, 1000)])
+  expect not mentions(screen.after(""), "plate map")
+}
