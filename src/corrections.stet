@@ -49,6 +49,12 @@ pub spec fn Correction.keeps(self, row: Int, pair: Pair) -> Bool {
   @sheet.pairs.has(pair) and (@is_doubtful() or @sheet.pairs.get(row) == pair)
 }
 
+spec fn Correction.spares(self, row: Int, pair: Pair, strays: [Stray], mismatches: Size) -> Bool {
+  @is_doubtful() or @sheet.pairs.has(pair) or any stray in strays {
+    @sheet.verdict(stray.pair, mismatches) is :assigned(to) and to == row
+  }
+}
+
 // The rows that its fix doesn't cover keep the tags that they have in `current`.
 pub spec fn Correction.leaves_other_rows(self, current: Sheet) -> Bool {
   every row, pair in current.pairs { @fix.covers(row) or @sheet.pairs.get(row) == pair }
@@ -163,6 +169,14 @@ pub fn suggest(
       if plan.is_present(counts.by_sample[row], counts.total, current.size()) {
         offered.keeps(row, pair)
       }
+    }
+  }
+
+  // Nor is the pair of a sample with three reads dropped, unless the correction is marked as unsure
+  // or gives that sample reads that are strays now.
+  claim every offered in result.listed {
+    every row, pair in current.pairs {
+      if counts.by_sample[row] >= 3 { offered.spares(row, pair, strays, mismatches) }
     }
   }
 

@@ -451,3 +451,58 @@ test "a trade that's cut doesn't come back as a rewrite, which wouldn't be marke
   expect offers_for(run_of(listed, sequenced, reads: 10), traded_pairs: 0)
     == Offers { listed: [], has_more_trades: true }
 }
+
+fn offered_for(listed: [Pair], reads: [(Pair, Size)]) -> List<Correction> {
+  var sorted = Run.new(sheet_of(borrowed(listed.map(each => "{each}"))), 1)
+  for (seen, count) in reads {
+    for _ in 0..count { sorted.add_read(seen) }
+  }
+
+  offers_for(sorted, max_traded_pairs).listed
+}
+
+// The pair that `rewrite` turns into `right`. Any rewrite comes full circle in four turns.
+fn mislabeled(right: Pair, rewrite: Rewrite) -> Pair {
+  rewrite.apply(rewrite.apply(rewrite.apply(right)))
+}
+
+type RewriteNumber = Int where 0 <= it < 31
+type Trickle = Int where 0 <= it <= 5
+
+// Each of the others is listed rightly, and has too few reads to be safe under rule 7.
+test "whatever the rewrite, a thinly pooled sample that's listed rightly can be spared" (
+  number: RewriteNumber,
+  others: [Trickle; 2],
+) {
+  rewrite = fixes.all_rewrites()[number]
+  right = library.map(text => pair(text))
+  listed = right[..4].map(each => mislabeled(each, rewrite)) + right[4..]
+  reads = List.filled_by(6, row => (right[row], Size(if row < 4 { 100 } else { others[row - 4] })))
+  found = offered_for(listed, reads)
+
+  whole = listed.map(each => rewrite.apply(each))
+  expect found.map(each => (each.sheet.pairs, each.is_doubtful()))
+    == if others.any(count => count >= 3) {
+      [(copy right[..], false), (whole, true)]
+    } else {
+      [(whole, false)]
+    }
+}
+
+test "a mislabeled sample's few strays don't make the rewrite that fills it unsure" {
+  listed = library.map(text => pair("{text[9..]}+{text[..8]}"))
+  reads = library[..5].map(text => (pair(text), Size(100))) + [(listed[0], Size(5))]
+  found = offered_for(listed, reads)
+  expect described(found) == ["All 6 samples: swap the two tags"] and not found[0].is_doubtful()
+}
+
+test "a sample isn't taken to be filled by reads that are closer to another" {
+  // Swapped, S4 would be one letter from the reads that S1 would get.
+  right = library[..3].map(text => pair(text)) + [pair("CTGATCGA+AACCGTCA")]
+  listed = library[..3].map(text => pair("{text[9..]}+{text[..8]}")) + [right[3]]
+  var reads = right[..3].map(each => (each, Size(100)))
+  reads.push((right[3], 5))
+  found = offered_for(listed, reads)
+  expect found.map(each => (each.describe(), each.is_doubtful()))
+    == [("3 samples: swap the two tags", false), ("All 4 samples: swap the two tags", true)]
+}
