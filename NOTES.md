@@ -26,6 +26,8 @@
 10. Cutting only takes letters off the ends of tags, and never one that the run had read when I
     pressed `c`.
 11. Undoing a cut gives back every letter.
+12. A rewrite that drops the pair of a sample with three reads or more, without filling it, is
+    always "unsure". A "rewrite" is any mix of swapping, reversing and complementing.
 
 ## Other rules that a user would notice
 **The sheet**
@@ -77,6 +79,10 @@
   samples that it changes with reads.
 - Swapping, reversing and complementing are tried in every combination, on the whole sheet and on
   just the samples that they'd fill.
+- If rule 12 makes a rewrite of the whole sheet "unsure", the same rewrite of just the samples that
+  it'd fill is listed before it, so long as that passes every correction's checks.
+- A rewrite's preview says how many pairs rule 12 is about, by the latest counts. So an open one can
+  turn "unsure", and can still be applied.
 - One column is shifted over the whole sheet or a stretch of empty samples. Both columns together
   are only offered over the whole sheet, since the tags can't show where such a slip began.
 - The row that a shift vacates takes its tag from a pair that fits: one with reads that the shift

@@ -26,6 +26,9 @@ pub data Correction {
   // How many samples would be handed reads that are another's now. The tags alone can't show that
   // this is right.
   relabeled: Size = 0,
+  // How many samples with `least_evidence` reads would have their pairs dropped, and not be filled.
+  // They may be listed rightly, and just thinly pooled.
+  dropped: Size = 0,
 }
 
 // A correction that the technician asks for, and that no study suggests.
@@ -42,7 +45,7 @@ pub fn Correction.recovered_reads(self) -> Int { @recovered.sum(stray => stray.r
 // After a shift or a trade, several sheets can fit the same reads, and only the lab's records tell
 // them apart. A change by hand needn't fit the reads at all.
 pub fn Correction.is_doubtful(self) -> Bool {
-  @fix is :shift(_) | :trade(_) | :by_hand or @relabeled > 0
+  @fix is :shift(_) | :trade(_) | :by_hand or @relabeled > 0 or @dropped > 0
 }
 
 pub spec fn Correction.keeps(self, row: Int, pair: Pair) -> Bool {
@@ -91,6 +94,23 @@ pub fn Correction.relabeled_by(self, current: Sheet, counts: Tally, plan: Plan) 
   @changed_rows.count(row => present.has(@sheet.pairs[row]))
 }
 
+// What `dropped` has come to be, by the `counts` of the current sheet and those `after` this.
+pub fn Correction.dropped_by(
+  self,
+  current: Sheet,
+  counts: Tally,
+  after: Tally,
+  plan: Plan,
+) -> Size {
+  bar = Bar { plan, total: after.total, samples: current.size() }
+  listed = Set.of(@sheet.pairs)
+  @changed_rows.count(
+    row => counts.by_sample[row] >= least_evidence
+      and not listed.has(current.pairs[row])
+      and not bar.is_met_by(after.by_sample[row])
+  )
+}
+
 // Such as "Rye: swap the two tags".
 pub fn Correction.describe(self) -> Text {
   samples = match @changed_rows {
@@ -115,6 +135,8 @@ type Study {
   mismatches: Size,
   // The pairs of the samples that have reads, by `Plan.is_present`. The others count as empty.
   present: Set<Pair>,
+  // Each sample's reads, by its row.
+  reads: List<Size>,
   bar: Bar,
   // Only those that could help to fill a sample.
   strays: List<Stray>,
@@ -130,7 +152,7 @@ fn Study.new(
   present = present_pairs(current, counts, plan)
   bar = Bar { plan, total: counts.total, samples: current.size() }
   common = evidence(strays, current.shortest_tag(), bar)
-  Study { sheet: current, mismatches, present, bar, strays: common }
+  Study { sheet: current, mismatches, present, reads: counts.by_sample, bar, strays: common }
 }
 
 pub data Offers {
@@ -195,7 +217,10 @@ pub fn suggest(
   }
 
   prove every each in found { study.allows(each) }
-  Offers { listed: ranked(found), has_more_trades }
+  rewrites = found.filter(each => each.fix is :rewrite(_))
+  var listed = ranked(found)
+  for rewrite in rewrites { place_beside_whole(edit listed, rewrite) }
+  Offers { listed, has_more_trades }
 }
 
 // Moves the row that `shift` vacates up or down the sheet, to the nearest row from which the shift
@@ -261,7 +286,10 @@ spec fn Study.allows(self, correction: Correction) -> Bool {
     and all_fit_in(correction.sheet.pairs, @sheet.longest_tag())
     and correction.leaves_other_rows(@sheet)
     and every row, pair in @sheet.pairs {
-      if @present.has(pair) { correction.keeps(row, pair) }
+      (if @present.has(pair) { correction.keeps(row, pair) })
+        and if @reads.get(row) is some(reads) and reads >= least_evidence {
+          correction.spares(row, pair, @strays, @mismatches)
+        }
     }
 }
 
@@ -294,14 +322,23 @@ fn Study.try_rewrite(self, rewrite: Rewrite) -> List<Correction> {
   claim every correction in result { @allows(correction) }
 
   everywhere = @sheet.pairs.map(pair => rewrite.apply(pair))
-  where_needed = List.filled_by(@sheet.size(), row => {
+  var where_needed = List.filled_by(@sheet.size(), row => {
     is_needed = @is_empty(row) and @is_in_strays(everywhere[row])
     if is_needed { everywhere[row] } else { @sheet.pairs[row] }
   })
 
   if where_needed == @sheet.pairs { return [] }
 
-  [everywhere, where_needed].filter_map(pairs => @judge(:rewrite(rewrite), pairs))
+  whole = @judge(:rewrite(rewrite), everywhere)
+
+  // The strays that are near a sample's new pair may be nearer another's, and so not fill it.
+  if whole is some(harmful) and harmful.dropped > 0 {
+    for row, pair in @sheet.pairs {
+      if not harmful.supported_rows.has(row) { where_needed[row] = pair }
+    }
+  }
+
+  [whole, @judge(:rewrite(rewrite), where_needed)].filter_map(each => each)
 }
 
 // Each shift of the whole sheet, and of any block of empty samples in which one column has slipped.
@@ -483,7 +520,8 @@ fn Study.judge(self, fix: Fix, pairs: [Pair]) -> Correction? {
   claim if result is some(correction) { @allows(correction) and correction.fix == fix }
 
   // A sample that has reads shows that its pair is in the run, so the pair has to stay.
-  if not Set.of(pairs).has_all(@present) { return none }
+  listed = Set.of(pairs)
+  if not listed.has_all(@present) { return none }
   corrected = try @sheet.with_pairs(pairs)
 
   var changed_rows = List<Size>()
@@ -519,7 +557,12 @@ fn Study.judge(self, fix: Fix, pairs: [Pair]) -> Correction? {
     if relabeled == 0 and @present.has(pair) { pair == @sheet.pairs[row] }
   }
 
-  Correction { fix, sheet: corrected, changed_rows, supported_rows, recovered, relabeled }
+  dropped = changed_rows.count(
+    row => @reads[row] >= least_evidence
+      and not listed.has(@sheet.pairs[row])
+      and not filled.has(row)
+  )
+  Correction { fix, sheet: corrected, changed_rows, supported_rows, recovered, relabeled, dropped }
 }
 
 fn ranked(take found: List<Correction>) -> List<Correction> {
@@ -543,6 +586,26 @@ fn ranked(take found: List<Correction>) -> List<Correction> {
   }
 
   kept
+}
+
+// If `part` rewrites some samples, and the same rewrite of the whole sheet is listed and would drop
+// a sample's pair, `part` is listed before that.
+fn place_beside_whole(edit listed: List<Correction>, part: Correction) {
+  claim every each in listed { each == part or (old listed).has(each) }
+
+  whole_at = listed.find_where(
+    each => each.fix == part.fix and each.changed_rows.size > part.changed_rows.size
+  ) else return
+  if listed[whole_at].dropped == 0 { return }
+
+  // Another fix may give the same sheet, which is only listed once.
+  match listed.find_where(each => each.sheet == part.sheet) {
+    none => listed.insert(whole_at, part)
+    some(at) => if at > whole_at and listed[at].fix is :rewrite(_) {
+      moved = listed.remove(at)
+      listed.insert(whole_at, moved)
+    }
+  }
 }
 
 // A tag that's nearly its own reverse or complement fits two rewrites, but only one to the letter.

@@ -6,7 +6,7 @@ import extra/term_ui as ui
 import extra/tui { Run, Style }
 import ./app { App, Proposal, Question }
 import ./by_hand { Editor, Refusal }
-import ./corrections { Correction, max_traded_pairs }
+import ./corrections { Correction, least_evidence, max_traded_pairs }
 import ./cutting { Obstacle }
 import ./destination { Destination }
 import ./feed

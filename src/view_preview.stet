@@ -18,7 +18,7 @@ fn preview(edit app: App, proposal: Proposal) {
     if app.run.is_preview_ready() and app.run.preview is some(after) {
       verdict_counts(after.tally)
       ui.label("Samples would be {summary(app.outlooks(after.tally))}")
-      if proposal is :correct(correction) and correction.is_doubtful() { caution(app, correction) }
+      if proposal is :correct(correction) { caution(app, correction, after.tally) }
       ui.separator()
       selected = comparison(app, after)
     } else {
@@ -59,15 +59,32 @@ fn shift_range(app: App, shift: Shift) {
   ui.text("From {first} to {last} (samples {shift.top + 1} to {shift.bottom + 1})", style: changed)
 }
 
-fn caution(app: App, correction: Correction) {
-  relabeled = correction.relabeled_by(app.run.current.sheet, app.run.current.tally, app.plan)
+// Reads go on arriving, so a rewrite that was sure when it was suggested may no longer be.
+fn caution(app: App, correction: Correction, after: Tally) {
+  (sheet, counts) = (app.run.current.sheet, app.run.current.tally)
+  dropped = if correction.fix is :rewrite(_) {
+    correction.dropped_by(sheet, counts, after, app.plan)
+  } else {
+    0
+  }
+
+  if dropped == 0 and not correction.is_doubtful() { return }
+
+  lost = if dropped == 0 {
+    ""
+  } else {
+    samples = if dropped == 1 { "pair of 1 sample" } else { "pairs of {dropped} samples" }
+    " It's unsure, since it drops the {samples} with {least_evidence} reads or more."
+  }
+
+  relabeled = correction.relabeled_by(sheet, counts, app.plan)
   moved = if relabeled == 0 {
     ""
   } else {
     " It hands {relabeled.with_noun("sample", "samples")} reads that are another's now."
   }
 
-  ui.text("Tags alone can't prove this, so check the plate map.{moved}", style: doubtful)
+  ui.text("Tags alone can't prove this, so check the plate map.{lost}{moved}", style: doubtful)
 }
 
 // Returns the selected position.
