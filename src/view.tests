@@ -1244,3 +1244,23 @@ test "an open preview turns unsure once a sample whose pair it drops has three r
   screen.receive([(w3_swapped, 1000)])
   expect not mentions(screen.after(""), "plate map")
 }
+
+test "where swapping some samples leaves others with each other's reads, swapping all comes first" {
+  samples = [
+    ("Oat", "GATCCATG+AACCGTCA"),
+    ("Rye", "AACCGTCA+GATCCATG"),
+    ("Teff", "CCATTGAC+AACCGTCA"),
+    ("Corn", "TGGACTAG+GATCCATG"),
+  ]
+  swapped = samples.map(((_, text)) => "{text[9..]}+{text[..8]}")
+  reads = List.filled_by(4, row => (swapped[row][..], Size(100 * (row + 1))))
+  var screen = screen_for_editing(samples, reads)
+  expect offers_in(screen.after(""))[..2] == [
+    "All 4 samples: swap the two tags unsure +700 reads",
+    "2 samples: swap the two tags unsure +700 reads",
+  ]
+
+  _ = screen.after("p")
+  lines = screen.after("a")
+  expect samples.map(((name, _)) => fields_of(lines, name)[2]) == ["100", "200", "300", "400"]
+}
