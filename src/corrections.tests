@@ -506,3 +506,45 @@ test "a sample isn't taken to be filled by reads that are closer to another" {
   expect found.map(each => (each.describe(), each.is_doubtful()))
     == [("3 samples: swap the two tags", false), ("All 4 samples: swap the two tags", true)]
 }
+
+// `start`, and each other pair that `rewrite` turns it into, however often it's applied.
+fn cycle_of(start: Pair, rewrite: Rewrite) -> List<Pair> {
+  var cycle = [start][..].map(each => each), next = rewrite.apply(start)
+  while next != start {
+    cycle.push(next)
+    next = rewrite.apply(next)
+  }
+
+  cycle
+}
+
+type Handful = Int where 1 <= it <= 2
+
+// The samples of a cycle get each other's reads, and look healthy. Only the others are empty.
+test "whatever the rewrite, no offer is sure if samples that look healthy may have each other's reads" (
+  number: RewriteNumber,
+  cycles: Handful,
+  empty: Handful,
+  thin_reads: Trickle,
+) {
+  rewrite = fixes.all_rewrites()[number]
+  pairs = library.map(text => pair(text))
+  right = pairs[..cycles].flat_map(each => cycle_of(each, rewrite)) + pairs[2..2 + empty]
+
+  // One more sample is listed rightly, and thinly pooled.
+  listed = right.map(each => mislabeled(each, rewrite)) + [pairs[5]]
+  found = offered_for(listed, right.map(each => (each, Size(100))) + [(pairs[5], Size(thin_reads))])
+  expect found.all(each => each.is_doubtful())
+
+  rewrites = found.filter(each => each.fix is :rewrite(_))
+  expect rewrites.map(each => each.changed_rows.size)
+    == if thin_reads >= 3 { [empty, listed.size] } else { [listed.size, empty] }
+  expect rewrites.any(each => each.sheet.pairs.starts_with(right))
+}
+
+test "a rewrite of some samples stays sure if that of the whole sheet isn't offered" {
+  mirrored = "CTGATCGT+AACCGTCA"
+  sequenced = [library[0], mirrored, library[1], library[2]]
+  found = offered([library[0], mirrored, "TCAGGACT+GATCCAGT", library[2]], sequenced)
+  expect described(found) == ["S3: swap the two tags"] and not found[0].is_doubtful()
+}
