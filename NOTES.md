@@ -81,6 +81,8 @@
   just the samples that they'd fill.
 - If rule 12 makes a rewrite of the whole sheet "unsure", the same rewrite of just the samples that
   it'd fill is listed before it, so long as that passes every correction's checks.
+- If a rewrite of the whole sheet is offered and hands a pair that has reads to another sample, the
+  same rewrite of fewer samples is "unsure" too. It's listed after it, unless the line above applies.
 - A rewrite's preview says how many pairs rule 12 is about, by the latest counts. So an open one can
   turn "unsure", and can still be applied.
 - One column is shifted over the whole sheet or a stretch of empty samples. Both columns together
@@ -92,9 +94,9 @@
 - Trades are listed for just the 50 pairs of samples that gain most reads. Ties go to the earlier
   upper row, and then the earlier lower row. The screen says when more fit.
 - A shift or a trade is always marked "unsure".
-- A trade comes before any other correction that gains no more reads. Two corrections that give the
-  same sheet are listed once, as the trade if one of them is. A trade that's past the 50 doesn't
-  come back as a shift or a rewrite.
+- A trade comes before any other correction that gains no more reads, except a rewrite that has to
+  be listed before the whole sheet's. Two corrections that give the same sheet are listed once, as
+  the trade if one of them is. A trade that's past the 50 doesn't come back as a shift or a rewrite.
 - In a shift's preview, `[` and `]` move the vacated row to the nearest row above or below from
   which the shift passes every correction's checks, by the counts at that key. With no such row,
   nothing changes. The other end stays put, and the range has two rows or more.

@@ -97,6 +97,10 @@ can trade with any of the other. With 384 wells each, a study takes 0.1 s and 6 
 - A cut keeps a tag's first letters. So if a tag was also listed backward, or in the wrong one of
   two columns that were cut to different lengths, it loses letters that its correction would need,
   and has to be given by hand.
+- Where a rewrite turns one sample's pair into another's, as swapping does for A+B and B+A, the tags
+  can't show whether those two are listed rightly or have each other's reads. If the rewrite of the
+  whole sheet is offered, both it and that of just the empty samples are "unsure", and the plate map
+  has to decide. If it isn't offered, or no sample is empty, nothing warns of it.
 - Two samples that traded both tags can't be noticed, since the run looks healthy.
 
 ## What's proved

@@ -187,15 +187,20 @@ pub fn App.study(edit self) {
   if @cut_refusal is not none { @cut_refusal = obstacle }
 
   // The list may be reordered, and the selection follows its correction. Two may have the same fix,
-  // so that only decides if the correction has come to cover other samples.
+  // so that only decides if the correction has come to cover other samples. The whole sheet's never
+  // does, so it's then the smaller of the two.
   selected = copy @suggestions.get(@selected_suggestion)
   offers =
     corrections.suggest(@run.current.sheet, @run.current.tally, @strays, @run.mismatches, @plan)
   (@suggestions, @has_more_trades) = (offers.listed, offers.has_more_trades)
   if @suggestions.find_where(each => each.sheet == selected?.sheet) is some(position) {
     @selected_suggestion = position
-  } else if @suggestions.get(@selected_suggestion)?.fix != selected?.fix {
-    @selected_suggestion = @suggestions.find_where(each => each.fix == selected?.fix) else 0
+  } else {
+    @selected_suggestion = @suggestions.find_min_by(each => if each.fix == selected?.fix {
+      Int(each.changed_rows.size)
+    } else {
+      Int.max_value()
+    }) else 0
   }
 }
 

@@ -343,12 +343,18 @@ test "the selection doesn't slip to a riskier correction of the same kind" {
   for text in [pairs[0][..], pairs[1][..], "AGCTA+TTGAC"] { app.receive(text, 100) }
   app.receive(Arrival.other_strand.text, 150)
   app.study()
-  app.selected_suggestion = 1
-  expect app.suggestions[1].describe() == "S3: swap the two tags"
+  app.selected_suggestion = 2
+  expect app.suggestions[2].describe() == "S3: swap the two tags"
 
   app.receive("AGCTA+TTGAC", 100)
   app.study()
   expect app.suggestions[app.selected_suggestion].describe() == "S3: swap the two tags"
+
+  // The list is reordered again, just as the selected correction comes to cover another sample.
+  app.receive("TCAGG+GATCC", 100)
+  app.receive(Arrival.other_strand.text, 200)
+  app.study()
+  expect app.suggestions[app.selected_suggestion].describe() == "2 samples: swap the two tags"
 }
 
 // The digits of `number` in base four, as letters.

@@ -29,6 +29,8 @@ pub data Correction {
   // How many samples with `least_evidence` reads would have their pairs dropped, and not be filled.
   // They may be listed rightly, and just thinly pooled.
   dropped: Size = 0,
+  // True if the same rewrite of the whole sheet fits too, and relabels samples that this leaves.
+  has_rival: Bool = false,
 }
 
 // A correction that the technician asks for, and that no study suggests.
@@ -45,7 +47,7 @@ pub fn Correction.recovered_reads(self) -> Int { @recovered.sum(stray => stray.r
 // After a shift or a trade, several sheets can fit the same reads, and only the lab's records tell
 // them apart. A change by hand needn't fit the reads at all.
 pub fn Correction.is_doubtful(self) -> Bool {
-  @fix is :shift(_) | :trade(_) | :by_hand or @relabeled > 0 or @dropped > 0
+  @fix is :shift(_) | :trade(_) | :by_hand or @relabeled > 0 or @dropped > 0 or @has_rival
 }
 
 pub spec fn Correction.keeps(self, row: Int, pair: Pair) -> Bool {
@@ -219,7 +221,7 @@ pub fn suggest(
   prove every each in found { study.allows(each) }
   rewrites = found.filter(each => each.fix is :rewrite(_))
   var listed = ranked(found)
-  for rewrite in rewrites { place_beside_whole(edit listed, rewrite) }
+  for rewrite in rewrites { study.place_beside_whole(edit listed, rewrite) }
   Offers { listed, has_more_trades }
 }
 
@@ -588,23 +590,29 @@ fn ranked(take found: List<Correction>) -> List<Correction> {
   kept
 }
 
-// If `part` rewrites some samples, and the same rewrite of the whole sheet is listed and would drop
-// a sample's pair, `part` is listed before that.
-fn place_beside_whole(edit listed: List<Correction>, part: Correction) {
-  claim every each in listed { each == part or (old listed).has(each) }
+// Lists `part`, a rewrite of some samples, by what the same rewrite of the whole sheet would do. It
+// goes first if that would drop a sample's pair, and otherwise second if that would relabel one.
+fn Study.place_beside_whole(self, edit listed: List<Correction>, part: Correction) {
+  proved require @allows(part) and every each in listed { @allows(each) }
+  claim every each in listed { @allows(each) }
 
   whole_at = listed.find_where(
     each => each.fix == part.fix and each.changed_rows.size > part.changed_rows.size
   ) else return
-  if listed[whole_at].dropped == 0 { return }
+  (goes_first, has_rival) = (listed[whole_at].dropped > 0, listed[whole_at].relabeled > 0)
+  if not goes_first and not has_rival { return }
 
-  // Another fix may give the same sheet, which is only listed once.
-  match listed.find_where(each => each.sheet == part.sheet) {
-    none => listed.insert(whole_at, part)
-    some(at) => if at > whole_at and listed[at].fix is :rewrite(_) {
-      moved = listed.remove(at)
-      listed.insert(whole_at, moved)
-    }
+  // A sheet is only listed once, and may be under another fix. A trade keeps its place.
+  at = listed.find_where(each => each.sheet == part.sheet) else {
+    if goes_first { listed.insert(whole_at, Correction { ..part, has_rival }) }
+    return
+  }
+
+  if listed[at].fix is not :rewrite(_) { return }
+  if has_rival { listed[at].has_rival = true }
+  if (at < whole_at) != goes_first {
+    moved = listed.remove(at)
+    listed.insert(whole_at, moved)
   }
 }
 

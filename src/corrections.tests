@@ -96,11 +96,11 @@ test "a rewrite isn't offered if it would give two samples the same pair" {
   expect offered([listed[0], library[2]], ["CTGATCGTC+AACCGTCC", library[2]]).size == 1
 }
 
-test "a rewrite that would also trade two samples' reads comes after one that wouldn't" {
+test "a rewrite that would also trade two samples' reads comes before one that wouldn't" {
   mirrored = "CTGATCGT+AACCGTCA"
   found = offered([library[0], mirrored, "TCAGGACT+GATCCAGT"], [library[0], mirrored, library[1]])
-  expect described(found) == ["S3: swap the two tags", "All 3 samples: swap the two tags"]
-  expect found.map(each => each.relabeled) == [0, 2]
+  expect described(found) == ["All 3 samples: swap the two tags", "S3: swap the two tags"]
+  expect found.map(each => each.relabeled) == [2, 0] and found.all(each => each.is_doubtful())
 }
 
 test "the rewrite that fits to the letter comes first" {
@@ -536,10 +536,10 @@ test "whatever the rewrite, no offer is sure if samples that look healthy may ha
   found = offered_for(listed, right.map(each => (each, Size(100))) + [(pairs[5], Size(thin_reads))])
   expect found.all(each => each.is_doubtful())
 
-  rewrites = found.filter(each => each.fix is :rewrite(_))
-  expect rewrites.map(each => each.changed_rows.size)
-    == if thin_reads >= 3 { [empty, listed.size] } else { [listed.size, empty] }
-  expect rewrites.any(each => each.sheet.pairs.starts_with(right))
+  whole = right + [rewrite.apply(pairs[5])]
+  fewer = listed[..right.size - empty] + pairs[2..2 + empty] + [pairs[5]]
+  expect found.filter(each => each.fix is :rewrite(_)).map(each => each.sheet.pairs)
+    == if thin_reads >= 3 { [fewer, whole] } else { [whole, fewer] }
 }
 
 test "a rewrite of some samples stays sure if that of the whole sheet isn't offered" {
