@@ -1264,3 +1264,31 @@ test "where swapping some samples leaves others with each other's reads, swappin
   lines = screen.after("a")
   expect samples.map(((name, _)) => fields_of(lines, name)[2]) == ["100", "200", "300", "400"]
 }
+
+// Each second tag is listed reversed and complemented.
+const backward_samples: [(Str, Str); 3] = [
+  ("Oat", "AACCGTCA+GACTTCAG"),
+  ("Rye", "GATCCATG+TGTCCTGA"),
+  ("Teff", "CCATTGAC+GATGTACC"),
+]
+
+test "tags that are listed backward and read short are rewritten and cut, as one correction" {
+  var screen = screen_for_editing(backward_samples, short_run[..3])
+  lines = screen.after("")
+  title = "All 3 samples: reverse-complement the second tag, then cut"
+  expect offers_in(lines) == ["{title} +600 reads"] and not mentions(lines, "Press c")
+
+  previewed = screen.after("p")
+  expect previewed[2].contains("Preview. {title}") and not mentions(previewed, "plate map")
+  expect pairs_and_reads(screen.after("as")) == ["{s1} 100", "{s2} 200", "{s3} 300"]
+  expect io.read_text("out.csv") == csv_of([("Oat", s1), ("Rye", s2), ("Teff", s3)])
+
+  _ = screen.after("u")
+  expect screen.after("a")[1].ends_with("600 (100.0%) unknown")
+  expect screen.app.repaired_text() == csv_of(backward_samples)
+}
+
+test "tags that are only read short are left to c" {
+  var screen = screen_for_editing(three_samples, short_run[..3])
+  expect screen.after("")[20..22] == points_to_c and screen.app.suggestions.is_empty()
+}
