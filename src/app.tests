@@ -1,4 +1,5 @@
-import ./helpers { pair }
+import ./fixes
+import ./helpers { pair, w2, w3, w4, w5, w6 }
 
 // The tags differ in length, so a swap moves the longest one to the other column.
 const listed: List<Text> = ["AACCGTC+CTGA", "GATCC+TCAGG", "TTGAC+AGCTA", "TTGAG+AGCTC"]
@@ -423,4 +424,36 @@ test "a mislabeled sample is corrected if the right sheet would show that it has
   if apps[0].outlooks(apps[0].run.current.tally)[1] is :enough | :on_track | :short {
     expect apps[1].suggestions.any(each => each.sheet == apps[0].run.current.sheet)
   }
+}
+
+type RewriteNumber = Int where 0 <= it < 31
+type LettersRead = Int where 5 <= it <= 8
+
+test "whatever the rewrite and the read lengths, the first offer gives each sample its reads" (
+  number: RewriteNumber,
+  first: LettersRead,
+  second: LettersRead,
+) {
+  // Any rewrite comes full circle in four turns, so three are the mistake that it undoes.
+  rewrite = fixes.all_rewrites()[number]
+  right: List<Text> = [w2, w3, w4, w5, w6]
+  wrong = right.map(text => "{rewrite.apply(rewrite.apply(rewrite.apply(pair(text))))}")
+  seen = right.map(text => first_letters(text, [first, second]))
+  var app = app_of(wrong)
+  for row, text in seen { app.receive(text, 10 + row) }
+  app.study()
+  expect app.suggestions.first()?.is_doubtful() == false
+
+  app.preview_suggestion()
+  app.recount_some()
+  app.apply_preview()
+  expect counts_in(app.run.current.tally) == [10, 11, 12, 13, 14, 0, 0]
+
+  // One missing letter is an allowed mismatch, so a cut would gain nothing.
+  expect app.repaired_text() == csv_of(if first + second >= 15 { right } else { seen })
+
+  app.preview_undo()
+  app.recount_some()
+  app.apply_preview()
+  expect app.repaired_text() == csv_of(wrong)
 }
