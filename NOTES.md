@@ -24,7 +24,7 @@
 9. A change by hand alters only the samples that I edited and those they exchanged with, and each
    gets exactly the pair that was entered or exchanged.
 10. Cutting only takes letters off the ends of tags, and never one that the run had read when I
-    pressed `c`.
+    pressed `c`, or when the rewrite with that cut was offered.
 11. Undoing a cut gives back every letter.
 12. A rewrite that drops the pair of a sample with three reads or more, without filling it, is
     always "unsure". A "rewrite" is any mix of swapping, reversing and complementing.
@@ -85,6 +85,10 @@
   same rewrite of fewer samples is "unsure" too. It's listed after it, unless the line above applies.
 - A rewrite's preview says how many pairs rule 12 is about, by the latest counts. So an open one can
   turn "unsure", and can still be applied.
+- Each rewrite of the whole sheet is also tried with a cut to the read lengths after it. That's
+  offered as one correction, whose title ends in "then cut", if it passes every correction's checks
+  and fills more samples than either step would alone. A step that would give two samples the same
+  pair fills none. Rule 12 goes for it too, and it never takes the place of an offer without a cut.
 - One column is shifted over the whole sheet or a stretch of empty samples. Both columns together
   are only offered over the whole sheet, since the tags can't show where such a slip began.
 - The row that a shift vacates takes its tag from a pair that fits: one with reads that the shift

@@ -53,6 +53,10 @@ A run that read 8 letters of each 10-letter tag leaves every sample empty, and t
 its column. It's applied, saved and undone like any other correction. If the tags can't be cut, the
 screen says why.
 
+If the sheet's tags are also listed backward or swapped, `c` would keep the wrong letters. The
+monitor then suggests the rewrite and the cut as one correction, such as "reverse-complement the
+second tag, then cut". One undo gives back every letter.
+
 - A single longer read raises its column's length, and may leave nothing to cut.
 - Two samples that only differ in unread letters can't be told apart, so one of them has to be given
   another pair by hand first.
@@ -94,9 +98,10 @@ can trade with any of the other. With 384 wells each, a study takes 0.1 s and 6 
   on a sheet of several lengths it can have letters past a short tag, which have to be deleted in
   the field. If those letters vary, its reads are spread over several pairs, and each may be too
   rare to be a candidate.
-- A cut keeps a tag's first letters. So if a tag was also listed backward, or in the wrong one of
-  two columns that were cut to different lengths, it loses letters that its correction would need,
-  and has to be given by hand.
+- A rewrite with a cut is only tried on the whole sheet. So where just some rows are listed backward
+  and the run read short, no offer mends them all. If most rows are backward, the offer turns the
+  others too, and needn't be "unsure". If few are, `c` keeps the wrong end of their tags. Either way
+  the rows that are left empty have to be given by hand.
 - Where a rewrite turns one sample's pair into another's, as swapping does for A+B and B+A, the tags
   can't show whether those two are listed rightly or have each other's reads. If the rewrite of the
   whole sheet is offered, both it and that of just the empty samples are "unsure", and the plate map

@@ -190,8 +190,9 @@ pub fn App.study(edit self) {
   // so that only decides if the correction has come to cover other samples. The whole sheet's never
   // does, so it's then the smaller of the two.
   selected = copy @suggestions.get(@selected_suggestion)
-  offers =
-    corrections.suggest(@run.current.sheet, @run.current.tally, @strays, @run.mismatches, @plan)
+  offers = corrections.suggest(
+    @run.current.sheet, @run.current.tally, @strays, @run.mismatches, @plan, @read_lengths,
+  )
   (@suggestions, @has_more_trades) = (offers.listed, offers.has_more_trades)
   if @suggestions.find_where(each => each.sheet == selected?.sheet) is some(position) {
     @selected_suggestion = position

@@ -1,5 +1,6 @@
 // Studies the commonest unassigned tags for mistakes in the sheet that would explain its empty
 // samples. Searches propose new tags for the sheet, and `Study.judge` decides what's offered.
+import ./cutting { ReadLengths }
 import ./fixes { Column, Direction, Fix, Rewrite, Shift, Trade }
 import ./forecast { Plan }
 import ./run { Stray }
@@ -172,6 +173,7 @@ pub fn suggest(
   strays: [Stray],
   mismatches: Size,
   plan: Plan,
+  lengths: ReadLengths,
   traded_pairs: Size = max_traded_pairs,
 ) -> Offers {
   require counts.by_sample.size == current.size()
@@ -208,6 +210,7 @@ pub fn suggest(
   var found = study.try_rewrites()
   unexplained = study.unexplained_by(found)
   found += study.possible_shifts().filter_map(shift => study.try_shift(shift, unexplained))
+  found += fixes.all_rewrites().filter_map(rewrite => study.try_rewrite_and_cut(rewrite, lengths))
 
   best = study.best_traders(traded_pairs + 1)
   has_more_trades = best.size > traded_pairs
@@ -341,6 +344,27 @@ fn Study.try_rewrite(self, rewrite: Rewrite) -> List<Correction> {
   }
 
   [whole, @judge(:rewrite(rewrite), where_needed)].filter_map(each => each)
+}
+
+// Cutting first would keep the wrong end of a tag that's listed backward.
+fn Study.try_rewrite_and_cut(self, rewrite: Rewrite, lengths: ReadLengths) -> Correction? {
+  claim if result is some(correction) { @allows(correction) }
+
+  rewritten = @sheet.pairs.map(pair => rewrite.apply(pair))
+  both = rewritten.map(pair => lengths.cut(pair))
+  if lengths.first == 0 or lengths.second == 0 or both == rewritten { return none }
+
+  correction = try @judge(:rewrite_and_cut(rewrite), both)
+  only_cut = @sheet.pairs.map(pair => lengths.cut(pair))
+  filled_by_one_step = max(@samples_filled_by(rewritten), @samples_filled_by(only_cut))
+  if @samples_filled_by(both) > filled_by_one_step { correction } else { none }
+}
+
+// Pairs that clash can't be put on the sheet, and so fill none.
+fn Study.samples_filled_by(self, pairs: [Pair]) -> Size {
+  corrected = @sheet.with_pairs(pairs) else return 0
+  (_, filled) = @recovery(corrected, pairs)
+  filled.size
 }
 
 // Each shift of the whole sheet, and of any block of empty samples in which one column has slipped.
@@ -533,18 +557,7 @@ fn Study.judge(self, fix: Fix, pairs: [Pair]) -> Correction? {
     if pair != @sheet.pairs[row] { changed_rows.push(row) }
   }
 
-  new_pairs = changed_rows.map(row => pairs[row])
-  var recovered = List<Stray>(), gains = Map<Size, Size>()
-  for stray in @strays {
-    // A stray is too far from every listed pair, so only a new one can take it.
-    if new_pairs.all(pair => pair.distance(stray.pair) > @mismatches) { continue }
-    if corrected.verdict(stray.pair, @mismatches) is :assigned(row) {
-      recovered.push(stray)
-      if not @present.has(pairs[row]) { gains.get_or_insert(row, 0) += stray.reads }
-    }
-  }
-
-  filled = Set.of(gains.filter_map((row, reads) => if @bar.is_met_by(reads) { row } else { none }))
+  (recovered, filled) = @recovery(corrected, changed_rows.map(row => pairs[row]))
 
   // Some samples may simply have failed, but most of those that change must end up with reads.
   supported_rows = changed_rows.filter(row => filled.has(row) or @present.has(pairs[row]))
@@ -565,6 +578,23 @@ fn Study.judge(self, fix: Fix, pairs: [Pair]) -> Correction? {
       and not filled.has(row)
   )
   Correction { fix, sheet: corrected, changed_rows, supported_rows, recovered, relabeled, dropped }
+}
+
+// The strays that `corrected` would assign, and the rows that they'd fill. `new_pairs` has all of
+// its pairs that aren't listed now.
+fn Study.recovery(self, corrected: Sheet, new_pairs: [Pair]) -> (List<Stray>, Set<Size>) {
+  var recovered = List<Stray>(), gains = Map<Size, Size>()
+  for stray in @strays {
+    // A stray is too far from every listed pair, so only a new one can take it.
+    if new_pairs.all(pair => pair.distance(stray.pair) > @mismatches) { continue }
+    if corrected.verdict(stray.pair, @mismatches) is :assigned(row) {
+      recovered.push(stray)
+      if not @present.has(corrected.pairs[row]) { gains.get_or_insert(row, 0) += stray.reads }
+    }
+  }
+
+  filled = gains.filter_map((row, reads) => if @bar.is_met_by(reads) { row } else { none })
+  (recovered, Set.of(filled))
 }
 
 fn ranked(take found: List<Correction>) -> List<Correction> {
@@ -624,8 +654,9 @@ fn Correction.exact_reads(self) -> Int {
 }
 
 // True if this gives samples all the reads that `other` does, and takes no risk that `other`
-// avoids.
+// avoids. Losing letters is such a risk.
 fn Correction.makes_needless(self, other: Correction) -> Bool {
   @relabeled <= other.relabeled
+    and (@fix is not :rewrite_and_cut(_) or other.fix is :rewrite_and_cut(_))
     and other.supported_rows.all(row => @sheet.pairs[row] == other.sheet.pairs[row])
 }

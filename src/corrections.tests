@@ -12,6 +12,9 @@ const library: [Str; 6] = [
 
 const plan = Plan { run_reads: 60_000, needed_reads: 5000 }
 
+// With these, no tag is cut.
+const whole_reads = ReadLengths { first: 21, second: 21 }
+
 fn run_of(listed: [Str], sequenced: [Str], reads: Size) -> Run {
   var sorted = Run.new(sheet_of(listed), 1)
   for text in sequenced {
@@ -23,8 +26,7 @@ fn run_of(listed: [Str], sequenced: [Str], reads: Size) -> Run {
 
 // What's offered for the sheet `listed`, after that many `reads` of each pair in `sequenced`.
 fn offered(listed: [Str], sequenced: [Str], reads: Size = 100) -> List<Correction> {
-  sorted = run_of(listed, sequenced, reads)
-  suggest(sorted.current.sheet, sorted.current.tally, sorted.commonest_strays(200), 1, plan).listed
+  offers_for(run_of(listed, sequenced, reads), max_traded_pairs).listed
 }
 
 fn described(found: [Correction]) -> List<Text> { found.map(each => each.describe()) }
@@ -275,7 +277,7 @@ fn reachable(listed: [Str], sequenced: [Str]) -> List<Sheet> {
   (current, counts, strays) =
     (sorted.current.sheet, sorted.current.tally, sorted.commonest_strays(200))
   var sheets = List<Sheet>()
-  for offer in suggest(current, counts, strays, 1, plan).listed {
+  for offer in suggest(current, counts, strays, 1, plan, whole_reads).listed {
     sheets.push(offer.sheet)
     for toward in Direction.all {
       var fix = offer.fix
@@ -388,7 +390,7 @@ test "a trade is found from reads with a wrong letter, and with tags of several 
 
 fn offers_for(sorted: Run, traded_pairs: Size) -> Offers {
   strays = sorted.commonest_strays(200)
-  suggest(sorted.current.sheet, sorted.current.tally, strays, 1, plan, traded_pairs)
+  suggest(sorted.current.sheet, sorted.current.tally, strays, 1, plan, whole_reads, traded_pairs)
 }
 
 // A well is on the sheet, with reads or without, or else its pair's reads are strays.

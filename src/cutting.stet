@@ -22,7 +22,7 @@ pub fn ReadLengths.include(edit self, seen: Pair) {
   @second = max(@second, seen.second.size())
 }
 
-fn ReadLengths.cut(self, pair: Pair) -> Pair {
+pub fn ReadLengths.cut(self, pair: Pair) -> Pair {
   Pair { first: pair.first.first_letters(@first), second: pair.second.first_letters(@second) }
 }
 

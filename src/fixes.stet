@@ -144,12 +144,18 @@ pub fn Trade.apply(self, pairs: [Pair]) -> List<Pair> {
   traded
 }
 
-pub type Fix = rewrite(Rewrite) | shift(Shift) | trade(Trade) | by_hand | cut
+pub type Fix =
+  | rewrite(Rewrite)
+  | rewrite_and_cut(Rewrite)
+  | shift(Shift)
+  | trade(Trade)
+  | by_hand
+  | cut
 
 // True if the fix may change this row's tags.
 pub spec fn Fix.covers(self, row: Int) -> Bool {
   match self {
-    :rewrite(_) | :by_hand | :cut => true
+    :rewrite(_) | :rewrite_and_cut(_) | :by_hand | :cut => true
     :shift(shift) => shift.top <= row <= shift.bottom
     :trade(trade) => row == trade.upper or row == trade.lower
   }
@@ -158,6 +164,7 @@ pub spec fn Fix.covers(self, row: Int) -> Bool {
 pub fn Fix.describe(self) -> Text {
   match self {
     :rewrite(rewrite) => rewrite.steps().join(", then ")
+    :rewrite_and_cut(rewrite) => "{rewrite.steps().join(", then ")}, then cut"
     :shift(shift) => "move {shift.column.title} {shift.direction.name} one row"
     :trade(trade) => "trade {trade.column.title}"
     :by_hand => "by hand"

@@ -1272,11 +1272,15 @@ const backward_samples: [(Str, Str); 3] = [
   ("Teff", "CCATTGAC+GATGTACC"),
 ]
 
+// Oat's second tag reads the same backward, and Rye's nearly does, so this fills those two.
+const chance_fit = "All 3 samples: complement the second tag, then cut"
+
 test "tags that are listed backward and read short are rewritten and cut, as one correction" {
   var screen = screen_for_editing(backward_samples, short_run[..3])
   lines = screen.after("")
   title = "All 3 samples: reverse-complement the second tag, then cut"
-  expect offers_in(lines) == ["{title} +600 reads"] and not mentions(lines, "Press c")
+  expect offers_in(lines) == ["{title} +600 reads", "{chance_fit} +300 reads"]
+  expect not mentions(lines, "Press c")
 
   previewed = screen.after("p")
   expect previewed[2].contains("Preview. {title}") and not mentions(previewed, "plate map")
@@ -1291,4 +1295,63 @@ test "tags that are listed backward and read short are rewritten and cut, as one
 test "tags that are only read short are left to c" {
   var screen = screen_for_editing(three_samples, short_run[..3])
   expect screen.after("")[20..22] == points_to_c and screen.app.suggestions.is_empty()
+}
+
+fn described(screen: Screen) -> List<Text> { screen.app.suggestions.map(each => each.describe()) }
+
+test "a rewrite is only offered with a cut if that fills more samples than either step alone" {
+  // The cut alone fills both, and so does swapping them first.
+  mirrored = [("Oat", w3), ("Rye", w3_swapped)]
+  expect described(screen_for_editing(mirrored, [(s3, 100), ("GGTACA+CCATTG", 200)])) == []
+
+  // The rewrite alone fills all three, which lack just one letter.
+  one_short = [w1, w2, w3].map(text => (text[..16], Size(100)))
+  expect described(screen_for_editing(backward_samples, one_short))
+    == ["All 3 samples: reverse-complement the second tag", chance_fit]
+}
+
+test "a rewrite with a cut has to pass every correction's checks" {
+  cases: List<(List<(Str, Str)>, List<(Str, Size)>)> = [
+    // Most samples would be left empty.
+    ([("Corn", w4), ("Rice", w5), ("Pea", w6)], short_run[..3]),
+    // Corn would get Rye's pair.
+    ([("Corn", "GATCCACC+AATCCTGA")], short_run[..3]),
+    // Corn has reads, and would lose its pair.
+    ([("Corn", "TGGACT+ACCTTC")], short_run[..3] + [("TGGACT+ACCTTC", Size(100))]),
+    // No second tag would have a letter left.
+    ([], [("AACCGT+", 100), ("GATCCA+", 100), ("CCATTG+", 100)]),
+    // A read has had all of the second tag's letters.
+    ([], short_run[..3] + [("N+NNNNNNNN", Size(1))]),
+  ]
+  (others, reads) = cases[each(0..cases.size)]
+  screen = screen_for_editing(backward_samples[..] + others, reads)
+  expect not mentions(described(screen), "cut")
+}
+
+test "a rewrite with a cut is unsure if it drops the pair of a sample with three reads" {
+  (corn, reads) = ("TGGACT+ACCTTC", each(2, 3))
+  var screen = screen_for_editing(
+    backward_samples[..] + [("Corn", corn)],
+    short_run[..3] + [(corn, Size(reads))],
+  )
+  expect screen.app.suggestions.map(each => each.is_doubtful()) == [reads == 3]
+  expect mentions(screen.after("p"), "It's unsure") == (reads == 3)
+}
+
+test "a rewrite that's offered without a cut stays listed beside the one with it" {
+  samples = backward_samples[..2] + [("Teff", "CCATTG+TGTACC")]
+  expect described(screen_for_editing(samples, short_run[..3])) == [
+    "All 3 samples: reverse-complement the second tag, then cut",
+    "Teff: reverse-complement the second tag",
+    chance_fit,
+  ]
+}
+
+test "longer reads change the offer of a rewrite with a cut, but not its open preview" {
+  var screen = screen_for_editing(backward_samples, short_run[..3])
+  _ = screen.after("p")
+  screen.receive([("NNNNNNN+N", 1)])
+  expect previewed_pairs(screen.after(""), three_samples) == [s1, s2, s3]
+  _ = screen.after(escape)
+  expect fields_of(screen.after("p"), "Oat")[1] == "AACCGTC+CTGAAG"
 }

@@ -62,7 +62,7 @@ fn shift_range(app: App, shift: Shift) {
 // Reads go on arriving, so a rewrite that was sure when it was suggested may no longer be.
 fn caution(app: App, correction: Correction, after: Tally) {
   (sheet, counts) = (app.run.current.sheet, app.run.current.tally)
-  dropped = if correction.fix is :rewrite(_) {
+  dropped = if correction.fix is :rewrite(_) | :rewrite_and_cut(_) {
     correction.dropped_by(sheet, counts, after, app.plan)
   } else {
     0
