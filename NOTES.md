@@ -89,6 +89,8 @@
   offered as one correction, whose title ends in "then cut", if it passes every correction's checks
   and fills more samples than either step would alone. A step that would give two samples the same
   pair fills none. Rule 12 goes for it too, and it never takes the place of an offer without a cut.
+- That title is shown whole at 80 by 24. It wraps in the list, and in a preview too if it's too long
+  for the border.
 - One column is shifted over the whole sheet or a stretch of empty samples. Both columns together
   are only offered over the whole sheet, since the tags can't show where such a slip began.
 - The row that a shift vacates takes its tag from a pair that fits: one with reads that the shift

@@ -4,7 +4,7 @@ import ./by_hand { Editor }
 import ./corrections { Correction }
 import ./cutting { Obstacle, ReadLengths }
 import ./feed
-import ./fixes { Direction, Shift }
+import ./fixes { Direction, Fix, Shift }
 import ./forecast { Outlook, Plan }
 import ./run { Run, Stray }
 import ./sheet { Sheet, Verdict, all_fit_in }
@@ -23,7 +23,7 @@ const pairs_per_step = 10_000
 pub type Proposal = correct(Correction) | undo(description: Text)
 
 // A correction that's in force, and the sheet as it was before.
-pub data Applied { description: Text, before: Sheet }
+pub data Applied { fix: Fix, description: Text, before: Sheet }
 
 pub type Question = replace_file | quit_unsaved
 
@@ -214,6 +214,14 @@ pub fn App.preview_suggestion(edit self) {
   @run.start_preview(correction.sheet)
   @proposal = :correct(correction)
   @selected_sample = 0
+}
+
+// The fix that the preview would apply or undo.
+pub fn App.previewed_fix(self) -> Fix? {
+  match try @proposal {
+    :correct(correction) => correction.fix
+    :undo(_) => @applied.last()?.fix
+  }
 }
 
 pub fn App.previewed_shift(self) -> Shift? {
@@ -445,8 +453,11 @@ pub fn App.apply_preview(edit self) {
   if not @can_apply() { return }
 
   match @proposal else panic("a preview has a proposal") {
-    :correct(correction) =>
-      @applied.push(Applied { description: correction.describe(), before: @run.current.sheet })
+    :correct(correction) => @applied.push(Applied {
+      fix: correction.fix,
+      description: correction.describe(),
+      before: @run.current.sheet,
+    })
     :undo(_) => _ = @applied.pop()
   }
 

@@ -188,7 +188,7 @@ fn suggestion_list(edit app: App) {
       "suggestions",
       count,
       selected,
-      height: :fixed(min(count, max_suggestion_rows)),
+      height: :at_most(max_suggestion_rows),
       at => suggestion_row(app.suggestions[at]),
     )
     if app.has_more_trades {
@@ -250,7 +250,13 @@ fn why_not_cut(app: App, obstacle: Obstacle) -> Text {
 
 fn suggestion_row(correction: Correction) {
   ui.row(gap: 1, () => {
-    ui.label(correction.describe(), width: :fill)
+    // Truncating this title would hide the cut, which comes last.
+    if correction.fix is :rewrite_and_cut(_) {
+      ui.text(correction.describe(), width: :fill)
+    } else {
+      ui.label(correction.describe(), width: :fill)
+    }
+
     if correction.is_doubtful() { ui.label("unsure", style: doubtful) }
     ui.label("+{correction.recovered_reads().with_commas()} reads", style: good)
   })

@@ -1355,3 +1355,25 @@ test "longer reads change the offer of a rewrite with a cut, but not its open pr
   _ = screen.after(escape)
   expect fields_of(screen.after("p"), "Oat")[1] == "AACCGTC+CTGAAG"
 }
+
+test "whatever the rewrite, all of its title is shown with the cut at 80 by 24" {
+  (rewrite, has_thin_sample) = (each(fixes.all_rewrites()), each(false, true))
+  right = [w2, w3, w4, w5].map(text => pair(text))
+  listed = right.map(each => "{rewrite.apply(rewrite.apply(rewrite.apply(each)))}")
+  seen = right.map(each => "{each.first_letters(6)}")
+  var screen = screen_for_editing(
+    listed.map(text => ("Oat", text[..])) + [("Pea", "AGTGCA+TTCCAG")],
+    seen.map(text => (text[..], Size(300))) + [("AGTGCA+TTCCAG", Size(3 * Int(has_thin_sample)))],
+  )
+  screen.app.feed_status = :stopped("the gzip data is damaged")
+  title = "All 5 samples: {fixes.Fix.rewrite(rewrite).describe()}, then cut"
+  rows = offers_in(screen.after(""))
+  marks = if has_thin_sample { " unsure +1,200 reads" } else { " +1,200 reads" }
+  expect rows[0].ends_with(marks) and rows.join(" ").replace(marks, "").starts_with(title)
+
+  for keys in ["p", "au"] {
+    lines = screen.after(keys)
+    expect lines.join(" ").count(title) == 1 and lines[23].starts_with("a apply")
+    expect lines.count(line => line.starts_with("Oat ")) == 4
+  }
+}

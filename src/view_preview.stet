@@ -13,6 +13,7 @@ fn preview(edit app: App, proposal: Proposal) {
 
   var selected = app.selected_sample
   ui.panel(title, height: :fill, () => {
+    if app.previewed_fix() is some(:rewrite_and_cut(_)) { repeat_if_truncated(title) }
     if app.harmed_row() is some(row) { harm_warning(app, row) }
     if app.previewed_shift() is some(shift) { shift_range(app, shift) }
     if app.run.is_preview_ready() and app.run.preview is some(after) {
@@ -39,6 +40,13 @@ fn preview(edit app: App, proposal: Proposal) {
   }
 
   if ui.is_pressed(:escape, help: "back") { app.close_preview() }
+}
+
+// A panel's title has one row, with a space on either side.
+fn repeat_if_truncated(title: Str) {
+  ui.with_size(height: :auto, (columns, _) => {
+    if unicode.display_width(title) + 2 > columns { ui.text(title, style: bold) }
+  })
 }
 
 fn harm_warning(app: App, row: Size) {
