@@ -119,3 +119,8 @@ test "however a file begins, its reads are either counted once each or refused" 
   found = pairs_in(text) catch _ { return }
   expect found == List.filled(text.count("ACGT+TTAG"), pair("ACGT+TTAG"))
 }
+
+test "tags that follow a tab are found" {
+  title = "r1\tBC:Z:AACCGTCA+CTGAAGTC" + each("", "\tQT:Z:IIIIIIII")
+  expect pairs_in(fastq_titled(title)) == [pair("AACCGTCA+CTGAAGTC")]
+}
