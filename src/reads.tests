@@ -124,3 +124,14 @@ test "tags that follow a tab are found" {
   title = "r1\tBC:Z:AACCGTCA+CTGAAGTC" + each("", "\tQT:Z:IIIIIIII")
   expect pairs_in(fastq_titled(title)) == [pair("AACCGTCA+CTGAAGTC")]
 }
+
+test "a title's tags are the same whichever of its spaces are tabs" (words: List<(Bool, Word)>) {
+  var spaced = "{each(Word.name, Word.name_with_barcodes).text}", mixed = copy spaced
+  for (is_tab, word) in words.first_items(4) {
+    spaced.add(" {word.text}")
+    mixed.add("{if is_tab { "\t" } else { " " }}{word.text}")
+  }
+
+  ending = each("", " BC:Z:ACGT+TTAG", " 1:N:0:ACGT+TTAG")
+  expect pairs_in(fastq_titled(mixed + ending)) == pairs_in(fastq_titled(spaced + ending))
+}
