@@ -47,7 +47,8 @@
   too far from every sample is unknown, even if it's equally far from two.
 - A read's letters past the end of a sample's tag are ignored. An N or a missing letter is wrong.
 - A title's tags are those in its word like `1:N:0:ACGT+TTAG`. If it has no such word, they're the
-  first pair that ends a word after the read's name, as in `BC:Z:ACGT+TTAG`.
+  first pair that ends a word after the read's name, as in `BC:Z:ACGT+TTAG`. A tab separates words
+  just as a space does.
 - A read whose tags can't be found is still counted, as one whose letters are all missing.
 - A read is counted once the line with its tags has its line break. Until then the screen says
   "file ends mid-read", as it does for gzip that's incomplete.

@@ -72,7 +72,9 @@ fn pair_in_title(title: [u8]) -> Pair? {
   }
 
   // Other programs write words such as BC:Z:ACGT+TTAG, after the read's name.
-  for word in title[title.find_or_end(' ')..].words() {
+  var words = title.words()
+  _ = words.next()
+  while words.next() is some(word) {
     (_, field) = word.cut_last(':')
     if Pair.parse(field else word) is some(pair) { return pair }
   }
