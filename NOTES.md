@@ -1,10 +1,7 @@
 # Notes
 
 ## Open questions about the spec
-- **May `c` cut the tags of a sample that already has reads?** If a run read 7 letters of an
-  8-letter tag, the missing one is the one mismatch that's allowed, so the sample has reads. Cutting
-  would take its pair off the sheet, which rule 7 forbids. So today `c` is refused there, and points
-  to `--mismatches 0`. Allowing it means that rule 7 has to take a cut pair for the whole one.
+None.
 
 ## Rules that must always hold
 1. Every read is counted once, as assigned, ambiguous or unknown.
@@ -147,6 +144,8 @@
 - `c` changes nothing and says why if a column has had no letters, if no tag is longer than was
   read, if two samples' cut pairs would count as the same (rule 3), or if it would cut a tag of a
   sample that has reads (rule 7). The first of those that applies is given, with the samples named.
+- So a run that's one letter short, whose samples have reads despite that letter, is cut with
+  `--mismatches 0`. The refusal says so.
 - That reason stays until the next key. Arriving reads may change it, or remove it.
 - When samples are empty, nothing is suggested and `c` would open a preview, the screen says that
   the run read fewer letters than the sheet has. It points to `c`, instead of to `e` or "They may
