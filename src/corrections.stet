@@ -353,11 +353,24 @@ fn Study.try_rewrite_and_cut(self, rewrite: Rewrite, lengths: ReadLengths) -> Co
   rewritten = @sheet.pairs.map(pair => rewrite.apply(pair))
   both = rewritten.map(pair => lengths.cut(pair))
   if lengths.first == 0 or lengths.second == 0 or both == rewritten { return none }
+  if @plainly_leaves_half_empty(both) { return none }
 
   correction = try @judge(:rewrite_and_cut(rewrite), both)
   only_cut = @sheet.pairs.map(pair => lengths.cut(pair))
   filled_by_one_step = max(@samples_filled_by(rewritten), @samples_filled_by(only_cut))
   if @samples_filled_by(both) > filled_by_one_step { correction } else { none }
+}
+
+// `judge` would refuse these too, but takes three times as long over it.
+fn Study.plainly_leaves_half_empty(self, pairs: [Pair]) -> Bool {
+  var left_empty = 0
+  for row, pair in pairs {
+    if pair == @sheet.pairs[row] or @present.has(pair) or @is_in_strays(pair) { continue }
+    left_empty += 1
+    if 2 * left_empty >= pairs.size { return true }
+  }
+
+  false
 }
 
 // Pairs that clash can't be put on the sheet, and so fill none.

@@ -64,6 +64,11 @@ for keys, given in [(picking, right[0]), (typing, right[-1])]:
 short = [(first[:10], second[:8]) for first, second in right]
 assert repaired(right, short, "Press c to cut", "c", "30,720 (100.0%) assigned") == sheet_text(short)
 
+# The second tags are listed backward as well.
+backward = [(first, second[::-1]) for first, second in right]
+offer = "All 1536 samples: reverse the second tag, then cut"
+assert repaired(backward, short, offer, "p", "30,720 (100.0%) assigned") == sheet_text(short)
+
 # With one column upside down, each sample has traded a tag with the one opposite it.
 check_a_trade(list(zip(firsts, reversed(seconds))), right, offers=2 * 50)
 
