@@ -31,6 +31,16 @@ is left.
 | `s` | Saves the repaired sheet |
 | `q` | Quits |
 
+## When a rewrite is "unsure"
+A *rewrite* is any mix of swapping, reversing and complementing. It's tried on the whole sheet, and
+on just the empty samples that it would fill.
+
+- If the whole sheet's would drop the pair of a sample with three reads or more, and not fill it,
+  that sample may be listed rightly and just thinly pooled. It's then "unsure", and the smaller
+  rewrite is listed before it.
+- If the whole sheet's would hand one sample's reads to another, both are "unsure". It's listed
+  first, unless it would also drop such a pair.
+
 ## Giving a sample its tags by hand
 When the plate map has the answer, select the sample and press `e`. Type its pair as `FIRST+SECOND`,
 or press Down and Up to pick one of the five nearest *candidates*, which are common unknown pairs
@@ -129,6 +139,9 @@ with no letters.
   is checked, each time.) Nothing else stops a finished preview from being applied, and undoing is
   never refused. It's the pair that's kept, and not the count: a sample can lose any read that has a
   wrong letter, even all that it has, so look at the preview.
+- **Thinly pooled samples.** A suggestion that drops the pair of a sample with three reads or more is
+  marked "unsure", or else gives that sample reads that are unassigned now. That those are enough to
+  fill it is only tested, and so is the warning in a preview that's left open.
 - **Shifts and trades.** A shift changes no row outside its range, and a trade changes none but its
   two. Choosing a range only moves the end where the slip began, in the direction that you asked.
 - **Changes by hand.** The sample that's being edited gets exactly the pair that you entered. Any
@@ -139,6 +152,9 @@ with no letters.
   column. So no letter that has been read is cut off. A cut is refused, and changes nothing, if a
   column has had no letters, no tag would change, two samples would have the same pair, or it would
   shorten a tag of a sample that has reads. That it goes ahead in every other case is only tested.
+- **A rewrite with a cut.** Each tag is rewritten, and then keeps its first letters up to its
+  column's read length. So it loses no letter that had been read when it was suggested. What each
+  rewrite does to the letters, and when it's suggested, are only tested.
 - **Previewing and undoing.** A preview leaves the sheet in force and its counts alone. Arriving
   reads never change a preview's tags, or the editor. Applying a preview puts just its sheet and its
   counts in force, and nothing else changes the sheet. Undoing gives back, letter for letter, the
@@ -165,6 +181,7 @@ wrong text is only tested.
 - Which corrections are found, if any, their order, and that each changes the tags as its title
   says. They're suggestions: even one that isn't marked "unsure" can fit the reads by chance, and
   only the plate map can confirm it.
+- That a rewrite of some samples is "unsure" when that of the whole sheet would hand over reads.
 - Which 50 pairs of samples have their trades listed, which pairs are candidates, and which of those
   the editor lists.
 - That `[` and `]` stop at the nearest row that passes the checks, and which samples are named as

@@ -177,6 +177,11 @@ fn App.strays_to_study(self) -> List<Stray> {
 pub fn App.study(edit self) {
   claim @spares_healthy_samples()
 
+  // The harm: a suggested cut takes a letter that any read so far has reached.
+  claim every offered in @suggestions {
+    every seen in @whole_reads { offered.keeps_letters_of(seen, @run.current.sheet) }
+  }
+
   @strays = @strays_to_study()
   @candidate_count = by_hand.candidates(@strays, @run.current.tally).size
   @reads_studied = @run.total()
@@ -194,6 +199,12 @@ pub fn App.study(edit self) {
     @run.current.sheet, @run.current.tally, @strays, @run.mismatches, @plan, @read_lengths,
   )
   (@suggestions, @has_more_trades) = (offers.listed, offers.has_more_trades)
+  prove every offered in @suggestions {
+    every seen in @whole_reads { offered.keeps_letters_of(seen, @run.current.sheet) }
+  } by {
+    corrections.a_cut_keeps_read_letters(offered, @run.current.sheet, @read_lengths, seen)
+  }
+
   if @suggestions.find_where(each => each.sheet == selected?.sheet) is some(position) {
     @selected_suggestion = position
   } else {

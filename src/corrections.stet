@@ -56,9 +56,47 @@ pub spec fn Correction.keeps(self, row: Int, pair: Pair) -> Bool {
 }
 
 spec fn Correction.spares(self, row: Int, pair: Pair, strays: [Stray], mismatches: Size) -> Bool {
-  @is_doubtful() or @sheet.pairs.has(pair) or any stray in strays {
-    @sheet.verdict(stray.pair, mismatches) is :assigned(to) and to == row
+  @is_doubtful() or @sheet.pairs.has(pair) or gives_a_stray_to(@sheet, row, strays, mismatches)
+}
+
+spec fn gives_a_stray_to(corrected: Sheet, row: Int, strays: [Stray], mismatches: Size) -> Bool {
+  any stray in strays {
+    corrected.verdict(stray.pair, mismatches) is :assigned(to) and to == row
   }
+}
+
+// A rewrite with a cut gives each row of `current` its rewritten tags, cut to `lengths`.
+pub spec fn Correction.cuts_as_named(self, current: Sheet, lengths: ReadLengths) -> Bool {
+  if @fix is :rewrite_and_cut(rewrite) {
+    cutting.is_cut(current.pairs.map(pair => rewrite.apply(pair)), lengths, @sheet.pairs)
+      and every pair in @sheet.pairs {
+        pair.first.size() <= lengths.first and pair.second.size() <= lengths.second
+      }
+  }
+}
+
+// No tag that a rewrite with a cut gives has lost a letter at a place that `seen` reaches.
+pub spec fn Correction.keeps_letters_of(self, seen: Pair, current: Sheet) -> Bool {
+  if @fix is :rewrite_and_cut(rewrite) {
+    @sheet.pairs.size == current.pairs.size and every row, listed in current.pairs {
+      @sheet.pairs[row].first.only_lacks_unread_end(rewrite.apply(listed).first, seen.first)
+        and @sheet.pairs[row].second.only_lacks_unread_end(
+          rewrite.apply(listed).second,
+          seen.second,
+        )
+    }
+  }
+}
+
+pub proof fn a_cut_keeps_read_letters(
+  offered: Correction,
+  current: Sheet,
+  lengths: ReadLengths,
+  seen: Pair,
+) {
+  require offered.cuts_as_named(current, lengths)
+  require seen.first.size() <= lengths.first, seen.second.size() <= lengths.second
+  claim offered.keeps_letters_of(seen, current)
 }
 
 // The rows that its fix doesn't cover keep the tags that they have in `current`.
@@ -206,6 +244,8 @@ pub fn suggest(
     }
   }
 
+  claim every offered in result.listed { offered.cuts_as_named(current, lengths) }
+
   study = Study.new(current, counts, strays, mismatches, plan)
   var found = study.try_rewrites()
   unexplained = study.unexplained_by(found)
@@ -222,9 +262,15 @@ pub fn suggest(
   }
 
   prove every each in found { study.allows(each) }
+  prove every each in found { each.cuts_as_named(current, lengths) }
   rewrites = found.filter(each => each.fix is :rewrite(_))
   var listed = ranked(found)
-  for rewrite in rewrites { study.place_beside_whole(edit listed, rewrite) }
+  for rewrite in rewrites {
+    invariant every each in listed { study.allows(each) and each.cuts_as_named(current, lengths) }
+
+    study.place_beside_whole(edit listed, rewrite)
+  }
+
   Offers { listed, has_more_trades }
 }
 
@@ -275,6 +321,8 @@ fn present_pairs(current: Sheet, counts: Tally, plan: Plan) -> Set<Pair> {
 // The reads of a sample with a short tag are spread over several strays if the letters after it
 // vary. So strays that only differ past `shortest_tag` meet the bar, or miss it, together.
 fn evidence(strays: [Stray], shortest_tag: Length, bar: Bar) -> List<Stray> {
+  claim every stray in result { strays.has(stray) }
+
   // An ambiguous read is a slight misreading of a listed pair, and so no sign of a mistake.
   unknown = strays.filter(stray => not stray.is_ambiguous)
   var reads_by_start = Map<Pair, Size>()
@@ -309,7 +357,7 @@ fn Study.reads_near(self, strays: [Stray], pair: Pair) -> Size {
 }
 
 fn Study.try_rewrites(self) -> List<Correction> {
-  claim every correction in result { @allows(correction) }
+  claim every correction in result { @allows(correction) and correction.fix is :rewrite(_) }
 
   var found = List<Correction>()
   for rewrite in fixes.all_rewrites() { found += @try_rewrite(rewrite) }
@@ -324,7 +372,7 @@ fn Study.unexplained_by(self, rewrites: [Correction]) -> List<Stray> {
 
 // A mistake may run through the whole sheet, or only touch the empty samples that it explains.
 fn Study.try_rewrite(self, rewrite: Rewrite) -> List<Correction> {
-  claim every correction in result { @allows(correction) }
+  claim every correction in result { @allows(correction) and correction.fix is :rewrite(_) }
 
   everywhere = @sheet.pairs.map(pair => rewrite.apply(pair))
   var where_needed = List.filled_by(@sheet.size(), row => {
@@ -348,7 +396,9 @@ fn Study.try_rewrite(self, rewrite: Rewrite) -> List<Correction> {
 
 // Cutting first would keep the wrong end of a tag that's listed backward.
 fn Study.try_rewrite_and_cut(self, rewrite: Rewrite, lengths: ReadLengths) -> Correction? {
-  claim if result is some(correction) { @allows(correction) }
+  claim if result is some(correction) {
+    @allows(correction) and correction.cuts_as_named(@sheet, lengths)
+  }
 
   rewritten = @sheet.pairs.map(pair => rewrite.apply(pair))
   both = rewritten.map(pair => lengths.cut(pair))
@@ -521,7 +571,7 @@ fn Study.crossings_in_strays(self, pairs: [Pair]) -> Map<Tag, Map<Tag, Size>> {
 }
 
 fn Study.try_trade(self, trade: Trade) -> Correction? {
-  claim if result is some(correction) { @allows(correction) }
+  claim if result is some(correction) { @allows(correction) and correction.fix == :trade(trade) }
 
   @judge(:trade(trade), trade.apply(@sheet.pairs))
 }
@@ -556,7 +606,9 @@ fn Study.judge(self, fix: Fix, pairs: [Pair]) -> Correction? {
   proved require all_fit_in(pairs, @sheet.longest_tag())
   proved require pairs.size == @sheet.size()
   proved require every row, pair in @sheet.pairs { fix.covers(row) or pairs[row] == pair }
-  claim if result is some(correction) { @allows(correction) and correction.fix == fix }
+  claim if result is some(correction) {
+    @allows(correction) and correction.fix == fix and correction.sheet.pairs == pairs
+  }
 
   // A sample that has reads shows that its pair is in the run, so the pair has to stay.
   listed = Set.of(pairs)
@@ -590,14 +642,24 @@ fn Study.judge(self, fix: Fix, pairs: [Pair]) -> Correction? {
       and not listed.has(@sheet.pairs[row])
       and not filled.has(row)
   )
+  prove every row in changed_rows {
+    if dropped == 0 and @reads.get(row) is some(reads) and reads >= least_evidence {
+      pairs.has(@sheet.pairs[row]) or filled.has(row)
+    }
+  }
+
   Correction { fix, sheet: corrected, changed_rows, supported_rows, recovered, relabeled, dropped }
 }
 
 // The strays that `corrected` would assign, and the rows that they'd fill. `new_pairs` has all of
 // its pairs that aren't listed now.
 fn Study.recovery(self, corrected: Sheet, new_pairs: [Pair]) -> (List<Stray>, Set<Size>) {
+  claim every row in result.1 { gives_a_stray_to(corrected, row, @strays, @mismatches) }
+
   var recovered = List<Stray>(), gains = Map<Size, Size>()
   for stray in @strays {
+    invariant every row, _ in gains { gives_a_stray_to(corrected, row, @strays, @mismatches) }
+
     // A stray is too far from every listed pair, so only a new one can take it.
     if new_pairs.all(pair => pair.distance(stray.pair) > @mismatches) { continue }
     if corrected.verdict(stray.pair, @mismatches) is :assigned(row) {
@@ -638,6 +700,9 @@ fn ranked(take found: List<Correction>) -> List<Correction> {
 fn Study.place_beside_whole(self, edit listed: List<Correction>, part: Correction) {
   proved require @allows(part) and every each in listed { @allows(each) }
   claim every each in listed { @allows(each) }
+  claim every each in listed {
+    each.fix is :rewrite(_) or each.fix == part.fix or (old listed).has(each)
+  }
 
   whole_at = listed.find_where(
     each => each.fix == part.fix and each.changed_rows.size > part.changed_rows.size
@@ -646,11 +711,8 @@ fn Study.place_beside_whole(self, edit listed: List<Correction>, part: Correctio
   if not goes_first and not has_rival { return }
 
   // A sheet is only listed once, and may be under another fix. A trade keeps its place.
-  at = listed.find_where(each => each.sheet == part.sheet) else {
-    if goes_first { listed.insert(whole_at, Correction { ..part, has_rival }) }
-    return
-  }
-
+  if goes_first and not listed.any(each => each.sheet == part.sheet) { listed.push(part) }
+  at = listed.find_where(each => each.sheet == part.sheet) else return
   if listed[at].fix is not :rewrite(_) { return }
   if has_rival { listed[at].has_rival = true }
   if (at < whole_at) != goes_first {
