@@ -150,7 +150,13 @@ fn stray_meaning(app: App, stray: Stray) {
     app.suggestions.first_where(each => each.recovered.any(other => other.pair == stray.pair))
   if explaining is some(correction)
       and correction.sheet.verdict(stray.pair, app.run.mismatches) is :assigned(row) {
-    ui.label("{sheet.names[row]}, if you {correction.fix.describe()}", style: good)
+    // This column has no room for the rewrite's steps as well as the cut.
+    steps = match correction.fix {
+      :rewrite_and_cut(_) => "rewrite the tags, then cut"
+      else => correction.fix.describe()
+    }
+
+    ui.label("{sheet.names[row]}, if you {steps}", style: good)
   } else if stray.is_ambiguous {
     names = sheet.nearest_rows(stray.pair).map(row => sheet.names[row])
     ui.label("equally close to {names.join(" and ")}", style: doubtful)

@@ -1377,3 +1377,8 @@ test "whatever the rewrite, all of its title is shown with the cut at 80 by 24" 
     expect lines.count(line => line.starts_with("Oat ")) == 4
   }
 }
+
+test "the table of unassigned tags doesn't leave out the cut" {
+  var screen = screen_for_editing(backward_samples, short_run[..3])
+  expect screen.after("t")[4] == "{s3} 300 50.0% Teff, if you rewrite the tags, then cut"
+}
