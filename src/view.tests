@@ -1382,3 +1382,12 @@ test "the table of unassigned tags doesn't leave out the cut" {
   var screen = screen_for_editing(backward_samples, short_run[..3])
   expect screen.after("t")[4] == "{s3} 300 50.0% Teff, if you rewrite the tags, then cut"
 }
+
+test "an open preview of some samples' rewrite turns unsure once the whole sheet's is offered" {
+  samples = [("Oat", w3), ("Rye", w3_swapped), ("Teff", "TCAGGACA+GATCCATG")]
+  var screen = screen_for_editing(samples, [(w2, 100)])
+  lines = screen.after("p")
+  expect mentions(lines, "Preview. Teff: swap") and not mentions(lines, "plate map")
+  screen.receive([(w3, 100), (w3_swapped, 100)])
+  expect mentions(screen.after(""), "check the plate map")
+}

@@ -76,7 +76,8 @@ fn caution(app: App, correction: Correction, after: Tally) {
     0
   }
 
-  if dropped == 0 and not correction.is_doubtful() { return }
+  has_rival = app.suggestions.any(each => each.has_rival and each.sheet == correction.sheet)
+  if dropped == 0 and not has_rival and not correction.is_doubtful() { return }
 
   lost = if dropped == 0 {
     ""
