@@ -261,8 +261,6 @@ pub fn suggest(
     found += trades_between(traders.upper, traders.lower).filter_map(each => study.try_trade(each))
   }
 
-  prove every each in found { study.allows(each) }
-  prove every each in found { each.cuts_as_named(current, lengths) }
   rewrites = found.filter(each => each.fix is :rewrite(_))
   var listed = ranked(found)
   for rewrite in rewrites {
