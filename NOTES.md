@@ -80,7 +80,8 @@ None.
 - If rule 12 makes a rewrite of the whole sheet "unsure", the same rewrite of just the samples that
   it'd fill is listed before it, so long as that passes every correction's checks.
 - If a rewrite of the whole sheet is offered and hands a pair that has reads to another sample, the
-  same rewrite of fewer samples is "unsure" too. It's listed after it, unless the line above applies.
+  same rewrite of fewer samples is "unsure" too. It's listed after it, unless the line above
+  applies.
 - A rewrite's preview says how many pairs rule 12 is about, by the latest counts. An open one can
   turn "unsure" by that rule or the line above, and can still be applied.
 - Each rewrite of the whole sheet is also tried with a cut to the read lengths after it. That's

@@ -96,8 +96,8 @@ can trade with any of the other. With 384 wells each, a study takes 0.1 s and 6 
 - Every FASTQ record is a read, even one that failed the sequencer's filter (`1:Y:`) or is the
   second of a pair (`2:N:`). So an interleaved file counts each molecule twice.
 - A second table above or below the first is noticed by its tags, and the sheet is refused. But a
-  sample's other columns may hold tags, so a table alongside is only noticed by its headings: `index`
-  or `i7`, and `index2` or `i5`. Under any others, its samples are passed over.
+  sample's other columns may hold tags, so a table alongside is only noticed by its headings:
+  `index` or `i7`, and `index2` or `i5`. Under any others, its samples are passed over.
 - A sheet that reuses pairs must be split by lane.
 - Rows with one name aren't added up, so a sample can be "short" in both of its rows and have
   enough.
@@ -139,9 +139,9 @@ with no letters.
   is checked, each time.) Nothing else stops a finished preview from being applied, and undoing is
   never refused. It's the pair that's kept, and not the count: a sample can lose any read that has a
   wrong letter, even all that it has, so look at the preview.
-- **Thinly pooled samples.** A suggestion that drops the pair of a sample with three reads or more is
-  marked "unsure", or else gives that sample reads that are unassigned now. That those are enough to
-  fill it is only tested, and so is the warning in a preview that's left open.
+- **Thinly pooled samples.** A suggestion that drops the pair of a sample with three reads or more
+  is marked "unsure", or else gives that sample reads that are unassigned now. That those are enough
+  to fill it is only tested, and so is the warning in a preview that's left open.
 - **Shifts and trades.** A shift changes no row outside its range, and a trade changes none but its
   two. Choosing a range only moves the end where the slip began, in the direction that you asked.
 - **Changes by hand.** The sample that's being edited gets exactly the pair that you entered. Any
