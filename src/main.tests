@@ -4,6 +4,7 @@ import system { FakeDisk, FakeEnv, FakeLog, FakeStdin, FakeStdout }
 import tasks
 import unix { FakeTerminal }
 import extra/tui
+import ./helpers { w1, w2 }
 
 const sheet_text = "Sample_ID,index,index2\nOat,AACC,CTGA\nRye,GATC,TCAG\n"
 
@@ -73,6 +74,57 @@ test "a correction is previewed, applied and saved beside an untouched sheet" {
   expect main() == 0
   expect io.read_text("sheet.repaired.csv") == sheet_text.replace("GATC,TCAG", "TCAG,GATC")
   expect io.read_text("sheet.csv") == sheet_text
+}
+
+fn oat_and_rye(oat: Str, rye: Str) -> Text {
+  "Sample_ID,index,index2\nOat,{oat.replace("+", ",")}\nRye,{rye.replace("+", ",")}\n"
+}
+
+const planned_run: List<Text> = ["sheet.csv", "reads", "--run-reads", "1M", "--need", "20k"]
+
+test "a save in a missing folder fails, and goes through once the folder has been made" {
+  run_as_written()
+  io.save("sheet.csv", oat_and_rye("CTGAAGTC+AACCGTCA", w2))
+  io.save("reads", "{w1}\n{w2}\n".repeat(100))
+  Env.arguments = planned_run + ["--out", "new/o.csv"]
+  for (time, key) in [(1s, "p"), (2s, "a"), (3s, "s"), (5s, "s"), (7s, "q")] {
+    Stdin.after(time, key)
+  }
+
+  _ = tasks.all(
+    () => main(),
+    () => {
+      _ = tasks.sleep(4s)
+      expect screen_text().contains("Not saved")
+      io.make_folders("new")
+      _ = tasks.sleep(2s)
+      expect screen_text().contains("Saved new/o.csv")
+    },
+  )
+  expect io.read_text("new/o.csv") == oat_and_rye(w1, w2)
+}
+
+test "a renamed file of reads is followed, until another file takes its old name" {
+  run_as_written()
+  io.save("sheet.csv", oat_and_rye(w1, w2))
+  io.save("reads", "{w1}\n".repeat(100))
+  Env.arguments = planned_run
+  Stdin.after(4s, "q")
+  _ = tasks.all(
+    () => main(),
+    () => {
+      _ = tasks.sleep(1s)
+      io.rename("reads", "moved")
+      io.open_to_write("moved").add("{w2}\n".repeat(50))
+      _ = tasks.sleep(1s)
+      expect screen_text().starts_with("150 of 1,000,000 reads")
+
+      io.save("reads", "{w2}\n".repeat(500))
+      _ = tasks.sleep(1s)
+      expect screen_text().contains("Can't read on: the file was replaced or cut short")
+      expect screen_text().starts_with("150 of 1,000,000 reads")
+    },
+  )
 }
 
 test "it won't start if saving would replace an input" {

@@ -1391,3 +1391,81 @@ test "an open preview of some samples' rewrite turns unsure once the whole sheet
   screen.receive([(w3, 100), (w3_swapped, 100)])
   expect mentions(screen.after(""), "check the plate map")
 }
+
+const w1_swapped = "CTGAAGTC+AACCGTCA"
+const w2_swapped = "TCAGGACA+GATCCATG"
+
+test "a rewrite that both drops pairs and hands over reads is second, and gives both reasons" {
+  samples = [
+    ("Oat", w1),
+    ("Rye", w1_swapped),
+    ("Teff", w2_swapped),
+    ("Corn", w3_swapped),
+    ("Rice", w4),
+    ("Pea", w5),
+  ]
+  var screen = screen_for_editing(samples, [
+    (w1, 1000),
+    (w1_swapped, 2000),
+    (w2, 3000),
+    (w3, 4000),
+    (w4, 5),
+    (w5, 5),
+  ])
+  expect offers_in(screen.after("")) == [
+    "2 samples: swap the two tags unsure +7,000 reads",
+    "All 6 samples: swap the two tags unsure +7,000 reads",
+  ]
+
+  lines = screen.after("\t{down_arrow}p")
+  expect lines[3] == "10,000 (99.9%) assigned 0 (0.0%) ambiguous 10 (0.1%) unknown"
+  expect lines[5..8].join(" ")
+    == "Tags alone can't prove this, so check the plate map. "
+      + "It's unsure, since it drops the pairs of 2 samples with 3 reads or more. "
+      + "It hands 2 samples reads that are another's now."
+}
+
+test "the selection stays on the whole sheet's rewrite when a smaller one is listed above it" {
+  var screen = screen_with_thin_teff(2)
+  expect offers_in(screen.after("")) == ["All 3 samples: swap the two tags +2,000 reads"]
+  screen.receive([(w3, 1)])
+  expect offers_in(screen.after(""))[0] == "2 samples: swap the two tags +2,000 reads"
+
+  lines = screen.after("p")
+  expect lines[2].contains("Preview. All 3 samples: swap the two tags")
+  expect lines.join(" ").contains("it drops the pair of 1 sample")
+}
+
+test "a preview stays open, and can be applied, once its correction is no longer suggested" {
+  samples = [("Oat", w1), ("Rye", w2), ("Teff", w3_swapped)]
+  var screen = screen_for_editing(samples, [(w1, 100), (w2, 100), (w3, 20)])
+  _ = screen.after("p")
+  screen.receive([(w1, 5000), (w2, 5000)])
+  expect screen.app.suggestions.is_empty()
+
+  lines = screen.after("")
+  expect lines[2].contains("Preview. Teff: swap the two tags")
+  expect lines[3].starts_with("10,220 (100.0%) assigned")
+  expect screen.after("a").has("Teff {w3} 20 1,956 empty")
+}
+
+test "c still previews the cut alone when a rewrite with a cut is offered" {
+  var screen = screen_for_editing(backward_samples, short_run[..3])
+  expect mentions(offers_in(screen.after("")), ", then cut")
+
+  lines = screen.after("c")
+  expect lines[2].contains("Preview. All 3 samples: cut the tags")
+  expect previewed_pairs(lines, backward_samples)
+    == ["AACCGT+GACTTC", "GATCCA+TGTCCT", "CCATTG+GATGTA"]
+  expect lines[3].ends_with("600 (100.0%) unknown")
+}
+
+test "two rows with one name are counted, corrected and saved apart" {
+  var screen = screen_for_editing([("Oat", w1_swapped), ("Oat", w2)], [(w1, 100), (w2, 200)])
+  expect screen.after("")[4..6] == ["Oat {w1_swapped} 0 0 empty", "Oat {w2} 200 666,666 on track"]
+
+  _ = screen.after("p")
+  expect screen.after("as")[4..6]
+    == ["Oat {w1} 100 333,333 on track", "Oat {w2} 200 666,666 on track"]
+  expect io.read_text("out.csv") == csv_of([("Oat", w1), ("Oat", w2)])
+}
