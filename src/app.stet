@@ -56,7 +56,7 @@ pub type App {
   pub readonly tag_length: Length,
   read_lengths: ReadLengths = ReadLengths {},
   reads_studied: Size = 0,
-  // Every read so far, before it was cut.
+  // Every read so far, before it was trimmed.
   whole_reads: ProofOnly<List<Pair>> = proof_only([]),
 }
   claim @tag_length == @file.sheet.longest_tag()
@@ -128,7 +128,7 @@ pub fn App.add_read(edit self, seen: Pair) {
 }
 
 // Whatever has been previewed, applied or undone, each count is what its sheet gives when every
-// read so far is sorted by itself, uncut.
+// read so far is sorted by itself, untrimmed.
 pub proof fn counts_are_those_of_the_whole_reads(app: App, verdict: Verdict) {
   claim app.run.total() == app.whole_reads.size
   claim app.run.current.tally.reads(verdict)
@@ -139,10 +139,10 @@ pub proof fn counts_are_those_of_the_whole_reads(app: App, verdict: Verdict) {
   }
 
   run.counts_are_those_of_the_reads(app.run, verdict)
-  cutting_keeps_the_count(app, verdict, app.run.current.sheet)
+  trimming_keeps_the_count(app, verdict, app.run.current.sheet)
 }
 
-proof fn cutting_keeps_the_count(app: App, verdict: Verdict, version: Sheet) {
+proof fn trimming_keeps_the_count(app: App, verdict: Verdict, version: Sheet) {
   require all_fit_in(version.pairs, app.tag_length)
   claim run.count_one_by_one(verdict, app.run.reads, version, app.run.mismatches)
     == run.count_one_by_one(verdict, app.whole_reads, version, app.run.mismatches)
@@ -151,7 +151,7 @@ proof fn cutting_keeps_the_count(app: App, verdict: Verdict, version: Sheet) {
     version.verdict(seen.first_letters(app.tag_length), app.run.mismatches)
       == version.verdict(seen, app.run.mismatches)
   } by {
-    sheet.cutting_keeps_the_verdict(version, seen, app.run.mismatches, app.tag_length)
+    sheet.trimming_keeps_the_verdict(version, seen, app.run.mismatches, app.tag_length)
   }
 }
 

@@ -255,7 +255,7 @@ pub fn suggest(
   best = study.best_traders(traded_pairs + 1)
   has_more_trades = best.size > traded_pairs
 
-  // `ranked` drops what a listed trade makes needless, but doesn't see the trades that are cut.
+  // `ranked` drops what a listed trade makes needless, but doesn't see the unlisted ones.
   if has_more_trades { found.retain(each => not study.is_outdone_by_a_trade(each)) }
   for traders in best.first_items(traded_pairs) {
     found += trades_between(traders.upper, traders.lower).filter_map(each => study.try_trade(each))
@@ -486,14 +486,14 @@ fn Study.try_shift(self, shift: Shift, unexplained: [Stray]) -> Correction? {
   listed = pairs[row]
 
   // If samples share tags, the sheet may have had the row's true pair all along, as another's.
-  dropped = @sheet.pairs.find_where(
+  pushed_off_row = @sheet.pairs.find_where(
     pair => shift.column.mix(listed, pair) == pair and @present.has(pair) and not pairs.has(pair)
   )
-  if dropped is some(other_row) {
+  if pushed_off_row is some(other_row) {
     pairs[row] = @sheet.pairs[other_row]
   } else if @is_empty(row) or pairs.count(pair => pair == listed) > 1 {
     for stray in unexplained {
-      candidate = shift.column.mix(listed, stray.pair.cut_like(listed) else continue)
+      candidate = shift.column.mix(listed, stray.pair.trimmed_like(listed) else continue)
       fits = candidate.distance(stray.pair) == 0 and could_be_unlisted(candidate, @sheet.pairs)
       if fits and pairs.all(pair => pair.distance(stray.pair) > @mismatches) {
         pairs[row] = candidate

@@ -396,7 +396,7 @@ fn offers_for(sorted: Run, traded_pairs: Size) -> Offers {
 // A well is on the sheet, with reads or without, or else its pair's reads are strays.
 type CrossedWell = empty | unlisted(is_common: Bool, is_misread: Bool) | has_reads
 
-test "cutting the list short drops the trades that gain least, and changes nothing else" (
+test "a limit on trades leaves out those that gain least, and changes nothing else" (
   wells: [CrossedWell; 16],
 ) {
   var listed: List<Text> = [library[5]], sequenced = List<Text>()
@@ -446,7 +446,7 @@ test "a trade that would give two samples the same pair doesn't take another's p
   expect not offers.has_more_trades
 }
 
-test "a trade that's cut doesn't come back as a rewrite, which wouldn't be marked as unsure" {
+test "an unlisted trade doesn't come back as a rewrite, which wouldn't be marked as unsure" {
   // Each one's second tag is the other's reversed.
   listed = ["AACCGTCA+TGCTAGTC", library[2], "GATCCAGT+CTGATCGT"]
   sequenced = [library[0], library[2], "GATCCAGT+TGCTAGTC"]

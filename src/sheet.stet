@@ -159,15 +159,15 @@ pub proof fn a_flawless_read_goes_to_its_sample(
   }
 }
 
-// A read can be cut to any length that all of the sheet's tags fit in.
-pub proof fn cutting_keeps_the_verdict(sheet: Sheet, seen: Pair, mismatches: Size, count: Length) {
+// A read can be trimmed to any length that all of the sheet's tags fit in.
+pub proof fn trimming_keeps_the_verdict(sheet: Sheet, seen: Pair, mismatches: Size, count: Length) {
   require all_fit_in(sheet.pairs, count)
   claim sheet.verdict(seen.first_letters(count), mismatches) == sheet.verdict(seen, mismatches)
 
   prove every pair in sheet.pairs {
     pair.distance(seen.first_letters(count)) == pair.distance(seen)
   } by {
-    tags.cutting_keeps_the_distance(pair, seen, count)
+    tags.trimming_keeps_the_distance(pair, seen, count)
   }
 }
 

@@ -230,8 +230,8 @@ pub spec fn Pair.fits_in(self, count: Int) -> Bool {
   @first.size() <= count and @second.size() <= count
 }
 
-// Cuts each tag to the length that it has in `model`, or returns none if one is too short.
-pub fn Pair.cut_like(self, model: Pair) -> Pair? {
+// Trims a read's tags to the lengths that they have in `model`. Returns none if one is too short.
+pub fn Pair.trimmed_like(self, model: Pair) -> Pair? {
   (first_size, second_size) = (model.first.size(), model.second.size())
   if @first.size() < first_size or @second.size() < second_size { return none }
   Pair { first: @first.first_letters(first_size), second: @second.first_letters(second_size) }
@@ -247,7 +247,7 @@ pub fn Pair.distance(self, seen: Pair) -> Size {
   @first.wrong_letters(seen.first) + @second.wrong_letters(seen.second)
 }
 
-pub proof fn cutting_keeps_the_distance(pair: Pair, seen: Pair, count: Length) {
+pub proof fn trimming_keeps_the_distance(pair: Pair, seen: Pair, count: Length) {
   require pair.fits_in(count)
   claim pair.distance(seen.first_letters(count)) == pair.distance(seen)
 

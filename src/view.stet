@@ -291,7 +291,8 @@ fn unchecked_warning(names: [Text]) {
   )
 }
 
-// Such as "Oat, Rye, …". Part of a name could be taken for another, so only the first is ever cut.
+// Such as "Oat, Rye, …". Part of a name could be taken for another, so only the first is ever
+// truncated.
 fn names_that_fit(names: [Text], columns: Size) -> Text {
   var line = names[0]
   for at in 1..names.size {
