@@ -2,7 +2,7 @@
 // screen.
 import ./by_hand { Editor }
 import ./corrections { Correction }
-import ./cutting { Obstacle, ReadLengths }
+import ./cutting { CutRefusal, ReadLengths }
 import ./feed
 import ./fixes { Direction, Fix, Shift }
 import ./forecast { Outlook, Plan }
@@ -44,7 +44,7 @@ pub type App {
   pub question: Question? = none,
   pub save_failure: Text? = none,
   // Why the tags weren't cut, if that's the last thing that was asked for.
-  pub cut_refusal: Obstacle? = none,
+  pub cut_refusal: CutRefusal? = none,
   pub shows_strays: Bool = false,
   pub lists_worst_first: Bool = true,
   // A position in the table as it's listed, which isn't a row of the sheet.
@@ -187,9 +187,9 @@ pub fn App.study(edit self) {
   @reads_studied = @run.total()
 
   // Arriving reads may have removed the reason for a refusal, or given it another.
-  obstacle = @cut_obstacle()
-  @can_cut = obstacle is none
-  if @cut_refusal is not none { @cut_refusal = obstacle }
+  refusal = @find_cut_refusal()
+  @can_cut = refusal is none
+  if @cut_refusal is not none { @cut_refusal = refusal }
 
   // The list may be reordered, and the selection follows its correction. Two may have the same fix,
   // so that only decides if the correction has come to cover other samples. The whole sheet's never
@@ -348,14 +348,14 @@ fn App.cut_tags(self) -> Correction {
   cutting.cut_tags(@run.current.sheet, @read_lengths, @run.current.tally, @plan)
 }
 
-fn App.cut_obstacle(self) -> Obstacle? {
-  _ = @cut_tags() catch obstacle { return obstacle }
+fn App.find_cut_refusal(self) -> CutRefusal? {
+  _ = @cut_tags() catch refusal { return refusal }
   none
 }
 
 pub fn App.preview_cut(edit self) {
   claim (@cut_refusal is not none)
-    == cutting.has_obstacle(@run.current.sheet, @read_lengths, @run.current.tally, @plan)
+    == cutting.is_refused(@run.current.sheet, @read_lengths, @run.current.tally, @plan)
 
   // It either gives a reason and changes nothing else, or previews each tag cut to its read length.
   claim if @cut_refusal is not none {
@@ -375,8 +375,8 @@ pub fn App.preview_cut(edit self) {
     }
   }
 
-  correction = @cut_tags() catch obstacle {
-    @cut_refusal = obstacle
+  correction = @cut_tags() catch refusal {
+    @cut_refusal = refusal
     return
   }
 
@@ -419,7 +419,7 @@ pub fn App.can_apply(self) -> Bool {
   claim if @proposal is some(:correct(correction)) and @run.is_preview_ready() {
     counts = @run.current.tally
     result == every row, pair in @run.current.sheet.pairs {
-      if @plan.is_present(counts.by_sample[row], counts.total, @run.current.sheet.size()) {
+      if @plan.has_reads(counts.by_sample[row], counts.total, @run.current.sheet.size()) {
         correction.keeps(row, pair)
       }
     }
@@ -454,9 +454,9 @@ pub fn App.apply_preview(edit self) {
   claim if (old @proposal) is some(:correct(correction)) {
     before = old @run.current
     every row, pair in before.sheet.pairs {
-      if @plan.is_present(before.tally.by_sample[row], before.tally.total, before.sheet.size()) {
+      if @plan.has_reads(before.tally.by_sample[row], before.tally.total, before.sheet.size()) {
         @run.current.sheet.pairs.has(pair)
-          and (correction.is_doubtful() or @run.current.sheet.pairs[row] == pair)
+          and (correction.is_unsure() or @run.current.sheet.pairs[row] == pair)
       }
     }
   }
@@ -510,11 +510,11 @@ pub fn App.outlooks(self, counts: Tally) -> List<Outlook> {
   counts.by_sample.map(reads => @plan.outlook(reads, counts.total, counts.by_sample.size))
 }
 
-// The samples that look healthy on so few reads that those may just be strays. No correction is
-// sought for them.
+// The samples that look healthy on so few reads that those may have come by chance. No correction
+// is sought for them.
 pub fn App.unchecked_rows(self) -> List<Size> {
   counts = @run.current.tally
-  least = forecast.least_present(counts.total, counts.by_sample.size)
+  least = forecast.tenth_of_even_share(counts.total, counts.by_sample.size)
   outlooks = @outlooks(counts)
   List
     .filled_by(outlooks.size, row => Size(row))

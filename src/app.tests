@@ -205,7 +205,7 @@ fn take_step(edit app: App, edit model: Model, step: Step) {
       chosen = app.suggestions[app.selected_suggestion].sheet.pairs.map(each => "{each}")
       expect model.sheets.last() != chosen
       model.previewed = model.sheets + [chosen]
-      model.is_unsure = app.suggestions[app.selected_suggestion].is_doubtful()
+      model.is_unsure = app.suggestions[app.selected_suggestion].is_unsure()
       model.pending = none
       app.preview_suggestion()
     }
@@ -442,7 +442,7 @@ test "whatever the rewrite and the read lengths, the first offer gives each samp
   var app = app_of(wrong)
   for row, text in seen { app.receive(text, 10 + row) }
   app.study()
-  expect app.suggestions.first()?.is_doubtful() == false
+  expect app.suggestions.first()?.is_unsure() == false
 
   app.preview_suggestion()
   app.recount_some()

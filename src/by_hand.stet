@@ -9,14 +9,14 @@ import ./tally { Tally }
 
 const max_choices = 5
 
-pub type Refusal = not_two_tags | bad_letter | too_long(longest: Length) | same_as(row: Size)
+pub type PairRefusal = not_two_tags | bad_letter | too_long(longest: Length) | same_as(row: Size)
 
 pub data Editor {
   // The sample that's being edited.
   row: Size,
   text: Text,
   // Why this text was refused, if it has been.
-  refusal: Refusal? = none,
+  refusal: PairRefusal? = none,
   // These are as of when it opened, so that they don't move under the technician's keys.
   choices: List<Choice>,
   // The position of the one that was last copied into the text.
@@ -28,7 +28,7 @@ pub data Choice { pair: Pair, reads: Size, distance: Size }
 
 // The strays that may well be some sample's true pair.
 pub fn candidates(strays: [Stray], counts: Tally) -> List<Stray> {
-  least = max(least_evidence, forecast.least_present(counts.total, counts.by_sample.size))
+  least = max(least_evidence, forecast.tenth_of_even_share(counts.total, counts.by_sample.size))
   strays.filter(
     stray => stray.reads >= least and not stray.is_ambiguous and not stray.pair.looks_like_a_fault()
   )
@@ -78,7 +78,7 @@ pub fn read_pair(text: Str, longest: Length) -> Pair {
       and result.fits_in(longest)
   }
 
-  (first, some(second)) = text.cut('+') else fail Refusal.not_two_tags
+  (first, some(second)) = text.cut('+') else fail PairRefusal.not_two_tags
   Pair { first: read_tag(first, longest), second: read_tag(second, longest) }
 }
 
@@ -100,13 +100,13 @@ fn read_tag(letters: [u8], longest: Length) -> Tag {
     Tag.parse(letters) == result and result.size() == letters.size
   }
 
-  if letters.is_empty() { fail Refusal.not_two_tags }
+  if letters.is_empty() { fail PairRefusal.not_two_tags }
   if not letters.all(letter => letter.lower_ascii() is 'a' | 'c' | 'g' | 't') {
-    fail Refusal.bad_letter
+    fail PairRefusal.bad_letter
   }
 
   // `Tag.parse` would leave off the letters that it has no room for.
-  if letters.size > longest { fail Refusal.too_long(longest) }
+  if letters.size > longest { fail PairRefusal.too_long(longest) }
   tag = Tag.parse(letters) else panic("they're all bases")
   proof tags.parsing_keeps_every_letter(letters, tag)
   tag
@@ -140,7 +140,7 @@ pub fn give(before: Sheet, row: Size, pair: Pair) -> Sheet {
     pairs.swap(row, holder)
   } else {
     for other, listed in before.pairs {
-      if other != row and listed.clashes_with(pair) { fail Refusal.same_as(other) }
+      if other != row and listed.clashes_with(pair) { fail PairRefusal.same_as(other) }
     }
 
     pairs[row] = pair

@@ -47,16 +47,16 @@ pub fn Correction.recovered_reads(self) -> Int { @recovered.sum(stray => stray.r
 
 // After a shift or a trade, several sheets can fit the same reads, and only the lab's records tell
 // them apart. A change by hand needn't fit the reads at all.
-pub fn Correction.is_doubtful(self) -> Bool {
+pub fn Correction.is_unsure(self) -> Bool {
   @fix is :shift(_) | :trade(_) | :by_hand or @relabeled > 0 or @dropped > 0 or @has_rival
 }
 
 pub spec fn Correction.keeps(self, row: Int, pair: Pair) -> Bool {
-  @sheet.pairs.has(pair) and (@is_doubtful() or @sheet.pairs.get(row) == pair)
+  @sheet.pairs.has(pair) and (@is_unsure() or @sheet.pairs.get(row) == pair)
 }
 
 spec fn Correction.spares(self, row: Int, pair: Pair, strays: [Stray], mismatches: Size) -> Bool {
-  @is_doubtful() or @sheet.pairs.has(pair) or gives_a_stray_to(@sheet, row, strays, mismatches)
+  @is_unsure() or @sheet.pairs.has(pair) or gives_a_stray_to(@sheet, row, strays, mismatches)
 }
 
 spec fn gives_a_stray_to(corrected: Sheet, row: Int, strays: [Stray], mismatches: Size) -> Bool {
@@ -109,19 +109,19 @@ pub spec fn Correction.leaves_other_rows(self, current: Sheet) -> Bool {
 pub fn Correction.harmed_row(self, current: Sheet, counts: Tally, plan: Plan) -> Size? {
   require counts.by_sample.size == current.size(), @sheet.size() == current.size()
   claim (result is none) == every row, pair in current.pairs {
-    if plan.is_present(counts.by_sample[row], counts.total, current.size()) { @keeps(row, pair) }
+    if plan.has_reads(counts.by_sample[row], counts.total, current.size()) { @keeps(row, pair) }
   }
 
   claim if result is some(row) {
     row < current.size()
-      and plan.is_present(counts.by_sample[row], counts.total, current.size())
+      and plan.has_reads(counts.by_sample[row], counts.total, current.size())
       and not @keeps(row, current.pairs[row])
   }
 
   listed = Set.of(@sheet.pairs)
   for row, pair in current.pairs {
-    is_kept = @sheet.pairs[row] == pair or (@is_doubtful() and listed.has(pair))
-    if not is_kept and plan.is_present(counts.by_sample[row], counts.total, current.size()) {
+    is_kept = @sheet.pairs[row] == pair or (@is_unsure() and listed.has(pair))
+    if not is_kept and plan.has_reads(counts.by_sample[row], counts.total, current.size()) {
       return row
     }
   }
@@ -131,8 +131,8 @@ pub fn Correction.harmed_row(self, current: Sheet, counts: Tally, plan: Plan) ->
 
 // What `relabeled` has come to be, by `counts`.
 pub fn Correction.relabeled_by(self, current: Sheet, counts: Tally, plan: Plan) -> Size {
-  present = present_pairs(current, counts, plan)
-  @changed_rows.count(row => present.has(@sheet.pairs[row]))
+  with_reads = pairs_with_reads(current, counts, plan)
+  @changed_rows.count(row => with_reads.has(@sheet.pairs[row]))
 }
 
 // What `dropped` has come to be, by the `counts` of the current sheet and those `after` this.
@@ -168,14 +168,14 @@ pub fn Correction.describe(self) -> Text {
 type Bar { plan: Plan, total: Size, samples: Size }
 
 fn Bar.is_met_by(self, reads: Size) -> Bool {
-  reads >= least_evidence and @plan.is_present(reads, @total, @samples)
+  reads >= least_evidence and @plan.has_reads(reads, @total, @samples)
 }
 
 type Study {
   sheet: Sheet,
   mismatches: Size,
-  // The pairs of the samples that have reads, by `Plan.is_present`. The others count as empty.
-  present: Set<Pair>,
+  // The pairs of the samples that have reads, by `Plan.has_reads`. The others count as empty.
+  with_reads: Set<Pair>,
   // Each sample's reads, by its row.
   reads: List<Size>,
   bar: Bar,
@@ -190,10 +190,10 @@ fn Study.new(
   mismatches: Size,
   plan: Plan,
 ) -> Study {
-  present = present_pairs(current, counts, plan)
+  with_reads = pairs_with_reads(current, counts, plan)
   bar = Bar { plan, total: counts.total, samples: current.size() }
   common = evidence(strays, current.shortest_tag(), bar)
-  Study { sheet: current, mismatches, present, reads: counts.by_sample, bar, strays: common }
+  Study { sheet: current, mismatches, with_reads, reads: counts.by_sample, bar, strays: common }
 }
 
 pub data Offers {
@@ -230,7 +230,7 @@ pub fn suggest(
   // correction is marked as unsure.
   claim every offered in result.listed {
     every row, pair in current.pairs {
-      if plan.is_present(counts.by_sample[row], counts.total, current.size()) {
+      if plan.has_reads(counts.by_sample[row], counts.total, current.size()) {
         offered.keeps(row, pair)
       }
     }
@@ -302,18 +302,18 @@ pub fn move_vacated_row(
 }
 
 // The pairs of the samples that have reads.
-fn present_pairs(current: Sheet, counts: Tally, plan: Plan) -> Set<Pair> {
+fn pairs_with_reads(current: Sheet, counts: Tally, plan: Plan) -> Set<Pair> {
   require counts.by_sample.size == current.size()
   claim every row, pair in current.pairs {
-    if plan.is_present(counts.by_sample[row], counts.total, current.size()) { result.has(pair) }
+    if plan.has_reads(counts.by_sample[row], counts.total, current.size()) { result.has(pair) }
   }
 
-  var present = Set<Pair>()
+  var with_reads = Set<Pair>()
   for row, pair in current.pairs {
-    if plan.is_present(counts.by_sample[row], counts.total, current.size()) { present.add(pair) }
+    if plan.has_reads(counts.by_sample[row], counts.total, current.size()) { with_reads.add(pair) }
   }
 
-  present
+  with_reads
 }
 
 // The reads of a sample with a short tag are spread over several strays if the letters after it
@@ -337,14 +337,14 @@ spec fn Study.allows(self, correction: Correction) -> Bool {
     and all_fit_in(correction.sheet.pairs, @sheet.longest_tag())
     and correction.leaves_other_rows(@sheet)
     and every row, pair in @sheet.pairs {
-      (if @present.has(pair) { correction.keeps(row, pair) })
+      (if @with_reads.has(pair) { correction.keeps(row, pair) })
         and if @reads.get(row) is some(reads) and reads >= least_evidence {
           correction.spares(row, pair, @strays, @mismatches)
         }
     }
 }
 
-fn Study.is_empty(self, row: Size) -> Bool { not @present.has(@sheet.pairs[row]) }
+fn Study.is_empty(self, row: Size) -> Bool { not @with_reads.has(@sheet.pairs[row]) }
 
 // True if the strays that are near `pair` are enough to fill a sample.
 fn Study.is_in_strays(self, pair: Pair) -> Bool { @bar.is_met_by(@reads_near(@strays, pair)) }
@@ -413,7 +413,7 @@ fn Study.try_rewrite_and_cut(self, rewrite: Rewrite, lengths: ReadLengths) -> Co
 fn Study.plainly_leaves_half_empty(self, pairs: [Pair]) -> Bool {
   var left_empty = 0
   for row, pair in pairs {
-    if pair == @sheet.pairs[row] or @present.has(pair) or @is_in_strays(pair) { continue }
+    if pair == @sheet.pairs[row] or @with_reads.has(pair) or @is_in_strays(pair) { continue }
     left_empty += 1
     if 2 * left_empty >= pairs.size { return true }
   }
@@ -487,7 +487,7 @@ fn Study.try_shift(self, shift: Shift, unexplained: [Stray]) -> Correction? {
 
   // If samples share tags, the sheet may have had the row's true pair all along, as another's.
   pushed_off_row = @sheet.pairs.find_where(
-    pair => shift.column.mix(listed, pair) == pair and @present.has(pair) and not pairs.has(pair)
+    pair => shift.column.mix(listed, pair) == pair and @with_reads.has(pair) and not pairs.has(pair)
   )
   if pushed_off_row is some(other_row) {
     pairs[row] = @sheet.pairs[other_row]
@@ -610,7 +610,7 @@ fn Study.judge(self, fix: Fix, pairs: [Pair]) -> Correction? {
 
   // A sample that has reads shows that its pair is in the run, so the pair has to stay.
   listed = Set.of(pairs)
-  if not listed.has_all(@present) { return none }
+  if not listed.has_all(@with_reads) { return none }
   corrected = try @sheet.with_pairs(pairs)
 
   var changed_rows = List<Size>()
@@ -623,16 +623,16 @@ fn Study.judge(self, fix: Fix, pairs: [Pair]) -> Correction? {
   (recovered, filled) = @recovery(corrected, changed_rows.map(row => pairs[row]))
 
   // Some samples may simply have failed, but most of those that change must end up with reads.
-  supported_rows = changed_rows.filter(row => filled.has(row) or @present.has(pairs[row]))
+  supported_rows = changed_rows.filter(row => filled.has(row) or @with_reads.has(pairs[row]))
   if filled.is_empty() or 2 * supported_rows.size <= changed_rows.size { return none }
 
-  relabeled = supported_rows.count(row => @present.has(pairs[row]))
+  relabeled = supported_rows.count(row => @with_reads.has(pairs[row]))
   prove every row in changed_rows {
-    if @present.has(pairs[row]) { supported_rows.has(row) and relabeled > 0 }
+    if @with_reads.has(pairs[row]) { supported_rows.has(row) and relabeled > 0 }
   }
 
   prove every row, pair in pairs {
-    if relabeled == 0 and @present.has(pair) { pair == @sheet.pairs[row] }
+    if relabeled == 0 and @with_reads.has(pair) { pair == @sheet.pairs[row] }
   }
 
   dropped = changed_rows.count(
@@ -662,7 +662,7 @@ fn Study.recovery(self, corrected: Sheet, new_pairs: [Pair]) -> (List<Stray>, Se
     if new_pairs.all(pair => pair.distance(stray.pair) > @mismatches) { continue }
     if corrected.verdict(stray.pair, @mismatches) is :assigned(row) {
       recovered.push(stray)
-      if not @present.has(corrected.pairs[row]) { gains.get_or_insert(row, 0) += stray.reads }
+      if not @with_reads.has(corrected.pairs[row]) { gains.get_or_insert(row, 0) += stray.reads }
     }
   }
 

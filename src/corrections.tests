@@ -102,7 +102,7 @@ test "a rewrite that would also trade two samples' reads comes before one that w
   mirrored = "CTGATCGT+AACCGTCA"
   found = offered([library[0], mirrored, "TCAGGACT+GATCCAGT"], [library[0], mirrored, library[1]])
   expect described(found) == ["All 3 samples: swap the two tags", "S3: swap the two tags"]
-  expect found.map(each => each.relabeled) == [2, 0] and found.all(each => each.is_doubtful())
+  expect found.map(each => each.relabeled) == [2, 0] and found.all(each => each.is_unsure())
 }
 
 test "the rewrite that fits to the letter comes first" {
@@ -363,7 +363,7 @@ test "on any plate, the trades are just those that fill two empty samples" (well
   found = offered(borrowed(listed), borrowed(sequenced), reads: 10)
   trades = found.filter(offer => offer.describe().contains("trade"))
   expect Map.of(trades, trade => (trade.describe(), trade.sheet)) == plain_trades(listed, sequenced)
-  expect trades.all(trade => trade.is_doubtful())
+  expect trades.all(trade => trade.is_unsure())
 
   for at, offer in found {
     expect found.count(other => other.sheet == offer.sheet) == 1
@@ -379,7 +379,7 @@ test "a trade is listed once, and as unsure, though a shift or a rewrite gives t
   right = ["AACCGTCA+CTGATCGT", "GATCCAGT+TGCTAGTC"]
   found = offered(["AACCGTCA+TGCTAGTC", "GATCCAGT+CTGATCGT"], right)
   expect described(found) == ["S1 and S2: trade the first tags", "S1 and S2: trade the second tags"]
-  expect found.all(offer => offer.is_doubtful()) and found[1].sheet == sheet_of(right)
+  expect found.all(offer => offer.is_unsure()) and found[1].sheet == sheet_of(right)
 }
 
 test "a trade is found from reads with a wrong letter, and with tags of several lengths" {
@@ -483,7 +483,7 @@ test "whatever the rewrite, a thinly pooled sample that's listed rightly can be 
   found = offered_for(listed, reads)
 
   whole = listed.map(each => rewrite.apply(each))
-  expect found.map(each => (each.sheet.pairs, each.is_doubtful()))
+  expect found.map(each => (each.sheet.pairs, each.is_unsure()))
     == if others.any(count => count >= 3) {
       [(copy right[..], false), (whole, true)]
     } else {
@@ -491,11 +491,11 @@ test "whatever the rewrite, a thinly pooled sample that's listed rightly can be 
     }
 }
 
-test "a mislabeled sample's few strays don't make the rewrite that fills it unsure" {
+test "a mislabeled sample's few chance reads don't make the rewrite that fills it unsure" {
   listed = library.map(text => pair("{text[9..]}+{text[..8]}"))
   reads = library[..5].map(text => (pair(text), Size(100))) + [(listed[0], Size(5))]
   found = offered_for(listed, reads)
-  expect described(found) == ["All 6 samples: swap the two tags"] and not found[0].is_doubtful()
+  expect described(found) == ["All 6 samples: swap the two tags"] and not found[0].is_unsure()
 }
 
 test "a sample isn't taken to be filled by reads that are closer to another" {
@@ -505,7 +505,7 @@ test "a sample isn't taken to be filled by reads that are closer to another" {
   var reads = right[..3].map(each => (each, Size(100)))
   reads.push((right[3], 5))
   found = offered_for(listed, reads)
-  expect found.map(each => (each.describe(), each.is_doubtful()))
+  expect found.map(each => (each.describe(), each.is_unsure()))
     == [("3 samples: swap the two tags", false), ("All 4 samples: swap the two tags", true)]
 }
 
@@ -536,7 +536,7 @@ test "whatever the rewrite, no offer is sure if samples that look healthy may ha
   // One more sample is listed rightly, and thinly pooled.
   listed = right.map(each => mislabeled(each, rewrite)) + [pairs[5]]
   found = offered_for(listed, right.map(each => (each, Size(100))) + [(pairs[5], Size(thin_reads))])
-  expect found.all(each => each.is_doubtful())
+  expect found.all(each => each.is_unsure())
 
   whole = right + [rewrite.apply(pairs[5])]
   fewer = listed[..right.size - empty] + pairs[2..2 + empty] + [pairs[5]]
@@ -548,5 +548,5 @@ test "a rewrite of some samples stays sure if that of the whole sheet isn't offe
   mirrored = "CTGATCGT+AACCGTCA"
   sequenced = [library[0], mirrored, library[1], library[2]]
   found = offered([library[0], mirrored, "TCAGGACT+GATCCAGT", library[2]], sequenced)
-  expect described(found) == ["S3: swap the two tags"] and not found[0].is_doubtful()
+  expect described(found) == ["S3: swap the two tags"] and not found[0].is_unsure()
 }

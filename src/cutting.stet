@@ -34,7 +34,7 @@ pub spec fn is_cut(before: [Pair], lengths: ReadLengths, after: [Pair]) -> Bool 
   }
 }
 
-pub type Obstacle =
+pub type CutRefusal =
   | no_first_letters
   | no_second_letters
   | nothing_to_cut
@@ -42,7 +42,7 @@ pub type Obstacle =
   | has_reads(row: Size)
 
 // These are the only reasons to refuse a cut. It needn't gain reads.
-pub spec fn has_obstacle(current: Sheet, lengths: ReadLengths, counts: Tally, plan: Plan) -> Bool {
+pub spec fn is_refused(current: Sheet, lengths: ReadLengths, counts: Tally, plan: Plan) -> Bool {
   lengths.first == 0
     or lengths.second == 0
     or (every pair in current.pairs { lengths.cut(pair) == pair })
@@ -53,7 +53,7 @@ pub spec fn has_obstacle(current: Sheet, lengths: ReadLengths, counts: Tally, pl
     })
     or any row, pair in current.pairs {
       lengths.cut(pair) != pair
-        and plan.is_present(counts.by_sample[row], counts.total, current.size())
+        and plan.has_reads(counts.by_sample[row], counts.total, current.size())
     }
 }
 
@@ -62,23 +62,23 @@ pub fn cut_tags(current: Sheet, lengths: ReadLengths, counts: Tally, plan: Plan)
   require counts.by_sample.size == current.size()
   claim if succeeds {
     result.fix is :cut
-      and not result.is_doubtful()
+      and not result.is_unsure()
       and result.sheet.names == current.names
       and is_cut(current.pairs, lengths, result.sheet.pairs)
       and all_fit_in(result.sheet.pairs, current.longest_tag())
   }
 
-  claim fails == has_obstacle(current, lengths, counts, plan)
+  claim fails == is_refused(current, lengths, counts, plan)
 
-  if lengths.first == 0 { fail Obstacle.no_first_letters }
-  if lengths.second == 0 { fail Obstacle.no_second_letters }
+  if lengths.first == 0 { fail CutRefusal.no_first_letters }
+  if lengths.second == 0 { fail CutRefusal.no_second_letters }
   pairs = current.pairs.map(pair => lengths.cut(pair))
-  if pairs == current.pairs { fail Obstacle.nothing_to_cut }
+  if pairs == current.pairs { fail CutRefusal.nothing_to_cut }
 
-  cut = Sheet.new(current.names.value, pairs) catch clash { fail Obstacle.same_pair(clash) }
+  cut = Sheet.new(current.names.value, pairs) catch clash { fail CutRefusal.same_pair(clash) }
   correction = corrections.asked_for(:cut, current, cut)
 
   // A sample has reads despite its unread letters if they're within the allowed mismatches.
-  if correction.harmed_row(current, counts, plan) is some(row) { fail Obstacle.has_reads(row) }
+  if correction.harmed_row(current, counts, plan) is some(row) { fail CutRefusal.has_reads(row) }
   correction
 }

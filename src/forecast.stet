@@ -16,12 +16,12 @@ pub table Outlook | title: Str {
   enough          | "enough"
 }
 
-// A mislabeled sample still picks up a few stray reads, so it counts as empty if it has less than
-// one part in this many of an even share.
+// A mislabeled sample still picks up a few reads by chance, so it counts as empty if it has less
+// than one part in this many of an even share.
 const empty_share = 10
 
 // The fewest reads with which a sample isn't empty, when a run of `samples` has had `total`.
-pub fn least_present(total: Size, samples: Size) -> Size {
+pub fn tenth_of_even_share(total: Size, samples: Size) -> Size {
   require samples > 0
   claim result >= 1
   claim every reads: Size {
@@ -53,7 +53,7 @@ pub fn Plan.outlook(self, reads: Size, total: Size, samples: Size) -> Outlook {
   claim if result is :short | :empty { @projected(reads, total) < @needed_reads }
 
   claim if result is :short | :empty {
-    (result is :empty) == (reads < least_present(total, samples))
+    (result is :empty) == (reads < tenth_of_even_share(total, samples))
   }
 
   // Once the run is over, there's no doubt and no hope.
@@ -75,12 +75,12 @@ pub fn Plan.outlook(self, reads: Size, total: Size, samples: Size) -> Outlook {
     return :uncertain
   }
 
-  if reads < least_present(total, samples) { :empty } else { :short }
+  if reads < tenth_of_even_share(total, samples) { :empty } else { :short }
 }
 
-// True if a sample's reads are too many to be taken for strays, and so show that its pair is in the
+// True if a sample's reads are too many to have come by chance, and so show that its pair is in the
 // run. A lab that needs few reads may give a sample far less than an even share.
-pub fn Plan.is_present(self, reads: Size, total: Size, samples: Size) -> Bool {
+pub fn Plan.has_reads(self, reads: Size, total: Size, samples: Size) -> Bool {
   require reads <= total, samples > 0
   claim if reads > 0 and 10 * reads * samples >= total { result }
   claim if @outlook(reads, total, samples) is :enough | :on_track | :short { result }
@@ -89,7 +89,8 @@ pub fn Plan.is_present(self, reads: Size, total: Size, samples: Size) -> Bool {
     reads > 0 and 10 * reads * samples >= total
   }
 
-  reads >= least_present(total, samples) or @outlook(reads, total, samples) is :enough | :on_track
+  reads >= tenth_of_even_share(total, samples)
+    or @outlook(reads, total, samples) is :enough | :on_track
 }
 
 fn Plan.reads_to_come(self, reads: Size, total: Size) -> Size { @projected(reads, total) - reads }

@@ -5,9 +5,9 @@ import unicode
 import extra/term_ui as ui
 import extra/tui { Run, Style }
 import ./app { App, Proposal, Question }
-import ./by_hand { Editor, Refusal }
+import ./by_hand { Editor, PairRefusal }
 import ./corrections { Correction, least_evidence, max_traded_pairs }
-import ./cutting { Obstacle }
+import ./cutting { CutRefusal }
 import ./destination { Destination }
 import ./feed
 import ./fixes { Shift }
@@ -159,7 +159,7 @@ fn stray_meaning(app: App, stray: Stray) {
     ui.label("{sheet.names[row]}, if you {steps}", style: good)
   } else if stray.is_ambiguous {
     names = sheet.nearest_rows(stray.pair).map(row => sheet.names[row])
-    ui.label("equally close to {names.join(" and ")}", style: doubtful)
+    ui.label("equally close to {names.join(" and ")}", style: worrying)
   } else if stray.pair == Pair.blank() {
     ui.label("reads whose tags couldn't be found", style: muted)
   } else {
@@ -200,7 +200,7 @@ fn suggestion_list(edit app: App) {
     if app.has_more_trades {
       ui.label(
         "Trades are listed for the best {max_traded_pairs} pairs of samples, but more fit.",
-        style: doubtful,
+        style: worrying,
       )
     }
 
@@ -212,8 +212,8 @@ fn suggestion_list(edit app: App) {
 
 fn unexplained_samples(app: App) {
   if app.can_cut {
-    ui.label("The run read fewer letters than the sheet has.", style: doubtful)
-    return ui.label("Press c to cut each tag to the letters that were read.", style: doubtful)
+    ui.label("The run read fewer letters than the sheet has.", style: worrying)
+    return ui.label("Press c to cut each tag to the letters that were read.", style: worrying)
   }
 
   if app.candidate_count == 0 {
@@ -225,8 +225,8 @@ fn unexplained_samples(app: App) {
 
   candidates = app.candidate_count.with_noun("candidate", "candidates")
   steps = if app.shows_strays { "Press t, select" } else { "Select" }
-  ui.label("Nothing is suggested, but the unknown pairs include {candidates}.", style: doubtful)
-  ui.label("{steps} an empty sample and press e to give it its tags.", style: doubtful)
+  ui.label("Nothing is suggested, but the unknown pairs include {candidates}.", style: worrying)
+  ui.label("{steps} an empty sample and press e to give it its tags.", style: worrying)
 }
 
 // A refusal is shown until the next key.
@@ -236,11 +236,11 @@ fn cut_status(edit app: App) {
     false
   })
 
-  if app.cut_refusal is some(obstacle) { ui.text(why_not_cut(app, obstacle), style: alarming) }
+  if app.cut_refusal is some(refusal) { ui.text(why_not_cut(app, refusal), style: alarming) }
 }
 
-fn why_not_cut(app: App, obstacle: Obstacle) -> Text {
-  match obstacle {
+fn why_not_cut(app: App, refusal: CutRefusal) -> Text {
+  match refusal {
     :no_first_letters => "Can't cut: no letters of the first tags have been read yet."
     :no_second_letters => "Can't cut: no letters of the second tags have been read yet."
     :nothing_to_cut => "There's nothing to cut: no tag is longer than was read."
@@ -263,7 +263,7 @@ fn suggestion_row(correction: Correction) {
       ui.label(correction.describe(), width: :fill)
     }
 
-    if correction.is_doubtful() { ui.label("unsure", style: doubtful) }
+    if correction.is_unsure() { ui.label("unsure", style: worrying) }
     ui.label("+{correction.recovered_reads().with_commas()} reads", style: good)
   })
 }
@@ -279,11 +279,11 @@ fn unchecked_warning(names: [Text]) {
 
   ui.text(
     "{subject} not checked for mistakes. A higher --need would check {them}.",
-    style: doubtful,
+    style: worrying,
   )
   ui.text(
     "{they_are} \"enough\" or \"on track\" with less than a tenth of an even share:",
-    style: doubtful,
+    style: worrying,
   )
   ui.with_size(
     height: :fixed(1),

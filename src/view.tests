@@ -354,7 +354,7 @@ test "a correction that isn't marked as unsure can't be applied once it would ha
   expect mentions(screen.after("a"), "Teff now has reads") and screen.app.applied.is_empty()
 }
 
-test "a preview can be applied again once the sample's reads are few enough to be strays" {
+test "a preview can be applied again once the sample's reads are few enough to be chance" {
   var screen = screen_of(three_samples, [(w1, 100), (w2, 100), (w3_swapped, 100)], 300_000)
   _ = screen.after("p")
   screen.receive([(w3, 20)])
@@ -1334,7 +1334,7 @@ test "a rewrite with a cut is unsure if it drops the pair of a sample with three
     backward_samples[..] + [("Corn", corn)],
     short_run[..3] + [(corn, Size(reads))],
   )
-  expect screen.app.suggestions.map(each => each.is_doubtful()) == [reads == 3]
+  expect screen.app.suggestions.map(each => each.is_unsure()) == [reads == 3]
   expect mentions(screen.after("p"), "It's unsure") == (reads == 3)
 }
 

@@ -60,7 +60,7 @@ fn numbered_name(app: App, row: Size) -> Text {
   "{app.run.current.sheet.names[row]} (sample {row + 1})"
 }
 
-fn reason(app: App, refusal: Refusal) -> Text {
+fn reason(app: App, refusal: PairRefusal) -> Text {
   match refusal {
     :not_two_tags => "A pair needs two tags, with a + between them."
     :bad_letter => "A tag can only have the letters A, C, G and T."

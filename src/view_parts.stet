@@ -4,14 +4,14 @@ part of view
 const bold = Style { bold: true }
 const muted = Style { dim: true }
 const good = Style { color: :green }
-const doubtful = Style { color: :yellow }
+const worrying = Style { color: :yellow }
 const bad = Style { color: :red }
 const alarming = Style { color: :red, bold: true }
 
 table outlook_style(outlook: Outlook) -> Style {
   :empty     => alarming
   :short     => bad
-  :uncertain => doubtful
+  :uncertain => worrying
   :on_track  => good
   :enough    => Style { color: :green, bold: true }
 }
@@ -19,7 +19,7 @@ table outlook_style(outlook: Outlook) -> Style {
 fn verdict_counts(tally: Tally) {
   ui.styled_text([
     Run { text: "{with_share(tally.assigned(), tally.total)} assigned   ", style: good },
-    Run { text: "{with_share(tally.ambiguous, tally.total)} ambiguous   ", style: doubtful },
+    Run { text: "{with_share(tally.ambiguous, tally.total)} ambiguous   ", style: worrying },
     Run { text: "{with_share(tally.unknown, tally.total)} unknown", style: bad },
   ])
 }

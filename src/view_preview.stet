@@ -77,7 +77,7 @@ fn caution(app: App, correction: Correction, after: Tally) {
   }
 
   has_rival = app.suggestions.any(each => each.has_rival and each.sheet == correction.sheet)
-  if dropped == 0 and not has_rival and not correction.is_doubtful() { return }
+  if dropped == 0 and not has_rival and not correction.is_unsure() { return }
 
   lost = if dropped == 0 {
     ""
@@ -93,7 +93,7 @@ fn caution(app: App, correction: Correction, after: Tally) {
     " It hands {relabeled.with_noun("sample", "samples")} reads that are another's now."
   }
 
-  ui.text("Tags alone can't prove this, so check the plate map.{lost}{moved}", style: doubtful)
+  ui.text("Tags alone can't prove this, so check the plate map.{lost}{moved}", style: worrying)
 }
 
 // Returns the selected position.

@@ -25,7 +25,7 @@ fn save_status(app: App, out: Destination) {
     ui.text("Not saved: {reason}", style: alarming)
   } else if app.has_unsaved_changes() {
     in_force = app.applied.size.with_noun("correction", "corrections")
-    ui.label("{in_force} applied. Press s to save {out.path.display()}", style: doubtful)
+    ui.label("{in_force} applied. Press s to save {out.path.display()}", style: worrying)
   } else if app.has_saved() {
     ui.label("Saved {out.path.display()}", style: good)
   }
