@@ -516,9 +516,8 @@ pub fn App.unchecked_rows(self) -> List<Size> {
   counts = @run.current.tally
   least = forecast.tenth_of_even_share(counts.total, counts.by_sample.size)
   outlooks = @outlooks(counts)
-  List
-    .filled_by(outlooks.size, row => Size(row))
-    .filter(row => outlooks[row] is :enough | :on_track and counts.by_sample[row] < least)
+  rows = @run.current.sheet.rows()
+  rows.filter(row => outlooks[row] is :enough | :on_track and counts.by_sample[row] < least)
 }
 
 // The sheet's rows, in the order in which to list them.
@@ -527,7 +526,7 @@ pub fn App.listed_rows(self) -> List<Size> {
   claim result.size == @run.current.sheet.size()
   claim every row in 0..result.size { result.has(row) }
 
-  var rows: List<Size> = List.filled_by(@run.current.sheet.size(), row => row)
+  var rows = @run.current.sheet.rows()
   if @lists_worst_first {
     outlooks = @outlooks(@run.current.tally)
     rows.sort_by_int(row => Int(outlooks[row]))
@@ -538,7 +537,6 @@ pub fn App.listed_rows(self) -> List<Size> {
 
 // The sheet's rows, in the order in which a preview of `after` lists them: those that change first.
 pub fn App.compared_rows(self, after: Sheet) -> List<Size> {
-  var rows: List<Size> = List.filled_by(@run.current.sheet.size(), row => row)
-  rows.sort_by(row => @run.current.sheet.pairs[row] == after.pairs[row])
-  rows
+  before = @run.current.sheet
+  before.rows().sorted_by(row => before.pairs[row] == after.pairs[row])
 }

@@ -38,8 +38,7 @@ pub data Correction {
 pub fn asked_for(fix: Fix, current: Sheet, take corrected: Sheet) -> Correction {
   claim result.fix == fix and result.sheet == old corrected
 
-  rows = List.filled_by(current.size(), row => Size(row))
-  changed_rows = rows.filter(row => corrected.pairs[row] != current.pairs[row])
+  changed_rows = current.rows().filter(row => corrected.pairs[row] != current.pairs[row])
   Correction { fix, sheet: corrected, changed_rows }
 }
 
@@ -522,7 +521,7 @@ fn trades_between(upper: Size, lower: Size) -> List<Trade> {
 // Finds each two empty samples that would both match strays if they traded a tag, and keeps the
 // `limit` that gain most. There can be far too many to make a correction for each.
 fn Study.best_traders(self, limit: Size) -> List<Traders> {
-  empty_rows = List.filled_by(@sheet.size(), row => Size(row)).filter(row => @is_empty(row))
+  empty_rows = @sheet.rows().filter(row => @is_empty(row))
   crossings = @crossings_in_strays(empty_rows.map(row => @sheet.pairs[row]))
   var best = List<Traders>()
   for at, upper in empty_rows {
@@ -578,7 +577,7 @@ fn Study.try_trade(self, trade: Trade) -> Correction? {
 fn Study.is_outdone_by_a_trade(self, other: Correction) -> Bool {
   row = other.supported_rows[0]
   partners: List<Size> = match other.supported_rows {
-    [_] => List.filled_by(@sheet.size(), each => each)
+    [_] => @sheet.rows()
     [_, lower] => [lower]
     else => []
   }

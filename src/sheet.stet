@@ -73,6 +73,8 @@ pub fn Sheet.with_pairs(self, pairs: [Pair]) -> Sheet? {
 
 pub fn Sheet.size(self) -> Size { @pairs.size }
 
+pub fn Sheet.rows(self) -> List<Size> { List.filled_by(@size(), row => row) }
+
 // No tag has more than `count` letters.
 pub spec fn all_fit_in(pairs: [Pair], count: Int) -> Bool {
   every pair in pairs { pair.fits_in(count) }
