@@ -83,6 +83,8 @@ pub type App {
   claim every method except [apply_preview, add_read] { @run.current == old @run.current }
   // Arriving reads never change what's being previewed.
   claim every method except [
+    propose,
+    open_preview,
     preview_suggestion,
     move_vacated_row,
     enter_pair,
@@ -216,15 +218,39 @@ pub fn App.study(edit self) {
   }
 }
 
+spec fn App.can_preview(self, proposal: Proposal) -> Bool {
+  match proposal {
+    :correct(correction) => is_version_of(@file, @tag_length, correction.sheet)
+    :undo(_) => not @applied.is_empty()
+  }
+}
+
+// Starts to preview `proposal`, in place of any other, and leaves the selection where it is.
+fn App.propose(edit self, take proposal: Proposal) {
+  proved require @can_preview(proposal)
+
+  @run.start_preview(match proposal {
+    :correct(correction) => correction.sheet
+    :undo(_) => @applied[@applied.size - 1].before
+  })
+
+  @proposal = proposal
+}
+
+fn App.open_preview(edit self, take proposal: Proposal) {
+  proved require @can_preview(proposal)
+
+  @propose(proposal)
+  @selected_sample = 0
+}
+
 pub fn App.preview_suggestion(edit self) {
   claim if (old @suggestions).get(old @selected_suggestion) is some(chosen) {
     @proposal == :correct(chosen)
   }
 
   correction = @suggestions.get(@selected_suggestion) else return
-  @run.start_preview(correction.sheet)
-  @proposal = :correct(correction)
-  @selected_sample = 0
+  @open_preview(:correct(correction))
 }
 
 // The fix that the preview would apply or undo.
@@ -260,8 +286,7 @@ pub fn App.move_vacated_row(edit self, toward: Direction) {
   correction = corrections.move_vacated_row(
     shift, toward, current, counts, strays, @run.mismatches, @plan,
   ) else return
-  @run.start_preview(correction.sheet)
-  @proposal = :correct(correction)
+  @propose(:correct(correction))
 }
 
 pub fn App.is_previewing_by_hand(self) -> Bool {
@@ -339,9 +364,7 @@ pub fn App.enter_pair(edit self) {
   if changed == pending { return }
   if changed == @run.current.sheet { return @close_preview() }
 
-  @run.start_preview(changed)
-  @proposal = :correct(corrections.asked_for(:by_hand, @run.current.sheet, changed))
-  @selected_sample = 0
+  @open_preview(:correct(corrections.asked_for(:by_hand, @run.current.sheet, changed)))
 }
 
 fn App.cut_tags(self) -> Correction {
@@ -380,17 +403,15 @@ pub fn App.preview_cut(edit self) {
     return
   }
 
-  @run.start_preview(correction.sheet)
-  (@proposal, @cut_refusal, @selected_sample) = (:correct(correction), none, 0)
+  @cut_refusal = none
+  @open_preview(:correct(correction))
 }
 
 pub fn App.preview_undo(edit self) {
   claim if not @applied.is_empty() { @proposal is some(:undo(_)) }
 
   last = @applied.last() else return
-  @run.start_preview(last.before)
-  @proposal = :undo(last.description)
-  @selected_sample = 0
+  @open_preview(:undo(last.description))
 }
 
 pub fn App.is_recounting(self) -> Bool { @proposal is not none and not @run.is_preview_ready() }
