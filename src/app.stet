@@ -184,38 +184,50 @@ pub fn App.study(edit self) {
     every seen in @whole_reads { offered.keeps_letters_of(seen, @run.current.sheet) }
   }
 
-  @strays = @strays_to_study()
-  @candidate_count = by_hand.candidates(@strays, @run.current.tally).size
   @reads_studied = @run.total()
-
-  // Arriving reads may have removed the reason for a refusal, or given it another.
-  refusal = @find_cut_refusal()
-  @can_cut = refusal is none
-  if @cut_refusal is not none { @cut_refusal = refusal }
-
-  // The list may be reordered, and the selection follows its correction. Two may have the same fix,
-  // so that only decides if the correction has come to cover other samples. The whole sheet's never
-  // does, so it's then the smaller of the two.
-  selected = copy @suggestions.get(@selected_suggestion)
-  offers = corrections.suggest(
-    @run.current.sheet, @run.current.tally, @strays, @run.mismatches, @plan, @read_lengths,
-  )
-  (@suggestions, @has_more_trades) = (offers.listed, offers.has_more_trades)
+  @refresh_strays()
+  @refresh_cut()
+  @refresh_suggestions()
   prove every offered in @suggestions {
     every seen in @whole_reads { offered.keeps_letters_of(seen, @run.current.sheet) }
   } by {
     corrections.a_cut_keeps_read_letters(offered, @run.current.sheet, @read_lengths, seen)
   }
+}
 
-  if @suggestions.find_where(each => each.sheet == selected?.sheet) is some(position) {
-    @selected_suggestion = position
-  } else {
-    @selected_suggestion = @suggestions.find_min_by(each => if each.fix == selected?.fix {
-      Int(each.changed_rows.size)
-    } else {
-      Int.max_value()
-    }) else 0
+fn App.refresh_strays(edit self) {
+  @strays = @strays_to_study()
+  @candidate_count = by_hand.candidates(@strays, @run.current.tally).size
+}
+
+// Arriving reads may have removed the reason for a refusal, or given it another.
+fn App.refresh_cut(edit self) {
+  refusal = @find_cut_refusal()
+  @can_cut = refusal is none
+  if @cut_refusal is not none { @cut_refusal = refusal }
+}
+
+// The list may be reordered, so the selection follows its correction.
+fn App.refresh_suggestions(edit self) {
+  found = corrections.suggest(
+    @run.current.sheet, @run.current.tally, @strays, @run.mismatches, @plan, @read_lengths,
+  )
+  @selected_suggestion = match @suggestions.get(@selected_suggestion) {
+    some(selected) => find_again(selected, found.listed) else 0
+    none => 0
   }
+
+  (@suggestions, @has_more_trades) = (found.listed, found.has_more_trades)
+}
+
+// Finds a correction from an earlier study in a later one's list.
+fn find_again(earlier: Correction, listed: [Correction]) -> Size? {
+  if listed.find_where(each => each.sheet == earlier.sheet) is some(position) { return position }
+
+  // It may cover other samples now, so look for its fix. A rewrite can be listed twice, for the
+  // whole sheet and for some samples. Only the smaller can have changed, so that's the one.
+  same_fix = listed.filter(each => each.fix == earlier.fix)
+  listed.find(try same_fix.min_by(each => each.changed_rows.size))
 }
 
 spec fn App.can_preview(self, proposal: Proposal) -> Bool {
