@@ -1,10 +1,10 @@
 // The monitor's state, and what the technician can do to it. This module knows nothing about the
 // screen.
 import ./by_hand { Editor }
-import ./corrections { Correction }
+import ./corrections { Correction, Title }
 import ./cutting { CutRefusal, ReadLengths }
 import ./feed
-import ./fixes { Direction, Fix, Shift }
+import ./fixes { Direction, Shift }
 import ./forecast { Outlook, Plan }
 import ./run { Run, Stray }
 import ./sheet { Sheet, Verdict, all_fit_in }
@@ -20,10 +20,10 @@ const extra_strays = 2000
 // A preview sorts this many pairs at a time, so that the screen needn't wait for it.
 const pairs_per_step = 10_000
 
-pub type Proposal = correct(Correction) | undo(description: Text)
+pub type Proposal = correct(Correction) | undo(Title)
 
 // A correction that's in force, and the sheet as it was before.
-pub data Applied { fix: Fix, description: Text, before: Sheet }
+pub data Applied { title: Title, before: Sheet }
 
 pub type Question = replace_file | quit_unsaved
 
@@ -265,14 +265,6 @@ pub fn App.preview_suggestion(edit self) {
   @open_preview(:correct(correction))
 }
 
-// The fix that the preview would apply or undo.
-pub fn App.previewed_fix(self) -> Fix? {
-  match try @proposal {
-    :correct(correction) => correction.fix
-    :undo(_) => @applied.last()?.fix
-  }
-}
-
 pub fn App.previewed_shift(self) -> Shift? {
   some(:correct(correction)) = @proposal else return none
   if correction.fix is :shift(shift) { shift } else { none }
@@ -423,7 +415,7 @@ pub fn App.preview_undo(edit self) {
   claim if not @applied.is_empty() { @proposal is some(:undo(_)) }
 
   last = @applied.last() else return
-  @open_preview(:undo(last.description))
+  @open_preview(:undo(last.title))
 }
 
 pub fn App.is_recounting(self) -> Bool { @proposal is not none and not @run.is_preview_ready() }
@@ -497,11 +489,8 @@ pub fn App.apply_preview(edit self) {
   if not @can_apply() { return }
 
   match @proposal else panic("a preview has a proposal") {
-    :correct(correction) => @applied.push(Applied {
-      fix: correction.fix,
-      description: correction.describe(),
-      before: @run.current.sheet,
-    })
+    :correct(correction) =>
+      @applied.push(Applied { title: correction.title(), before: @run.current.sheet })
     :undo(_) => _ = @applied.pop()
   }
 

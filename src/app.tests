@@ -345,17 +345,17 @@ test "the selection doesn't slip to a riskier correction of the same kind" {
   app.receive(Arrival.other_strand.text, 150)
   app.study()
   app.selected_suggestion = 2
-  expect app.suggestions[2].describe() == "S3: swap the two tags"
+  expect app.suggestions[2].title().text == "S3: swap the two tags"
 
   app.receive("AGCTA+TTGAC", 100)
   app.study()
-  expect app.suggestions[app.selected_suggestion].describe() == "S3: swap the two tags"
+  expect app.suggestions[app.selected_suggestion].title().text == "S3: swap the two tags"
 
   // The list is reordered again, just as the selected correction comes to cover another sample.
   app.receive("TCAGG+GATCC", 100)
   app.receive(Arrival.other_strand.text, 200)
   app.study()
-  expect app.suggestions[app.selected_suggestion].describe() == "2 samples: swap the two tags"
+  expect app.suggestions[app.selected_suggestion].title().text == "2 samples: swap the two tags"
 }
 
 // The digits of `number` in base four, as letters.
@@ -377,7 +377,7 @@ fn App.receive_with_tails(edit self, text: Str, count: Size) {
 
 fn App.offers(edit self) -> List<Text> {
   @study()
-  @suggestions.map(each => each.describe())
+  @suggestions.map(each => each.title().text)
 }
 
 test "a small sample that would have enough reads is corrected" {

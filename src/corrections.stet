@@ -151,8 +151,15 @@ pub fn Correction.dropped_by(
   )
 }
 
-// Such as "Rye: swap the two tags".
-pub fn Correction.describe(self) -> Text {
+pub data Title {
+  // Such as "Rye: swap the two tags".
+  text: Text,
+  // Such as "swap the two tags", for a narrow column.
+  brief_steps: Text,
+  may_be_truncated: Bool,
+}
+
+pub fn Correction.title(self) -> Title {
   samples = match @changed_rows {
     [row] => @sheet.names[row]
     [upper, lower] if @fix is :trade(_) => "{@sheet.names[upper]} and {@sheet.names[lower]}"
@@ -160,7 +167,15 @@ pub fn Correction.describe(self) -> Text {
     else => "{@changed_rows.size} samples"
   }
 
-  "{samples}: {@fix.describe()}"
+  steps = @fix.describe()
+  text = "{samples}: {steps}"
+
+  // A rewrite with a cut has a long title, and the cut comes last, where truncating would hide it.
+  if @fix is :rewrite_and_cut(_) {
+    Title { text, brief_steps: "rewrite the tags, then cut", may_be_truncated: false }
+  } else {
+    Title { text, brief_steps: steps, may_be_truncated: true }
+  }
 }
 
 // How many reads it takes to fill an empty sample.

@@ -29,7 +29,7 @@ fn offered(listed: [Str], sequenced: [Str], reads: Size = 100) -> List<Correctio
   offers_for(run_of(listed, sequenced, reads), max_traded_pairs).listed
 }
 
-fn described(found: [Correction]) -> List<Text> { found.map(each => each.describe()) }
+fn described(found: [Correction]) -> List<Text> { found.map(each => each.title().text) }
 
 fn library_with(changes: [(Size, Str)]) -> List<Str> {
   var listed: List<Str> = library.map(text => text)
@@ -135,7 +135,7 @@ test "a column that has slipped is moved back, and its lost tag is found among t
   (top, bottom) = each((0, 5), (0, 2), (1, 4), (4, 5))
   found = offered(borrowed(with_second_tags_raised(top, bottom)), library)
   expect found[0].sheet == sheet_of(library)
-  expect found[0].describe().ends_with("samples: move the second tags down one row")
+  expect found[0].title().text.ends_with("samples: move the second tags down one row")
 }
 
 test "moving the other column is offered too, since it fits most of the same reads" {
@@ -361,8 +361,9 @@ test "on any plate, the trades are just those that fill two empty samples" (well
   }
 
   found = offered(borrowed(listed), borrowed(sequenced), reads: 10)
-  trades = found.filter(offer => offer.describe().contains("trade"))
-  expect Map.of(trades, trade => (trade.describe(), trade.sheet)) == plain_trades(listed, sequenced)
+  trades = found.filter(offer => offer.title().text.contains("trade"))
+  expect Map.of(trades, trade => (trade.title().text, trade.sheet))
+    == plain_trades(listed, sequenced)
   expect trades.all(trade => trade.is_unsure())
 
   for at, offer in found {
@@ -505,7 +506,7 @@ test "a sample isn't taken to be filled by reads that are closer to another" {
   var reads = right[..3].map(each => (each, Size(100)))
   reads.push((right[3], 5))
   found = offered_for(listed, reads)
-  expect found.map(each => (each.describe(), each.is_unsure()))
+  expect found.map(each => (each.title().text, each.is_unsure()))
     == [("3 samples: swap the two tags", false), ("All 4 samples: swap the two tags", true)]
 }
 

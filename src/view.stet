@@ -150,13 +150,7 @@ fn stray_meaning(app: App, stray: Stray) {
     app.suggestions.first_where(each => each.recovered.any(other => other.pair == stray.pair))
   if explaining is some(correction)
       and correction.sheet.verdict(stray.pair, app.run.mismatches) is :assigned(row) {
-    // This column has no room for the rewrite's steps as well as the cut.
-    steps = match correction.fix {
-      :rewrite_and_cut(_) => "rewrite the tags, then cut"
-      else => correction.fix.describe()
-    }
-
-    ui.label("{sheet.names[row]}, if you {steps}", style: good)
+    ui.label("{sheet.names[row]}, if you {correction.title().brief_steps}", style: good)
   } else if stray.is_ambiguous {
     names = sheet.nearest_rows(stray.pair).map(row => sheet.names[row])
     ui.label("equally close to {names.join(" and ")}", style: worrying)
@@ -255,12 +249,12 @@ fn why_not_cut(app: App, refusal: CutRefusal) -> Text {
 }
 
 fn suggestion_row(correction: Correction) {
+  title = correction.title()
   ui.row(gap: 1, () => {
-    // Truncating this title would hide the cut, which comes last.
-    if correction.fix is :rewrite_and_cut(_) {
-      ui.text(correction.describe(), width: :fill)
+    if title.may_be_truncated {
+      ui.label(title.text, width: :fill)
     } else {
-      ui.label(correction.describe(), width: :fill)
+      ui.text(title.text, width: :fill)
     }
 
     if correction.is_unsure() { ui.label("unsure", style: worrying) }

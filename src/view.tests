@@ -168,13 +168,13 @@ const two_mistakes: [(Str, Size); 4] = [
 test "the selection stays on its correction when the list is reordered" {
   var screen = screen_with(two_mistakes)
   _ = screen.after("\t\x1b[B")
-  expect screen.app.suggestions[screen.app.selected_suggestion].describe()
+  expect screen.app.suggestions[screen.app.selected_suggestion].title().text
     == "Oat: swap the two tags"
 
   for _ in 0..200 { screen.app.add_read(pair("CTGATC+AACCGT")) }
   screen.app.study()
   expect screen.app.selected_suggestion == 0
-  expect screen.app.suggestions[0].describe() == "Oat: swap the two tags"
+  expect screen.app.suggestions[0].title().text == "Oat: swap the two tags"
 }
 
 const escape = "\x1b"
@@ -452,7 +452,7 @@ test "a row is skipped if the shift from there would give two samples one pair" 
   var screen = screen_of(samples, [("GATCCATG+TCAGGACA", 400)])
   for row, reads in [100, 200, 300, 600, 500] { screen.receive([(samples[row].1, reads)]) }
   screen.app.selected_suggestion = screen.app.suggestions.find_where(
-    each => each.describe().ends_with("move the first tags down one row")
+    each => each.title().text.ends_with("move the first tags down one row")
   ) else panic("it's offered")
 
   whole = screen.after("p")
@@ -491,7 +491,7 @@ const traded_samples: [(Str, Str); 4] = [
 
 test "two samples that have traded a tag are offered a trade of either column" {
   var screen = screen_of(traded_samples, five_wells[..4])
-  expect screen.app.suggestions[..2].map(each => each.describe())
+  expect screen.app.suggestions[..2].map(each => each.title().text)
     == ["Oat and Corn: trade the first tags", "Oat and Corn: trade the second tags"]
 
   (keys, column, oat, corn, reads) = each(
@@ -530,7 +530,7 @@ const more_trades = "Trades are listed for the best 50 pairs of samples, but mor
 
 test "only 50 pairs of samples have their trades listed, and the screen says that more fit" {
   var screen = crossed_plates()
-  offers = screen.app.suggestions.map(each => each.describe())
+  offers = screen.app.suggestions.map(each => each.title().text)
   expect offers.filter(offer => offer.contains("trade")) == List.filled_by(
     100,
     at => "P1 and P{97 + at / 2}: trade the {["first", "second"][at % 2]} tags",
@@ -1297,7 +1297,7 @@ test "tags that are only read short are left to c" {
   expect screen.after("")[20..22] == points_to_c and screen.app.suggestions.is_empty()
 }
 
-fn described(screen: Screen) -> List<Text> { screen.app.suggestions.map(each => each.describe()) }
+fn described(screen: Screen) -> List<Text> { screen.app.suggestions.map(each => each.title().text) }
 
 test "a rewrite is only offered with a cut if that fills more samples than either step alone" {
   // The cut alone fills both, and so does swapping them first.

@@ -4,16 +4,16 @@ part of view
 const changed = Style { color: :cyan, bold: true }
 
 fn preview(edit app: App, proposal: Proposal) {
-  title = match proposal {
-    :correct(correction) if correction.fix is :by_hand =>
-      "Preview. {correction.describe()} (unsure)"
-    :correct(correction) => "Preview. {correction.describe()}"
-    :undo(description) => "Preview of undoing. {description}"
+  (lead, title) = match proposal {
+    :correct(correction) => ("Preview.", correction.title())
+    :undo(undone) => ("Preview of undoing.", undone)
   }
 
+  mark = if app.is_previewing_by_hand() { " (unsure)" } else { "" }
+  heading = "{lead} {title.text}{mark}"
   var selected = app.selected_sample
-  ui.panel(title, height: :fill, () => {
-    if app.previewed_fix() is some(:rewrite_and_cut(_)) { repeat_if_truncated(title) }
+  ui.panel(heading, height: :fill, () => {
+    if not title.may_be_truncated { repeat_if_truncated(heading) }
     if app.harmed_row() is some(row) { harm_warning(app, row) }
     if app.previewed_shift() is some(shift) { shift_range(app, shift) }
     if app.run.is_preview_ready() and app.run.preview is some(after) {
@@ -42,10 +42,10 @@ fn preview(edit app: App, proposal: Proposal) {
   if ui.is_pressed(:escape, help: "back") { app.close_preview() }
 }
 
-// A panel's title has one row, with a space on either side.
-fn repeat_if_truncated(title: Str) {
+// A panel's heading has one row, with a space on either side.
+fn repeat_if_truncated(heading: Str) {
   ui.with_size(height: :auto, (columns, _) => {
-    if unicode.display_width(title) + 2 > columns { ui.text(title, style: bold) }
+    if unicode.display_width(heading) + 2 > columns { ui.text(heading, style: bold) }
   })
 }
 
