@@ -1,9 +1,9 @@
 // The rules for giving a sample its tags by hand.
-import ./corrections { least_evidence }
 import ./fixes { Direction }
 import ./forecast
 import ./run { Stray }
 import ./sheet { Sheet }
+import ./standing { least_evidence }
 import ./tags { Length, Pair, Tag }
 import ./tally { Tally }
 

@@ -5,11 +5,9 @@ import ./fixes { Column, Direction, Fix, Rewrite, Shift, Trade }
 import ./forecast { Plan }
 import ./run { Stray }
 import ./sheet { Sheet, all_fit_in }
+import ./standing { Standing, least_evidence }
 import ./tags { Length, Pair, Tag }
 import ./tally { Tally }
-
-// Early in a run, one read would be enough to fill a sample, but so few may just be noise.
-pub const least_evidence = 3
 
 // Trades are listed for this many pairs of samples, each with both columns.
 pub const max_traded_pairs = 50
@@ -130,8 +128,8 @@ pub fn Correction.harmed_row(self, current: Sheet, counts: Tally, plan: Plan) ->
 
 // What `relabeled` has come to be, by `counts`.
 pub fn Correction.relabeled_by(self, current: Sheet, counts: Tally, plan: Plan) -> Size {
-  with_reads = pairs_with_reads(current, counts, plan)
-  @changed_rows.count(row => with_reads.has(@sheet.pairs[row]))
+  standing = Standing.new(current, counts, plan)
+  @changed_rows.count(row => standing.has_reads(@sheet.pairs[row]))
 }
 
 // What `dropped` has come to be, by the `counts` of the current sheet and those `after` this.
@@ -142,12 +140,12 @@ pub fn Correction.dropped_by(
   after: Tally,
   plan: Plan,
 ) -> Size {
-  bar = Bar { plan, total: after.total, samples: current.size() }
+  standing = Standing.new(current, counts, plan)
   listed = Set.of(@sheet.pairs)
   @changed_rows.count(
     row => counts.by_sample[row] >= least_evidence
       and not listed.has(current.pairs[row])
-      and not bar.is_met_by(after.by_sample[row])
+      and not standing.would_fill(after.by_sample[row])
   )
 }
 
@@ -178,21 +176,10 @@ pub fn Correction.title(self) -> Title {
   }
 }
 
-// How many reads it takes to fill an empty sample.
-type Bar { plan: Plan, total: Size, samples: Size }
-
-fn Bar.is_met_by(self, reads: Size) -> Bool {
-  reads >= least_evidence and @plan.has_reads(reads, @total, @samples)
-}
-
 type Study {
   sheet: Sheet,
   mismatches: Size,
-  // The pairs of the samples that have reads, by `Plan.has_reads`. The others count as empty.
-  with_reads: Set<Pair>,
-  // Each sample's reads, by its row.
-  reads: List<Size>,
-  bar: Bar,
+  standing: Standing,
   // Only those that could help to fill a sample.
   strays: List<Stray>,
 }
@@ -204,10 +191,9 @@ fn Study.new(
   mismatches: Size,
   plan: Plan,
 ) -> Study {
-  with_reads = pairs_with_reads(current, counts, plan)
-  bar = Bar { plan, total: counts.total, samples: current.size() }
-  common = evidence(strays, current.shortest_tag(), bar)
-  Study { sheet: current, mismatches, with_reads, reads: counts.by_sample, bar, strays: common }
+  standing = Standing.new(current, counts, plan)
+  common = evidence(strays, current.shortest_tag(), standing)
+  Study { sheet: current, mismatches, standing, strays: common }
 }
 
 pub data Offers {
@@ -315,24 +301,9 @@ pub fn move_vacated_row(
   }
 }
 
-// The pairs of the samples that have reads.
-fn pairs_with_reads(current: Sheet, counts: Tally, plan: Plan) -> Set<Pair> {
-  require counts.by_sample.size == current.size()
-  claim every row, pair in current.pairs {
-    if plan.has_reads(counts.by_sample[row], counts.total, current.size()) { result.has(pair) }
-  }
-
-  var with_reads = Set<Pair>()
-  for row, pair in current.pairs {
-    if plan.has_reads(counts.by_sample[row], counts.total, current.size()) { with_reads.add(pair) }
-  }
-
-  with_reads
-}
-
 // The reads of a sample with a short tag are spread over several strays if the letters after it
-// vary. So strays that only differ past `shortest_tag` meet the bar, or miss it, together.
-fn evidence(strays: [Stray], shortest_tag: Length, bar: Bar) -> List<Stray> {
+// vary. So strays that only differ past `shortest_tag` are added up.
+fn evidence(strays: [Stray], shortest_tag: Length, standing: Standing) -> List<Stray> {
   claim every stray in result { strays.has(stray) }
 
   // An ambiguous read is a slight misreading of a listed pair, and so no sign of a mistake.
@@ -342,7 +313,9 @@ fn evidence(strays: [Stray], shortest_tag: Length, bar: Bar) -> List<Stray> {
     reads_by_start.get_or_insert(stray.pair.first_letters(shortest_tag), 0) += stray.reads
   }
 
-  unknown.filter(stray => bar.is_met_by(reads_by_start[stray.pair.first_letters(shortest_tag)]))
+  unknown.filter(
+    stray => standing.would_fill(reads_by_start[stray.pair.first_letters(shortest_tag)])
+  )
 }
 
 // What `suggest` promises of each correction.
@@ -351,17 +324,17 @@ spec fn Study.allows(self, correction: Correction) -> Bool {
     and all_fit_in(correction.sheet.pairs, @sheet.longest_tag())
     and correction.leaves_other_rows(@sheet)
     and every row, pair in @sheet.pairs {
-      (if @with_reads.has(pair) { correction.keeps(row, pair) })
-        and if @reads.get(row) is some(reads) and reads >= least_evidence {
+      (if @standing.has_reads(pair) { correction.keeps(row, pair) })
+        and if @standing.reads.get(row) is some(reads) and reads >= least_evidence {
           correction.spares(row, pair, @strays, @mismatches)
         }
     }
 }
 
-fn Study.is_empty(self, row: Size) -> Bool { not @with_reads.has(@sheet.pairs[row]) }
+fn Study.is_empty(self, row: Size) -> Bool { not @standing.has_reads(@sheet.pairs[row]) }
 
 // True if the strays that are near `pair` are enough to fill a sample.
-fn Study.is_in_strays(self, pair: Pair) -> Bool { @bar.is_met_by(@reads_near(@strays, pair)) }
+fn Study.is_in_strays(self, pair: Pair) -> Bool { @standing.would_fill(@reads_near(@strays, pair)) }
 
 fn Study.reads_near(self, strays: [Stray], pair: Pair) -> Size {
   near = strays.filter(stray => pair.distance(stray.pair) <= @mismatches)
@@ -427,7 +400,7 @@ fn Study.try_rewrite_and_cut(self, rewrite: Rewrite, lengths: ReadLengths) -> Co
 fn Study.plainly_leaves_half_empty(self, pairs: [Pair]) -> Bool {
   var left_empty = 0
   for row, pair in pairs {
-    if pair == @sheet.pairs[row] or @with_reads.has(pair) or @is_in_strays(pair) { continue }
+    if pair == @sheet.pairs[row] or @standing.has_reads(pair) or @is_in_strays(pair) { continue }
     left_empty += 1
     if 2 * left_empty >= pairs.size { return true }
   }
@@ -501,7 +474,9 @@ fn Study.try_shift(self, shift: Shift, unexplained: [Stray]) -> Correction? {
 
   // If samples share tags, the sheet may have had the row's true pair all along, as another's.
   pushed_off_row = @sheet.pairs.find_where(
-    pair => shift.column.mix(listed, pair) == pair and @with_reads.has(pair) and not pairs.has(pair)
+    pair => shift.column.mix(listed, pair) == pair
+      and @standing.has_reads(pair)
+      and not pairs.has(pair)
   )
   if pushed_off_row is some(other_row) {
     pairs[row] = @sheet.pairs[other_row]
@@ -575,7 +550,7 @@ fn Study.crossings_in_strays(self, pairs: [Pair]) -> Map<Tag, Map<Tag, Size>> {
     if near.is_empty() { continue }
     for second in seconds {
       reads = @reads_near(near, Pair { first, second })
-      if @bar.is_met_by(reads) { crossings.get_or_insert(first, Map())[second] = reads }
+      if @standing.would_fill(reads) { crossings.get_or_insert(first, Map())[second] = reads }
     }
   }
 
@@ -624,7 +599,7 @@ fn Study.judge(self, fix: Fix, pairs: [Pair]) -> Correction? {
 
   // A sample that has reads shows that its pair is in the run, so the pair has to stay.
   listed = Set.of(pairs)
-  if not listed.has_all(@with_reads) { return none }
+  if not listed.has_all(@standing.pairs_with_reads) { return none }
   corrected = try @sheet.with_pairs(pairs)
 
   var changed_rows = List<Size>()
@@ -637,25 +612,25 @@ fn Study.judge(self, fix: Fix, pairs: [Pair]) -> Correction? {
   (recovered, filled) = @recovery(corrected, changed_rows.map(row => pairs[row]))
 
   // Some samples may simply have failed, but most of those that change must end up with reads.
-  supported_rows = changed_rows.filter(row => filled.has(row) or @with_reads.has(pairs[row]))
+  supported_rows = changed_rows.filter(row => filled.has(row) or @standing.has_reads(pairs[row]))
   if filled.is_empty() or 2 * supported_rows.size <= changed_rows.size { return none }
 
-  relabeled = supported_rows.count(row => @with_reads.has(pairs[row]))
+  relabeled = supported_rows.count(row => @standing.has_reads(pairs[row]))
   prove every row in changed_rows {
-    if @with_reads.has(pairs[row]) { supported_rows.has(row) and relabeled > 0 }
+    if @standing.has_reads(pairs[row]) { supported_rows.has(row) and relabeled > 0 }
   }
 
   prove every row, pair in pairs {
-    if relabeled == 0 and @with_reads.has(pair) { pair == @sheet.pairs[row] }
+    if relabeled == 0 and @standing.has_reads(pair) { pair == @sheet.pairs[row] }
   }
 
   dropped = changed_rows.count(
-    row => @reads[row] >= least_evidence
+    row => @standing.reads[row] >= least_evidence
       and not listed.has(@sheet.pairs[row])
       and not filled.has(row)
   )
   prove every row in changed_rows {
-    if dropped == 0 and @reads.get(row) is some(reads) and reads >= least_evidence {
+    if dropped == 0 and @standing.reads.get(row) is some(reads) and reads >= least_evidence {
       pairs.has(@sheet.pairs[row]) or filled.has(row)
     }
   }
@@ -676,11 +651,13 @@ fn Study.recovery(self, corrected: Sheet, new_pairs: [Pair]) -> (List<Stray>, Se
     if new_pairs.all(pair => pair.distance(stray.pair) > @mismatches) { continue }
     if corrected.verdict(stray.pair, @mismatches) is :assigned(row) {
       recovered.push(stray)
-      if not @with_reads.has(corrected.pairs[row]) { gains.get_or_insert(row, 0) += stray.reads }
+      if not @standing.has_reads(corrected.pairs[row]) {
+        gains.get_or_insert(row, 0) += stray.reads
+      }
     }
   }
 
-  filled = gains.filter_map((row, reads) => if @bar.is_met_by(reads) { row } else { none })
+  filled = gains.filter_map((row, reads) => if @standing.would_fill(reads) { row } else { none })
   (recovered, Set.of(filled))
 }
 

@@ -6,13 +6,14 @@ import extra/term_ui as ui
 import extra/tui { Run, Style }
 import ./app { App, Proposal, Question }
 import ./by_hand { Editor, PairRefusal }
-import ./corrections { Correction, least_evidence, max_traded_pairs }
+import ./corrections { Correction, max_traded_pairs }
 import ./cutting { CutRefusal }
 import ./destination { Destination }
 import ./feed
 import ./fixes { Shift }
 import ./forecast { Outlook }
 import ./run { Sorting, Stray }
+import ./standing { least_evidence }
 import ./tags { Pair }
 import ./tally { Tally }
 
