@@ -1,7 +1,7 @@
 // The monitor's state, and what the technician can do to it. This module knows nothing about the
 // screen.
 import ./by_hand { Editor }
-import ./corrections { Correction, Title }
+import ./corrections { Correction, Title, WhyUnsure }
 import ./cutting { CutRefusal, ReadLengths }
 import ./feed
 import ./fixes { Direction, Shift }
@@ -9,6 +9,7 @@ import ./forecast { Outlook, Plan }
 import ./run { Run, Stray }
 import ./sheet { Sheet, Verdict, all_fit_in }
 import ./sheet_file { SheetFile }
+import ./standing { Standing }
 import ./tags { Length, Pair }
 import ./tally { Tally }
 
@@ -434,6 +435,14 @@ pub fn App.close_preview(edit self) {
 pub fn App.harmed_row(self) -> Size? {
   some(:correct(correction)) = @proposal else return none
   correction.harmed_row(@run.current.sheet, @run.current.tally, @plan)
+}
+
+// Why the correction in a finished preview is unsure by the latest counts, if it is.
+pub fn App.why_unsure(self) -> WhyUnsure? {
+  some(:correct(correction)) = @proposal else return none
+  after = try @run.preview
+  standing = Standing.new(@run.current.sheet, @run.current.tally, @plan)
+  correction.why_unsure_now(@run.current.sheet, standing, after.tally, @suggestions)
 }
 
 pub fn App.can_apply(self) -> Bool {

@@ -1,5 +1,7 @@
 // Studies the commonest unassigned tags for mistakes in the sheet that would explain its empty
 // samples. Searches propose new tags for the sheet, and `Study.judge` decides what's offered.
+part corrections_unsure
+
 import ./cutting { ReadLengths }
 import ./fixes { Column, Direction, Fix, Rewrite, Shift, Trade }
 import ./forecast { Plan }
@@ -22,14 +24,7 @@ pub data Correction {
   supported_rows: List<Size> = [],
   // The common strays that it would assign.
   recovered: List<Stray> = [],
-  // How many samples would be handed reads that are another's now. The tags alone can't show that
-  // this is right.
-  relabeled: Size = 0,
-  // How many samples with `least_evidence` reads would have their pairs dropped, and not be filled.
-  // They may be listed rightly, and just thinly pooled.
-  dropped: Size = 0,
-  // True if the same rewrite of the whole sheet fits too, and relabels samples that this leaves.
-  has_rival: Bool = false,
+  why_unsure: WhyUnsure = WhyUnsure {},
 }
 
 // A correction that the technician asks for, and that no study suggests.
@@ -41,12 +36,6 @@ pub fn asked_for(fix: Fix, current: Sheet, take corrected: Sheet) -> Correction 
 }
 
 pub fn Correction.recovered_reads(self) -> Int { @recovered.sum(stray => stray.reads) }
-
-// After a shift or a trade, several sheets can fit the same reads, and only the lab's records tell
-// them apart. A change by hand needn't fit the reads at all.
-pub fn Correction.is_unsure(self) -> Bool {
-  @fix is :shift(_) | :trade(_) | :by_hand or @relabeled > 0 or @dropped > 0 or @has_rival
-}
 
 pub spec fn Correction.keeps(self, row: Int, pair: Pair) -> Bool {
   @sheet.pairs.has(pair) and (@is_unsure() or @sheet.pairs.get(row) == pair)
@@ -124,29 +113,6 @@ pub fn Correction.harmed_row(self, current: Sheet, counts: Tally, plan: Plan) ->
   }
 
   none
-}
-
-// What `relabeled` has come to be, by `counts`.
-pub fn Correction.relabeled_by(self, current: Sheet, counts: Tally, plan: Plan) -> Size {
-  standing = Standing.new(current, counts, plan)
-  @changed_rows.count(row => standing.has_reads(@sheet.pairs[row]))
-}
-
-// What `dropped` has come to be, by the `counts` of the current sheet and those `after` this.
-pub fn Correction.dropped_by(
-  self,
-  current: Sheet,
-  counts: Tally,
-  after: Tally,
-  plan: Plan,
-) -> Size {
-  standing = Standing.new(current, counts, plan)
-  listed = Set.of(@sheet.pairs)
-  @changed_rows.count(
-    row => counts.by_sample[row] >= least_evidence
-      and not listed.has(current.pairs[row])
-      and not standing.would_fill(after.by_sample[row])
-  )
 }
 
 pub data Title {
@@ -370,7 +336,7 @@ fn Study.try_rewrite(self, rewrite: Rewrite) -> List<Correction> {
   whole = @judge(:rewrite(rewrite), everywhere)
 
   // The strays that are near a sample's new pair may be nearer another's, and so not fill it.
-  if whole is some(harmful) and harmful.dropped > 0 {
+  if whole is some(harmful) and harmful.why_unsure.dropped_pairs > 0 {
     for row, pair in @sheet.pairs {
       if not harmful.supported_rows.has(row) { where_needed[row] = pair }
     }
@@ -591,7 +557,7 @@ fn Study.is_outdone_by_a_trade(self, other: Correction) -> Bool {
 // out.
 fn Study.judge(self, fix: Fix, pairs: [Pair]) -> Correction? {
   proved require all_fit_in(pairs, @sheet.longest_tag())
-  proved require pairs.size == @sheet.size()
+  proved require pairs.size == @sheet.size() and fix is not :cut
   proved require every row, pair in @sheet.pairs { fix.covers(row) or pairs[row] == pair }
   claim if result is some(correction) {
     @allows(correction) and correction.fix == fix and correction.sheet.pairs == pairs
@@ -615,27 +581,9 @@ fn Study.judge(self, fix: Fix, pairs: [Pair]) -> Correction? {
   supported_rows = changed_rows.filter(row => filled.has(row) or @standing.has_reads(pairs[row]))
   if filled.is_empty() or 2 * supported_rows.size <= changed_rows.size { return none }
 
-  relabeled = supported_rows.count(row => @standing.has_reads(pairs[row]))
-  prove every row in changed_rows {
-    if @standing.has_reads(pairs[row]) { supported_rows.has(row) and relabeled > 0 }
-  }
-
-  prove every row, pair in pairs {
-    if relabeled == 0 and @standing.has_reads(pair) { pair == @sheet.pairs[row] }
-  }
-
-  dropped = changed_rows.count(
-    row => @standing.reads[row] >= least_evidence
-      and not listed.has(@sheet.pairs[row])
-      and not filled.has(row)
-  )
-  prove every row in changed_rows {
-    if dropped == 0 and @standing.reads.get(row) is some(reads) and reads >= least_evidence {
-      pairs.has(@sheet.pairs[row]) or filled.has(row)
-    }
-  }
-
-  Correction { fix, sheet: corrected, changed_rows, supported_rows, recovered, relabeled, dropped }
+  correction = Correction { fix, sheet: corrected, changed_rows, supported_rows, recovered }
+  why_unsure = correction.count_pairs_at_risk(@sheet, @standing, row => filled.has(row))
+  Correction { ..correction, why_unsure }
 }
 
 // The strays that `corrected` would assign, and the rows that they'd fill. `new_pairs` has all of
@@ -668,7 +616,7 @@ fn ranked(take found: List<Correction>) -> List<Correction> {
   found.sort_by(
     each => (
       -each.recovered_reads(),
-      each.relabeled,
+      each.why_unsure.handed_pairs,
       each.fix is not :trade(_),
       -each.exact_reads(),
     )
@@ -696,14 +644,15 @@ fn Study.place_beside_whole(self, edit listed: List<Correction>, part: Correctio
   whole_at = listed.find_where(
     each => each.fix == part.fix and each.changed_rows.size > part.changed_rows.size
   ) else return
-  (goes_first, has_rival) = (listed[whole_at].dropped > 0, listed[whole_at].relabeled > 0)
+  whole = listed[whole_at].why_unsure
+  (goes_first, has_rival) = (whole.dropped_pairs > 0, whole.handed_pairs > 0)
   if not goes_first and not has_rival { return }
 
   // A sheet is only listed once, and may be under another fix. A trade keeps its place.
   if goes_first and not listed.any(each => each.sheet == part.sheet) { listed.push(part) }
   at = listed.find_where(each => each.sheet == part.sheet) else return
   if listed[at].fix is not :rewrite(_) { return }
-  if has_rival { listed[at].has_rival = true }
+  if has_rival { listed[at].why_unsure.has_rival = true }
   if (at < whole_at) != goes_first {
     moved = listed.remove(at)
     listed.insert(whole_at, moved)
@@ -720,7 +669,7 @@ fn Correction.exact_reads(self) -> Int {
 // True if this gives samples all the reads that `other` does, and takes no risk that `other`
 // avoids. Losing letters is such a risk.
 fn Correction.makes_needless(self, other: Correction) -> Bool {
-  @relabeled <= other.relabeled
+  @why_unsure.handed_pairs <= other.why_unsure.handed_pairs
     and (@fix is not :rewrite_and_cut(_) or other.fix is :rewrite_and_cut(_))
     and other.supported_rows.all(row => @sheet.pairs[row] == other.sheet.pairs[row])
 }

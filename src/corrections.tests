@@ -102,7 +102,8 @@ test "a rewrite that would also trade two samples' reads comes before one that w
   mirrored = "CTGATCGT+AACCGTCA"
   found = offered([library[0], mirrored, "TCAGGACT+GATCCAGT"], [library[0], mirrored, library[1]])
   expect described(found) == ["All 3 samples: swap the two tags", "S3: swap the two tags"]
-  expect found.map(each => each.relabeled) == [2, 0] and found.all(each => each.is_unsure())
+  expect found.map(each => each.why_unsure.handed_pairs) == [2, 0]
+    and found.all(each => each.is_unsure())
 }
 
 test "the rewrite that fits to the letter comes first" {
@@ -154,7 +155,7 @@ test "names that are a row off from both tags are moved back" {
   spare = "{unused}+TGCATACG"
   low = offered([spare[..]] + library[..5], library)
   expect described(low) == ["All 6 samples: move both tags up one row"]
-  expect low[0].sheet == sheet_of(library) and low[0].relabeled == 5
+  expect low[0].sheet == sheet_of(library) and low[0].why_unsure.handed_pairs == 5
 
   high = offered(library[1..] + [spare[..]], library)
   expect described(high) == ["All 6 samples: move both tags down one row"]

@@ -6,7 +6,7 @@ import extra/term_ui as ui
 import extra/tui { Run, Style }
 import ./app { App, Proposal, Question }
 import ./by_hand { Editor, PairRefusal }
-import ./corrections { Correction, max_traded_pairs }
+import ./corrections { Correction, WhyUnsure, max_traded_pairs }
 import ./cutting { CutRefusal }
 import ./destination { Destination }
 import ./feed

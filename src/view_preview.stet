@@ -19,7 +19,7 @@ fn preview(edit app: App, proposal: Proposal) {
     if app.run.is_preview_ready() and app.run.preview is some(after) {
       verdict_counts(after.tally)
       ui.label("Samples would be {summary(app.outlooks(after.tally))}")
-      if proposal is :correct(correction) { caution(app, correction, after.tally) }
+      if app.why_unsure() is some(why) { caution(why) }
       ui.separator()
       selected = comparison(app, after)
     } else {
@@ -67,33 +67,20 @@ fn shift_range(app: App, shift: Shift) {
   ui.text("From {first} to {last} (samples {shift.top + 1} to {shift.bottom + 1})", style: changed)
 }
 
-// Reads go on arriving, so a rewrite that was sure when it was suggested may no longer be.
-fn caution(app: App, correction: Correction, after: Tally) {
-  (sheet, counts) = (app.run.current.sheet, app.run.current.tally)
-  dropped = if correction.fix is :rewrite(_) | :rewrite_and_cut(_) {
-    correction.dropped_by(sheet, counts, after, app.plan)
-  } else {
-    0
+fn caution(why: WhyUnsure) {
+  var words = "Tags alone can't prove this, so check the plate map."
+  if why.dropped_pairs > 0 {
+    count = why.dropped_pairs
+    pairs = if count == 1 { "pair of 1 sample" } else { "pairs of {count} samples" }
+    words.add(" It's unsure, since it drops the {pairs} with {least_evidence} reads or more.")
   }
 
-  has_rival = app.suggestions.any(each => each.has_rival and each.sheet == correction.sheet)
-  if dropped == 0 and not has_rival and not correction.is_unsure() { return }
-
-  lost = if dropped == 0 {
-    ""
-  } else {
-    samples = if dropped == 1 { "pair of 1 sample" } else { "pairs of {dropped} samples" }
-    " It's unsure, since it drops the {samples} with {least_evidence} reads or more."
+  if why.handed_pairs > 0 {
+    samples = why.handed_pairs.with_noun("sample", "samples")
+    words.add(" It hands {samples} reads that are another's now.")
   }
 
-  relabeled = correction.relabeled_by(sheet, counts, app.plan)
-  moved = if relabeled == 0 {
-    ""
-  } else {
-    " It hands {relabeled.with_noun("sample", "samples")} reads that are another's now."
-  }
-
-  ui.text("Tags alone can't prove this, so check the plate map.{lost}{moved}", style: worrying)
+  ui.text(words, style: worrying)
 }
 
 // Returns the selected position.

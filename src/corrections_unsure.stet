@@ -1,0 +1,58 @@
+// When a correction is "unsure", and why. The list goes by the last study, and an open preview by
+// the latest counts.
+part of corrections
+
+pub data WhyUnsure {
+  // How many pairs that have reads would go to other samples. The tags alone can't show that this
+  // is right.
+  handed_pairs: Size = 0,
+  // How many samples with `least_evidence` reads would lose their pairs to a rewrite that doesn't
+  // fill them. They may be listed rightly, and just thinly pooled.
+  dropped_pairs: Size = 0,
+  // True if the same rewrite of the whole sheet is listed too, and hands on pairs that this leaves.
+  has_rival: Bool = false,
+}
+
+// After a shift or a trade, several sheets can fit the same reads, and only the lab's records tell
+// them apart. A change by hand needn't fit the reads at all.
+pub fn Correction.is_unsure(self) -> Bool {
+  @fix is :shift(_) | :trade(_) | :by_hand or @why_unsure != WhyUnsure {}
+}
+
+// Counts the pairs of `current` that this would hand on or drop. `is_filled` says whether it would
+// fill a row.
+pub inline fn Correction.count_pairs_at_risk(
+  self,
+  current: Sheet,
+  standing: Standing,
+  is_filled: fn(Size) -> Bool,
+) -> WhyUnsure {
+  handed_pairs = @changed_rows.count(row => standing.has_reads(@sheet.pairs[row]))
+  if @fix is not :rewrite(_) | :rewrite_and_cut(_) { return WhyUnsure { handed_pairs } }
+
+  listed = Set.of(@sheet.pairs)
+  dropped_pairs = @changed_rows.count(
+    row => standing.reads[row] >= least_evidence
+      and not listed.has(current.pairs[row])
+      and not is_filled(row)
+  )
+  WhyUnsure { handed_pairs, dropped_pairs }
+}
+
+// Why this is unsure now that more reads have arrived, or none if it isn't. `after` has the counts
+// of its preview, and `suggestions` is the latest list.
+pub fn Correction.why_unsure_now(
+  self,
+  current: Sheet,
+  standing: Standing,
+  after: Tally,
+  suggestions: [Correction],
+) -> WhyUnsure? {
+  var why =
+    @count_pairs_at_risk(current, standing, row => standing.would_fill(after.by_sample[row]))
+  why.has_rival = suggestions.any(each => each.why_unsure.has_rival and each.sheet == @sheet)
+
+  // Handing on a pair doesn't turn a sure correction unsure, which would let it be applied.
+  // `harmed_row` stops it instead.
+  if @is_unsure() or why.dropped_pairs > 0 or why.has_rival { why } else { none }
+}
