@@ -9,6 +9,7 @@ import ./forecast { Outlook, Plan }
 import ./run { Run, Stray }
 import ./sheet { Sheet, Verdict, all_fit_in }
 import ./sheet_file { SheetFile }
+import ./shifts
 import ./standing { Standing }
 import ./tags { Length, Pair }
 import ./tally { Tally }
@@ -288,7 +289,7 @@ pub fn App.move_vacated_row(edit self, toward: Direction) {
 
   shift = @previewed_shift() else return
   (current, counts, strays) = (@run.current.sheet, @run.current.tally, @strays_to_study())
-  correction = corrections.move_vacated_row(
+  correction = shifts.move_vacated_row(
     shift, toward, current, counts, strays, @run.mismatches, @plan,
   ) else return
   @propose(:correct(correction))

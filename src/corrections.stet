@@ -5,8 +5,10 @@ part corrections_unsure
 import ./cutting { ReadLengths }
 import ./fixes { Column, Direction, Fix, Rewrite, Shift, Trade }
 import ./forecast { Plan }
+import ./rewrites
 import ./run { Stray }
 import ./sheet { Sheet, all_fit_in }
+import ./shifts
 import ./standing { Standing, least_evidence }
 import ./tags { Length, Pair, Tag }
 import ./tally { Tally }
@@ -142,15 +144,15 @@ pub fn Correction.title(self) -> Title {
   }
 }
 
-type Study {
-  sheet: Sheet,
-  mismatches: Size,
-  standing: Standing,
+pub type Study {
+  pub readonly sheet: Sheet,
+  pub readonly mismatches: Size,
+  pub readonly standing: Standing,
   // Only those that could help to fill a sample.
-  strays: List<Stray>,
+  pub readonly strays: List<Stray>,
 }
 
-fn Study.new(
+pub fn Study.new(
   current: Sheet,
   counts: Tally,
   strays: [Stray],
@@ -213,10 +215,9 @@ pub fn suggest(
   claim every offered in result.listed { offered.cuts_as_named(current, lengths) }
 
   study = Study.new(current, counts, strays, mismatches, plan)
-  var found = study.try_rewrites()
-  unexplained = study.unexplained_by(found)
-  found += study.possible_shifts().filter_map(shift => study.try_shift(shift, unexplained))
-  found += fixes.all_rewrites().filter_map(rewrite => study.try_rewrite_and_cut(rewrite, lengths))
+  var found = rewrites.find(study)
+  found += shifts.find(study, found)
+  found += rewrites.find_with_cut(study, lengths)
 
   best = study.best_traders(traded_pairs + 1)
   has_more_trades = best.size > traded_pairs
@@ -227,44 +228,15 @@ pub fn suggest(
     found += trades_between(traders.upper, traders.lower).filter_map(each => study.try_trade(each))
   }
 
-  rewrites = found.filter(each => each.fix is :rewrite(_))
+  rewritten = found.filter(each => each.fix is :rewrite(_))
   var listed = ranked(found)
-  for rewrite in rewrites {
+  for rewrite in rewritten {
     invariant every each in listed { study.allows(each) and each.cuts_as_named(current, lengths) }
 
     study.place_beside_whole(edit listed, rewrite)
   }
 
   Offers { listed, has_more_trades }
-}
-
-// Moves the row that `shift` vacates up or down the sheet, to the nearest row from which the shift
-// passes the same checks as those that `suggest` offers. Returns none if there's no such row.
-pub fn move_vacated_row(
-  shift: Shift,
-  toward: Direction,
-  current: Sheet,
-  counts: Tally,
-  strays: [Stray],
-  mismatches: Size,
-  plan: Plan,
-) -> Correction? {
-  require counts.by_sample.size == current.size()
-  claim if result is some(chosen) {
-    chosen.fix is :shift(moved)
-      and moved.is_moved_from(shift, toward)
-      and chosen.leaves_other_rows(current)
-      and chosen.sheet.names == current.names
-      and all_fit_in(chosen.sheet.pairs, current.longest_tag())
-  }
-
-  study = Study.new(current, counts, strays, mismatches, plan)
-  unexplained = study.unexplained_by(study.try_rewrites())
-  var moved = try shift.moved(toward, current.size())
-  loop {
-    if study.try_shift(moved, unexplained) is some(correction) { return correction }
-    moved = try moved.moved(toward, current.size())
-  }
 }
 
 // The reads of a sample with a short tag are spread over several strays if the letters after it
@@ -285,7 +257,7 @@ fn evidence(strays: [Stray], shortest_tag: Length, standing: Standing) -> List<S
 }
 
 // What `suggest` promises of each correction.
-spec fn Study.allows(self, correction: Correction) -> Bool {
+pub spec fn Study.allows(self, correction: Correction) -> Bool {
   correction.sheet.names == @sheet.names
     and all_fit_in(correction.sheet.pairs, @sheet.longest_tag())
     and correction.leaves_other_rows(@sheet)
@@ -297,173 +269,16 @@ spec fn Study.allows(self, correction: Correction) -> Bool {
     }
 }
 
-fn Study.is_empty(self, row: Size) -> Bool { not @standing.has_reads(@sheet.pairs[row]) }
+pub fn Study.is_empty(self, row: Size) -> Bool { not @standing.has_reads(@sheet.pairs[row]) }
 
 // True if the strays that are near `pair` are enough to fill a sample.
-fn Study.is_in_strays(self, pair: Pair) -> Bool { @standing.would_fill(@reads_near(@strays, pair)) }
+pub fn Study.is_in_strays(self, pair: Pair) -> Bool {
+  @standing.would_fill(@reads_near(@strays, pair))
+}
 
 fn Study.reads_near(self, strays: [Stray], pair: Pair) -> Size {
   near = strays.filter(stray => pair.distance(stray.pair) <= @mismatches)
   near.sum(stray => stray.reads)
-}
-
-fn Study.try_rewrites(self) -> List<Correction> {
-  claim every correction in result { @allows(correction) and correction.fix is :rewrite(_) }
-
-  var found = List<Correction>()
-  for rewrite in fixes.all_rewrites() { found += @try_rewrite(rewrite) }
-  found
-}
-
-// A stray that a rewrite explains isn't taken for a pair that a shift has pushed off the sheet.
-fn Study.unexplained_by(self, rewrites: [Correction]) -> List<Stray> {
-  explained = Set.of(rewrites.flat_map(each => each.recovered.map(stray => stray.pair)))
-  @strays.filter(stray => not explained.has(stray.pair))
-}
-
-// A mistake may run through the whole sheet, or only touch the empty samples that it explains.
-fn Study.try_rewrite(self, rewrite: Rewrite) -> List<Correction> {
-  claim every correction in result { @allows(correction) and correction.fix is :rewrite(_) }
-
-  everywhere = @sheet.pairs.map(pair => rewrite.apply(pair))
-  var where_needed = List.filled_by(@sheet.size(), row => {
-    is_needed = @is_empty(row) and @is_in_strays(everywhere[row])
-    if is_needed { everywhere[row] } else { @sheet.pairs[row] }
-  })
-
-  if where_needed == @sheet.pairs { return [] }
-
-  whole = @judge(:rewrite(rewrite), everywhere)
-
-  // The strays that are near a sample's new pair may be nearer another's, and so not fill it.
-  if whole is some(harmful) and harmful.why_unsure.dropped_pairs > 0 {
-    for row, pair in @sheet.pairs {
-      if not harmful.supported_rows.has(row) { where_needed[row] = pair }
-    }
-  }
-
-  [whole, @judge(:rewrite(rewrite), where_needed)].filter_map(each => each)
-}
-
-// Cutting first would keep the wrong end of a tag that's listed backward.
-fn Study.try_rewrite_and_cut(self, rewrite: Rewrite, lengths: ReadLengths) -> Correction? {
-  claim if result is some(correction) {
-    @allows(correction) and correction.cuts_as_named(@sheet, lengths)
-  }
-
-  rewritten = @sheet.pairs.map(pair => rewrite.apply(pair))
-  both = rewritten.map(pair => lengths.cut(pair))
-  if lengths.first == 0 or lengths.second == 0 or both == rewritten { return none }
-  if @plainly_leaves_half_empty(both) { return none }
-
-  correction = try @judge(:rewrite_and_cut(rewrite), both)
-  only_cut = @sheet.pairs.map(pair => lengths.cut(pair))
-  filled_by_one_step = max(@samples_filled_by(rewritten), @samples_filled_by(only_cut))
-  if @samples_filled_by(both) > filled_by_one_step { correction } else { none }
-}
-
-// `judge` would refuse these too, but takes three times as long over it.
-fn Study.plainly_leaves_half_empty(self, pairs: [Pair]) -> Bool {
-  var left_empty = 0
-  for row, pair in pairs {
-    if pair == @sheet.pairs[row] or @standing.has_reads(pair) or @is_in_strays(pair) { continue }
-    left_empty += 1
-    if 2 * left_empty >= pairs.size { return true }
-  }
-
-  false
-}
-
-// Pairs that clash can't be put on the sheet, and so fill none.
-fn Study.samples_filled_by(self, pairs: [Pair]) -> Size {
-  corrected = @sheet.with_pairs(pairs) else return 0
-  (_, filled) = @recovery(corrected, pairs)
-  filled.size
-}
-
-// Each shift of the whole sheet, and of any block of empty samples in which one column has slipped.
-fn Study.possible_shifts(self) -> List<Shift> {
-  var shifts = List<Shift>()
-  if @sheet.size() < 2 { return shifts }
-
-  for column in Column.all {
-    for direction in Direction.all {
-      if column is not :both { shifts += @slipped_blocks(column, direction) }
-      shifts.push_unique(Shift { column, direction, top: 0, bottom: @sheet.size() - 1 })
-    }
-  }
-
-  shifts
-}
-
-// Looks in each stretch of empty samples for those that would match a stray with a neighbor's tag.
-// The slip may cover just those, or reach past samples that failed to the ends of the stretch.
-fn Study.slipped_blocks(self, column: Column, direction: Direction) -> List<Shift> {
-  var blocks = List<Shift>()
-  for (start, end) in @empty_stretches() {
-    var matches = List<Size>()
-    for upper in max(start - 1, 0)..min(end, @sheet.size() - 1) {
-      (row, donor) = direction.taker_and_donor(upper)
-      shifted = column.mix(@sheet.pairs[row], @sheet.pairs[donor])
-      if @is_empty(row) and @is_in_strays(shifted) { matches.push(upper) }
-    }
-
-    (some(first), some(last)) = (matches.first(), matches.last()) else continue
-    blocks.push(Shift { column, direction, top: first, bottom: last + 1 })
-    if end - start > 1 {
-      blocks.push_unique(Shift { column, direction, top: start, bottom: end - 1 })
-    }
-  }
-
-  blocks
-}
-
-// Where each stretch of empty samples starts, and the row after it.
-fn Study.empty_stretches(self) -> List<(Size, Size)> {
-  var stretches = List<(Size, Size)>(), start: Size = 0
-  for row in 0..=@sheet.size() {
-    if row < @sheet.size() and @is_empty(row) { continue }
-    if start < row { stretches.push((start, row)) }
-    start = row + 1
-  }
-
-  stretches
-}
-
-// The vacated row's true tag has been lost, so it's taken from a pair that has reads.
-fn Study.try_shift(self, shift: Shift, unexplained: [Stray]) -> Correction? {
-  claim if result is some(correction) { @allows(correction) and correction.fix == :shift(shift) }
-
-  var pairs = shift.apply(@sheet.pairs)
-  row = shift.vacated_row()
-  listed = pairs[row]
-
-  // If samples share tags, the sheet may have had the row's true pair all along, as another's.
-  pushed_off_row = @sheet.pairs.find_where(
-    pair => shift.column.mix(listed, pair) == pair
-      and @standing.has_reads(pair)
-      and not pairs.has(pair)
-  )
-  if pushed_off_row is some(other_row) {
-    pairs[row] = @sheet.pairs[other_row]
-  } else if @is_empty(row) or pairs.count(pair => pair == listed) > 1 {
-    for stray in unexplained {
-      candidate = shift.column.mix(listed, stray.pair.trimmed_like(listed) else continue)
-      fits = candidate.distance(stray.pair) == 0 and could_be_unlisted(candidate, @sheet.pairs)
-      if fits and pairs.all(pair => pair.distance(stray.pair) > @mismatches) {
-        pairs[row] = candidate
-        break
-      }
-    }
-  }
-
-  @judge(:shift(shift), pairs)
-}
-
-// Rules out what's more likely a sequencing fault, or a typing mistake in a listed pair.
-fn could_be_unlisted(pair: Pair, listed: [Pair]) -> Bool {
-  letters = pair.first.size() + pair.second.size()
-  not pair.looks_like_a_fault() and listed.all(other => other.distance(pair) > letters / 8)
 }
 
 // Two samples that a trade fits, and the reads that they'd gain. Either column's trade gives the
@@ -555,7 +370,7 @@ fn Study.is_outdone_by_a_trade(self, other: Correction) -> Bool {
 
 // Makes a correction of the proposed `pairs`, unless they'd do harm or the reads don't bear them
 // out.
-fn Study.judge(self, fix: Fix, pairs: [Pair]) -> Correction? {
+pub fn Study.judge(self, fix: Fix, pairs: [Pair]) -> Correction? {
   proved require all_fit_in(pairs, @sheet.longest_tag())
   proved require pairs.size == @sheet.size() and fix is not :cut
   proved require every row, pair in @sheet.pairs { fix.covers(row) or pairs[row] == pair }
@@ -588,7 +403,7 @@ fn Study.judge(self, fix: Fix, pairs: [Pair]) -> Correction? {
 
 // The strays that `corrected` would assign, and the rows that they'd fill. `new_pairs` has all of
 // its pairs that aren't listed now.
-fn Study.recovery(self, corrected: Sheet, new_pairs: [Pair]) -> (List<Stray>, Set<Size>) {
+pub fn Study.recovery(self, corrected: Sheet, new_pairs: [Pair]) -> (List<Stray>, Set<Size>) {
   claim every row in result.1 { gives_a_stray_to(corrected, row, @strays, @mismatches) }
 
   var recovered = List<Stray>(), gains = Map<Size, Size>()

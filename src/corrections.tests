@@ -1,3 +1,4 @@
+import ./fixes { Direction, Rewrite, Shift }
 import ./helpers { pair, sheet_of }
 import ./run { Run }
 
@@ -283,7 +284,7 @@ fn reachable(listed: [Str], sequenced: [Str]) -> List<Sheet> {
     for toward in Direction.all {
       var fix = offer.fix
       while fix is :shift(shift) {
-        chosen = move_vacated_row(shift, toward, current, counts, strays, 1, plan) else break
+        chosen = shifts.move_vacated_row(shift, toward, current, counts, strays, 1, plan) else break
         sheets.push(chosen.sheet)
         fix = chosen.fix
       }
