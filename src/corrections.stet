@@ -12,9 +12,7 @@ import ./shifts
 import ./standing { Standing, least_evidence }
 import ./tags { Length, Pair, Tag }
 import ./tally { Tally }
-
-// Trades are listed for this many pairs of samples, each with both columns.
-pub const max_traded_pairs = 50
+import ./trades { max_traded_pairs }
 
 pub data Correction {
   fix: Fix,
@@ -219,14 +217,11 @@ pub fn suggest(
   found += shifts.find(study, found)
   found += rewrites.find_with_cut(study, lengths)
 
-  best = study.best_traders(traded_pairs + 1)
-  has_more_trades = best.size > traded_pairs
+  (best_trades, has_more_trades) = trades.find(study, traded_pairs)
 
   // `ranked` drops what a listed trade makes needless, but doesn't see the unlisted ones.
-  if has_more_trades { found.retain(each => not study.is_outdone_by_a_trade(each)) }
-  for traders in best.first_items(traded_pairs) {
-    found += trades_between(traders.upper, traders.lower).filter_map(each => study.try_trade(each))
-  }
+  if has_more_trades { found.retain(each => not is_outdone_by_a_trade(study, each)) }
+  found += best_trades
 
   rewritten = found.filter(each => each.fix is :rewrite(_))
   var listed = ranked(found)
@@ -276,96 +271,9 @@ pub fn Study.is_in_strays(self, pair: Pair) -> Bool {
   @standing.would_fill(@reads_near(@strays, pair))
 }
 
-fn Study.reads_near(self, strays: [Stray], pair: Pair) -> Size {
+pub fn Study.reads_near(self, strays: [Stray], pair: Pair) -> Size {
   near = strays.filter(stray => pair.distance(stray.pair) <= @mismatches)
   near.sum(stray => stray.reads)
-}
-
-// Two samples that a trade fits, and the reads that they'd gain. Either column's trade gives the
-// same two pairs, each to the other sample.
-data Traders { upper: Size, lower: Size, gain: Size }
-
-fn trades_between(upper: Size, lower: Size) -> List<Trade> {
-  [Trade { column: :first, upper, lower }, Trade { column: :second, upper, lower }]
-}
-
-// Finds each two empty samples that would both match strays if they traded a tag, and keeps the
-// `limit` that gain most. There can be far too many to make a correction for each.
-fn Study.best_traders(self, limit: Size) -> List<Traders> {
-  empty_rows = @sheet.rows().filter(row => @is_empty(row))
-  crossings = @crossings_in_strays(empty_rows.map(row => @sheet.pairs[row]))
-  var best = List<Traders>()
-  for at, upper in empty_rows {
-    seconds = crossings.get(@sheet.pairs[upper].first) else continue
-    for lower in empty_rows[at + 1..] {
-      upper_gain = seconds.get(@sheet.pairs[lower].second) else continue
-      others = crossings.get(@sheet.pairs[lower].first) else continue
-      lower_gain = others.get(@sheet.pairs[upper].second) else continue
-
-      // No stray counts twice. Its distances from the new pairs add up to those from the old ones,
-      // and it's too far from both of those.
-      gain = upper_gain + lower_gain
-
-      // The rows come in order, so the earlier ones win a tie.
-      place = best.partition_point(better => better.gain >= gain)
-      if place == limit { continue }
-
-      // A trade that would give two samples the same pair mustn't take another's place.
-      trade = Trade { column: :first, upper, lower }
-      if @sheet.with_pairs(trade.apply(@sheet.pairs)) is none { continue }
-      best.insert(place, Traders { upper, lower, gain })
-      best.truncate(limit)
-    }
-  }
-
-  best
-}
-
-// For each first tag of `pairs`, those of their second tags with which it `is_in_strays`, and on
-// how many reads. Asking that of each two samples would go through all the strays each time.
-fn Study.crossings_in_strays(self, pairs: [Pair]) -> Map<Tag, Map<Tag, Size>> {
-  seconds = Set.of(pairs.map(pair => pair.second)).keys()
-  var crossings = Map<Tag, Map<Tag, Size>>()
-  for first in Set.of(pairs.map(pair => pair.first)) {
-    near = @strays.filter(stray => first.wrong_letters(stray.pair.first) <= @mismatches)
-    if near.is_empty() { continue }
-    for second in seconds {
-      reads = @reads_near(near, Pair { first, second })
-      if @standing.would_fill(reads) { crossings.get_or_insert(first, Map())[second] = reads }
-    }
-  }
-
-  crossings
-}
-
-fn Study.try_trade(self, trade: Trade) -> Correction? {
-  claim if result is some(correction) { @allows(correction) and correction.fix == :trade(trade) }
-
-  @judge(:trade(trade), trade.apply(@sheet.pairs))
-}
-
-// True if some trade gains as many reads as `other`, and makes it needless.
-fn Study.is_outdone_by_a_trade(self, other: Correction) -> Bool {
-  row = other.supported_rows[0]
-  partners: List<Size> = match other.supported_rows {
-    [_] => @sheet.rows()
-    [_, lower] => [lower]
-    else => []
-  }
-
-  for partner in partners {
-    if partner == row or not @is_empty(row) or not @is_empty(partner) { continue }
-    for trade in trades_between(min(row, partner), max(row, partner)) {
-      if trade.column.mix(@sheet.pairs[row], @sheet.pairs[partner]) == other.sheet.pairs[row]
-          and @try_trade(trade) is some(traded)
-          and traded.recovered_reads() >= other.recovered_reads()
-          and traded.makes_needless(other) {
-        return true
-      }
-    }
-  }
-
-  false
 }
 
 // Makes a correction of the proposed `pairs`, unless they'd do harm or the reads don't bear them
@@ -422,6 +330,15 @@ pub fn Study.recovery(self, corrected: Sheet, new_pairs: [Pair]) -> (List<Stray>
 
   filled = gains.filter_map((row, reads) => if @standing.would_fill(reads) { row } else { none })
   (recovered, Set.of(filled))
+}
+
+// True if some trade gains as many reads as `other`, and makes it needless.
+fn is_outdone_by_a_trade(study: Study, other: Correction) -> Bool {
+  trades.any_like(
+    study,
+    other,
+    trade => trade.recovered_reads() >= other.recovered_reads() and trade.makes_needless(other),
+  )
 }
 
 fn ranked(take found: List<Correction>) -> List<Correction> {

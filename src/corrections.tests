@@ -1,4 +1,4 @@
-import ./fixes { Direction, Rewrite, Shift }
+import ./fixes { Column, Direction, Rewrite, Shift }
 import ./helpers { pair, sheet_of }
 import ./run { Run }
 

@@ -6,7 +6,7 @@ import extra/term_ui as ui
 import extra/tui { Run, Style }
 import ./app { App, Proposal, Question }
 import ./by_hand { Editor, PairRefusal }
-import ./corrections { Correction, WhyUnsure, max_traded_pairs }
+import ./corrections { Correction, WhyUnsure }
 import ./cutting { CutRefusal }
 import ./destination { Destination }
 import ./feed
@@ -16,6 +16,7 @@ import ./run { Sorting, Stray }
 import ./standing { least_evidence }
 import ./tags { Pair }
 import ./tally { Tally }
+import ./trades { max_traded_pairs }
 
 const max_suggestion_rows = 4
 
