@@ -6,6 +6,7 @@ import ./cutting { CutRefusal, ReadLengths }
 import ./feed
 import ./fixes { Direction, Shift }
 import ./forecast { Outlook, Plan }
+import ./offers
 import ./run { Run, Stray }
 import ./sheet { Sheet, Verdict, all_fit_in }
 import ./sheet_file { SheetFile }
@@ -211,7 +212,7 @@ fn App.refresh_cut(edit self) {
 
 // The list may be reordered, so the selection follows its correction.
 fn App.refresh_suggestions(edit self) {
-  found = corrections.suggest(
+  found = offers.suggest(
     @run.current.sheet, @run.current.tally, @strays, @run.mismatches, @plan, @read_lengths,
   )
   @selected_suggestion = match @suggestions.get(@selected_suggestion) {

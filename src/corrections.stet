@@ -41,7 +41,13 @@ pub spec fn Correction.keeps(self, row: Int, pair: Pair) -> Bool {
   @sheet.pairs.has(pair) and (@is_unsure() or @sheet.pairs.get(row) == pair)
 }
 
-spec fn Correction.spares(self, row: Int, pair: Pair, strays: [Stray], mismatches: Size) -> Bool {
+pub spec fn Correction.spares(
+  self,
+  row: Int,
+  pair: Pair,
+  strays: [Stray],
+  mismatches: Size,
+) -> Bool {
   @is_unsure() or @sheet.pairs.has(pair) or gives_a_stray_to(@sheet, row, strays, mismatches)
 }
 
@@ -162,78 +168,6 @@ pub fn Study.new(
   Study { sheet: current, mismatches, standing, strays: common }
 }
 
-pub data Offers {
-  // The most promising first.
-  listed: List<Correction>,
-  // True if trades fit more pairs of samples than are listed.
-  has_more_trades: Bool,
-}
-
-// Returns the corrections to offer, with trades for at most `traded_pairs` pairs of samples.
-// `strays` has the commonest first.
-pub fn suggest(
-  current: Sheet,
-  counts: Tally,
-  strays: [Stray],
-  mismatches: Size,
-  plan: Plan,
-  lengths: ReadLengths,
-  traded_pairs: Size = max_traded_pairs,
-) -> Offers {
-  require counts.by_sample.size == current.size()
-
-  // No correction gives two samples the same pair of tags, or adds, drops or renames a sample.
-  claim every offered in result.listed {
-    offered.sheet.names == current.names and sheet.are_distinct(offered.sheet.pairs)
-  }
-
-  claim every offered in result.listed { offered.leaves_other_rows(current) }
-
-  // None needs more of a read's letters than the current sheet does.
-  claim every offered in result.listed { all_fit_in(offered.sheet.pairs, current.longest_tag()) }
-
-  // The pair of a sample that has reads stays on the sheet, and stays that sample's own unless the
-  // correction is marked as unsure.
-  claim every offered in result.listed {
-    every row, pair in current.pairs {
-      if plan.has_reads(counts.by_sample[row], counts.total, current.size()) {
-        offered.keeps(row, pair)
-      }
-    }
-  }
-
-  // Nor is the pair of a sample with three reads dropped, unless the correction is marked as unsure
-  // or gives that sample reads that are strays now.
-  claim every offered in result.listed {
-    every row, pair in current.pairs {
-      if counts.by_sample[row] >= 3 { offered.spares(row, pair, strays, mismatches) }
-    }
-  }
-
-  claim every offered in result.listed { offered.cuts_as_named(current, lengths) }
-
-  study = Study.new(current, counts, strays, mismatches, plan)
-  var found = rewrites.find(study)
-  found += shifts.find(study, found)
-  found += rewrites.find_with_cut(study, lengths)
-
-  (best_trades, has_more_trades) = trades.find(study, traded_pairs)
-
-  // `ranked` drops what a listed trade makes needless, but doesn't see the unlisted ones.
-  if has_more_trades { found.retain(each => not is_outdone_by_a_trade(study, each)) }
-  found += best_trades
-
-  rewritten = found.filter(each => each.fix is :rewrite(_))
-  var listed = ranked(found)
-  for rewrite in rewritten {
-    invariant every each in listed { study.allows(each) and each.cuts_as_named(current, lengths) }
-
-    study.place_beside_whole(edit listed, rewrite)
-  }
-
-  Offers { listed, has_more_trades }
-}
-
 // The reads of a sample with a short tag are spread over several strays if the letters after it
 // vary. So strays that only differ past `shortest_tag` are added up.
 fn evidence(strays: [Stray], shortest_tag: Length, standing: Standing) -> List<Stray> {
@@ -330,78 +264,4 @@ pub fn Study.recovery(self, corrected: Sheet, new_pairs: [Pair]) -> (List<Stray>
 
   filled = gains.filter_map((row, reads) => if @standing.would_fill(reads) { row } else { none })
   (recovered, Set.of(filled))
-}
-
-// True if some trade gains as many reads as `other`, and makes it needless.
-fn is_outdone_by_a_trade(study: Study, other: Correction) -> Bool {
-  trades.any_like(
-    study,
-    other,
-    trade => trade.recovered_reads() >= other.recovered_reads() and trade.makes_needless(other),
-  )
-}
-
-fn ranked(take found: List<Correction>) -> List<Correction> {
-  claim every correction in result { (old found).has(correction) }
-
-  // A trade wins a tie, so it's the one that's kept if another fix gives the same sheet.
-  found.sort_by(
-    each => (
-      -each.recovered_reads(),
-      each.why_unsure.handed_pairs,
-      each.fix is not :trade(_),
-      -each.exact_reads(),
-    )
-  )
-  var kept = List<Correction>()
-  for correction in take found {
-    // Dropping one column's trade would make the other's look like the only answer.
-    if correction.fix is :trade(_) or not kept.any(better => better.makes_needless(correction)) {
-      kept.push(correction)
-    }
-  }
-
-  kept
-}
-
-// Lists `part`, a rewrite of some samples, by what the same rewrite of the whole sheet would do. It
-// goes first if that would drop a sample's pair, and otherwise second if that would relabel one.
-fn Study.place_beside_whole(self, edit listed: List<Correction>, part: Correction) {
-  proved require @allows(part) and every each in listed { @allows(each) }
-  claim every each in listed { @allows(each) }
-  claim every each in listed {
-    each.fix is :rewrite(_) or each.fix == part.fix or (old listed).has(each)
-  }
-
-  whole_at = listed.find_where(
-    each => each.fix == part.fix and each.changed_rows.size > part.changed_rows.size
-  ) else return
-  whole = listed[whole_at].why_unsure
-  (goes_first, has_rival) = (whole.dropped_pairs > 0, whole.handed_pairs > 0)
-  if not goes_first and not has_rival { return }
-
-  // A sheet is only listed once, and may be under another fix. A trade keeps its place.
-  if goes_first and not listed.any(each => each.sheet == part.sheet) { listed.push(part) }
-  at = listed.find_where(each => each.sheet == part.sheet) else return
-  if listed[at].fix is not :rewrite(_) { return }
-  if has_rival { listed[at].why_unsure.has_rival = true }
-  if (at < whole_at) != goes_first {
-    moved = listed.remove(at)
-    listed.insert(whole_at, moved)
-  }
-}
-
-// A tag that's nearly its own reverse or complement fits two rewrites, but only one to the letter.
-fn Correction.exact_reads(self) -> Int {
-  new_pairs = @changed_rows.map(row => @sheet.pairs[row])
-  exact = @recovered.filter(stray => new_pairs.any(pair => pair.distance(stray.pair) == 0))
-  exact.sum(stray => stray.reads)
-}
-
-// True if this gives samples all the reads that `other` does, and takes no risk that `other`
-// avoids. Losing letters is such a risk.
-fn Correction.makes_needless(self, other: Correction) -> Bool {
-  @why_unsure.handed_pairs <= other.why_unsure.handed_pairs
-    and (@fix is not :rewrite_and_cut(_) or other.fix is :rewrite_and_cut(_))
-    and other.supported_rows.all(row => @sheet.pairs[row] == other.sheet.pairs[row])
 }

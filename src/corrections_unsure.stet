@@ -39,6 +39,12 @@ pub inline fn Correction.count_pairs_at_risk(
   WhyUnsure { handed_pairs, dropped_pairs }
 }
 
+// This is a rewrite of some samples, and `whole` is of the same rewrite of the whole sheet. If that
+// hands on pairs, samples that look healthy may have each other's reads, and this would leave them.
+pub fn Correction.compare_with_whole(edit self, whole: WhyUnsure) {
+  if whole.handed_pairs > 0 { @why_unsure.has_rival = true }
+}
+
 // Why this is unsure now that more reads have arrived, or none if it isn't. `after` has the counts
 // of its preview, and `suggestions` is the latest list.
 pub fn Correction.why_unsure_now(

@@ -1,6 +1,7 @@
-import ./fixes { Column, Direction, Rewrite, Shift }
+import ./fixes { Column, Direction, Fix, Rewrite, Shift }
 import ./helpers { pair, sheet_of }
 import ./run { Run }
+import ./tags { Pair }
 
 const library: [Str; 6] = [
   "AACCGTCA+CTGATCGT",
