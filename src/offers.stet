@@ -1,11 +1,12 @@
 // Which corrections are suggested, and in what order.
-import ./corrections { Correction, Study }
+import ./corrections { Correction }
 import ./cutting { ReadLengths }
 import ./forecast { Plan }
 import ./rewrites
 import ./run { Stray }
 import ./sheet { Sheet, all_fit_in }
 import ./shifts
+import ./study { Study, spares }
 import ./tally { Tally }
 import ./trades { max_traded_pairs }
 
@@ -53,7 +54,7 @@ pub fn suggest(
   // or gives that sample reads that are strays now.
   claim every offered in result.listed {
     every row, pair in current.pairs {
-      if counts.by_sample[row] >= 3 { offered.spares(row, pair, strays, mismatches) }
+      if counts.by_sample[row] >= 3 { spares(offered, row, pair, strays, mismatches) }
     }
   }
 

@@ -1,7 +1,8 @@
 // Searches for tags that are listed swapped, reversed or complemented.
-import ./corrections { Correction, Study }
+import ./corrections { Correction }
 import ./cutting { ReadLengths }
 import ./fixes { Rewrite }
+import ./study { Study }
 import ./tags { Pair }
 
 pub fn find(study: Study) -> List<Correction> {

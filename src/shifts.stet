@@ -1,10 +1,11 @@
 // Searches for tags that have slipped by one row.
-import ./corrections { Correction, Study }
+import ./corrections { Correction }
 import ./fixes { Column, Direction, Shift }
 import ./forecast { Plan }
 import ./rewrites
 import ./run { Stray }
 import ./sheet { Sheet, all_fit_in }
+import ./study { Study }
 import ./tags { Pair }
 import ./tally { Tally }
 

@@ -1,6 +1,7 @@
 // Searches for two samples that have traded a tag.
-import ./corrections { Correction, Study }
+import ./corrections { Correction }
 import ./fixes { Trade }
+import ./study { Study }
 import ./tags { Pair, Tag }
 
 // Trades are listed for this many pairs of samples, each with both columns.
