@@ -2,7 +2,7 @@
 // screen.
 import ./by_hand { Editor }
 import ./corrections { Correction, Title, WhyUnsure }
-import ./cutting { CutRefusal, ReadLengths }
+import ./cutting { CutRefusal, ReadLengths, keeps_letters_of }
 import ./feed
 import ./fixes { Direction, Shift }
 import ./forecast { Outlook, Plan }
@@ -184,7 +184,7 @@ pub fn App.study(edit self) {
 
   // The harm: a suggested cut takes a letter that any read so far has reached.
   claim every offered in @suggestions {
-    every seen in @whole_reads { offered.keeps_letters_of(seen, @run.current.sheet) }
+    every seen in @whole_reads { keeps_letters_of(offered, seen, @run.current.sheet) }
   }
 
   @reads_studied = @run.total()
@@ -192,9 +192,9 @@ pub fn App.study(edit self) {
   @refresh_cut()
   @refresh_suggestions()
   prove every offered in @suggestions {
-    every seen in @whole_reads { offered.keeps_letters_of(seen, @run.current.sheet) }
+    every seen in @whole_reads { keeps_letters_of(offered, seen, @run.current.sheet) }
   } by {
-    corrections.a_cut_keeps_read_letters(offered, @run.current.sheet, @read_lengths, seen)
+    cutting.a_cut_keeps_read_letters(offered, @run.current.sheet, @read_lengths, seen)
   }
 }
 

@@ -1,7 +1,6 @@
 // A change to the sheet's tags: what it gives, whom it would harm, and what it's called.
 part corrections_unsure
 
-import ./cutting { ReadLengths }
 import ./fixes { Column, Direction, Fix, Rewrite, Shift, Trade }
 import ./forecast { Plan }
 import ./rewrites
@@ -38,40 +37,6 @@ pub fn Correction.recovered_reads(self) -> Int { @recovered.sum(stray => stray.r
 
 pub spec fn Correction.keeps(self, row: Int, pair: Pair) -> Bool {
   @sheet.pairs.has(pair) and (@is_unsure() or @sheet.pairs.get(row) == pair)
-}
-
-// A rewrite with a cut gives each row of `current` its rewritten tags, cut to `lengths`.
-pub spec fn Correction.cuts_as_named(self, current: Sheet, lengths: ReadLengths) -> Bool {
-  if @fix is :rewrite_and_cut(rewrite) {
-    cutting.is_cut(current.pairs.map(pair => rewrite.apply(pair)), lengths, @sheet.pairs)
-      and every pair in @sheet.pairs {
-        pair.first.size() <= lengths.first and pair.second.size() <= lengths.second
-      }
-  }
-}
-
-// No tag that a rewrite with a cut gives has lost a letter at a place that `seen` reaches.
-pub spec fn Correction.keeps_letters_of(self, seen: Pair, current: Sheet) -> Bool {
-  if @fix is :rewrite_and_cut(rewrite) {
-    @sheet.pairs.size == current.pairs.size and every row, listed in current.pairs {
-      @sheet.pairs[row].first.only_lacks_unread_end(rewrite.apply(listed).first, seen.first)
-        and @sheet.pairs[row].second.only_lacks_unread_end(
-          rewrite.apply(listed).second,
-          seen.second,
-        )
-    }
-  }
-}
-
-pub proof fn a_cut_keeps_read_letters(
-  offered: Correction,
-  current: Sheet,
-  lengths: ReadLengths,
-  seen: Pair,
-) {
-  require offered.cuts_as_named(current, lengths)
-  require seen.first.size() <= lengths.first, seen.second.size() <= lengths.second
-  claim offered.keeps_letters_of(seen, current)
 }
 
 // The rows that its fix doesn't cover keep the tags that they have in `current`.

@@ -82,3 +82,40 @@ pub fn cut_tags(current: Sheet, lengths: ReadLengths, counts: Tally, plan: Plan)
   if correction.harmed_row(current, counts, plan) is some(row) { fail CutRefusal.has_reads(row) }
   correction
 }
+
+// A rewrite with a cut gives each row of `current` its rewritten tags, cut to `lengths`.
+pub spec fn cuts_as_named(correction: Correction, current: Sheet, lengths: ReadLengths) -> Bool {
+  if correction.fix is :rewrite_and_cut(rewrite) {
+    is_cut(current.pairs.map(pair => rewrite.apply(pair)), lengths, correction.sheet.pairs)
+      and every pair in correction.sheet.pairs {
+        pair.first.size() <= lengths.first and pair.second.size() <= lengths.second
+      }
+  }
+}
+
+// No tag that a rewrite with a cut gives has lost a letter at a place that `seen` reaches.
+pub spec fn keeps_letters_of(correction: Correction, seen: Pair, current: Sheet) -> Bool {
+  if correction.fix is :rewrite_and_cut(rewrite) {
+    correction.sheet.pairs.size == current.pairs.size and every row, listed in current.pairs {
+      correction.sheet.pairs[row].first.only_lacks_unread_end(
+        rewrite.apply(listed).first,
+        seen.first,
+      )
+        and correction.sheet.pairs[row].second.only_lacks_unread_end(
+          rewrite.apply(listed).second,
+          seen.second,
+        )
+    }
+  }
+}
+
+pub proof fn a_cut_keeps_read_letters(
+  offered: Correction,
+  current: Sheet,
+  lengths: ReadLengths,
+  seen: Pair,
+) {
+  require cuts_as_named(offered, current, lengths)
+  require seen.first.size() <= lengths.first, seen.second.size() <= lengths.second
+  claim keeps_letters_of(offered, seen, current)
+}

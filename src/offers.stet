@@ -1,6 +1,6 @@
 // Which corrections are suggested, and in what order.
 import ./corrections { Correction }
-import ./cutting { ReadLengths }
+import ./cutting { ReadLengths, cuts_as_named }
 import ./forecast { Plan }
 import ./rewrites
 import ./run { Stray }
@@ -58,7 +58,7 @@ pub fn suggest(
     }
   }
 
-  claim every offered in result.listed { offered.cuts_as_named(current, lengths) }
+  claim every offered in result.listed { cuts_as_named(offered, current, lengths) }
 
   study = Study.new(current, counts, strays, mismatches, plan)
   var found = rewrites.find(study)
@@ -88,7 +88,7 @@ pub fn suggest(
   // listed. It's always listed before one that drops pairs. Otherwise it goes after one that hands
   // on pairs.
   for smaller in rewritten {
-    invariant every each in listed { study.allows(each) and each.cuts_as_named(current, lengths) }
+    invariant every each in listed { study.allows(each) and cuts_as_named(each, current, lengths) }
 
     whole_at = listed.find_where(each => is_wider(each, smaller)) else continue
     whole = listed[whole_at].why_unsure

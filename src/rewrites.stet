@@ -1,6 +1,6 @@
 // Searches for tags that are listed swapped, reversed or complemented.
 import ./corrections { Correction }
-import ./cutting { ReadLengths }
+import ./cutting { ReadLengths, cuts_as_named }
 import ./fixes { Rewrite }
 import ./study { Study }
 import ./tags { Pair }
@@ -40,7 +40,7 @@ fn try_rewrite(study: Study, rewrite: Rewrite) -> List<Correction> {
 // Cutting first would keep the wrong end of a tag that's listed backward.
 pub fn find_with_cut(study: Study, lengths: ReadLengths) -> List<Correction> {
   claim every correction in result {
-    study.allows(correction) and correction.cuts_as_named(study.sheet, lengths)
+    study.allows(correction) and cuts_as_named(correction, study.sheet, lengths)
   }
 
   fixes.all_rewrites().filter_map(rewrite => try_with_cut(study, rewrite, lengths))
@@ -48,7 +48,7 @@ pub fn find_with_cut(study: Study, lengths: ReadLengths) -> List<Correction> {
 
 fn try_with_cut(study: Study, rewrite: Rewrite, lengths: ReadLengths) -> Correction? {
   claim if result is some(correction) {
-    study.allows(correction) and correction.cuts_as_named(study.sheet, lengths)
+    study.allows(correction) and cuts_as_named(correction, study.sheet, lengths)
   }
 
   rewritten = study.sheet.pairs.map(pair => rewrite.apply(pair))
