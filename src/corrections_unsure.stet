@@ -42,6 +42,9 @@ pub inline fn Correction.count_pairs_at_risk(
 // This is a rewrite of some samples, and `whole` is of the same rewrite of the whole sheet. If that
 // hands on pairs, samples that look healthy may have each other's reads, and this would leave them.
 pub fn Correction.compare_with_whole(edit self, whole: WhyUnsure) {
+  claim @fix == old @fix and @sheet == old @sheet
+  claim if (old self).is_unsure() { @is_unsure() }
+
   if whole.handed_pairs > 0 { @why_unsure.has_rival = true }
 }
 

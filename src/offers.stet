@@ -98,6 +98,7 @@ pub fn suggest(
       move_after(edit listed, smaller, whole_at)
     }
 
+    prove every each in listed { study.allows(each) and cuts_as_named(each, current, lengths) }
     if find_rewrite(listed, smaller.sheet) is some(at) { listed[at].compare_with_whole(whole) }
   }
 

@@ -24,6 +24,16 @@ pub fn Study.new(
   mismatches: Size,
   plan: Plan,
 ) -> Study {
+  require counts.by_sample.size == current.size()
+  claim result.sheet == current and result.mismatches == mismatches
+  claim result.standing.reads == counts.by_sample
+  claim every stray in result.strays { strays.has(stray) }
+  claim every row, pair in current.pairs {
+    if plan.has_reads(counts.by_sample[row], counts.total, current.size()) {
+      result.standing.has_reads(pair)
+    }
+  }
+
   standing = Standing.new(current, counts, plan)
   common = evidence(strays, current.shortest_tag(), standing)
   Study { sheet: current, mismatches, standing, strays: common }
@@ -120,6 +130,19 @@ pub fn Study.judge(self, fix: Fix, pairs: [Pair]) -> Correction? {
 
   correction = Correction { fix, sheet: corrected, changed_rows, supported_rows, recovered }
   why_unsure = correction.count_pairs_at_risk(@sheet, @standing, row => filled.has(row))
+  prove every row, pair in pairs {
+    if why_unsure.handed_pairs == 0 and @standing.has_reads(pair) { pair == @sheet.pairs[row] }
+  }
+
+  prove every row in correction.changed_rows {
+    if fix is :rewrite(_) | :rewrite_and_cut(_)
+        and why_unsure.dropped_pairs == 0
+        and @standing.reads.get(row) is some(reads)
+        and reads >= least_evidence {
+      pairs.has(@sheet.pairs[row]) or filled.has(row)
+    }
+  }
+
   Correction { ..correction, why_unsure }
 }
 
