@@ -1,16 +1,13 @@
 // A change to the sheet's tags: what it gives, whom it would harm, and what it's called.
 part corrections_unsure
 
-import ./fixes { Column, Direction, Fix, Rewrite, Shift, Trade }
+import ./fixes { Fix }
 import ./forecast { Plan }
-import ./rewrites
 import ./run { Stray }
-import ./sheet { Sheet, all_fit_in }
-import ./shifts
+import ./sheet { Sheet }
 import ./standing { Standing, least_evidence }
-import ./tags { Length, Pair, Tag }
+import ./tags { Pair }
 import ./tally { Tally }
-import ./trades { max_traded_pairs }
 
 pub data Correction {
   fix: Fix,

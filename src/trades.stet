@@ -20,7 +20,8 @@ pub fn find(study: Study, limit: Size) -> (List<Correction>, Bool) {
   (found, best.size > limit)
 }
 
-// True if any trade at all `is_wanted`, of those that could fill the same rows as `other`.
+// Tries each trade that could fill the same rows as `other`, even those past the limit. Returns
+// true if one `is_wanted`.
 pub fn any_like(study: Study, other: Correction, is_wanted: fn(Correction) -> Bool) -> Bool {
   row = other.supported_rows[0]
   partners: List<Size> = match other.supported_rows {
