@@ -1,19 +1,19 @@
 import ./fixes
-import ./helpers { pair, w2, w3, w4, w5, w6 }
+import ./helpers { RewriteNumber, csv_of, mislabeled, pair, swapped, titles, w2, w3, w4, w5, w6 }
 
 // The tags differ in length, so a swap moves the longest one to the other column.
 const listed: List<Text> = ["AACCGTC+CTGA", "GATCC+TCAGG", "TTGAC+AGCTA", "TTGAG+AGCTC"]
 
-fn csv_of(pairs: [Text]) -> Text {
-  var text = "sample,i7,i5\n"
-  for row, each in pairs { text.add("S{row + 1},{each.replace("+", ",")}\n") }
-  text
+const names = ["S1", "S2", "S3", "S4", "S5"]
+
+fn numbered(pairs: [Text]) -> List<(Str, Str)> {
+  List.filled_by(pairs.size, row => (names[row], pairs[row][..]))
 }
 
 const usual_plan = Plan { run_reads: 1000, needed_reads: 200 }
 
 fn app_of(pairs: [Text], plan: Plan = usual_plan) -> App {
-  App.new(SheetFile.parse(csv_of(pairs)), plan, 1)
+  App.new(SheetFile.parse(csv_of(numbered(pairs))), plan, 1)
 }
 
 fn App.receive(edit self, text: Str, count: Size) {
@@ -250,7 +250,7 @@ fn take_step(edit app: App, edit model: Model, step: Step) {
 fn expect_agreement(app: App, model: Model) {
   in_force = model.sheets[model.sheets.size - 1]
   expect counts_in(app.run.current.tally) == plain_counts(in_force, model.reads)
-  expect app.repaired_text() == csv_of(in_force)
+  expect app.repaired_text() == csv_of(numbered(in_force))
   expect app.has_unsaved_changes() == (in_force != model.saved)
   expect app.run.preview.map(other => other.sheet.pairs.map(each => "{each}"))
     == model.previewed.map(sheets => sheets[sheets.size - 1])
@@ -322,7 +322,7 @@ test "cuts agree with the model, and undoing gives back every letter" (rounds: [
     expect_agreement(app, model)
   }
 
-  expect app.repaired_text() == csv_of(listed)
+  expect app.repaired_text() == csv_of(numbered(listed))
 }
 
 test "a small sample that's shown as enough or on track keeps its pair" {
@@ -377,7 +377,7 @@ fn App.receive_with_tails(edit self, text: Str, count: Size) {
 
 fn App.offers(edit self) -> List<Text> {
   @study()
-  @suggestions.map(each => each.title().text)
+  titles(@suggestions)
 }
 
 test "a small sample that would have enough reads is corrected" {
@@ -426,7 +426,6 @@ test "a mislabeled sample is corrected if the right sheet would show that it has
   }
 }
 
-type RewriteNumber = Int where 0 <= it < 31
 type LettersRead = Int where 5 <= it <= 8
 
 test "whatever the rewrite and the read lengths, the first offer gives each sample its reads" (
@@ -434,10 +433,9 @@ test "whatever the rewrite and the read lengths, the first offer gives each samp
   first: LettersRead,
   second: LettersRead,
 ) {
-  // Any rewrite comes full circle in four turns, so three are the mistake that it undoes.
   rewrite = fixes.all_rewrites()[number]
   right: List<Text> = [w2, w3, w4, w5, w6]
-  wrong = right.map(text => "{rewrite.apply(rewrite.apply(rewrite.apply(pair(text))))}")
+  wrong = right.map(text => "{mislabeled(pair(text), rewrite)}")
   seen = right.map(text => first_letters(text, [first, second]))
   var app = app_of(wrong)
   for row, text in seen { app.receive(text, 10 + row) }
@@ -450,10 +448,10 @@ test "whatever the rewrite and the read lengths, the first offer gives each samp
   expect counts_in(app.run.current.tally) == [10, 11, 12, 13, 14, 0, 0]
 
   // One missing letter is an allowed mismatch, so a cut would gain nothing.
-  expect app.repaired_text() == csv_of(if first + second >= 15 { right } else { seen })
+  expect app.repaired_text() == csv_of(numbered(if first + second >= 15 { right } else { seen }))
 
   app.preview_undo()
   app.recount_some()
   app.apply_preview()
-  expect app.repaired_text() == csv_of(wrong)
+  expect app.repaired_text() == csv_of(numbered(wrong))
 }

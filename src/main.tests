@@ -4,7 +4,7 @@ import system { FakeDisk, FakeEnv, FakeLog, FakeStdin, FakeStdout }
 import tasks
 import unix { FakeTerminal }
 import extra/tui
-import ./helpers { w1, w2 }
+import ./helpers { csv_of, w1, w1_swapped, w2 }
 
 const sheet_text = "Sample_ID,index,index2\nOat,AACC,CTGA\nRye,GATC,TCAG\n"
 
@@ -76,15 +76,11 @@ test "a correction is previewed, applied and saved beside an untouched sheet" {
   expect io.read_text("sheet.csv") == sheet_text
 }
 
-fn oat_and_rye(oat: Str, rye: Str) -> Text {
-  "Sample_ID,index,index2\nOat,{oat.replace("+", ",")}\nRye,{rye.replace("+", ",")}\n"
-}
-
 const planned_run: List<Text> = ["sheet.csv", "reads", "--run-reads", "1M", "--need", "20k"]
 
 test "a save in a missing folder fails, and goes through once the folder has been made" {
   run_as_written()
-  io.save("sheet.csv", oat_and_rye("CTGAAGTC+AACCGTCA", w2))
+  io.save("sheet.csv", csv_of([("Oat", w1_swapped), ("Rye", w2)]))
   io.save("reads", "{w1}\n{w2}\n".repeat(100))
   Env.arguments = planned_run + ["--out", "new/o.csv"]
   for (time, key) in [(1s, "p"), (2s, "a"), (3s, "s"), (5s, "s"), (7s, "q")] {
@@ -101,12 +97,12 @@ test "a save in a missing folder fails, and goes through once the folder has bee
       expect screen_text().contains("Saved new/o.csv")
     },
   )
-  expect io.read_text("new/o.csv") == oat_and_rye(w1, w2)
+  expect io.read_text("new/o.csv") == csv_of([("Oat", w1), ("Rye", w2)])
 }
 
 test "a renamed file of reads is followed, until another file takes its old name" {
   run_as_written()
-  io.save("sheet.csv", oat_and_rye(w1, w2))
+  io.save("sheet.csv", csv_of([("Oat", w1), ("Rye", w2)]))
   io.save("reads", "{w1}\n".repeat(100))
   Env.arguments = planned_run
   Stdin.after(4s, "q")

@@ -1,5 +1,5 @@
 import ./fixes { Column, Direction, Fix, Rewrite, Shift }
-import ./helpers { pair, sheet_of }
+import ./helpers { RewriteNumber, borrowed, mislabeled, pair, sheet_of, swapped, titles }
 import ./run { Run }
 import ./tags { Pair }
 
@@ -31,8 +31,6 @@ fn offered(listed: [Str], sequenced: [Str], reads: Size = 100) -> List<Correctio
   offers_for(run_of(listed, sequenced, reads), max_traded_pairs).listed
 }
 
-fn described(found: [Correction]) -> List<Text> { found.map(each => each.title().text) }
-
 fn library_with(changes: [(Size, Str)]) -> List<Str> {
   var listed: List<Str> = library.map(text => text)
   for (row, text) in changes { listed[row] = text }
@@ -63,7 +61,7 @@ test "each slip in one sample's tags is named and undone" {
     ("TCAGGACT+ACTGGATC", "reverse-complement the second tag, then swap the two tags"),
   )
   found = offered(library_with([(1, listed)]), library)
-  expect described(found) == ["S2: {words}"]
+  expect titles(found) == ["S2: {words}"]
   expect found[0].sheet == sheet_of(library) and found[0].recovered_reads() == 100
 }
 
@@ -75,21 +73,21 @@ test "any rewrite of the whole sheet is undone, even for a sample that failed" {
 }
 
 test "a whole sheet is only rewritten if that leaves more than half of its samples with reads" {
-  listed = library.map(text => "{text[9..]}+{text[..8]}")
-  expect described(offered(borrowed(listed), library[..4])) == ["All 6 samples: swap the two tags"]
-  expect described(offered(borrowed(listed), library[..3])) == ["3 samples: swap the two tags"]
+  listed = library.map(text => swapped(text))
+  expect titles(offered(borrowed(listed), library[..4])) == ["All 6 samples: swap the two tags"]
+  expect titles(offered(borrowed(listed), library[..3])) == ["3 samples: swap the two tags"]
 }
 
 test "a whole sheet isn't rewritten at the cost of one sample that has reads" {
-  listed = library.map(text => "{text[9..]}+{text[..8]}")
-  expect described(offered(borrowed(listed), library[..5] + [listed[5][..]]))
+  listed = library.map(text => swapped(text))
+  expect titles(offered(borrowed(listed), library[..5] + [listed[5][..]]))
     == ["5 samples: swap the two tags"]
 }
 
 test "different slips are offered apart, the larger first" {
   listed =
     library_with([(0, "AACCGTCA+ACGATCAG"), (3, "GAACTGTC+CGTAATCC"), (5, "CCGTAAGA+TCGGTAAT")])
-  expect described(offered(listed, library))
+  expect titles(offered(listed, library))
     == ["2 samples: swap the two tags", "S1: reverse-complement the second tag"]
 }
 
@@ -103,7 +101,7 @@ test "a rewrite isn't offered if it would give two samples the same pair" {
 test "a rewrite that would also trade two samples' reads comes before one that wouldn't" {
   mirrored = "CTGATCGT+AACCGTCA"
   found = offered([library[0], mirrored, "TCAGGACT+GATCCAGT"], [library[0], mirrored, library[1]])
-  expect described(found) == ["All 3 samples: swap the two tags", "S3: swap the two tags"]
+  expect titles(found) == ["All 3 samples: swap the two tags", "S3: swap the two tags"]
   expect found.map(each => each.why_unsure.handed_pairs) == [2, 0]
     and found.all(each => each.is_unsure())
 }
@@ -111,7 +109,7 @@ test "a rewrite that would also trade two samples' reads comes before one that w
 test "the rewrite that fits to the letter comes first" {
   // The middle letter is all that tells this tag's reverse from its complement.
   found = offered(["AACCAGGTT+CTGATCGT", library[1]], ["TTGGTCCAA+CTGATCGT", library[1]])
-  expect described(found) == ["S1: complement the first tag", "S1: reverse the first tag"]
+  expect titles(found) == ["S1: complement the first tag", "S1: reverse the first tag"]
 }
 
 // A tag that's in no sample of the library.
@@ -132,8 +130,6 @@ fn with_second_tags_raised(top: Size, bottom: Size) -> List<Text> {
   })
 }
 
-fn borrowed(texts: [Text]) -> List<Str> { texts.map(text => text[..]) }
-
 test "a column that has slipped is moved back, and its lost tag is found among the strays" {
   (top, bottom) = each((0, 5), (0, 2), (1, 4), (4, 5))
   found = offered(borrowed(with_second_tags_raised(top, bottom)), library)
@@ -142,7 +138,7 @@ test "a column that has slipped is moved back, and its lost tag is found among t
 }
 
 test "moving the other column is offered too, since it fits most of the same reads" {
-  expect described(offered(borrowed(with_second_tags_raised(0, 5)), library)) == [
+  expect titles(offered(borrowed(with_second_tags_raised(0, 5)), library)) == [
     "All 6 samples: move the second tags down one row",
     "5 samples: move the first tags up one row",
   ]
@@ -156,11 +152,11 @@ test "a slipped block is moved back across a sample that failed" {
 test "names that are a row off from both tags are moved back" {
   spare = "{unused}+TGCATACG"
   low = offered([spare[..]] + library[..5], library)
-  expect described(low) == ["All 6 samples: move both tags up one row"]
+  expect titles(low) == ["All 6 samples: move both tags up one row"]
   expect low[0].sheet == sheet_of(library) and low[0].why_unsure.handed_pairs == 5
 
   high = offered(library[1..] + [spare[..]], library)
-  expect described(high) == ["All 6 samples: move both tags down one row"]
+  expect titles(high) == ["All 6 samples: move both tags down one row"]
   expect high[0].sheet == sheet_of(library)
 }
 
@@ -178,10 +174,10 @@ test "a read or two of noise, early in a run, isn't taken for a shift" {
 test "one read isn't evidence for a long tag, just because a common stray starts like it" {
   listed = ["AACCGTCA+CTGATCGT", "GATC+TCAG"]
   lookalike = ["CTGAAAAA+AACCTTTT"; 50]
-  swapped = ["CTGATCGT+AACCGTCA"; 50]
+  turned = ["CTGATCGT+AACCGTCA"; 50]
   for (count, is_offered) in [(1, false), (50, true)] {
-    found = offered(listed, [listed[1][..]; 50][..] + lookalike[..] + swapped[..count], reads: 1)
-    expect described(found).has("S1: swap the two tags") == is_offered
+    found = offered(listed, [listed[1][..]; 50][..] + lookalike[..] + turned[..count], reads: 1)
+    expect titles(found).has("S1: swap the two tags") == is_offered
   }
 }
 
@@ -200,10 +196,10 @@ test "a shift isn't offered if it would give two samples the same pair" {
   ]
   sequenced = [listed[0], listed[1], "TTGACGAC+TCAGGACT", "ACATGCTG+GAACTGTC"]
   moved_down = "3 samples: move the second tags down one row"
-  expect described(offered(listed, sequenced)).has(moved_down)
+  expect titles(offered(listed, sequenced)).has(moved_down)
 
   listed[3] = "AACCGTCA+GAACTGTC"
-  expect not described(offered(listed, sequenced)).has(moved_down)
+  expect not titles(offered(listed, sequenced)).has(moved_down)
 }
 
 // With so few tags, many rewrites and shifts collide.
@@ -382,7 +378,7 @@ test "a trade is listed once, and as unsure, though a shift or a rewrite gives t
   // The samples are neighbors, and each one's second tag is the other's reversed.
   right = ["AACCGTCA+CTGATCGT", "GATCCAGT+TGCTAGTC"]
   found = offered(["AACCGTCA+TGCTAGTC", "GATCCAGT+CTGATCGT"], right)
-  expect described(found) == ["S1 and S2: trade the first tags", "S1 and S2: trade the second tags"]
+  expect titles(found) == ["S1 and S2: trade the first tags", "S1 and S2: trade the second tags"]
   expect found.all(offer => offer.is_unsure()) and found[1].sheet == sheet_of(right)
 }
 
@@ -445,7 +441,7 @@ test "a trade that would give two samples the same pair doesn't take another's p
   ]
   common = ["AACCGTGG+CTGATCAA", library[1]]
   offers = offers_for(run_of(listed, common[..] + common[..] + library[2..4], reads: 10), 1)
-  expect described(offers.listed).filter(offer => offer.contains("trade"))
+  expect titles(offers.listed).filter(offer => offer.contains("trade"))
     == ["S4 and S5: trade the first tags", "S4 and S5: trade the second tags"]
   expect not offers.has_more_trades
 }
@@ -467,12 +463,6 @@ fn offered_for(listed: [Pair], reads: [(Pair, Size)]) -> List<Correction> {
   offers_for(sorted, max_traded_pairs).listed
 }
 
-// The pair that `rewrite` turns into `right`. Any rewrite comes full circle in four turns.
-fn mislabeled(right: Pair, rewrite: Rewrite) -> Pair {
-  rewrite.apply(rewrite.apply(rewrite.apply(right)))
-}
-
-type RewriteNumber = Int where 0 <= it < 31
 type Trickle = Int where 0 <= it <= 5
 
 // Each of the others is listed rightly, and has too few reads to be safe under rule 7.
@@ -496,16 +486,16 @@ test "whatever the rewrite, a thinly pooled sample that's listed rightly can be 
 }
 
 test "a mislabeled sample's few chance reads don't make the rewrite that fills it unsure" {
-  listed = library.map(text => pair("{text[9..]}+{text[..8]}"))
+  listed = library.map(text => pair(swapped(text)))
   reads = library[..5].map(text => (pair(text), Size(100))) + [(listed[0], Size(5))]
   found = offered_for(listed, reads)
-  expect described(found) == ["All 6 samples: swap the two tags"] and not found[0].is_unsure()
+  expect titles(found) == ["All 6 samples: swap the two tags"] and not found[0].is_unsure()
 }
 
 test "a sample isn't taken to be filled by reads that are closer to another" {
   // Swapped, S4 would be one letter from the reads that S1 would get.
   right = library[..3].map(text => pair(text)) + [pair("CTGATCGA+AACCGTCA")]
-  listed = library[..3].map(text => pair("{text[9..]}+{text[..8]}")) + [right[3]]
+  listed = library[..3].map(text => pair(swapped(text))) + [right[3]]
   var reads = right[..3].map(each => (each, Size(100)))
   reads.push((right[3], 5))
   found = offered_for(listed, reads)
@@ -552,5 +542,5 @@ test "a rewrite of some samples stays sure if that of the whole sheet isn't offe
   mirrored = "CTGATCGT+AACCGTCA"
   sequenced = [library[0], mirrored, library[1], library[2]]
   found = offered([library[0], mirrored, "TCAGGACT+GATCCAGT", library[2]], sequenced)
-  expect described(found) == ["S3: swap the two tags"] and not found[0].is_unsure()
+  expect titles(found) == ["S3: swap the two tags"] and not found[0].is_unsure()
 }

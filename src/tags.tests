@@ -1,9 +1,10 @@
+import ./helpers { pair }
+
 type Letter = a | c | g | t | n
 type Letters = List<Letter> where it.size <= max_letters
 
 fn spelled(letters: [Letter]) -> Text { letters.map(letter => letter.name.upper_ascii()).join("") }
 fn tag(letters: Str) -> Tag { Tag.parse(letters) else panic("{letters} isn't a tag") }
-fn pair(text: Str) -> Pair { Pair.parse(text) else panic("{text} isn't a pair") }
 
 test "a tag prints as it was written" (letters: Letters) {
   expect "{tag(spelled(letters))}" == spelled(letters)

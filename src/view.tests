@@ -3,7 +3,10 @@ import file_details
 import io
 import system { FakeDisk }
 import ./forecast { Plan }
-import ./helpers { pair, plate, w1, w2, w3, w4, w5, w6 }
+import ./helpers {
+  csv_of, mislabeled, pair, plate, swapped, titles, w1, w1_swapped, w2, w2_swapped, w3, w3_swapped,
+  w4, w5, w6,
+}
 import ./sheet_file { SheetFile }
 
 with Fs, Disk, FileInfo, FileControl = FakeDisk.new()
@@ -311,11 +314,6 @@ test "it asks before quitting with unsaved corrections" {
   expect screen.session.has_quit()
 }
 
-fn csv_of(samples: [(Str, Str)]) -> Text {
-  rows = samples.map(((name, text)) => "{name},{text.replace("+", ",")}\n")
-  "Sample_ID,index,index2\n{rows.join("")}"
-}
-
 // Each sample is its name and its listed pair.
 fn screen_of(samples: [(Str, Str)], reads: [(Str, Size)], needed_reads: Size = 1000) -> Screen {
   plan = Plan { run_reads: 1_000_000, needed_reads }
@@ -325,7 +323,6 @@ fn screen_of(samples: [(Str, Str)], reads: [(Str, Size)], needed_reads: Size = 1
 }
 
 const three_samples: [(Str, Str); 3] = [("Oat", w1), ("Rye", w2), ("Teff", w3)]
-const w3_swapped = "GGTACATC+CCATTGAC"
 
 test "a preview can't be applied once a sample whose pair it drops has reads" {
   var screen = screen_of(three_samples, [(w1, 100), (w2, 100), (w3_swapped, 100)])
@@ -345,8 +342,8 @@ test "a preview can't be applied once a sample whose pair it drops has reads" {
 test "a correction that isn't marked as unsure can't be applied once it would hand over reads" {
   // Swapping the whole sheet would give Oat the pair that's listed for Teff, and Teff Oat's.
   samples = [("Oat", w3_swapped), ("Rye", w2), ("Teff", w3), ("Corn", w4), ("Rice", w5)]
-  swapped = [w2, w4, w5].map(text => "{text[9..]}+{text[..8]}")
-  var screen = screen_of(samples, swapped.map(text => (text[..], Size(100))))
+  sequenced = [w2, w4, w5].map(text => swapped(text))
+  var screen = screen_of(samples, sequenced.map(text => (text[..], Size(100))))
   expect not mentions(screen.after(""), "unsure")
   expect mentions(screen.after("p"), "Preview. All 5 samples: swap the two tags")
 
@@ -491,7 +488,7 @@ const traded_samples: [(Str, Str); 4] = [
 
 test "two samples that have traded a tag are offered a trade of either column" {
   var screen = screen_of(traded_samples, five_wells[..4])
-  expect screen.app.suggestions[..2].map(each => each.title().text)
+  expect titles(screen.app.suggestions[..2])
     == ["Oat and Corn: trade the first tags", "Oat and Corn: trade the second tags"]
 
   (keys, column, oat, corn, reads) = each(
@@ -530,7 +527,7 @@ const more_trades = "Trades are listed for the best 50 pairs of samples, but mor
 
 test "only 50 pairs of samples have their trades listed, and the screen says that more fit" {
   var screen = crossed_plates()
-  offers = screen.app.suggestions.map(each => each.title().text)
+  offers = titles(screen.app.suggestions)
   expect offers.filter(offer => offer.contains("trade")) == List.filled_by(
     100,
     at => "P1 and P{97 + at / 2}: trade the {["first", "second"][at % 2]} tags",
@@ -617,9 +614,9 @@ test "every sample that looks healthy on less than a tenth of an even share is n
 test "the warning fits at 80 by 24, beside a full list of corrections and every other message" {
   bases = ["AAA", "CCC", "GGG", "TTT"]
   small = List.filled_by(16, at => ("Plant-{at}", "AC{bases[at / 4]}{bases[at % 4]}+CATGCATG"))
-  swapped = ("Pea", "TTCCAGGT+AGTGCAGA")
+  pea = ("Pea", "TTCCAGGT+AGTGCAGA")
   traded = [("Fig", "CTAGACCT+GGTACATC"), ("Yam", "CCATTGAC+GAGTCTAC")]
-  samples = traded_samples[..2] + [swapped, traded_samples[3]] + traded[..]
+  samples = traded_samples[..2] + [pea, traded_samples[3]] + traded[..]
   var screen = screen_of(
     samples + small.map(((name, text)) => (name[..], text[..])),
     five_wells[..] + [(w6, Size(900))] + small.map(((_, text)) => (text[..], Size(1))),
@@ -745,9 +742,8 @@ test "e edits the sample that's selected in either order, and nothing among the 
 }
 
 test "a change by hand needn't gain reads, and is undone apart from a later correction" {
-  rye_swapped = "TCAGGACA+GATCCATG"
   var screen = screen_for_editing(
-    [("Oat", w1), ("Rye", rye_swapped), ("Teff", w3), ("Corn", w4)],
+    [("Oat", w1), ("Rye", w2_swapped), ("Teff", w3), ("Corn", w4)],
     [(w1, 100), (w2, 200), (w4, 400)],
   )
   expect mentions(screen.give("Teff", w6), "check the plate map")
@@ -760,7 +756,7 @@ test "a change by hand needn't gain reads, and is undone apart from a later corr
   _ = screen.after("u")
   _ = screen.after("a")
   expect screen.app.repaired_text()
-    == csv_of([("Oat", w1), ("Rye", rye_swapped), ("Teff", w6), ("Corn", w4)])
+    == csv_of([("Oat", w1), ("Rye", w2_swapped), ("Teff", w6), ("Corn", w4)])
   expect mentions(screen.after("u"), "Preview of undoing. Teff: by hand")
 }
 
@@ -1091,7 +1087,7 @@ test "a cut that would give two samples the same pair is refused, naming both" {
 }
 
 test "a later correction starts from the cut tags, and undoing both gives back every letter" {
-  samples = [("Oat", w1), ("Rye", "TCAGGACA+GATCCATG"), ("Teff", w3)]
+  samples = [("Oat", w1), ("Rye", w2_swapped), ("Teff", w3)]
   var screen = screen_for_editing(samples, short_run)
   _ = screen.after("c")
   cut = screen.after("a")
@@ -1200,7 +1196,7 @@ test "the pointer to c and the longest refusal fit at 80 by 24, beside every oth
 
 // Oat and Rye are listed with their two tags swapped, and Teff rightly.
 fn screen_with_thin_teff(reads: Size) -> Screen {
-  samples = [("Oat", "CTGAAGTC+AACCGTCA"), ("Rye", "TCAGGACA+GATCCATG"), ("Teff", w3)]
+  samples = [("Oat", w1_swapped), ("Rye", w2_swapped), ("Teff", w3)]
   screen_for_editing(samples, [(w1, 1000), (w2, 1000), (w3, reads)])
 }
 
@@ -1252,8 +1248,8 @@ test "where swapping some samples leaves others with each other's reads, swappin
     ("Teff", "CCATTGAC+AACCGTCA"),
     ("Corn", "TGGACTAG+GATCCATG"),
   ]
-  swapped = samples.map(((_, text)) => "{text[9..]}+{text[..8]}")
-  reads = List.filled_by(4, row => (swapped[row][..], Size(100 * (row + 1))))
+  sequenced = samples.map(((_, text)) => swapped(text))
+  reads = List.filled_by(4, row => (sequenced[row][..], Size(100 * (row + 1))))
   var screen = screen_for_editing(samples, reads)
   expect offers_in(screen.after(""))[..2] == [
     "All 4 samples: swap the two tags unsure +700 reads",
@@ -1297,16 +1293,15 @@ test "tags that are only read short are left to c" {
   expect screen.after("")[20..22] == points_to_c and screen.app.suggestions.is_empty()
 }
 
-fn described(screen: Screen) -> List<Text> { screen.app.suggestions.map(each => each.title().text) }
-
 test "a rewrite is only offered with a cut if that fills more samples than either step alone" {
   // The cut alone fills both, and so does swapping them first.
   mirrored = [("Oat", w3), ("Rye", w3_swapped)]
-  expect described(screen_for_editing(mirrored, [(s3, 100), ("GGTACA+CCATTG", 200)])) == []
+  expect titles(screen_for_editing(mirrored, [(s3, 100), ("GGTACA+CCATTG", 200)]).app.suggestions)
+    == []
 
   // The rewrite alone fills all three, which lack just one letter.
   one_short = [w1, w2, w3].map(text => (text[..16], Size(100)))
-  expect described(screen_for_editing(backward_samples, one_short))
+  expect titles(screen_for_editing(backward_samples, one_short).app.suggestions)
     == ["All 3 samples: reverse-complement the second tag", chance_fit]
 }
 
@@ -1325,7 +1320,7 @@ test "a rewrite with a cut has to pass every correction's checks" {
   ]
   (others, reads) = cases[each(0..cases.size)]
   screen = screen_for_editing(backward_samples[..] + others, reads)
-  expect not mentions(described(screen), "cut")
+  expect not mentions(titles(screen.app.suggestions), "cut")
 }
 
 test "a rewrite with a cut is unsure if it drops the pair of a sample with three reads" {
@@ -1340,7 +1335,7 @@ test "a rewrite with a cut is unsure if it drops the pair of a sample with three
 
 test "a rewrite that's offered without a cut stays listed beside the one with it" {
   samples = backward_samples[..2] + [("Teff", "CCATTG+TGTACC")]
-  expect described(screen_for_editing(samples, short_run[..3])) == [
+  expect titles(screen_for_editing(samples, short_run[..3]).app.suggestions) == [
     "All 3 samples: reverse-complement the second tag, then cut",
     "Teff: reverse-complement the second tag",
     chance_fit,
@@ -1359,7 +1354,7 @@ test "longer reads change the offer of a rewrite with a cut, but not its open pr
 test "whatever the rewrite, all of its title is shown with the cut at 80 by 24" {
   (rewrite, has_thin_sample) = (each(fixes.all_rewrites()), each(false, true))
   right = [w2, w3, w4, w5].map(text => pair(text))
-  listed = right.map(each => "{rewrite.apply(rewrite.apply(rewrite.apply(each)))}")
+  listed = right.map(each => "{mislabeled(each, rewrite)}")
   seen = right.map(each => "{each.first_letters(6)}")
   var screen = screen_for_editing(
     listed.map(text => ("Oat", text[..])) + [("Pea", "AGTGCA+TTCCAG")],
@@ -1384,16 +1379,13 @@ test "the table of unassigned tags doesn't leave out the cut" {
 }
 
 test "an open preview of some samples' rewrite turns unsure once the whole sheet's is offered" {
-  samples = [("Oat", w3), ("Rye", w3_swapped), ("Teff", "TCAGGACA+GATCCATG")]
+  samples = [("Oat", w3), ("Rye", w3_swapped), ("Teff", w2_swapped)]
   var screen = screen_for_editing(samples, [(w2, 100)])
   lines = screen.after("p")
   expect mentions(lines, "Preview. Teff: swap") and not mentions(lines, "plate map")
   screen.receive([(w3, 100), (w3_swapped, 100)])
   expect mentions(screen.after(""), "check the plate map")
 }
-
-const w1_swapped = "CTGAAGTC+AACCGTCA"
-const w2_swapped = "TCAGGACA+GATCCATG"
 
 test "a rewrite that both drops pairs and hands over reads is second, and gives both reasons" {
   samples = [
