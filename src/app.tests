@@ -1,5 +1,8 @@
 import ./fixes
-import ./helpers { RewriteNumber, csv_of, mislabeled, pair, swapped, titles, w2, w3, w4, w5, w6 }
+import ./helpers {
+  RewriteNumber, add_reads, app_of, csv_of, mislabeled, reads_of, swapped, titles, w2, w3, w4, w5,
+  w6,
+}
 
 // The tags differ in length, so a swap moves the longest one to the other column.
 const listed: List<Text> = ["AACCGTC+CTGA", "GATCC+TCAGG", "TTGAC+AGCTA", "TTGAG+AGCTC"]
@@ -10,15 +13,9 @@ fn numbered(pairs: [Text]) -> List<(Str, Str)> {
   List.filled_by(pairs.size, row => (names[row], pairs[row][..]))
 }
 
-const usual_plan = Plan { run_reads: 1000, needed_reads: 200 }
+const small_plan = Plan { run_reads: 1000, needed_reads: 200 }
 
-fn app_of(pairs: [Text], plan: Plan = usual_plan) -> App {
-  App.new(SheetFile.parse(csv_of(numbered(pairs))), plan, 1)
-}
-
-fn App.receive(edit self, text: Str, count: Size) {
-  for _ in 0..count { @add_read(pair(text)) }
-}
+fn App.receive(edit self, text: Str, count: Size) { add_reads(edit self, [(text, count)]) }
 
 // The counts for each sample, and then the ambiguous and the unknown reads, worked out on the text.
 fn plain_counts(pairs: [Text], reads: Map<Text, Int>) -> List<Int> {
@@ -115,7 +112,7 @@ fn Model.refuses(self) -> Bool {
   counts = plain_counts(before, @reads)
   for row, text in before {
     has_reads = (counts[row] > 0 and 10 * counts[row] * before.size >= counts.sum())
-      or usual_plan.outlook(counts[row], counts.sum(), before.size) is :enough | :on_track
+      or small_plan.outlook(counts[row], counts.sum(), before.size) is :enough | :on_track
     if has_reads and after[row] != text and not (@is_unsure and after.has(text)) { return true }
   }
 
@@ -279,7 +276,7 @@ const opening: List<Step> = [
 ]
 
 test "the counts and the text to save agree with a plain model, whatever is done" (steps: Steps) {
-  var app = app_of(listed), model = Model {}
+  var app = app_of(numbered(listed), [], small_plan), model = Model {}
   for step in opening[..each(0, 5, opening.size)] + steps {
     take_step(edit app, edit model, step)
     expect_agreement(app, model)
@@ -292,7 +289,7 @@ type Round { entries: [(Row, Entry); 3], arrival: Arrival }
 test "several changes by hand, applied or refused together, agree with the model" (
   rounds: [Round; 3],
 ) {
-  var app = app_of(listed), model = Model {}
+  var app = app_of(numbered(listed), [], small_plan), model = Model {}
   for round in rounds {
     gives = round.entries.map(((row, entry)) => Step.give(row, entry))
     for step in gives + [Step.arrive(round.arrival), Step.recount, Step.apply] {
@@ -308,7 +305,7 @@ type FewLetters = Int where 0 <= it <= 7
 type ShortRound { arrival: Arrival, first: FewLetters, second: FewLetters, meanwhile: Step }
 
 test "cuts agree with the model, and undoing gives back every letter" (rounds: [ShortRound; 3]) {
-  var app = app_of(listed), model = Model {}
+  var app = app_of(numbered(listed), [], small_plan), model = Model {}
   for round in rounds {
     arrive(edit app, edit model, first_letters(round.arrival.text, [round.first, round.second]))
     for step in [Step.cut, round.meanwhile, Step.recount, Step.apply] {
@@ -328,7 +325,7 @@ test "cuts agree with the model, and undoing gives back every letter" (rounds: [
 test "a small sample that's shown as enough or on track keeps its pair" {
   (needed_reads, outlook, offers) =
     each((20, Outlook.enough, 0), (100, Outlook.on_track, 0), (900, Outlook.empty, 1))
-  var app = app_of(listed[..2], Plan { run_reads: 13_300, needed_reads })
+  var app = app_of(numbered(listed[..2]), [], Plan { run_reads: 13_300, needed_reads })
   app.receive(listed[0], 1000)
   app.receive(listed[1], 30)  // This is under a tenth of an even share.
   app.receive(Arrival.other_strand.text, 300)
@@ -340,8 +337,8 @@ test "a small sample that's shown as enough or on track keeps its pair" {
 test "the selection doesn't slip to a riskier correction of the same kind" {
   // The first two samples would trade their reads if the whole sheet were swapped.
   pairs: List<Text> = ["AACCGT+CTGATC", "CTGATC+AACCGT", "TTGAC+AGCTA", "GATCC+TCAGG"]
-  var app = app_of(pairs)
-  for text in [pairs[0][..], pairs[1][..], "AGCTA+TTGAC"] { app.receive(text, 100) }
+  var app = app_of(numbered(pairs), [], small_plan)
+  add_reads(edit app, reads_of([pairs[0][..], pairs[1][..], "AGCTA+TTGAC"], 100))
   app.receive(Arrival.other_strand.text, 150)
   app.study()
   app.selected_suggestion = 2
@@ -381,21 +378,21 @@ fn App.offers(edit self) -> List<Text> {
 }
 
 test "a small sample that would have enough reads is corrected" {
-  var app = app_of(listed[..2], Plan { run_reads: 2000, needed_reads: 20 })
+  var app = app_of(numbered(listed[..2]), [], Plan { run_reads: 2000, needed_reads: 20 })
   app.receive(listed[0], 1000)
   app.receive(Arrival.other_strand.text, 30)  // This is under a tenth of an even share.
   expect app.offers() == ["S2: reverse-complement the second tag"]
 }
 
 test "another lab's samples in the run don't hide a mislabeled one" {
-  var app = app_of(listed[..2], Plan { run_reads: 2000, needed_reads: 10 })
+  var app = app_of(numbered(listed[..2]), [], Plan { run_reads: 2000, needed_reads: 10 })
   app.receive_others(samples: 150, count: 11)
-  for text in [listed[0][..], Arrival.other_strand.text] { app.receive(text, 10) }
+  add_reads(edit app, reads_of([listed[0][..], Arrival.other_strand.text], 10))
   expect app.offers().has("S2: reverse-complement the second tag")
 }
 
 test "the letters past a short tag don't hide a mislabeled sample" {
-  var app = app_of(listed[..2])
+  var app = app_of(numbered(listed[..2]), [], small_plan)
   app.receive(listed[0], 320)
   app.receive_with_tails("GATCC+CCTGA", 320)
   expect app.offers() == ["S2: reverse-complement the second tag"]
@@ -413,7 +410,7 @@ test "a mislabeled sample is corrected if the right sheet would show that it has
   right = [listed[0], listed[1]]
   mistake = each("GATCC+CCTGA", "TCAGG+GATCC", "CCTAG+TCAGG")
   plan = Plan { run_reads: each(1000, 100_000), needed_reads }
-  var apps = [app_of(right, plan), app_of([listed[0], mistake], plan)]
+  var apps = [app_of(numbered(right), [], plan), app_of(numbered([listed[0], mistake]), [], plan)]
   for edit app in apps {
     app.receive(listed[0], 500)
     app.receive_others(others, count: 8)
@@ -435,9 +432,9 @@ test "whatever the rewrite and the read lengths, the first offer gives each samp
 ) {
   rewrite = fixes.all_rewrites()[number]
   right: List<Text> = [w2, w3, w4, w5, w6]
-  wrong = right.map(text => "{mislabeled(pair(text), rewrite)}")
+  wrong = right.map(text => mislabeled(text, rewrite))
   seen = right.map(text => first_letters(text, [first, second]))
-  var app = app_of(wrong)
+  var app = app_of(numbered(wrong), [], small_plan)
   for row, text in seen { app.receive(text, 10 + row) }
   app.study()
   expect app.suggestions.first()?.is_unsure() == false

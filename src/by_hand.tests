@@ -1,5 +1,4 @@
-import ./helpers { pair, sheet_of, w1, w2, w3, w4, w5 }
-import ./run { Run }
+import ./helpers { pair, run_of, sheet_of, w1, w2, w3, w4, w5 }
 
 test "a pair is read in either case, and each tag may be as long as the lab's longest" {
   expect "{read_pair(each("AACCGTCA+C", "aaccgtca+c", "AaCcGtCa+c"), 8)}" == "AACCGTCA+C"
@@ -37,11 +36,7 @@ test "a pair that only counts as the same as another sample's is refused" {
 }
 
 fn candidates_after(listed: [Str], reads: [(Str, Size)]) -> List<Text> {
-  var sorted = Run.new(sheet_of(listed), 1)
-  for (text, count) in reads {
-    for _ in 0..count { sorted.add_read(pair(text)) }
-  }
-
+  sorted = run_of(listed, reads)
   candidates(sorted.commonest_strays(100), sorted.current.tally).map(stray => "{stray.pair}")
 }
 

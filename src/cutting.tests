@@ -1,16 +1,11 @@
-import ./helpers { pair, sheet_of, w1, w2, w3 }
-import ./run { Run }
+import ./helpers { pair, reads_of, run_of, sheet_of, usual_plan, w1, w2, w3 }
 
 // The cut sheet, after 100 reads of each of `reads`.
 fn cut_after(listed: [Str], reads: [Str], mismatches: Size = 1) -> Sheet {
-  var sorted = Run.new(sheet_of(listed), mismatches), lengths = ReadLengths {}
-  for text in reads {
-    lengths.include(pair(text))
-    for _ in 0..100 { sorted.add_read(pair(text)) }
-  }
-
-  plan = Plan { run_reads: 1_000_000, needed_reads: 20_000 }
-  cut_tags(sorted.current.sheet, lengths, sorted.current.tally, plan).sheet
+  sorted = run_of(listed, reads_of(reads, 100), mismatches)
+  var lengths = ReadLengths {}
+  for text in reads { lengths.include(pair(text)) }
+  cut_tags(sorted.current.sheet, lengths, sorted.current.tally, usual_plan).sheet
 }
 
 test "each column is cut to the most letters that any read has had there, counting an N" {

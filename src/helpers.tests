@@ -1,7 +1,11 @@
-// Short ways to write tags and sheets in tests.
+// Short ways to write tags, sheets and runs in tests.
+import ./app { App }
 import ./corrections { Correction }
 import ./fixes { Rewrite }
+import ./forecast { Plan }
+import ./run { Run }
 import ./sheet { Sheet }
+import ./sheet_file { SheetFile }
 import ./tags { Pair }
 
 pub fn pair(text: Str) -> Pair { Pair.parse(text) else panic("{text} isn't a pair") }
@@ -19,6 +23,36 @@ pub fn csv_of(samples: [(Str, Str)]) -> Text {
   "Sample_ID,index,index2\n{rows.join("")}"
 }
 
+// That many reads of each pair.
+pub fn reads_of(sequenced: [Str], count: Size) -> List<(Str, Size)> {
+  sequenced.map(text => (text, count))
+}
+
+fn one_by_one(reads: [(Str, Size)]) -> List<Pair> {
+  reads.flat_map(((text, count)) => List.filled(count, pair(text)))
+}
+
+pub fn run_of(listed: [Str], reads: [(Str, Size)], mismatches: Size = 1) -> Run {
+  var sorted = Run.new(sheet_of(listed), mismatches)
+  for seen in one_by_one(reads) { sorted.add_read(seen) }
+  sorted
+}
+
+pub const usual_plan = Plan { run_reads: 1_000_000, needed_reads: 20_000 }
+
+// The reads are counted, but not yet studied.
+pub fn add_reads(edit state: App, reads: [(Str, Size)]) {
+  for seen in one_by_one(reads) { state.add_read(seen) }
+}
+
+// The monitor, once it has studied these reads.
+pub fn app_of(samples: [(Str, Str)], reads: [(Str, Size)], plan: Plan = usual_plan) -> App {
+  var state = App.new(SheetFile.parse(csv_of(samples)), plan, 1)
+  add_reads(edit state, reads)
+  state.study()
+  state
+}
+
 pub fn titles(found: [Correction]) -> List<Text> { found.map(each => each.title().text) }
 
 pub fn swapped(text: Str) -> Text {
@@ -26,13 +60,15 @@ pub fn swapped(text: Str) -> Text {
   "{second else panic("{text} isn't a pair")}+{first}"
 }
 
+pub fn rewritten(text: Str, rewrite: Rewrite) -> Text { "{rewrite.apply(pair(text))}" }
+
 // A position in `fixes.all_rewrites()`.
 pub type RewriteNumber = Int where 0 <= it < 31
 
 // The pair that `rewrite` turns into `right`. Any rewrite comes full circle in four turns, so three
 // make the mistake that it undoes.
-pub fn mislabeled(right: Pair, rewrite: Rewrite) -> Pair {
-  rewrite.apply(rewrite.apply(rewrite.apply(right)))
+pub fn mislabeled(right: Str, rewrite: Rewrite) -> Text {
+  rewritten(rewritten(rewritten(right, rewrite), rewrite), rewrite)
 }
 
 // Six pairs that share no tag, and that no rewrite turns into one another.

@@ -1,5 +1,7 @@
 import ./fixes { Column, Direction, Fix, Rewrite, Shift }
-import ./helpers { RewriteNumber, borrowed, mislabeled, pair, sheet_of, swapped, titles }
+import ./helpers {
+  RewriteNumber, borrowed, mislabeled, pair, reads_of, rewritten, run_of, sheet_of, swapped, titles,
+}
 import ./run { Run }
 import ./tags { Pair }
 
@@ -17,18 +19,14 @@ const plan = Plan { run_reads: 60_000, needed_reads: 5000 }
 // With these, no tag is cut.
 const whole_reads = ReadLengths { first: 21, second: 21 }
 
-fn run_of(listed: [Str], sequenced: [Str], reads: Size) -> Run {
-  var sorted = Run.new(sheet_of(listed), 1)
-  for text in sequenced {
-    for _ in 0..reads { sorted.add_read(pair(text)) }
-  }
-
-  sorted
+fn offers_for(sorted: Run, traded_pairs: Size = max_traded_pairs) -> Offers {
+  strays = sorted.commonest_strays(200)
+  suggest(sorted.current.sheet, sorted.current.tally, strays, 1, plan, whole_reads, traded_pairs)
 }
 
 // What's offered for the sheet `listed`, after that many `reads` of each pair in `sequenced`.
 fn offered(listed: [Str], sequenced: [Str], reads: Size = 100) -> List<Correction> {
-  offers_for(run_of(listed, sequenced, reads), max_traded_pairs).listed
+  offers_for(run_of(listed, reads_of(sequenced, reads))).listed
 }
 
 fn library_with(changes: [(Size, Str)]) -> List<Str> {
@@ -67,7 +65,7 @@ test "each slip in one sample's tags is named and undone" {
 
 test "any rewrite of the whole sheet is undone, even for a sample that failed" {
   rewrite = each(fixes.all_rewrites())
-  listed = library.map(text => "{rewrite.apply(pair(text))}")
+  listed = library.map(text => rewritten(text, rewrite))
   found = offered(borrowed(listed), library[..5])
   expect found.size == 1 and found[0].sheet == sheet_of(library)
 }
@@ -272,7 +270,7 @@ test "on any plate, a sheet that has slipped is put right, if that has left a sa
 
 // Every sheet that the technician can come to, from the offers and by moving their vacated rows.
 fn reachable(listed: [Str], sequenced: [Str]) -> List<Sheet> {
-  sorted = run_of(listed, sequenced, reads: 10)
+  sorted = run_of(listed, reads_of(sequenced, 10))
   (current, counts, strays) =
     (sorted.current.sheet, sorted.current.tally, sorted.commonest_strays(200))
   var sheets = List<Sheet>()
@@ -388,11 +386,6 @@ test "a trade is found from reads with a wrong letter, and with tags of several 
   expect found[1].sheet == sheet_of(["AACCGT+CTGATC", library[2], library[1]])
 }
 
-fn offers_for(sorted: Run, traded_pairs: Size) -> Offers {
-  strays = sorted.commonest_strays(200)
-  suggest(sorted.current.sheet, sorted.current.tally, strays, 1, plan, whole_reads, traded_pairs)
-}
-
 // A well is on the sheet, with reads or without, or else its pair's reads are strays.
 type CrossedWell = empty | unlisted(is_common: Bool, is_misread: Bool) | has_reads
 
@@ -411,7 +404,7 @@ test "a limit on trades leaves out those that gain least, and changes nothing el
     }
   }
 
-  sorted = run_of(borrowed(listed), borrowed(sequenced), reads: 5)
+  sorted = run_of(borrowed(listed), reads_of(borrowed(sequenced), 5))
   all = offers_for(sorted, traded_pairs: 1000).listed
   var ranking = List<(Int, Size, Size)>()
   for offer in all {
@@ -440,7 +433,7 @@ test "a trade that would give two samples the same pair doesn't take another's p
     "CGTAATCC+AGCTACAA",
   ]
   common = ["AACCGTGG+CTGATCAA", library[1]]
-  offers = offers_for(run_of(listed, common[..] + common[..] + library[2..4], reads: 10), 1)
+  offers = offers_for(run_of(listed, reads_of(common[..] + common[..] + library[2..4], 10)), 1)
   expect titles(offers.listed).filter(offer => offer.contains("trade"))
     == ["S4 and S5: trade the first tags", "S4 and S5: trade the second tags"]
   expect not offers.has_more_trades
@@ -450,17 +443,8 @@ test "an unlisted trade doesn't come back as a rewrite, which wouldn't be marked
   // Each one's second tag is the other's reversed.
   listed = ["AACCGTCA+TGCTAGTC", library[2], "GATCCAGT+CTGATCGT"]
   sequenced = [library[0], library[2], "GATCCAGT+TGCTAGTC"]
-  expect offers_for(run_of(listed, sequenced, reads: 10), traded_pairs: 0)
+  expect offers_for(run_of(listed, reads_of(sequenced, 10)), traded_pairs: 0)
     == Offers { listed: [], has_more_trades: true }
-}
-
-fn offered_for(listed: [Pair], reads: [(Pair, Size)]) -> List<Correction> {
-  var sorted = Run.new(sheet_of(borrowed(listed.map(each => "{each}"))), 1)
-  for (seen, count) in reads {
-    for _ in 0..count { sorted.add_read(seen) }
-  }
-
-  offers_for(sorted, max_traded_pairs).listed
 }
 
 type Trickle = Int where 0 <= it <= 5
@@ -471,44 +455,44 @@ test "whatever the rewrite, a thinly pooled sample that's listed rightly can be 
   others: [Trickle; 2],
 ) {
   rewrite = fixes.all_rewrites()[number]
-  right = library.map(text => pair(text))
-  listed = right[..4].map(each => mislabeled(each, rewrite)) + right[4..]
-  reads = List.filled_by(6, row => (right[row], Size(if row < 4 { 100 } else { others[row - 4] })))
-  found = offered_for(listed, reads)
+  wrong = library[..4].map(text => mislabeled(text, rewrite))
+  listed = borrowed(wrong) + library[4..]
+  reads =
+    reads_of(library[..4], 100) + [(library[4], Size(others[0])), (library[5], Size(others[1]))]
+  found = offers_for(run_of(listed, reads)).listed
 
-  whole = listed.map(each => rewrite.apply(each))
+  whole = listed.map(text => rewrite.apply(pair(text)))
   expect found.map(each => (each.sheet.pairs, each.is_unsure()))
     == if others.any(count => count >= 3) {
-      [(copy right[..], false), (whole, true)]
+      [(copy sheet_of(library).pairs, false), (whole, true)]
     } else {
       [(whole, false)]
     }
 }
 
 test "a mislabeled sample's few chance reads don't make the rewrite that fills it unsure" {
-  listed = library.map(text => pair(swapped(text)))
-  reads = library[..5].map(text => (pair(text), Size(100))) + [(listed[0], Size(5))]
-  found = offered_for(listed, reads)
+  listed = library.map(text => swapped(text))
+  reads = reads_of(library[..5], 100) + [(listed[0][..], Size(5))]
+  found = offers_for(run_of(borrowed(listed), reads)).listed
   expect titles(found) == ["All 6 samples: swap the two tags"] and not found[0].is_unsure()
 }
 
 test "a sample isn't taken to be filled by reads that are closer to another" {
   // Swapped, S4 would be one letter from the reads that S1 would get.
-  right = library[..3].map(text => pair(text)) + [pair("CTGATCGA+AACCGTCA")]
-  listed = library[..3].map(text => pair(swapped(text))) + [right[3]]
-  var reads = right[..3].map(each => (each, Size(100)))
-  reads.push((right[3], 5))
-  found = offered_for(listed, reads)
+  thin = "CTGATCGA+AACCGTCA"
+  wrong = library[..3].map(text => swapped(text))
+  reads = reads_of(library[..3], 100) + [(thin, Size(5))]
+  found = offers_for(run_of(borrowed(wrong) + [thin], reads)).listed
   expect found.map(each => (each.title().text, each.is_unsure()))
     == [("3 samples: swap the two tags", false), ("All 4 samples: swap the two tags", true)]
 }
 
 // `start`, and each other pair that `rewrite` turns it into, however often it's applied.
-fn cycle_of(start: Pair, rewrite: Rewrite) -> List<Pair> {
-  var cycle = [start][..].map(each => each), next = rewrite.apply(start)
+fn cycle_of(start: Str, rewrite: Rewrite) -> List<Text> {
+  var cycle: List<Text> = [start], next = rewritten(start, rewrite)
   while next != start {
     cycle.push(next)
-    next = rewrite.apply(next)
+    next = rewritten(next, rewrite)
   }
 
   cycle
@@ -524,17 +508,18 @@ test "whatever the rewrite, no offer is sure if samples that look healthy may ha
   thin_reads: Trickle,
 ) {
   rewrite = fixes.all_rewrites()[number]
-  pairs = library.map(text => pair(text))
-  right = pairs[..cycles].flat_map(each => cycle_of(each, rewrite)) + pairs[2..2 + empty]
+  pairs = library.map(text => "{text}")
+  right = pairs[..cycles].flat_map(text => cycle_of(text, rewrite)) + pairs[2..2 + empty]
 
   // One more sample is listed rightly, and thinly pooled.
-  listed = right.map(each => mislabeled(each, rewrite)) + [pairs[5]]
-  found = offered_for(listed, right.map(each => (each, Size(100))) + [(pairs[5], Size(thin_reads))])
+  listed = right.map(text => mislabeled(text, rewrite)) + [pairs[5]]
+  reads = reads_of(borrowed(right), 100) + [(library[5], Size(thin_reads))]
+  found = offers_for(run_of(borrowed(listed), reads)).listed
   expect found.all(each => each.is_unsure())
 
-  whole = right + [rewrite.apply(pairs[5])]
-  fewer = listed[..right.size - empty] + pairs[2..2 + empty] + [pairs[5]]
-  expect found.filter(each => each.fix is :rewrite(_)).map(each => each.sheet.pairs)
+  whole = sheet_of(borrowed(right + [rewritten(pairs[5], rewrite)]))
+  fewer = sheet_of(borrowed(listed[..right.size - empty] + pairs[2..2 + empty] + [pairs[5]]))
+  expect found.filter(each => each.fix is :rewrite(_)).map(each => each.sheet)
     == if thin_reads >= 3 { [fewer, whole] } else { [whole, fewer] }
 }
 

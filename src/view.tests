@@ -1353,9 +1353,9 @@ test "longer reads change the offer of a rewrite with a cut, but not its open pr
 
 test "whatever the rewrite, all of its title is shown with the cut at 80 by 24" {
   (rewrite, has_thin_sample) = (each(fixes.all_rewrites()), each(false, true))
-  right = [w2, w3, w4, w5].map(text => pair(text))
-  listed = right.map(each => "{mislabeled(each, rewrite)}")
-  seen = right.map(each => "{each.first_letters(6)}")
+  right = [w2, w3, w4, w5]
+  listed = right.map(text => mislabeled(text, rewrite))
+  seen = right.map(text => "{pair(text).first_letters(6)}")
   var screen = screen_for_editing(
     listed.map(text => ("Oat", text[..])) + [("Pea", "AGTGCA+TTCCAG")],
     seen.map(text => (text[..], Size(300))) + [("AGTGCA+TTCCAG", Size(3 * Int(has_thin_sample)))],
