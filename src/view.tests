@@ -4,35 +4,23 @@ import io
 import system { FakeDisk }
 import ./forecast { Plan }
 import ./helpers {
-  csv_of, mislabeled, pair, plate, swapped, titles, w1, w1_swapped, w2, w2_swapped, w3, w3_swapped,
-  w4, w5, w6,
+  add_reads, app_of, borrowed, csv_of, mislabeled, pair, plate, reads_of, swapped, titles,
+  usual_plan, w1, w1_swapped, w2, w2_swapped, w3, w3_swapped, w4, w5, w6,
 }
 import ./sheet_file { SheetFile }
 
 with Fs, Disk, FileInfo, FileControl = FakeDisk.new()
 
-const sheet_text = """
-  Sample_ID,index,index2
-  Oat,AACCGT,CTGATC
-  Rye,GATCCA,TCAGGA
-  Rice,TTGACG,AGCTAC
-  Teff,TTGACC,AGCTAG
-  """
-
 type Screen { app: App, session: ui.Session = ui.Session.new((80, 24)) }
 
-fn screen_with(reads: [(Str, Size)]) -> Screen {
-  plan = Plan { run_reads: 100_000, needed_reads: 10_000 }
-  var screen = Screen { app: App.new(SheetFile.parse(sheet_text), plan, 1) }
-  screen.receive(reads)
-  screen
+fn screen_of(samples: [(Str, Str)], reads: [(Str, Size)], plan: Plan = usual_plan) -> Screen {
+  Screen { app: app_of(samples, reads, plan) }
 }
 
-fn Screen.receive(edit self, reads: [(Str, Size)]) {
-  for (text, count) in reads {
-    for _ in 0..count { @app.add_read(pair(text)) }
-  }
+fn needing(needed_reads: Size) -> Plan { Plan { ..usual_plan, needed_reads } }
 
+fn Screen.receive(edit self, reads: [(Str, Size)]) {
+  add_reads(edit @app, reads)
   @app.study()
 }
 
@@ -53,7 +41,17 @@ fn Screen.after(edit self, keys: Str) -> List<Text> {
 
 fn mentions(lines: [Text], text: Str) -> Bool { lines.any(line => line.contains(text)) }
 
-// Rye's second tag is listed reversed and complemented, and Rice's and Teff's are alike.
+// Rice's and Teff's pairs are alike.
+const four_samples: [(Str, Str); 4] = [
+  ("Oat", "AACCGT+CTGATC"),
+  ("Rye", "GATCCA+TCAGGA"),
+  ("Rice", "TTGACG+AGCTAC"),
+  ("Teff", "TTGACC+AGCTAG"),
+]
+
+const small_plan = Plan { run_reads: 100_000, needed_reads: 10_000 }
+
+// Of `four_samples`, Rye has its second tag listed reversed and complemented.
 const troubled_run: [(Str, Size); 5] = [
   ("AACCGTAT+CTGATCGG", 400),
   ("GATCCA+TCCTGA", 300),
@@ -63,7 +61,7 @@ const troubled_run: [(Str, Size); 5] = [
 ]
 
 test "the screen shows the counts, and the worst samples first" {
-  var screen = screen_with(troubled_run)
+  var screen = screen_of(four_samples, troubled_run, small_plan)
   lines = screen.after("")
   expect lines[0].starts_with("1,000 of 100,000 reads")
   expect lines[1] == "690 (69.0%) assigned 10 (1.0%) ambiguous 300 (30.0%) unknown"
@@ -89,9 +87,7 @@ test "a sample's line is true of its own reads, in either order and in a preview
   rice: Few,
   teff: Few,
 ) {
-  var screen = Screen {
-    app: App.new(SheetFile.parse(sheet_text), Plan { run_reads: 200, needed_reads: 30 }, 1),
-  }
+  var screen = screen_of(four_samples, [], Plan { run_reads: 200, needed_reads: 30 })
 
   // Each has its name, its true pair, and its reads before and after Rye's tag is corrected.
   samples: [(Str, Str, Int, Int); 4] = [
@@ -100,11 +96,7 @@ test "a sample's line is true of its own reads, in either order and in a preview
     ("Rice", "TTGACG+AGCTAC", rice, rice),
     ("Teff", "TTGACC+AGCTAG", teff, teff),
   ]
-  for (_, text, _, reads) in samples {
-    for _ in 0..reads { screen.app.add_read(pair(text)) }
-  }
-
-  screen.app.study()
+  screen.receive(samples.map(((_, text, _, reads)) => (text, Size(reads))))
   total = oat + 30 + rice + teff
   (listed, previewed) = (screen.after(each("", "o")), screen.after("p"))
   for (name, text, now, after) in samples {
@@ -121,25 +113,28 @@ test "a sample's line is true of its own reads, in either order and in a preview
 }
 
 test "o lists the samples in the sheet's order" {
-  var screen = screen_with(troubled_run)
+  var screen = screen_of(four_samples, troubled_run, small_plan)
   expect screen.after("o")[4].starts_with("Oat")
   expect screen.after("o")[4].starts_with("Rye")
 }
 
 test "before any reads, every sample is uncertain" {
-  var screen = screen_with([])
+  var screen = screen_of(four_samples, [], small_plan)
   expect mentions(screen.after(""), "4 uncertain")
 }
 
 test "the screen says why reading has stopped" {
-  var screen = screen_with([])
+  var screen = screen_of(four_samples, [], small_plan)
   screen.app.feed_status = :stopped("the gzip data is damaged")
   expect mentions(screen.after(""), "Can't read on: the gzip data is damaged")
 }
 
 test "t lists the commonest unassigned tags, however far the reads run past them" {
-  var screen =
-    screen_with([("TTGACG+AGCTAG", 2), ("GGGGGGA+CCCCCCA", 2), ("GGGGGGT+CCCCCC", 5), ("+", 1)])
+  var screen = screen_of(
+    four_samples,
+    [("TTGACG+AGCTAG", 2), ("GGGGGGA+CCCCCCA", 2), ("GGGGGGT+CCCCCC", 5), ("+", 1)],
+    small_plan,
+  )
   expect screen.after("t")[4..7] == [
     "GGGGGG+CCCCCC 7 70.0% unknown",
     "TTGACG+AGCTAG 2 20.0% equally close to Rice and Teff",
@@ -149,14 +144,14 @@ test "t lists the commonest unassigned tags, however far the reads run past them
 }
 
 test "a correction is suggested, and explains its stray" {
-  var screen = screen_with(troubled_run)
+  var screen = screen_of(four_samples, troubled_run, small_plan)
   expect screen.after("").has("Rye: reverse-complement the second tag +300 reads")
   expect screen.after("t")[4]
     == "GATCCA+TCCTGA 300 30.0% Rye, if you reverse-complement the second tag"
 }
 
 test "it says so if no mistake explains an empty sample" {
-  var screen = screen_with([("AACCGT+CTGATC", 500)])
+  var screen = screen_of(four_samples, [("AACCGT+CTGATC", 500)], small_plan)
   expect mentions(screen.after(""), "No labeling mistake fits the empty samples")
 }
 
@@ -169,13 +164,12 @@ const two_mistakes: [(Str, Size); 4] = [
 ]
 
 test "the selection stays on its correction when the list is reordered" {
-  var screen = screen_with(two_mistakes)
+  var screen = screen_of(four_samples, two_mistakes, small_plan)
   _ = screen.after("\t\x1b[B")
   expect screen.app.suggestions[screen.app.selected_suggestion].title().text
     == "Oat: swap the two tags"
 
-  for _ in 0..200 { screen.app.add_read(pair("CTGATC+AACCGT")) }
-  screen.app.study()
+  screen.receive([("CTGATC+AACCGT", 200)])
   expect screen.app.selected_suggestion == 0
   expect screen.app.suggestions[0].title().text == "Oat: swap the two tags"
 }
@@ -183,7 +177,7 @@ test "the selection stays on its correction when the list is reordered" {
 const escape = "\x1b"
 
 test "p previews a correction, and Esc leaves everything as it was" {
-  var screen = screen_with(troubled_run)
+  var screen = screen_of(four_samples, troubled_run, small_plan)
   before = screen.after("")
   lines = screen.after("p")
   expect lines[1] == before[1]
@@ -196,14 +190,14 @@ test "p previews a correction, and Esc leaves everything as it was" {
 }
 
 test "a correction can't be applied until its preview has been worked out" {
-  var screen = screen_with(troubled_run)
+  var screen = screen_of(four_samples, troubled_run, small_plan)
   screen.session.send_keys("pa")
   expect screen.render().text().contains("Sorting the reads again: 0.0%")
   expect screen.app.applied.is_empty()
 }
 
 test "corrections are applied one after another, and undone in reverse" {
-  var screen = screen_with(two_mistakes)
+  var screen = screen_of(four_samples, two_mistakes, small_plan)
   at_first = screen.after("")
   _ = screen.after("p")
   after_one = screen.after("a")
@@ -220,18 +214,19 @@ test "corrections are applied one after another, and undone in reverse" {
 }
 
 test "a shift is marked as unsure, and its preview says how many samples it relabels" {
-  var screen = screen_with([
+  reads: [(Str, Size); 4] = [
     ("GATCCA+TCAGGA", 100),
     ("TTGACG+AGCTAC", 200),
     ("TTGACC+AGCTAG", 300),
     ("CAGTTC+GTACCT", 400),
-  ])
+  ]
+  var screen = screen_of(four_samples, reads, small_plan)
   expect screen.after("").has("All 4 samples: move both tags up one row unsure +400 reads")
   expect screen.after("p").join(" ").contains("check the plate map. It hands 3 samples reads")
 }
 
 test "no keys, at any size, lose a read or panic" (choices: List<u8>, columns: u8, rows: u8) {
-  var screen = screen_with(two_mistakes.map(((text, _)) => (text, Size(5))))
+  var screen = screen_of(four_samples, two_mistakes.map(((text, _)) => (text, Size(5))), small_plan)
   screen.session.resize((Int(columns % 100), Int(rows % 30)))
   _ = screen.after("")
   for choice in choices.first_items(20) {
@@ -244,16 +239,17 @@ test "no keys, at any size, lose a read or panic" (choices: List<u8>, columns: u
 }
 
 fn corrected_screen() -> Screen {
-  var screen = screen_with(troubled_run)
+  var screen = screen_of(four_samples, troubled_run, small_plan)
   _ = screen.after("p")
   expect screen.after("a").has("1 correction applied. Press s to save out.csv")
   screen
 }
 
+const sheet_text = csv_of(four_samples)
 const repaired_text = sheet_text.replace("TCAGGA", "TCCTGA")
 
 test "s saves what's been applied, and nothing that's only previewed" {
-  var previewing = screen_with(troubled_run)
+  var previewing = screen_of(four_samples, troubled_run, small_plan)
   _ = previewing.after("sp")
   _ = previewing.after("s")
   expect not io.exists("out.csv")
@@ -283,7 +279,7 @@ test "it asks before replacing its own file, if someone has edited that since" {
   var screen = corrected_screen()
   _ = screen.after("su")
   _ = screen.after("a")
-  edited = each(repaired_text.replace("Oat", "Pea"), repaired_text + "\nPea,CCCCAA,GGGGTT")
+  edited = each(repaired_text.replace("Oat", "Pea"), repaired_text + "Pea,CCCCAA,GGGGTT")
   io.save("out.csv", edited)
   expect mentions(screen.after("s"), "out.csv is already there")
   expect io.read_text("out.csv") == edited
@@ -314,14 +310,6 @@ test "it asks before quitting with unsaved corrections" {
   expect screen.session.has_quit()
 }
 
-// Each sample is its name and its listed pair.
-fn screen_of(samples: [(Str, Str)], reads: [(Str, Size)], needed_reads: Size = 1000) -> Screen {
-  plan = Plan { run_reads: 1_000_000, needed_reads }
-  var screen = Screen { app: App.new(SheetFile.parse(csv_of(samples)), plan, 1) }
-  screen.receive(reads)
-  screen
-}
-
 const three_samples: [(Str, Str); 3] = [("Oat", w1), ("Rye", w2), ("Teff", w3)]
 
 test "a preview can't be applied once a sample whose pair it drops has reads" {
@@ -343,7 +331,7 @@ test "a correction that isn't marked as unsure can't be applied once it would ha
   // Swapping the whole sheet would give Oat the pair that's listed for Teff, and Teff Oat's.
   samples = [("Oat", w3_swapped), ("Rye", w2), ("Teff", w3), ("Corn", w4), ("Rice", w5)]
   sequenced = [w2, w4, w5].map(text => swapped(text))
-  var screen = screen_of(samples, sequenced.map(text => (text[..], Size(100))))
+  var screen = screen_of(samples, reads_of(borrowed(sequenced), 100))
   expect not mentions(screen.after(""), "unsure")
   expect mentions(screen.after("p"), "Preview. All 5 samples: swap the two tags")
 
@@ -352,7 +340,7 @@ test "a correction that isn't marked as unsure can't be applied once it would ha
 }
 
 test "a preview can be applied again once the sample's reads are few enough to be chance" {
-  var screen = screen_of(three_samples, [(w1, 100), (w2, 100), (w3_swapped, 100)], 300_000)
+  var screen = screen_of(three_samples, [(w1, 100), (w2, 100), (w3_swapped, 100)], needing(300_000))
   _ = screen.after("p")
   screen.receive([(w3, 20)])
   expect mentions(screen.after("a"), "can't be applied")
@@ -466,14 +454,14 @@ test "a range is checked by the counts when it's chosen, and again when it's app
   _ = screen.after("p]")
 
   // There's no study after these.
-  for _ in 0..500 { screen.app.add_read(pair(w6)) }
+  add_reads(edit screen.app, [(w6, 500)])
   lines = screen.after("")
   expect mentions(lines, "From Rye to Rice") and mentions(lines, "Rice now has reads")
   expect screen.after(each("[", "]", "a")) == lines
 }
 
 test "only a shift has a range to choose" {
-  var screen = screen_with(troubled_run)
+  var screen = screen_of(four_samples, troubled_run, small_plan)
   lines = screen.after("p")
   expect not mentions(lines, "higher") and screen.after(each("[", "]")) == lines
 }
@@ -511,15 +499,15 @@ test "a trade that would only fill one of its samples isn't offered" {
 }
 
 // Two plates of 96 wells have each other's second tags.
-fn crossed_plates(other_samples: [(Str, Str)] = [], needed_reads: Size = 20_000) -> Screen {
+fn crossed_plates(other_samples: [(Str, Str)] = [], plan: Plan = usual_plan) -> Screen {
   (a, b, x, y) = (0, 12, 24, 32)
   listed = plate(a, 12, y, 8) + plate(b, 12, x, 8)
   sequenced = plate(a, 12, x, 8) + plate(b, 12, y, 8)
   names = List.filled_by(listed.size, row => "P{row + 1}")
   screen_of(
     List.filled_by(listed.size, row => (names[row][..], listed[row][..])) + other_samples,
-    sequenced.map(text => (text[..], Size(100))),
-    needed_reads,
+    reads_of(borrowed(sequenced), 100),
+    plan,
   )
 }
 
@@ -543,7 +531,7 @@ test "only 50 pairs of samples have their trades listed, and the screen says tha
 }
 
 test "the line about more trades fits at 80 by 24, beside every other message" {
-  var screen = crossed_plates([("Oat", w1), ("Rye", w2)], needed_reads: 1)
+  var screen = crossed_plates([("Oat", w1), ("Rye", w2)], needing(1))
   screen.receive([(w1, 1), (w2, 1)])
   _ = screen.after("p")
   screen.app.feed_status = :stopped("the gzip data is damaged")
@@ -558,7 +546,7 @@ const w3_other_strand = "CCATTGAC+GATGTACC"
 
 test "a sample that a low --need makes on track is named as not checked" {
   reads: [(Str, Size); 4] = [(w1, 10_000), (w2, 10_000), (w3_other_strand, 10_000), (w3, 20)]
-  var screen = screen_of(three_samples, reads, needed_reads: 300)
+  var screen = screen_of(three_samples, reads, needing(300))
   lines = screen.after("")
   expect lines.has("Teff {w3} 20 666 on track") and screen.app.suggestions.is_empty()
   expect not mentions(lines, "Nothing to correct so far")
@@ -568,7 +556,7 @@ test "a sample that a low --need makes on track is named as not checked" {
     "Teff",
   ]
 
-  var stricter = screen_of(three_samples, reads, needed_reads: 5000)
+  var stricter = screen_of(three_samples, reads, needing(5000))
   expect not mentions(stricter.after(""), "not checked")
   expect stricter.after("").has("Teff: reverse-complement the second tag +10,000 reads")
 }
@@ -588,7 +576,7 @@ test "every sample that looks healthy on less than a tenth of an even share is n
   // Corn may be healthy, mislabeled or failed, so that there's no offer, one, or an empty sample.
   corn = each(w4, "ACCTTCGA+TGGACTAG", w1)
   reads: [(Str, Size); 5] = [(w1, 400), (w2, rye), (w3, teff), (w3_other_strand, 400), (corn, 400)]
-  var screen = screen_of(three_samples[..] + [("Corn", w4)], reads, needed_reads)
+  var screen = screen_of(three_samples[..] + [("Corn", w4)], reads, needing(needed_reads))
   lines = screen.after("")
   names = ["Rye", "Teff"].filter(name => {
     fields = fields_of(lines, name)
@@ -620,7 +608,7 @@ test "the warning fits at 80 by 24, beside a full list of corrections and every 
   var screen = screen_of(
     samples + small.map(((name, text)) => (name[..], text[..])),
     five_wells[..] + [(w6, Size(900))] + small.map(((_, text)) => (text[..], Size(1))),
-    needed_reads: 1,
+    needing(1),
   )
   _ = screen.after("p")
   screen.app.feed_status = :stopped("the gzip data is damaged")
@@ -674,12 +662,8 @@ fn listed_candidates(lines: [Text]) -> List<Text> {
   lines[8..22].filter(line => not line.is_empty())
 }
 
-fn screen_for_editing(samples: [(Str, Str)], reads: [(Str, Size)]) -> Screen {
-  screen_of(samples, reads, needed_reads: 20_000)
-}
-
 test "giving a sample another's pair exchanges the two, and is saved in capitals" {
-  var screen = screen_for_editing(three_samples, five_wells[..3])
+  var screen = screen_of(three_samples, five_wells[..3])
   lines = screen.give("Oat", "ccattgac+ggtacatc")
   expect lines[2].contains("Preview. 2 samples: by hand (unsure)")
   expect fields_of(lines, "Oat")[1..4] == ["{w3}", "100", "300"]
@@ -691,7 +675,7 @@ test "giving a sample another's pair exchanges the two, and is saved in capitals
 }
 
 test "a refused pair stays in the field with its reason, and the sample's own changes nothing" {
-  var screen = screen_for_editing(three_samples, five_wells[..3])
+  var screen = screen_of(three_samples, five_wells[..3])
   before = screen.after("")
   opened = screen.edit_sample("Oat")
   expect opened[2].contains("Tags for Oat (sample 1)") and field(opened) == w1
@@ -714,7 +698,7 @@ test "a refused pair stays in the field with its reason, and the sample's own ch
 }
 
 test "the field is edited anywhere, Ctrl-U clears all of it, and Esc goes back" {
-  var screen = screen_for_editing(three_samples, five_wells[..3])
+  var screen = screen_of(three_samples, five_wells[..3])
   before = screen.after(down_arrow)
   _ = screen.after("e")
   expect field(screen.after("{left_arrow}{left_arrow}{left_arrow}{right_arrow}{backspace}t"))
@@ -732,7 +716,7 @@ test "in the editor every letter is text, even after Tab" {
 }
 
 test "e edits the sample that's selected in either order, and nothing among the unassigned tags" {
-  var screen = screen_with(troubled_run)
+  var screen = screen_of(four_samples, troubled_run, small_plan)
   (keys, name) = each(("", "Rice"), ("o", "Rye"))
   expect screen.after("{keys}{down_arrow}e")[2].contains("Tags for {name} ")
 
@@ -742,7 +726,7 @@ test "e edits the sample that's selected in either order, and nothing among the 
 }
 
 test "a change by hand needn't gain reads, and is undone apart from a later correction" {
-  var screen = screen_for_editing(
+  var screen = screen_of(
     [("Oat", w1), ("Rye", w2_swapped), ("Teff", w3), ("Corn", w4)],
     [(w1, 100), (w2, 200), (w4, 400)],
   )
@@ -761,7 +745,7 @@ test "a change by hand needn't gain reads, and is undone apart from a later corr
 }
 
 test "a tag can be as long as the lab's longest, even once that one has been shortened" {
-  var screen = screen_for_editing([("Oat", "AACC+CTGA"), ("Rye", w2)], [(w3, 100)])
+  var screen = screen_of([("Oat", "AACC+CTGA"), ("Rye", w2)], [(w3, 100)])
   _ = screen.give("Rye", "GATC+TCAG")
   _ = screen.after("a")
   expect fields_of(screen.give("Oat", w3), "Oat")[1..4] == ["{w3}", "0", "100"]
@@ -781,7 +765,7 @@ fn previewed_pairs(lines: [Text], samples: [(Str, Str)]) -> List<Text> {
 }
 
 test "changes by hand add up, and are applied and undone as one correction" {
-  var screen = screen_for_editing(muddled_samples, five_wells)
+  var screen = screen_of(muddled_samples, five_wells)
   expect previewed_pairs(screen.give("Corn", w4), muddled_samples) == [w1, w3, w6, w4, w5]
   both = screen.give("Teff", w3)
   expect previewed_pairs(both, muddled_samples) == [w1, w6, w3, w4, w5]
@@ -801,7 +785,7 @@ test "changes by hand add up, and are applied and undone as one correction" {
 }
 
 test "the preview closes if the changes come to nothing, and Esc drops them all" {
-  var screen = screen_for_editing(muddled_samples, five_wells)
+  var screen = screen_of(muddled_samples, five_wells)
   before = screen.after("")
   _ = screen.give("Corn", w4)
   expect screen.give("Teff", w4) == before
@@ -813,7 +797,7 @@ test "the preview closes if the changes come to nothing, and Esc drops them all"
 }
 
 test "a pair is checked against the pending sheet" {
-  var screen = screen_for_editing(muddled_samples, five_wells)
+  var screen = screen_of(muddled_samples, five_wells)
   _ = screen.give("Corn", w2)
   expect mentions(screen.give("Oat", "GATC+TCAG"), "the pair of Corn")
   expect mentions(screen.after("{control_u}AGTG+TTCC\r"), "2 samples: by hand")
@@ -821,7 +805,7 @@ test "a pair is checked against the pending sheet" {
 
 test "changes that drop the pair of a sample that has reads can be edited, but not applied" {
   samples = [("Oat", w1), ("Teff", w6), ("Rye", w2)]
-  var screen = screen_for_editing(samples, five_wells[..3])
+  var screen = screen_of(samples, five_wells[..3])
   refused = screen.give("Oat", w3)
   expect refused.has("Oat has reads, so this can't be applied until a sample has {w1}.")
   expect screen.after("a") == refused and refused[23] == "e edit escape back q quit"
@@ -833,7 +817,7 @@ test "changes that drop the pair of a sample that has reads can be edited, but n
 }
 
 test "e does nothing in the preview of a suggestion, or of undoing a change by hand" {
-  var screen = screen_with(troubled_run)
+  var screen = screen_of(four_samples, troubled_run, small_plan)
   suggested = screen.after("p")
   expect screen.after("e") == suggested
 
@@ -844,7 +828,7 @@ test "e does nothing in the preview of a suggestion, or of undoing a change by h
 }
 
 test "the next sample can be edited before the preview has been worked out" {
-  var screen = screen_for_editing(three_samples, five_wells[..2])
+  var screen = screen_of(three_samples, five_wells[..2])
   screen.session.send_keys("e{control_u}{w4}\re{control_u}{w5}\r")
   expect screen.render().text().contains("Sorting the reads again")
   expect previewed_pairs(screen.after(""), three_samples) == [w1, w2, w5]
@@ -865,7 +849,7 @@ const noisy_run: [(Str, Size); 7] = [
 ]
 
 test "if nothing is suggested for an empty sample, the screen counts the candidates and points to e" {
-  var screen = screen_for_editing(mistyped_samples, noisy_run)
+  var screen = screen_of(mistyped_samples, noisy_run)
   lines = screen.after("")
   expect lines.has("Teff {t3} 0 0 empty") and screen.app.suggestions.is_empty()
   expect lines[20..22] == [
@@ -883,13 +867,13 @@ test "if nothing is suggested for an empty sample, the screen counts the candida
 }
 
 test "candidates aren't mentioned if no sample is empty" {
-  var screen = screen_for_editing(three_samples, five_wells)
+  var screen = screen_of(three_samples, five_wells)
   expect screen.after("").has("Nothing to correct so far.")
 }
 
 test "the number of candidates fits at 80 by 24, beside every other message" {
   samples = mistyped_samples[..] + [("Corn", w4), ("Rice", "ACGTACGT+TGCATGCA")]
-  var screen = screen_of(samples, noisy_run[..] + [(w4, Size(25))], needed_reads: 3000)
+  var screen = screen_of(samples, noisy_run[..] + [(w4, Size(25))], needing(3000))
   _ = screen.give("Rice", w5)
   screen.app.feed_status = :stopped("the gzip data is damaged")
   lines = screen.after("a")
@@ -899,7 +883,7 @@ test "the number of candidates fits at 80 by 24, beside every other message" {
 }
 
 test "a mistyped sample is given the nearest candidate, and only its tag is changed" {
-  var screen = screen_for_editing(mistyped_samples, noisy_run)
+  var screen = screen_of(mistyped_samples, noisy_run)
   editing = screen.edit_sample("Teff")
   expect field(editing) == t3 and editing[7] == "Candidate Reads Distance"
   expect listed_candidates(editing) == ["{w3} 300 2", "{w5} 500 12"]
@@ -915,7 +899,7 @@ test "a mistyped sample is given the nearest candidate, and only its tag is chan
 }
 
 test "Down and Up copy the candidates into the field, and stop at the ends of the list" {
-  var screen = screen_for_editing(mistyped_samples, noisy_run)
+  var screen = screen_of(mistyped_samples, noisy_run)
   _ = screen.edit_sample("Teff")
   for (keys, text) in [
     (up_arrow, t3),
@@ -934,7 +918,7 @@ test "Down and Up copy the candidates into the field, and stop at the ends of th
 }
 
 test "arriving reads are counted, but don't change the editor" {
-  var screen = screen_for_editing(mistyped_samples, five_wells[..3])
+  var screen = screen_of(mistyped_samples, five_wells[..3])
   _ = screen.edit_sample("Teff")
   before = screen.after(down_arrow)
   screen.receive([(t3, 500), (w5, 900)])
@@ -949,10 +933,8 @@ test "arriving reads are counted, but don't change the editor" {
 
 test "the editor fits at 80 by 24 with the longest tags, five candidates and every message" {
   long = List.filled_by(7, at => "{helpers.distant_tag(at)}ACGTACGTACGTA+{"TGC".repeat(7)}")
-  var screen = screen_for_editing(
-    [("Oat", long[0][..]), ("Rye", long[1][..])],
-    long[2..].map(text => (text[..], Size(1000))),
-  )
+  var screen =
+    screen_of([("Oat", long[0][..]), ("Rye", long[1][..])], reads_of(borrowed(long[2..]), 1000))
   screen.app.feed_status = :stopped("the gzip data is damaged")
   expect screen.edit_sample("Oat")[5] == long[0]
 
@@ -984,8 +966,7 @@ type KeyChoice = Int where 0 <= it < key_sequences.size
 test "no keys preview or save a repeated pair, or drop the pair of a sample that has reads" (
   choices: [KeyChoice; 12],
 ) {
-  var screen =
-    screen_for_editing(mistyped_samples, five_wells[..3].map(((text, _)) => (text, Size(5))))
+  var screen = screen_of(mistyped_samples, five_wells[..3].map(((text, _)) => (text, Size(5))))
   _ = screen.after("")
   for choice in choices {
     (before, corrections) = (screen.app.run.current, screen.app.applied.size)
@@ -1018,7 +999,7 @@ fn pairs_and_reads(lines: [Text]) -> List<Text> {
 }
 
 test "c previews the tags cut to the letters that were read, and they're applied and saved" {
-  var screen = screen_for_editing(three_samples, short_run)
+  var screen = screen_of(three_samples, short_run)
   before = screen.after("")
   expect mentions(before, "3 empty")
 
@@ -1038,7 +1019,7 @@ test "c previews the tags cut to the letters that were read, and they're applied
 
 test "each column is cut to its own length, and then there's nothing to cut" {
   (oat, rye, teff) = ("AACCGTCA+CTGAA", "GATCCATG+TCAGG", "CCATTGAC+GGTAC")
-  var screen = screen_for_editing(three_samples, [(oat, 100), (rye, 200), (teff, 300)])
+  var screen = screen_of(three_samples, [(oat, 100), (rye, 200), (teff, 300)])
   _ = screen.after("c")
   expect pairs_and_reads(screen.after("a")) == ["{oat} 100", "{rye} 200", "{teff} 300"]
   expect screen.after("c").has("There's nothing to cut: no tag is longer than was read.")
@@ -1046,14 +1027,14 @@ test "each column is cut to its own length, and then there's nothing to cut" {
 }
 
 test "a cut leaves a short pair and its reads alone" {
-  var screen = screen_for_editing([("Oat", w1), ("Rye", "GATC+TCAG"), ("Teff", w3)], short_run)
+  var screen = screen_of([("Oat", w1), ("Rye", "GATC+TCAG"), ("Teff", w3)], short_run)
   expect pairs_and_reads(screen.after("")) == ["{w1} 0", "GATC+TCAG 200", "{w3} 0"]
   expect mentions(screen.after("c"), "Preview. 2 samples: cut the tags")
   expect pairs_and_reads(screen.after("a")) == ["{s1} 110", "GATC+TCAG 200", "{s3} 300"]
 }
 
 test "a cut needn't gain reads" {
-  var screen = screen_for_editing(three_samples, [("NNNNNN+NNNNNN", 1)])
+  var screen = screen_of(three_samples, [("NNNNNN+NNNNNN", 1)])
   expect previewed_reads(screen.after("c"), three_samples) == [0, 0, 0]
   expect pairs_and_reads(screen.after("a")) == ["{s1} 0", "{s2} 0", "{s3} 0"]
 }
@@ -1077,18 +1058,18 @@ test "when the tags can't be cut, c changes nothing and says why until the next 
     ),
   ]
   (reads, why) = cases[each(0..cases.size)]
-  var screen = screen_for_editing(three_samples, reads)
+  var screen = screen_of(three_samples, reads)
   screen.expect_no_cut(why)
 }
 
 test "a cut that would give two samples the same pair is refused, naming both" {
-  var screen = screen_for_editing(three_samples[..] + [("Corn", "GATCCACC+TCAGGATT")], short_run)
+  var screen = screen_of(three_samples[..] + [("Corn", "GATCCACC+TCAGGATT")], short_run)
   screen.expect_no_cut("Rye (sample 2) and Corn (sample 4) would have the same pair of tags.")
 }
 
 test "a later correction starts from the cut tags, and undoing both gives back every letter" {
   samples = [("Oat", w1), ("Rye", w2_swapped), ("Teff", w3)]
-  var screen = screen_for_editing(samples, short_run)
+  var screen = screen_of(samples, short_run)
   _ = screen.after("c")
   cut = screen.after("a")
   expect pairs_and_reads(cut) == ["{s1} 110", "TCAGGA+GATCCA 0", "{s3} 300"]
@@ -1107,7 +1088,7 @@ test "a later correction starts from the cut tags, and undoing both gives back e
 }
 
 test "longer reads that arrive don't change the tags of a cut that's being previewed" {
-  var screen = screen_for_editing(three_samples, short_run)
+  var screen = screen_of(three_samples, short_run)
   _ = screen.after("c")
   screen.receive([(w4, 5)])
   lines = screen.after("")
@@ -1117,13 +1098,13 @@ test "longer reads that arrive don't change the tags of a cut that's being previ
 }
 
 test "a cut goes by every read up to the key, studied or not" {
-  var screen = screen_for_editing(three_samples, short_run)
+  var screen = screen_of(three_samples, short_run)
   screen.app.add_read(pair("TTTTTTT+T"))
   expect fields_of(screen.after("c"), "Oat")[1] == "AACCGTC+CTGAAG"
 }
 
 test "a cut can't be applied once a sample whose tags it cuts has reads" {
-  var screen = screen_for_editing(three_samples, short_run)
+  var screen = screen_of(three_samples, short_run)
   _ = screen.after("c")
   screen.receive([(w2, 500)])
   expect mentions(screen.after("a"), "Rye now has reads") and screen.app.applied.is_empty()
@@ -1136,14 +1117,14 @@ const points_to_c: List<Text> = [
 
 test "if the run read too few letters for the empty samples, the screen points to c" {
   without_candidates: [(Str, Size); 1] = [("AACCGN+CTGAAG", 600)]
-  var screen = screen_for_editing(three_samples, each(short_run[..], without_candidates[..]))
+  var screen = screen_of(three_samples, each(short_run[..], without_candidates[..]))
   lines = screen.after(each("", "t"))
   expect lines[20..22] == points_to_c
   expect not mentions(lines, each("candidate", "press e", "may have failed"))
 }
 
 test "the screen doesn't point to c once a whole pair has been read" {
-  var screen = screen_for_editing(three_samples, short_run)
+  var screen = screen_of(three_samples, short_run)
   screen.receive([(w4, 1)])
   lines = screen.after(each("", "c"))
   expect mentions(lines, "include 3 candidates") and mentions(lines, "press e")
@@ -1153,14 +1134,14 @@ test "the screen doesn't point to c once a whole pair has been read" {
 test "it points to c just when samples are empty, nothing is suggested and c opens a preview" {
   oat = each(w1, "AACCGTC+CTGAAG")
   rye = each(w2, "GATC+TCAG", "TCAG+GATC", "GATCCAT+TCAGGA", "AACCGTGG+CTGAAGTC")
-  var screen = screen_for_editing([("Oat", oat), ("Rye", rye)], short_run[..each(0..3)])
+  var screen = screen_of([("Oat", oat), ("Rye", rye)], short_run[..each(0..3)])
   lines = screen.after("")
   is_unexplained = lines[2].contains(" empty") and screen.app.suggestions.is_empty()
   expect lines.has(points_to_c[1]) == (is_unexplained and mentions(screen.after("c"), "Preview."))
 }
 
 test "it stops pointing to c once the tags are cut, and points again if that's undone" {
-  var screen = screen_for_editing(three_samples, short_run[..2])
+  var screen = screen_of(three_samples, short_run[..2])
   _ = screen.after("c")
   expect mentions(screen.after("a"), "They may have failed")
   _ = screen.after("u")
@@ -1168,7 +1149,7 @@ test "it stops pointing to c once the tags are cut, and points again if that's u
 }
 
 test "the reason for not cutting keeps up with arriving reads" {
-  var screen = screen_for_editing(three_samples, [])
+  var screen = screen_of(three_samples, [])
   expect mentions(screen.after("c"), "no letters of the first tags")
   screen.receive([("AACCGT+", 100)])
   expect mentions(screen.after(""), "no letters of the second tags")
@@ -1179,7 +1160,7 @@ test "the reason for not cutting keeps up with arriving reads" {
 
 test "the pointer to c and the longest refusal fit at 80 by 24, beside every other message" {
   samples = three_samples[..] + [("Corn", "TGGA+ACCT"), ("Rice", w5)]
-  var screen = screen_of(samples, [(s1, 3000), ("TGGACT+ACCTTC", 50)], needed_reads: 5000)
+  var screen = screen_of(samples, [(s1, 3000), ("TGGACT+ACCTTC", 50)], needing(5000))
   _ = screen.give("Rice", "CTAGACC+GAGTCT")
   screen.app.feed_status = :stopped("the gzip data is damaged")
   pointing = screen.after("a")
@@ -1197,7 +1178,7 @@ test "the pointer to c and the longest refusal fit at 80 by 24, beside every oth
 // Oat and Rye are listed with their two tags swapped, and Teff rightly.
 fn screen_with_thin_teff(reads: Size) -> Screen {
   samples = [("Oat", w1_swapped), ("Rye", w2_swapped), ("Teff", w3)]
-  screen_for_editing(samples, [(w1, 1000), (w2, 1000), (w3, reads)])
+  screen_of(samples, [(w1, 1000), (w2, 1000), (w3, reads)])
 }
 
 // The rows of the list of corrections.
@@ -1250,7 +1231,7 @@ test "where swapping some samples leaves others with each other's reads, swappin
   ]
   sequenced = samples.map(((_, text)) => swapped(text))
   reads = List.filled_by(4, row => (sequenced[row][..], Size(100 * (row + 1))))
-  var screen = screen_for_editing(samples, reads)
+  var screen = screen_of(samples, reads)
   expect offers_in(screen.after(""))[..2] == [
     "All 4 samples: swap the two tags unsure +700 reads",
     "2 samples: swap the two tags unsure +700 reads",
@@ -1272,7 +1253,7 @@ const backward_samples: [(Str, Str); 3] = [
 const chance_fit = "All 3 samples: complement the second tag, then cut"
 
 test "tags that are listed backward and read short are rewritten and cut, as one correction" {
-  var screen = screen_for_editing(backward_samples, short_run[..3])
+  var screen = screen_of(backward_samples, short_run[..3])
   lines = screen.after("")
   title = "All 3 samples: reverse-complement the second tag, then cut"
   expect offers_in(lines) == ["{title} +600 reads", "{chance_fit} +300 reads"]
@@ -1289,19 +1270,18 @@ test "tags that are listed backward and read short are rewritten and cut, as one
 }
 
 test "tags that are only read short are left to c" {
-  var screen = screen_for_editing(three_samples, short_run[..3])
+  var screen = screen_of(three_samples, short_run[..3])
   expect screen.after("")[20..22] == points_to_c and screen.app.suggestions.is_empty()
 }
 
 test "a rewrite is only offered with a cut if that fills more samples than either step alone" {
   // The cut alone fills both, and so does swapping them first.
   mirrored = [("Oat", w3), ("Rye", w3_swapped)]
-  expect titles(screen_for_editing(mirrored, [(s3, 100), ("GGTACA+CCATTG", 200)]).app.suggestions)
-    == []
+  expect titles(screen_of(mirrored, [(s3, 100), ("GGTACA+CCATTG", 200)]).app.suggestions) == []
 
   // The rewrite alone fills all three, which lack just one letter.
   one_short = [w1, w2, w3].map(text => (text[..16], Size(100)))
-  expect titles(screen_for_editing(backward_samples, one_short).app.suggestions)
+  expect titles(screen_of(backward_samples, one_short).app.suggestions)
     == ["All 3 samples: reverse-complement the second tag", chance_fit]
 }
 
@@ -1319,23 +1299,21 @@ test "a rewrite with a cut has to pass every correction's checks" {
     ([], short_run[..3] + [("N+NNNNNNNN", Size(1))]),
   ]
   (others, reads) = cases[each(0..cases.size)]
-  screen = screen_for_editing(backward_samples[..] + others, reads)
+  screen = screen_of(backward_samples[..] + others, reads)
   expect not mentions(titles(screen.app.suggestions), "cut")
 }
 
 test "a rewrite with a cut is unsure if it drops the pair of a sample with three reads" {
   (corn, reads) = ("TGGACT+ACCTTC", each(2, 3))
-  var screen = screen_for_editing(
-    backward_samples[..] + [("Corn", corn)],
-    short_run[..3] + [(corn, Size(reads))],
-  )
+  var screen =
+    screen_of(backward_samples[..] + [("Corn", corn)], short_run[..3] + [(corn, Size(reads))])
   expect screen.app.suggestions.map(each => each.is_unsure()) == [reads == 3]
   expect mentions(screen.after("p"), "It's unsure") == (reads == 3)
 }
 
 test "a rewrite that's offered without a cut stays listed beside the one with it" {
   samples = backward_samples[..2] + [("Teff", "CCATTG+TGTACC")]
-  expect titles(screen_for_editing(samples, short_run[..3]).app.suggestions) == [
+  expect titles(screen_of(samples, short_run[..3]).app.suggestions) == [
     "All 3 samples: reverse-complement the second tag, then cut",
     "Teff: reverse-complement the second tag",
     chance_fit,
@@ -1343,7 +1321,7 @@ test "a rewrite that's offered without a cut stays listed beside the one with it
 }
 
 test "longer reads change the offer of a rewrite with a cut, but not its open preview" {
-  var screen = screen_for_editing(backward_samples, short_run[..3])
+  var screen = screen_of(backward_samples, short_run[..3])
   _ = screen.after("p")
   screen.receive([("NNNNNNN+N", 1)])
   expect previewed_pairs(screen.after(""), three_samples) == [s1, s2, s3]
@@ -1356,9 +1334,9 @@ test "whatever the rewrite, all of its title is shown with the cut at 80 by 24" 
   right = [w2, w3, w4, w5]
   listed = right.map(text => mislabeled(text, rewrite))
   seen = right.map(text => "{pair(text).first_letters(6)}")
-  var screen = screen_for_editing(
+  var screen = screen_of(
     listed.map(text => ("Oat", text[..])) + [("Pea", "AGTGCA+TTCCAG")],
-    seen.map(text => (text[..], Size(300))) + [("AGTGCA+TTCCAG", Size(3 * Int(has_thin_sample)))],
+    reads_of(borrowed(seen), 300) + [("AGTGCA+TTCCAG", Size(3 * Int(has_thin_sample)))],
   )
   screen.app.feed_status = :stopped("the gzip data is damaged")
   title = "All 5 samples: {fixes.Fix.rewrite(rewrite).describe()}, then cut"
@@ -1374,13 +1352,13 @@ test "whatever the rewrite, all of its title is shown with the cut at 80 by 24" 
 }
 
 test "the table of unassigned tags doesn't leave out the cut" {
-  var screen = screen_for_editing(backward_samples, short_run[..3])
+  var screen = screen_of(backward_samples, short_run[..3])
   expect screen.after("t")[4] == "{s3} 300 50.0% Teff, if you rewrite the tags, then cut"
 }
 
 test "an open preview of some samples' rewrite turns unsure once the whole sheet's is offered" {
   samples = [("Oat", w3), ("Rye", w3_swapped), ("Teff", w2_swapped)]
-  var screen = screen_for_editing(samples, [(w2, 100)])
+  var screen = screen_of(samples, [(w2, 100)])
   lines = screen.after("p")
   expect mentions(lines, "Preview. Teff: swap") and not mentions(lines, "plate map")
   screen.receive([(w3, 100), (w3_swapped, 100)])
@@ -1396,14 +1374,8 @@ test "a rewrite that both drops pairs and hands over reads is second, and gives 
     ("Rice", w4),
     ("Pea", w5),
   ]
-  var screen = screen_for_editing(samples, [
-    (w1, 1000),
-    (w1_swapped, 2000),
-    (w2, 3000),
-    (w3, 4000),
-    (w4, 5),
-    (w5, 5),
-  ])
+  var screen =
+    screen_of(samples, [(w1, 1000), (w1_swapped, 2000), (w2, 3000), (w3, 4000), (w4, 5), (w5, 5)])
   expect offers_in(screen.after("")) == [
     "2 samples: swap the two tags unsure +7,000 reads",
     "All 6 samples: swap the two tags unsure +7,000 reads",
@@ -1430,7 +1402,7 @@ test "the selection stays on the whole sheet's rewrite when a smaller one is lis
 
 test "a preview stays open, and can be applied, once its correction is no longer suggested" {
   samples = [("Oat", w1), ("Rye", w2), ("Teff", w3_swapped)]
-  var screen = screen_for_editing(samples, [(w1, 100), (w2, 100), (w3, 20)])
+  var screen = screen_of(samples, [(w1, 100), (w2, 100), (w3, 20)])
   _ = screen.after("p")
   screen.receive([(w1, 5000), (w2, 5000)])
   expect screen.app.suggestions.is_empty()
@@ -1442,7 +1414,7 @@ test "a preview stays open, and can be applied, once its correction is no longer
 }
 
 test "c still previews the cut alone when a rewrite with a cut is offered" {
-  var screen = screen_for_editing(backward_samples, short_run[..3])
+  var screen = screen_of(backward_samples, short_run[..3])
   expect mentions(offers_in(screen.after("")), ", then cut")
 
   lines = screen.after("c")
@@ -1453,7 +1425,7 @@ test "c still previews the cut alone when a rewrite with a cut is offered" {
 }
 
 test "two rows with one name are counted, corrected and saved apart" {
-  var screen = screen_for_editing([("Oat", w1_swapped), ("Oat", w2)], [(w1, 100), (w2, 200)])
+  var screen = screen_of([("Oat", w1_swapped), ("Oat", w2)], [(w1, 100), (w2, 200)])
   expect screen.after("")[4..6] == ["Oat {w1_swapped} 0 0 empty", "Oat {w2} 200 666,666 on track"]
 
   _ = screen.after("p")
