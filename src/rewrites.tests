@@ -1,0 +1,60 @@
+import ./helpers { borrowed, reads_of, rewritten, run_of, sheet_of, swapped, titles }
+import ./offers { library, library_with, offered, offers_for }
+
+test "each slip in one sample's tags is named and undone" {
+  (listed, words) = each(
+    ("TCAGGACT+GATCCAGT", "swap the two tags"),
+    ("GATCCAGT+AGTCCTGA", "reverse-complement the second tag"),
+    ("ACTGGATC+TCAGGACT", "reverse-complement the first tag"),
+    ("ACTGGATC+AGTCCTGA", "reverse-complement both tags"),
+    ("TGACCTAG+TCAGGACT", "reverse the first tag"),
+    ("CTAGGTCA+TCAGGACT", "complement the first tag"),
+    ("TCAGGACT+ACTGGATC", "reverse-complement the second tag, then swap the two tags"),
+  )
+  found = offered(library_with([(1, listed)]), library)
+  expect titles(found) == ["S2: {words}"]
+  expect found[0].sheet == sheet_of(library) and found[0].recovered_reads() == 100
+}
+
+test "any rewrite of the whole sheet is undone, even for a sample that failed" {
+  rewrite = each(fixes.all_rewrites())
+  listed = library.map(text => rewritten(text, rewrite))
+  found = offered(borrowed(listed), library[..5])
+  expect found.size == 1 and found[0].sheet == sheet_of(library)
+}
+
+test "a whole sheet is only rewritten if that leaves more than half of its samples with reads" {
+  listed = library.map(text => swapped(text))
+  expect titles(offered(borrowed(listed), library[..4])) == ["All 6 samples: swap the two tags"]
+  expect titles(offered(borrowed(listed), library[..3])) == ["3 samples: swap the two tags"]
+}
+
+test "a whole sheet isn't rewritten at the cost of one sample that has reads" {
+  listed = library.map(text => swapped(text))
+  expect titles(offered(borrowed(listed), library[..5] + [listed[5][..]]))
+    == ["5 samples: swap the two tags"]
+}
+
+test "a rewrite isn't offered if it would give two samples the same pair" {
+  // Swapped, S1 would be one letter from the stray, but would match every read of S2, which failed.
+  listed = ["AACCGTCA+CTGATCGT", "CTGATCGTA+AACCGTCA", library[2]]
+  expect offered(listed, ["CTGATCGTC+AACCGTCC", library[2]]) == []
+  expect offered([listed[0], library[2]], ["CTGATCGTC+AACCGTCC", library[2]]).size == 1
+}
+
+test "a mislabeled sample's few chance reads don't make the rewrite that fills it unsure" {
+  listed = library.map(text => swapped(text))
+  reads = reads_of(library[..5], 100) + [(listed[0][..], Size(5))]
+  found = offers_for(run_of(borrowed(listed), reads)).listed
+  expect titles(found) == ["All 6 samples: swap the two tags"] and not found[0].is_unsure()
+}
+
+test "a sample isn't taken to be filled by reads that are closer to another" {
+  // Swapped, S4 would be one letter from the reads that S1 would get.
+  thin = "CTGATCGA+AACCGTCA"
+  wrong = library[..3].map(text => swapped(text))
+  reads = reads_of(library[..3], 100) + [(thin, Size(5))]
+  found = offers_for(run_of(borrowed(wrong) + [thin], reads)).listed
+  expect found.map(each => (each.title().text, each.is_unsure()))
+    == [("3 samples: swap the two tags", false), ("All 4 samples: swap the two tags", true)]
+}
