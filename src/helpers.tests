@@ -83,6 +83,23 @@ pub const w1_swapped = "CTGAAGTC+AACCGTCA"
 pub const w2_swapped = "TCAGGACA+GATCCATG"
 pub const w3_swapped = "GGTACATC+CCATTGAC"
 
+// The first six letters of each tag of w1, w2 and w3.
+pub const s1 = "AACCGT+CTGAAG"
+pub const s2 = "GATCCA+TCAGGA"
+pub const s3 = "CCATTG+GGTACA"
+
+pub const short_run: [(Str, Size); 4] = [(s1, 100), (s2, 200), (s3, 300), ("AACCGN+CTGAAG", 10)]
+
+// Each second tag is listed reversed and complemented.
+pub const backward_samples: [(Str, Str); 3] = [
+  ("Oat", "AACCGTCA+GACTTCAG"),
+  ("Rye", "GATCCATG+TGTCCTGA"),
+  ("Teff", "CCATTGAC+GATGTACC"),
+]
+
+// Of those, Oat's second tag reads the same backward, and Rye's nearly does, so this fills both.
+pub const chance_fit = "All 3 samples: complement the second tag, then cut"
+
 // Up to 64 tags, of which any two are at least four letters apart.
 pub fn distant_tag(number: Size) -> Text {
   (a, b, c) = (number / 16, number / 4 % 4, number % 4)
@@ -95,5 +112,18 @@ pub fn plate(first: Size, columns: Size, second: Size, rows: Size) -> List<Text>
   List.filled_by(
     columns * rows,
     well => "{distant_tag(first + well / rows)}+{distant_tag(second + well % rows)}",
+  )
+}
+
+// Two plates of 96 wells have each other's second tags.
+pub fn crossed_plates(other_samples: [(Str, Str)] = [], plan: Plan = usual_plan) -> App {
+  (a, b, x, y) = (0, 12, 24, 32)
+  listed = plate(a, 12, y, 8) + plate(b, 12, x, 8)
+  sequenced = plate(a, 12, x, 8) + plate(b, 12, y, 8)
+  names = List.filled_by(listed.size, row => "P{row + 1}")
+  app_of(
+    List.filled_by(listed.size, row => (names[row][..], listed[row][..])) + other_samples,
+    reads_of(borrowed(sequenced), 100),
+    plan,
   )
 }

@@ -1,4 +1,7 @@
-import ./helpers { borrowed, reads_of, rewritten, run_of, sheet_of, swapped, titles }
+import ./helpers {
+  app_of, backward_samples, borrowed, chance_fit, reads_of, rewritten, run_of, s3, sheet_of,
+  short_run, swapped, titles, w1, w2, w3, w3_swapped, w4, w5, w6,
+}
 import ./offers { library, library_with, offered, offers_for }
 
 test "each slip in one sample's tags is named and undone" {
@@ -57,4 +60,42 @@ test "a sample isn't taken to be filled by reads that are closer to another" {
   found = offers_for(run_of(borrowed(wrong) + [thin], reads)).listed
   expect found.map(each => (each.title().text, each.is_unsure()))
     == [("3 samples: swap the two tags", false), ("All 4 samples: swap the two tags", true)]
+}
+
+test "a rewrite is only offered with a cut if that fills more samples than either step alone" {
+  // The cut alone fills both, and so does swapping them first.
+  mirrored = [("Oat", w3), ("Rye", w3_swapped)]
+  expect titles(app_of(mirrored, [(s3, 100), ("GGTACA+CCATTG", 200)]).suggestions) == []
+
+  // The rewrite alone fills all three, which lack just one letter.
+  one_short = [w1, w2, w3].map(text => (text[..16], Size(100)))
+  expect titles(app_of(backward_samples, one_short).suggestions)
+    == ["All 3 samples: reverse-complement the second tag", chance_fit]
+}
+
+test "a rewrite with a cut has to pass every correction's checks" {
+  cases: List<(List<(Str, Str)>, List<(Str, Size)>)> = [
+    // Most samples would be left empty.
+    ([("Corn", w4), ("Rice", w5), ("Pea", w6)], short_run[..3]),
+    // Corn would get Rye's pair.
+    ([("Corn", "GATCCACC+AATCCTGA")], short_run[..3]),
+    // Corn has reads, and would lose its pair.
+    ([("Corn", "TGGACT+ACCTTC")], short_run[..3] + [("TGGACT+ACCTTC", Size(100))]),
+    // No second tag would have a letter left.
+    ([], [("AACCGT+", 100), ("GATCCA+", 100), ("CCATTG+", 100)]),
+    // A read has had all of the second tag's letters.
+    ([], short_run[..3] + [("N+NNNNNNNN", Size(1))]),
+  ]
+  (others, reads) = cases[each(0..cases.size)]
+  found = app_of(backward_samples[..] + others, reads).suggestions
+  expect not titles(found).any(title => title.contains("cut"))
+}
+
+test "a rewrite that's offered without a cut stays listed beside the one with it" {
+  samples = backward_samples[..2] + [("Teff", "CCATTG+TGTACC")]
+  expect titles(app_of(samples, short_run[..3]).suggestions) == [
+    "All 3 samples: reverse-complement the second tag, then cut",
+    "Teff: reverse-complement the second tag",
+    chance_fit,
+  ]
 }

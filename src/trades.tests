@@ -1,5 +1,5 @@
 import ./fixes { Column }
-import ./helpers { borrowed, pair, reads_of, run_of, sheet_of, titles }
+import ./helpers { borrowed, crossed_plates, pair, reads_of, run_of, sheet_of, titles }
 import ./offers { Offers, library, library_with, offered, offers_for, unused, well }
 import ./sheet { Sheet }
 
@@ -119,4 +119,16 @@ test "a trade that would give two samples the same pair doesn't take another's p
   expect titles(offers.listed).filter(offer => offer.contains("trade"))
     == ["S4 and S5: trade the first tags", "S4 and S5: trade the second tags"]
   expect not offers.has_more_trades
+}
+
+test "only 50 pairs of samples have their trades listed" {
+  listed = titles(crossed_plates().suggestions)
+  expect listed.filter(offer => offer.contains("trade")) == List.filled_by(
+    100,
+    at => "P1 and P{97 + at / 2}: trade the {["first", "second"][at % 2]} tags",
+  )
+
+  // Shifting P96 and P97 down would be their trade, which isn't listed.
+  expect listed[100..]
+    == ["2 samples: move the first tags up one row", "2 samples: move the second tags up one row"]
 }

@@ -4,8 +4,9 @@ import io
 import system { FakeDisk }
 import ./forecast { Plan }
 import ./helpers {
-  add_reads, app_of, borrowed, csv_of, mislabeled, pair, plate, reads_of, swapped, titles,
-  usual_plan, w1, w1_swapped, w2, w2_swapped, w3, w3_swapped, w4, w5, w6,
+  add_reads, app_of, backward_samples, borrowed, chance_fit, crossed_plates, csv_of, mislabeled,
+  pair, plate, reads_of, s1, s2, s3, short_run, swapped, titles, usual_plan, w1, w1_swapped, w2,
+  w2_swapped, w3, w3_swapped, w4, w5, w6,
 }
 import ./sheet_file { SheetFile }
 
@@ -498,40 +499,18 @@ test "a trade that would only fill one of its samples isn't offered" {
   expect not mentions(screen.after(""), "trade")
 }
 
-// Two plates of 96 wells have each other's second tags.
-fn crossed_plates(other_samples: [(Str, Str)] = [], plan: Plan = usual_plan) -> Screen {
-  (a, b, x, y) = (0, 12, 24, 32)
-  listed = plate(a, 12, y, 8) + plate(b, 12, x, 8)
-  sequenced = plate(a, 12, x, 8) + plate(b, 12, y, 8)
-  names = List.filled_by(listed.size, row => "P{row + 1}")
-  screen_of(
-    List.filled_by(listed.size, row => (names[row][..], listed[row][..])) + other_samples,
-    reads_of(borrowed(sequenced), 100),
-    plan,
-  )
-}
-
 const more_trades = "Trades are listed for the best 50 pairs of samples, but more fit."
 
-test "only 50 pairs of samples have their trades listed, and the screen says that more fit" {
-  var screen = crossed_plates()
-  offers = titles(screen.app.suggestions)
-  expect offers.filter(offer => offer.contains("trade")) == List.filled_by(
-    100,
-    at => "P1 and P{97 + at / 2}: trade the {["first", "second"][at % 2]} tags",
-  )
+test "the screen says when more trades fit than are listed" {
+  var screen = Screen { app: crossed_plates() }
   expect screen.after("").has(more_trades)
-
-  // Shifting P96 and P97 down would be their trade, which isn't listed.
-  expect offers[100..]
-    == ["2 samples: move the first tags up one row", "2 samples: move the second tags up one row"]
 
   var few = screen_of(traded_samples, five_wells[..4])
   expect not few.after("").has(more_trades)
 }
 
 test "the line about more trades fits at 80 by 24, beside every other message" {
-  var screen = crossed_plates([("Oat", w1), ("Rye", w2)], needing(1))
+  var screen = Screen { app: crossed_plates([("Oat", w1), ("Rye", w2)], needing(1)) }
   screen.receive([(w1, 1), (w2, 1)])
   _ = screen.after("p")
   screen.app.feed_status = :stopped("the gzip data is damaged")
@@ -986,13 +965,6 @@ test "no keys preview or save a repeated pair, or drop the pair of a sample that
   }
 }
 
-// The first six letters of each tag of w1, w2 and w3.
-const s1 = "AACCGT+CTGAAG"
-const s2 = "GATCCA+TCAGGA"
-const s3 = "CCATTG+GGTACA"
-
-const short_run: [(Str, Size); 4] = [(s1, 100), (s2, 200), (s3, 300), ("AACCGN+CTGAAG", 10)]
-
 // The pair and the reads of each of Oat, Rye and Teff, in the table of samples.
 fn pairs_and_reads(lines: [Text]) -> List<Text> {
   ["Oat", "Rye", "Teff"].map(name => fields_of(lines, name)[1..3].join(" "))
@@ -1242,16 +1214,6 @@ test "where swapping some samples leaves others with each other's reads, swappin
   expect samples.map(((name, _)) => fields_of(lines, name)[2]) == ["100", "200", "300", "400"]
 }
 
-// Each second tag is listed reversed and complemented.
-const backward_samples: [(Str, Str); 3] = [
-  ("Oat", "AACCGTCA+GACTTCAG"),
-  ("Rye", "GATCCATG+TGTCCTGA"),
-  ("Teff", "CCATTGAC+GATGTACC"),
-]
-
-// Oat's second tag reads the same backward, and Rye's nearly does, so this fills those two.
-const chance_fit = "All 3 samples: complement the second tag, then cut"
-
 test "tags that are listed backward and read short are rewritten and cut, as one correction" {
   var screen = screen_of(backward_samples, short_run[..3])
   lines = screen.after("")
@@ -1274,50 +1236,12 @@ test "tags that are only read short are left to c" {
   expect screen.after("")[20..22] == points_to_c and screen.app.suggestions.is_empty()
 }
 
-test "a rewrite is only offered with a cut if that fills more samples than either step alone" {
-  // The cut alone fills both, and so does swapping them first.
-  mirrored = [("Oat", w3), ("Rye", w3_swapped)]
-  expect titles(screen_of(mirrored, [(s3, 100), ("GGTACA+CCATTG", 200)]).app.suggestions) == []
-
-  // The rewrite alone fills all three, which lack just one letter.
-  one_short = [w1, w2, w3].map(text => (text[..16], Size(100)))
-  expect titles(screen_of(backward_samples, one_short).app.suggestions)
-    == ["All 3 samples: reverse-complement the second tag", chance_fit]
-}
-
-test "a rewrite with a cut has to pass every correction's checks" {
-  cases: List<(List<(Str, Str)>, List<(Str, Size)>)> = [
-    // Most samples would be left empty.
-    ([("Corn", w4), ("Rice", w5), ("Pea", w6)], short_run[..3]),
-    // Corn would get Rye's pair.
-    ([("Corn", "GATCCACC+AATCCTGA")], short_run[..3]),
-    // Corn has reads, and would lose its pair.
-    ([("Corn", "TGGACT+ACCTTC")], short_run[..3] + [("TGGACT+ACCTTC", Size(100))]),
-    // No second tag would have a letter left.
-    ([], [("AACCGT+", 100), ("GATCCA+", 100), ("CCATTG+", 100)]),
-    // A read has had all of the second tag's letters.
-    ([], short_run[..3] + [("N+NNNNNNNN", Size(1))]),
-  ]
-  (others, reads) = cases[each(0..cases.size)]
-  screen = screen_of(backward_samples[..] + others, reads)
-  expect not mentions(titles(screen.app.suggestions), "cut")
-}
-
 test "a rewrite with a cut is unsure if it drops the pair of a sample with three reads" {
   (corn, reads) = ("TGGACT+ACCTTC", each(2, 3))
   var screen =
     screen_of(backward_samples[..] + [("Corn", corn)], short_run[..3] + [(corn, Size(reads))])
   expect screen.app.suggestions.map(each => each.is_unsure()) == [reads == 3]
   expect mentions(screen.after("p"), "It's unsure") == (reads == 3)
-}
-
-test "a rewrite that's offered without a cut stays listed beside the one with it" {
-  samples = backward_samples[..2] + [("Teff", "CCATTG+TGTACC")]
-  expect titles(screen_of(samples, short_run[..3]).app.suggestions) == [
-    "All 3 samples: reverse-complement the second tag, then cut",
-    "Teff: reverse-complement the second tag",
-    chance_fit,
-  ]
 }
 
 test "longer reads change the offer of a rewrite with a cut, but not its open preview" {
