@@ -1,5 +1,5 @@
 // What the screen shows, and what each key does.
-part view_editor, view_parts, view_preview, view_saving
+part view_cutting, view_editor, view_parts, view_preview, view_saving
 
 import unicode
 import extra/term_ui as ui
@@ -223,31 +223,6 @@ fn unexplained_samples(app: App) {
   steps = if app.shows_strays { "Press t, select" } else { "Select" }
   ui.label("Nothing is suggested, but the unknown pairs include {candidates}.", style: worrying)
   ui.label("{steps} an empty sample and press e to give it its tags.", style: worrying)
-}
-
-// A refusal is shown until the next key.
-fn cut_status(edit app: App) {
-  ui.intercept_keys(_ => {
-    app.cut_refusal = none
-    false
-  })
-
-  if app.cut_refusal is some(refusal) { ui.text(why_not_cut(app, refusal), style: alarming) }
-}
-
-fn why_not_cut(app: App, refusal: CutRefusal) -> Text {
-  match refusal {
-    :no_first_letters => "Can't cut: no letters of the first tags have been read yet."
-    :no_second_letters => "Can't cut: no letters of the second tags have been read yet."
-    :nothing_to_cut => "There's nothing to cut: no tag is longer than was read."
-    :same_pair(clash) => {
-      (one, other) = (numbered_name(app, clash.earlier), numbered_name(app, clash.later))
-      "Can't cut: {one} and {other} would have the same pair of tags."
-    }
-    :has_reads(row) =>
-      "Can't cut: {numbered_name(app, row)} has reads, so its pair has to stay on the sheet. "
-        + "With --mismatches 0 it would have none."
-  }
 }
 
 fn suggestion_row(correction: Correction) {
