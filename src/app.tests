@@ -1,7 +1,6 @@
 import ./fixes
 import ./helpers {
-  RewriteNumber, add_reads, app_of, csv_of, mislabeled, reads_of, swapped, titles, w2, w3, w4, w5,
-  w6,
+  RewriteNumber, add_reads, app_of, csv_of, mislabeled, reads_of, titles, w2, w3, w4, w5, w6,
 }
 
 // The tags differ in length, so a swap moves the longest one to the other column.
@@ -16,6 +15,28 @@ fn numbered(pairs: [Text]) -> List<(Str, Str)> {
 const small_plan = Plan { run_reads: 1000, needed_reads: 200 }
 
 fn App.receive(edit self, text: Str, count: Size) { add_reads(edit self, [(text, count)]) }
+
+// The digits of `number` in base four, as letters.
+fn spelled(number: Size, letters: Size) -> Text {
+  List.filled_by(letters, place => ["A", "C", "G", "T"][(number >> (2 * place)) % 4]).join("")
+}
+
+// Reads of samples that share the run but aren't on the sheet, and are far from all that are.
+fn App.receive_others(edit self, samples: Size, count: Size) {
+  for number in 0..samples {
+    @receive("CCCCC{spelled(number, 2)}+{spelled(number / 16, 5)}", count)
+  }
+}
+
+// Reads that run two letters past the first tag, into letters that differ from read to read.
+fn App.receive_with_tails(edit self, text: Str, count: Size) {
+  for number in 0..count { @receive(text.replace("+", "{spelled(number, 2)}+"), 1) }
+}
+
+fn App.offers(edit self) -> List<Text> {
+  @study()
+  titles(@suggestions)
+}
 
 // The counts for each sample, and then the ambiguous and the unknown reads, worked out on the text.
 fn plain_counts(pairs: [Text], reads: Map<Text, Int>) -> List<Int> {
@@ -353,28 +374,6 @@ test "the selection doesn't slip to a riskier correction of the same kind" {
   app.receive(Arrival.other_strand.text, 200)
   app.study()
   expect app.suggestions[app.selected_suggestion].title().text == "2 samples: swap the two tags"
-}
-
-// The digits of `number` in base four, as letters.
-fn spelled(number: Size, letters: Size) -> Text {
-  List.filled_by(letters, place => ["A", "C", "G", "T"][(number >> (2 * place)) % 4]).join("")
-}
-
-// Reads of samples that share the run but aren't on the sheet, and are far from all that are.
-fn App.receive_others(edit self, samples: Size, count: Size) {
-  for number in 0..samples {
-    @receive("CCCCC{spelled(number, 2)}+{spelled(number / 16, 5)}", count)
-  }
-}
-
-// Reads that run two letters past the first tag, into letters that differ from read to read.
-fn App.receive_with_tails(edit self, text: Str, count: Size) {
-  for number in 0..count { @receive(text.replace("+", "{spelled(number, 2)}+"), 1) }
-}
-
-fn App.offers(edit self) -> List<Text> {
-  @study()
-  titles(@suggestions)
 }
 
 test "a small sample that would have enough reads is corrected" {

@@ -1,6 +1,6 @@
 import ./fixes { Column }
 import ./helpers { borrowed, crossed_plates, pair, reads_of, run_of, sheet_of, titles }
-import ./offers { Offers, library, library_with, offered, offers_for, unused, well }
+import ./offers { Offers, library, library_with, offered, offers_for, well }
 import ./sheet { Sheet }
 
 // Each trade that gives two samples with no reads pairs that have reads and are no other sample's,

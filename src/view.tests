@@ -1,9 +1,16 @@
-// A Session runs the view with no terminal.
+// The helpers that the tests of every part of the view share, and then the tests of its header and
+// tables. A Session runs the view with no terminal.
 import system { FakeDisk }
 import ./forecast { Plan }
 import ./helpers { add_reads, app_of, usual_plan, w1, w1_swapped, w2, w2_swapped, w3, w4, w5, w6 }
 
 with Fs, Disk, FileInfo, FileControl = FakeDisk.new()
+
+const escape = "\x1b"
+
+const down_arrow = "\x1b[B"
+const home = "\x1b[H"
+const control_u = "\x15"
 
 type Screen { app: App, session: ui.Session = ui.Session.new((80, 24)) }
 
@@ -33,7 +40,49 @@ fn Screen.after(edit self, keys: Str) -> List<Text> {
   frame.text().lines().map(line => line.replace("│", " ").words().list().join(" "))
 }
 
+// Selects the sample in the table that's showing, and presses e.
+fn Screen.edit_sample(edit self, name: Str) -> List<Text> {
+  _ = @after(home)
+  for _ in 0..@app.run.current.sheet.size() {
+    if ui.highlighted_text(@render()).trim().starts_with("{name} ") { return @after("e") }
+    _ = @after(down_arrow)
+  }
+
+  panic("{name} isn't listed")
+}
+
+fn Screen.give(edit self, name: Str, text: Str) -> List<Text> {
+  _ = @edit_sample(name)
+  @after("{control_u}{text}\r")
+}
+
 fn mentions(lines: [Text], text: Str) -> Bool { lines.any(line => line.contains(text)) }
+
+// Every field in the sample's line of the table that's showing.
+fn fields_of(lines: [Text], name: Str) -> List<Text> {
+  line = lines.first_where(each => each.starts_with("{name} ")) else panic("{name} isn't listed")
+  line.replace(",", "").words().map(word => "{word}")
+}
+
+// The pairs that the preview shows, in the order of `samples`.
+fn previewed_pairs(lines: [Text], samples: [(Str, Str)]) -> List<Text> {
+  samples.map(((name, _)) => fields_of(lines, name)[1])
+}
+
+// The reads that the preview shows for each sample, in the order of `samples`.
+fn previewed_reads(lines: [Text], samples: [(Str, Str)]) -> List<Int?> {
+  samples.map(((name, _)) => fields_of(lines, name)[3].to_int())
+}
+
+// The rows of the list of corrections.
+fn offers_in(lines: [Text]) -> List<Text> {
+  top = lines.find_where(line => line.contains(" suggested correction")) else return []
+  rows = lines[top + 1..]
+  copy rows[..rows.find_where(line => line.contains("──")) else panic("the panel has an end")]
+}
+
+const three_samples: [(Str, Str); 3] = [("Oat", w1), ("Rye", w2), ("Teff", w3)]
+const five_wells: [(Str, Size); 5] = [(w1, 100), (w2, 200), (w3, 300), (w4, 400), (w5, 500)]
 
 // Rice's and Teff's pairs are alike.
 const four_samples: [(Str, Str); 4] = [
@@ -54,6 +103,43 @@ const troubled_run: [(Str, Size); 5] = [
   ("TTGACG+AGCTAG", 10),
 ]
 
+// Oat has its tags listed swapped too.
+const two_mistakes: [(Str, Size); 4] = [
+  ("GATCCA+TCCTGA", 300),
+  ("CTGATC+AACCGT", 200),
+  ("TTGACG+AGCTAC", 250),
+  ("TTGACC+AGCTAG", 250),
+]
+
+// Teff's first two letters are mistyped.
+const t3 = "GGATTGAC+GGTACATC"
+const mistyped_samples: [(Str, Str); 3] = [("Oat", w1), ("Teff", t3), ("Rye", w2)]
+
+const noisy_run: [(Str, Size); 7] = [
+  (w1, 100),
+  (w2, 200),
+  (w3, 300),
+  (w5, 500),
+  (w6, 10),
+  ("GGGGGGGG+GGTACATC", 400),
+  ("CCATTGAN+GGTACATC", 60),
+]
+
+fn corrected_screen() -> Screen {
+  var screen = screen_of(four_samples, troubled_run, small_plan)
+  _ = screen.after("p")
+  expect screen.after("a").has("1 correction applied. Press s to save out.csv")
+  screen
+}
+
+// Oat and Rye are listed with their two tags swapped, and Teff rightly.
+fn screen_with_thin_teff(reads: Size) -> Screen {
+  samples = [("Oat", w1_swapped), ("Rye", w2_swapped), ("Teff", w3)]
+  screen_of(samples, [(w1, 1000), (w2, 1000), (w3, reads)])
+}
+
+type Few = Int where 0 <= it <= 60
+
 test "the screen shows the counts, and the worst samples first" {
   var screen = screen_of(four_samples, troubled_run, small_plan)
   lines = screen.after("")
@@ -67,14 +153,6 @@ test "the screen shows the counts, and the worst samples first" {
     "Teff TTGACC+AGCTAG 240 24,000 on track",
   ]
 }
-
-// Every field in the sample's line of the table that's showing.
-fn fields_of(lines: [Text], name: Str) -> List<Text> {
-  line = lines.first_where(each => each.starts_with("{name} ")) else panic("{name} isn't listed")
-  line.replace(",", "").words().map(word => "{word}")
-}
-
-type Few = Int where 0 <= it <= 60
 
 test "a sample's line is true of its own reads, in either order and in a preview" (
   oat: Few,
@@ -137,16 +215,6 @@ test "t lists the commonest unassigned tags, however far the reads run past them
   expect mentions(screen.after("t"), "Projected")
 }
 
-// Oat's tags are listed swapped too.
-const two_mistakes: [(Str, Size); 4] = [
-  ("GATCCA+TCCTGA", 300),
-  ("CTGATC+AACCGT", 200),
-  ("TTGACG+AGCTAC", 250),
-  ("TTGACC+AGCTAG", 250),
-]
-
-const escape = "\x1b"
-
 test "no keys, at any size, lose a read or panic" (choices: List<u8>, columns: u8, rows: u8) {
   var screen = screen_of(four_samples, two_mistakes.map(((text, _)) => (text, Size(5))), small_plan)
   screen.session.resize((Int(columns % 100), Int(rows % 30)))
@@ -158,72 +226,4 @@ test "no keys, at any size, lose a read or panic" (choices: List<u8>, columns: u
     _ = screen.after("")
     expect screen.app.run.total() == 20
   }
-}
-
-fn corrected_screen() -> Screen {
-  var screen = screen_of(four_samples, troubled_run, small_plan)
-  _ = screen.after("p")
-  expect screen.after("a").has("1 correction applied. Press s to save out.csv")
-  screen
-}
-
-const three_samples: [(Str, Str); 3] = [("Oat", w1), ("Rye", w2), ("Teff", w3)]
-
-const five_wells: [(Str, Size); 5] = [(w1, 100), (w2, 200), (w3, 300), (w4, 400), (w5, 500)]
-
-// The reads that the preview shows for each sample, in the order of `samples`.
-fn previewed_reads(lines: [Text], samples: [(Str, Str)]) -> List<Int?> {
-  samples.map(((name, _)) => fields_of(lines, name)[3].to_int())
-}
-
-const down_arrow = "\x1b[B"
-const home = "\x1b[H"
-const control_u = "\x15"
-
-// Selects the sample in the table that's showing, and presses e.
-fn Screen.edit_sample(edit self, name: Str) -> List<Text> {
-  _ = @after(home)
-  for _ in 0..@app.run.current.sheet.size() {
-    if ui.highlighted_text(@render()).trim().starts_with("{name} ") { return @after("e") }
-    _ = @after(down_arrow)
-  }
-
-  panic("{name} isn't listed")
-}
-
-fn Screen.give(edit self, name: Str, text: Str) -> List<Text> {
-  _ = @edit_sample(name)
-  @after("{control_u}{text}\r")
-}
-
-// The pairs that the preview shows, in the order of `samples`.
-fn previewed_pairs(lines: [Text], samples: [(Str, Str)]) -> List<Text> {
-  samples.map(((name, _)) => fields_of(lines, name)[1])
-}
-
-// Teff's first two letters are mistyped.
-const t3 = "GGATTGAC+GGTACATC"
-const mistyped_samples: [(Str, Str); 3] = [("Oat", w1), ("Teff", t3), ("Rye", w2)]
-
-const noisy_run: [(Str, Size); 7] = [
-  (w1, 100),
-  (w2, 200),
-  (w3, 300),
-  (w5, 500),
-  (w6, 10),
-  ("GGGGGGGG+GGTACATC", 400),
-  ("CCATTGAN+GGTACATC", 60),
-]
-
-// Oat and Rye are listed with their two tags swapped, and Teff rightly.
-fn screen_with_thin_teff(reads: Size) -> Screen {
-  samples = [("Oat", w1_swapped), ("Rye", w2_swapped), ("Teff", w3)]
-  screen_of(samples, [(w1, 1000), (w2, 1000), (w3, reads)])
-}
-
-// The rows of the list of corrections.
-fn offers_in(lines: [Text]) -> List<Text> {
-  top = lines.find_where(line => line.contains(" suggested correction")) else return []
-  rows = lines[top + 1..]
-  copy rows[..rows.find_where(line => line.contains("──")) else panic("the panel has an end")]
 }

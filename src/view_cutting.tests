@@ -2,8 +2,8 @@
 import io
 import system { FakeDisk }
 import ./helpers {
-  backward_samples, borrowed, chance_fit, csv_of, mislabeled, pair, plate, reads_of, s1, s2, s3,
-  short_run, w1, w2, w2_swapped, w3, w4, w5,
+  backward_samples, borrowed, chance_fit, csv_of, mislabeled, pair, reads_of, s1, s2, s3, short_run,
+  w1, w2, w2_swapped, w3, w4, w5,
 }
 
 with Fs, Disk, FileInfo, FileControl = FakeDisk.new()

@@ -1,7 +1,7 @@
 // Giving a sample its tags by hand.
 import io
 import system { FakeDisk }
-import ./helpers { borrowed, csv_of, pair, plate, reads_of, w1, w2, w2_swapped, w3, w4, w5, w6 }
+import ./helpers { borrowed, csv_of, reads_of, w1, w2, w2_swapped, w3, w4, w5, w6 }
 import ./sheet_file { SheetFile }
 
 with Fs, Disk, FileInfo, FileControl = FakeDisk.new()

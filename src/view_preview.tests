@@ -2,8 +2,8 @@
 import io
 import system { FakeDisk }
 import ./helpers {
-  add_reads, borrowed, csv_of, pair, plate, reads_of, swapped, w1, w1_swapped, w2, w2_swapped, w3,
-  w3_swapped, w4, w5, w6,
+  add_reads, borrowed, csv_of, reads_of, swapped, w1, w1_swapped, w2, w2_swapped, w3, w3_swapped,
+  w4, w5, w6,
 }
 
 with Fs, Disk, FileInfo, FileControl = FakeDisk.new()

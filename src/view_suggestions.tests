@@ -1,5 +1,5 @@
 // The list of suggested corrections, and what's said in its place or beside it.
-import ./helpers { crossed_plates, csv_of, pair, plate, titles, w1, w2, w3, w4, w5, w6 }
+import ./helpers { crossed_plates, csv_of, titles, w1, w2, w3, w4, w5, w6 }
 
 // Oat and Corn have traded their second tags.
 const traded_samples: [(Str, Str); 4] = [
