@@ -11,7 +11,6 @@ import ./run { Run, Stray }
 import ./sheet { Sheet, Verdict, all_fit_in }
 import ./sheet_file { SheetFile }
 import ./shifts
-import ./standing { Standing }
 import ./tags { Length, Pair }
 import ./tally { Tally }
 
@@ -443,8 +442,7 @@ pub fn App.harmed_row(self) -> Size? {
 pub fn App.why_unsure(self) -> WhyUnsure? {
   some(:correct(correction)) = @proposal else return none
   after = try @run.preview
-  standing = Standing.new(@run.current.sheet, @run.current.tally, @plan)
-  correction.why_unsure_now(@run.current.sheet, standing, after.tally, @suggestions)
+  correction.why_unsure_now(@run.current, after.tally, @plan, @suggestions)
 }
 
 pub fn App.can_apply(self) -> Bool {

@@ -3,7 +3,7 @@ part corrections_unsure
 
 import ./fixes { Fix }
 import ./forecast { Plan }
-import ./run { Stray }
+import ./run { Sorting, Stray }
 import ./sheet { Sheet }
 import ./standing { Standing, least_evidence }
 import ./tags { Pair }

@@ -30,13 +30,15 @@ pub inline fn Correction.count_pairs_at_risk(
   handed_pairs = @changed_rows.count(row => standing.has_reads(@sheet.pairs[row]))
   if @fix is not :rewrite(_) | :rewrite_and_cut(_) { return WhyUnsure { handed_pairs } }
 
+  unfilled =
+    @changed_rows.filter(row => standing.reads[row] >= least_evidence and not is_filled(row))
+  if unfilled.is_empty() { return WhyUnsure { handed_pairs } }
+
   listed = Set.of(@sheet.pairs)
-  dropped_pairs = @changed_rows.count(
-    row => standing.reads[row] >= least_evidence
-      and not listed.has(current.pairs[row])
-      and not is_filled(row)
-  )
-  WhyUnsure { handed_pairs, dropped_pairs }
+  WhyUnsure {
+    handed_pairs,
+    dropped_pairs: unfilled.count(row => not listed.has(current.pairs[row])),
+  }
 }
 
 // This is a rewrite of some samples, and `whole` is of the same rewrite of the whole sheet. If that
@@ -52,13 +54,16 @@ pub fn Correction.compare_with_whole(edit self, whole: WhyUnsure) {
 // of its preview, and `suggestions` is the latest list.
 pub fn Correction.why_unsure_now(
   self,
-  current: Sheet,
-  standing: Standing,
+  current: Sorting,
   after: Tally,
+  plan: Plan,
   suggestions: [Correction],
 ) -> WhyUnsure? {
+  if @fix is :cut { return none }
+
+  standing = Standing.new(current.sheet, current.tally, plan)
   var why =
-    @count_pairs_at_risk(current, standing, row => standing.would_fill(after.by_sample[row]))
+    @count_pairs_at_risk(current.sheet, standing, row => standing.would_fill(after.by_sample[row]))
   why.has_rival = suggestions.any(each => each.why_unsure.has_rival and each.sheet == @sheet)
 
   // Handing on a pair doesn't turn a sure correction unsure, which would let it be applied.

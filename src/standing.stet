@@ -26,6 +26,7 @@ pub fn Standing.new(current: Sheet, counts: Tally, plan: Plan) -> Standing {
   }
 
   var pairs_with_reads = Set<Pair>()
+  pairs_with_reads.reserve(current.size())
   for row, pair in current.pairs {
     if plan.has_reads(counts.by_sample[row], counts.total, current.size()) {
       pairs_with_reads.add(pair)
