@@ -50,7 +50,8 @@ None.
 - A read is counted once the line with its tags has its line break. Until then the screen says
   "file ends mid-read", as it does for gzip that's incomplete.
 - Reading stops for good, says why and keeps its counts if the FASTQ loses its four-line rhythm, the
-  gzip is damaged, or the file is replaced or gets shorter. After a disk error it tries again.
+  gzip is found to be damaged, or the file is replaced or gets shorter. Damage between two gzip
+  members may only be found once the file grows. After a disk error it tries again.
 - It stops too if the first line is neither a FASTQ title nor a pair, or a title comes among pairs.
 - A file that's written again in place counts as replaced, if the last 1 KB that was read differs.
   If that matches, the old counts stand.

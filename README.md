@@ -54,8 +54,6 @@ correction, and Esc drops them all.
   given that pair to some sample.
 - Mending a one-letter typo therefore takes `--mismatches 0`. By default the sample gets its reads
   despite the typo, and so its mistyped pair can't be dropped.
-- A slip with no offer is put right by hand. That can happen where samples share tags and only part
-  of one column has slipped, or where a spare pair was inserted partway down.
 
 ## When the run read fewer letters than the sheet has
 A run that read 8 letters of each 10-letter tag leaves every sample empty, and the screen points to
@@ -76,6 +74,7 @@ second tag, then cut". One undo gives back every letter.
 ## What it takes
 - **The sheet** is CSV with the columns `Sample_ID`, `index` and `index2` (or `sample`, `i7` and
   `i5`). It may have other columns, and Illumina's other sections, but just one table of samples.
+  Each heading has to be on one line.
 - **The reads** are FASTQ whose titles end like `1:N:0:ACGTACGT+TTAGGCAT`, or else one such pair to
   a line. The file may be gzipped, and may still be growing.
 - `--run-reads` is how many reads the whole run should yield, and `--need` is how many are enough
@@ -85,38 +84,8 @@ second tag, then cut". One undo gives back every letter.
 - `--out` is where to save. For plate7.csv, the default is plate7.repaired.csv in the working
   folder.
 
-Memory grows with the number of different pairs. 100 million reads of 384 samples, a tenth of them
-random noise, took 34 s to read, 16 s to preview and 640 MB.
-
 Trades are listed for just the 50 pairs of samples that gain most reads, and the screen says when
-more fit. Two plates that have each other's second tags are the worst case, since any sample of one
-can trade with any of the other. With 384 wells each, a study takes 0.1 s and 6 MB.
-
-## Limits
-- Every FASTQ record is a read, even one that failed the sequencer's filter (`1:Y:`) or is the
-  second of a pair (`2:N:`). So an interleaved file counts each molecule twice.
-- A second table above or below the first is noticed by its tags, and the sheet is refused. But a
-  sample's other columns may hold tags, so a table alongside is only noticed by its headings:
-  `index` or `i7`, and `index2` or `i5`. Under any others, its samples are passed over.
-- A sheet that reuses pairs must be split by lane.
-- Rows with one name aren't added up, so a sample can be "short" in both of its rows and have
-  enough.
-- A last pair with no line break isn't counted, since more letters may follow.
-- A tag that a shift lost takes the length of the one listed in its row. So on a sheet of several
-  lengths, a 10-letter tag can be saved as its first 8.
-- A candidate is a pair as the unassigned list has it, and isn't cut to the sample's own lengths. So
-  on a sheet of several lengths it can have letters past a short tag, which have to be deleted in
-  the field. If those letters vary, its reads are spread over several pairs, and each may be too
-  rare to be a candidate.
-- A rewrite with a cut is only tried on the whole sheet. So where just some rows are listed backward
-  and the run read short, no offer mends them all. If most rows are backward, the offer turns the
-  others too, and needn't be "unsure". If few are, `c` keeps the wrong end of their tags. Either way
-  the rows that are left empty have to be given by hand.
-- Where a rewrite turns one sample's pair into another's, as swapping does for A+B and B+A, the tags
-  can't show whether those two are listed rightly or have each other's reads. If the rewrite of the
-  whole sheet is offered, both it and that of just the empty samples are "unsure", and the plate map
-  has to decide. If it isn't offered, or no sample is empty, nothing warns of it.
-- Two samples that traded both tags can't be noticed, since the run looks healthy.
+more fit.
 
 ## What's proved
 These rules are about the samples and the reads that the program found in your files. Finding them
@@ -190,3 +159,81 @@ wrong text is only tested.
   the screen points to `c`.
 - That a preview finishes, that a save goes through, and when it asks first.
 - Where "uncertain" begins, what each key does, and all that the screen shows.
+
+## Limits
+Three of these are known bugs, and are marked so.
+
+### The sheet
+- **Bug:** a sheet with a line break inside a heading is refused, though it's valid CSV. The message
+  wrongly says that no row has the headings, as it does if every line ends in a lone CR.
+- A second table above or below the first is noticed by its tags, and the sheet is refused. But a
+  sample's other columns may hold tags, so a table alongside is only noticed by its headings:
+  `index` or `i7`, and `index2` or `i5`. Under any others, its samples are passed over.
+- If two rows end in a lone `"`, as a ditto mark, CSV takes the second for part of a cell. Its
+  sample is left out, with no warning.
+- A sheet that reuses pairs must be split by lane.
+- Rows with one name aren't added up, so a sample can be "short" in both of its rows and have
+  enough.
+
+### The reads
+- **Bug:** gzip that's damaged between two members can be shown as "file ends mid-read", as if the
+  rest were still to come. The damage is only reported if the file grows again.
+- Every FASTQ record is a read, even one that failed the sequencer's filter (`1:Y:`) or is the
+  second of a pair (`2:N:`). So an interleaved file counts each molecule twice, and "enough" can
+  mislead.
+- No tags are found in a title that has only one, as in `1:N:0:AACCGTCA`, or in one like
+  `1:N:0:3 BC:Z:…`. For the former, `c` wrongly blames the first tags. In `RX:Z:… BC:Z:…`, the
+  molecule's own barcodes are taken for the tags.
+- A last pair with no line break isn't counted, since more letters may follow.
+- A file that's written again in place keeps its old counts if the last 1 KB that was read is the
+  same.
+
+### Mistakes that are missed
+- "They may have failed" is also shown when the reads' tags weren't found, which `t` reveals, and
+  when the empty samples' reads are ambiguous.
+- Two samples that traded both tags can't be noticed, since the run looks healthy.
+- Where a rewrite turns one sample's pair into another's, as swapping does for A+B and B+A, the tags
+  can't show whether those two are listed rightly or have each other's reads. Nothing warns of it
+  unless some sample is empty and the rewrite of the whole sheet is offered.
+- A tag that's nearly its own reverse complement gets its reads though it's listed backward, so it
+  stays wrong when the rest of its column is mended. By default, ACGTCGT is kept for ACGACGT.
+- A slip may get no offer where samples share tags and only part of one column has slipped, or where
+  a spare pair was inserted partway down. It has to be put right by hand.
+- If most of a run belongs to other labs, a mistyped sample's pair can be too rare to be a
+  candidate.
+- A candidate isn't trimmed to the sample's own lengths. So on a sheet of several lengths it can
+  have letters past a short tag, which have to be deleted in the field. If those letters vary, its
+  reads are spread over several pairs, and each may be too rare to be a candidate.
+
+### Corrections that can mislead
+- A tag of one repeated letter is known to mean no signal, but a misreading of it, such as GGGGGGGT,
+  isn't. So if the first or last sample has failed, an "unsure" shift may give a sample those reads.
+- A tag that a shift lost takes the length of the one listed in its row. So on a sheet of several
+  lengths, a 10-letter tag can be saved as its first 8.
+- A rewrite with a cut is only tried on the whole sheet. So where just some rows are listed backward
+  and the run read short, no offer mends them all. If most rows are backward, the offer turns the
+  others too, and needn't be "unsure". If few are, `c` keeps the wrong end of their tags. Either way
+  the rows that are left empty have to be given by hand.
+- One full-length read can block a cut of the whole sheet. So can one sample that has reads because
+  its tag is just a letter too long. The screen then points to `e` and not to `c`.
+
+### The screen and saving
+- When arriving reads reorder the table, the selection keeps its position and not its sample. So
+  check the name after pressing `e`.
+- At 80 columns, long names can be truncated until they look alike. They can also hide which column
+  a trade is of, and then only the preview's tags tell the two trades apart.
+- `q` only asks about corrections that were applied. In a preview by hand it drops what was typed,
+  without a warning, as Esc does.
+- The sheet is read once, at the start. Later edits to it are left out of the repaired one, with no
+  warning.
+- "Saved" stays on the screen if the saved file is deleted. `s` then does nothing, and `q` doesn't
+  ask.
+
+### Very large runs and sheets
+- **Bug:** on a huge sheet, one press of `]` can freeze the program, Ctrl-C included, if no later
+  row passes the checks. That took about 25 seconds with 4,608 samples, and 4 minutes with 9,216.
+- Memory grows with the number of different pairs. 100 million reads of 384 samples, a tenth of them
+  random noise, took 34 s to read, 16 s to preview and 640 MB.
+- Many short stretches of empty samples are costly to study. With a trade in every four rows, 1,536
+  samples took 80 MB. 9,216 took 2.9 GB, and a key waited 9 s. Two plates of 384 that have each
+  other's second tags fit far more trades, but take only 0.1 s and 6 MB.
