@@ -1,22 +1,54 @@
 # Samples Missing From the Run
 
-A full-screen terminal monitor for a sequencing run. It follows a growing file of reads, sorts their
-DNA tags among the samples on the lab's sheet, and projects which samples will get enough reads.
-When a sample is empty, it studies the commonest unassigned tags for a labeling mistake that would
-explain it: a swapped pair, a tag that two samples have traded, reversed or complemented letters, or
-a sheet shifted by one row. You can preview a correction, give a sample its tags by hand or cut the
-tags to the letters that were read, and then apply the change and save a repaired sheet.
+This is a full-screen terminal monitor for a DNA sequencing run. A lab mixes many samples in one
+run, marks each with a *pair* of short DNA *tags*, and lists those pairs on a sample *sheet*. If the
+sheet has a mistake, a sample seems to get no reads.
+
+The monitor follows the file of reads as it grows, sorts them among the samples, and projects which
+samples will get enough. When a sample is empty, it looks among the unassigned reads for a mistake
+that would explain it. You can preview a correction, apply it and save a repaired sheet. Your own
+sheet and reads are never changed.
 
 ## Try it
-This builds the monitor, starts a pretend sequencer that runs for a minute, and watches it:
+These commands build the monitor, start a pretend sequencer that runs for a minute, and watch it:
 
     stet build
     python3 demo/pretend_run.py tmp/demo &
     sleep 1
     tmp/main tmp/demo/sheet.csv tmp/demo/reads.fastq --run-reads 600k --need 15k --out tmp/demo/repaired.csv
 
-Ten samples are empty. Press `p` and then `a`, three times over, and only the one that really failed
-is left.
+1. Ten samples are empty, and some corrections are suggested below the table.
+2. Press `p` to preview the first correction, and `a` to apply it. Do that three times in all, and
+   the only empty sample left is the one that really failed.
+3. Press `s` to save, and the screen says "Saved tmp/demo/repaired.csv". If that file is left from
+   an earlier try, it asks first, and `y` replaces it.
+4. Press `q` to quit. This then shows the nine rows that were repaired:
+
+       diff tmp/demo/sheet.csv tmp/demo/repaired.csv
+
+## Watching your own run
+
+    tmp/main SHEET READS --run-reads N --need N [--mismatches N] [--out FILE]
+
+- `SHEET` is a CSV file with the columns `Sample_ID`, `index` and `index2` (or `sample`, `i7` and
+  `i5`). It may have other columns, and Illumina's other sections, but just one table of samples.
+  Each heading has to be on one line.
+- `READS` is a FASTQ file whose titles end like `1:N:0:ACGTACGT+TTAGGCAT`, or else a file with one
+  such pair to a line. It may be gzipped, and may still be growing.
+- `--run-reads` is how many reads the whole run should yield, and `--need` is how many are enough
+  for one sample. Either may end in k, M, or G or B for billions.
+- `--mismatches` is how many letters of a read's two tags may be wrong in all. The default is 1.
+- `--out` is where to save. For plate7.csv, the default is plate7.repaired.csv in the working
+  folder.
+
+A read is *assigned* to the sample whose pair is closest to its own. It's *ambiguous* if two samples
+are equally close, and *unknown* if every sample is too far.
+
+The table shows each sample as "enough", "on track", "uncertain", "short" or "empty". An *even
+share* is the reads so far, divided by the number of samples. A sample *has reads* if it's "enough"
+or "on track", or has a tenth of an even share. Fewer reads than that may have come by chance, so
+corrections are sought for all the other samples. If `--need` is so low that a sample is "enough" or
+"on track" with less than that tenth, the screen names it as not checked for mistakes.
 
 | Key | What it does |
 |-|-|
@@ -31,29 +63,37 @@ is left.
 | `s` | Saves the repaired sheet |
 | `q` | Quits |
 
-## When a rewrite is "unsure"
-A *rewrite* is any mix of swapping, reversing and complementing. It's tried on the whole sheet, and
-on just the empty samples that it would fill.
+## Suggested corrections
+The monitor looks for three kinds of mistake.
 
-- If the whole sheet's would drop the pair of a sample with three reads or more, and not fill it,
-  that sample may be listed rightly and just thinly pooled. It's then "unsure", and the smaller
-  rewrite is listed before it.
-- If the whole sheet's would hand one sample's reads to another, both are "unsure". It's listed
-  first, unless it would also drop such a pair.
+- A *rewrite* is any mix of swapping a sample's two tags, reversing them and complementing them.
+  Each is tried on the whole sheet, and on just the empty samples that it would fill.
+- A *shift* moves one column of tags, or both, up or down by one row.
+- A *trade* exchanges one tag between two samples. Trades are listed for just the 50 pairs of
+  samples that gain most reads, and the screen says when more fit.
+
+A correction is marked "unsure" when the tags alone can't prove it, so check it against the lab's
+plate map. Shifts, trades and changes by hand are always "unsure". A rewrite is "unsure" in two
+cases.
+
+- It would drop the pair of a sample with three reads or more, and not fill that sample, which may
+  be listed rightly and just thinly pooled. The same rewrite of just the samples that it would fill
+  is then listed before it, if that passes the same checks.
+- It would hand one sample's reads to another. The same rewrite of fewer samples is then "unsure"
+  too, and is listed after it, unless the first case also applies.
 
 ## Giving a sample its tags by hand
 When the plate map has the answer, select the sample and press `e`. Type its pair as `FIRST+SECOND`,
 or press Down and Up to pick one of the five nearest *candidates*, which are common unknown pairs
-that don't look like sequencing faults. Left, Right and Backspace edit, Ctrl-U clears, Enter
-previews and Esc goes back. If another sample has exactly that pair, the two exchange pairs.
+that don't look like sequencing faults. Left, Right and Backspace edit, Ctrl-U clears the field,
+Enter previews and Esc goes back. If another sample has exactly that pair, the two exchange pairs.
 
 In the preview, `e` edits another sample, and the changes add up. `a` applies them as one
 correction, and Esc drops them all.
 
-- The pair of a sample that has reads has to stay on the sheet, so `a` does nothing until you've
-  given that pair to some sample.
-- Mending a one-letter typo therefore takes `--mismatches 0`. By default the sample gets its reads
-  despite the typo, and so its mistyped pair can't be dropped.
+The pair of a sample that has reads has to stay on the sheet, so `a` does nothing until you've given
+that pair to some sample. Mending a one-letter typo therefore takes `--mismatches 0`, since by
+default the sample gets its reads despite the typo.
 
 ## When the run read fewer letters than the sheet has
 A run that read 8 letters of each 10-letter tag leaves every sample empty, and the screen points to
@@ -65,32 +105,14 @@ If the sheet's tags are also listed backward or swapped, `c` would keep the wron
 monitor then suggests the rewrite and the cut as one correction, such as "reverse-complement the
 second tag, then cut". One undo gives back every letter.
 
-- A single longer read raises its column's length, and may leave nothing to cut.
-- Two samples that only differ in unread letters can't be told apart, so one of them has to be given
-  another pair by hand first.
-- The pair of a sample that has reads isn't cut. So cutting just one letter takes `--mismatches 0`,
-  since by default the samples get their reads despite that letter.
-
-## What it takes
-- **The sheet** is CSV with the columns `Sample_ID`, `index` and `index2` (or `sample`, `i7` and
-  `i5`). It may have other columns, and Illumina's other sections, but just one table of samples.
-  Each heading has to be on one line.
-- **The reads** are FASTQ whose titles end like `1:N:0:ACGTACGT+TTAGGCAT`, or else one such pair to
-  a line. The file may be gzipped, and may still be growing.
-- `--run-reads` is how many reads the whole run should yield, and `--need` is how many are enough
-  for one sample. Either may end in k, M, or G or B for billions. If `--need` is so low that a few
-  strays could meet it, the screen names the samples that weren't checked for mistakes.
-- `--mismatches` is how many letters of a read's two tags may be wrong in all. The default is 1.
-- `--out` is where to save. For plate7.csv, the default is plate7.repaired.csv in the working
-  folder.
-
-Trades are listed for just the 50 pairs of samples that gain most reads, and the screen says when
-more fit.
+Two samples that only differ in unread letters can't be told apart, so one of them has to be given
+another pair by hand first. Nor is the pair of a sample that has reads cut. So cutting just one
+letter takes `--mismatches 0`, since by default the samples get their reads despite that letter.
 
 ## What's proved
-These rules are about the samples and the reads that the program found in your files. Finding them
-is only tested, and so are the keys and the screen. A read whose tags weren't found counts as one
-with no letters.
+`stet prove` proves these rules for every input. They're about the samples and the reads that the
+program found in your files. Finding those is only tested, and so are the keys and the screen. A
+read whose tags weren't found counts as one with no letters.
 
 - **Counting.** Each read is counted once, as assigned, ambiguous or unknown. Whatever has been
   previewed, applied or undone, the counts are what the sheet in force gives for all the reads so
@@ -102,12 +124,11 @@ with no letters.
 - **Sheets.** No sheet that's in force, previewed or offered gives two samples the same pair of
   tags. A tag counts as the same as a longer one that starts with it. (Each proposed sheet is
   checked, and dropped if it fails.) No sample is ever added, dropped or renamed.
-- **Corrections,** which include cuts and changes by hand. A sample *has reads* if it's "enough" or
-  "on track", or has a tenth of an even share. A correction is only suggested or applied if such a
-  sample's pair stays on the sheet, and stays its own unless the correction is "unsure". (This too
-  is checked, each time.) Nothing else stops a finished preview from being applied, and undoing is
-  never refused. It's the pair that's kept, and not the count: a sample can lose any read that has a
-  wrong letter, even all that it has, so look at the preview.
+- **Corrections.** A correction is only suggested or applied if the pair of each sample that has
+  reads stays on the sheet, and stays its own unless the correction is "unsure". That goes for cuts
+  and changes by hand too. (It's checked each time.) Nothing else stops a finished preview from
+  being applied, and undoing is never refused. It's the pair that's kept, and not the count: a
+  sample can lose any read that has a wrong letter, even all that it has, so look at the preview.
 - **Thinly pooled samples.** A suggestion that drops the pair of a sample with three reads or more
   is marked "unsure", or else gives that sample reads that are unassigned now. That those are enough
   to fill it is only tested, and so is the warning in a preview that's left open.
@@ -144,21 +165,21 @@ second, and only takes a sheet for saved once it has been written. That the firs
 wrong text is only tested.
 
 ## What's only tested
-- Finding the tags in the file, once each, as it grows or the disk fails, and noticing that it has
-  been replaced.
-- Reading the options and the sheet, and noticing a second table in it.
-- Which corrections are found, if any, their order, and that each changes the tags as its title
-  says. They're suggestions: even one that isn't marked "unsure" can fit the reads by chance, and
-  only the plate map can confirm it.
-- That a rewrite of some samples is "unsure" when that of the whole sheet would hand over reads.
-- Which 50 pairs of samples have their trades listed, which pairs are candidates, and which of those
-  the editor lists.
-- That `[` and `]` stop at the nearest row that passes the checks, and which samples are named as
-  not checked.
-- That the editor opens on the selected sample, which reason is given for refusing a cut, and when
-  the screen points to `c`.
-- That a preview finishes, that a save goes through, and when it asks first.
-- Where "uncertain" begins, what each key does, and all that the screen shows.
+`stet test --scripts` tries these on examples and on generated inputs, but nothing proves them.
+
+- **The files.** Tests cover reading the options and the sheet, and noticing a second table in it.
+  They check that each read's tags are found once, as the file grows or the disk fails, and that a
+  replaced file is noticed. They also check that a save goes through, and when it asks first.
+- **The suggestions.** Tests cover which corrections are found, if any, their order, and that each
+  changes the tags as its title says. That includes which 50 pairs of samples have their trades
+  listed, and that a rewrite of some samples is "unsure" when that of the whole sheet would hand
+  over reads. Even a correction that isn't "unsure" can fit the reads by chance, and only the plate
+  map can confirm it.
+- **Your own changes.** Tests check that `[` and `]` stop at the nearest row that passes the checks,
+  that the editor opens on the selected sample, and that a preview finishes. They cover which pairs
+  are candidates, which of those the editor lists, and which reason is given for refusing a cut.
+- **The screen.** Tests cover what each key does and all that the screen shows. That includes where
+  "uncertain" begins, which samples are named as not checked, and when the screen points to `c`.
 
 ## Limits
 Three of these are known bugs, and are marked so.
