@@ -41,8 +41,8 @@ These commands build the monitor, start a pretend sequencer that runs for a minu
 - `--out` is where to save. For plate7.csv, the default is plate7.repaired.csv in the working
   folder.
 
-A read is *assigned* to the sample whose pair is closest to its own. It's *ambiguous* if two samples
-are equally close, and *unknown* if every sample is too far.
+A read is *assigned* to the sample whose pair is closest to its own. It's *unknown* if every sample
+is more than `--mismatches` letters away, and otherwise *ambiguous* if two are equally close.
 
 The table shows each sample as "enough", "on track", "uncertain", "short" or "empty". An *even
 share* is the reads so far, divided by the number of samples. A sample *has reads* if it's "enough"
@@ -106,7 +106,7 @@ monitor then suggests the rewrite and the cut as one correction, such as "revers
 second tag, then cut". One undo gives back every letter.
 
 Two samples that only differ in unread letters can't be told apart, so one of them has to be given
-another pair by hand first. Nor is the pair of a sample that has reads cut. So cutting just one
+another pair by hand first. The pair of a sample that has reads is never cut. So cutting just one
 letter takes `--mismatches 0`, since by default the samples get their reads despite that letter.
 
 ## What's proved
